@@ -1,0 +1,73 @@
+// A sound, as the share that each of the twelve pitch classes has in it.
+
+// The shares of C, C#, D and so on up to B, out of `whole`. Rounding may leave them a little short.
+pub type Chroma = [u8; 12]
+
+pub const whole = 255
+
+// Silence and noise favor no pitch class.
+pub const silence: Chroma = [21; 12]
+
+// Bit 0 stands for C, and bit 11 for B. The empty set is a rest.
+pub type PitchSet = u16 where it < 1 << 12
+
+// How much of a whole sound the two don't share: about 0 if they're alike, and at most `whole`.
+pub fn distance(a: Chroma, b: Chroma) -> u8 {
+  var shared = 0
+  for class in 0..12 { shared += min(a[class], b[class]) }
+  u8(max(whole - shared, 0))
+}
+
+// The shares of strengths that are on any scale, and aren't all 0.
+pub fn of_strengths(strengths: [F64; 12]) -> Chroma {
+  var total = 0.0
+  for strength in strengths { total += strength }
+
+  var shares: Chroma = [0; 12]
+  for class, strength in strengths {
+    shares[class] = u8((strength / total * whole).to_int() else panic("a sound has no strength"))
+  }
+
+  shares
+}
+
+// What a bowed string sounds like on these pitches. Its third and fifth harmonics add the pitch
+// classes a fifth and a major third above each one.
+pub fn of_pitches(pitches: PitchSet) -> Chroma {
+  if pitches == 0 { return silence }
+
+  var strengths = [0.0; 12]
+  for class in 0..12 {
+    if (pitches >> class) & 1 == 0 { continue }
+    strengths[class] += 15.0
+    strengths[(class + 7) % 12] += 4.0
+    strengths[(class + 4) % 12] += 1.0
+  }
+
+  of_strengths(strengths)
+}
+
+table natural_class(letter: u8) -> Int? {
+  'C'  => 0
+  'D'  => 2
+  'E'  => 4
+  'F'  => 5
+  'G'  => 7
+  'A'  => 9
+  'B'  => 11
+  else => none
+}
+
+// Reads a name such as C, F# or Bb, and returns 0 for C up to 11 for B.
+pub fn pitch_class(name: Str) -> Int? {
+  var class = try natural_class(try name.get(0))
+  for sign in name.bytes[1..] {
+    match sign {
+      '#' => class += 1
+      'b' => class -= 1
+      else => return none
+    }
+  }
+
+  class.floor_mod(12)
+}
