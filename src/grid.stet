@@ -1,0 +1,34 @@
+// The table that an alignment crosses. It has a row for each recorded frame and a column for each
+// moment of the score, and a cell costs the distance between the two sounds.
+import ./chroma { Chroma }
+
+// A path has fewer than twice this many cells, so its cost fits in 31 bits.
+pub const max_side = 4_000_000
+
+pub type Sounds = List<Chroma> where 1 <= it.size <= max_side
+
+// A path may go from the moment `from` straight to the moment `to`, and leave out those between.
+pub data Skip { from: Size, to: Size } where from + 1 < to
+
+pub data Grid { frames: Sounds, moments: Sounds, skips: List<Skip> }
+  where skips.all(skip => skip.to < moments.size)
+
+pub data Cell { frame: Size, moment: Size }
+
+// `cost` is the sum over the cells of `path`.
+pub data Alignment { cost: Int, path: List<Cell> }
+
+// A step goes to the next frame, or the next moment, or both. A skip counts as the next moment.
+pub fn Grid.allows_step(self, from: Cell, to: Cell) -> Bool {
+  if to.frame != from.frame and to.frame != from.frame + 1 { return false }
+  if to.moment == from.moment { return to.frame != from.frame }
+  to.moment == from.moment + 1
+    or @skips.any(skip => skip.from == from.moment and skip.to == to.moment)
+}
+
+// Whether the path goes from the first cell to the last by steps that are allowed.
+pub fn Grid.allows_path(self, path: [Cell]) -> Bool {
+  path.first() == Cell { frame: 0, moment: 0 }
+    and path.last() == Cell { frame: @frames.size - 1, moment: @moments.size - 1 }
+    and every i in 1..path.size { @allows_step(path[i - 1], path[i]) }
+}

@@ -1,0 +1,37 @@
+// Grids for the tests of both versions of the alignment.
+import random
+import ./chroma { Chroma }
+import ./grid { Cell, Grid, Skip }
+
+// A sound for each letter, in which a dot is silence.
+pub fn tune(letters: Str) -> List<Chroma> {
+  letters.char_list().map(letter => {
+    class = chroma.pitch_class("{letter}") else return chroma.silence
+    chroma.of_pitches(u16(1) << class)
+  })
+}
+
+pub fn cells(pairs: [(Int, Int)]) -> List<Cell> {
+  pairs.map(((frame, moment)) => Cell { frame, moment })
+}
+
+// Has up to three skips, which may overlap or share an end. It draws on a few sounds, so that there
+// are often ties.
+pub fn random_grid(seed: Int, frame_count: Size, moment_count: Size) -> Grid {
+  var rng = random.new(seed), sounds = tune(".C"), skips = List<Skip>()
+  for _ in 0..rng.below(9) {
+    var sound: Chroma = [0; 12]
+    for edit share in sound { share = u8(rng.below(1 << rng.below(9))) }
+    sounds.push(sound)
+  }
+
+  for _ in 0..if moment_count > 2 { rng.below(4) } else { 0 } {
+    to = 2 + rng.below(moment_count - 2)
+    skips.push(Skip { from: rng.below(to - 1), to })
+  }
+
+  var frames = List<Chroma>(), moments = List<Chroma>()
+  for _ in 0..frame_count { frames.push(sounds[rng.below(sounds.size)]) }
+  for _ in 0..moment_count { moments.push(sounds[rng.below(sounds.size)]) }
+  Grid { frames, moments, skips }
+}
