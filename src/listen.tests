@@ -1,0 +1,73 @@
+import ./align
+import ./grid { Grid }
+import ./grids { tune }
+import ./route
+import ./score
+import ./timeline
+
+// `written` has a letter or a dot for each beat, in bars of four. `played` has one for each frame,
+// and there are ten of those in a second.
+fn listen_to(written: Str, played: Str) -> List<HeardBar> {
+  var text = "parts a b c d\nbars 1-{written.size / 4} 4\n"
+  for beat, letter in written.char_list() {
+    if letter != '.' { text.add("a {beat / 4 + 1} {beat % 4 + 1} 1 {letter}\n") }
+  }
+
+  parsed = score.parse(text)
+  moments = timeline.of_part(parsed, route.unfold(parsed), 0).moments
+  frames = tune(played.replace(" ", ""))
+  grid = Grid { frames, moments: moments.map(each => chroma.of_pitches(each.pitches)), skips: [] }
+  recording = Recording { times: List.filled_by(frames.size, i => i * 100_000), frames }
+  listen(recording, parsed.bars, moments, align.align(grid).path).filter_map(bar => bar)
+}
+
+// The beats and the frames in each bar's span.
+fn spans(written: Str, played: Str) -> Text {
+  listen_to(written, played)
+    .map(bar => {
+      if bar.tally.is_poor() { return "poor" }
+      span = bar.span else return "none"
+      "{span.ticks / 240}:{span.time / 100_000}"
+    })
+    .join(" ")
+}
+
+test "a bar is timed from its downbeat to the next, and the last bar to its last note" {
+  expect spans("CDEFGABC", ".. CCC DDD EEE FFFF GG AA BB CCCCCCCC ..") == "4:13 3:6"
+}
+
+test "staccato notes are timed from where they begin" {
+  expect spans("CDEFGABC", ".. C.. D.. E.. F.. G.. A.. B.. C..") == "4:12 3:9"
+}
+
+test "a bar line in a held note or a rest isn't timed" {
+  expect spans("CDEFFGAB", ". CC DD EE FFFFFFFFF GG AA BB .") == "3:6 2:4"
+  expect spans("CDE..GAB", ". CC DD EE ......... GG AA BB .") == "2:4 2:4"
+  expect spans("CCCCCCCC", ". CCCCCCCCCCCCCCCC .") == "none none"
+}
+
+test "a note that rings through a rest has no onset after it" {
+  expect spans("CDE.EFGA", ". CC DD EEEEEE FF GG AA .") == "2:4 2:4"
+}
+
+test "a recording that begins in its first note doesn't time that note" {
+  expect spans("CDEF", "C DDD EEE FFF .") == "2:6"
+}
+
+test "a bar with wrong notes is poor, and its neighbors aren't timed from its bar lines" {
+  expect spans("CDEFGAGACDEF", ". CC DD EE FF BBBBBBBB CC DD EE FF .") == "3:6 poor 2:4"
+}
+
+test "one wrong note in four is borne, and two aren't" {
+  expect spans("CDEF", ". CCCC BBB EEEE FFFF .") == "3:11"
+  expect spans("CDEF", ". CCCC AAA BBB FFFF .") == "poor"
+}
+
+test "the note after a wrong one isn't timed, since it may have come early" {
+  expect spans("CDEF", ". CCCC DDDD BBB FFFF .") == "1:4"
+  expect spans("CDEF", ". CCCC DDDD FFFF FFFF .") == "1:4"
+}
+
+test "a bar that's left out is poor" {
+  expect spans("CDEFGAGACDEF", ". CC DD EE FF CC DD EE FF .").contains(" poor ")
+}
