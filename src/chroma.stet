@@ -1,6 +1,7 @@
 // A sound, as the share that each of the twelve pitch classes has in it.
+import arrays
 
-// The shares of C, C#, D and so on up to B, out of `whole`. Rounding may leave them a little short.
+// The shares of C, C#, D and so on up to B, out of `whole`. They needn't add up to exactly that.
 pub type Chroma = [u8; 12]
 
 pub const whole = 255
@@ -47,6 +48,14 @@ pub fn of_pitches(pitches: PitchSet) -> Chroma {
   of_strengths(strengths)
 }
 
+// What the alignment compares a frame with. A note also accepts a little of every pitch class, and
+// a rest accepts only a little more. If silence were much cheaper in a rest than between notes, the
+// cheapest path would put whole passages of staccato into a rest. If it were no cheaper, a long
+// silence could pass for a repeat that was skipped.
+pub fn accepted(pitches: PitchSet) -> Chroma {
+  if pitches == 0 { [17; 12] } else { arrays.map(of_pitches(pitches), share => max(share, 12)) }
+}
+
 table natural_class(letter: u8) -> Int? {
   'C'  => 0
   'D'  => 2
@@ -59,7 +68,7 @@ table natural_class(letter: u8) -> Int? {
 }
 
 // Reads a name such as C, F# or Bb, and returns 0 for C up to 11 for B.
-pub fn pitch_class(name: Str) -> Int? {
+pub fn pitch_class(name: Str) -> Size? {
   var class = try natural_class(try name.get(0))
   for sign in name.bytes[1..] {
     match sign {

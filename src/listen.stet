@@ -30,7 +30,7 @@ pub fn Tally.is_poor(self) -> Bool {
 
 // A stretch of the path that stays in one bar and on the same pitch classes. `onset` is the frame
 // in which it's heard to begin, if that's clear.
-data Run { start: ScoreMoment, tally: Tally, onset: Size? }
+data Run { start: ScoreMoment, first_frame: Size, tally: Tally, onset: Size? }
 
 // `bars` has the bar for each visit of the route. Returns what was heard at each, or none if the
 // path skips it.
@@ -91,44 +91,76 @@ fn runs_along(frames: [Chroma], moments: [ScoreMoment], path: [Cell]) -> List<Ru
     written = chroma.of_pitches(start.pitches)
 
     var tally = Tally {}, onset: Size? = none
-    for i, frame in own_frames {
+    for frame in own_frames {
       if start.pitches != 0 and fits(frame, written) {
         tally.fitting_frames += 1
-        onset = onset else first_frame + i
       } else if has_other_note(frame, start.pitches | ringing) {
         tally.stray_frames += 1
       }
     }
 
     if start.pitches != 0 {
-      (tally.notes, tally.missed_notes) = (1, Int(onset is none))
+      (tally.notes, tally.missed_notes) = (1, Int(tally.fitting_frames == 0))
       ringing = start.pitches
+      if first_good_fit(own_frames, written) is some(at) and runs.last() is some(before) {
+        onset = find_onset(frames, first_frame + at, before, start.pitches)
+      }
     }
 
-    is_clear = onset is some(frame)
-      and runs.last() is some(before)
-      and is_clear_onset(frames, frame, before, start.pitches)
-    runs.push(Run { start, tally, onset: if is_clear { onset } else { none } })
+    runs.push(Run { start, first_frame, tally, onset })
   }
 
   runs
 }
 
-// A pitch class has to be new, and the frame before mustn't be the same sound. That happens if a
-// note rings on through a short rest and is played again, or if the note before it was wrong.
-fn is_clear_onset(frames: [Chroma], onset: Size, before: Run, pitches: PitchSet) -> Bool {
-  if onset == 0 or before.tally.missed_notes > 0 { return false }
-  if pitches & ~before.start.pitches == 0 { return false }
+// The frame in which the pitches begin, given the one from which they fit. Returns none if it's
+// unclear.
+fn find_onset(frames: [Chroma], first_fit: Size, before: Run, pitches: PitchSet) -> Size? {
+  // Onsets have to stay in order.
+  from = max(before.first_frame, before.onset else 0)
+  new_pitches = pitches & ~before.start.pitches
+  if first_fit <= from or new_pitches == 0 { return none }
 
-  (frame, written) = (frames[onset - 1], chroma.of_pitches(pitches))
-  not fits(frame, written)
-    or chroma.distance(frame, chroma.of_pitches(before.start.pitches))
-      < chroma.distance(frame, written)
+  // After a wrong note, this one may have come early.
+  if before.tally.missed_notes > 0 { return none }
+
+  // A note may ring on through a short rest, and be played again.
+  (frame, written) = (frames[first_fit - 1], chroma.of_pitches(pitches))
+  earlier = chroma.of_pitches(before.start.pitches)
+  if fits(frame, written) and chroma.distance(frame, written) <= chroma.distance(frame, earlier) {
+    return none
+  }
+
+  // A soft note begins some frames before it outweighs the echo of a loud one. So go back to where
+  // its share was halfway up.
+  shares = frames[from..first_fit].map(each => share_of(each, new_pitches))
+  halfway = (shares.sorted()[(shares.size - 1) / 2] + share_of(frames[first_fit], new_pitches)) / 2
+  from + 1 + try shares.find_last_where(share => share <= halfway)
 }
 
-// The frame is at least a quarter nearer to the sound than silence is.
+fn share_of(frame: Chroma, pitches: PitchSet) -> Int {
+  var total = 0
+  for class, share in frame { total += Int(share) * Int((pitches >> class) & 1) }
+  total
+}
+
+// Where the first stretch of fitting frames begins that gets at least halfway to the best fit.
+// Noise before a note may just fit by chance.
+fn first_good_fit(frames: [Chroma], written: Chroma) -> Size? {
+  distances = frames.map(frame => Int(chroma.distance(frame, written)))
+  (limit, best) = (max_distance(written), try distances.min())
+  if best > limit { return none }
+
+  var first = try distances.find_where(distance => 2 * distance <= limit + best)
+  while first > 0 and distances[first - 1] <= limit { first -= 1 }
+  first
+}
+
+// A frame fits a sound if it's at least a quarter nearer to it than silence is.
+fn max_distance(written: Chroma) -> Int { Int(chroma.distance(chroma.silence, written)) * 3 / 4 }
+
 fn fits(frame: Chroma, written: Chroma) -> Bool {
-  4 * Int(chroma.distance(frame, written)) <= 3 * Int(chroma.distance(chroma.silence, written))
+  chroma.distance(frame, written) <= max_distance(written)
 }
 
 const single_notes: List<Chroma> = List.filled_by(12, class => chroma.of_pitches(u16(1) << class))

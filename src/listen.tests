@@ -1,3 +1,4 @@
+import random
 import ./align
 import ./grid { Grid }
 import ./grids { tune }
@@ -5,25 +6,23 @@ import ./route
 import ./score
 import ./timeline
 
-// `written` has a letter or a dot for each beat, in bars of four. `played` has one for each frame,
-// and there are ten of those in a second.
-fn listen_to(written: Str, played: Str) -> List<HeardBar> {
+// `written` has a letter or a dot for each beat, in bars of four. There are ten frames a second.
+fn listen_to(written: Str, frames: [Chroma]) -> List<HeardBar> {
   var text = "parts a b c d\nbars 1-{written.size / 4} 4\n"
   for beat, letter in written.char_list() {
     if letter != '.' { text.add("a {beat / 4 + 1} {beat % 4 + 1} 1 {letter}\n") }
   }
 
   parsed = score.parse(text)
-  moments = timeline.of_part(parsed, route.unfold(parsed), 0).moments
-  frames = tune(played.replace(" ", ""))
-  grid = Grid { frames, moments: moments.map(each => chroma.of_pitches(each.pitches)), skips: [] }
+  line = timeline.of_part(parsed, route.unfold(parsed), 0)
+  grid = Grid { frames, moments: line.sounds(), skips: [] }
   recording = Recording { times: List.filled_by(frames.size, i => i * 100_000), frames }
-  listen(recording, parsed.bars, moments, align.align(grid).path).filter_map(bar => bar)
+  listen(recording, parsed.bars, line.moments, align.align(grid).path).filter_map(bar => bar)
 }
 
-// The beats and the frames in each bar's span.
+// The beats and the frames in each bar's span. `played` has a letter or a dot for each frame.
 fn spans(written: Str, played: Str) -> Text {
-  listen_to(written, played)
+  listen_to(written, tune(played.replace(" ", "")))
     .map(bar => {
       if bar.tally.is_poor() { return "poor" }
       span = bar.span else return "none"
@@ -70,4 +69,16 @@ test "the note after a wrong one isn't timed, since it may have come early" {
 
 test "a bar that's left out is poor" {
   expect spans("CDEFGAGACDEF", ". CC DD EE FF CC DD EE FF .").contains(" poor ")
+}
+
+test "time runs forward in every span, however muddy the sound" (seed: Int) {
+  var rng = random.new(seed), written = "", frames = List<Chroma>()
+  for _ in 0..8 { written.push("CDE.".bytes[rng.below(4)]) }
+  for _ in 0..=rng.below(40) {
+    var strengths = [0.02; 12]
+    for class in [0, 2, 4] { strengths[class] += rng.float().powi(3) }
+    frames.push(chroma.of_strengths(strengths))
+  }
+
+  expect listen_to(written, frames).all(bar => (bar.span?.time else 1) > 0)
 }

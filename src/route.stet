@@ -1,5 +1,5 @@
 // The bars in the order they're played when every repeat is taken.
-import ./score { Repeat, Score }
+import ./score { Bar, Repeat, Score }
 
 // `bar` is a position in the score's bars.
 pub data Visit { bar: Size, is_second_time: Bool = false }
@@ -9,6 +9,9 @@ pub data Visit { bar: Size, is_second_time: Bool = false }
 pub data Detour { repeat: Repeat, start: Size, end: Size } where start < end
 
 pub data Route { visits: List<Visit>, detours: List<Detour> }
+
+// The bar of each visit.
+pub fn Route.bars(self, score: Score) -> List<Bar> { @visits.map(visit => score.bars[visit.bar]) }
 
 pub fn unfold(score: Score) -> Route {
   var visits = List<Visit>(), detours = List<Detour>(), next_bar = 0

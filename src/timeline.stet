@@ -1,5 +1,5 @@
 // One player's part along the route, cut into the moments that a recording is compared with.
-import ./chroma { PitchSet }
+import ./chroma { Chroma, PitchSet }
 import ./grid { Skip }
 import ./route { Route }
 import ./score { Bar, Note, Score, Ticks, ticks_per_beat }
@@ -42,6 +42,10 @@ pub fn of_part(score: Score, route: Route, part: Size) -> Timeline {
 
   rest_ticks = stretches.map(bar => bar.sum(each => if each.pitches == 0 { each.ticks } else { 0 }))
   Timeline { moments, skips, rest_ticks }
+}
+
+pub fn Timeline.sounds(self) -> List<Chroma> {
+  @moments.map(moment => chroma.accepted(moment.pitches))
 }
 
 // A note starts, with a `count` of 1, or ends, with -1.

@@ -1,0 +1,134 @@
+import random
+import /demo/performer { Played, Room }
+import ./recording
+import ./route
+import ./score
+
+// Eight bars of four quarter notes, each of which differs from the one before. The notes stay
+// within C to F, so that a tritone away is always wrong.
+fn tune_score(seed: Int, more_lines: Str = "", rest_bars: [Int] = []) -> Score {
+  var rng = random.new(seed), text = "parts a b c d\nbars 1-8 4\n{more_lines}\n", class = 0
+  for bar in 0..8 {
+    for beat in 1..=4 {
+      class = (class + 1 + rng.below(5)) % 6
+      if not rest_bars.has(bar) { text.add("a {bar + 1} {beat} 1 {class}\n") }
+    }
+  }
+
+  score.parse(text)
+}
+
+fn steady(bars: [Int]) -> List<Played> { bars.map(bar => Played { bar, tempo: 120.0 }) }
+
+const all_bars = [0, 1, 2, 3, 4, 5, 6, 7]
+
+fn judge_playing(written: Score, bars: [Played], room: Room = Room {}) -> List<Verdict> {
+  heard = recording.parse(performer.record(written, 0, bars, room))
+  judge(written, route.unfold(written), 0, heard).verdicts
+}
+
+// A word for each bar, in which a tempo is rounded to the nearest 10.
+fn outline(verdicts: [Verdict]) -> Text {
+  verdicts
+    .map(verdict => match verdict {
+      :timed(micros) => "{(24_000_000 + micros / 2) / micros * 10}"
+      else => "{verdict}"
+    })
+    .join(" ")
+}
+
+type Tempo = Int where 80 <= it <= 150
+
+test "finds each bar's tempo, to within two frames" (
+  seed: Int,
+  tempos: [Tempo; 8],
+  is_staccato: Bool,
+  is_noisy: Bool,
+) {
+  room = Room {
+    seed,
+    held_share: if is_staccato { 0.4 } else { 1.0 },
+    noise: if is_noisy { 0.06 } else { 0.0 },
+  }
+
+  bars = List.filled_by(8, bar => Played { bar, tempo: F64(tempos[bar]) })
+  for bar, verdict in judge_playing(tune_score(seed), bars, room) {
+    // The last bar is timed over three of its four beats, which scales its error up.
+    max_error = if bar == 7 { 50_000 * 4 / 3 } else { 50_000 }
+    expect verdict is :timed(micros) and (micros - 240_000_000 / tempos[bar]).abs() <= max_error
+  }
+}
+
+test "slow staccato in a noisy room isn't taken for one long rest, nor the noise for a note" {
+  bars = all_bars.map(bar => Played { bar, tempo: 80.0 })
+  seed = each(0, 8)
+  room = Room { seed, held_share: each(0.4, 0.2), noise: 0.06 }
+  expect outline(judge_playing(tune_score(seed), bars, room)) == "80 80 80 80 80 80 80 80"
+}
+
+test "a soft note is timed from its start, under the echo of a loud one" {
+  bars = all_bars.map(bar => Played { bar, tempo: 100.0 })
+  room = Room { seed: each(0..4), held_share: 1.0, echo_seconds: 0.12 }
+  for verdict in judge_playing(tune_score(9), bars, room) {
+    expect verdict is :timed(micros) and (micros - 2_400_000).abs() <= 50_000
+  }
+}
+
+test "a repeat may be taken or skipped, with its first ending" (seed: Int, is_noisy: Bool) {
+  written = tune_score(1, "repeat 1 3 ending 3\nrepeat 7 8")
+  room = Room { seed, noise: if is_noisy { 0.06 } else { 0.0 } }
+  expect outline(judge_playing(written, steady([0, 1, 2, 0, 1, 3, 4, 5, 6, 7]), room))
+    == "120 120 120 120 120 120 120 120 120 120 skipped skipped"
+  expect outline(judge_playing(written, steady([0, 1, 3, 4, 5, 6, 7, 6, 7]), room))
+    == "120 120 skipped skipped skipped 120 120 120 120 120 120 120"
+}
+
+test "bars that are left out where no repeat is marked are poor, and never skipped" {
+  expect outline(judge_playing(tune_score(1), steady([0, 1, 2, 5, 6, 7])))
+    == "120 120 120 poor poor 120 120 120"
+}
+
+test "rests get no tempo, whether or not the player counts them out" {
+  bars = each(steady(all_bars), steady([0, 1, 2, 5, 6, 7]))
+  expect outline(judge_playing(tune_score(1, rest_bars: [3, 4]), bars))
+    == "120 120 120 rest rest 120 120 120"
+}
+
+test "a bar that's half rest gets no tempo, and one with less rest does" {
+  notes = "a 4 1 1 C\na 4 3 1 D\na 5 1 1 E\na 5 3 1 F\na 5 4 1/2 D"
+  expect outline(judge_playing(tune_score(1, notes, [3, 4]), steady(all_bars)))
+    == "120 120 120 rest 120 120 120 120"
+}
+
+type BarPosition = Int where 0 <= it < 8
+
+test "a bar of wrong notes or of silence gets no tempo, and no other bar gets a wrong one" (
+  seed: Int,
+  bad_bar: BarPosition,
+  is_silent: Bool,
+) {
+  var bars = steady(all_bars)
+  bars[bad_bar].manner = if is_silent { :silent } else { :wrong_notes }
+  verdicts = judge_playing(tune_score(seed), bars, Room { seed })
+  expect verdicts[bad_bar] == :poor
+  for bar, verdict in verdicts {
+    if (bar - bad_bar).abs() > 1 { expect verdict is :timed(_) }
+    if verdict is :timed(micros) { expect (micros - 2_000_000).abs() <= 50_000 }
+  }
+}
+
+test "a page turn is a stop, and a change of tempo isn't" {
+  var bars = steady(all_bars)
+  bars.insert(3, Played { bar: 0, tempo: 60.0, manner: :silent })
+  expect outline(judge_playing(tune_score(1), bars)) == "120 120 stop 120 120 120 120 120"
+
+  bars = all_bars.map(bar => Played { bar, tempo: if bar is 3 | 4 { 40.0 } else { 120.0 } })
+  expect outline(judge_playing(tune_score(1), bars)) == "120 120 120 40 40 120 120 120"
+}
+
+test "a recording of silence, or of one frame, gets no tempo" {
+  written = tune_score(1)
+  text = each(performer.record(written, 1, steady(all_bars), Room {}), "0 1 0 0 0 0 0 0 0 0 0 0 0")
+  judged = judge(written, route.unfold(written), 0, recording.parse(text))
+  expect judged.verdicts == List.filled(8, Verdict.poor)
+}
