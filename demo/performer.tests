@@ -1,4 +1,3 @@
-import /src/chroma
 import /src/recording
 import /src/score
 
