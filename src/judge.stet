@@ -2,7 +2,7 @@
 import ./align
 import ./grid { Grid, Sounds }
 import ./listen { HeardBar }
-import ./recording { Recording }
+import ./recording { Recording, Time, max_time }
 import ./route { Route }
 import ./score { Bar, Score }
 import ./timeline
@@ -10,16 +10,24 @@ import ./timeline
 // With fewer frames than this between two onsets, their rounding would swamp the tempo.
 const min_span_frames = 4
 
-pub type Verdict =
-  | timed(Int)  // the microseconds that the whole bar takes, at the tempo that was heard
-  | rest        // half of the bar or more is rest
-  | skipped     // the player didn't take this repeat
-  | poor        // the recording doesn't match the score here
-  | held        // too few changes of pitch were heard to time it
-  | stop        // the player seems to have stopped in it
+// Microseconds. A bar is timed over at least half of its length.
+pub type BarTime = Int where 0 <= it <= 2 * max_time
 
-// Has a verdict for each visit of the route. `cost` is the alignment's.
-pub data Judged { verdicts: List<Verdict>, cost: Int }
+pub type Verdict =
+  | timed(BarTime)  // the microseconds that the whole bar takes, at the tempo that was heard
+  | rest            // half of the bar or more is rest
+  | skipped         // the player didn't take this repeat
+  | poor            // the recording doesn't match the score here
+  | held            // too few changes of pitch were heard to time it
+  | stop            // the player seems to have stopped in it
+
+// Has a verdict for each visit of the route. `cost` is the alignment's, and `frame_time` is the
+// average time from one frame of the recording to the next.
+pub data Judged { verdicts: List<Verdict>, cost: Int, frame_time: Time }
+
+pub fn Judged.time(self, visit: Size) -> BarTime? {
+  if @verdicts.get(visit) is some(:timed(micros)) { micros } else { none }
+}
 
 pub type TooManyMoments {}
 
@@ -31,7 +39,11 @@ pub fn judge(score: Score, route: Route, part: Size, recording: Recording) -> Ju
   bars = route.bars(score)
   rest_ticks = route.visits.map(visit => line.rest_ticks[visit.bar])
   heard = listen.listen(recording, bars, line.moments, alignment.path)
-  Judged { verdicts: verdicts(bars, rest_ticks, heard), cost: alignment.cost }
+  Judged {
+    verdicts: verdicts(bars, rest_ticks, heard),
+    cost: alignment.cost,
+    frame_time: recording.frame_time(),
+  }
 }
 
 // Each list has an item for each visit of the route.

@@ -6,10 +6,16 @@ import ./grid { Sounds }
 import ./lines { Mistake }
 
 // Microseconds. There's room for times that count from 1970.
-pub type Time = Int where 0 <= it <= 10_000_000_000_000_000
+pub const max_time = 10_000_000_000_000_000
+pub type Time = Int where 0 <= it <= max_time
 
 // `parse` refuses times that don't rise.
 pub data Recording { times: List<Time>, frames: Sounds } where times.size == frames.size
+
+// The average time from one frame to the next.
+pub fn Recording.frame_time(self) -> Time {
+  if @times.size == 1 { 0 } else { (@times[@times.size - 1] - @times[0]) / (@times.size - 1) }
+}
 
 type Strengths = [F32; 12]
 
