@@ -82,7 +82,7 @@ fn verdict(bar: Bar, rest_ticks: Int, heard: HeardBar?) -> Verdict {
 fn find_stops(bars: [Bar], verdicts: [Verdict]) -> Set<Int> {
   var timed = List<(Int, F64)>(), stops = Set<Int>()
   for i, verdict in verdicts {
-    if verdict is :timed(micros) { timed.push((i, bars[i].tempo(micros))) }
+    if verdict is :timed(micros) { timed.push((i, score.tempo(bars[i].ticks(), micros))) }
   }
 
   for at, (i, tempo) in timed {

@@ -20,6 +20,7 @@ data Options {
   score: cli.File,  // the score's note list
   // each player's pitch-class strengths, in the order of the score's parts
   recordings: List<cli.File>,
+  passages: Size = 5,  // how many passages to describe
 } where recordings.size == part_count, "expected a score and four recordings"
 
 Options is cli.Cli { score as "SCORE", recordings as "RECORDING" }
@@ -50,7 +51,7 @@ fn run(options: Options) {
     part => judge_file(written, unfolded, part, options.recordings[part].path()),
   )
 
-  text = Findings { score: written, route: unfolded, players }.report()
+  text = Findings { score: written, route: unfolded, players }.report(options.passages)
   io.with_stdout(add => add(text)) catch e {
     fail Failure { exit_code: 3, message: "the output is incomplete: {e}" }
   }

@@ -43,17 +43,19 @@ fn plain_cost(part: Size) -> Text {
   "{plain.align(Grid { frames, moments: line.sounds(), skips: line.skips }).cost}".pad_start(14)
 }
 
-test "reports each player's tempo by bar" with scenarios {
+test "reports each player's tempo by bar, and what to discuss" with scenarios {
   with_quartet(() => {
     record(0, [(0, 120), (0, 120), (1, 150), (2, 150)])
     record(2, [(0, 120), (1, 100), (2, 100)])
     expected = """
       Tempo in beats a minute
-      bar       v1   v2       va    vc
-      1        120  120      120   120
-      1 again  120  120  skipped   120
-      2        150  120      100  rest
-      3        150  120      100   120
+      bar       v1   v2       va    vc   apart
+      1        120  120      120   120  0.00 s
+      1 again  120  120  skipped   120  0.00 s
+      2        150  120      100  rest  0.40 s  < 1
+      3        150  120      100   120  0.40 s  < 1
+        apart: the time from the first player to finish the bar to the last
+        <: they would drift apart here, and the worst passage is 1
         rest: half of the bar or more is rest
         skipped: the player didn't take the repeat
 
@@ -63,8 +65,46 @@ test "reports each player's tempo by bar" with scenarios {
       va               100           3          0  {plain_cost(2)}
       vc               120           3          0  {plain_cost(3)}
 
+      Worth discussing
+      *  The repeat of bar 1 is taken by v1, v2, vc, and skipped by va.
+      1. In bars 2 to 3, v1 would get 0.80 s ahead of va.
+         Tempos: v1 150, v2 120, va 100
+
       """
     expect run_command(all_files) == CommandResult { stdout: expected }
+  })
+}
+
+test "players who agree have nothing to discuss, even if they all skip the repeat" with scenarios {
+  with_quartet(() => {
+    together = "\nThe players stay together in the bars that could be compared.\n"
+    expect run_command(all_files).stdout.ends_with(together)
+    for part in 0..4 { record(part, [(0, 120), (1, 100), (2, 100)]) }
+    expect run_command(all_files).stdout.ends_with(together)
+  })
+}
+
+test "recordings that don't match aren't said to agree, or to skip a repeat" with scenarios {
+  with_quartet(() => {
+    write_file("silent.csv", "0 0 0 0 0 0 0 0 0 0 0 0 0")
+    output = run_command("score 0.csv silent.csv silent.csv silent.csv").stdout
+    expect output.ends_with(
+      "\nNo bar has a tempo from two players, so there's nothing to compare.\n"
+    )
+  })
+}
+
+test "--passages says how many to describe" with scenarios {
+  with_quartet(() => {
+    record(0, [(0, 75), (0, 120), (1, 120), (2, 200)])
+    record(1, [(0, 75), (0, 120), (1, 120), (2, 120)])
+    expected = """
+      1. In bar 1, va would get 0.60 s ahead of v1.
+         Tempos: v1 75, v2 75, va 120, vc 120
+      The table marks 1 more passage.
+
+      """
+    expect run_command("--passages 1 {all_files}").stdout.ends_with(expected)
   })
 }
 

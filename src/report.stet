@@ -1,14 +1,18 @@
 // Puts the findings into words and tables.
 import sorted
 import unicode { Align }
+import ./drift { Passage }
 import ./judge { Judged, Verdict }
-import ./route { Route }
-import ./score { Bar, Score }
+import ./route { Detour, Route }
+import ./score { Bar, Score, tempo }
 
 // `players` is in the order of the score's parts.
 pub data Findings { score: Score, route: Route, players: List<Judged> }
 
-pub fn Findings.report(self) -> Text { [@bar_table() + @legend(), @player_table()].join("\n") }
+pub fn Findings.report(self, max_passages: Size) -> Text {
+  passages = drift.passages(@players, @route.visits.size)
+  [@bar_table(passages) + @legend(), @player_table(), @agenda(passages, max_passages)].join("\n")
+}
 
 fn Findings.name(self, player: Size) -> Str { @score.parts[player].name }
 
@@ -18,22 +22,40 @@ fn Findings.label(self, visit: Size) -> Text {
   if @route.visits[visit].is_second_time { "{@bar(visit).name} again" } else { @bar(visit).name }
 }
 
-fn Findings.bar_table(self) -> Text {
-  var rows: List<List<Text>> = [["bar"] + @score.parts.map(part => part.name)]
+fn Findings.bar_table(self, passages: [Passage]) -> Text {
+  var rows: List<List<Text>> = [["bar"] + @score.parts.map(part => part.name) + ["apart"]]
   for visit in 0..@route.visits.size {
     var row: List<Text> = [@label(visit)]
     for player in @players {
       verdict = player.verdicts[visit]
       row.push(
-        if verdict is :timed(micros) { @bar(visit).tempo(micros).to_fixed(0) } else { "{verdict}" }
+        if verdict is :timed(micros) {
+          tempo(@bar(visit).ticks(), micros).to_fixed(0)
+        } else {
+          "{verdict}"
+        }
       )
     }
 
+    if drift.bar_gap(@players, visit) is some(gap) { row.push(seconds(gap)) }
     rows.push(row)
   }
 
-  "Tempo in beats a minute\n" + unicode.format_table(rows, [:left, :right, :right, :right, :right])
+  for rank, passage in passages {
+    for visit in passage.start..passage.end { rows[visit + 1].push("< {rank + 1}") }
+  }
+
+  "Tempo in beats a minute\n"
+    + unicode.format_table(rows, [:left, :right, :right, :right, :right, :right])
+    + "  apart: the time from the first player to finish the bar to the last\n"
+    + if passages.is_empty() {
+      ""
+    } else {
+      "  <: they would drift apart here, and the worst passage is 1\n"
+    }
 }
+
+fn seconds(micros: Int) -> Text { "{(F64(micros) / 1e6).to_fixed(2)} s" }
 
 table explanation(verdict: Verdict) -> Str {
   :timed(_) => "the bar has a tempo"
@@ -64,7 +86,7 @@ fn Findings.player_table(self) -> Text {
   for index, player in @players {
     var tempos = List<F64>()
     for visit, verdict in player.verdicts {
-      if verdict is :timed(micros) { tempos.push(@bar(visit).tempo(micros)) }
+      if verdict is :timed(micros) { tempos.push(tempo(@bar(visit).ticks(), micros)) }
     }
 
     median = sorted.quantiles(tempos, [0.5]).map(found => found[0].to_fixed(0)) else "none"
@@ -78,4 +100,68 @@ fn Findings.player_table(self) -> Text {
   }
 
   unicode.format_table(rows, [:left, :right, :right, :right, :right]) + warnings
+}
+
+fn Findings.agenda(self, passages: [Passage], max_passages: Size) -> Text {
+  var text = ""
+  for detour in @route.detours { text.add(@repeat_dispute(detour) else "") }
+  for rank, passage in passages.first_items(max_passages) {
+    text.add("{rank + 1}. {@describe(passage)}")
+  }
+
+  if passages.size > max_passages {
+    text.add(
+      "The table marks {(passages.size - max_passages).with_noun("more passage", "more passages")}.\n"
+    )
+  }
+
+  if not text.is_empty() { return "Worth discussing\n{text}" }
+  can_compare = any visit in 0..@route.visits.size { drift.bar_gap(@players, visit) is not none }
+  if can_compare {
+    "The players stay together in the bars that could be compared.\n"
+  } else {
+    "No bar has a tempo from two players, so there's nothing to compare.\n"
+  }
+}
+
+// Returns a line if some players took this repeat and others didn't. An alignment has to go one way
+// or the other even through rests or noise, so it only counts for a player with a tempo there.
+fn Findings.repeat_dispute(self, detour: Detour) -> Text? {
+  first_time = detour.start - (detour.repeat.ending - detour.repeat.first)
+  var takers = List<Str>(), skippers = List<Str>()
+  for index, player in @players {
+    (before, within) =
+      (player.verdicts[first_time..detour.start], player.verdicts[detour.start..detour.end])
+    if within.any(verdict => verdict is :timed(_)) { takers.push(@name(index)) }
+    if within.has(:skipped) and before.any(verdict => verdict is :timed(_)) {
+      skippers.push(@name(index))
+    }
+  }
+
+  if takers.is_empty() or skippers.is_empty() { return none }
+  bars = bar_range(@score.bars[detour.repeat.first].name, @score.bars[detour.repeat.end - 1].name)
+  "*  The repeat of {bars} is taken by {takers.join(", ")}, and skipped by {skippers.join(", ")}.\n"
+}
+
+fn Findings.describe(self, passage: Passage) -> Text {
+  var tempos = List<Text>()
+  for index, player in @players {
+    var ticks = 0, micros = 0, is_complete = true
+    for visit in passage.start..passage.end {
+      ticks += @bar(visit).ticks()
+      if player.time(visit) is some(time) { micros += time } else { is_complete = false }
+    }
+
+    if is_complete {
+      tempos.push("{@name(index)} {tempo(ticks, micros).to_fixed(0)}")
+    }
+  }
+
+  bars = bar_range(@label(passage.start), @label(passage.end - 1))
+  (ahead, behind) = (@name(passage.ahead), @name(passage.behind))
+  "In {bars}, {ahead} would get {seconds(passage.gap)} ahead of {behind}.\n   Tempos: {tempos.join(", ")}\n"
+}
+
+fn bar_range(first: Str, last: Str) -> Text {
+  if first == last { "bar {first}" } else { "bars {first} to {last}" }
 }

@@ -27,8 +27,8 @@ pub data Score { parts: List<Part>, bars: List<Bar>, repeats: List<Repeat> }
 
 pub fn Bar.ticks(self) -> Int { @end - @start }
 
-// In beats a minute, if the bar takes this many microseconds.
-pub fn Bar.tempo(self, micros: Int) -> F64 { F64(@ticks()) / ticks_per_beat * 60e6 / F64(micros) }
+// In beats a minute, if this many ticks take this many microseconds.
+pub fn tempo(ticks: Int, micros: Int) -> F64 { F64(ticks) / ticks_per_beat * 60e6 / F64(micros) }
 
 pub fn parse(text: Str) -> Score {
   var reader = Reader {}
