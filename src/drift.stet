@@ -21,7 +21,8 @@ pub fn bar_gap(players: [Judged], visit: Size) -> Int? {
   (try times.max()) - (try times.min())
 }
 
-// Both players have a tempo in every bar, and the gap is what their times differ by in all.
+// In every bar both players have a tempo, and `ahead` is the faster. The gap is what their times
+// differ by in all.
 spec fn is_real(players: [Judged], passage: Passage) -> Bool {
   passage.ahead < players.size
     and passage.behind < players.size
@@ -30,8 +31,9 @@ spec fn is_real(players: [Judged], passage: Passage) -> Bool {
     and passage.end <= players[passage.ahead].verdicts.size
     and passage.end <= players[passage.behind].verdicts.size
     and every visit in passage.start..passage.end {
-      players[passage.ahead].verdicts[visit] is :timed(_)
-        and players[passage.behind].verdicts[visit] is :timed(_)
+      players[passage.ahead].verdicts[visit] is :timed(quicker)
+        and players[passage.behind].verdicts[visit] is :timed(slower)
+        and quicker < slower
     }
     and passage.gap
       == time_over(players[passage.behind], passage.start, passage.end)
@@ -86,8 +88,14 @@ fn passages_from(players: [Judged], ahead: Size, behind: Size, start: Size) -> L
 
   var found = List<Passage>(), ahead_time = 0, behind_time = 0
   for visit in start..start + max_passage_bars {
-    ahead_time += players[ahead].time(visit) else break
-    behind_time += players[behind].time(visit) else break
+    quicker = players[ahead].time(visit) else break
+    slower = players[behind].time(visit) else break
+
+    // A bar in which the two are well within the tolerance separates one disagreement from the
+    // next.
+    if slower - quicker <= slower / (2 * tolerance_parts) { break }
+
+    (ahead_time, behind_time) = (ahead_time + quicker, behind_time + slower)
     gap = behind_time - ahead_time
     excess = gap - behind_time / tolerance_parts
     if excess >= min_excess {

@@ -26,7 +26,8 @@ test "players who slow down together, or who hardly differ, don't drift" {
   expect outline([], []) == ""
 }
 
-test "a passage ends at a bar with no tempo, or after eight bars" {
+test "a passage ends at a bar with no tempo or no disagreement, or after eight bars" {
+  expect outline([15, 15, 20, 15], [20; 4]) == "0..2: 0 by 10, 3..4: 0 by 5"
   expect outline([15, 15, 0, 15], [20; 4]) == "0..2: 0 by 10, 3..4: 0 by 5"
   expect outline([15; 10], [20; 10]) == "0..8: 0 by 40, 8..10: 0 by 10"
 }
