@@ -1,6 +1,7 @@
 // These tests run the real main on a simulated machine.
 import server/scenarios { CommandResult, read_file, run_command, start_command, write_file }
 import /demo/performer { Played, Room }
+import /demo/quartet
 import ./grid { Grid }
 import ./plain
 import ./timeline
@@ -72,6 +73,19 @@ test "reports each player's tempo by bar, and what to discuss" with scenarios {
 
       """
     expect run_command(all_files) == CommandResult { stdout: expected }
+  })
+}
+
+test "finds the habits of the demo's players" with scenarios {
+  scenarios.run(main, autostart: false, files: [("minuet", quartet.minuet)], () => {
+    for (name, text) in quartet.recordings() { write_file(name, text) }
+    output = run_command("minuet violin1 violin2 viola cello").stdout
+    expect output.contains("\n5            107      107   poor      106  0.03 s\n")
+    expect output.contains("\n9            126      107   rest      106  0.28 s  < 1\n")
+    expect output.contains("1 to 8a is taken by violin1, violin2, viola, and skipped by cello.")
+    expect output.contains("1. In bars 9 to 12, violin1 would get 1.07 s ahead of cello.")
+    expect output.contains("2. In bars 14 to 15, violin1 would get 0.53 s ahead of violin2.")
+    expect not output.contains("\n3. ")
   })
 }
 
