@@ -9,6 +9,7 @@ import system
 import ./grid
 import ./judge { Judged }
 import ./lines { Mistake }
+import ./pace
 import ./recording
 import ./report { Findings }
 import ./route { Route }
@@ -21,6 +22,8 @@ data Options {
   // each player's pitch-class strengths, in the order of the score's parts
   recordings: List<cli.File>,
   passages: Size = 5,  // how many passages to describe
+  // first bring everyone to one basic tempo, to compare only how they shape the piece
+  same_pace: Bool,
 } where recordings.size == part_count, "expected a score and four recordings"
 
 Options is cli.Cli { score as "SCORE", recordings as "RECORDING" }
@@ -46,12 +49,24 @@ fn judge_file(written: Score, unfolded: Route, part: Size, path: Path) -> Judged
 fn run(options: Options) {
   written = parse_file(options.score.path(), text => score.parse(text))
   unfolded = route.unfold(written)
-  players = cores.map(
+  var players = cores.map(
     [0, 1, 2, 3],
     part => judge_file(written, unfolded, part, options.recordings[part].path()),
   )
 
-  text = Findings { score: written, route: unfolded, players }.report(options.passages)
+  if options.same_pace {
+    players = pace.equalize(players) catch _ {
+      fail Failure { exit_code: 1, message: "the tempos are too far apart for --same-pace" }
+    }
+  }
+
+  text = Findings {
+    score: written,
+    route: unfolded,
+    players,
+    is_same_pace: options.same_pace,
+  }.report(options.passages)
+
   io.with_stdout(add => add(text)) catch e {
     fail Failure { exit_code: 3, message: "the output is incomplete: {e}" }
   }

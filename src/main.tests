@@ -122,6 +122,18 @@ test "--passages says how many to describe" with scenarios {
   })
 }
 
+test "--same-pace forgives a player who is only faster throughout" with scenarios {
+  with_quartet(() => {
+    record(3, [(0, 150), (0, 150), (1, 150), (2, 150)])
+    expect run_command(all_files).stdout.contains("vc would get 0.40 s ahead")
+
+    output = run_command("--same-pace {all_files}").stdout
+    expect output.starts_with("Tempo in beats a minute, after bringing everyone to one basic tempo")
+    expect output.contains("\n2        126  126  126  rest  0.00 s\n")
+    expect output.contains("The players stay together")
+  })
+}
+
 test "recordings in the wrong order get a warning, and no tempos" with scenarios {
   with_quartet(() => {
     output = run_command("score 1.csv 0.csv 2.csv 3.csv").stdout

@@ -7,7 +7,7 @@ import ./route { Detour, Route }
 import ./score { Bar, Score, tempo }
 
 // `players` is in the order of the score's parts.
-pub data Findings { score: Score, route: Route, players: List<Judged> }
+pub data Findings { score: Score, route: Route, players: List<Judged>, is_same_pace: Bool }
 
 pub fn Findings.report(self, max_passages: Size) -> Text {
   passages = drift.passages(@players, @route.visits.size)
@@ -45,7 +45,8 @@ fn Findings.bar_table(self, passages: [Passage]) -> Text {
     for visit in passage.start..passage.end { rows[visit + 1].push("< {rank + 1}") }
   }
 
-  "Tempo in beats a minute\n"
+  scaling = if @is_same_pace { ", after bringing everyone to one basic tempo" } else { "" }
+  "Tempo in beats a minute{scaling}\n"
     + unicode.format_table(rows, [:left, :right, :right, :right, :right, :right])
     + "  apart: the time from the first player to finish the bar to the last\n"
     + if passages.is_empty() {

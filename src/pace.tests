@@ -1,0 +1,37 @@
+// Each number is a bar's time in milliseconds, and 0 is a rest.
+fn equalized(times: [List<Int>]) -> List<List<Int>> {
+  players = times.map(bars => {
+    verdicts = bars.map(ms => if ms == 0 { Verdict.rest } else { Verdict.timed(ms * 1000) })
+    Judged { verdicts, cost: 0, frame_time: 0 }
+  })
+
+  equalize(players).map(player => {
+    List.filled_by(player.verdicts.size, visit => ((player.time(visit) else 0) + 500) / 1000)
+  })
+}
+
+test "players meet in the middle, and keep their own shaping" {
+  expect equalized([[900, 900, 1800], [1100, 1100, 1100]])
+    == [[1000, 1000, 2000], [1000, 1000, 1000]]
+}
+
+test "someone who rests through the slow bars isn't taken for a fast player" {
+  times: List<List<Int>> = [[500, 2000, 2000], [500, 0, 0]]
+  expect equalized(times) == times
+}
+
+test "players are brought together even if they share different bars" {
+  [a, b, c] =
+    equalized([[900, 900, 900], [1000, 1000, 0], [0, 0, 1200]]) else panic("three players")
+  expect (a[0] - b[0]).abs() <= 5 and (a[2] - c[2]).abs() <= 5
+}
+
+test "a player with nobody to compare with is left alone" {
+  times: List<List<Int>> = [[900, 0], [0, 1100], [0, 0]]
+  expect equalized(times) == times
+}
+
+test "times that can't be scaled are refused" {
+  huge = 10_000_000_000_000
+  expect equalized([[1, huge], [huge, 0]]) fails TooFarApart {}
+}
