@@ -51,14 +51,14 @@ fn verdicts(bars: [Bar], rest_ticks: [Int], heard: [HeardBar?]) -> List<Verdict>
   require rest_ticks.size == bars.size, heard.size == bars.size
   claim result.size == bars.size
 
-  // A bar only gets a tempo if the player has notes for most of it, played at least three quarters
+  // A bar only gets a tempo if the player has notes for most of it, played at least nine tenths
   // of them, and played little else.
   claim every i in 0..bars.size {
     if result[i] is :timed(_) {
       2 * rest_ticks[i] < bars[i].end - bars[i].start
         and heard[i] is some(bar)
-        and 4 * (bar.tally.notes - bar.tally.missed_notes) >= 3 * bar.tally.notes
-        and 4 * bar.tally.stray_frames <= bar.tally.stray_frames + bar.tally.fitting_frames
+        and 10 * (bar.tally.notes - bar.tally.missed_notes) >= 9 * bar.tally.notes
+        and 10 * bar.tally.stray_frames <= bar.tally.stray_frames + bar.tally.fitting_frames
     }
   }
 

@@ -132,3 +132,17 @@ test "a recording of silence, or of one frame, gets no tempo" {
   judged = judge(written, route.unfold(written), 0, recording.parse(text))
   expect judged.verdicts == List.filled(8, Verdict.poor)
 }
+
+test "a player who breaks off, goes back or leaves bars out gets no wrong tempo" {
+  bars = each(
+    steady([0, 1, 2, 3, 4]),
+    steady([0, 1, 2, 3, 2, 3, 4, 5, 6, 7]),
+    steady([0, 1, 2, 5, 6, 7]),
+  )
+  seed = each(-1, 55, 178, 180)
+  verdicts = judge_playing(tune_score(seed), bars, Room { seed })
+  expect verdicts[0] is :timed(_)
+  for verdict in verdicts {
+    if verdict is :timed(micros) { expect (micros - 2_000_000).abs() <= 50_000 }
+  }
+}

@@ -23,9 +23,9 @@ pub data Span { ticks: Ticks, time: Time, frames: Size }
 
 pub data HeardBar { tally: Tally, span: Span? }
 
-// More than a quarter of the notes are missing, or more than a quarter of what sounds is wrong.
+// More than a tenth of the notes are missing, or more than a tenth of what sounds is wrong.
 pub fn Tally.is_poor(self) -> Bool {
-  4 * @missed_notes > @notes or 3 * @stray_frames > @fitting_frames
+  10 * @missed_notes > @notes or 9 * @stray_frames > @fitting_frames
 }
 
 // A stretch of the path that stays in one bar and on the same pitch classes. `onset` is the frame
@@ -94,6 +94,7 @@ fn runs_along(frames: [Chroma], moments: [ScoreMoment], path: [Cell]) -> List<Ru
     for frame in own_frames {
       if start.pitches != 0 and fits(frame, written) {
         tally.fitting_frames += 1
+        ringing = start.pitches  // From here on, the note before is a stray one.
       } else if has_other_note(frame, start.pitches | ringing) {
         tally.stray_frames += 1
       }
@@ -101,7 +102,6 @@ fn runs_along(frames: [Chroma], moments: [ScoreMoment], path: [Cell]) -> List<Ru
 
     if start.pitches != 0 {
       (tally.notes, tally.missed_notes) = (1, Int(tally.fitting_frames == 0))
-      ringing = start.pitches
       if first_good_fit(own_frames, written) is some(at) and runs.last() is some(before) {
         onset = find_onset(frames, first_frame + at, before, start.pitches)
       }

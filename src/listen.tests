@@ -6,11 +6,13 @@ import ./route
 import ./score
 import ./timeline
 
-// `written` has a letter or a dot for each beat, in bars of four. There are ten frames a second.
-fn listen_to(written: Str, frames: [Chroma]) -> List<HeardBar> {
-  var text = "parts a b c d\nbars 1-{written.size / 4} 4\n"
+// `written` has a letter or a dot for each beat. There are ten frames a second.
+fn listen_to(written: Str, frames: [Chroma], meter: Int = 4) -> List<HeardBar> {
+  var text = "parts a b c d\nbars 1-{written.size / meter} {meter}\n"
   for beat, letter in written.char_list() {
-    if letter != '.' { text.add("a {beat / 4 + 1} {beat % 4 + 1} 1 {letter}\n") }
+    if letter != '.' {
+      text.add("a {beat / meter + 1} {beat % meter + 1} 1 {letter}\n")
+    }
   }
 
   parsed = score.parse(text)
@@ -21,8 +23,8 @@ fn listen_to(written: Str, frames: [Chroma]) -> List<HeardBar> {
 }
 
 // The beats and the frames in each bar's span. `played` has a letter or a dot for each frame.
-fn spans(written: Str, played: Str) -> Text {
-  listen_to(written, tune(played.replace(" ", "")))
+fn spans(written: Str, played: Str, meter: Int = 4) -> Text {
+  listen_to(written, tune(played.replace(" ", "")), meter)
     .map(bar => {
       if bar.tally.is_poor() { return "poor" }
       span = bar.span else return "none"
@@ -57,14 +59,18 @@ test "a bar with wrong notes is poor, and its neighbors aren't timed from its ba
   expect spans("CDEFGAGACDEF", ". CC DD EE FF BBBBBBBB CC DD EE FF .") == "3:6 poor 2:4"
 }
 
-test "one wrong note in four is borne, and two aren't" {
-  expect spans("CDEF", ". CCCC BBB EEEE FFFF .") == "3:11"
-  expect spans("CDEF", ". CCCC AAA BBB FFFF .") == "poor"
+test "one wrong note in ten is borne, and one in nine isn't" {
+  expect spans("CDEFGCDEFG", ". CCC BB EEE FFF GGG CCC DDD EEE FFF GGG .", 10) == "9:26"
+  expect spans("CDEFGCDEF", ". CCC BB EEE FFF GGG CCC DDD EEE FFF .", 9) == "poor"
+}
+
+test "a bar with an extra note is poor" {
+  expect spans("CDEF", ". CCC DDD EEE DDD EEE FFF .") == "poor"
 }
 
 test "the note after a wrong one isn't timed, since it may have come early" {
-  expect spans("CDEF", ". CCCC DDDD BBB FFFF .") == "1:4"
-  expect spans("CDEF", ". CCCC DDDD FFFF FFFF .") == "1:4"
+  expect spans("CDEFGCDEFG", ". CCC DDD EEE FFF GGG CCC DDD EEE BB GGG .", 10) == "7:21"
+  expect spans("CDEFGCDEFG", ". CCC DDD EEE FFF GGG CCC DDD EEE GGG GGG .", 10) == "7:21"
 }
 
 test "a bar that's left out is poor" {
