@@ -4,6 +4,11 @@
 - **How much rest silences a bar?** SPEC.md says that a bar "in which a player rests" gets no
   tempo. Taken at its strictest, one eighth rest would do, and an accompanying part would hardly
   ever be judged. Here a player rests in a bar when half of it or more is rest.
+- **What's a poor match?** Here, more than a tenth of the bar's notes weren't heard, or more than a
+  tenth of the frames with a note in them have a wrong one. So one wrong note in a simple bar costs
+  it its tempo. That was chosen with simulated players, and real recordings may call for another limit.
+- **Is a da capo a marked repeat?** Here it isn't. Repeats can't nest or overlap, so a da capo has to
+  be written out as further bars.
 
 ## Rules that must always hold
 1. The alignment is the cheapest one, and its cost is exactly the plain version's, in integers.
@@ -11,3 +16,21 @@
 3. The score jumps only where a repeat is marked, and then over exactly that repeat.
 4. A bar in which I rest, or which my recording matches poorly, gets no tempo.
 5. I'm never said to drift in a bar where I have no tempo, or from someone who has my tempo.
+
+## Other rules
+- A bar is timed between the first and the last change of pitch that's heard in it, counting the next
+  downbeat. If those span less than half of the bar, or fewer than four frames, it's `held`.
+- A bar line beside a poor bar isn't used for timing, and nor is the note after a missed one.
+- A bar that's less than half as fast as the nearest timed bars on both sides is a `stop`, and gets no
+  tempo. A long fermata counts as one.
+- A player needn't count out rests. A bar that's half rest says `rest` even in a skipped repeat.
+- Sound at about a hundredth of a recording's loud level, or less, counts as silence.
+- Octaves are ignored, and a note's start and end are rounded to 1/240 of a beat.
+- A repeat is played once or twice. Someone who skips it also skips its first ending. Each time
+  through is compared separately.
+- A player is only said to take or skip a repeat if they have a tempo in one of its bars.
+- A passage is up to eight bars in which one player is over 2% faster than another in each. Their gap
+  has to exceed 4% of the time by 0.1 s and a frame of each recording. Passages are ranked by how far
+  it exceeds the 4%, and don't overlap.
+- A score may have 250,000 beats and as many bars. A recording may have 4,000,000 frames, and a part
+  as many moments, so that a cost fits in 32 bits.
