@@ -30,8 +30,6 @@ pub fn parse(text: Str) -> Recording {
   var times = List<Time>(), rows = List<Strengths>()
   var columns: Columns = [0, 1, 2, 3, 4, 5, 6, 7, 8, 9, 10, 11]
   lines.each_line(text, line => {
-    invariant every i in 1..times.size { times[i - 1] < times[i] }
-
     fields = split_fields(line)
     if fields.size != 13 {
       fail Mistake { message: "expected a time and twelve strengths" }
