@@ -1,5 +1,4 @@
 // A sound, as the share that each of the twelve pitch classes has in it.
-import arrays
 
 // The shares of C, C#, D and so on up to B, out of `whole`. They needn't add up to exactly that.
 pub type Chroma = [u8; 12]
@@ -53,7 +52,11 @@ pub fn of_pitches(pitches: PitchSet) -> Chroma {
 // cheapest path would put whole passages of staccato into a rest. If it were no cheaper, a long
 // silence could pass for a repeat that was skipped.
 pub fn accepted(pitches: PitchSet) -> Chroma {
-  if pitches == 0 { [17; 12] } else { arrays.map(of_pitches(pitches), share => max(share, 12)) }
+  if pitches == 0 { return [17; 12] }
+
+  var shares = of_pitches(pitches)
+  for edit share in shares { share = max(share, 12) }
+  shares
 }
 
 table natural_class(letter: u8) -> Int? {

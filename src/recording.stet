@@ -1,5 +1,4 @@
 // A player's recording, and the reader of its strengths. README.md describes the format.
-import arrays
 import sorted
 import ./chroma { Chroma }
 import ./grid { Sounds }
@@ -106,5 +105,9 @@ fn to_sounds(rows: [Strengths]) -> List<Chroma> {
 
   loud = sorted.quantiles(levels, [0.9]) else return List.filled(rows.size, chroma.silence)
   hiss = loud[0] / 100.0 / 12.0
-  rows.map(row => chroma.of_strengths(arrays.map(row, strength => F64(strength) + hiss)))
+  rows.map(row => {
+    var strengths = [hiss; 12]
+    for class, strength in row { strengths[class] += F64(strength) }
+    chroma.of_strengths(strengths)
+  })
 }
