@@ -7,8 +7,20 @@ import ./recording { Time }
 // Who has a tempo differs from bar to bar, so one round only gets close.
 const rounds = 8
 
+// No bar has gained a tempo or lost one.
+spec fn times_same_bars(before: Judged, after: Judged) -> Bool {
+  after.verdicts.size == before.verdicts.size and every i, verdict in before.verdicts {
+    if verdict is :timed(_) { after.verdicts[i] is :timed(_) } else { after.verdicts[i] == verdict }
+  }
+}
+
 // Scales each player's times, so that in a typical bar they equal the group's.
 pub fn equalize(players: [Judged]) -> List<Judged> {
+  claim if succeeds {
+    result.size == players.size
+      and every i, player in players { times_same_bars(player, result[i]) }
+  }
+
   var factors = List.filled(players.size, 1.0)
   for _ in 0..rounds {
     factors =
@@ -40,17 +52,7 @@ fn correction(players: [Judged], factors: [F64], index: Size) -> F64 {
 }
 
 fn scale(player: Judged, factor: F64) -> Judged {
-  // No bar gains a tempo or loses one.
-  claim if succeeds { result.verdicts.size == player.verdicts.size }
-  claim if succeeds {
-    every i, verdict in player.verdicts {
-      if verdict is :timed(_) {
-        result.verdicts[i] is :timed(_)
-      } else {
-        result.verdicts[i] == verdict
-      }
-    }
-  }
+  claim if succeeds { times_same_bars(player, result) }
 
   verdicts = player.verdicts.map(verdict => {
     :timed(micros) = verdict else return verdict
