@@ -13,6 +13,7 @@ pub data Room {
   held_share: F64 = 0.95,    // how much of its length a note is held for
   echo_seconds: F64 = 0.04,  // how long a sound takes to fade by half
   seed: Int = 0,
+  decimals: Int = 3,         // of each strength
 }
 
 // The times are in seconds.
@@ -45,7 +46,7 @@ pub fn record(score: Score, part: Size, bars: [Played], room: Room) -> Text {
     text.add((F64(frame) / room.frames_per_second).to_fixed(4))
     for class in 0..12 {
       ringing[class] = max(row[class], ringing[class] * fade)
-      text.add(",{(ringing[class] + room.noise * rng.float()).to_fixed(3)}")
+      text.add(",{(ringing[class] + room.noise * rng.float()).to_fixed(room.decimals)}")
     }
 
     text.add("\n")
