@@ -13,7 +13,7 @@ pub data Room {
   held_share: F64 = 0.95,    // how much of its length a note is held for
   echo_seconds: F64 = 0.04,  // how long a sound takes to fade by half
   seed: Int = 0,
-  decimals: Int = 3,         // of each strength
+  decimals: Int = 3,  // of each strength
 }
 
 // The times are in seconds.

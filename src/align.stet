@@ -1,27 +1,18 @@
 // Finds the cheapest path across a grid, without holding the whole table in memory.
 //
-// The table is cut into strips of columns, which are swept from left to right. A skip always leaves
-// from a strip's last column and lands on a strip's first, so the vector code needn't know about
-// skips. Of each strip we keep its last column, and a checkpoint every so many diagonals. To trace
-// the path back, only the tiles that it crosses are swept again from their checkpoints.
-import ./diagonals { Front, Planes, Strip, unreachable }
+// The table is cut into bands of frames, which are swept from the first to the last, and we keep
+// the row of totals above each. To trace the path back through a band, it's swept again, but only
+// over the strips that the path could have crossed.
+import ./costs { band_height, tile_height }
+import ./diagonals { Band, Column, Entries, Front, Row, Tops, unreachable }
 import ./grid { Alignment, Cell, Grid }
 import ./plain
+import ./strips { Strips, margin }
 
-pub type TileSide = Int where 1 <= it <= 4096
-
-// The defaults keep a sweep in the first-level cache. Tests use small tiles, to cross many edges.
-pub data Tile { columns: TileSide = 512, diagonals: TileSide = 2048 }
-
-// The columns `start..end`, after their sweep. `totals` has the last one's total for each frame,
-// and `sources` the positions of the strips that have a step into this one.
-type Swept {
-  start: Size,
-  end: Size,
-  sources: List<Size>,
-  totals: List<u32> = [],
-  checkpoints: List<Front> = [],
-}
+// How many steps of a sweep are kept for tracing back, at 4 KB each. A path that goes further in
+// one band is traced a piece at a time. Tests keep just a few, to cross many pieces.
+type KeptSteps = Int where 1 <= it <= 256
+const kept_steps = 256
 
 pub fn align(grid: Grid) -> Alignment {
   // Time never runs backward, in the recording or in the score.
@@ -37,124 +28,138 @@ pub fn align(grid: Grid) -> Alignment {
     }
   }
 
-  found = cheapest(grid, Tile {})
+  found = cheapest(grid, kept_steps)
   if not grid.allows_path(found.path) { panic("the alignment takes a step that isn't allowed") }
   found
 }
 
-fn cheapest(grid: Grid, tile: Tile) -> Alignment {
+fn cheapest(grid: Grid, kept: KeptSteps) -> Alignment {
   tested claim same as plain.align
 
-  planes = Planes.new(grid.frames, tile.columns)
-  var strips = cut_into_strips(grid, tile.columns)
-  for index in 0..strips.size { strips[index] = sweep(grid, planes, strips, index, tile) }
+  strips = Strips.new(grid)
+  count = strips.count()
+  var band = Band.new(strips, grid.frames.size)
 
-  var path: List<Cell> = [Cell { frame: grid.frames.size - 1, moment: grid.moments.size - 1 }]
-  var index = strips.size - 1
-  while trace_back(grid, planes, strips, index, tile, edit path) is some(frame) {
-    index = cheapest_source(strips, index, frame) else panic("a path left the table")
-    path.push(Cell { frame, moment: strips[index].end - 1 })
+  // It's the first band that may be short, so that the last one ends with the last frame.
+  band_count = grid.frames.size.ceil_div(band_height)
+  first_top = grid.frames.size - band_count * band_height
+  var rows: List<Row> = [Row.unreachable(count + 2 * margin)]
+  for index in 0..band_count {
+    band.open(grid.frames, first_top + index * band_height, strips, 0, count)
+    rows.push(band.last_row(strips, rows[index]))
+  }
+
+  var cell = Cell { frame: grid.frames.size - 1, moment: grid.moments.size - 1 }
+  var path = List<Cell>(), history = History { kept }
+  path.reserve(grid.frames.size + grid.moments.size)
+  for index in reverse 0..band_count {
+    // Totals only grow along a path, so it came into the band from a cell that's no dearer than
+    // this.
+    total = rows[index + 1].total(strips, cell.moment)
+    first = rows[index].firsts[margin..].find_where(each => each <= total) else 0
+    end = strips.of_column(cell.moment) + 1
+    band.open(grid.frames, first_top + index * band_height, strips, first, end)
+    history.restart(strips, edit band, rows[index], end + margin)
+    cell = trace_back(strips, edit band, rows[index], edit history, cell, edit path)
   }
 
   path.reverse()
-  Alignment { cost: strips[strips.size - 1].totals[grid.frames.size - 1], path }
+  Alignment { cost: rows[band_count].total(strips, grid.moments.size - 1), path }
 }
 
-fn cut_into_strips(grid: Grid, max_columns: TileSide) -> List<Swept> {
-  var edges: List<Int> = [0, grid.moments.size]
-  for skip in grid.skips { edges.extend([skip.from + 1, skip.to]) }
-  edges.sort()
+// What the steps of a band's second sweep started from. They're cut into pieces, of which `fronts`
+// has each one's front, and `steps` has the steps of one. A piece reaches a step into the next, so
+// that a tile and its left neighbor are in the same one.
+type History {
+  kept: KeptSteps,
+  end: Size = 0,
+  fronts: List<Front> = [],
+  piece: Size? = none,
+  steps: List<(Entries, Tops)> = [],
+}
 
-  var strips = List<Swept>()
-  for i in 1..edges.size {
-    for start in edges[i - 1]..edges[i] by max_columns {
-      sources: List<Size> = if start == 0 { [] } else { [strips.size - 1] }
-      strips.push(Swept { start, end: min(start + max_columns, edges[i]), sources })
-    }
+// Gets ready for the steps before `end`.
+fn History.restart(edit self, strips: Strips, edit band: Band, above: Row, end: Size) {
+  (@end, @piece) = (end, none)
+  @fronts.clear()
+  var front = Front.new(band.first_strip)
+  while front.step + @kept + 1 < end {
+    @fronts.push(front)
+    _ = front.sweep(strips, edit band, above, front.step + @kept, (_, _) => {})
   }
 
-  for skip in grid.skips {
-    from = strips.partition_point(strip => strip.end <= skip.from)
-    to = strips.partition_point(strip => strip.end <= skip.to)
-    strips[to].sources.push(from)
+  @fronts.push(front)
+}
+
+// Makes sure that `steps` has this step and the one before, and returns this one's position.
+fn History.seek(edit self, strips: Strips, edit band: Band, above: Row, step: Size) -> Size {
+  piece = max(step - 1 - band.first_strip, 0) / @kept
+  start = @fronts[piece].step
+  if @piece != piece {
+    var front = copy @fronts[piece]
+    @piece = piece
+    @steps.clear()
+    _ = front.sweep(strips, edit band, above, min(start + @kept + 1, @end), (entries, tops) => {
+      @steps.push((entries, tops))
+    })
   }
 
-  strips
+  step - start
 }
 
-// Of the strips that lead into this one, the first with the lowest total at this frame.
-fn cheapest_source(strips: [Swept], index: Size, frame: Size) -> Size? {
-  strips[index].sources.min_by(source => strips[source].totals[frame])
-}
-
-// The strip's sources have to be swept already.
-fn open_strip(grid: Grid, strips: [Swept], index: Size) -> Strip {
-  strip = strips[index]
-  var entries = List.filled(grid.frames.size, unreachable)
-  for source in strip.sources {
-    for frame, total in strips[source].totals { entries[frame] = min(entries[frame], total) }
-  }
-
-  // A path starts for nothing, just outside the first cell.
-  Strip.new(grid.moments[strip.start..strip.end], entries, if index == 0 { 0 } else { unreachable })
-}
-
-fn sweep(grid: Grid, planes: Planes, strips: [Swept], index: Size, tile: Tile) -> Swept {
-  strip = open_strip(grid, strips, index)
-  columns = strips[index].end - strips[index].start
-  diagonal_count = grid.frames.size + columns - 1
-
-  var front = strip.first_front(), checkpoints = List<Front>(), totals = List<u32>()
-  totals.reserve(diagonal_count)
-  while front.diagonal < diagonal_count {
-    checkpoints.push(front)
-    end = min(front.diagonal + tile.diagonals, diagonal_count)
-    strip.sweep(planes, edit front, end, diagonal => totals.push(diagonal[columns]))
-  }
-
-  totals.remove_range(0, columns - 1)  // Those diagonals end above the table.
-  Swept { ..strips[index], totals, checkpoints }
-}
-
-// Extends `path` backward from its last cell, as far as it stays in this strip. Returns the frame
-// at which it came from another strip, or none if it has reached the table's first cell.
+// Adds the cells from `last` backward to `path`, as far as they're in this band. Returns the cell
+// before those, unless they reach the table's first.
 fn trace_back(
-  grid: Grid,
-  planes: Planes,
-  strips: [Swept],
-  index: Size,
-  tile: Tile,
+  strips: Strips,
+  edit band: Band,
+  above: Row,
+  edit history: History,
+  last: Cell,
   edit path: List<Cell>,
-) -> Size? {
-  strip = open_strip(grid, strips, index)
-  start = strips[index].start
-  var frame: Int = path[path.size - 1].frame, column = path[path.size - 1].moment - start
-  var history = List<u32>()
-  loop {
-    // `history` gets the diagonals from two before the checkpoint's up to the current cell's.
-    var front = copy strips[index].checkpoints[(frame + column) / tile.diagonals]
-    (first, stride) = (front.diagonal, front.last.size)
-    history.clear()
-    history.extend(front.older)
-    history.extend(front.last)
-    strip.sweep(planes, edit front, frame + column, diagonal => history.extend(diagonal))
+) -> Cell {
+  var frame: Int = last.frame, strip = strips.of_column(last.moment)
+  var column = last.moment - strips.starts[strip]
+  while frame >= band.top {
+    lane = margin - (frame - band.top) / tile_height
+    at = history.seek(strips, edit band, above, strip + margin - lane)
+    own = band.tile(strips, strip, lane, history.steps[at].0, history.steps[at].1)
 
-    while frame + column >= first {
-      if frame == 0 and start + column == 0 { return none }
-      at = (frame + column - first) * stride + column
-      (corner, left, above) = (history[at], history[at + stride], history[at + stride + 1])
+    // The strips with a step into this one, in the plain version's order, and their last columns.
+    var sources = List<(Size, Column)>(), outside: Column = [unreachable; tile_height + 1]
+    if strip > band.first_strip {
+      (entries, tops) = history.steps[at - 1]
+      sources.push((strip - 1, band.last_column(strips, strip - 1, lane, entries, tops)))
+    }
+
+    band.each_landing(strips, strip, lane, (from, totals) => sources.push((from, totals)))
+    for (_, totals) in sources {
+      for row in 0..=tile_height { outside[row] = min(outside[row], totals[row]) }
+    }
+
+    var row = (frame - band.top) % tile_height
+    while row >= 0 and column >= 0 {
+      cell = Cell { frame, moment: strips.starts[strip] + column }
+      path.push(cell)
+      if cell.frame == 0 and cell.moment == 0 { return cell }
+
+      before = if column > 0 { own[column - 1] } else { outside }
+      (corner, left, up) = (before[row], before[row + 1], own[column][row])
 
       // Ties are settled in the plain version's order.
-      if corner <= min(above, left) {
-        (frame, column) = (frame - 1, column - 1)
-      } else if above <= left {
-        frame -= 1
+      if corner <= min(up, left) {
+        (frame, row, column) = (frame - 1, row - 1, column - 1)
+      } else if up <= left {
+        (frame, row) = (frame - 1, row - 1)
       } else {
         column -= 1
       }
+    }
 
-      if column < 0 { return frame }
-      path.push(Cell { frame, moment: start + column })
+    if column < 0 {
+      strip = sources.min_by(source => source.1[row + 1])?.0 else panic("a path left the table")
+      column = strips.width(strip) - 1
     }
   }
+
+  Cell { frame, moment: strips.starts[strip] + column }
 }

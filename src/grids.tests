@@ -35,3 +35,31 @@ pub fn random_grid(seed: Int, frame_count: Size, moment_count: Size) -> Grid {
   for _ in 0..moment_count { moments.push(sounds[rng.below(sounds.size)]) }
   Grid { frames, moments, skips }
 }
+
+// Like a real one, it has the same sound in several moments running. The player goes through them,
+// takes some of the skips, and has a wrong sound now and then. So totals are far apart.
+pub fn played_grid(seed: Int, frame_count: Size, moment_count: Size) -> Grid {
+  loose = random_grid(seed, frame_count, moment_count)
+  var rng = random.new(seed), notes = tune("CDEF."), moments = List<Chroma>()
+  notes.push(loose.moments[0])
+  while moments.size < moment_count {
+    moments.grow_by(min(1 + rng.below(6), moment_count - moments.size), notes[rng.below(6)])
+  }
+
+  var played = List<Chroma>(), at = 0
+  while at < moment_count {
+    played.push(moments[at])
+    at = if loose.skips.first_where(skip => skip.from == at) is some(skip) and rng.chance(0.5) {
+      skip.to
+    } else {
+      at + 1
+    }
+  }
+
+  var frames = copy loose.frames
+  for index, edit frame in frames {
+    if rng.chance(0.9) { frame = played[index * played.size / frame_count] }
+  }
+
+  Grid { frames, moments, skips: loose.skips }
+}

@@ -78,6 +78,8 @@ fn strip_of(starts: [u32], column: Size) -> Size {
 
 pub fn Strips.count(self) -> Size { @starts.size - 1 }
 
+pub fn Strips.width(self, strip: Size) -> Width { @widths[margin + strip] }
+
 pub fn Strips.of_column(self, column: Size) -> Size { strip_of(@starts, column) }
 
 // The positions in `jumps` of those that leave from this strip.
