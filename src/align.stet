@@ -4,7 +4,7 @@
 // the row of totals above each. To trace the path back through a band, it's swept again, but only
 // over the strips that the path could have crossed.
 import ./costs { band_height, tile_height }
-import ./diagonals { Band, Column, Entries, Front, Row, Tops, unreachable }
+import ./diagonals { Band, Column, Front, Row, unreachable }
 import ./grid { Alignment, Cell, Grid }
 import ./plain
 import ./strips { Strips, margin }
@@ -43,7 +43,7 @@ fn cheapest(grid: Grid, kept: KeptSteps) -> Alignment {
   // It's the first band that may be short, so that the last one ends with the last frame.
   band_count = grid.frames.size.ceil_div(band_height)
   first_top = grid.frames.size - band_count * band_height
-  var rows: List<Row> = [Row.unreachable(count + 2 * margin)]
+  var rows: List<Row> = [Row.unreachable(strips)]
   for index in 0..band_count {
     band.open(grid.frames, first_top + index * band_height, strips, 0, count)
     rows.push(band.last_row(strips, rows[index]))
@@ -56,7 +56,7 @@ fn cheapest(grid: Grid, kept: KeptSteps) -> Alignment {
     // Totals only grow along a path, so it came into the band from a cell that's no dearer than
     // this.
     total = rows[index + 1].total(strips, cell.moment)
-    first = rows[index].firsts[margin..].find_where(each => each <= total) else 0
+    first = rows[index].firsts.find_where(each => each <= total) else 0
     end = strips.of_column(cell.moment) + 1
     band.open(grid.frames, first_top + index * band_height, strips, first, end)
     history.restart(strips, edit band, rows[index], end + margin)
@@ -75,17 +75,17 @@ type History {
   end: Size = 0,
   fronts: List<Front> = [],
   piece: Size? = none,
-  steps: List<(Entries, Tops)> = [],
+  steps: List<Front> = [],
 }
 
 // Gets ready for the steps before `end`.
 fn History.restart(edit self, strips: Strips, edit band: Band, above: Row, end: Size) {
   (@end, @piece) = (end, none)
   @fronts.clear()
-  var front = Front.new(band.first_strip)
+  var front = Front.new(strips, above, band.first_strip), unused = Row.empty()
   while front.step + @kept + 1 < end {
     @fronts.push(front)
-    _ = front.sweep(strips, edit band, above, front.step + @kept, (_, _) => {})
+    front.sweep(strips, edit band, above, front.step + @kept, edit unused)
   }
 
   @fronts.push(front)
@@ -96,12 +96,14 @@ fn History.seek(edit self, strips: Strips, edit band: Band, above: Row, step: Si
   piece = max(step - 1 - band.first_strip, 0) / @kept
   start = @fronts[piece].step
   if @piece != piece {
-    var front = copy @fronts[piece]
+    var front = copy @fronts[piece], unused = Row.empty()
     @piece = piece
     @steps.clear()
-    _ = front.sweep(strips, edit band, above, min(start + @kept + 1, @end), (entries, tops) => {
-      @steps.push((entries, tops))
-    })
+    while front.step < min(start + @kept + 1, @end) {
+      front.prepare(strips, edit band)
+      @steps.push(front)
+      front.advance(strips, band, above, front.step + 1, edit unused)
+    }
   }
 
   step - start
@@ -122,13 +124,12 @@ fn trace_back(
   while frame >= band.top {
     lane = margin - (frame - band.top) / tile_height
     at = history.seek(strips, edit band, above, strip + margin - lane)
-    own = band.tile(strips, strip, lane, history.steps[at].0, history.steps[at].1)
+    own = band.tile(strips, strip, lane, history.steps[at])
 
     // The strips with a step into this one, in the plain version's order, and their last columns.
     var sources = List<(Size, Column)>(), outside: Column = [unreachable; tile_height + 1]
     if strip > band.first_strip {
-      (entries, tops) = history.steps[at - 1]
-      sources.push((strip - 1, band.last_column(strips, strip - 1, lane, entries, tops)))
+      sources.push((strip - 1, band.last_column(strips, strip - 1, lane, history.steps[at - 1])))
     }
 
     band.each_landing(strips, strip, lane, (from, totals) => sources.push((from, totals)))

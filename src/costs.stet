@@ -30,6 +30,8 @@ pub fn Costs.new(palette: [Chroma]) -> Costs {
   Costs { tables: List.filled(palette.size, [[u16(0); tile_height / 2]; lanes]), floor }
 }
 
+pub fn Costs.sound_count(self) -> Size { @tables.size }
+
 // Fills in the tables of the sounds that are wanted. If there are too few frames for a band, they
 // go at its end.
 pub simd fn Costs.compare(edit self, frames: [Chroma], palette: [Chroma], is_wanted: [Bool]) {

@@ -10,7 +10,7 @@
 import masks
 import ./chroma { Chroma }
 import ./costs { Costs, Vector, band_height, tile_height }
-import ./strips { Strips, Width, lanes, margin, max_width }
+import ./strips { Strips, Width, lanes, margin, max_width, thin_width }
 
 // More than any path costs. Cells outside the table add less than a band's costs to it.
 pub const unreachable: u32 = 1 << 31
@@ -27,58 +27,86 @@ const slack = 4000
 type Totals = [u32; lanes]
 
 // The totals along a row of the table. Within a strip they never fall, and rise by at most one
-// cost. So `firsts` has each strip's first total, and `rises` how much more each further column
-// has.
-pub data Row { firsts: List<u32>, rises: [List<u8>; max_width - 1] }
+// cost. So `firsts` has each strip's first total, and `rises` what each further column adds, for as
+// many columns as the widest strip has.
+pub data Row { firsts: List<u32>, rises: List<u8> }
 
-pub fn Row.unreachable(size: Size) -> Row {
-  Row { firsts: List.filled(size, unreachable), rises: [List.filled(size, u8(0)); max_width - 1] }
+// One that has no room for any totals.
+pub fn Row.empty() -> Row { Row { firsts: [], rises: [] } }
+
+pub fn Row.unreachable(strips: Strips) -> Row {
+  rises = List.filled(strips.count() * (strips.widest - 1), u8(0))
+  Row { firsts: List.filled(strips.count(), unreachable), rises }
 }
 
-// The row has to have a margin before its first strip.
 pub fn Row.total(self, strips: Strips, column: Size) -> u32 {
   strip = strips.of_column(column)
-  var total = @firsts[margin + strip]
-  for before in 0..column - strips.starts[strip] { total += u32(@rises[before][margin + strip]) }
+  var total = @firsts[strip]
+  for rise in @rises[strip * (strips.widest - 1)..][..column - strips.starts[strip]] {
+    total += u32(rise)
+  }
+
   total
 }
 
-fn Row.extend(edit self, other: Row, start: Size, end: Size) {
-  @firsts.extend(other.firsts[start..end])
-  for column in 0..max_width - 1 { @rises[column].extend(other.rises[column][start..end]) }
+// The same for the bit of a row that's above or below each lane's tile.
+type Edge { firsts: Totals, rises: [Vector; max_width - 1] }
+
+// Given what's below a step's tiles, returns what's above the next step's. Each lane's goes to the
+// lane before. The first lane's is in the band's last row, and the last lane gets a strip of the
+// row above the band.
+inline fn Edge.pass_on(self, step: Size, widest: Int, above: Row, edit below: Row) -> Edge {
+  if margin <= step < margin + below.firsts.size {
+    below.firsts[step - margin] = @firsts[0]
+    for column in 0..widest - 1 {
+      below.rises[(step - margin) * (widest - 1) + column] = u8(@rises[column][0])
+    }
+  }
+
+  // Past the last strip, a total like its own keeps the steps narrow.
+  @shifted(widest, above, min(step + 1, above.firsts.size - 1))
 }
 
-// The part of a row that's just above a diagonal's tiles.
-pub type Tops { firsts: Totals, rises: [[u8; lanes]; max_width - 1] }
+inline fn Edge.shifted(self, widest: Int, above: Row, strip: Size) -> Edge {
+  var next = self
+  first = above.firsts[strip]
+  for k in 0..lanes {
+    next.firsts[k] = if k < lanes - 1 { @firsts[k + 1] } else { first }
+  }
 
-inline fn Row.tops(self, at: Size) -> Tops {
-  var tops = Tops { firsts: [0; lanes], rises: [[0; lanes]; max_width - 1] }
-  tops.firsts.copy_from(@firsts[at..][..lanes])
-  for column in 0..max_width - 1 { tops.rises[column].copy_from(@rises[column][at..][..lanes]) }
-  tops
-}
+  for column in 0..widest - 1 {
+    rise = u16(above.rises[strip * (widest - 1) + column])
+    for k in 0..lanes {
+      next.rises[column][k] = if k < lanes - 1 { @rises[column][k + 1] } else { rise }
+    }
+  }
 
-inline fn Row.put(edit self, at: Size, tops: Tops) {
-  @firsts[at..][..lanes].copy_from(tops.firsts)
-  for column in 0..max_width - 1 { @rises[column][at..][..lanes].copy_from(tops.rises[column]) }
+  next
 }
 
 // For each row of each lane's tile, the cheapest total with a step into it from the left. A narrow
 // one may be cut off at `max_narrow`, since the cell above is then cheaper anyway.
 pub type Entries = narrow(Narrow) | wide(Box<Wide>)
-type Narrow { bases: Totals, rows: [Vector; tile_height] }
+
+// In an array, the compiler would try to keep the rows in registers, and store each one twice.
+type Narrow { bases: Totals, rows: List<Vector> } where rows.size == tile_height
+
 type Wide = [Totals; tile_height]
 
 // The totals in a column of a tile, after the one above it.
 pub type Column = [u32; tile_height + 1]
 
-// A sweep that has come as far as `step`. `row` has the totals above the tiles that are under way.
-pub type Front { pub readonly step: Size, entries: Entries, row: Row }
+// A sweep that has come as far as `step`, and what that step starts from.
+pub type Front { pub readonly step: Size, entries: Entries, tops: Edge }
 
 // Leaves out the strips before `strip`, and any path through them.
-pub fn Front.new(strip: Size) -> Front {
-  entries = Entries.wide(Box.of([[unreachable; lanes]; tile_height]))
-  Front { step: strip, entries, row: Row.unreachable(margin) }
+pub fn Front.new(strips: Strips, above: Row, strip: Size) -> Front {
+  outside = Edge { firsts: [unreachable; lanes], rises: [[0; lanes]; max_width - 1] }
+  Front {
+    step: strip,
+    entries: :wide(Box.of([[unreachable; lanes]; tile_height])),
+    tops: outside.shifted(strips.widest, above, strip),
+  }
 }
 
 // The band that begins with the frame `top`, which is negative if it reaches above the table.
@@ -108,72 +136,126 @@ pub fn Band.open(edit self, frames: [Chroma], top: Int, strips: Strips, first: S
   (@top, @first_strip) = (top, first)
 }
 
-// Sweeps the whole band. Both rows have a margin at each end.
+// Sweeps the whole band.
 pub fn Band.last_row(edit self, strips: Strips, above: Row) -> Row {
-  var front = Front.new(0)
-  var row = front.sweep(strips, edit self, above, strips.count() + margin, (_, _) => {})
-
-  // With a total like its neighbor's, the margin won't make the next band's last steps wide.
-  end = margin + strips.count()
-  row.firsts[end..].fill(row.firsts[end - 1])
-  row
+  var front = Front.new(strips, above, 0), below = Row.unreachable(strips)
+  front.sweep(strips, edit self, above, strips.count() + margin, edit below)
+  below
 }
 
-// Takes the steps up to `end`, and passes `visit` what each one starts from. Returns the band's
-// last row, from `margin` strips before the first step.
-pub simd fn Front.sweep(
+// Takes the steps up to `end`, and fills in as much of the band's last row as `below` has room for.
+pub fn Front.sweep(
   edit self,
   strips: Strips,
   edit band: Band,
   above: Row,
   end: Size,
-  visit: fn(Entries, Tops),
-) -> Row {
-  var row = copy @row
-  row.extend(above, margin + @step, margin + end)
-  for step in @step..end {
-    tops = row.tops(step - @step)
-    if not (@entries is :narrow(narrow) and narrow.holds(tops.firsts)) {
-      @entries.rebase(tops.firsts)
+  edit below: Row,
+) {
+  while @step < end {
+    @prepare(strips, edit band)
+    @advance(strips, band, above, min(band.next_stop(strips, @step), end), edit below)
+  }
+}
+
+// Has to come before a step with a jump, and may come before any. The front is then what that
+// step's tiles start from.
+pub fn Front.prepare(edit self, strips: Strips, edit band: Band) {
+  @entries.fit(@tops.firsts)
+  band.cross(strips, edit self)
+}
+
+// Takes a step that's prepared, and maybe more, up to `stop`.
+pub fn Front.advance(
+  edit self,
+  strips: Strips,
+  band: Band,
+  above: Row,
+  stop: Size,
+  edit below: Row,
+) {
+  (sounds, widths) = (strips.sounds[@step..stop + margin], strips.widths[@step..stop + margin])
+  match edit @entries {
+    :narrow(narrow) => @step = if strips.widest == thin_width {
+      run_narrow<thin_width>(
+        band.costs,
+        sounds,
+        widths,
+        above,
+        @step,
+        edit @tops,
+        edit narrow,
+        edit below,
+      )
+    } else {
+      run_narrow<max_width>(
+        band.costs,
+        sounds,
+        widths,
+        above,
+        @step,
+        edit @tops,
+        edit narrow,
+        edit below,
+      )
     }
-
-    has_jump = strips.has_jump[step..][..lanes]
-    jumping = masks.bitmask_x32(lane => has_jump[lane])
-    if jumping != 0 or step < lanes { band.cross(strips, step, jumping, tops, edit @entries) }
-    visit(@entries, tops)
-
-    (sounds, widths) = (strips.sounds[step..][..lanes], strips.widths[step..][..lanes])
-    bottoms = match edit @entries {
-      :narrow(narrow) => fill_narrow(band.costs, sounds, widths, tops, edit narrow)
-      :wide(wide) => fill_wide(band.costs, sounds, widths, tops, edit wide)
+    :wide(wide) => {
+      bottoms = fill_wide(band.costs, sounds[..lanes], widths[..lanes], @tops, edit wide)
+      @tops = bottoms.pass_on(@step, strips.widest, above, edit below)
+      @step += 1
     }
+  }
+}
 
-    row.put(step - @step, bottoms)
+// Takes steps from `first` on, while there are sounds for them and they can be narrow. Returns the
+// next step. Nearly all of the program's time is spent here, so it calls nothing.
+simd fn run_narrow<widest>(
+  costs: Costs,
+  sounds: [u32],
+  widths: [Width],
+  above: Row,
+  first: Size,
+  edit edge: Edge,
+  edit narrow: Narrow,
+  edit below: Row,
+) -> Size {
+  require sounds.size == widths.size, every sound in sounds { sound < costs.sound_count() }
+
+  var tops = edge, done = 0
+  while done + lanes <= sounds.size {
+    if not narrow.holds(tops.firsts) and not narrow.rebase(tops.firsts) { break }
+    bottoms = fill_narrow<widest>(
+      costs,
+      sounds[done..][..lanes],
+      widths[done..][..lanes],
+      tops,
+      edit narrow,
+    )
+    tops = bottoms.pass_on(first + done, widest, above, edit below)
+    done += 1
   }
 
-  @row = Row.unreachable(0)
-  @row.extend(row, end - @step, end - @step + margin)
-  @step = end
-  row
+  edge = tops
+  first + done
 }
 
 // Computes a diagonal's tiles, and leaves the entries into the next one's. After a strip's first
 // column, the cell above is never cheaper than the one to its left, so it needn't be looked at.
-inline fn fill_narrow(
+inline fn fill_narrow<widest>(
   costs: Costs,
   sounds: [u32],
   widths: [Width],
-  tops: Tops,
+  tops: Edge,
   edit narrow: Narrow,
-) -> Tops {
+) -> Edge {
   require sounds.size == lanes, widths.size == lanes
 
   // Nothing here wraps: see `max_top`.
-  var above: [Vector; max_width] = [[0; lanes]; max_width]
+  var above: [Vector; widest] = [[0; lanes]; widest]
   for k in 0..lanes { above[0][k] = u16.wrap(tops.firsts[k] -% narrow.bases[k]) }
-  for column in 1..max_width {
+  for column in 1..widest {
     for k in 0..lanes {
-      above[column][k] = above[column - 1][k] +% u16(tops.rises[column - 1][k])
+      above[column][k] = above[column - 1][k] +% tops.rises[column - 1][k]
     }
   }
 
@@ -183,7 +265,7 @@ inline fn fill_narrow(
   costs.each_row(sounds, (row, cost) => {
     var entry = narrow.rows[row]
     for k in 0..lanes { entry[k] = min(entry[k], above[0][k]) }
-    for column in 0..max_width {
+    for column in 0..widest {
       for k in 0..lanes {
         total = entry[k] +% cost[k]
         entry[k] = if column == 0 or width[k] > u16(column) {
@@ -201,9 +283,9 @@ inline fn fill_narrow(
 
   var bottoms = tops
   for k in 0..lanes { bottoms.firsts[k] = narrow.bases[k] +% u32(above[0][k]) }
-  for column in 1..max_width {
+  for column in 1..widest {
     for k in 0..lanes {
-      bottoms.rises[column - 1][k] = u8.wrap(above[column][k] -% above[column - 1][k])
+      bottoms.rises[column - 1][k] = above[column][k] -% above[column - 1][k]
     }
   }
 
@@ -215,9 +297,9 @@ simd fn fill_wide(
   costs: Costs,
   sounds: [u32],
   widths: [Width],
-  tops: Tops,
+  tops: Edge,
   edit wide: Wide,
-) -> Tops {
+) -> Edge {
   require sounds.size == lanes, widths.size == lanes
 
   // Nothing here wraps: see `unreachable`.
@@ -251,10 +333,10 @@ simd fn fill_wide(
     wide[row] = entry
   }
 
-  var bottoms = Tops { ..tops, firsts: above[0] }
+  var bottoms = Edge { ..tops, firsts: above[0] }
   for column in 1..max_width {
     for k in 0..lanes {
-      bottoms.rises[column - 1][k] = u8.wrap(above[column][k] -% above[column - 1][k])
+      bottoms.rises[column - 1][k] = u16.wrap(above[column][k] -% above[column - 1][k])
     }
   }
 
@@ -264,38 +346,44 @@ simd fn fill_wide(
 // Whether tiles below these totals can be computed from the present bases.
 inline fn Narrow.holds(self, tops: Totals) -> Bool {
   // A total below its base wraps around to a large number.
-  var highest: u32 = 0
-  for k in 0..lanes { highest = max(highest, tops[k] -% @bases[k]) }
-  highest <= max_top
+  masks.bitmask_x32(k => tops[k] -% @bases[k] > max_top) == 0
 }
 
-// Makes the entries narrow, with bases that hold these tops. If some entry is too far below its
-// top for that, makes them wide.
-simd fn Entries.rebase(edit self, tops: Totals) {
-  var lowest = tops, is_falling = true
-  match self {
-    :narrow(narrow) => {
-      var least: Vector = [max_narrow; lanes]
-      for row in narrow.rows {
-        for k in 0..lanes { least[k] = min(least[k], row[k]) }
-      }
+// An entry is at most a whole cost above the one before, so none is lower than this.
+inline fn floor_under(last_entry: u32) -> u32 {
+  last_entry.saturating_sub((tile_height - 1) * chroma.whole)
+}
 
-      for k in 0..lanes { lowest[k] = min(lowest[k], narrow.bases[k] + u32(least[k])) }
-      is_falling = masks.bitmask_x32(k => tops[k] < narrow.bases[k]) != 0
-    }
-    :wide(wide) => for row in wide {
-      for k in 0..lanes { lowest[k] = min(lowest[k], row[k]) }
-    }
+// Returns bases that hold these tops, unless some entry may be too far below its top.
+inline fn choose_bases(tops: Totals, floors: Totals, is_falling: Bool) -> Totals? {
+  if masks.bitmask_x32(k => tops[k].saturating_sub(max_top) > floors[k]) != 0 { return none }
+  depth: u32 = if is_falling { max_top - slack } else { 0 }
+  var bases: Totals = [0; lanes]
+  for k in 0..lanes { bases[k] = min(floors[k], tops[k].saturating_sub(depth)) }
+  bases
+}
+
+// Returns false if there are no bases that will do.
+inline fn Narrow.rebase(edit self, tops: Totals) -> Bool {
+  var floors: Totals = [0; lanes]
+  for k in 0..lanes {
+    floors[k] = floor_under(@bases[k] +% u32(@rows[tile_height - 1][k]))
   }
 
-  if masks.bitmask_x32(k => tops[k].saturating_sub(max_top) > lowest[k]) != 0 { return @widen() }
+  is_falling = masks.bitmask_x32(k => tops[k] < @bases[k]) != 0
+  @move_to(choose_bases(tops, floors, is_falling) else return false)
+  true
+}
 
-  depth: u32 = if is_falling { max_top - slack } else { slack }
-  var bases = copy lowest
-  for k in 0..lanes { bases[k] = min(bases[k], tops[k].saturating_sub(depth)) }
+// Makes the entries narrow if they can be, with bases that hold these tops.
+simd fn Entries.fit(edit self, tops: Totals) {
   match edit self {
-    :narrow(narrow) => narrow.move_to(bases)
-    :wide(wide) => self = :narrow(narrowed(wide, bases))
+    :narrow(narrow) => if not narrow.holds(tops) and not narrow.rebase(tops) { @widen() }
+    :wide(wide) => {
+      var floors: Totals = [0; lanes]
+      for k in 0..lanes { floors[k] = floor_under(wide[tile_height - 1][k]) }
+      if choose_bases(tops, floors, true) is some(bases) { self = :narrow(narrowed(wide, bases)) }
+    }
   }
 }
 
@@ -314,7 +402,7 @@ inline fn Narrow.move_to(edit self, bases: Totals) {
 }
 
 inline fn narrowed(wide: Wide, bases: Totals) -> Narrow {
-  var narrow = Narrow { bases, rows: [[0; lanes]; tile_height] }
+  var narrow = Narrow { bases, rows: List.filled(tile_height, [u16(0); lanes]) }
   for row in 0..tile_height {
     for k in 0..lanes { narrow.rows[row][k] = distance_above(wide[row][k], bases[k]) }
   }
@@ -355,32 +443,35 @@ fn Entries.lower(edit self, lane: Size, row: Size, total: u32) {
   }
 }
 
-// Lets paths start, land and take off in this step's tiles. `jumping` has a bit for each lane whose
-// strip has a jump.
-fn Band.cross(
-  edit self,
-  strips: Strips,
-  step: Size,
-  jumping: u32,
-  tops: Tops,
-  edit entries: Entries,
-) {
+// The next step after this one that has to be prepared.
+fn Band.next_stop(self, strips: Strips, step: Size) -> Size {
+  if @top <= 0 and step < margin { return step + 1 }
+  next = strips.junctions.get(strips.junctions.partition_point(strip => strip + margin <= step))
+  max(next else strips.count() + margin, step + 1)
+}
+
+// Lets paths start, land and take off in this step's tiles.
+fn Band.cross(edit self, strips: Strips, edit front: Front) {
+  step = front.step
+
   // A path starts for nothing, just outside the first cell.
   if @top <= 0 and step == -@top / tile_height {
-    entries.lower(margin - step, -@top % tile_height, 0)
+    front.entries.lower(margin - step, -@top % tile_height, 0)
   }
 
-  var rest = u64(jumping)
-  while masks.first_set_bit(rest) < @used_lanes {
-    lane = masks.first_set_bit(rest)
-    rest = masks.clear_first_set_bit(rest)
-    strip = step + lane - margin
+  for strip in strips.junctions[
+    strips.junctions.partition_point(strip => strip + margin < step)..
+  ] {
+    lane = strip + margin - step
+    if lane >= @used_lanes { break }
     @each_landing(strips, strip, lane, (_, totals) => {
-      for row in 0..tile_height { entries.lower(lane, row, min(totals[row], totals[row + 1])) }
+      for row in 0..tile_height {
+        front.entries.lower(lane, row, min(totals[row], totals[row + 1]))
+      }
     })
 
     for jump in strips.jumps_from(strip) {
-      @crossings[jump * @used_lanes + lane] = @last_column(strips, strip, lane, entries, tops)
+      @crossings[jump * @used_lanes + lane] = @last_column(strips, strip, lane, front)
     }
   }
 }
@@ -400,21 +491,20 @@ pub fn Band.tile(
   strips: Strips,
   strip: Size,
   lane: Size,
-  entries: Entries,
-  tops: Tops,
+  front: Front,
 ) -> [Column; max_width] {
   own = @costs.of_tile(strips.sounds[margin + strip], lane)
   var columns: [Column; max_width] = [[0; tile_height + 1]; max_width]
-  var total = tops.firsts[lane]
+  var total = front.tops.firsts[lane]
   columns[0][0] = total
   for row, cost in own {
-    total = min(total, entries.get(lane, row)) + u32(cost)
+    total = min(total, front.entries.get(lane, row)) + u32(cost)
     columns[0][row + 1] = total
   }
 
   for column in 1..strips.width(strip) {
     left = columns[column - 1]
-    columns[column][0] = left[0] + u32(tops.rises[column - 1][lane])
+    columns[column][0] = left[0] + u32(front.tops.rises[column - 1][lane])
     for row, cost in own {
       columns[column][row + 1] = min(left[row], left[row + 1]) + u32(cost)
     }
@@ -423,13 +513,6 @@ pub fn Band.tile(
   columns
 }
 
-pub fn Band.last_column(
-  self,
-  strips: Strips,
-  strip: Size,
-  lane: Size,
-  entries: Entries,
-  tops: Tops,
-) -> Column {
-  @tile(strips, strip, lane, entries, tops)[strips.width(strip) - 1]
+pub fn Band.last_column(self, strips: Strips, strip: Size, lane: Size, front: Front) -> Column {
+  @tile(strips, strip, lane, front)[strips.width(strip) - 1]
 }

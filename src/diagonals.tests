@@ -2,26 +2,19 @@ import ./grid { Grid }
 import ./grids { played_grid, random_grid, tune }
 import ./plain
 
-// Sweeps a grid of one band, with a pause before the step `pause`. Returns the cost, and how many
-// steps were wide.
-fn sweep_all(grid: Grid, pause: Size) -> (Int, Int) {
+// Sweeps a grid of one band, with a pause before the step `pause`, and returns its cost.
+fn cost_with_pause(grid: Grid, pause: Size) -> Int {
   strips = Strips.new(grid)
-  (count, end) = (strips.count(), strips.count() + margin)
-  var band = Band.new(strips, grid.frames.size), front = Front.new(0), visits = 0, wide_steps = 0
-  band.open(grid.frames, grid.frames.size - band_height, strips, 0, count)
-
-  var row = Row.unreachable(0)
+  (above, end) = (Row.unreachable(strips), strips.count() + margin)
+  var band = Band.new(strips, grid.frames.size), front = Front.new(strips, above, 0)
+  var below = Row.unreachable(strips)
+  band.open(grid.frames, grid.frames.size - band_height, strips, 0, strips.count())
   for stop in [min(pause, end), end] {
-    size = stop - front.step
-    part = front.sweep(strips, edit band, Row.unreachable(end + margin), stop, (entries, _) => {
-      (visits, wide_steps) = (visits + 1, wide_steps + Int(entries is :wide(_)))
-    })
-
-    row.extend(part, 0, size)
+    front.sweep(strips, edit band, above, stop, edit below)
+    expect front.step == stop
   }
 
-  expect visits == end
-  (row.total(strips, grid.moments.size - 1), wide_steps)
+  below.total(strips, grid.moments.size - 1)
 }
 
 type Frames = Int where 1 <= it <= 140
@@ -34,7 +27,7 @@ test "a sweep that's resumed anywhere ends on the plain version's cost" (
   pause: u8,
 ) {
   grid = random_grid(seed, frames, columns)
-  expect sweep_all(grid, pause).0 == plain.align(grid).cost
+  expect cost_with_pause(grid, pause) == plain.align(grid).cost
 }
 
 // The totals along the last row, by the plain rule, below a row that's given for each column.
@@ -62,17 +55,18 @@ fn plain_row(grid: Grid, top: [Int]) -> List<Int> {
 // last row with the plain rule's. Returns how many steps were wide.
 fn wide_steps_below(grid: Grid, tops: [Int]) -> Int {
   strips = Strips.new(grid)
-  var above = Row.unreachable(strips.count() + 2 * margin), wide_steps = 0
-  for strip in 0..strips.count() + margin {
-    above.firsts[margin + strip] = u32(tops[min(strip, strips.count() - 1)])
+  var above = Row.unreachable(strips), below = Row.unreachable(strips), wide_steps = 0
+  for strip, edit first in above.firsts { first = u32(tops[strip]) }
+
+  var band = Band.new(strips, band_height), front = Front.new(strips, above, 0)
+  band.open(tune("C") + grid.frames, 1, strips, 0, strips.count())
+  while front.step < strips.count() + margin {
+    front.prepare(strips, edit band)
+    wide_steps += Int(front.entries is :wide(_))
+    front.advance(strips, band, above, front.step + 1, edit below)
   }
 
-  var band = Band.new(strips, band_height), front = Front.new(0)
-  band.open(tune("C") + grid.frames, 1, strips, 0, strips.count())
-  below = front.sweep(strips, edit band, above, strips.count() + margin, (entries, _) => {
-    wide_steps += Int(entries is :wide(_))
-  })
-
+  expect band.last_row(strips, above) == below
   top = List.filled_by(grid.moments.size, column => Int(above.total(strips, column)))
   expect List.filled_by(top.size, column => Int(below.total(strips, column)))
     == plain_row(grid, top)
@@ -81,8 +75,24 @@ fn wide_steps_below(grid: Grid, tops: [Int]) -> Int {
 
 test "totals stay exact in 16 bits, right up to where they need 32" {
   // Every cell costs as much as it can, so the totals climb as fast as they can.
-  grid = Grid { frames: tune("C".repeat(band_height)), moments: tune("DDDDEEEEDDDD"), skips: [] }
-  gap = each(-1 << 20, -65_536, -65_535, -4001, -1, 0, 3745, 3746, 4001, 48_705, 48_706, 1 << 20)
+  moments = tune(each("DDDDEEEEDDDD", "DDEEDD"))
+  grid = Grid { frames: tune("C".repeat(band_height)), moments, skips: [] }
+  gap = each(
+    -1 << 20,
+    -65_536,
+    -65_535,
+    -4001,
+    -1,
+    0,
+    3745,
+    3746,
+    4001,
+    32_385,
+    32_386,
+    48_705,
+    48_706,
+    1 << 20,
+  )
   wide_steps = wide_steps_below(grid, [1 << 24, (1 << 24) + gap, (1 << 24) + 2 * gap])
   if gap <= 4001 { expect wide_steps == 0 }
   if gap > 48_705 { expect wide_steps > 0 }

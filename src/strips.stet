@@ -6,7 +6,10 @@
 import ./chroma { Chroma }
 import ./grid { Grid }
 
+// A score's strips are up to this wide, or up to `thin_width` if many of its notes are short. Every
+// strip takes as long as the widest could, and so a thin one takes about 5/7 of the time.
 pub const max_width = 4
+pub const thin_width = 2
 
 // How many strips the vector code works on at once.
 pub const lanes = 32
@@ -20,14 +23,16 @@ pub type Width = u16 where 1 <= it <= max_width
 pub data Jump { from: Size, to: Size }
 
 pub type Strips {
+  pub readonly widest: Width,
   // Each strip's first column, and then the number of columns.
   pub readonly starts: List<u32>,
   // The different sounds of the score.
   pub readonly palette: List<Chroma>,
-  // These three have margins. A sound is a position in `palette`.
+  // These two have margins. A sound is a position in `palette`.
   pub readonly sounds: List<u32>,
   pub readonly widths: List<Width>,
-  pub readonly has_jump: List<Bool>,
+  // The strips that a jump leaves from or lands on, in order.
+  pub readonly junctions: List<Size>,
   // In the order of their `to`, and otherwise in the grid's order, which settles ties.
   pub readonly jumps: List<Jump>,
   // Positions in `jumps`, in the order of their `from`.
@@ -38,20 +43,28 @@ pub fn Strips.new(grid: Grid) -> Strips {
   var is_edge = List.filled(grid.moments.size, false)
   for skip in grid.skips { (is_edge[skip.from + 1], is_edge[skip.to]) = (true, true) }
 
-  var starts = List<u32>(), positions = Map<Chroma, u32>()
+  // The lengths of the stretches that could be one strip, if it were wide enough.
+  var runs: List<Int> = [1]
+  for column in 1..grid.moments.size {
+    if is_edge[column] or grid.moments[column] != grid.moments[column - 1] { runs.push(0) }
+    runs[runs.size - 1] += 1
+  }
+
+  is_thin =
+    5 * runs.sum(run => run.ceil_div(thin_width)) < 7 * runs.sum(run => run.ceil_div(max_width))
+  widest: Width = if is_thin { thin_width } else { max_width }
+
+  var starts = List<u32>(), positions = Map<Chroma, u32>(), column = 0
   var sounds = List.filled(margin, u32(0)), widths = List<Width>.filled(margin, 1)
-  for column, sound in grid.moments {
-    if column > 0 and sound == grid.moments[column - 1] and not is_edge[column] {
-      edit width = widths[widths.size - 1]
-      if width < max_width {
-        width += 1
-        continue
-      }
+  for run in runs {
+    sound = positions.get_or_insert(grid.moments[column], u32(positions.size))
+    for at in 0..run by widest {
+      starts.push(u32(column + at))
+      sounds.push(sound)
+      widths.push(u16(min(run - at, widest)))
     }
 
-    starts.push(u32(column))
-    sounds.push(positions.get_or_insert(sound, u32(positions.size)))
-    widths.push(1)
+    column += run
   }
 
   starts.push(u32(grid.moments.size))
@@ -63,13 +76,11 @@ pub fn Strips.new(grid: Grid) -> Strips {
   })
 
   jumps.sort_by_int(jump => jump.to)
-  var by_source = List.filled_by(jumps.size, i => i), has_jump = List.filled(sounds.size, false)
+  var by_source = List.filled_by(jumps.size, i => i)
   by_source.sort_by_int(i => jumps[i].from)
-  for jump in jumps {
-    (has_jump[margin + jump.from], has_jump[margin + jump.to]) = (true, true)
-  }
-
-  Strips { starts, palette: positions.keys(), sounds, widths, has_jump, jumps, by_source }
+  var junctions = jumps.flat_map(jump => [jump.from, jump.to]).sorted()
+  junctions.dedup()
+  Strips { widest, starts, palette: positions.keys(), sounds, widths, junctions, jumps, by_source }
 }
 
 fn strip_of(starts: [u32], column: Size) -> Size {
