@@ -21,8 +21,9 @@ const max_narrow = 65_535
 // cell. So if that one is at most this far above the base, they all fit in 16 bits.
 const max_top = max_narrow - (tile_height + max_width - 1) * chroma.whole
 
-// A new base leaves this much room on the side that the totals are moving away from.
-const slack = 4000
+// Where totals fall from strip to strip, new bases go this far below them. That leaves a little
+// room for those that rise.
+const falling_depth = max_top - 4000
 
 type Totals = [u32; lanes]
 
@@ -86,12 +87,12 @@ inline fn Edge.shifted(self, widest: Int, above: Row, strip: Size) -> Edge {
 
 // For each row of each lane's tile, the cheapest total with a step into it from the left. A narrow
 // one may be cut off at `max_narrow`, since the cell above is then cheaper anyway.
-pub type Entries = narrow(Narrow) | wide(Box<Wide>)
+pub type Entries = narrow(Narrow) | wide(Wide)
 
 // In an array, the compiler would try to keep the rows in registers, and store each one twice.
 type Narrow { bases: Totals, rows: List<Vector> } where rows.size == tile_height
 
-type Wide = [Totals; tile_height]
+type Wide = List<Totals> where it.size == tile_height
 
 // The totals in a column of a tile, after the one above it.
 pub type Column = [u32; tile_height + 1]
@@ -104,7 +105,7 @@ pub fn Front.new(strips: Strips, above: Row, strip: Size) -> Front {
   outside = Edge { firsts: [unreachable; lanes], rises: [[0; lanes]; max_width - 1] }
   Front {
     step: strip,
-    entries: :wide(Box.of([[unreachable; lanes]; tile_height])),
+    entries: :wide(List.filled(tile_height, [unreachable; lanes])),
     tops: outside.shifted(strips.widest, above, strip),
   }
 }
@@ -175,33 +176,29 @@ pub fn Front.advance(
   edit below: Row,
 ) {
   (sounds, widths) = (strips.sounds[@step..stop + margin], strips.widths[@step..stop + margin])
+  if strips.widest == thin_width {
+    @fill<thin_width>(band.costs, sounds, widths, above, edit below)
+  } else {
+    @fill<max_width>(band.costs, sounds, widths, above, edit below)
+  }
+}
+
+fn Front.fill<widest>(
+  edit self,
+  costs: Costs,
+  sounds: [u32],
+  widths: [Width],
+  above: Row,
+  edit below: Row,
+) {
   match edit @entries {
-    :narrow(narrow) => @step = if strips.widest == thin_width {
-      run_narrow<thin_width>(
-        band.costs,
-        sounds,
-        widths,
-        above,
-        @step,
-        edit @tops,
-        edit narrow,
-        edit below,
-      )
-    } else {
-      run_narrow<max_width>(
-        band.costs,
-        sounds,
-        widths,
-        above,
-        @step,
-        edit @tops,
-        edit narrow,
-        edit below,
-      )
+    :narrow(narrow) => {
+      @step =
+        run_narrow<widest>(costs, sounds, widths, above, @step, edit @tops, edit narrow, edit below)
     }
     :wide(wide) => {
-      bottoms = fill_wide(band.costs, sounds[..lanes], widths[..lanes], @tops, edit wide)
-      @tops = bottoms.pass_on(@step, strips.widest, above, edit below)
+      bottoms = fill_wide<widest>(costs, sounds[..lanes], widths[..lanes], @tops, edit wide)
+      @tops = bottoms.pass_on(@step, widest, above, edit below)
       @step += 1
     }
   }
@@ -293,31 +290,30 @@ inline fn fill_narrow<widest>(
 }
 
 // The same in 32 bits.
-simd fn fill_wide(
+simd fn fill_wide<widest>(
   costs: Costs,
   sounds: [u32],
   widths: [Width],
   tops: Edge,
-  edit wide: Wide,
+  edit wide: [Totals],
 ) -> Edge {
-  require sounds.size == lanes, widths.size == lanes
+  require sounds.size == lanes, widths.size == lanes, wide.size == tile_height
 
   // Nothing here wraps: see `unreachable`.
-  var above: [Totals; max_width] = [tops.firsts; max_width]
-  for column in 1..max_width {
+  var above: [Totals; widest] = [tops.firsts; widest]
+  for column in 1..widest {
     for k in 0..lanes {
       above[column][k] = above[column - 1][k] +% u32(tops.rises[column - 1][k])
     }
   }
 
-  var width: Totals = [0; lanes], rows: [Vector; tile_height] = [[0; lanes]; tile_height]
+  var width: Totals = [0; lanes]
   for k in 0..lanes { width[k] = widths[k] }
-  costs.each_row(sounds, (row, cost) => { rows[row] = cost })
 
-  for row, cost in rows {
+  costs.each_row(sounds, (row, cost) => {
     var entry = wide[row]
     for k in 0..lanes { entry[k] = min(entry[k], above[0][k]) }
-    for column in 0..max_width {
+    for column in 0..widest {
       for k in 0..lanes {
         total = entry[k] +% u32(cost[k])
         entry[k] = if column == 0 or width[k] > u32(column) {
@@ -331,10 +327,10 @@ simd fn fill_wide(
     }
 
     wide[row] = entry
-  }
+  })
 
   var bottoms = Edge { ..tops, firsts: above[0] }
-  for column in 1..max_width {
+  for column in 1..widest {
     for k in 0..lanes {
       bottoms.rises[column - 1][k] = u16.wrap(above[column][k] -% above[column - 1][k])
     }
@@ -349,29 +345,33 @@ inline fn Narrow.holds(self, tops: Totals) -> Bool {
   masks.bitmask_x32(k => tops[k] -% @bases[k] > max_top) == 0
 }
 
-// An entry is at most a whole cost above the one before, so none is lower than this.
-inline fn floor_under(last_entry: u32) -> u32 {
-  last_entry.saturating_sub((tile_height - 1) * chroma.whole)
+inline fn is_in_reach(tops: Totals, entries: Totals) -> Bool {
+  masks.bitmask_x32(k => tops[k].saturating_sub(max_top) > entries[k]) == 0
 }
 
-// Returns bases that hold these tops, unless some entry may be too far below its top.
-inline fn choose_bases(tops: Totals, floors: Totals, is_falling: Bool) -> Totals? {
-  if masks.bitmask_x32(k => tops[k].saturating_sub(max_top) > floors[k]) != 0 { return none }
-  depth: u32 = if is_falling { max_top - slack } else { 0 }
+// The highest bases that no entry is below, and that are at least `depth` below the tops.
+inline fn bases_under(tops: Totals, lowest: Totals, depth: u32) -> Totals {
   var bases: Totals = [0; lanes]
-  for k in 0..lanes { bases[k] = min(floors[k], tops[k].saturating_sub(depth)) }
+  for k in 0..lanes { bases[k] = min(lowest[k], tops[k].saturating_sub(depth)) }
   bases
 }
 
-// Returns false if there are no bases that will do.
+// Moves the bases so that they hold these tops. Returns false if some entry is too low for that.
 inline fn Narrow.rebase(edit self, tops: Totals) -> Bool {
-  var floors: Totals = [0; lanes]
-  for k in 0..lanes {
-    floors[k] = floor_under(@bases[k] +% u32(@rows[tile_height - 1][k]))
+  // Bases that only go down stay below every entry.
+  var lowest = copy @bases
+  if not is_in_reach(tops, lowest) {
+    var least: Vector = [max_narrow; lanes]
+    for row in @rows {
+      for k in 0..lanes { least[k] = min(least[k], row[k]) }
+    }
+
+    for k in 0..lanes { lowest[k] += u32(least[k]) }
+    if not is_in_reach(tops, lowest) { return false }
   }
 
   is_falling = masks.bitmask_x32(k => tops[k] < @bases[k]) != 0
-  @move_to(choose_bases(tops, floors, is_falling) else return false)
+  @move_to(bases_under(tops, lowest, if is_falling { falling_depth } else { 0 }))
   true
 }
 
@@ -380,9 +380,16 @@ simd fn Entries.fit(edit self, tops: Totals) {
   match edit self {
     :narrow(narrow) => if not narrow.holds(tops) and not narrow.rebase(tops) { @widen() }
     :wide(wide) => {
-      var floors: Totals = [0; lanes]
-      for k in 0..lanes { floors[k] = floor_under(wide[tile_height - 1][k]) }
-      if choose_bases(tops, floors, true) is some(bases) { self = :narrow(narrowed(wide, bases)) }
+      // Entries rise slowly from row to row, so the last row usually shows if one is too low.
+      var lowest = copy wide[tile_height - 1]
+      if not is_in_reach(tops, lowest) { return }
+      for row in wide {
+        for k in 0..lanes { lowest[k] = min(lowest[k], row[k]) }
+      }
+
+      if is_in_reach(tops, lowest) {
+        self = :narrow(narrowed(wide, bases_under(tops, lowest, falling_depth)))
+      }
     }
   }
 }
@@ -416,7 +423,7 @@ inline fn distance_above(total: u32, base: u32) -> u16 {
 
 simd fn Entries.widen(edit self) {
   :narrow(narrow) = self else return
-  var wide = Box.of([narrow.bases; tile_height])
+  var wide = List.filled(tile_height, narrow.bases)
   for row in 0..tile_height {
     for k in 0..lanes { wide[row][k] += u32(narrow.rows[row][k]) }
   }
