@@ -16,7 +16,7 @@ pub fn Recording.frame_time(self) -> Time {
   if @times.size == 1 { 0 } else { (@times[@times.size - 1] - @times[0]) / (@times.size - 1) }
 }
 
-type Strengths = [F32; 12]
+pub type Strengths = [F32; 12]
 
 // The pitch class of each column after the time.
 type Columns = [Size; 12]
@@ -95,7 +95,7 @@ fn parse_strengths(fields: [Str], columns: Columns) -> Strengths {
 
 // Takes out how loud each frame is. An even hiss, at a hundredth of the recording's loud level, is
 // added first, so that a faint hum in a rest comes out as silence and not as a note.
-fn to_sounds(rows: [Strengths]) -> List<Chroma> {
+pub fn to_sounds(rows: [Strengths]) -> List<Chroma> {
   var levels = List<F64>()
   for row in rows {
     var level = 0.0
