@@ -10,7 +10,8 @@ import ./grid
 import ./judge { Judged }
 import ./lines { Mistake }
 import ./pace
-import ./recording
+import ./reader { Reader }
+import ./recording { Recording }
 import ./report { Findings }
 import ./route { Route }
 import ./score { Score, part_count }
@@ -38,8 +39,29 @@ fn parse_file<T: Owned>(path: Path, parse: fn(Str) -> T fails Mistake) -> T {
   }
 }
 
+// A piece of this many bytes stays in the cache.
+const piece_size = 128 * 1024
+
+// Returns none for a pipe, which can't be read again, or if the quick reader gives up.
+fn read_in_pieces(path: Path) -> Recording? {
+  if io.stat(path)?.kind != :file { return none }
+  file = io.open(path)
+  file.fail_if_changed(() => {
+    size = file.size()
+    var quick = Reader.new(size), piece = List.filled(min(size + 1, piece_size), u8(0)), at = 0
+    loop {
+      count = file.read_at(at, edit piece)
+      used = try quick.add(piece[..count], count < piece.size)
+      if count < piece.size { return quick.finish() }
+      if used == 0 { return none }
+      at += used
+    }
+  })
+}
+
 fn judge_file(written: Score, unfolded: Route, part: Size, path: Path) -> Judged {
-  heard = parse_file(path, text => recording.parse(text))
+  in_pieces = read_in_pieces(path) catch _ { none }
+  heard = in_pieces else parse_file(path, text => reader.parse(text))
   judge.judge(written, unfolded, part, heard) catch _ {
     name = written.parts[part].name
     fail Failure { exit_code: 1, message: "{name} has over {grid.max_side.with_commas()} moments" }

@@ -1,4 +1,4 @@
-// A player's recording, and the reader of its strengths. README.md describes the format.
+// A player's recording, and the plain reader of its strengths. README.md describes the format.
 import sorted
 import ./chroma { Chroma }
 import ./grid { Sounds }
@@ -19,7 +19,7 @@ pub fn Recording.frame_time(self) -> Time {
 pub type Strengths = [F32; 12]
 
 // The pitch class of each column after the time.
-type Columns = [Size; 12]
+pub type Columns = [Size; 12]
 
 pub fn parse(text: Str) -> Recording {
   claim if succeeds {
@@ -55,11 +55,11 @@ pub fn parse(text: Str) -> Recording {
   Recording { times, frames }
 }
 
-fn split_fields(line: Str) -> List<Str> {
+pub fn split_fields(line: Str) -> List<Str> {
   if line.has(',') { line.split(',').map(field => field.trim()) } else { line.words().list() }
 }
 
-fn parse_header(names: [Str]) -> Columns {
+pub fn parse_header(names: [Str]) -> Columns {
   var columns: Columns = [0; 12]
   for column, name in names {
     class = chroma.pitch_class(name)
@@ -72,15 +72,14 @@ fn parse_header(names: [Str]) -> Columns {
   columns
 }
 
-fn parse_time(field: Str) -> Time {
-  if field.to_float() is some(seconds) and (seconds * 1e6).round().to_int() is some(micros) {
-    if Time.of(micros) is some(time) { return time }
-  }
+pub fn to_time(seconds: F64) -> Time? { Time.of(try (seconds * 1e6).round().to_int()) }
 
+pub fn parse_time(field: Str) -> Time {
+  if field.to_float() is some(seconds) and to_time(seconds) is some(time) { return time }
   fail Mistake { message: "{field} isn't a time in seconds, from 0 to 1e10" }
 }
 
-fn parse_strengths(fields: [Str], columns: Columns) -> Strengths {
+pub fn parse_strengths(fields: [Str], columns: Columns) -> Strengths {
   var strengths: Strengths = [0.0; 12]
   for column, field in fields {
     if field.to_f32() is some(strength) and strength >= 0.0 {

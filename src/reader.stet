@@ -1,0 +1,223 @@
+// Reads a recording quickly, a piece at a time. It gives up on a file with a mistake, and leaves it
+// to `recording.parse` to say what's wrong.
+//
+// Most lines have twelve strengths of up to eight characters, with one comma or space before each.
+// Each such field is loaded as a word, and vector code turns many words into numbers at once. Any
+// other line is read as the plain version reads it.
+import masks
+import ./grid { Sounds }
+import ./loudness { Planes, Strengths, block_size }
+import ./recording { Columns, Recording, Time }
+
+pub fn parse(text: Str) -> Recording {
+  tested claim same as recording.parse
+
+  var reader = Reader.new(text.size)
+  if reader.add(text.bytes, true) is not none and reader.finish() is some(found) { return found }
+  recording.parse(text)
+}
+
+// A quick line is shorter than this, so the ends of its fields can be found in two masks.
+const max_line = 128
+
+// How far past a quick line's start it may be read.
+const reach = 2 * max_line
+
+// A byte for each character of a field, with the last one at the top and 0 for the digit 0.
+type Word = u64
+
+const ones: Word = 0x0101_0101_0101_0101
+
+// The block that's being read has `size` frames in `planes`.
+pub type Reader {
+  columns: Columns = [0, 1, 2, 3, 4, 5, 6, 7, 8, 9, 10, 11],
+  separator: u8 = ',',
+  is_at_start: Bool = true,
+  times: List<Time> = [],
+  strengths: Strengths = Strengths.new(),
+  planes: Box<Planes> = Box.of([[0.0; block_size]; 12]),
+  size: Size = 0,
+  // The quick lines that aren't in `planes` yet: each column's words, and where the lines start.
+  words: Box<[[Word; block_size]; 12]> = Box.of([[0; block_size]; 12]),
+  starts: Box<[Size; block_size + 1]> = Box.of([0; block_size + 1]),
+}
+
+pub fn Reader.new(file_size: Size) -> Reader {
+  // A line has at least 26 bytes. Room that isn't used costs nothing.
+  var reader = Reader {}
+  reader.times.reserve(min(file_size / 26 + 1, grid.max_side))
+  reader
+}
+
+// Reads whole lines from the start of `bytes`, and returns how many bytes they have. The next piece
+// has to begin with the rest. Returns none if it gives up.
+pub fn Reader.add(edit self, bytes: [u8], is_last: Bool) -> Size? {
+  var at = 0
+  if @is_at_start and bytes.starts_with("\u{feff}") {
+    at = 3
+    if bytes[at..].starts_with("\u{feff}") { return none }
+  }
+
+  while at < bytes.size {
+    // Until there's a frame, a line may be a header.
+    if not @times.is_empty() { at = try @add_quick_lines(bytes, at) }
+    if @size < block_size {
+      if not is_last and bytes.size - at < reach { break }
+      end = at + bytes[at..].find_or_end('\n')
+      if not is_last and end == bytes.size { break }
+      if not @add_line(bytes[at..end]) { return none }
+      at = min(end + 1, bytes.size)
+    }
+
+    @is_at_start = false
+    if @size == block_size {
+      @strengths.add(@planes, block_size)
+      @size = 0
+    }
+  }
+
+  if @is_at_start { 0 } else { at }
+}
+
+pub fn Reader.finish(take self) -> Recording? {
+  claim if result is some(found) {
+    every i in 1..found.times.size { found.times[i - 1] < found.times[i] }
+  }
+
+  Reader { times, strengths, planes, size, .. } = take self
+  for i in 1..times.size {
+    if times[i - 1] >= times[i] { return none }
+  }
+
+  var all = strengths
+  all.add(planes, size)
+  Recording { times, frames: try Sounds.of(all.into_sounds()) }
+}
+
+// Returns false if it has a mistake.
+fn Reader.add_line(edit self, bytes: [u8]) -> Bool {
+  line = (bytes.utf8() else return false).trim()
+  if line.is_empty() or line.starts_with("#") { return true }
+  fields = recording.split_fields(line)
+  if fields.size != 13 { return false }
+  if @times.is_empty() and fields[0].to_float() is none {
+    @columns = recording.parse_header(fields[1..]) catch _ { return false }
+    return true
+  }
+
+  @times.push(recording.parse_time(fields[0]) catch _ { return false })
+  for class, strength in (recording.parse_strengths(fields[1..], @columns) catch _ {
+    return false
+  }) {
+    @planes[class][@size] = strength
+  }
+
+  @size += 1
+  @separator = if line.has(',') { ',' } else if line.has('\t') { '\t' } else { ' ' }
+  true
+}
+
+// Reads quick lines until the block is full or there's another kind, and returns where they end.
+fn Reader.add_quick_lines(edit self, bytes: [u8], start: Size) -> Size? {
+  first = @size
+  count = @split_lines(bytes, start)
+  if count == 0 { return start }
+
+  var is_odd = [u8(0); block_size]
+  for column, class in @columns {
+    to_numbers(@words[column][..count], edit @planes[class][first..][..count], edit is_odd[..count])
+  }
+
+  // A field such as 1e-05 is as short as the others, but isn't just digits.
+  if is_odd.has(1) {
+    for line in 0..count {
+      if is_odd[line] == 0 { continue }
+      fields = recording.split_fields((try bytes[@starts[line]..@starts[line + 1]].utf8()).trim())
+      if fields.size != 13 { return none }
+      @times[@times.size - count + line] = recording.parse_time(fields[0]) catch _ { return none }
+      for class, strength in (recording.parse_strengths(fields[1..], @columns) catch _ {
+        return none
+      }) {
+        @planes[class][first + line] = strength
+      }
+    }
+  }
+
+  @size += count
+  @starts[count]
+}
+
+// Adds the times of some quick lines, sets their words and starts, and returns how many there are.
+simd fn Reader.split_lines(edit self, bytes: [u8], start: Size) -> Size {
+  var at = start, count = 0
+  separator = @separator
+  edit words = @words
+  while count < block_size - @size and at + reach <= bytes.size {
+    line = bytes[at..][..reach]
+    early = masks.first_set_bit(masks.bitmask_x64(k => line[k] == '\n'))
+    late = masks.first_set_bit(masks.bitmask_x64(k => line[64 + k] == '\n'))
+    size = if early < 64 { early } else { 64 + late }
+    if size == 0 or size == max_line { break }
+
+    // Each mask has the starts of six fields. One that's missing comes out empty, or too long, or
+    // else leaves `from` beyond the first mask.
+    var ends = masks.bitmask_x64(k => line[k] == separator), from = 0
+    time_size = masks.first_set_bit(ends)
+    var field = time_size + 1, sizes: u64 = 0
+    for column in 0..12 {
+      ends = masks.clear_first_set_bit(ends)
+      if column == 5 {
+        from = field
+        ends = masks.bitmask_x64(k => line[from + k] == separator)
+      }
+
+      end = if column < 11 {
+        from + masks.first_set_bit(ends)
+      } else {
+        size - Int(line[size - 1] == '\r')
+      }
+
+      spare = u64.wrap(8 - (end - field))
+      sizes |= spare
+      words[column][count] = (line.load_le64(field) ^ (ones * '0')) <<% Int((spare <<% 3) & 63)
+      field = end + 1
+    }
+
+    if sizes >= 8 or from > 64 { break }
+    @times.push(recording.to_time(line[..time_size].to_float() else break) else break)
+    @starts[count] = at
+    (at, count) = (at + size + 1, count + 1)
+  }
+
+  @starts[count] = at
+  count
+}
+
+// Sets `is_odd` for a word that isn't digits with at most one point before the last. A number with
+// a point has at most seven digits, so it's the quotient of two exact F32s, and is rounded just
+// once.
+simd fn to_numbers(words: [Word], edit numbers: [F32], edit is_odd: [u8]) {
+  require numbers.size == words.size, is_odd.size == words.size
+
+  for i, word in words {
+    // Of a digit and a point, only the point has this bit.
+    point = (word >> 4) & ones
+    point_byte = (point <<% 8) -% point
+    digits = word ^ (point_byte & (ones * ('.' ^ '0')))
+    too_high = ((digits +% ones * 0x76) | digits) & (ones * 0x80)
+    is_odd[i] |= u8(
+      Int((too_high | (digits & point_byte) | (point & (point -% 1)) | (point >> 56)) != 0)
+    )
+
+    // The digits before the point move up into its place. A 1 there is the number to divide by.
+    before = if point == 0 { 0 } else { digits & (point -% 1) }
+    unit = if point == 0 { 1 << 56 } else { point }
+    numbers[i] = value_of((digits ^ before) | (before <<% 8)) / value_of(unit)
+  }
+}
+
+inline fn value_of(digits: Word) -> F32 {
+  pairs = (digits *% 10 +% (digits >> 8)) & 0x00ff_00ff_00ff_00ff
+  fours = (pairs *% 100 +% (pairs >> 16)) & 0x0000_ffff_0000_ffff
+  F32(i32((fours & 0xffff) * 10_000 + (fours >> 32)))
+}

@@ -1,0 +1,124 @@
+import random
+
+// Reads the text in pieces of up to `size` bytes, as main does.
+fn in_pieces(text: [u8], size: Size) -> Recording? {
+  var reader = Reader.new(text.size), at = 0
+  while at + size <= text.size {
+    used = try reader.add(text[at..][..size], false)
+    expect used > 0
+    at += used
+  }
+
+  _ = try reader.add(text[at..], true)
+  reader.finish()
+}
+
+fn plainly(text: [u8]) -> Recording? {
+  recording.parse(try text.utf8()) catch _ { none }
+}
+
+fn digits(edit rng: random.Rng, count: Int) -> Text {
+  List.filled_by(count, _ => "{rng.below(10)}").join("")
+}
+
+const odd_fields = ["1e-05", "5.", ".5", "+1", "-0", " 1", "0.123456789", "16777217", "3e38", "0"]
+
+// A recording with no mistakes, in any of the forms that README.md allows.
+fn any_recording(seed: Int, frame_count: Size) -> Text {
+  var rng = random.new(seed)
+  separator = [",", ",", " ", "\t", ", "][rng.below(5)]
+  ending = ["\n", "\r\n"][rng.below(2)]
+  (oddness, time_decimals) = ([0.0, 0.01, 0.2][rng.below(3)], 1 + rng.below(30))
+
+  var text = if rng.chance(0.2) { "\u{feff}" } else { "" }
+  if rng.chance(0.5) {
+    text.add("t A Bb B C C# D Eb E F F# G Ab".replace(" ", separator) + ending)
+  }
+
+  for frame in 0..frame_count {
+    if rng.chance(oddness) {
+      text.add(["", "# é,1,1,1,1,1,1,1,1,1,1,1,1", " "][rng.below(3)] + ending)
+    }
+
+    text.add("{2 * frame}.{digits(edit rng, time_decimals)}")
+    gap = if rng.chance(oddness) { [",", " "][rng.below(2)] } else { separator }
+    for _ in 0..12 {
+      text.add(gap)
+      if rng.chance(oddness / 4.0) {
+        text.add(odd_fields[rng.below(odd_fields.size)])
+      } else if rng.chance(0.1) {
+        text.add(digits(edit rng, 1 + rng.below(8)))
+      } else {
+        whole = rng.below(3)
+        text.add("{digits(edit rng, whole)}.{digits(edit rng, 1 + rng.below(7 - whole))}")
+      }
+    }
+
+    if frame < frame_count - 1 or rng.chance(0.5) { text.add(ending) }
+  }
+
+  text
+}
+
+type FrameCount = Int where 1 <= it <= 600
+type PieceSize = Int where 400 <= it <= 40_000
+
+test "reads what the plain version does, in pieces of any size" (
+  seed: Int,
+  frames: FrameCount,
+  size: PieceSize,
+) {
+  text = any_recording(seed, frames)
+  expect in_pieces(text, size) == recording.parse(text)
+}
+
+test "a damaged recording is read as the plain version reads it, or refused" (
+  seed: Int,
+  position: u16,
+  byte: u8,
+) {
+  var text = copy any_recording(seed, 8).bytes
+  likely = "0., \n\r#e-/:\u{1e}>".bytes
+  text[Int(position) % text.size] = if byte < 192 { likely[byte % likely.size] } else { byte *% 5 }
+  expect in_pieces(text, 1000) == plainly(text)
+  if text.utf8() is some(valid) {
+    _ = parse(valid) catch _ { return }
+  }
+}
+
+test "ordinary lines are read by the quick code" {
+  line = "1.5" + each(",0.1234", " 12", ",0.123456").repeat(12) + each("\n", "\r\n")
+  var reader = Reader.new(0)
+  expect reader.add_line(line.trim())
+  expect reader.split_lines(line.repeat(20), 0) == 21 - reach.ceil_div(line.size)
+}
+
+test "a field that ends just past the first mask isn't cut there" {
+  time = "1." + "0".repeat(each(14..30))
+  fields = ",0.123456".repeat(4) + each(",1234567890", ",12345x1") + ",1".repeat(each(6, 7))
+  text = "0{",1".repeat(12)}\n{time}{fields}\n#{"-".repeat(reach)}"
+  expect in_pieces(text, 1000) == plainly(text)
+}
+
+test "a second byte-order mark is left to the plain version" {
+  expect parse("\u{feff}\u{feff}0{",1".repeat(12)}").times == [0]
+}
+
+type Length = Int where 1 <= it <= 8
+
+test "a word is the number that `to_f32` reads, unless it's odd" (picks: [u8; 8], length: Length) {
+  field = picks[..length].map(pick => if pick < 240 {
+    "01234567899.".bytes[pick % 12]
+  } else {
+    pick *% 37
+  })
+
+  var word: Word = 0, numbers = [F32(0)], is_odd = [u8(0)]
+  for byte in field { word = (word >> 8) | (u64(byte ^ '0') << 56) }
+  to_numbers([word], edit numbers, edit is_odd)
+
+  is_plain =
+    field.all(byte => byte.is_digit() or byte == '.') and field.count(byte => byte == '.') <= 1
+  expect (is_odd[0] == 0) == (is_plain and field.last() != '.')
+  if is_odd[0] == 0 { expect field.utf8()?.to_f32() == numbers[0] }
+}
