@@ -15,8 +15,6 @@ pub type Vector = [u16; lanes]
 // The costs of a tile's frames, two to an item, with the earlier one in the low byte.
 type Pairs = [u16; tile_height / 2]
 
-type Plane = [[u8; tile_height]; lanes]
-
 // Has a table for each sound of the palette. `floor` has the least share that each pitch class has
 // in any of them.
 pub type Costs { tables: List<[Pairs; lanes]>, floor: Chroma }
@@ -37,44 +35,60 @@ pub fn Costs.sound_count(self) -> Size { @tables.size }
 pub simd fn Costs.compare(edit self, frames: [Chroma], palette: [Chroma], is_wanted: [Bool]) {
   require frames.size <= band_height
 
-  var planes: [Plane; 12] = [[[u8(0); tile_height]; lanes]; 12]
-  for index, frame in frames {
-    row = band_height - frames.size + index
-    for class, share in frame {
-      planes[class][lanes - 1 - row / tile_height][row % tile_height] = share
+  // The frames get a plane for each pitch class, in the order of the lanes.
+  var planes = List.filled(12 * band_height, u8(0))
+  for lane in 0..frames.size.ceil_div(tile_height) {
+    end = frames.size - lane * tile_height
+    own = frames[max(end - tile_height, 0)..end]
+    var words = [[u32(0); tile_height]; 3]
+    for k, frame in own {
+      for word in 0..3 {
+        words[word][tile_height - own.size + k] = frame.load_le32(4 * word)
+      }
+    }
+
+    for class in 0..12 {
+      edit shares = planes[class * band_height + lane * tile_height..][..tile_height]
+      for k in 0..tile_height {
+        shares[k] = u8((words[class / 4][k] >> (class % 4 * 8)) & 255)
+      }
     }
   }
 
   // What a frame shares with the floor is taken off first. Few of a note's shares are above that.
-  var common: Plane = [[u8(chroma.whole); tile_height]; lanes]
+  var common = List.filled(band_height, u8(chroma.whole))
   for class, floor in @floor {
-    for lane in 0..lanes {
-      for k in 0..tile_height {
-        common[lane][k] = common[lane][k].saturating_sub(min(planes[class][lane][k], floor))
-        planes[class][lane][k] = planes[class][lane][k].saturating_sub(floor)
-      }
-    }
+    edit plane = planes[class * band_height..][..band_height]
+    take_off(plane, floor, edit common)
+    for edit share in plane { share = share.saturating_sub(floor) }
   }
 
+  var costs = copy common
   for index, sound in palette {
     if not is_wanted[index] { continue }
-    var costs = copy common
+    costs.copy_from(common)
     for class, share in sound {
-      excess = share - @floor[class]
-      if excess == 0 { continue }
-      for lane in 0..lanes {
-        for k in 0..tile_height {
-          costs[lane][k] = costs[lane][k].saturating_sub(min(planes[class][lane][k], excess))
-        }
-      }
+      if share == @floor[class] { continue }
+      take_off(planes[class * band_height..][..band_height], share - @floor[class], edit costs)
     }
 
-    edit pairs = @tables[index]
-    for lane in 0..lanes {
-      for k in 0..tile_height / 2 {
-        pairs[lane][k] = u16(costs[lane][2 * k]) | (u16(costs[lane][2 * k + 1]) << 8)
-      }
-    }
+    pair_up(costs, edit @tables[index])
+  }
+}
+
+// Takes what each frame has of this share off its cost. As in `chroma.distance`, a cost stops at 0.
+simd fn take_off(plane: [u8], share: u8, edit costs: [u8]) {
+  require costs.size == plane.size
+
+  for k, heard in plane { costs[k] = costs[k].saturating_sub(min(heard, share)) }
+}
+
+simd fn pair_up(costs: [u8], edit tiles: [Pairs]) {
+  require costs.size == tiles.size * tile_height
+
+  for lane, edit pairs in tiles {
+    own = costs[lane * tile_height..][..tile_height]
+    for k in 0..tile_height / 2 { pairs[k] = own.load_le16(2 * k) }
   }
 }
 

@@ -106,38 +106,52 @@ pub fn Strengths.into_sounds(take self) -> List<Chroma> {
   frame_count = @blocks.sum(block => block.size)
   loud = @loud_level() else return List.filled(frame_count, chroma.silence)
   var sounds = List<Chroma>()
-  sounds.reserve(frame_count)
+  sounds.reserve(frame_count + lanes)
   for block in take @blocks { add_sounds(block, loud / 100.0 / 12.0, edit sounds) }
   sounds
 }
 
+// How many frames are worked on at once.
+const lanes = 16
+
 simd fn add_sounds(block: Block, hiss: F64, edit sounds: List<Chroma>) {
-  var strengths = [[0.0; block_size]; 12], totals = [0.0; block_size]
-  for class in 0..12 {
-    match block.strengths {
-      :exact(planes) => for k in 0..block_size {
-        strengths[class][k] = hiss + F64(planes[class][k])
-      }
-      :scaled(counts, scale) => for k in 0..block_size {
-        strengths[class][k] = hiss + F64(F32(counts[class][k]) / scale)
-      }
-    }
-
-    for k in 0..block_size { totals[k] += strengths[class][k] }
-  }
-
-  // This never clamps, since a strength is part of its total.
-  var shares = [[u8(0); block_size]; 12]
-  for class in 0..12 {
-    for k in 0..block_size {
-      shares[class][k] =
-        u8((strengths[class][k] / totals[k] * chroma.whole).to_int_clamped(0, chroma.whole))
-    }
-  }
-
   start = sounds.size
-  sounds.grow_by(block.size, [0; 12])
-  for k, edit sound in sounds[start..][..block.size] {
-    for class in 0..12 { sound[class] = shares[class][k] }
+  sounds.grow_by(block.size.round_up(lanes), [0; 12])
+  for at in 0..block.size by lanes {
+    var strengths = [[0.0; lanes]; 12], totals = [0.0; lanes]
+    for class in 0..12 {
+      row = block.strengths.row(class, at)
+      for k in 0..lanes { strengths[class][k] = hiss + F64(row[k]) }
+      for k in 0..lanes { totals[k] += strengths[class][k] }
+    }
+
+    // Four shares go in each word. None is ever clamped, since a strength is part of its total.
+    var words = [[u32(0); lanes]; 3]
+    for class in 0..12 {
+      for k in 0..lanes {
+        share = (strengths[class][k] / totals[k] * chroma.whole).to_int_clamped(0, chroma.whole)
+        words[class / 4][k] |= u32(share) << (class % 4 * 8)
+      }
+    }
+
+    edit group = sounds[start + at..][..lanes]
+    for k in 0..lanes {
+      for word in 0..3 { group[k].store_le32(4 * word, words[word][k]) }
+    }
   }
+
+  sounds.truncate(start + block.size)
+}
+
+inline fn Packed.row(self, class: Size, at: Size) -> [F32; lanes] {
+  var row = [F32(0); lanes]
+  match self {
+    :exact(planes) => row.copy_from(planes[class][at..][..lanes])
+    :scaled(counts, scale) => {
+      own = counts[class][at..][..lanes]
+      for k in 0..lanes { row[k] = F32(own[k]) / scale }
+    }
+  }
+
+  row
 }

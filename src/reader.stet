@@ -26,6 +26,9 @@ const reach = 2 * max_line
 // A byte for each character of a field, with the last one at the top and 0 for the digit 0.
 type Word = u64
 
+// How many words are turned into numbers at once.
+const lanes = 16
+
 const ones: Word = 0x0101_0101_0101_0101
 
 // The block that's being read has `size` frames in `planes`.
@@ -123,13 +126,15 @@ fn Reader.add_quick_lines(edit self, bytes: [u8], start: Size) -> Size? {
   count = @split_lines(bytes, start)
   if count == 0 { return start }
 
-  var is_odd = [u8(0); block_size]
+  var is_odd = [u8(0); block_size], numbers = [F32(0); block_size]
+  size = count.round_up(lanes)
   for column, class in @columns {
-    to_numbers(@words[column][..count], edit @planes[class][first..][..count], edit is_odd[..count])
+    to_numbers(@words[column][..size], edit numbers[..size], edit is_odd[..size])
+    @planes[class][first..][..count].copy_from(numbers[..count])
   }
 
   // A field such as 1e-05 is as short as the others, but isn't just digits.
-  if is_odd.has(1) {
+  if is_odd[..count].has(1) {
     for line in 0..count {
       if is_odd[line] == 0 { continue }
       fields = recording.split_fields((try bytes[@starts[line]..@starts[line + 1]].utf8()).trim())
@@ -184,7 +189,7 @@ simd fn Reader.split_lines(edit self, bytes: [u8], start: Size) -> Size {
     }
 
     if sizes >= 8 or from > 64 { break }
-    @times.push(recording.to_time(line[..time_size].to_float() else break) else break)
+    @times.push(recording.to_time(to_seconds(line[..time_size]) else break) else break)
     @starts[count] = at
     (at, count) = (at + size + 1, count + 1)
   }
@@ -193,26 +198,60 @@ simd fn Reader.split_lines(edit self, bytes: [u8], start: Size) -> Size {
   count
 }
 
+const powers_of_ten: List<F64> = List.filled_by(16, power => F64(10.pow(power)))
+
+// Reads what `to_float` does. Up to 15 digits are the quotient of two exact F64s.
+inline fn to_seconds(field: [u8]) -> F64? {
+  if field.size < 2 or field.size > 15 { return field.to_float() }
+  var digits = 0, decimals = 0
+  for at, byte in field {
+    if byte.is_digit() {
+      digits = 10 * digits + (byte - '0')
+    } else if byte == '.' and decimals == 0 and at < field.size - 1 {
+      decimals = field.size - 1 - at
+    } else {
+      return field.to_float()
+    }
+  }
+
+  F64(digits) / powers_of_ten[decimals]
+}
+
 // Sets `is_odd` for a word that isn't digits with at most one point before the last. A number with
 // a point has at most seven digits, so it's the quotient of two exact F32s, and is rounded just
 // once.
 simd fn to_numbers(words: [Word], edit numbers: [F32], edit is_odd: [u8]) {
-  require numbers.size == words.size, is_odd.size == words.size
+  require numbers.size == words.size, is_odd.size == words.size, words.size % lanes == 0
 
-  for i, word in words {
-    // Of a digit and a point, only the point has this bit.
-    point = (word >> 4) & ones
-    point_byte = (point <<% 8) -% point
-    digits = word ^ (point_byte & (ones * ('.' ^ '0')))
-    too_high = ((digits +% ones * 0x76) | digits) & (ones * 0x80)
-    is_odd[i] |= u8(
-      Int((too_high | (digits & point_byte) | (point & (point -% 1)) | (point >> 56)) != 0)
-    )
+  scales: [F32; 8] = [1.0, 1e1, 1e2, 1e3, 1e4, 1e5, 1e6, 1e7]
+  for at in 0..words.size by lanes {
+    var row: [Word; lanes] = [0; lanes]
+    var flaws: [Word; lanes] = [0; lanes]
+    var decimals = [u32(0); lanes]
+    row.copy_from(words[at..][..lanes])
+    for k in 0..lanes {
+      // Of a digit and a point, only the point has this bit.
+      point = (row[k] >> 4) & ones
+      point_byte = (point <<% 8) -% point
+      digits = row[k] ^ (point_byte & (ones * ('.' ^ '0')))
+      too_high = ((digits +% ones * 0x76) | digits) & (ones * 0x80)
+      flaws[k] = too_high | (digits & point_byte) | (point & (point -% 1)) | (point >> 56)
 
-    // The digits before the point move up into its place. A 1 there is the number to divide by.
-    before = if point == 0 { 0 } else { digits & (point -% 1) }
-    unit = if point == 0 { 1 << 56 } else { point }
-    numbers[i] = value_of((digits ^ before) | (before <<% 8)) / value_of(unit)
+      // The digits before the point move up into its place.
+      before = if point == 0 { 0 } else { digits & (point -% 1) }
+      row[k] = (digits ^ before) | (before <<% 8)
+      decimals[k] = u32((point *% 0x0706_0504_0302_0100) >> 56)
+    }
+
+    edit own_numbers = numbers[at..][..lanes]
+    edit own_is_odd = is_odd[at..][..lanes]
+    for k in 0..lanes {
+      own_numbers[k] = value_of(row[k]) / scales[Int(decimals[k] & 7)]
+    }
+
+    for k in 0..lanes {
+      own_is_odd[k] |= if flaws[k] == 0 { 0 } else { 1 }
+    }
   }
 }
 

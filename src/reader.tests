@@ -113,12 +113,19 @@ test "a word is the number that `to_f32` reads, unless it's odd" (picks: [u8; 8]
     pick *% 37
   })
 
-  var word: Word = 0, numbers = [F32(0)], is_odd = [u8(0)]
+  var word: Word = 0, numbers = [F32(0); lanes], is_odd = [u8(0); lanes]
   for byte in field { word = (word >> 8) | (u64(byte ^ '0') << 56) }
-  to_numbers([word], edit numbers, edit is_odd)
+  to_numbers([word; lanes], edit numbers, edit is_odd)
 
   is_plain =
     field.all(byte => byte.is_digit() or byte == '.') and field.count(byte => byte == '.') <= 1
   expect (is_odd[0] == 0) == (is_plain and field.last() != '.')
   if is_odd[0] == 0 { expect field.utf8()?.to_f32() == numbers[0] }
+}
+
+test "a time is the number that `to_float` reads" (picks: [u8; 17], length: u8) {
+  field = picks[..length % 18].map(
+    pick => "0123456789012345678901234567890123456789...e-".bytes[pick % 45]
+  )
+  expect to_seconds(field) == field.to_float()
 }
