@@ -4,9 +4,10 @@
 // the row of totals above each. To trace the path back through a band, it's swept again, but only
 // over the strips that the path could have crossed.
 import ./costs { band_height, tile_height }
-import ./diagonals { Band, Column, Front, Row, unreachable }
+import ./diagonals { Band, Column, Front, blank_tile }
 import ./grid { Alignment, Cell, Grid }
 import ./plain
+import ./rows { PackedRow, Row, unreachable }
 import ./strips { Strips, margin }
 
 // How many steps of a sweep are kept for tracing back, at 4 KB each. A path that goes further in
@@ -43,28 +44,31 @@ fn cheapest(grid: Grid, kept: KeptSteps) -> Alignment {
   // It's the first band that may be short, so that the last one ends with the last frame.
   band_count = grid.frames.size.ceil_div(band_height)
   first_top = grid.frames.size - band_count * band_height
-  var rows: List<Row> = [Row.unreachable(strips)]
+  var row = Row.unreachable(strips), rows = List<PackedRow>()
   for index in 0..band_count {
     band.open(grid.frames, first_top + index * band_height, strips, 0, count)
-    rows.push(band.last_row(strips, rows[index]))
+    below = band.last_row(strips, row)
+    rows.push(PackedRow.of(replace(edit row, below)))
   }
 
   var cell = Cell { frame: grid.frames.size - 1, moment: grid.moments.size - 1 }
   var path = List<Cell>(), history = History { kept }
   path.reserve(grid.frames.size + grid.moments.size)
-  for index in reverse 0..band_count {
-    // Totals only grow along a path, so it came into the band from a cell that's no dearer than
-    // this.
-    total = rows[index + 1].total(strips, cell.moment)
-    first = rows[index].firsts.find_where(each => each <= total) else 0
+  cost = row.total(strips, cell.moment)
+  while rows.pop() is some(packed) {
+    // Totals only grow along a path, so it came into the band from a cell that's no dearer.
+    total = row.total(strips, cell.moment)
     end = strips.of_column(cell.moment) + 1
-    band.open(grid.frames, first_top + index * band_height, strips, first, end)
-    history.restart(strips, edit band, rows[index], end + margin)
-    cell = trace_back(strips, edit band, rows[index], edit history, cell, edit path)
+    row = packed.unpack(end)
+    first = row.firsts.find_where(each => each <= total) else 0
+
+    band.open(grid.frames, first_top + rows.size * band_height, strips, first, end)
+    history.restart(strips, edit band, row, end + margin)
+    cell = trace_back(strips, edit band, row, edit history, cell, edit path)
   }
 
   path.reverse()
-  Alignment { cost: rows[band_count].total(strips, grid.moments.size - 1), path }
+  Alignment { cost, path }
 }
 
 // What the steps of a band's second sweep started from. They're cut into pieces, of which `fronts`
@@ -121,23 +125,31 @@ fn trace_back(
 ) -> Cell {
   var frame: Int = last.frame, strip = strips.of_column(last.moment)
   var column = last.moment - strips.starts[strip]
+
+  // The tile that the path is in, and the one to its left, which it usually goes on to.
+  var own = Box.of(blank_tile), neighbor = Box.of(blank_tile), is_known = false
+  var sources = List<(Size, Column)>()
   while frame >= band.top {
     lane = margin - (frame - band.top) / tile_height
+    var row = (frame - band.top) % tile_height
     at = history.seek(strips, edit band, above, strip + margin - lane)
-    own = band.tile(strips, strip, lane, history.steps[at])
+    if not is_known {
+      band.tile(strips, strip, lane, row + 1, history.steps[at], edit own)
+    }
 
     // The strips with a step into this one, in the plain version's order, and their last columns.
-    var sources = List<(Size, Column)>(), outside: Column = [unreachable; tile_height + 1]
+    sources.clear()
     if strip > band.first_strip {
-      sources.push((strip - 1, band.last_column(strips, strip - 1, lane, history.steps[at - 1])))
+      band.tile(strips, strip - 1, lane, row + 1, history.steps[at - 1], edit neighbor)
+      sources.push((strip - 1, neighbor[strips.width(strip - 1) - 1]))
     }
 
     band.each_landing(strips, strip, lane, (from, totals) => sources.push((from, totals)))
+    var outside: Column = [unreachable; tile_height + 1]
     for (_, totals) in sources {
-      for row in 0..=tile_height { outside[row] = min(outside[row], totals[row]) }
+      for k in 0..=tile_height { outside[k] = min(outside[k], totals[k]) }
     }
 
-    var row = (frame - band.top) % tile_height
     while row >= 0 and column >= 0 {
       cell = Cell { frame, moment: strips.starts[strip] + column }
       path.push(cell)
@@ -156,9 +168,12 @@ fn trace_back(
       }
     }
 
+    is_known = false
     if column < 0 {
-      strip = sources.min_by(source => source.1[row + 1])?.0 else panic("a path left the table")
-      column = strips.width(strip) - 1
+      from = sources.min_by(source => source.1[row + 1])?.0 else panic("a path left the table")
+      is_known = from == strip - 1 and row >= 0
+      swap(edit own, edit neighbor)
+      (strip, column) = (from, strips.width(from) - 1)
     }
   }
 

@@ -35,60 +35,62 @@ pub fn Costs.sound_count(self) -> Size { @tables.size }
 pub simd fn Costs.compare(edit self, frames: [Chroma], palette: [Chroma], is_wanted: [Bool]) {
   require frames.size <= band_height
 
-  // The frames get a plane for each pitch class, in the order of the lanes.
-  var planes = List.filled(12 * band_height, u8(0))
-  for lane in 0..frames.size.ceil_div(tile_height) {
-    end = frames.size - lane * tile_height
-    own = frames[max(end - tile_height, 0)..end]
-    var words = [[u32(0); tile_height]; 3]
-    for k, frame in own {
-      for word in 0..3 {
-        words[word][tile_height - own.size + k] = frame.load_le32(4 * word)
-      }
-    }
-
-    for class in 0..12 {
-      edit shares = planes[class * band_height + lane * tile_height..][..tile_height]
-      for k in 0..tile_height {
-        shares[k] = u8((words[class / 4][k] >> (class % 4 * 8)) & 255)
-      }
-    }
-  }
-
-  // What a frame shares with the floor is taken off first. Few of a note's shares are above that.
-  var common = List.filled(band_height, u8(chroma.whole))
-  for class, floor in @floor {
-    edit plane = planes[class * band_height..][..band_height]
-    take_off(plane, floor, edit common)
-    for edit share in plane { share = share.saturating_sub(floor) }
-  }
-
-  var costs = copy common
+  // Few of a note's shares are above the floor, and only those are left for each sound to take off.
+  var wanted = List<(Size, Size)>(), excesses = List<(Size, u8)>()
   for index, sound in palette {
     if not is_wanted[index] { continue }
-    costs.copy_from(common)
     for class, share in sound {
-      if share == @floor[class] { continue }
-      take_off(planes[class * band_height..][..band_height], share - @floor[class], edit costs)
+      if share > @floor[class] { excesses.push((class, share - @floor[class])) }
     }
 
-    pair_up(costs, edit @tables[index])
+    wanted.push((index, excesses.size))
+  }
+
+  var planes = List.filled(12, [u8(0); tile_height])
+  for lane in 0..frames.size.ceil_div(tile_height) {
+    end = frames.size - lane * tile_height
+    split(frames[max(end - tile_height, 0)..end], edit planes)
+
+    // As in `chroma.distance`, a cost stops at 0.
+    var common = [u8(chroma.whole); tile_height]
+    for class, edit plane in planes {
+      floor = @floor[class]
+      for k in 0..tile_height {
+        common[k] = common[k].saturating_sub(min(plane[k], floor))
+        plane[k] = plane[k].saturating_sub(floor)
+      }
+    }
+
+    var first = 0
+    for (index, last) in wanted {
+      var costs = copy common
+      for (class, excess) in excesses[first..last] {
+        plane = planes[class]
+        for k in 0..tile_height { costs[k] = costs[k].saturating_sub(min(plane[k], excess)) }
+      }
+
+      edit pairs = @tables[index][lane]
+      for k in 0..tile_height / 2 { pairs[k] = costs.load_le16(2 * k) }
+      first = last
+    }
   }
 }
 
-// Takes what each frame has of this share off its cost. As in `chroma.distance`, a cost stops at 0.
-simd fn take_off(plane: [u8], share: u8, edit costs: [u8]) {
-  require costs.size == plane.size
+// Gives each pitch class a plane, and puts a tile's frames at its end.
+simd fn split(frames: [Chroma], edit planes: [[u8; tile_height]]) {
+  require frames.size <= tile_height, planes.size == 12
 
-  for k, heard in plane { costs[k] = costs[k].saturating_sub(min(heard, share)) }
-}
+  var words = [[u32(0); tile_height]; 3]
+  for k, frame in frames {
+    for word in 0..3 {
+      words[word][tile_height - frames.size + k] = frame.load_le32(4 * word)
+    }
+  }
 
-simd fn pair_up(costs: [u8], edit tiles: [Pairs]) {
-  require costs.size == tiles.size * tile_height
-
-  for lane, edit pairs in tiles {
-    own = costs[lane * tile_height..][..tile_height]
-    for k in 0..tile_height / 2 { pairs[k] = own.load_le16(2 * k) }
+  for class in 0..12 {
+    for k in 0..tile_height {
+      planes[class][k] = u8((words[class / 4][k] >> (class % 4 * 8)) & 255)
+    }
   }
 }
 

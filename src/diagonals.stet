@@ -10,10 +10,8 @@
 import masks
 import ./chroma { Chroma }
 import ./costs { Costs, Vector, band_height, tile_height }
-import ./strips { Strips, Width, lanes, margin, max_width, thin_width }
-
-// More than any path costs. Cells outside the table add less than a band's costs to it.
-pub const unreachable: u32 = 1 << 31
+import ./rows { Row, unreachable }
+import ./strips { Strips, lanes, margin, max_width, thin_width }
 
 const max_narrow = 65_535
 
@@ -27,30 +25,7 @@ const falling_depth = max_top - 4000
 
 type Totals = [u32; lanes]
 
-// The totals along a row of the table. Within a strip they never fall, and rise by at most one
-// cost. So `firsts` has each strip's first total, and `rises` what each further column adds, for as
-// many columns as the widest strip has.
-pub data Row { firsts: List<u32>, rises: List<u8> }
-
-// One that has no room for any totals.
-pub fn Row.empty() -> Row { Row { firsts: [], rises: [] } }
-
-pub fn Row.unreachable(strips: Strips) -> Row {
-  rises = List.filled(strips.count() * (strips.widest - 1), u8(0))
-  Row { firsts: List.filled(strips.count(), unreachable), rises }
-}
-
-pub fn Row.total(self, strips: Strips, column: Size) -> u32 {
-  strip = strips.of_column(column)
-  var total = @firsts[strip]
-  for rise in @rises[strip * (strips.widest - 1)..][..column - strips.starts[strip]] {
-    total += u32(rise)
-  }
-
-  total
-}
-
-// The same for the bit of a row that's above or below each lane's tile.
+// The bit of a `Row` that's above or below each lane's tile.
 type Edge { firsts: Totals, rises: [Vector; max_width - 1] }
 
 // Given what's below a step's tiles, returns what's above the next step's. Each lane's goes to the
@@ -96,6 +71,9 @@ type Wide = List<Totals> where it.size == tile_height
 
 // The totals in a column of a tile, after the one above it.
 pub type Column = [u32; tile_height + 1]
+pub type Tile = [Column; max_width]
+
+pub const blank_tile: Tile = [[0; tile_height + 1]; max_width]
 
 // A sweep that has come as far as `step`, and what that step starts from.
 pub type Front { pub readonly step: Size, entries: Entries, tops: Edge }
@@ -175,77 +153,70 @@ pub fn Front.advance(
   stop: Size,
   edit below: Row,
 ) {
-  (sounds, widths) = (strips.sounds[@step..stop + margin], strips.widths[@step..stop + margin])
   if strips.widest == thin_width {
-    @fill<thin_width>(band.costs, sounds, widths, above, edit below)
+    @fill<thin_width>(strips, band.costs, above, stop, edit below)
   } else {
-    @fill<max_width>(band.costs, sounds, widths, above, edit below)
+    @fill<max_width>(strips, band.costs, above, stop, edit below)
   }
 }
 
 fn Front.fill<widest>(
   edit self,
+  strips: Strips,
   costs: Costs,
-  sounds: [u32],
-  widths: [Width],
   above: Row,
+  stop: Size,
   edit below: Row,
 ) {
   match edit @entries {
     :narrow(narrow) => {
       @step =
-        run_narrow<widest>(costs, sounds, widths, above, @step, edit @tops, edit narrow, edit below)
+        run_narrow<widest>(strips, costs, above, @step, stop, edit @tops, edit narrow, edit below)
     }
     :wide(wide) => {
-      bottoms = fill_wide<widest>(costs, sounds[..lanes], widths[..lanes], @tops, edit wide)
+      bottoms = fill_wide<widest>(strips, costs, @step, @tops, edit wide)
       @tops = bottoms.pass_on(@step, widest, above, edit below)
       @step += 1
     }
   }
 }
 
-// Takes steps from `first` on, while there are sounds for them and they can be narrow. Returns the
-// next step. Nearly all of the program's time is spent here, so it calls nothing.
+// Takes the steps `start..stop` for as long as they can be narrow, and returns the next step. Most
+// of the program's time is spent here. It calls nothing, since a larger function may not get a
+// version for AVX-512.
 simd fn run_narrow<widest>(
+  strips: Strips,
   costs: Costs,
-  sounds: [u32],
-  widths: [Width],
   above: Row,
-  first: Size,
+  start: Size,
+  stop: Size,
   edit edge: Edge,
   edit narrow: Narrow,
   edit below: Row,
 ) -> Size {
-  require sounds.size == widths.size, every sound in sounds { sound < costs.sound_count() }
+  require costs.sound_count() == strips.palette.size
 
-  var tops = edge, done = 0
-  while done + lanes <= sounds.size {
-    if not narrow.holds(tops.firsts) and not narrow.rebase(tops.firsts) { break }
-    bottoms = fill_narrow<widest>(
-      costs,
-      sounds[done..][..lanes],
-      widths[done..][..lanes],
-      tops,
-      edit narrow,
-    )
-    tops = bottoms.pass_on(first + done, widest, above, edit below)
-    done += 1
+  var tops = edge, step = start
+  while step < stop and (narrow.holds(tops.firsts) or narrow.rebase(tops.firsts)) {
+    bottoms = fill_narrow<widest>(strips, costs, step, tops, edit narrow)
+    tops = bottoms.pass_on(step, widest, above, edit below)
+    step += 1
   }
 
   edge = tops
-  first + done
+  step
 }
 
 // Computes a diagonal's tiles, and leaves the entries into the next one's. After a strip's first
 // column, the cell above is never cheaper than the one to its left, so it needn't be looked at.
 inline fn fill_narrow<widest>(
+  strips: Strips,
   costs: Costs,
-  sounds: [u32],
-  widths: [Width],
+  step: Size,
   tops: Edge,
   edit narrow: Narrow,
 ) -> Edge {
-  require sounds.size == lanes, widths.size == lanes
+  (sounds, widths) = (strips.sounds[step..][..lanes], strips.widths[step..][..lanes])
 
   // Nothing here wraps: see `max_top`.
   var above: [Vector; widest] = [[0; lanes]; widest]
@@ -291,13 +262,15 @@ inline fn fill_narrow<widest>(
 
 // The same in 32 bits.
 simd fn fill_wide<widest>(
+  strips: Strips,
   costs: Costs,
-  sounds: [u32],
-  widths: [Width],
+  step: Size,
   tops: Edge,
   edit wide: [Totals],
 ) -> Edge {
-  require sounds.size == lanes, widths.size == lanes, wide.size == tile_height
+  require costs.sound_count() == strips.palette.size, wide.size == tile_height
+
+  (sounds, widths) = (strips.sounds[step..][..lanes], strips.widths[step..][..lanes])
 
   // Nothing here wraps: see `unreachable`.
   var above: [Totals; widest] = [tops.firsts; widest]
@@ -431,22 +404,18 @@ simd fn Entries.widen(edit self) {
   self = :wide(wide)
 }
 
-fn Entries.get(self, lane: Size, row: Size) -> u32 {
-  match self {
-    :narrow(narrow) => narrow.bases[lane] + u32(narrow.rows[row][lane])
-    :wide(wide) => wide[row][lane]
-  }
-}
-
-// Adds another way into a cell.
-fn Entries.lower(edit self, lane: Size, row: Size, total: u32) {
-  if self is :narrow(narrow) and total < narrow.bases[lane] { @widen() }
+// Adds another way into each row of a lane's tile.
+simd fn Entries.lower(edit self, lane: Size, totals: [u32; tile_height]) {
+  var lowest = totals[0]
+  for total in totals { lowest = min(lowest, total) }
+  if self is :narrow(narrow) and lowest < narrow.bases[lane] { @widen() }
   match edit self {
     :narrow(narrow) => {
-      narrow.rows[row][lane] =
-        min(narrow.rows[row][lane], distance_above(total, narrow.bases[lane]))
+      var distances = [u16(0); tile_height]
+      for row, total in totals { distances[row] = distance_above(total, narrow.bases[lane]) }
+      for row, edit entries in narrow.rows { entries[lane] = min(entries[lane], distances[row]) }
     }
-    :wide(wide) => wide[row][lane] = min(wide[row][lane], total)
+    :wide(wide) => for row, edit entries in wide { entries[lane] = min(entries[lane], totals[row]) }
   }
 }
 
@@ -463,22 +432,25 @@ fn Band.cross(edit self, strips: Strips, edit front: Front) {
 
   // A path starts for nothing, just outside the first cell.
   if @top <= 0 and step == -@top / tile_height {
-    front.entries.lower(margin - step, -@top % tile_height, 0)
+    var entries = [unreachable; tile_height]
+    entries[-@top % tile_height] = 0
+    front.entries.lower(margin - step, entries)
   }
 
-  for strip in strips.junctions[
-    strips.junctions.partition_point(strip => strip + margin < step)..
-  ] {
+  passed = strips.junctions.partition_point(strip => strip + margin < step)
+  for strip in strips.junctions[passed..] {
     lane = strip + margin - step
     if lane >= @used_lanes { break }
     @each_landing(strips, strip, lane, (_, totals) => {
-      for row in 0..tile_height {
-        front.entries.lower(lane, row, min(totals[row], totals[row + 1]))
-      }
+      var entries = [u32(0); tile_height]
+      for row in 0..tile_height { entries[row] = min(totals[row], totals[row + 1]) }
+      front.entries.lower(lane, entries)
     })
 
     for jump in strips.jumps_from(strip) {
-      @crossings[jump * @used_lanes + lane] = @last_column(strips, strip, lane, front)
+      var tile = blank_tile
+      @tile(strips, strip, lane, tile_height, front, edit tile)
+      @crossings[jump * @used_lanes + lane] = tile[strips.width(strip) - 1]
     }
   }
 }
@@ -492,34 +464,44 @@ pub fn Band.each_landing(self, strips: Strips, strip: Size, lane: Size, visit: f
   }
 }
 
-// Computes one lane's tile by itself, from what its step started from, and returns its columns.
-pub fn Band.tile(
+// Computes the first `height` rows of one lane's tile by themselves, from what its step started
+// from.
+pub simd fn Band.tile(
   self,
   strips: Strips,
   strip: Size,
   lane: Size,
+  height: Size,
   front: Front,
-) -> [Column; max_width] {
+  edit columns: Tile,
+) {
+  require height <= tile_height
+
   own = @costs.of_tile(strips.sounds[margin + strip], lane)
-  var columns: [Column; max_width] = [[0; tile_height + 1]; max_width]
-  var total = front.tops.firsts[lane]
-  columns[0][0] = total
-  for row, cost in own {
-    total = min(total, front.entries.get(lane, row)) + u32(cost)
-    columns[0][row + 1] = total
+  columns[0][0] = front.tops.firsts[lane]
+  match front.entries {
+    :narrow(narrow) => fill_down(
+      own[..height],
+      row => narrow.bases[lane] + u32(narrow.rows[row][lane]),
+      edit columns[0],
+    )
+    :wide(wide) => fill_down(own[..height], row => wide[row][lane], edit columns[0])
   }
 
   for column in 1..strips.width(strip) {
-    left = columns[column - 1]
-    columns[column][0] = left[0] + u32(front.tops.rises[column - 1][lane])
-    for row, cost in own {
-      columns[column][row + 1] = min(left[row], left[row + 1]) + u32(cost)
-    }
+    columns[column][0] = columns[column - 1][0] + u32(front.tops.rises[column - 1][lane])
+    fill_across(own[..height], columns[column - 1], edit columns[column])
   }
-
-  columns
 }
 
-pub fn Band.last_column(self, strips: Strips, strip: Size, lane: Size, front: Front) -> Column {
-  @tile(strips, strip, lane, front)[strips.width(strip) - 1]
+inline fn fill_down(costs: [u8], entry: fn(Size) -> u32, edit column: Column) {
+  var total = column[0]
+  for row, cost in costs {
+    total = min(total, entry(row)) + u32(cost)
+    column[row + 1] = total
+  }
+}
+
+inline fn fill_across(costs: [u8], left: Column, edit column: Column) {
+  for row, cost in costs { column[row + 1] = min(left[row], left[row + 1]) + u32(cost) }
 }

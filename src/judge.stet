@@ -31,19 +31,19 @@ pub fn Judged.time(self, visit: Size) -> BarTime? {
 
 pub type TooManyMoments {}
 
-pub fn judge(score: Score, route: Route, part: Size, recording: Recording) -> Judged {
+pub fn judge(score: Score, route: Route, part: Size, take recording: Recording) -> Judged {
   line = timeline.of_part(score, route, part)
   moments = Sounds.of(line.sounds()) else fail TooManyMoments {}
-  alignment = align.align(Grid { frames: recording.frames, moments, skips: line.skips })
+  frame_time = recording.frame_time()
+  Recording { times, frames } = take recording
+  grid = Grid { frames, moments, skips: line.skips }
+  alignment = align.align(grid)
 
   bars = route.bars(score)
   rest_ticks = route.visits.map(visit => line.rest_ticks[visit.bar])
-  heard = listen.listen(recording, bars, line.moments, alignment.path)
-  Judged {
-    verdicts: verdicts(bars, rest_ticks, heard),
-    cost: alignment.cost,
-    frame_time: recording.frame_time(),
-  }
+  heard =
+    listen.listen(Recording { times, frames: take grid.frames }, bars, line.moments, alignment.path)
+  Judged { verdicts: verdicts(bars, rest_ticks, heard), cost: alignment.cost, frame_time }
 }
 
 // Each list has an item for each visit of the route.

@@ -37,7 +37,7 @@ pub type Strips {
   pub readonly jumps: List<Jump>,
   // Positions in `jumps`, in the order of their `from`.
   by_source: List<Int>,
-}
+} where every sound in sounds { sound < palette.size }
 
 pub fn Strips.new(grid: Grid) -> Strips {
   var is_edge = List.filled(grid.moments.size, false)
