@@ -51,7 +51,7 @@ fn cheapest(grid: Grid, kept: KeptSteps) -> Alignment {
     rows.push(PackedRow.of(replace(edit row, below)))
   }
 
-  var cell = Cell { frame: grid.frames.size - 1, moment: grid.moments.size - 1 }
+  var cell = Cell(grid.frames.size - 1, grid.moments.size - 1)
   var path = List<Cell>(), history = History { kept }
   path.reserve(grid.frames.size + grid.moments.size)
   cost = row.total(strips, cell.moment)
@@ -124,7 +124,7 @@ fn trace_back(
   edit path: List<Cell>,
 ) -> Cell {
   var frame: Int = last.frame, strip = strips.of_column(last.moment)
-  var column = last.moment - strips.starts[strip]
+  var column: Int = last.moment - strips.starts[strip]
 
   // The tile that the path is in, and the one to its left, which it usually goes on to.
   var own = Box.of(blank_tile), neighbor = Box.of(blank_tile), is_known = false
@@ -151,7 +151,7 @@ fn trace_back(
     }
 
     while row >= 0 and column >= 0 {
-      cell = Cell { frame, moment: strips.starts[strip] + column }
+      cell = Cell(frame, strips.starts[strip] + column)
       path.push(cell)
       if cell.frame == 0 and cell.moment == 0 { return cell }
 
@@ -177,5 +177,5 @@ fn trace_back(
     }
   }
 
-  Cell { frame, moment: strips.starts[strip] + column }
+  Cell(frame, strips.starts[strip] + column)
 }

@@ -33,7 +33,11 @@ pub fn of_strengths(strengths: [F64; 12]) -> Chroma {
 
 // What a bowed string sounds like on these pitches. Its third and fifth harmonics add the pitch
 // classes a fifth and a major third above each one.
-pub fn of_pitches(pitches: PitchSet) -> Chroma {
+pub fn of_pitches(pitches: PitchSet) -> Chroma { bowed_sounds[pitches] }
+
+const bowed_sounds: List<Chroma> = List.filled_by(1 << 12, pitches => bowed(u16(pitches)))
+
+fn bowed(pitches: PitchSet) -> Chroma {
   if pitches == 0 { return silence }
 
   var strengths = [0.0; 12]

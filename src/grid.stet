@@ -13,7 +13,13 @@ pub data Skip { from: Size, to: Size } where from + 1 < to
 pub data Grid { frames: Sounds, moments: Sounds, skips: List<Skip> }
   where skips.all(skip => skip.to < moments.size)
 
-pub data Cell { frame: Size, moment: Size }
+// A path has a cell for each frame, so they're kept small.
+pub data Cell { frame: Position, moment: Position }
+pub type Position = u32 where it < max_side
+
+pub fn Cell.new(frame: Size, moment: Size) -> Cell {
+  Cell { frame: u32(frame), moment: u32(moment) }
+}
 
 // `cost` is the sum over the cells of `path`.
 pub data Alignment { cost: Int, path: List<Cell> }
@@ -29,6 +35,6 @@ pub fn Grid.allows_step(self, from: Cell, to: Cell) -> Bool {
 // Whether the path goes from the first cell to the last by steps that are allowed.
 pub fn Grid.allows_path(self, path: [Cell]) -> Bool {
   path.first() == Cell { frame: 0, moment: 0 }
-    and path.last() == Cell { frame: @frames.size - 1, moment: @moments.size - 1 }
+    and path.last() == Cell(@frames.size - 1, @moments.size - 1)
     and every i in 1..path.size { @allows_step(path[i - 1], path[i]) }
 }

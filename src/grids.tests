@@ -12,7 +12,7 @@ pub fn tune(letters: Str) -> List<Chroma> {
 }
 
 pub fn cells(pairs: [(Int, Int)]) -> List<Cell> {
-  pairs.map(((frame, moment)) => Cell { frame, moment })
+  pairs.map(((frame, moment)) => Cell(frame, moment))
 }
 
 // Has up to three skips, which may overlap or share an end. It draws on a few sounds, so that there

@@ -2,6 +2,7 @@
 //
 // A path says little about time within a held note or a rest, where every frame matches every
 // moment equally. So time is only read where a new pitch class is heard to begin.
+import sorted
 import ./chroma { Chroma, PitchSet }
 import ./grid { Cell }
 import ./recording { Recording, Time }
@@ -83,26 +84,28 @@ fn total(runs: [Run]) -> Tally {
 }
 
 fn runs_along(frames: [Chroma], moments: [ScoreMoment], path: [Cell]) -> List<Run> {
-  var runs = List<Run>(), ringing: PitchSet = 0
-  for cells in path.chunks_by(cell => (moments[cell.moment].visit, moments[cell.moment].pitches)) {
-    start = moments[cells[0].moment]
-    first_frame = cells[0].frame
-    own_frames = frames[first_frame..cells[cells.size - 1].frame + 1]
+  var runs = List<Run>(), ringing: PitchSet = 0, distances = List<u8>(), end = 0
+  while end < path.size {
+    (start, first_frame) = (moments[path[end].moment], path[end].frame)
+    end = end_of_run(moments, path, end)
+    own_frames = frames[first_frame..path[end - 1].frame + 1]
     written = chroma.of_pitches(start.pitches)
+    limit = if start.pitches == 0 { -1 } else { max_distance(written) }
+    measure(own_frames, written, edit distances)
 
     var tally = Tally {}, onset: Size? = none
-    for frame in own_frames {
-      if start.pitches != 0 and fits(frame, written) {
+    for at, distance in distances {
+      if distance <= limit {
         tally.fitting_frames += 1
         ringing = start.pitches  // From here on, the note before is a stray one.
-      } else if has_other_note(frame, start.pitches | ringing) {
+      } else if has_other_note(own_frames[at], start.pitches | ringing) {
         tally.stray_frames += 1
       }
     }
 
     if start.pitches != 0 {
       (tally.notes, tally.missed_notes) = (1, Int(tally.fitting_frames == 0))
-      if first_good_fit(own_frames, written) is some(at) and runs.last() is some(before) {
+      if first_good_fit(distances, limit) is some(at) and runs.last() is some(before) {
         onset = find_onset(frames, first_frame + at, before, start.pitches)
       }
     }
@@ -111,6 +114,27 @@ fn runs_along(frames: [Chroma], moments: [ScoreMoment], path: [Cell]) -> List<Ru
   }
 
   runs
+}
+
+// Where the run ends that has the cell at `first`.
+fn end_of_run(moments: [ScoreMoment], path: [Cell], first: Size) -> Size {
+  var moment = path[first].moment
+  start = moments[moment]
+  for at, cell in path[first..] {
+    if cell.moment == moment { continue }
+    moment = cell.moment
+    if moments[moment].pitches != start.pitches or moments[moment].visit != start.visit {
+      return first + at
+    }
+  }
+
+  path.size
+}
+
+simd fn measure(frames: [Chroma], written: Chroma, edit distances: List<u8>) {
+  distances.clear()
+  distances.grow_by(frames.size, 0)
+  for at, frame in frames { distances[at] = chroma.distance(frame, written) }
 }
 
 // The frame in which the pitches begin, given the one from which they fit. Returns none if it's
@@ -134,7 +158,10 @@ fn find_onset(frames: [Chroma], first_fit: Size, before: Run, pitches: PitchSet)
   // A soft note begins some frames before it outweighs the echo of a loud one. So go back to where
   // its share was halfway up.
   shares = frames[from..first_fit].map(each => share_of(each, new_pitches))
-  halfway = (shares.sorted()[(shares.size - 1) / 2] + share_of(frames[first_fit], new_pitches)) / 2
+  var ordered = copy shares
+  middle = (shares.size - 1) / 2
+  sorted.select_nth(edit ordered, middle, (a, b) => a < b)
+  halfway = (ordered[middle] + share_of(frames[first_fit], new_pitches)) / 2
   from + 1 + try shares.find_last_where(share => share <= halfway)
 }
 
@@ -146,12 +173,11 @@ fn share_of(frame: Chroma, pitches: PitchSet) -> Int {
 
 // Where the first stretch of fitting frames begins that gets at least halfway to the best fit.
 // Noise before a note may just fit by chance.
-fn first_good_fit(frames: [Chroma], written: Chroma) -> Size? {
-  distances = frames.map(frame => Int(chroma.distance(frame, written)))
-  (limit, best) = (max_distance(written), try distances.min())
+fn first_good_fit(distances: [u8], limit: Int) -> Size? {
+  best = Int(try distances.min())
   if best > limit { return none }
 
-  var first = try distances.find_where(distance => 2 * distance <= limit + best)
+  var first = try distances.find_where(distance => 2 * Int(distance) <= limit + best)
   while first > 0 and distances[first - 1] <= limit { first -= 1 }
   first
 }

@@ -23,7 +23,7 @@ fn cheapest_of_all_paths(grid: Grid, from: Cell) -> Int {
   var costs = List<Int>()
   for frame in 0..grid.frames.size {
     for moment in 0..grid.moments.size {
-      to = Cell { frame, moment }
+      to = Cell(frame, moment)
       if grid.allows_step(from, to) { costs.push(cheapest_of_all_paths(grid, to)) }
     }
   }
