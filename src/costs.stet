@@ -47,7 +47,7 @@ pub simd fn Costs.compare(edit self, frames: [Chroma], palette: [Chroma], is_wan
   }
 
   var planes = List.filled(12, [u8(0); tile_height])
-  for lane in 0..frames.size.ceil_div(tile_height) {
+  for lane in reverse 0..frames.size.ceil_div(tile_height) {
     end = frames.size - lane * tile_height
     split(frames[max(end - tile_height, 0)..end], edit planes)
 

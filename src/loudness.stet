@@ -125,11 +125,12 @@ simd fn add_sounds(block: Block, hiss: F64, edit sounds: List<Chroma>) {
       for k in 0..lanes { totals[k] += strengths[class][k] }
     }
 
-    // Four shares go in each word. None is ever clamped, since a strength is part of its total.
+    // Four shares go in each word.
     var words = [[u32(0); lanes]; 3]
     for class in 0..12 {
       for k in 0..lanes {
-        share = (strengths[class][k] / totals[k] * chroma.whole).to_int_clamped(0, chroma.whole)
+        share = (strengths[class][k] / totals[k] * chroma.whole).to_int(0, chroma.whole)
+          else panic("a strength is part of its total")
         words[class / 4][k] |= u32(share) << (class % 4 * 8)
       }
     }
