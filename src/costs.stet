@@ -35,43 +35,42 @@ pub fn Costs.sound_count(self) -> Size { @tables.size }
 pub simd fn Costs.compare(edit self, frames: [Chroma], palette: [Chroma], is_wanted: [Bool]) {
   require frames.size <= band_height
 
-  // Few of a note's shares are above the floor, and only those are left for each sound to take off.
-  var wanted = List<(Size, Size)>(), excesses = List<(Size, u8)>()
+  // What a frame shares with the floor is taken off first. As in `chroma.distance`, a cost stops
+  // at 0.
+  used_lanes = frames.size.ceil_div(tile_height)
+  var planes = List.filled(12 * used_lanes, [u8(0); tile_height])
+  var common = List.filled(used_lanes, [u8(chroma.whole); tile_height])
+  for lane in reverse 0..used_lanes {
+    end = frames.size - lane * tile_height
+    edit own = planes[12 * lane..][..12]
+    split(frames[max(end - tile_height, 0)..end], edit own)
+    for class, edit plane in own {
+      floor = @floor[class]
+      for k in 0..tile_height {
+        common[lane][k] = common[lane][k].saturating_sub(min(plane[k], floor))
+        plane[k] = plane[k].saturating_sub(floor)
+      }
+    }
+  }
+
+  // Few of a note's shares are above the floor, and only those are left to take off.
+  var excesses = List<(Size, u8)>()
   for index, sound in palette {
     if not is_wanted[index] { continue }
+    excesses.clear()
     for class, share in sound {
       if share > @floor[class] { excesses.push((class, share - @floor[class])) }
     }
 
-    wanted.push((index, excesses.size))
-  }
-
-  var planes = List.filled(12, [u8(0); tile_height])
-  for lane in reverse 0..frames.size.ceil_div(tile_height) {
-    end = frames.size - lane * tile_height
-    split(frames[max(end - tile_height, 0)..end], edit planes)
-
-    // As in `chroma.distance`, a cost stops at 0.
-    var common = [u8(chroma.whole); tile_height]
-    for class, edit plane in planes {
-      floor = @floor[class]
-      for k in 0..tile_height {
-        common[k] = common[k].saturating_sub(min(plane[k], floor))
-        plane[k] = plane[k].saturating_sub(floor)
-      }
-    }
-
-    var first = 0
-    for (index, last) in wanted {
-      var costs = copy common
-      for (class, excess) in excesses[first..last] {
-        plane = planes[class]
+    for lane in 0..used_lanes {
+      var costs = copy common[lane]
+      for (class, excess) in excesses {
+        plane = planes[12 * lane + class]
         for k in 0..tile_height { costs[k] = costs[k].saturating_sub(min(plane[k], excess)) }
       }
 
       edit pairs = @tables[index][lane]
       for k in 0..tile_height / 2 { pairs[k] = costs.load_le16(2 * k) }
-      first = last
     }
   }
 }
