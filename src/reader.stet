@@ -11,6 +11,9 @@ import ./recording { Columns, Recording, Time }
 
 pub fn parse(text: Str) -> Recording {
   tested claim same as recording.parse
+  claim if succeeds {
+    every i in 1..result.times.size { result.times[i - 1] < result.times[i] }
+  }
 
   var reader = Reader.new(text.size)
   if reader.add(text.bytes, true) is not none and reader.finish() is some(found) { return found }

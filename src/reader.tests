@@ -1,4 +1,5 @@
 import random
+import ./lines
 
 // Reads the text in pieces of up to `size` bytes, as main does.
 fn in_pieces(text: [u8], size: Size) -> Recording? {
@@ -128,4 +129,12 @@ test "a time is the number that `to_float` reads" (picks: [u8; 17], length: u8) 
     pick => "0123456789012345678901234567890123456789...e-".bytes[pick % 45]
   )
   expect to_seconds(field) == field.to_float()
+}
+
+test "a mistake among quick lines is worded by the plain version" {
+  rest = ",0.5".repeat(11)
+  middle = each("3,1", "2,1", "x,1", "-1,1", "4,-1", "4,1,1", "4,1e39", "4,.", "4,", "4 1")
+  text = "1,1{rest}\n3,1{rest}\n{middle}{rest}\n9,1{rest}\n#{"-".repeat(reach)}"
+  expect in_pieces(text, 1000) is none
+  expect parse(text) fails lines.Mistake { line: 3, .. }
 }

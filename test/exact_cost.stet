@@ -1,5 +1,5 @@
 // Tests run vector code a lane at a time. This compares the real instructions, in the built
-// program, with the plain version, on a table of several tiles in each direction.
+// program, with the plain version, on tables of several bands, with both widths of strip.
 import error
 import exec
 import io
@@ -14,10 +14,12 @@ import /src/timeline
 
 fn random_score() -> Text {
   var rng = random.new(1), text = "parts a b c d\nbars 1-48 4\nrepeat 3 6 ending 6\nrepeat 45 48\n"
-  for part in ["a", "b", "c", "d"] {
-    for beat in 0..48 * 4 {
+  for (part, per_beat) in [("a", 1), ("b", 2), ("c", 2), ("d", 1)] {
+    per_bar = 4 * per_beat
+    for note in 0..48 * per_bar {
       if rng.chance(0.9) {
-        text.add("{part} {beat / 4 + 1} {beat % 4 + 1} 1 {rng.below(12)}\n")
+        beat = "{note % per_bar + per_beat}/{per_beat}"
+        text.add("{part} {note / per_bar + 1} {beat} 1/{per_beat} {rng.below(12)}\n")
       }
     }
   }
@@ -38,7 +40,7 @@ fn main() {
     visits = unfolded.visits[..skipped.start] + unfolded.visits[skipped.end..]
     manner: performer.Manner = if part == 3 { :wrong_notes } else { :as_written }
     bars = visits.map(visit => Played { bar: visit.bar, tempo: 110.0 + F64(visit.bar), manner })
-    strengths = performer.record(written, part, bars, Room { seed: part, frames_per_second: 25.0 })
+    strengths = performer.record(written, part, bars, Room { seed: part, frames_per_second: 50.0 })
     io.save("./{part}.csv", strengths)
 
     line = timeline.of_part(written, unfolded, part)

@@ -44,6 +44,23 @@ play 6 > slow
 expect_exit 0 "$PROGRAM" score fast fast slow fast
 expect_text out '1    120  120  100  120'
 
+# A pipe can only be read once, so it's read whole.
+cat slow | expect_exit 0 "$PROGRAM" score fast fast /dev/stdin fast
+expect_text out '1    120  120  100  120'
+
+# So is a file with a line that's longer than a piece.
+{ head -n 9 slow; printf '#%200000s\n' ''; tail -n +10 slow; } > long
+expect_exit 0 "$PROGRAM" score fast fast long fast
+expect_text out '1    120  120  100  120'
+
+# A mistake in a later piece has its line's number. Bytes that aren't UTF-8 outrank it.
+{ play 1000; echo 1; } > late
+expect_exit 1 "$PROGRAM" score fast fast late fast
+expect_text err 'late:6001: expected a time and twelve strengths'
+printf '# \377\n' >> late
+expect_exit 2 "$PROGRAM" score fast fast late fast
+expect_text err UTF-8
+
 expect_exit 1 "$PROGRAM" score fast fast score fast
 expect_text err 'score:1: expected a time and twelve strengths'
 
