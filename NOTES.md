@@ -9,6 +9,9 @@
   it its tempo. That was chosen with simulated players, and real recordings may call for another limit.
 - **Is a da capo a marked repeat?** Here it isn't. Repeats can't nest or overlap, so a da capo has to
   be written out as further bars.
+- **Must the whole table be computed?** SPEC.md says that every recorded moment is compared with every
+  score moment, so it is. Leaving out cells that can't be on the cheapest path could give the same
+  answers sooner.
 
 ## Rules that must always hold
 1. The alignment is the cheapest one, and its cost is exactly the plain version's, in integers.

@@ -54,10 +54,18 @@ order. Twenty frames a second or more is best.
     0.025,0.02,0.01,0.3,0,0.01,0,0.02,0.9,0.01,0,0.01,0.08
 
 ## Speed
-Vector code compares every frame with every moment of the score, 64 cells of a diagonal at a time
-(src/diagonals.stet). Four recordings of 45 minutes, at 100 frames a second, make 23 billion cells.
-They took 1 second and 360 MB on four cores with AVX-512. Both grow with the square of the length:
-four hours took 38 seconds and 9 GB.
+Vector code compares every frame with every moment of the score, and computes every cell of that
+table, along diagonals of 32 small tiles (src/diagonals.stet). Moments that have the same sound share
+their costs. Totals are kept in 16 bits wherever that's exact, and otherwise in 32.
+
+A quartet of 45 minutes, at 86 frames a second, makes 16 billion cells. It takes 0.4 seconds and 55 MB
+on four cores with AVX-512, or 0.7 seconds with only AVX2. Both grow with the square of the length:
+four hours, at 100 frames a second, took 7 seconds and 600 MB. Strengths of up to eight characters,
+with one comma or space between them, are the quickest to read. To time five such quartets:
+
+    stet build bench/quartets.stet -o tmp/quartets
+    tmp/quartets tmp/load
+    time PROGRAM=tmp/tempos bench/run.sh tmp/load > /dev/null
 
 ## What's proved, and what isn't
 Proved:
@@ -74,7 +82,10 @@ Checked on every run:
 
 Only tested:
 - The vector code gives the same integer cost, and the same path, as the plain version in
-  src/plain.stet. On small tables, the plain version is compared with every possible path.
+  src/plain.stet. That includes its sums never wrapping around. On small tables, the plain version
+  is compared with every possible path.
+- The quick reader of strengths gives the same times and sounds as the plain one in
+  src/recording.stet, whatever pieces the file comes in.
 - The tempos are right to about two frames a bar, and the worst passages are the ones reported. The
   tests use simulated players. It hasn't been tried on a real quartet's recordings.
-- Reading the score and the strengths.
+- Reading the score, and the plain reader's strengths.

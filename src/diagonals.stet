@@ -15,8 +15,8 @@ import ./strips { Strips, lanes, margin, max_width, thin_width }
 
 const max_narrow = 65_535
 
-// No total in a tile is more than a whole cost for each row and column above the one over its first
-// cell. So if that one is at most this far above the base, they all fit in 16 bits.
+// A tile's top is the total above its first cell. Each step down or to the right adds at most a
+// whole cost. So if the top is at most this far above the base, the tile's totals fit in 16 bits.
 const max_top = max_narrow - (tile_height + max_width - 1) * chroma.whole
 
 // Where totals fall from strip to strip, new bases go this far below them. That leaves a little
