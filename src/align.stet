@@ -6,8 +6,9 @@
 import ./costs { band_height, tile_height }
 import ./diagonals { Band, Column, Front, blank_tile }
 import ./grid { Alignment, Cell, Grid }
+import ./optimum { unreachable }
 import ./plain
-import ./rows { PackedRow, Row, unreachable }
+import ./rows { PackedRow, Row }
 import ./strips { Strips, margin }
 
 // How many steps of a sweep are kept for tracing back, at 4 KB each. A path that goes further in

@@ -11,10 +11,27 @@ pub const silence: Chroma = [21; 12]
 // Bit 0 stands for C, and bit 11 for B. The empty set is a rest.
 pub type PitchSet = u16 where it < 1 << 12
 
+// What the two have in common in the first `count` pitch classes.
+pub spec fn overlap(a: Chroma, b: Chroma, count: Int) -> Int {
+  claim result >= 0
+
+  if count <= 0 or count > 12 { return 0 }
+  overlap(a, b, count - 1) + min(a[count - 1], b[count - 1])
+}
+
 // How much of a whole sound the two don't share: about 0 if they're alike, and at most `whole`.
+pub spec fn unshared(a: Chroma, b: Chroma) -> Int { max(whole - overlap(a, b, 12), 0) }
+
 pub fn distance(a: Chroma, b: Chroma) -> u8 {
+  claim result == unshared(a, b)
+
   var shared = 0
-  for class in 0..12 { shared += min(a[class], b[class]) }
+  for class in 0..12 {
+    invariant shared == overlap(a, b, class)
+
+    shared += min(a[class], b[class])
+  }
+
   u8(max(whole - shared, 0))
 }
 

@@ -10,7 +10,8 @@
 import masks
 import ./chroma { Chroma }
 import ./costs { Costs, Vector, band_height, tile_height }
-import ./rows { Row, unreachable }
+import ./optimum { unreachable }
+import ./rows { Row }
 import ./strips { Strips, lanes, margin, max_width, thin_width }
 
 const max_narrow = 65_535

@@ -1,8 +1,6 @@
 // The totals along a row of the table, which are kept between one band and the next.
+import ./optimum { unreachable }
 import ./strips { Strips }
-
-// More than any path costs. Cells outside the table add less than a band's costs to it.
-pub const unreachable: u32 = 1 << 31
 
 // Within a strip, totals never fall, and rise by at most one
 // cost. So `firsts` has each strip's first total, and `rises` what each further column adds, for as
