@@ -27,38 +27,81 @@ pub fn Row.total(self, strips: Strips, column: Size) -> u32 {
 
 // Neighbors' totals are nearly always close, so `changes` has what each adds to the one before,
 // plus `no_change`. One that doesn't fit is `far` there, and is next in `far_totals`.
-pub type PackedRow { changes: List<u16>, far_totals: List<u32>, rises: List<u8> }
+pub type PackedRow {
+  changes: List<u16>,
+  far_totals: List<u32>,
+  pub readonly rises: List<u8>,
+  pub readonly firsts: ProofOnly<List<u32>>,
+}
+  claim @changes.size == @firsts.size and @far_totals.size == far_count(@changes, @changes.size)
+  claim every strip, change in @changes {
+    if change == far {
+      @far_totals.get(far_count(@changes, strip)) == @firsts[strip]
+    } else {
+      strip > 0 and @firsts[strip] == changed(@firsts[strip - 1], change)
+    }
+  }
+
+// Wraps around, as the difference that was packed did.
+inline fn changed(total: u32, change: u16) -> u32 { (total +% u32(change)) -% no_change }
+
+// How many of the changes before `end` are far.
+spec fn far_count(changes: [u16], end: Int) -> Int {
+  claim result >= 0
+
+  if end <= 0 or end > changes.size { return 0 }
+  far_count(changes, end - 1) + if changes[end - 1] == far { 1 } else { 0 }
+}
 
 const no_change = 32_767
 const far = 65_535
 
 pub simd fn PackedRow.of(take row: Row) -> PackedRow {
+  claim result.firsts == row.firsts and result.rises == row.rises
+
   var changes = List.filled(row.firsts.size, u16(far)), far_totals = List<u32>()
   for strip in 1..row.firsts.size {
+    invariant changes.size == row.firsts.size and every i, change in changes {
+      change == far or (i > 0 and row.firsts[i] == changed(row.firsts[i - 1], change))
+    }
+
     // One that's too far below wraps around, to be too far above.
     changes[strip] = u16(min((row.firsts[strip] +% no_change) -% row.firsts[strip - 1], far))
   }
 
   var at = 0
   while changes[at..].find_where(change => change == far) is some(distance) {
+    invariant 0 <= at <= changes.size and far_totals.size == far_count(changes, at)
+    invariant every i in 0..at {
+      if changes[i] == far { far_totals.get(far_count(changes, i)) == row.firsts[i] }
+    }
+
+    prove every i in at..at + distance + 1 { far_count(changes, i) == far_count(changes, at) }
     far_totals.push(row.firsts[at + distance])
     at += distance + 1
   }
 
-  PackedRow { changes, far_totals, rises: row.rises }
+  prove every i in at..changes.size + 1 { far_count(changes, i) == far_count(changes, at) }
+  PackedRow { changes, far_totals, firsts: proof_only(row.firsts), rises: row.rises }
 }
 
 // Returns the row of the first `count` strips.
 pub fn PackedRow.unpack(take self, count: Size) -> Row {
-  var firsts = List.filled(count, u32(0)), total = 0, far_count = 0
+  require count <= @changes.size
+  claim result.firsts == @firsts[..count] and result.rises == @rises
+
+  var firsts = List.filled(count, u32(0)), total = u32(0), next_far = 0
   for strip, change in @changes[..count] {
+    invariant next_far == far_count(@changes, strip) and (strip == 0 or total == @firsts[strip - 1])
+    invariant firsts.size == count and every i in 0..strip { firsts[i] == @firsts[i] }
+
     if change == far {
-      (total, far_count) = (@far_totals[far_count], far_count + 1)
+      (total, next_far) = (@far_totals[next_far], next_far + 1)
     } else {
-      total += Int(change) - no_change
+      total = changed(total, change)
     }
 
-    firsts[strip] = u32(total)
+    firsts[strip] = total
   }
 
   Row { firsts, rises: @rises }

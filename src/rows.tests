@@ -1,12 +1,5 @@
-// No total comes near 2^32.
-type Total = u32 where it < 3 << 30
-
-test "a packed row unpacks to the same totals" (
-  firsts: List<Total>,
-  changes: List<i16>,
-  count: u8,
-) {
-  var row = Row { firsts: firsts.map(total => u32(total)) + [unreachable], rises: [1, 2, 3] }
+test "a packed row unpacks to the same totals" (firsts: List<u32>, changes: List<i16>, count: u8) {
+  var row = Row { firsts: firsts + [unreachable], rises: [1, 2, 3] }
   for change in changes.map(each => Int(each)) + [-32_768, -32_767, 32_767, 32_768] {
     row.firsts.push(u32(Int(row.firsts[row.firsts.size - 1]) + change))
   }
@@ -14,4 +7,9 @@ test "a packed row unpacks to the same totals" (
   expect PackedRow.of(row).unpack(row.firsts.size) == row
   expect PackedRow.of(row).unpack(min(count, row.firsts.size)).firsts
     == row.firsts.first_items(count)
+}
+
+test "totals at the two ends of 32 bits are kept apart" {
+  row = Row { firsts: [u32.max_value(), 0, u32.max_value()], rises: [] }
+  expect PackedRow.of(row).unpack(3) == row
 }
