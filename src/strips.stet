@@ -4,7 +4,7 @@
 // neighboring columns with one sound, whose costs are fetched once. A skip always leaves from a
 // strip's last column, and lands on a strip's first.
 import ./chroma { Chroma }
-import ./grid { Grid }
+import ./grid { Grid, Skip, max_side }
 
 // A score's strips are up to this wide, or up to `thin_width` if many of its notes are short. Every
 // strip takes as long as the widest could, and so a thin one takes about 5/7 of the time.
@@ -23,6 +23,7 @@ pub type Width = u16 where 1 <= it <= max_width
 pub data Jump { from: Size, to: Size }
 
 pub type Strips {
+  pub readonly grid: ProofOnly<Grid>,
   pub readonly widest: Width,
   // Each strip's first column, and then the number of columns.
   pub readonly starts: List<u32>,
@@ -38,52 +39,280 @@ pub type Strips {
   // Positions in `jumps`, in the order of their `from`.
   by_source: List<Int>,
 } where every sound in sounds { sound < palette.size }
+  claim @widest == thin_width or @widest == max_width
+  claim 2 <= @starts.size <= max_side + 1
+  claim @sounds.size == @starts.size - 1 + 2 * margin and @widths.size == @sounds.size
+  claim every width in @widths { width <= @widest }
+  claim every jump in @jumps { jump.from < jump.to < @starts.size - 1 }
+  claim is_cut(@grid, @starts, @widths, @sounds, @palette)
+  claim are_skips(@grid, @starts, @jumps)
+  claim are_indexed(@jumps, @by_source)
+  claim are_junctions(@jumps, @junctions, @starts.size - 1)
 
-pub fn Strips.new(grid: Grid) -> Strips {
-  var is_edge = List.filled(grid.moments.size, false)
-  for skip in grid.skips { (is_edge[skip.from + 1], is_edge[skip.to]) = (true, true) }
+// The columns `start..end` have one sound, and no skip leaves or lands between two of them.
+spec fn is_even(grid: Grid, start: Int, end: Int) -> Bool {
+  0 <= start < end <= grid.moments.size
+    and (every column in start..end { grid.moments[column] == grid.moments[start] })
+    and every skip in grid.skips {
+      not (start < skip.to < end) and not (start <= skip.from < end - 1)
+    }
+}
 
-  // The lengths of the stretches that could be one strip, if it were wide enough.
-  var runs: List<Int> = [1]
-  for column in 1..grid.moments.size {
-    if is_edge[column] or grid.moments[column] != grid.moments[column - 1] { runs.push(0) }
-    runs[runs.size - 1] += 1
+spec fn is_strip(grid: Grid, start: Int, end: Int, width: Int, sound: Chroma?) -> Bool {
+  opaque
+  is_even(grid, start, end) and end == start + width and sound == grid.moments[start]
+}
+
+spec fn is_cut(
+  grid: Grid,
+  starts: [u32],
+  widths: [Width],
+  sounds: [u32],
+  palette: [Chroma],
+) -> Bool {
+  opaque
+  starts.size >= 2
+    and widths.size >= margin + starts.size - 1
+    and sounds.size >= margin + starts.size - 1
+    and starts[0] == 0
+    and starts[starts.size - 1] == grid.moments.size
+    and is_rising(starts)
+    and every strip in 0..starts.size - 1 {
+      is_strip(
+        grid,
+        starts[strip],
+        starts[strip + 1],
+        widths[margin + strip],
+        palette.get(sounds[margin + strip]),
+      )
+    }
+}
+
+spec fn is_rising(starts: [u32]) -> Bool {
+  every j in 0..starts.size {
+    every i in 0..j { starts[i] < starts[j] }
   }
+}
 
-  is_thin =
-    5 * runs.sum(run => run.ceil_div(thin_width)) < 7 * runs.sum(run => run.ceil_div(max_width))
-  widest: Width = if is_thin { thin_width } else { max_width }
+spec fn joins(starts: [u32], jump: Jump, skip: Skip) -> Bool {
+  jump.from < jump.to < starts.size - 1
+    and starts[jump.from + 1] == skip.from + 1
+    and starts[jump.to] == skip.to
+}
 
-  var starts = List<u32>(), positions = Map<Chroma, u32>(), column = 0
-  var sounds = List.filled(margin, u32(0)), widths = List<Width>.filled(margin, 1)
-  for run in runs {
-    sound = positions.get_or_insert(grid.moments[column], u32(positions.size))
-    for at in 0..run by widest {
-      starts.push(u32(column + at))
-      sounds.push(sound)
-      widths.push(u16(min(run - at, widest)))
+spec fn are_skips(grid: Grid, starts: [u32], jumps: [Jump]) -> Bool {
+  opaque
+  (every skip in grid.skips {
+    any jump in jumps { joins(starts, jump, skip) }
+  })
+    and every jump in jumps {
+      any skip in grid.skips { joins(starts, jump, skip) }
+    }
+}
+
+spec fn are_indexed(jumps: [Jump], by_source: [Int]) -> Bool {
+  opaque
+  jumps.sorted((a, b) => a.to < b.to)
+    and (every i in by_source { 0 <= i < jumps.size })
+    and (every i in 0..jumps.size { by_source.has(i) })
+    and every j in 0..by_source.size {
+      every i in 0..j { jumps[by_source[i]].from <= jumps[by_source[j]].from }
+    }
+}
+
+spec fn are_junctions(jumps: [Jump], junctions: [Size], count: Int) -> Bool {
+  opaque
+  junctions.sorted((a, b) => a <= b)
+    and (every strip in junctions { strip < count })
+    and every jump in jumps { junctions.has(jump.from) and junctions.has(jump.to) }
+}
+
+// A stretch of columns that could be one strip, if it were wide enough.
+data Run { start: Size, end: Size }
+
+spec fn are_runs(grid: Grid, runs: [Run], end: Int) -> Bool {
+  runs.size > 0
+    and runs[0].start == 0
+    and runs[runs.size - 1].end == end
+    and (every i in 1..runs.size { runs[i - 1].end == runs[i].start })
+    and every run in runs { is_even(grid, run.start, run.end) }
+}
+
+fn runs_of(grid: Grid) -> List<Run> {
+  claim are_runs(grid, result, grid.moments.size)
+
+  var is_edge = List.filled(grid.moments.size, false)
+  for at, skip in grid.skips {
+    invariant is_edge.size == grid.moments.size
+    invariant every i in 0..at {
+      is_edge[grid.skips[i].from + 1] and is_edge[grid.skips[i].to]
     }
 
-    column += run
+    (is_edge[skip.from + 1], is_edge[skip.to]) = (true, true)
   }
 
-  starts.push(u32(grid.moments.size))
+  var runs: List<Run> = [Run { start: 0, end: 1 }]
+  for column in 1..grid.moments.size {
+    invariant are_runs(grid, runs, column)
+
+    if is_edge[column] or grid.moments[column] != grid.moments[column - 1] {
+      runs.push(Run { start: column, end: column + 1 })
+    } else {
+      runs[runs.size - 1].end = column + 1
+    }
+  }
+
+  runs
+}
+
+pub fn Strips.new(grid: Grid) -> Strips {
+  claim identical(result.grid, grid)
+
+  runs = runs_of(grid)
+  is_thin = 5 * runs.sum(run => (run.end - run.start).ceil_div(thin_width))
+    < 7 * runs.sum(run => (run.end - run.start).ceil_div(max_width))
+  widest: Width = if is_thin { thin_width } else { max_width }
+
+  var starts: List<u32> = [0], palette = List<Chroma>(), positions = Map<Chroma, u32>()
+  var sounds = List.filled(margin, u32(0)), widths = List<Width>.filled(margin, 1)
+  for index, run in runs {
+    invariant is_cut_to(
+      grid,
+      widest,
+      starts,
+      widths,
+      sounds,
+      palette,
+      if index == 0 { 0 } else { runs[index - 1].end },
+    )
+    invariant every sound, position in positions { palette.get(position) == sound }
+
+    sound = positions.get_or_insert(grid.moments[run.start], u32(palette.size))
+    if sound == palette.size { palette.push(grid.moments[run.start]) }
+    var column = run.start
+    while column < run.end {
+      invariant run.start <= column <= run.end
+      invariant is_cut_to(grid, widest, starts, widths, sounds, palette, column)
+
+      width = min(run.end - column, widest)
+      prove is_strip(grid, column, column + width, width, palette.get(sound)) by {
+        unfold is_strip(grid, column, column + width, width, palette.get(sound))
+      }
+
+      column += width
+      starts.push(u32(column))
+      sounds.push(sound)
+      widths.push(u16(width))
+    }
+  }
+
   sounds.grow_by(margin, 0)
   widths.grow_by(margin, 1)
+  prove is_cut(grid, starts, widths, sounds, palette)
 
-  var jumps = grid.skips.map(skip => {
-    Jump { from: strip_of(starts, skip.from), to: strip_of(starts, skip.to) }
-  })
+  jumps = jumps_of(grid, starts)
+  Strips {
+    grid: proof_only(grid),
+    widest,
+    junctions: junctions_of(jumps, proof_only(starts.size - 1)),
+    by_source: order_by_source(jumps),
+    starts,
+    palette,
+    sounds,
+    widths,
+    jumps,
+  }
+}
 
+// The strips so far have the columns before `end`.
+spec fn is_cut_to(
+  grid: Grid,
+  widest: Int,
+  starts: [u32],
+  widths: [Width],
+  sounds: [u32],
+  palette: [Chroma],
+  end: Int,
+) -> Bool {
+  1 <= starts.size <= end + 1
+    and widths.size == margin + starts.size - 1
+    and sounds.size == widths.size
+    and starts[0] == 0
+    and starts[starts.size - 1] == end
+    and is_rising(starts)
+    and (every width in widths { width <= widest })
+    and (every sound in sounds { sound == 0 or sound < palette.size })
+    and every strip in 0..starts.size - 1 {
+      sounds[margin + strip] < palette.size
+        and is_strip(
+          grid,
+          starts[strip],
+          starts[strip + 1],
+          widths[margin + strip],
+          palette.get(sounds[margin + strip]),
+        )
+    }
+}
+
+fn jumps_of(grid: Grid, starts: [u32]) -> List<Jump> {
+  proved require starts.size >= 2
+    and starts[0] == 0
+    and starts[starts.size - 1] == grid.moments.size
+  proved require is_rising(starts)
+  proved require every strip in 0..starts.size - 1 {
+    is_even(grid, starts[strip], starts[strip + 1])
+  }
+
+  claim are_skips(grid, starts, result) and result.sorted((a, b) => a.to < b.to)
+  claim every jump in result { jump.from < jump.to < starts.size - 1 }
+
+  var jumps = List<Jump>()
+  for at, skip in grid.skips {
+    invariant jumps.size == at and every i in 0..at { joins(starts, jumps[i], grid.skips[i]) }
+
+    jumps.push(Jump { from: strip_of(starts, skip.from), to: strip_of(starts, skip.to) })
+  }
+
+  spec unsorted = jumps
   jumps.sort_by_int(jump => jump.to)
+  prove every i in 0..grid.skips.size { jumps.has(unsorted[i]) }
+  prove every jump in jumps { unsorted.has(jump) }
+  jumps
+}
+
+fn order_by_source(jumps: [Jump]) -> List<Int> {
+  proved require jumps.sorted((a, b) => a.to < b.to)
+  claim are_indexed(jumps, result)
+
   var by_source = List.filled_by(jumps.size, i => i)
+  spec unsorted = by_source
   by_source.sort_by_int(i => jumps[i].from)
-  var junctions = jumps.flat_map(jump => [jump.from, jump.to]).sorted()
+  prove every i in 0..jumps.size { unsorted[i] == i and by_source.has(unsorted[i]) }
+  by_source
+}
+
+fn junctions_of(jumps: [Jump], count: ProofOnly<Int>) -> List<Size> {
+  proved require every jump in jumps { jump.from < jump.to < count }
+  claim are_junctions(jumps, result, count)
+
+  var junctions = List<Size>()
+  for at, jump in jumps {
+    invariant junctions.size == 2 * at and every strip in junctions { strip < count }
+    invariant every i in 0..at { junctions.has(jumps[i].from) and junctions.has(jumps[i].to) }
+
+    junctions.push(jump.from)
+    junctions.push(jump.to)
+  }
+
+  junctions.sort()
   junctions.dedup()
-  Strips { widest, starts, palette: positions.keys(), sounds, widths, junctions, jumps, by_source }
+  junctions
 }
 
 fn strip_of(starts: [u32], column: Size) -> Size {
+  proved require starts.size >= 2 and starts[0] == 0 and column < starts[starts.size - 1]
+  claim result < starts.size - 1 and starts[result] <= column < starts[result + 1]
+
   starts.partition_point(start => start <= column) - 1
 }
 
@@ -91,18 +320,103 @@ pub fn Strips.count(self) -> Size { @starts.size - 1 }
 
 pub fn Strips.width(self, strip: Size) -> Width { @widths[margin + strip] }
 
-pub fn Strips.of_column(self, column: Size) -> Size { strip_of(@starts, column) }
+pub fn Strips.of_column(self, column: Size) -> Size {
+  claim if column < @grid.moments.size {
+    result < @count() and @starts[result] <= column < @starts[result] + @width(result)
+  }
+
+  proof ends_of(self)
+  strip = @starts.partition_point(start => start <= column) - 1
+  proof if strip < @count() { strip_at(self, strip) }
+  strip
+}
 
 // The positions in `jumps` of those that leave from this strip.
 pub fn Strips.jumps_from(self, strip: Int) -> [Int] {
+  claim every i in result { 0 <= i < @jumps.size and @jumps[i].from == strip }
+  claim every i, jump in @jumps {
+    if jump.from == strip { result.has(i) }
+  }
+
+  proof unfold are_indexed(@jumps, @by_source)
   start = @by_source.partition_point(i => @jumps[i].from < strip)
   @by_source[start..@by_source.partition_point(i => @jumps[i].from <= strip)]
 }
 
 // The range of positions in `jumps` of those that land on this strip.
 pub fn Strips.jumps_to(self, strip: Int) -> (Size, Size) {
+  claim result.0 <= result.1 <= @jumps.size
+  claim every i, jump in @jumps { (jump.to == strip) == (result.0 <= i < result.1) }
+
+  proof unfold are_indexed(@jumps, @by_source)
   (
     @jumps.partition_point(jump => jump.to < strip),
     @jumps.partition_point(jump => jump.to <= strip),
   )
+}
+
+pub proof fn ends_of(strips: Strips) {
+  claim strips.starts[0] == 0 and strips.starts[strips.count()] == strips.grid.moments.size
+
+  unfold is_cut(strips.grid, strips.starts, strips.widths, strips.sounds, strips.palette)
+}
+
+pub proof fn in_order(strips: Strips, left: Int, right: Int) {
+  require 0 <= left <= right <= strips.count()
+  claim left == right or strips.starts[left] < strips.starts[right]
+
+  unfold is_cut(strips.grid, strips.starts, strips.widths, strips.sounds, strips.palette)
+}
+
+// A strip's columns all have its sound, and no skip lands after the first of them.
+pub proof fn strip_at(strips: Strips, strip: Int) {
+  require 0 <= strip < strips.count()
+
+  spec start = strips.starts[strip]
+  spec end = strips.starts[strip + 1]
+  claim end == start + strips.widths[margin + strip] and end <= strips.grid.moments.size
+  claim (start == 0) == (strip == 0)
+  claim every column in start..end {
+    strips.grid.moments[column] == strips.palette[strips.sounds[margin + strip]]
+  }
+
+  claim every skip in strips.grid.skips { not (start < skip.to < end) }
+
+  unfold is_cut(strips.grid, strips.starts, strips.widths, strips.sounds, strips.palette)
+  unfold is_strip(
+    strips.grid,
+    start,
+    end,
+    strips.widths[margin + strip],
+    strips.palette.get(strips.sounds[margin + strip]),
+  )
+}
+
+pub proof fn jump_is_skip(strips: Strips, jump: Jump) {
+  require strips.jumps.has(jump)
+  claim any skip in strips.grid.skips {
+    skip.from + 1 == strips.starts[jump.from + 1] and skip.to == strips.starts[jump.to]
+  }
+
+  unfold are_skips(strips.grid, strips.starts, strips.jumps)
+}
+
+pub proof fn skip_is_jump(strips: Strips, skip: Skip, strip: Int) {
+  require strips.grid.skips.has(skip), 0 <= strip < strips.count(), skip.to == strips.starts[strip]
+  claim any jump in strips.jumps {
+    jump.to == strip and skip.from + 1 == strips.starts[jump.from + 1]
+  }
+
+  unfold are_skips(strips.grid, strips.starts, strips.jumps)
+  unfold is_cut(strips.grid, strips.starts, strips.widths, strips.sounds, strips.palette)
+}
+
+pub proof fn junctions_in_order(strips: Strips) {
+  claim strips.junctions.sorted((a, b) => a <= b)
+  claim every strip in strips.junctions { strip < strips.count() }
+  claim every jump in strips.jumps {
+    strips.junctions.has(jump.from) and strips.junctions.has(jump.to)
+  }
+
+  unfold are_junctions(strips.jumps, strips.junctions, strips.starts.size - 1)
 }

@@ -1,4 +1,3 @@
-import ./grid { Skip }
 import ./grids { random_grid, tune }
 
 test "a strip ends where the sound changes, at a skip's ends, and at its full width" {
