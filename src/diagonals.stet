@@ -99,7 +99,11 @@ pub type Band {
   crossings: List<Column>,
 }
 
+pub spec fn Band.is_for(self, strips: Strips) -> Bool { @costs.is_for(strips.palette) }
+
 pub fn Band.new(strips: Strips, frame_count: Size) -> Band {
+  claim result.is_for(strips)
+
   used_lanes = min(frame_count.ceil_div(tile_height), lanes)
   crossings = List.filled(strips.jumps.size * used_lanes, [u32(0); tile_height + 1])
   Band { costs: Costs.new(strips.palette), used_lanes, crossings }
@@ -107,6 +111,9 @@ pub fn Band.new(strips: Strips, frame_count: Size) -> Band {
 
 // Moves to another band, of which only the strips `first..end` will be swept.
 pub fn Band.open(edit self, frames: [Chroma], top: Int, strips: Strips, first: Size, end: Size) {
+  proved require @is_for(strips)
+  claim @is_for(strips)
+
   var is_wanted = List.filled(strips.palette.size, end - first == strips.count())
   if end - first < strips.count() {
     for sound in strips.sounds[margin + first..margin + end] { is_wanted[sound] = true }
