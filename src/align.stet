@@ -87,7 +87,7 @@ type History {
 fn History.restart(edit self, strips: Strips, edit band: Band, above: Row, end: Size) {
   (@end, @piece) = (end, none)
   @fronts.clear()
-  var front = Front.new(strips, above, band.first_strip), unused = Row.empty()
+  var front = band.start(strips, above), unused = Row.empty()
   while front.step + @kept + 1 < end {
     @fronts.push(front)
     front.sweep(strips, edit band, above, front.step + @kept, edit unused)
@@ -145,7 +145,12 @@ fn trace_back(
       sources.push((strip - 1, neighbor[strips.width(strip - 1) - 1]))
     }
 
-    band.each_landing(strips, strip, lane, (from, totals) => sources.push((from, totals)))
+    (first_jump, end_jump) = strips.jumps_to(strip)
+    for jump in first_jump..end_jump {
+      totals = band.crossing(strips, jump, lane, proof_only(strip + margin - lane))
+      sources.push((strips.jumps[jump].from, totals))
+    }
+
     var outside: Column = [unreachable; tile_height + 1]
     for (_, totals) in sources {
       for k in 0..=tile_height { outside[k] = min(outside[k], totals[k]) }

@@ -7,14 +7,17 @@
 //
 // Totals need 32 bits, but those in one tile are nearly always close together. So each lane counts
 // from a base of its own, in 16 bits, and only a step in which that can't be exact uses all 32.
-part proofs/tiles
+part proofs/tiles, proofs/sweep
 
 import masks
 import ./chroma { Chroma }
 import ./costs { Costs, Vector, band_height, tile_height }
-import ./optimum { unreachable }
+import ./optimum { best, unreachable }
 import ./rows { Row }
-import ./strips { Strips, lanes, margin, max_width, thin_width }
+import ./strips {
+  Strips, ends_of, in_order, jump_is_skip, junctions_in_order, lanes, margin, max_width,
+  skip_is_jump, strip_at, thin_width,
+}
 
 const max_narrow = 65_535
 
@@ -34,19 +37,56 @@ type Edge { firsts: Totals, rises: [Vector; max_width - 1] }
 // Given what's below a step's tiles, returns what's above the next step's. Each lane's goes to the
 // lane before. The first lane's is in the band's last row, and the last lane gets a strip of the
 // row above the band.
-inline fn Edge.pass_on(self, step: Size, widest: Int, above: Row, edit below: Row) -> Edge {
+inline fn Edge.pass_on<widest>(
+  self,
+  scope: ProofOnly<Scope>,
+  strips: Strips,
+  step: Size,
+  above: Row,
+  edit below: Row,
+) -> Edge {
+  proved require widest == strips.widest
+    and scope.is_sound(strips)
+    and scope.is_under(strips, above)
+  proved require scope.first <= step < scope.end + margin and scope.has_below(strips, step, below)
+  proved require @is_bounded(1) and scope.has_edge(strips, step, self, 1)
+  claim scope.has_tops(strips, step + 1, result) and scope.has_below(strips, step + 1, below)
+  claim below.firsts.size == old below.firsts.size
+
+  proof unfold below.is_right(strips, scope.top + band_height - 1, step - margin)
   if margin <= step < margin + below.firsts.size {
-    below.firsts[step - margin] = @firsts[0]
-    for column in 0..widest - 1 {
-      below.rises[(step - margin) * (widest - 1) + column] = u8(@rises[column][0])
+    proof bottom_is_best(scope, strips, step, self)
+    below.set(widest, step - margin, @firsts[0], [@rises[0][0], @rises[1][0], @rises[2][0]])
+    prove below.has_strip(strips, scope.top + band_height - 1, step - margin) by {
+      prove @total(0, 0)
+        == best(strips.grid, scope.top + band_height - 1, strips.starts[step - margin])
+      prove every column in 1..strips.width(step - margin) {
+        @total(0, column) - @total(0, column - 1)
+          == below.rises[(step - margin) * (widest - 1) + column - 1]
+      } by {
+        cases column
+      }
+    }
+
+    prove every strip in 0..step - margin {
+      below.has_strip(strips, scope.top + band_height - 1, strip)
+    } by {
+      prove (old below).has_strip(strips, scope.top + band_height - 1, strip)
     }
   }
 
+  proof unfold below.is_right(strips, scope.top + band_height - 1, step + 1 - margin)
+
   // Past the last strip, a total like its own keeps the steps narrow.
-  @shifted(widest, above, min(step + 1, above.firsts.size - 1))
+  tops = @shifted(widest, above, min(step + 1, above.firsts.size - 1))
+  proof shift_is_right(scope, strips, step + 1, self, above, tops)
+  tops
 }
 
 inline fn Edge.shifted(self, widest: Int, above: Row, strip: Size) -> Edge {
+  proved require 1 <= widest <= max_width
+  claim result.follows(self, widest, above, strip)
+
   var next = self
   first = above.firsts[strip]
   for k in 0..lanes {
@@ -54,10 +94,21 @@ inline fn Edge.shifted(self, widest: Int, above: Row, strip: Size) -> Edge {
   }
 
   for column in 0..widest - 1 {
-    rise = u16(above.rises[strip * (widest - 1) + column])
-    for k in 0..lanes {
-      next.rises[column][k] = if k < lanes - 1 { @rises[column][k + 1] } else { rise }
-    }
+    invariant every done in 0..column { next.rises_follow(self, widest, above, strip, done) }
+    invariant every later in column..max_width - 1 { next.rises[later] == @rises[later] }
+
+    next.rises[column] = shifted_rises(@rises[column], above.rises[strip * (widest - 1) + column])
+  }
+
+  next
+}
+
+inline fn shifted_rises(rises: Vector, last: u16) -> Vector {
+  claim result[margin] == last and every k in 0..margin { result[k] == rises[k + 1] }
+
+  var next: Vector = [0; lanes]
+  for k in 0..lanes {
+    next[k] = if k < lanes - 1 { rises[k + 1] } else { last }
   }
 
   next
@@ -82,53 +133,86 @@ pub const blank_tile: Tile = [[0; tile_height + 1]; max_width]
 // A sweep that has come as far as `step`, and what that step starts from.
 pub type Front { pub readonly step: Size, entries: Entries, tops: Edge }
 
-// Leaves out the strips before `strip`, and any path through them.
-pub fn Front.new(strips: Strips, above: Row, strip: Size) -> Front {
-  outside = Edge { firsts: [unreachable; lanes], rises: [[0; lanes]; max_width - 1] }
-  Front {
-    step: strip,
-    entries: :wide(List.filled(tile_height, [unreachable; lanes])),
-    tops: outside.shifted(strips.widest, above, strip),
-  }
-}
-
 // The band that begins with the frame `top`, which is negative if it reaches above the table.
 // `crossings` has the column that each jump leaves from, in each of the lanes that have frames.
 pub type Band {
   pub readonly top: Int = 0,
   pub readonly first_strip: Size = 0,
+  pub readonly scope: ProofOnly<Scope> = proof_only(Scope {}),
   costs: Costs,
   used_lanes: Size,
-  crossings: List<Column>,
+  crossings: List<List<Column>>,
 }
 
-pub spec fn Band.is_for(self, strips: Strips) -> Bool { @costs.is_for(strips.palette) }
-
 pub fn Band.new(strips: Strips, frame_count: Size) -> Band {
+  proved require frame_count == strips.grid.frames.size
   claim result.is_for(strips)
 
   used_lanes = min(frame_count.ceil_div(tile_height), lanes)
-  crossings = List.filled(strips.jumps.size * used_lanes, [u32(0); tile_height + 1])
+  crossings = List.filled(strips.jumps.size, List.filled(used_lanes, [u32(0); tile_height + 1]))
   Band { costs: Costs.new(strips.palette), used_lanes, crossings }
 }
 
-// Moves to another band, of which only the strips `first..end` will be swept.
-pub fn Band.open(edit self, frames: [Chroma], top: Int, strips: Strips, first: Size, end: Size) {
-  proved require @is_for(strips)
-  claim @is_for(strips)
+// Moves to another band, of which only the strips `first..end` will be swept. Totals of `cap` or
+// more then needn't be exact.
+pub fn Band.open(
+  edit self,
+  frames: [Chroma],
+  top: Int,
+  strips: Strips,
+  first: Size,
+  end: Size,
+  cap: u32 = unreachable,
+) {
+  spec scope = Scope { top, first, end, cap }
+  proved require @is_for(strips) and frames == strips.grid.frames and scope.is_sound(strips)
+  claim @is_open(strips) and @scope == scope and @has_crossed(strips, first)
 
-  var is_wanted = List.filled(strips.palette.size, end - first == strips.count())
-  if end - first < strips.count() {
-    for sound in strips.sounds[margin + first..margin + end] { is_wanted[sound] = true }
-  }
-
+  is_wanted = strips.sounds_in(first, end)
+  spec own = frames[max(top, 0)..top + band_height]
   @costs.compare(frames[max(top, 0)..top + band_height], strips.palette, is_wanted)
   (@top, @first_strip) = (top, first)
+  @scope = proof_only(scope)
+  prove every lane in 0..lanes {
+    every row in 0..tile_height {
+      if frames.get(scope.frame(lane) + row) is some(frame) {
+        lane < own.size.ceil_div(tile_height) and frame == costs.frame_at(own, lane, row)
+      }
+    }
+  }
+
+  proof unfold scope.has_costs(strips, @costs)
+  proof unfold @has_crossed(strips, first)
+}
+
+// Where a sweep starts. It leaves out the strips before the band's first, and any path through
+// them.
+pub fn Band.start(self, strips: Strips, above: Row) -> Front {
+  proved require @is_open(strips) and @scope.is_under(strips, above)
+  claim result.step == @first_strip and @scope.has_front(strips, result)
+
+  outside = Edge { firsts: [unreachable; lanes], rises: [[0; lanes]; max_width - 1] }
+  front = Front {
+    step: @first_strip,
+    entries: :wide(List.filled(tile_height, [unreachable; lanes])),
+    tops: outside.shifted(strips.widest, above, @first_strip),
+  }
+
+  proof starts_outside(@scope, strips, outside, front.entries)
+  proof shift_is_right(@scope, strips, @first_strip, outside, above, front.tops)
+  proof exits_are_entries(@scope, strips, front)
+  front
 }
 
 // Sweeps the whole band.
 pub fn Band.last_row(edit self, strips: Strips, above: Row) -> Row {
-  var front = Front.new(strips, above, 0), below = Row.unreachable(strips)
+  proved require @is_open(strips) and @scope.is_under(strips, above) and @has_crossed(strips, 0)
+  proved require @scope == Scope { top: @top, first: 0, end: strips.count(), cap: unreachable }
+  claim @is_for(strips) and result.firsts.size == strips.count()
+  claim result.is_at(strips, old @top + band_height - 1)
+
+  var front = @start(strips, above), below = Row.unreachable(strips)
+  proof unfold below.is_right(strips, @top + band_height - 1, -margin)
   front.sweep(strips, edit self, above, strips.count() + margin, edit below)
   below
 }
@@ -142,18 +226,42 @@ pub fn Front.sweep(
   end: Size,
   edit below: Row,
 ) {
+  proved require band.is_open(strips) and band.scope.is_under(strips, above)
+  proved require @step <= end <= band.scope.end + margin
+    and band.scope.has_below(strips, @step, below)
+  proved require band.scope.has_front(strips, self) and band.has_crossed(strips, @step)
+  claim band.extends(old band, strips) and band.has_crossed(strips, end)
+  claim @step == end and band.scope.has_front(strips, self)
+  claim band.scope.has_below(strips, end, below) and below.firsts.size == old below.firsts.size
+
   while @step < end {
+    invariant band.extends(old band, strips) and band.has_crossed(strips, @step)
+    invariant @step <= end and band.scope.has_front(strips, self)
+    invariant band.scope.has_below(strips, @step, below)
+      and below.firsts.size == old below.firsts.size
+    decreases end - @step
+
+    spec start = @step
     @prepare(strips, edit band)
     @advance(strips, band, above, min(band.next_stop(strips, @step), end), edit below)
+    proof nothing_crosses(band, strips, start + 1, @step)
   }
 }
 
 // Has to come before a step with a jump, and may come before any. The front is then what that
 // step's tiles start from.
 pub fn Front.prepare(edit self, strips: Strips, edit band: Band) {
+  proved require band.is_open(strips) and @step < band.scope.end + margin
+  proved require band.scope.has_front(strips, self) and band.has_crossed(strips, @step)
+  claim band.extends(old band, strips) and band.has_crossed(strips, @step + 1)
+  claim @step == old @step and band.scope.is_ready(strips, self) and @can_advance()
+
   @entries.fit(@tops.firsts)
+  proof stand_in(band.scope, strips, old self, self, from_neighbor)
   band.cross(strips, edit self)
 }
+
+pub spec fn Front.can_advance(self) -> Bool { @entries.suit(@tops.firsts) }
 
 // Takes a step that's prepared, and maybe more, up to `stop`.
 pub fn Front.advance(
@@ -164,30 +272,58 @@ pub fn Front.advance(
   stop: Size,
   edit below: Row,
 ) {
+  proved require band.is_open(strips) and band.scope.is_under(strips, above)
+  proved require band.scope.may_run(strips, self, stop, below)
+  claim old @step < @step <= stop and band.scope.has_front(strips, self)
+  claim band.scope.has_below(strips, @step, below) and below.firsts.size == old below.firsts.size
+
   if strips.widest == thin_width {
-    @fill<thin_width>(strips, band.costs, above, stop, edit below)
+    @fill<thin_width>(band.scope, strips, band.costs, above, stop, edit below)
   } else {
-    @fill<max_width>(strips, band.costs, above, stop, edit below)
+    @fill<max_width>(band.scope, strips, band.costs, above, stop, edit below)
   }
 }
 
 fn Front.fill<widest>(
   edit self,
+  scope: ProofOnly<Scope>,
   strips: Strips,
   costs: Costs,
   above: Row,
   stop: Size,
   edit below: Row,
 ) {
+  proved require widest == strips.widest
+    and scope.suits(strips, costs)
+    and scope.is_under(strips, above)
+  proved require scope.may_run(strips, self, stop, below)
+  claim old @step < @step <= stop and scope.has_front(strips, self)
+  claim scope.has_below(strips, @step, below) and below.firsts.size == old below.firsts.size
+
   match edit @entries {
     :narrow(narrow) => {
-      @step =
-        run_narrow<widest>(strips, costs, above, @step, stop, edit @tops, edit narrow, edit below)
+      @step = run_narrow<widest>(
+        scope,
+        strips,
+        costs,
+        above,
+        @step,
+        stop,
+        edit @tops,
+        edit narrow,
+        edit below,
+      )
     }
     :wide(wide) => {
       bottoms = fill_wide<widest>(strips, costs, @step, @tops, edit wide)
-      @tops = bottoms.pass_on(@step, widest, above, edit below)
+      proof step_is_right(scope, Tiles { front: old self, strips, costs }, bottoms, :wide(wide))
+      @tops = bottoms.pass_on<widest>(scope, strips, @step, above, edit below)
       @step += 1
+      proof exits_are_entries(scope, strips, Front {
+        step: @step,
+        entries: :wide(wide),
+        tops: @tops,
+      })
     }
   }
 }
@@ -196,6 +332,7 @@ fn Front.fill<widest>(
 // of the program's time is spent here. It calls nothing, since a larger function may not get a
 // version for AVX-512.
 simd fn run_narrow<widest>(
+  scope: ProofOnly<Scope>,
   strips: Strips,
   costs: Costs,
   above: Row,
@@ -206,12 +343,36 @@ simd fn run_narrow<widest>(
   edit below: Row,
 ) -> Size {
   require costs.sound_count() == strips.palette.size
+  proved require widest == strips.widest
+    and scope.suits(strips, costs)
+    and scope.is_under(strips, above)
+  proved require scope.may_run(strips, narrow.front(start, edge), stop, below)
+  claim start < result <= stop and scope.has_front(strips, narrow.front(result, edge))
+  claim scope.has_below(strips, result, below) and below.firsts.size == old below.firsts.size
 
   var tops = edge, step = start
-  while step < stop and (narrow.holds(tops.firsts) or narrow.rebase(tops.firsts)) {
+  while step < stop {
+    invariant start <= step <= stop and scope.has_tops(strips, step, tops)
+    invariant if step == start {
+      scope.has_all(strips, narrow.front(step, tops), strips.jumps.size)
+        and are_near(narrow.bases, tops.firsts)
+    } else {
+      scope.has_all(strips, narrow.front(step, tops), from_neighbor)
+    }
+
+    invariant scope.has_below(strips, step, below) and below.firsts.size == old below.firsts.size
+
+    spec before = narrow.front(step, tops)
+    proof if step > start { quiet_is_ready(scope, strips, before) }
+    if not narrow.holds(tops.firsts) and not narrow.rebase(tops.firsts) { break }
+    spec ready = narrow.front(step, tops)
+    proof stand_in(scope, strips, before, ready, strips.jumps.size)
+
     bottoms = fill_narrow<widest>(strips, costs, step, tops, edit narrow)
-    tops = bottoms.pass_on(step, widest, above, edit below)
+    proof step_is_right(scope, Tiles { front: ready, strips, costs }, bottoms, :narrow(narrow))
+    tops = bottoms.pass_on<widest>(scope, strips, step, above, edit below)
     step += 1
+    proof exits_are_entries(scope, strips, narrow.front(step, tops))
   }
 
   edge = tops
@@ -735,46 +896,165 @@ simd fn Entries.lower(edit self, lane: Size, totals: [u32; tile_height]) {
 
 // The next step after this one that has to be prepared.
 fn Band.next_stop(self, strips: Strips, step: Size) -> Size {
+  proved require @is_open(strips)
+  claim step < result and @scope.is_quiet(strips, step + 1, result)
+
   if @top <= 0 and step < margin { return step + 1 }
+  proof junctions_in_order(strips)
   next = strips.junctions.get(strips.junctions.partition_point(strip => strip + margin <= step))
   max(next else strips.count() + margin, step + 1)
 }
 
 // Lets paths start, land and take off in this step's tiles.
 fn Band.cross(edit self, strips: Strips, edit front: Front) {
+  proved require @is_open(strips) and front.step < @scope.end + margin and front.can_advance()
+  proved require @scope.has_front(strips, front) and @has_crossed(strips, front.step)
+  claim @extends(old self, strips) and @has_crossed(strips, front.step + 1)
+  claim front.step == old front.step and @scope.is_ready(strips, front) and front.can_advance()
+
   step = front.step
+  @start_path(strips, edit front)
 
-  // A path starts for nothing, just outside the first cell.
-  if @top <= 0 and step == -@top / tile_height {
-    var entries = [unreachable; tile_height]
-    entries[-@top % tile_height] = 0
-    front.entries.lower(margin - step, entries)
-  }
-
+  proof junctions_in_order(strips)
+  spec var done = 0
   passed = strips.junctions.partition_point(strip => strip + margin < step)
-  for strip in strips.junctions[passed..] {
+  for at in passed..strips.junctions.size {
+    invariant @keeps_crossings(old self, strips)
+      and front.step == step
+      and front.tops == old front.tops
+      and front.can_advance()
+    invariant 0 <= done <= @used_lanes and @has_crossed_lanes(strips, front, done)
+    invariant every i, strip in strips.junctions { (i < at) == (strip + margin - step < done) }
+
+    strip = strips.junctions[at]
     lane = strip + margin - step
     if lane >= @used_lanes { break }
-    @each_landing(strips, strip, lane, (_, totals) => {
-      var entries = [u32(0); tile_height]
-      for row in 0..tile_height { entries[row] = min(totals[row], totals[row + 1]) }
-      front.entries.lower(lane, entries)
-    })
+    proof skip_lanes(self, strips, front, done, lane)
+    proof crossings_are_kept(old self, self, strips)
+    @cross_lane(strips, strip, lane, edit front)
+    spec done = lane + 1
+  }
 
-    for jump in strips.jumps_from(strip) {
-      var tile = blank_tile
-      @tile(strips, strip, lane, tile_height, front, edit tile)
-      @crossings[jump * @used_lanes + lane] = tile[strips.width(strip) - 1]
+  proof skip_lanes(self, strips, front, done, @used_lanes)
+  proof crossings_are_kept(old self, self, strips)
+  proof all_lanes_crossed(self, strips, front)
+}
+
+// A path starts for nothing, just outside the first cell.
+fn Band.start_path(self, strips: Strips, edit front: Front) {
+  proved require @is_open(strips)
+    and @scope.has_all(strips, front, from_neighbor)
+    and front.can_advance()
+  claim front.step == old front.step and front.tops == old front.tops and front.can_advance()
+  claim @has_crossed_lanes(strips, front, 0)
+
+  if @top <= 0 and front.step == -@top / tile_height {
+    var entries = [unreachable; tile_height]
+    entries[-@top % tile_height] = 0
+    front.entries.lower(margin - front.step, entries)
+  }
+
+  proof unfold @scope.has_all(strips, old front, from_neighbor)
+  prove every lane in 0..lanes {
+    every row in 0..tile_height {
+      min(@scope.cap, front.entries.total(lane, row))
+        == if @scope.frame(lane) + row == 0 and front.step + lane == margin {
+          0
+        } else {
+          min(@scope.cap, (old front).entries.total(lane, row))
+        }
     }
+  }
+
+  prove every lane in 0..lanes { @scope.has_entries(strips, front, lane, 0) } by {
+    path_starts(@scope, strips, old front, front, lane)
+  }
+
+  proof unfold @has_crossed_lanes(strips, front, 0)
+}
+
+fn Band.cross_lane(edit self, strips: Strips, strip: Size, lane: Size, edit front: Front) {
+  proved require @is_open(strips) and lane < @used_lanes and strip == front.step + lane - margin
+  proved require strip < strips.count() and @has_crossed(strips, front.step) and front.can_advance()
+  proved require @scope.has_tops(strips, front.step, front.tops)
+    and @has_crossed_lanes(strips, front, lane)
+  claim @keeps_crossings(old self, strips) and @has_crossed_lanes(strips, front, lane + 1)
+  claim front.step == old front.step and front.tops == old front.tops and front.can_advance()
+
+  proof unfold @has_crossed_lanes(strips, front, lane)
+  @land(strips, strip, lane, edit front)
+  @take_off(strips, strip, lane, front)
+  prove every other in 0..lanes {
+    @scope.has_entries(strips, front, other, if other <= lane { strips.jumps.size } else { 0 })
+  }
+
+  proof unfold @has_crossed_lanes(strips, front, lane + 1)
+}
+
+fn Band.land(self, strips: Strips, strip: Size, lane: Size, edit front: Front) {
+  proved require @is_open(strips) and lane < @used_lanes and strip == front.step + lane - margin
+  proved require @has_crossed(strips, front.step)
+    and front.can_advance()
+    and @scope.has_entries(strips, front, lane, 0)
+  claim front.differs_only_in(lane, old front) and front.can_advance()
+  claim @scope.has_entries(strips, front, lane, strips.jumps.size)
+
+  (first, end) = strips.jumps_to(strip)
+  proof lane_has_no_landing(@scope, strips, front, lane, 0, first)
+  for jump in first..end {
+    invariant front.differs_only_in(lane, old front) and front.can_advance()
+    invariant @scope.has_entries(strips, front, lane, jump)
+
+    spec before = front
+    totals = @crossing(strips, jump, lane, proof_only(front.step))
+    var entries = [u32(0); tile_height]
+    for row in 0..tile_height { entries[row] = min(totals[row], totals[row + 1]) }
+    front.entries.lower(lane, entries)
+    proof jump_lands(@scope, strips, before, front, lane, jump, totals)
+  }
+
+  proof lane_has_no_landing(@scope, strips, front, lane, end, strips.jumps.size)
+}
+
+fn Band.take_off(edit self, strips: Strips, strip: Size, lane: Size, front: Front) {
+  proved require @is_open(strips) and lane < @used_lanes and strip == front.step + lane - margin
+  proved require strip < strips.count() and @scope.has_tops(strips, front.step, front.tops)
+  proved require @scope.has_entries(strips, front, lane, strips.jumps.size)
+  claim @keeps_crossings(old self, strips)
+  claim every jump in 0..strips.jumps.size {
+    if strips.jumps[jump].from == strip { @has_crossing(strips, jump, lane) }
+  }
+
+  jumps = strips.jumps_from(strip)
+  if jumps.is_empty() { return }
+
+  var tile = blank_tile
+  @tile(strips, strip, lane, tile_height, front, edit tile)
+  for at, jump in jumps {
+    invariant @keeps_crossings(old self, strips)
+    invariant every i in 0..at { @has_crossing(strips, jumps[i], lane) }
+
+    @crossings[jump][lane] = tile[strips.width(strip) - 1]
   }
 }
 
-// Calls `visit` with each strip that has a jump to this one, and the last column of its tile.
-pub fn Band.each_landing(self, strips: Strips, strip: Size, lane: Size, visit: fn(Size, Column)) {
-  (first, end) = strips.jumps_to(strip)
-  for jump in first..end {
-    from = strips.jumps[jump].from
-    if from >= @first_strip { visit(from, @crossings[jump * @used_lanes + lane]) }
+// The last column of the tile that this jump leaves from, for the step in which it lands.
+pub fn Band.crossing(self, strips: Strips, jump: Size, lane: Size, step: ProofOnly<Int>) -> Column {
+  proved require @is_open(strips) and jump < strips.jumps.size and lane < @used_lanes
+  proved require step == strips.jumps[jump].to + margin - lane and @has_crossed(strips, step)
+  spec from = strips.jumps[jump].from
+  claim from >= @scope.end
+    or @scope.has_column(strips, from, lane, strips.width(from) - 1, result, tile_height)
+
+  proof unfold @has_crossed(strips, step)
+  proof if from < @first_strip {
+    column_is_outside(@scope, strips, from, lane, strips.width(from) - 1)
+  }
+
+  if strips.jumps[jump].from < @first_strip {
+    [unreachable; tile_height + 1]
+  } else {
+    @crossings[jump][lane]
   }
 }
 
@@ -792,9 +1072,9 @@ pub simd fn Band.tile(
   require height <= tile_height
   spec tiles = Tiles { front, strips, costs: @costs }
   proved require lane < lanes and strip == front.step + lane - margin and strip < strips.count()
-  claim every column in 0..strips.width(strip) {
-    every row in 0..height + 1 { columns[column][row] == tiles.total(lane, row, column) }
-  }
+  proved require @is_open(strips) and @scope.has_tops(strips, front.step, front.tops)
+  proved require @scope.has_entries(strips, front, lane, strips.jumps.size)
+  claim strip >= @scope.end or @scope.has_tile(strips, strip, lane, columns, height)
 
   own = @costs.of_tile(strips.sounds[margin + strip], lane)
   columns[0][0] = front.tops.firsts[lane]
@@ -823,6 +1103,8 @@ pub simd fn Band.tile(
       unfold tiles.total(lane, row, column)
     }
   }
+
+  proof if strip < @scope.end { tile_is_right(@scope, tiles, lane, columns, height) }
 }
 
 inline fn fill_down(costs: [u8], entry: fn(Size) -> u32, edit column: Column) {

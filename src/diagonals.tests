@@ -6,9 +6,9 @@ import ./plain
 fn cost_with_pause(grid: Grid, pause: Size) -> Int {
   strips = Strips.new(grid)
   (above, end) = (Row.unreachable(strips), strips.count() + margin)
-  var band = Band.new(strips, grid.frames.size), front = Front.new(strips, above, 0)
-  var below = Row.unreachable(strips)
+  var band = Band.new(strips, grid.frames.size), below = Row.unreachable(strips)
   band.open(grid.frames, grid.frames.size - band_height, strips, 0, strips.count())
+  var front = band.start(strips, above)
   for stop in [min(pause, end), end] {
     front.sweep(strips, edit band, above, stop, edit below)
     expect front.step == stop
@@ -58,8 +58,9 @@ fn wide_steps_below(grid: Grid, tops: [Int]) -> Int {
   var above = Row.unreachable(strips), below = Row.unreachable(strips), wide_steps = 0
   for strip, edit first in above.firsts { first = u32(tops[strip]) }
 
-  var band = Band.new(strips, band_height), front = Front.new(strips, above, 0)
+  var band = Band.new(strips, band_height)
   band.open(tune("C") + grid.frames, 1, strips, 0, strips.count())
+  var front = band.start(strips, above)
   while front.step < strips.count() + margin {
     front.prepare(strips, edit band)
     wide_steps += Int(front.entries is :wide(_))

@@ -282,3 +282,48 @@ proof fn try_column(grid: Grid, to: Cell, moment: Int) {
     }
   }
 }
+
+// Every total in this frame, left of the moment `end`, is `cap` or more.
+pub spec fn is_dear(grid: Grid, frame: Int, end: Int, cap: Int) -> Bool {
+  opaque
+  every moment in 0..end { best(grid, frame, moment) >= cap }
+}
+
+// Totals only grow along a path, so the same is true of later frames.
+pub proof fn stays_dear(grid: Grid, dear_frame: Int, end: Int, cap: Int, frame: Int, moment: Int) {
+  require is_dear(grid, dear_frame, end, cap), cap <= unreachable
+  require 0 <= dear_frame <= frame, -1 <= moment < end
+  decreases frame + moment + 1
+  claim best(grid, frame, moment) >= cap
+
+  best_at(grid, frame, moment)
+  unfold is_dear(grid, dear_frame, end, cap)
+  if moment < 0 or frame == dear_frame { return }
+  entry_at(grid, frame, moment)
+  stays_dear(grid, dear_frame, end, cap, frame - 1, moment)
+  prove every from in -1..moment { way_in(grid, frame, from) >= cap } by {
+    stays_dear(grid, dear_frame, end, cap, frame - 1, from)
+    stays_dear(grid, dear_frame, end, cap, frame, from)
+  }
+}
+
+// Where a moment has the sound of the one before, and no skip lands, a total is no lower than the
+// one to its left. So the cell above is never the only cheapest way in.
+pub proof fn within_a_note(grid: Grid, frame: Int, moment: Int) {
+  require is_inside(grid, frame, moment),
+    moment > 0,
+    grid.moments[moment] == grid.moments[moment - 1]
+  require every skip in grid.skips { skip.to != moment }
+  decreases frame
+  claim best(grid, frame, moment)
+    == cell_cost(grid, frame, moment) + way_in(grid, frame, moment - 1)
+  claim best(grid, frame, moment) >= best(grid, frame, moment - 1)
+
+  best_at(grid, frame, moment)
+  best_at(grid, frame, moment - 1)
+  entry_at(grid, frame, moment)
+  is_reachable(grid, frame, moment - 1)
+  unfold cell_cost(grid, frame, moment)
+  unfold cell_cost(grid, frame, moment - 1)
+  if frame > 0 { within_a_note(grid, frame - 1, moment) } else { best_at(grid, -1, moment) }
+}

@@ -1,28 +1,115 @@
 // The totals along a row of the table, which are kept between one band and the next.
-import ./optimum { unreachable }
-import ./strips { Strips }
+import ./optimum { best, unreachable }
+import ./strips { Strips, ends_of, in_order }
 
 // Within a strip, totals never fall, and rise by at most one
 // cost. So `firsts` has each strip's first total, and `rises` what each further column adds, for as
 // many columns as the widest strip has.
 pub data Row { firsts: List<u32>, rises: List<u8> }
 
+pub spec fn Row.has_strip(self, strips: Strips, frame: Int, strip: Int) -> Bool {
+  require 0 <= strip < strips.count()
+
+  start = strips.starts[strip]
+  @firsts.get(strip) is some(first)
+    and first == best(strips.grid, frame, start)
+    and first <= unreachable
+    and every column in 1..strips.width(strip) {
+      @rises.get(strip * (strips.widest - 1) + column - 1) is some(rise)
+        and rise
+          == best(strips.grid, frame, start + column) - best(strips.grid, frame, start + column - 1)
+    }
+}
+
+// The strips before `end` have the cheapest paths' totals in this frame.
+pub spec fn Row.is_right(self, strips: Strips, frame: Int, end: Int) -> Bool {
+  opaque
+  end <= @firsts.size <= strips.count()
+    and @rises.size == strips.count() * (strips.widest - 1)
+    and every strip in 0..end { @has_strip(strips, frame, strip) }
+}
+
+pub spec fn Row.is_at(self, strips: Strips, frame: Int) -> Bool {
+  @firsts.size <= strips.count() and @is_right(strips, frame, @firsts.size)
+}
+
+pub proof fn strip_of_row(row: Row, strips: Strips, frame: Int, end: Int, strip: Int) {
+  require row.is_right(strips, frame, end), 0 <= strip < min(end, strips.count())
+  claim row.has_strip(strips, frame, strip)
+  claim row.rises.size == strips.count() * (strips.widest - 1)
+
+  unfold row.is_right(strips, frame, end)
+}
+
 // One that has no room for any totals.
 pub fn Row.empty() -> Row { Row { firsts: [], rises: [] } }
 
+// A row above the table.
 pub fn Row.unreachable(strips: Strips) -> Row {
+  claim result.firsts.size == strips.count()
+    and result.rises.size == strips.count() * (strips.widest - 1)
+  claim (every first in result.firsts { first == unreachable })
+    and every rise in result.rises { rise == 0 }
+
   rises = List.filled(strips.count() * (strips.widest - 1), u8(0))
   Row { firsts: List.filled(strips.count(), unreachable), rises }
 }
 
 pub fn Row.total(self, strips: Strips, column: Size) -> u32 {
+  claim every frame: Int {
+    if @is_at(strips, frame) and column < strips.starts[@firsts.size] {
+      result == best(strips.grid, frame, column)
+    }
+  } by {
+    total_is_best(self, strips, frame, strips.of_column(column), column)
+  }
+
   strip = strips.of_column(column)
   var total = @firsts[strip]
-  for rise in @rises[strip * (strips.widest - 1)..][..column - strips.starts[strip]] {
-    total += u32(rise)
+  for at in 0..column - strips.starts[strip] {
+    invariant total == @total_in(strips, strip, at)
+
+    total += u32(@rises[strip * (strips.widest - 1) + at])
   }
 
   total
+}
+
+spec fn Row.total_in(self, strips: Strips, strip: Int, column: Int) -> Int {
+  if column <= 0 { return @firsts.get(strip) else 0 }
+  @total_in(strips, strip, column - 1)
+    + (@rises.get(strip * (strips.widest - 1) + column - 1) else 0)
+}
+
+proof fn total_is_best(row: Row, strips: Strips, frame: Int, strip: Int, column: Int) {
+  require row.is_at(strips, frame), 0 <= column < strips.starts[row.firsts.size]
+  require if column < strips.grid.moments.size {
+    0 <= strip < strips.count()
+      and strips.starts[strip] <= column < strips.starts[strip] + strips.width(strip)
+  }
+
+  claim 0 <= strip < row.firsts.size
+    and row.total_in(strips, strip, column - strips.starts[strip])
+      == best(strips.grid, frame, column)
+
+  ends_of(strips)
+  in_order(strips, row.firsts.size, strips.count())
+  if strip >= row.firsts.size { in_order(strips, row.firsts.size, strip) }
+  strip_of_row(row, strips, frame, row.firsts.size, strip)
+  prove every at in 0..strips.width(strip) {
+    row.total_in(strips, strip, at) == best(strips.grid, frame, strips.starts[strip] + at)
+  }
+}
+
+// Sets one strip's totals. Given those before it, the row is then right as far as the next.
+pub inline fn Row.set(edit self, widest: Int, strip: Size, first: u32, rises: [u16; 3]) {
+  proved require widest == 2 or widest == 4
+  claim @firsts == (old @firsts).with_item_at(strip, first) and @rises.size == old @rises.size
+  claim every at in 0..strip * (widest - 1) { @rises.get(at) == (old @rises).get(at) }
+  claim every column in 0..widest - 1 { @rises[strip * (widest - 1) + column] == rises[column] }
+
+  @firsts[strip] = first
+  for column in 0..widest - 1 { @rises[strip * (widest - 1) + column] = u8(rises[column]) }
 }
 
 // Neighbors' totals are nearly always close, so `changes` has what each adds to the one before,

@@ -331,6 +331,24 @@ pub fn Strips.of_column(self, column: Size) -> Size {
   strip
 }
 
+// For each sound of the palette, whether one of the strips `first..end` may have it.
+pub fn Strips.sounds_in(self, first: Size, end: Size) -> List<Bool> {
+  require first <= end <= @count()
+  claim result.size == @palette.size
+    and every strip in first..end { result[@sounds[margin + strip]] }
+
+  if end - first == @count() { return List.filled(@palette.size, true) }
+  var is_used = List.filled(@palette.size, false)
+  for strip in first..end {
+    invariant is_used.size == @palette.size
+      and every done in first..strip { is_used[@sounds[margin + done]] }
+
+    is_used[@sounds[margin + strip]] = true
+  }
+
+  is_used
+}
+
 // The positions in `jumps` of those that leave from this strip.
 pub fn Strips.jumps_from(self, strip: Int) -> [Int] {
   claim every i in result { 0 <= i < @jumps.size and @jumps[i].from == strip }
