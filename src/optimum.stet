@@ -201,85 +201,210 @@ pub spec fn is_best_step(grid: Grid, from: Cell, to: Cell) -> Bool {
       == best(grid, from.frame, from.moment) + cell_cost(grid, to.frame, to.moment)
 }
 
-// The cells go back from the table's last, each by a best step.
-pub spec fn is_trail(grid: Grid, cells: [Cell]) -> Bool {
-  cells.size > 0
-    and cells[0].frame == grid.frames.size - 1
-    and cells[0].moment == grid.moments.size - 1
-    and every i in 1..cells.size { is_best_step(grid, cells[i], cells[i - 1]) }
+// The columns with a step into this one: its neighbor, and then the start of each of the first
+// `count` skips that lands here.
+pub spec fn sources_by(grid: Grid, moment: Int, count: Int) -> [Int] {
+  opaque
+
+  claim result.size > 0 and result[0] == moment - 1
+
+  if count <= 0 or count > grid.skips.size { return [moment - 1] }
+  (earlier, skip) = (sources_by(grid, moment, count - 1), grid.skips[count - 1])
+  if skip.to == moment { earlier + [Int(skip.from)] } else { earlier }
 }
 
-// A trail that reaches the first cell is a cheapest path, backward.
-pub proof fn trail_is_cheapest(grid: Grid, cells: [Cell]) {
-  require is_trail(grid, cells), cells[cells.size - 1].frame == 0, cells[cells.size - 1].moment == 0
-  claim is_path(grid, cells.reversed())
-  claim path_cost(grid, cells.reversed()) == least_cost(grid)
+pub spec fn sources(grid: Grid, moment: Int) -> [Int] { sources_by(grid, moment, grid.skips.size) }
 
-  path = cells.reversed()
+// The position of the first of the first `count` columns to have the lowest total in this frame.
+pub spec fn first_lowest(grid: Grid, frame: Int, columns: [Int], count: Int) -> Int {
+  opaque
+
+  require 1 <= count <= columns.size
+  claim 0 <= result < count
+  claim every i in 0..count {
+    best(grid, frame, columns[i]) >= best(grid, frame, columns[result]) + Int(i < result)
+  }
+
+  if count == 1 { return 0 }
+  earlier = first_lowest(grid, frame, columns, count - 1)
+  is_lower = best(grid, frame, columns[count - 1]) < best(grid, frame, columns[earlier])
+  if is_lower { count - 1 } else { earlier }
+}
+
+// The column that a path comes from, if it steps into this moment from a cell of this frame.
+pub spec fn source(grid: Grid, frame: Int, moment: Int) -> Int {
+  opaque
+  columns = sources(grid, moment)
+  columns[first_lowest(grid, frame, columns, columns.size)]
+}
+
+// The frame and the moment of the cell before this one. Ties go to a step in both directions, then
+// in the recording alone, and then in the score alone.
+pub spec fn previous(grid: Grid, frame: Int, moment: Int) -> (Int, Int) {
+  opaque
+  corner = best(grid, frame - 1, source(grid, frame - 1, moment))
+  (up, left) = (best(grid, frame - 1, moment), best(grid, frame, source(grid, frame, moment)))
+  if corner <= min(up, left) { return (frame - 1, source(grid, frame - 1, moment)) }
+  if up <= left { (frame - 1, moment) } else { (frame, source(grid, frame, moment)) }
+}
+
+// Whether this is the cell to add to those that have been traced back from the table's last.
+pub spec fn is_next(grid: Grid, cells: [Cell], frame: Int, moment: Int) -> Bool {
+  last = cells.last() else return frame == grid.frames.size - 1 and moment == grid.moments.size - 1
+  (last.frame > 0 or last.moment > 0) and (frame, moment) == previous(grid, last.frame, last.moment)
+}
+
+pub spec fn is_trail(grid: Grid, cells: [Cell]) -> Bool {
+  opaque
+  last = cells.last() else return true
+  is_trail(grid, cells[..cells.size - 1])
+    and is_next(grid, cells[..cells.size - 1], last.frame, last.moment)
+}
+
+pub spec fn is_whole_trail(grid: Grid, cells: [Cell]) -> Bool {
+  is_trail(grid, cells) and cells.last() == Cell { frame: 0, moment: 0 }
+}
+
+// The one alignment that both versions return.
+pub spec fn is_the_alignment(grid: Grid, found: Alignment) -> Bool {
+  found.cost == least_cost(grid) and is_whole_trail(grid, found.path.reversed())
+}
+
+pub proof fn sources_lead_here(grid: Grid, moment: Int, count: Int) {
+  require 0 <= count <= grid.skips.size
+  decreases count
+  claim every from in sources_by(grid, moment, count) {
+    leads_to(grid, from, moment) and from < moment
+  }
+
+  claim every i in 0..count {
+    if grid.skips[i].to == moment { sources_by(grid, moment, count).has(grid.skips[i].from) }
+  }
+
+  unfold sources_by(grid, moment, count)
+  if count > 0 { sources_lead_here(grid, moment, count - 1) }
+}
+
+// Skips that land elsewhere add no source.
+pub proof fn no_more_sources(grid: Grid, moment: Int, start: Int, end: Int) {
+  require 0 <= start <= end <= grid.skips.size, every i in start..end { grid.skips[i].to != moment }
+  decreases end
+  claim sources_by(grid, moment, end) == sources_by(grid, moment, start)
+
+  unfold sources_by(grid, moment, end)
+  if start < end { no_more_sources(grid, moment, start, end - 1) }
+}
+
+proof fn source_at(grid: Grid, frame: Int, moment: Int) {
+  spec from = source(grid, frame, moment)
+  claim leads_to(grid, from, moment) and from < moment
+  claim best(grid, frame, from) <= best(grid, frame, moment - 1)
+  claim every skip in grid.skips {
+    if skip.to == moment { best(grid, frame, from) <= best(grid, frame, skip.from) }
+  }
+
+  unfold source(grid, frame, moment)
+  sources_lead_here(grid, moment, grid.skips.size)
+}
+
+pub proof fn previous_is_best(grid: Grid, frame: Int, moment: Int) {
+  require is_inside(grid, frame, moment), frame > 0 or moment > 0
+
+  spec (from_frame, from) = (previous(grid, frame, moment).0, previous(grid, frame, moment).1)
+  claim is_inside(grid, from_frame, from) and frame - 1 <= from_frame <= frame and from <= moment
+  claim if from == moment { from_frame < frame } else { leads_to(grid, from, moment) }
+  claim best(grid, frame, moment) == best(grid, from_frame, from) + cell_cost(grid, frame, moment)
+
+  unfold previous(grid, frame, moment)
+  best_at(grid, frame, moment)
+  entry_at(grid, frame, moment)
+  is_reachable(grid, frame, moment)
+  source_at(grid, frame, moment)
+  source_at(grid, frame - 1, moment)
+  prove best(grid, frame, moment) == best(grid, from_frame, from) + cell_cost(grid, frame, moment)
+  best_at(grid, from_frame, from)
+}
+
+proof fn trail_at(grid: Grid, cells: [Cell], count: Int) {
+  require is_trail(grid, cells), 0 <= count < cells.size
+  decreases cells.size
+  claim is_next(grid, cells[..count], cells[count].frame, cells[count].moment)
+
+  unfold is_trail(grid, cells)
+  if count < cells.size - 1 { trail_at(grid, cells[..cells.size - 1], count) }
+}
+
+// A trail stays in the table, and gets nearer to its first cell with each step.
+pub proof fn trail_is_inside(grid: Grid, cells: [Cell], frame: Int, moment: Int) {
+  require is_trail(grid, cells), is_next(grid, cells, frame, moment)
+  decreases cells.size
+  claim is_inside(grid, frame, moment)
+  claim cells.size + frame + moment <= grid.frames.size + grid.moments.size - 2
+
+  unfold is_trail(grid, cells)
+  if cells.last() is some(last) {
+    trail_is_inside(grid, cells[..cells.size - 1], last.frame, last.moment)
+    previous_is_best(grid, last.frame, last.moment)
+  }
+}
+
+pub proof fn trail_grows(grid: Grid, cells: [Cell], next: Cell) {
+  require is_trail(grid, cells), is_next(grid, cells, next.frame, next.moment)
+  claim is_trail(grid, cells + [next])
+
+  unfold is_trail(grid, cells + [next])
+  prove (cells + [next])[..cells.size] == cells
+}
+
+pub proof fn alignment_is_cheapest(grid: Grid, found: Alignment) {
+  require is_the_alignment(grid, found)
+  claim is_cheapest(grid, found)
+
+  (path, cells) = (found.path, found.path.reversed())
+  trail_at(grid, cells, 0)
+  prove every i in 1..cells.size { is_best_step(grid, cells[i], cells[i - 1]) } by {
+    trail_at(grid, cells, i)
+    cell_is_inside(grid, cells, i - 1)
+    previous_is_best(grid, cells[i - 1].frame, cells[i - 1].moment)
+  }
+
+  prove every i in 1..path.size { is_best_step(grid, path[i - 1], path[i]) } by {
+    prove path[i - 1] == cells[path.size - i] and path[i] == cells[path.size - i - 1]
+  }
+
   best_at(grid, 0, 0)
-  prove every i in 1..path.size { is_best_step(grid, path[i - 1], path[i]) }
   prove every i in 0..path.size {
     best(grid, path[i].frame, path[i].moment) == path_cost(grid, path[..i + 1])
   }
 }
 
-// Of all the cells with a step to this one, some one is a best step, and so is any that's as cheap.
-pub proof fn best_from(grid: Grid, to: Cell, cells: [Cell]) {
-  require is_inside(grid, to.frame, to.moment)
-  require every from in cells { is_step(grid, from, to) }
-  require every from: Cell {
-    if is_step(grid, from, to) { cells.has(from) }
-  }
+proof fn cell_is_inside(grid: Grid, cells: [Cell], at: Int) {
+  require is_trail(grid, cells), 0 <= at < cells.size
+  decreases at
+  claim is_inside(grid, cells[at].frame, cells[at].moment)
 
-  claim (to.frame == 0 and to.moment == 0) or any from in cells { is_best_step(grid, from, to) }
-  claim every from in cells {
-    best(grid, to.frame, to.moment)
-      <= best(grid, from.frame, from.moment) + cell_cost(grid, to.frame, to.moment)
-  } by {
-    no_step_is_cheaper(grid, from, to)
-  }
-
-  if to.frame > 0 or to.moment > 0 { has_best_step(grid, to) }
-}
-
-proof fn has_best_step(grid: Grid, to: Cell) {
-  require is_inside(grid, to.frame, to.moment), to.frame > 0 or to.moment > 0
-  claim any from: Cell { is_best_step(grid, from, to) }
-
-  best_at(grid, to.frame, to.moment)
-  entry_at(grid, to.frame, to.moment)
-  is_reachable(grid, to.frame, to.moment)
-  try_column(grid, to, to.moment)
-  try_column(grid, to, to.moment - 1)
-  if grid.skips.first_where(
-    skip => skip.to == to.moment
-      and entry(grid, to.frame, to.moment) == way_in(grid, to.frame, skip.from)
-  ) is some(skip) {
-    try_column(grid, to, skip.from)
+  trail_at(grid, cells, at)
+  if at > 0 {
+    cell_is_inside(grid, cells, at - 1)
+    previous_is_best(grid, cells[at - 1].frame, cells[at - 1].moment)
   }
 }
 
-proof fn try_column(grid: Grid, to: Cell, moment: Int) {
-  require is_inside(grid, to.frame, to.moment)
-  require moment == to.moment or leads_to(grid, moment, to.moment)
+pub proof fn alignment_is_unique(grid: Grid, one: Alignment, other: Alignment) {
+  require is_the_alignment(grid, one), is_the_alignment(grid, other)
+  claim one == other
 
-  spec before = best(grid, to.frame, to.moment) - cell_cost(grid, to.frame, to.moment)
-  claim if before == best(grid, to.frame - 1, moment)
-      or (moment != to.moment and before == best(grid, to.frame, moment)) {
-    any from: Cell { is_best_step(grid, from, to) }
+  (a, b) = (one.path.reversed(), other.path.reversed())
+  prove every i in 0..min(a.size, b.size) { a[i] == b[i] } by {
+    trail_at(grid, a, i)
+    trail_at(grid, b, i)
   }
 
-  is_reachable(grid, to.frame, to.moment)
-  best_at(grid, to.frame - 1, moment)
-  best_at(grid, to.frame, moment)
-  if moment >= 0 {
-    if before == best(grid, to.frame - 1, moment) {
-      prove is_best_step(grid, Cell { frame: to.frame - 1, moment: u32(moment) }, to)
-    } else {
-      if moment != to.moment and before == best(grid, to.frame, moment) {
-        prove is_best_step(grid, Cell { frame: to.frame, moment: u32(moment) }, to)
-      }
-    }
+  if a.size < b.size { trail_at(grid, b, a.size) }
+  if b.size < a.size { trail_at(grid, a, b.size) }
+  prove a == b
+  prove every i in 0..a.size {
+    one.path[i] == a[a.size - 1 - i] and other.path[i] == b[a.size - 1 - i]
   }
 }
 

@@ -2,10 +2,10 @@
 // whole table a cell at a time.
 import ./chroma
 import ./grid { Alignment, Cell, Grid, Position }
-import ./optimum { best, is_best_step, is_inside, is_trail, leads_to }
+import ./optimum { best, is_inside, is_trail, previous, sources, sources_by }
 
 pub fn align(grid: Grid) -> Alignment {
-  claim optimum.is_cheapest(grid, result)
+  claim optimum.is_the_alignment(grid, result)
 
   // totals[frame][moment] is the cost of the cheapest path that ends in that cell.
   var totals = List.filled(grid.frames.size, List.filled(grid.moments.size, 0))
@@ -18,6 +18,7 @@ pub fn align(grid: Grid) -> Alignment {
       before = cheapest_before(grid, totals, Cell(frame, moment))
       so_far = if before is some(cell) { totals[cell.frame][cell.moment] } else { 0 }
       proof optimum.best_at(grid, 0, 0)
+      proof if frame > 0 or moment > 0 { optimum.previous_is_best(grid, frame, moment) }
       proof unfold optimum.cell_cost(grid, frame, moment)
       totals[frame][moment] = so_far + chroma.distance(heard, written)
     }
@@ -25,14 +26,17 @@ pub fn align(grid: Grid) -> Alignment {
 
   last = Cell(grid.frames.size - 1, grid.moments.size - 1)
   var path: List<Cell> = [last]
+  proof unfold is_trail(grid, path) 2
   while cheapest_before(grid, totals, path[path.size - 1]) is some(cell) {
-    invariant is_trail(grid, path)
+    invariant path.size > 0 and is_trail(grid, path)
     invariant is_inside(grid, path[path.size - 1].frame, path[path.size - 1].moment)
 
+    proof optimum.trail_is_inside(grid, path, cell.frame, cell.moment)
+    proof optimum.trail_grows(grid, path, cell)
     path.push(cell)
   }
 
-  proof optimum.trail_is_cheapest(grid, path)
+  prove path.reversed().reversed() == path
   Alignment { cost: totals[last.frame][last.moment], path: path.reversed() }
 }
 
@@ -52,39 +56,92 @@ spec fn is_filled(grid: Grid, totals: [List<Int>], frame: Int, moment: Int) -> B
 fn cheapest_before(grid: Grid, totals: [List<Int>], cell: Cell) -> Cell? {
   proved require is_inside(grid, cell.frame, cell.moment)
   proved require is_filled(grid, totals, cell.frame, cell.moment)
+  claim (result is none) == (cell.frame == 0 and cell.moment == 0)
   claim if result is some(before) {
-    is_best_step(grid, before, cell)
-  } else {
-    cell.frame == 0 and cell.moment == 0
+    (Int(before.frame), Int(before.moment)) == previous(grid, cell.frame, cell.moment)
   }
 
   var earlier_moments = List<Position>()
   if cell.moment > 0 { earlier_moments.push(cell.moment - 1) }
+  proof unfold sources_by(grid, cell.moment, 0)
   for at, skip in grid.skips {
-    invariant every from in earlier_moments { leads_to(grid, from, cell.moment) }
-    invariant if cell.moment > 0 { earlier_moments.has(cell.moment - 1) }
-    invariant every i in 0..at {
-      if grid.skips[i].to == cell.moment {
-        any from in earlier_moments { from == grid.skips[i].from }
-      }
-    }
+    invariant are_sources(earlier_moments, sources_by(grid, cell.moment, at), cell.moment)
 
+    proof unfold sources_by(grid, cell.moment, at + 1)
     if skip.to == cell.moment { earlier_moments.push(u32(skip.from)) }
   }
 
   var cells = List<Cell>()
   if cell.frame > 0 {
-    for moment in earlier_moments { cells.push(Cell { frame: cell.frame - 1, moment }) }
+    cells = earlier_moments.map(moment => Cell { frame: cell.frame - 1, moment })
     cells.push(Cell { frame: cell.frame - 1, moment: cell.moment })
   }
 
-  for moment in earlier_moments { cells.push(Cell { frame: cell.frame, moment }) }
-  prove every from in cells { optimum.is_step(grid, from, cell) }
-  prove every from in earlier_moments { cells.has(Cell { frame: cell.frame, moment: from }) }
-  prove if cell.frame > 0 {
-    every from in earlier_moments { cells.has(Cell { frame: cell.frame - 1, moment: from }) }
+  cells += earlier_moments.map(moment => Cell { frame: cell.frame, moment })
+  prove are_candidates(grid, cell, cells)
+  prove every before in cells {
+    totals[before.frame][before.moment] == best(grid, before.frame, before.moment)
   }
 
-  proof optimum.best_from(grid, cell, cells)
-  cells.min_by(before => totals[before.frame][before.moment])
+  at = try cells.find_min_by(before => totals[before.frame][before.moment])
+  proof first_is_previous(grid, cell, cells, at)
+  cells[at]
+}
+
+// The first column has no neighbor in the table.
+spec fn are_sources(moments: [Position], columns: [Int], moment: Int) -> Bool {
+  moments.size == columns.size - Int(moment == 0)
+    and (moment > 0 or moments.size == 0)
+    and every i, from in moments { from == columns[i] and from < moment }
+}
+
+spec fn are_candidates(grid: Grid, cell: Cell, cells: [Cell]) -> Bool {
+  columns = sources(grid, cell.moment)
+  count = if cell.moment == 0 { 0 } else { columns.size }
+  above = if cell.frame == 0 { 0 } else { count + 1 }
+  cells.size == above + count and every i, each in cells {
+    each.frame == cell.frame - Int(i < above)
+      and each.moment
+        == if i == above - 1 {
+          Int(cell.moment)
+        } else {
+          columns[if i < above { i } else { i - above }]
+        }
+  }
+}
+
+proof fn first_is_previous(grid: Grid, cell: Cell, cells: [Cell], at: Int) {
+  require is_inside(grid, cell.frame, cell.moment),
+    are_candidates(grid, cell, cells),
+    0 <= at < cells.size
+  require every i, each in cells {
+    best(grid, each.frame, each.moment)
+      >= best(grid, cells[at].frame, cells[at].moment) + Int(i < at)
+  }
+
+  claim (Int(cells[at].frame), Int(cells[at].moment)) == previous(grid, cell.frame, cell.moment)
+
+  (frame, moment, columns) = (Int(cell.frame), Int(cell.moment), sources(grid, cell.moment))
+  unfold previous(grid, frame, moment)
+  unfold optimum.source(grid, frame, moment)
+  unfold optimum.source(grid, frame - 1, moment)
+  corner = optimum.first_lowest(grid, frame - 1, columns, columns.size)
+  left = optimum.first_lowest(grid, frame, columns, columns.size)
+  optimum.sources_lead_here(grid, moment, grid.skips.size)
+  optimum.best_at(grid, frame - 1, columns[corner])
+  optimum.best_at(grid, frame - 1, moment)
+  optimum.best_at(grid, frame, columns[left])
+  if moment == 0 {
+    optimum.is_reachable(grid, frame - 1, 0)
+  } else {
+    if frame == 0 {
+      optimum.is_reachable(grid, 0, moment - 1)
+      prove cells[left].moment == columns[left]
+      prove at == left
+    } else {
+      prove cells[corner].moment == columns[corner] and cells[columns.size].moment == moment
+      prove cells[columns.size + 1 + left].moment == columns[left]
+      prove at == corner or at == columns.size or at == columns.size + 1 + left
+    }
+  }
 }
