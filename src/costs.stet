@@ -335,21 +335,33 @@ pub fn Costs.of_tile(self, sound: u32, lane: Size) -> [u8; tile_height] {
 // That's a transposition: first of blocks of eight items, and then within them.
 pub inline fn Costs.each_row(self, sounds: [u32], visit: fn(Int, Vector)) {
   require sounds.size == lanes
-  proved require every sound in sounds { sound < @sound_count() }
 
   quarters = @quarters(sounds)
   for quarter in 0..4 {
-    pairs = transposed(quarters[quarter])
-    for i in 0..16 {
-      costs = bytes_of(pairs[i / 2], i % 2)
-      prove every k in 0..lanes { costs[k] == @at(sounds[k], k, 16 * quarter + i) } by {
-        unfold @at(sounds[k], k, 16 * quarter + i)
-        block_of_lane(self, sounds, quarters, k, quarter, i / 2)
-      }
-
-      visit(16 * quarter + i, costs)
-    }
+    pairs = @pairs(sounds, quarters, quarter)
+    for i in 0..16 { visit(16 * quarter + i, bytes_of(pairs[i / 2], i % 2)) }
   }
+}
+
+// Every lane's costs in a quarter of the rows, two rows to a vector.
+inline fn Costs.pairs(
+  self,
+  sounds: [u32],
+  quarters: [[Vector; 8]; 4],
+  quarter: Size,
+) -> [Vector; 8] {
+  proved require sounds.size == lanes and every sound in sounds { sound < @sound_count() }
+  proved require quarter < 4 and every i in 0..8 { @has_blocks(sounds, quarters, i) }
+  claim every i in 0..16 {
+    every k in 0..lanes {
+      byte_of(result[i / 2][k], i % 2) == @at(sounds[k], k, 16 * quarter + i)
+    }
+  } by {
+    unfold @at(sounds[k], k, 16 * quarter + i)
+    block_of_lane(self, sounds, quarters, k, quarter, i / 2)
+  }
+
+  transposed(quarters[quarter])
 }
 
 // For each quarter of the rows, the lanes' blocks, of which each vector has every eighth lane's.

@@ -23,18 +23,3 @@ pub fn Cell.new(frame: Size, moment: Size) -> Cell {
 
 // `cost` is the sum over the cells of `path`.
 pub data Alignment { cost: Int, path: List<Cell> }
-
-// A step goes to the next frame, or the next moment, or both. A skip counts as the next moment.
-pub fn Grid.allows_step(self, from: Cell, to: Cell) -> Bool {
-  if to.frame != from.frame and to.frame != from.frame + 1 { return false }
-  if to.moment == from.moment { return to.frame != from.frame }
-  to.moment == from.moment + 1
-    or @skips.any(skip => skip.from == from.moment and skip.to == to.moment)
-}
-
-// Whether the path goes from the first cell to the last by steps that are allowed.
-pub fn Grid.allows_path(self, path: [Cell]) -> Bool {
-  path.first() == Cell { frame: 0, moment: 0 }
-    and path.last() == Cell(@frames.size - 1, @moments.size - 1)
-    and every i in 1..path.size { @allows_step(path[i - 1], path[i]) }
-}

@@ -1,8 +1,8 @@
-import ./grids { cells, tune }
+import ./grids { allows_path, cells, tune }
 
 fn allows(pairs: [(Int, Int)]) -> Bool {
   grid = Grid { frames: tune("CDE"), moments: tune("CDEFG"), skips: [Skip { from: 1, to: 4 }] }
-  grid.allows_path(cells(pairs))
+  allows_path(grid, cells(pairs))
 }
 
 test "a path may linger, hurry and take a skip" {

@@ -63,3 +63,18 @@ pub fn played_grid(seed: Int, frame_count: Size, moment_count: Size) -> Grid {
 
   Grid { frames, moments, skips: loose.skips }
 }
+
+// A step goes to the next frame, or the next moment, or both. A skip counts as the next moment.
+pub fn allows_step(grid: Grid, from: Cell, to: Cell) -> Bool {
+  if to.frame != from.frame and to.frame != from.frame + 1 { return false }
+  if to.moment == from.moment { return to.frame != from.frame }
+  to.moment == from.moment + 1
+    or grid.skips.any(skip => skip.from == from.moment and skip.to == to.moment)
+}
+
+// Whether the path goes from the first cell to the last by steps that are allowed.
+pub fn allows_path(grid: Grid, path: [Cell]) -> Bool {
+  path.first() == Cell { frame: 0, moment: 0 }
+    and path.last() == Cell(grid.frames.size - 1, grid.moments.size - 1)
+    and every i in 1..path.size { allows_step(grid, path[i - 1], path[i]) }
+}

@@ -1,5 +1,5 @@
 import ./grid { Skip }
-import ./grids { cells, random_grid, tune }
+import ./grids { allows_path, allows_step, cells, random_grid, tune }
 
 test "follows a player who lingers on a note" {
   found = align(Grid { frames: tune("CDDDE"), moments: tune("CDE"), skips: [] })
@@ -24,7 +24,7 @@ fn cheapest_of_all_paths(grid: Grid, from: Cell) -> Int {
   for frame in 0..grid.frames.size {
     for moment in 0..grid.moments.size {
       to = Cell(frame, moment)
-      if grid.allows_step(from, to) { costs.push(cheapest_of_all_paths(grid, to)) }
+      if allows_step(grid, from, to) { costs.push(cheapest_of_all_paths(grid, to)) }
     }
   }
 
@@ -36,7 +36,7 @@ type SmallSide = Int where 1 <= it <= 5
 test "no path is cheaper" (seed: Int, frames: SmallSide, moments: SmallSide) {
   grid = random_grid(seed, frames, moments)
   found = align(grid)
-  expect grid.allows_path(found.path)
+  expect allows_path(grid, found.path)
   expect found.cost == found.path.sum(cell => cost_of(grid, cell))
   expect found.cost == cheapest_of_all_paths(grid, Cell { frame: 0, moment: 0 })
 }

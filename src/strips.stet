@@ -5,6 +5,7 @@
 // strip's last column, and lands on a strip's first.
 import ./chroma { Chroma }
 import ./grid { Grid, Skip, max_side }
+import ./optimum
 
 // A score's strips are up to this wide, or up to `thin_width` if many of its notes are short. Every
 // strip takes as long as the widest could, and so a thin one takes about 5/7 of the time.
@@ -19,8 +20,8 @@ pub const margin = lanes - 1
 
 pub type Width = u16 where 1 <= it <= max_width
 
-// One of the grid's skips, as the strips that it joins.
-pub data Jump { from: Size, to: Size }
+// The strips that are joined by the grid's skip at the position `skip`.
+pub data Jump { from: Size, to: Size, skip: Size }
 
 pub type Strips {
   pub readonly grid: ProofOnly<Grid>,
@@ -102,11 +103,16 @@ spec fn joins(starts: [u32], jump: Jump, skip: Skip) -> Bool {
 
 spec fn are_skips(grid: Grid, starts: [u32], jumps: [Jump]) -> Bool {
   opaque
-  (every skip in grid.skips {
-    any jump in jumps { joins(starts, jump, skip) }
+  (every jump in jumps {
+    jump.skip < grid.skips.size and joins(starts, jump, grid.skips[jump.skip])
   })
-    and every jump in jumps {
-      any skip in grid.skips { joins(starts, jump, skip) }
+    and (every skip in 0..grid.skips.size {
+      any jump in jumps { jump.skip == skip }
+    })
+    and every j in 0..jumps.size {
+      every i in 0..j {
+        jumps[i].to < jumps[j].to or (jumps[i].to == jumps[j].to and jumps[i].skip < jumps[j].skip)
+      }
     }
 }
 
@@ -268,9 +274,11 @@ fn jumps_of(grid: Grid, starts: [u32]) -> List<Jump> {
 
   var jumps = List<Jump>()
   for at, skip in grid.skips {
-    invariant jumps.size == at and every i in 0..at { joins(starts, jumps[i], grid.skips[i]) }
+    invariant jumps.size == at and every i in 0..at {
+      jumps[i].skip == i and joins(starts, jumps[i], grid.skips[i])
+    }
 
-    jumps.push(Jump { from: strip_of(starts, skip.from), to: strip_of(starts, skip.to) })
+    jumps.push(Jump { from: strip_of(starts, skip.from), to: strip_of(starts, skip.to), skip: at })
   }
 
   spec unsorted = jumps
@@ -437,4 +445,54 @@ pub proof fn junctions_in_order(strips: Strips) {
   }
 
   unfold are_junctions(strips.jumps, strips.junctions, strips.starts.size - 1)
+}
+
+// The jumps to a strip are the skips to its first column, in the same order.
+pub proof fn jumps_are_sources(strips: Strips, strip: Int, first: Int, end: Int) {
+  require 0 <= strip < strips.count(), 0 <= first <= end <= strips.jumps.size
+  require every i, jump in strips.jumps { (jump.to == strip) == (first <= i < end) }
+  claim strips.lists_sources(optimum.sources(strips.grid, strips.starts[strip]), first, end)
+
+  sources_so_far(strips, strip, first, end, end, strips.grid.skips.size)
+}
+
+// After the neighbor, the columns are those that the jumps `first..end` leave from.
+pub spec fn Strips.lists_sources(self, columns: [Int], first: Int, end: Int) -> Bool {
+  require 0 <= first <= end <= @jumps.size
+
+  columns.size == 1 + end - first
+    and every i in first..end { columns[1 + i - first] == @starts[@jumps[i].from + 1] - 1 }
+}
+
+// The jumps `first..split` are the first `count` skips' share of those to this strip.
+proof fn sources_so_far(strips: Strips, strip: Int, first: Int, end: Int, split: Int, count: Int) {
+  require 0 <= strip < strips.count(), 0 <= first <= split <= end <= strips.jumps.size
+  require every i, jump in strips.jumps { (jump.to == strip) == (first <= i < end) }
+  require 0 <= count <= strips.grid.skips.size
+  require (count == strips.grid.skips.size and split == end)
+    or every i in first..end { (strips.jumps[i].skip < count) == (i < split) }
+  decreases count
+  claim strips.lists_sources(
+    optimum.sources_by(strips.grid, strips.starts[strip], count),
+    first,
+    split,
+  )
+
+  unfold are_skips(strips.grid, strips.starts, strips.jumps)
+  unfold optimum.sources_by(strips.grid, strips.starts[strip], count)
+  prove every i in first..end { (strips.jumps[i].skip < count) == (i < split) }
+  if count == 0 {
+    prove split == first or strips.jumps[first].skip < count
+    return
+  }
+
+  if strips.jumps.find_where(jump => jump.skip == count - 1) is some(at) {
+    in_order(strips, min(strip, strips.jumps[at].to), max(strip, strips.jumps[at].to))
+    if first <= at < end {
+      prove at == split - 1 by { prove strips.jumps[split - 1].skip < count }
+      sources_so_far(strips, strip, first, end, split - 1, count - 1)
+    } else {
+      sources_so_far(strips, strip, first, end, split, count - 1)
+    }
+  }
 }

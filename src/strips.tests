@@ -4,7 +4,7 @@ test "a strip ends where the sound changes, at a skip's ends, and at its full wi
   moments = tune("CCCCCCDEEECCFFFFFFFFFFFF")
   cut = Strips.new(Grid { frames: tune("C"), moments, skips: [Skip { from: 7, to: 11 }] })
   expect cut.starts == [0, 4, 6, 7, 8, 10, 11, 12, 16, 20, 24]
-  expect cut.jumps == [Jump { from: 3, to: 6 }]
+  expect cut.jumps == [Jump { from: 3, to: 6, skip: 0 }]
   expect cut.palette == tune("CDEF")
 }
 
