@@ -41,7 +41,7 @@ pub fn align(grid: Grid) -> Alignment {
 }
 
 fn cheapest(grid: Grid, kept: KeptSteps) -> Alignment {
-  tested claim same as plain.align
+  claim same as plain.align
   claim optimum.is_the_alignment(grid, result)
 
   strips = Strips.new(grid)
@@ -68,7 +68,7 @@ fn cheapest(grid: Grid, kept: KeptSteps) -> Alignment {
   path.reserve(grid.frames.size + grid.moments.size)
   proof ends_of(strips)
   proof unfold is_trail(grid, path)
-  cost = row.total(strips, cell.moment)
+  cost = row.total(strips, proof_only(cell.frame), cell.moment)
   while not rows.is_empty() {
     invariant band.is_for(strips) and rows.size <= band_count and are_kept(strips, rows, first_top)
     invariant if rows.is_empty() {
@@ -84,7 +84,7 @@ fn cheapest(grid: Grid, kept: KeptSteps) -> Alignment {
     // Totals only grow along a path, so it came into the band from a cell that's no dearer.
     proof optimum.trail_is_inside(grid, path, cell.frame, cell.moment)
     proof optimum.is_reachable(grid, cell.frame, cell.moment)
-    total = row.total(strips, cell.moment)
+    total = row.total(strips, proof_only(cell.frame), cell.moment)
     end = strips.of_column(cell.moment) + 1
     packed = rows.remove(rows.size - 1)
     top = first_top + rows.size * band_height
@@ -103,6 +103,7 @@ fn cheapest(grid: Grid, kept: KeptSteps) -> Alignment {
   spec trail = path
   path.reverse()
   prove path.reversed() == trail
+  proof optimum.alignment_is_unique(grid, Alignment { cost, path }, plain.align(grid))
   Alignment { cost, path }
 }
 
@@ -283,8 +284,7 @@ fn trace_back(
     is_known = false
     if place.column < 0 {
       row = place.frame - top + 1
-      first =
-        sources.find_min_by(source => source.totals[row]) else panic("there's always the neighbor")
+      first = first_lowest(sources, row)
       proof first_is_source(strips, band.scope, strip, lane, sources, height, row, first)
       from = sources[first].strip
       is_known = from == strip - 1 and row > 0
@@ -347,6 +347,24 @@ inline fn lowest_of(sources: [Source]) -> Column {
   }
 
   lowest
+}
+
+inline fn first_lowest(sources: [Source], row: Size) -> Size {
+  proved require sources.size > 0 and row <= tile_height
+  claim result < sources.size and every i, each in sources {
+    each.totals[row] >= sources[result].totals[row] + Int(i < result)
+  }
+
+  var first: Size = 0
+  for at in 1..sources.size {
+    invariant first < at and every i in 0..at {
+      sources[i].totals[row] >= sources[first].totals[row] + Int(i < first)
+    }
+
+    if sources[at].totals[row] < sources[first].totals[row] { first = at }
+  }
+
+  first
 }
 
 // Follows the path back until it leaves the tile whose first frame is `top`, and adds its cells.

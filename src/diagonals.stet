@@ -896,7 +896,7 @@ simd fn Entries.lower(edit self, lane: Size, totals: [u32; tile_height]) {
 
 // The next step after this one that has to be prepared.
 fn Band.next_stop(self, strips: Strips, step: Size) -> Size {
-  proved require @is_open(strips)
+  proved require @is_open(strips) and step < strips.count() + margin
   claim step < result and @scope.is_quiet(strips, step + 1, result)
 
   if @top <= 0 and step < margin { return step + 1 }
@@ -1096,6 +1096,10 @@ pub simd fn Band.tile(
       every row in 0..height + 1 { columns[done][row] == tiles.total(lane, row, done) }
     }
 
+    prove every row in 0..height + 1 { columns[column - 1][row] <= max_total + max_narrow } by {
+      growth(tiles, lane, row, column - 1)
+    }
+
     columns[column][0] = columns[column - 1][0] + u32(front.tops.rises[column - 1][lane])
     fill_across(own[..height], columns[column - 1], edit columns[column])
     proof unfold tiles.total(lane, 0, column - 1)
@@ -1128,6 +1132,7 @@ inline fn fill_down(costs: [u8], entry: fn(Size) -> u32, edit column: Column) {
 
 inline fn fill_across(costs: [u8], left: Column, edit column: Column) {
   proved require costs.size <= tile_height
+    and every row in 0..costs.size { left[row] <= max_total + max_narrow }
   claim column[0] == (old column)[0]
   claim every row in 1..costs.size + 1 {
     column[row] == min(left[row - 1], left[row]) + costs[row - 1]

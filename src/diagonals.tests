@@ -14,7 +14,7 @@ fn cost_with_pause(grid: Grid, pause: Size) -> Int {
     expect front.step == stop
   }
 
-  below.total(strips, grid.moments.size - 1)
+  below.total(strips, proof_only(grid.frames.size - 1), grid.moments.size - 1)
 }
 
 type Frames = Int where 1 <= it <= 140
@@ -51,6 +51,11 @@ fn plain_row(grid: Grid, top: [Int]) -> List<Int> {
   above
 }
 
+fn totals_of(row: Row, strips: Strips) -> List<Int> {
+  frame: ProofOnly<Int> = proof_only(0)
+  List.filled_by(strips.starts[strips.count()], column => Int(row.total(strips, frame, column)))
+}
+
 // Sweeps a whole band below strips whose first totals are `tops`, and compares every total of its
 // last row with the plain rule's. Returns how many steps were wide.
 fn wide_steps_below(grid: Grid, tops: [Int]) -> Int {
@@ -68,9 +73,7 @@ fn wide_steps_below(grid: Grid, tops: [Int]) -> Int {
   }
 
   expect band.last_row(strips, above) == below
-  top = List.filled_by(grid.moments.size, column => Int(above.total(strips, column)))
-  expect List.filled_by(top.size, column => Int(below.total(strips, column)))
-    == plain_row(grid, top)
+  expect totals_of(below, strips) == plain_row(grid, totals_of(above, strips))
   wide_steps
 }
 

@@ -6,6 +6,8 @@ import ./optimum { best, is_inside, is_trail, previous, sources, sources_by }
 
 pub fn align(grid: Grid) -> Alignment {
   claim optimum.is_the_alignment(grid, result)
+  claim never panics
+  claim terminates
 
   // totals[frame][moment] is the cost of the cheapest path that ends in that cell.
   var totals = List.filled(grid.frames.size, List.filled(grid.moments.size, 0))
@@ -19,6 +21,7 @@ pub fn align(grid: Grid) -> Alignment {
       so_far = if before is some(cell) { totals[cell.frame][cell.moment] } else { 0 }
       proof optimum.best_at(grid, 0, 0)
       proof if frame > 0 or moment > 0 { optimum.previous_is_best(grid, frame, moment) }
+      proof optimum.is_reachable(grid, frame, moment)
       proof unfold optimum.cell_cost(grid, frame, moment)
       totals[frame][moment] = so_far + chroma.distance(heard, written)
     }
@@ -30,6 +33,7 @@ pub fn align(grid: Grid) -> Alignment {
   while cheapest_before(grid, totals, path[path.size - 1]) is some(cell) {
     invariant path.size > 0 and is_trail(grid, path)
     invariant is_inside(grid, path[path.size - 1].frame, path[path.size - 1].moment)
+    decreases grid.frames.size + grid.moments.size - path.size
 
     proof optimum.trail_is_inside(grid, path, cell.frame, cell.moment)
     proof optimum.trail_grows(grid, path, cell)

@@ -55,50 +55,29 @@ pub fn Row.unreachable(strips: Strips) -> Row {
   Row { firsts: List.filled(strips.count(), unreachable), rises }
 }
 
-pub fn Row.total(self, strips: Strips, column: Size) -> u32 {
-  claim every frame: Int {
-    if @is_at(strips, frame) and column < strips.starts[@firsts.size] {
-      result == best(strips.grid, frame, column)
-    }
-  } by {
-    total_is_best(self, strips, frame, strips.of_column(column), column)
-  }
+// Whether this is the row of some frame, as far as this column.
+pub spec fn Row.reaches(self, strips: Strips, frame: Int, column: Int) -> Bool {
+  @is_at(strips, frame) and column < strips.starts[@firsts.size]
+}
 
+pub fn Row.total(self, strips: Strips, frame: ProofOnly<Int>, column: Size) -> u32 {
+  proved require @reaches(strips, frame, column) and 0 <= frame < strips.grid.frames.size
+  claim result == best(strips.grid, frame, column)
+
+  proof ends_of(strips)
+  proof in_order(strips, @firsts.size, strips.count())
   strip = strips.of_column(column)
+  proof if strip >= @firsts.size { in_order(strips, @firsts.size, strip) }
+  proof strip_of_row(self, strips, frame, @firsts.size, strip)
   var total = @firsts[strip]
-  for at in 0..column - strips.starts[strip] {
-    invariant total == @total_in(strips, strip, at)
+  for at in 1..column - strips.starts[strip] + 1 {
+    invariant total == best(strips.grid, frame, strips.starts[strip] + at - 1)
 
-    total += u32(@rises[strip * (strips.widest - 1) + at])
+    proof optimum.is_reachable(strips.grid, frame, strips.starts[strip] + at)
+    total += u32(@rises[strip * (strips.widest - 1) + at - 1])
   }
 
   total
-}
-
-spec fn Row.total_in(self, strips: Strips, strip: Int, column: Int) -> Int {
-  if column <= 0 { return @firsts.get(strip) else 0 }
-  @total_in(strips, strip, column - 1)
-    + (@rises.get(strip * (strips.widest - 1) + column - 1) else 0)
-}
-
-proof fn total_is_best(row: Row, strips: Strips, frame: Int, strip: Int, column: Int) {
-  require row.is_at(strips, frame), 0 <= column < strips.starts[row.firsts.size]
-  require if column < strips.grid.moments.size {
-    0 <= strip < strips.count()
-      and strips.starts[strip] <= column < strips.starts[strip] + strips.width(strip)
-  }
-
-  claim 0 <= strip < row.firsts.size
-    and row.total_in(strips, strip, column - strips.starts[strip])
-      == best(strips.grid, frame, column)
-
-  ends_of(strips)
-  in_order(strips, row.firsts.size, strips.count())
-  if strip >= row.firsts.size { in_order(strips, row.firsts.size, strip) }
-  strip_of_row(row, strips, frame, row.firsts.size, strip)
-  prove every at in 0..strips.width(strip) {
-    row.total_in(strips, strip, at) == best(strips.grid, frame, strips.starts[strip] + at)
-  }
 }
 
 // Sets one strip's totals. Given those before it, the row is then right as far as the next.
