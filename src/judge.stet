@@ -1,11 +1,13 @@
 // Decides, for each bar of one player's recording, whether it gets a tempo.
 import ./align
-import ./grid { Grid, Sounds }
+import ./chroma
+import ./grid { Cell, Grid, Sounds }
 import ./listen { HeardBar }
+import ./optimum
 import ./recording { Recording, Time, max_time }
-import ./route { Route }
+import ./route { Route, goes_on, visit_at }
 import ./score { Bar, Score }
-import ./timeline
+import ./timeline { ScoreMoment }
 
 // With fewer frames than this between two onsets, their rounding would swamp the tempo.
 const min_span_frames = 4
@@ -32,18 +34,105 @@ pub fn Judged.time(self, visit: Size) -> BarTime? {
 pub type TooManyMoments {}
 
 pub fn judge(score: Score, route: Route, part: Size, take recording: Recording) -> Judged {
+  proved require route.is_of(score)
+
+  // Along the path that the tempos are read from, time never runs backward, and the score jumps
+  // only at a marked repeat, over exactly that repeat.
+  claim before listen.listen(_, _, moments, path) {
+    timeline.follow(route, moments)
+      and every i in 1..path.size { is_as_marked(score, route, moments, path[i - 1], path[i]) }
+  }
+
+  // That path is a cheapest one between this recording and those moments, and the cost is its own.
+  claim if succeeds {
+    any listen.listen(heard, _, moments, path) returned _ {
+      heard == recording and any align.align(grid) returned _ {
+        grid.frames == recording.frames
+          and grid.moments == moments.map(moment => chroma.accepted(moment.pitches))
+          and grid.skips.size == route.detours.size
+          and (every i, skip in grid.skips {
+            timeline.leaves_out(route, moments, skip.from, skip.to, route.detours[i])
+          })
+          and optimum.is_path(grid, path)
+          and result.cost == optimum.path_cost(grid, path)
+          and result.cost == optimum.least_cost(grid)
+      }
+    }
+  }
+
   line = timeline.of_part(score, route, part)
+  spec written = line.moments
   moments = Sounds.of(line.sounds()) else fail TooManyMoments {}
   frame_time = recording.frame_time()
   Recording { times, frames } = take recording
   grid = Grid { frames, moments, skips: line.skips }
   alignment = align.align(grid)
+  prove every i in 1..alignment.path.size {
+    is_as_marked(score, route, written, alignment.path[i - 1], alignment.path[i])
+  } by {
+    step_is_as_marked(score, route, written, grid, alignment.path[i - 1], alignment.path[i])
+  }
 
   bars = route.bars(score)
   rest_ticks = route.visits.map(visit => line.rest_ticks[visit.bar])
   heard =
     listen.listen(Recording { times, frames: take grid.frames }, bars, line.moments, alignment.path)
   Judged { verdicts: verdicts(bars, rest_ticks, heard), cost: alignment.cost, frame_time }
+}
+
+// The position of a moment's bar in the written score. The silences at the ends are just outside
+// it.
+spec fn bar_of(score: Score, route: Route, moments: [ScoreMoment], moment: Int) -> Int {
+  position = timeline.position(route, moments, moment)
+  if position < 0 { -1 } else { visit_at(score, route.visits, position).bar }
+}
+
+// Neither time goes backward, and no moment is passed over unless a whole detour is. In the written
+// score, the step stays in its bar, or goes on to the next, or does as a repeat says.
+spec fn is_as_marked(
+  score: Score,
+  route: Route,
+  moments: [ScoreMoment],
+  from: Cell,
+  to: Cell,
+) -> Bool {
+  opaque
+  (left, reached) =
+    (bar_of(score, route, moments, from.moment), bar_of(score, route, moments, to.moment))
+  from.frame <= to.frame <= from.frame + 1
+    and from.moment <= to.moment
+    and (to.moment <= from.moment + 1 or any detour in route.detours {
+      timeline.leaves_out(route, moments, from.moment, to.moment, detour)
+    })
+    and (left <= reached <= left + 1 or any repeat in score.repeats {
+      (left + 1 == repeat.end and reached == repeat.first)
+        or (left + 1 == repeat.ending and reached == repeat.end)
+    })
+}
+
+proof fn step_is_as_marked(
+  score: Score,
+  route: Route,
+  moments: [ScoreMoment],
+  grid: Grid,
+  from: Cell,
+  to: Cell,
+) {
+  require route.is_of(score), timeline.follow(route, moments), optimum.is_step(grid, from, to)
+  require grid.moments.size == moments.size, grid.skips.size == route.detours.size
+  require every i, skip in grid.skips {
+    timeline.leaves_out(route, moments, skip.from, skip.to, route.detours[i])
+  }
+
+  claim is_as_marked(score, route, moments, from, to)
+
+  position = timeline.position(route, moments, from.moment)
+  unfold is_as_marked(score, route, moments, from, to)
+  unfold goes_on(
+    score,
+    visit_at(score, route.visits, position),
+    visit_at(score, route.visits, position + 1),
+  )
 }
 
 // Each list has an item for each visit of the route.

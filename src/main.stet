@@ -60,6 +60,8 @@ fn read_in_pieces(path: Path) -> Recording? {
 }
 
 fn judge_file(written: Score, unfolded: Route, part: Size, path: Path) -> Judged {
+  proved require unfolded.is_of(written)
+
   in_pieces = read_in_pieces(path) catch _ { none }
   heard = in_pieces else parse_file(path, text => reader.parse(text))
   judge.judge(written, unfolded, part, heard) catch _ {

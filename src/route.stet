@@ -13,17 +13,112 @@ pub data Route { visits: List<Visit>, detours: List<Detour> }
 // The bar of each visit.
 pub fn Route.bars(self, score: Score) -> List<Bar> { @visits.map(visit => score.bars[visit.bar]) }
 
+// Whether a player who takes every repeat goes from one of these to the other: back from the end
+// of a repeat, over its first ending the second time, and otherwise on to the next bar.
+pub spec fn goes_on(score: Score, from: Visit, to: Visit) -> Bool {
+  opaque
+  if from.is_second_time {
+    any repeat in score.repeats {
+      repeat.first <= from.bar < repeat.ending
+        and if from.bar + 1 == repeat.ending {
+          to == Visit { bar: repeat.end }
+        } else {
+          to.bar == from.bar + 1 and to.is_second_time
+        }
+    }
+  } else if to.is_second_time {
+    any repeat in score.repeats { from.bar + 1 == repeat.end and to.bar == repeat.first }
+  } else {
+    to.bar == from.bar + 1 and every repeat in score.repeats { repeat.end != to.bar }
+  }
+}
+
+// The visit at this position. After the last, there's one to the bar that would come next.
+pub spec fn visit_at(score: Score, visits: [Visit], position: Int) -> Visit {
+  visits.get(position) else Visit { bar: score.bars.size }
+}
+
+// These visits begin at the first bar, and `next` comes after them.
+spec fn lead_to(score: Score, visits: [Visit], next: Visit) -> Bool {
+  (visits.first() else next) == Visit { bar: 0 } and every i, visit in visits {
+    visit.bar < score.bars.size and goes_on(score, visit, visits.get(i + 1) else next)
+  }
+}
+
+// A detour begins after the last bar before the first ending. It has that ending, and then the
+// second time through, and nothing else.
+pub spec fn Detour.is_in(self, visits: [Visit]) -> Bool {
+  (first, ending, end) = (@repeat.first, @repeat.ending, @repeat.end)
+  0 < @start
+    and @end <= visits.size
+    and @end - @start == end - first
+    and every i in @start - 1..@end {
+      bar = ending + i - @start
+      visits[i].is_second_time == (bar >= end)
+        and visits[i].bar == if bar < end { bar } else { bar - end + first }
+    }
+}
+
+pub spec fn Route.is_of(self, score: Score) -> Bool {
+  lead_to(score, @visits, Visit { bar: score.bars.size })
+    and @detours.size == score.repeats.size
+    and every i, detour in @detours {
+      detour.repeat == score.repeats[i]
+        and detour.is_in(@visits)
+        and visit_at(score, @visits, detour.end) == Visit { bar: detour.repeat.end }
+    }
+}
+
 pub fn unfold(score: Score) -> Route {
-  var visits = List<Visit>(), detours = List<Detour>(), next_bar = 0
-  for repeat in score.repeats {
-    for bar in next_bar..repeat.ending { visits.push(Visit { bar }) }
-    start = visits.size
-    for bar in repeat.ending..repeat.end { visits.push(Visit { bar }) }
-    for bar in repeat.first..repeat.ending { visits.push(Visit { bar, is_second_time: true }) }
+  // Every repeat is taken, and each has one detour, which is just that repeat.
+  claim result.is_of(score)
+
+  var visits = List<Visit>(), detours = List<Detour>(), next_bar: Size = 0
+  for at, repeat in score.repeats {
+    invariant next_bar == if at == 0 { 0 } else { score.repeats[at - 1].end }
+    invariant lead_to(score, visits, Visit { bar: next_bar }) and detours.size == at
+    invariant every i, detour in detours {
+      detour.repeat == score.repeats[i]
+        and detour.is_in(visits)
+        and (visits.get(detour.end) else Visit { bar: next_bar })
+          == Visit { bar: detour.repeat.end }
+    }
+
+    spec before = visits
+    start = visits.size + repeat.ending - next_bar
+    add_bars(edit visits, next_bar, repeat.end, false)
+    add_bars(edit visits, repeat.first, repeat.ending, true)
     detours.push(Detour { repeat, start, end: visits.size })
+    prove every i in before.size..visits.size {
+      goes_on(score, visits[i], visits.get(i + 1) else Visit { bar: repeat.end })
+    } by {
+      unfold goes_on(score, visits[i], visits.get(i + 1) else Visit { bar: repeat.end })
+    }
+
     next_bar = repeat.end
   }
 
-  for bar in next_bar..score.bars.size { visits.push(Visit { bar }) }
+  spec before = visits
+  add_bars(edit visits, next_bar, score.bars.size, false)
+  prove every i in before.size..visits.size {
+    goes_on(score, visits[i], visit_at(score, visits, i + 1))
+  } by {
+    unfold goes_on(score, visits[i], visit_at(score, visits, i + 1))
+  }
+
   Route { visits, detours }
+}
+
+fn add_bars(edit visits: List<Visit>, first: Size, end: Size, is_second_time: Bool) {
+  proved require first <= end
+  claim visits.size == old visits.size + end - first
+  claim every i, visit in visits {
+    if i < old visits.size {
+      visit == (old visits)[i]
+    } else {
+      visit.bar == first + i - old visits.size and visit.is_second_time == is_second_time
+    }
+  }
+
+  for bar in first..end { visits.push(Visit { bar, is_second_time }) }
 }

@@ -22,8 +22,25 @@ pub data Part { name: Text, notes: List<Note> }
 // which is left out the second time.
 pub data Repeat { first: Size, ending: Size, end: Size } where first < ending <= end
 
-// Bars follow each other without gaps. Repeats are in order, and don't overlap.
-pub data Score { parts: List<Part>, bars: List<Bar>, repeats: List<Repeat> }
+pub type Score {
+  pub readonly parts: List<Part>,
+  pub readonly bars: List<Bar>,
+  pub readonly repeats: List<Repeat>,
+}
+  claim @bars.size > 0 and have_no_gaps(@bars) and are_in_order(@repeats, @bars.size)
+
+pub spec fn have_no_gaps(bars: [Bar]) -> Bool {
+  every i, bar in bars {
+    bar.start == if i == 0 { 0 } else { bars[i - 1].end }
+  }
+}
+
+// Nor do they overlap, or go beyond the last bar.
+spec fn are_in_order(repeats: [Repeat], bar_count: Int) -> Bool {
+  every j, repeat in repeats {
+    repeat.end <= bar_count and every i in 0..j { repeats[i].end <= repeat.first }
+  }
+}
 
 pub fn Bar.ticks(self) -> Int { @end - @start }
 
@@ -44,6 +61,8 @@ type Reader {
   bar_positions: Map<Text, Size> = Map(),
   repeats: List<Repeat> = [],
 }
+  claim have_no_gaps(@bars) and are_in_order(@repeats, @bars.size)
+  claim every _, position in @bar_positions { position < @bars.size }
 
 fn Reader.add_line(edit self, line: Str) {
   words = line.words().list()
