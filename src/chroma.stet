@@ -11,6 +11,14 @@ pub const silence: Chroma = [21; 12]
 // Bit 0 stands for C, and bit 11 for B. The empty set is a rest.
 pub type PitchSet = u16 where it < 1 << 12
 
+pub spec fn has_class(pitches: PitchSet, class: Int) -> Bool {
+  0 <= class < 12 and (pitches >> class) & 1 == 1
+}
+
+pub proof fn has_some_class(pitches: PitchSet) {
+  claim (pitches != 0) == any class in 0..12 { has_class(pitches, class) }
+}
+
 // What the two have in common in the first `count` pitch classes.
 pub spec fn overlap(a: Chroma, b: Chroma, count: Int) -> Int {
   claim result >= 0

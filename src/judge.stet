@@ -6,7 +6,7 @@ import ./listen { HeardBar }
 import ./optimum
 import ./recording { Recording, Time, max_time }
 import ./route { Route, goes_on, visit_at }
-import ./score { Bar, Score }
+import ./score { Bar, Score, rest_between }
 import ./timeline { ScoreMoment }
 
 // With fewer frames than this between two onsets, their rounding would swamp the tempo.
@@ -35,6 +35,16 @@ pub type TooManyMoments {}
 
 pub fn judge(score: Score, route: Route, part: Size, take recording: Recording) -> Judged {
   proved require route.is_of(score)
+
+  // A bar gets no tempo if the player's notes leave half of it or more empty. Just those say
+  // `rest`.
+  claim if succeeds {
+    result.verdicts.size == route.visits.size and every i, visit in route.visits {
+      bar = score.bars[visit.bar]
+      rest = rest_between(score.parts[part].notes, bar.start, bar.end)
+      (result.verdicts[i] is :rest) == (2 * rest >= bar.end - bar.start)
+    }
+  }
 
   // Along the path that the tempos are read from, time never runs backward, and the score jumps
   // only at a marked repeat, over exactly that repeat.
@@ -139,6 +149,9 @@ proof fn step_is_as_marked(
 fn verdicts(bars: [Bar], rest_ticks: [Int], heard: [HeardBar?]) -> List<Verdict> {
   require rest_ticks.size == bars.size, heard.size == bars.size
   claim result.size == bars.size
+  claim every i, bar in bars {
+    (result[i] is :rest) == (2 * rest_ticks[i] >= bar.end - bar.start)
+  }
 
   // A bar only gets a tempo if the player has notes for most of it, played at least nine tenths
   // of them, and played little else.
@@ -169,12 +182,18 @@ fn verdict(bar: Bar, rest_ticks: Int, heard: HeardBar?) -> Verdict {
 // The bars that are less than half as fast as the nearest timed bar on each side. That's a page
 // turn or a fresh start, and not a tempo. A real change of tempo has one neighbor that agrees.
 fn find_stops(bars: [Bar], verdicts: [Verdict]) -> Set<Int> {
+  claim every i in result { verdicts.get(i) is some(:timed(_)) }
+
   var timed = List<(Int, F64)>(), stops = Set<Int>()
   for i, verdict in verdicts {
+    invariant every each in timed { verdicts.get(each.0) is some(:timed(_)) }
+
     if verdict is :timed(micros) { timed.push((i, score.tempo(bars[i].ticks(), micros))) }
   }
 
   for at, (i, tempo) in timed {
+    invariant every stop in stops { verdicts.get(stop) is some(:timed(_)) }
+
     neighbors = [timed.get(at - 1), timed.get(at + 1)].filter_map(each => each?.1)
     if not neighbors.is_empty() and neighbors.all(other => other > 2.0 * tempo) { stops.add(i) }
   }

@@ -15,7 +15,7 @@ const max_bars = 250_000
 pub type Ticks = Int where 0 <= it <= max_beats * ticks_per_beat
 
 pub data Bar { name: Text, start: Ticks, end: Ticks } where start < end
-pub data Note { start: Ticks, end: Ticks, pitches: PitchSet } where start < end
+pub data Note { start: Ticks, end: Ticks, pitches: PitchSet } where start < end and pitches != 0
 pub data Part { name: Text, notes: List<Note> }
 
 // The bars at the positions `first..end` are repeated. Those from `ending` on are the first ending,
@@ -40,6 +40,15 @@ spec fn are_in_order(repeats: [Repeat], bar_count: Int) -> Bool {
   every j, repeat in repeats {
     repeat.end <= bar_count and every i in 0..j { repeats[i].end <= repeat.first }
   }
+}
+
+pub spec fn is_rest(notes: [Note], tick: Int) -> Bool {
+  not any note in notes { note.start <= tick < note.end }
+}
+
+// How many of the ticks `start..end` are rest.
+pub spec fn rest_between(notes: [Note], start: Int, end: Int) -> Int {
+  range_list(start, end).count(tick => is_rest(notes, tick))
 }
 
 pub fn Bar.ticks(self) -> Int { @end - @start }

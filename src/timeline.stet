@@ -1,8 +1,8 @@
 // One player's part along the route, cut into the moments that a recording is compared with.
-import ./chroma { Chroma, PitchSet }
+import ./chroma { Chroma, PitchSet, has_class }
 import ./grid { Skip }
 import ./route { Detour, Route }
-import ./score { Bar, Note, Score, Ticks, ticks_per_beat }
+import ./score { Bar, Note, Score, Ticks, rest_between, ticks_per_beat }
 
 // Longer notes get more moments, so that it costs more to pass over them unheard.
 const max_moment_ticks = ticks_per_beat / 4
@@ -59,6 +59,14 @@ pub fn of_part(score: Score, route: Route, part: Size) -> Timeline {
     leaves_out(route, result.moments, skip.from, skip.to, route.detours[i])
   }
 
+  // A bar's rest is the ticks in which none of the part's notes sounds.
+  claim result.rest_ticks.size == score.bars.size and every i, bar in score.bars {
+    result.rest_ticks[i] == rest_between(score.parts[part].notes, bar.start, bar.end)
+  }
+
+  // Each moment has the pitch classes that are written at its time.
+  claim every moment in result.moments { is_as_written(score, route, part, moment) }
+
   stretches = stretches_by_bar(score.bars, score.parts[part].notes)
 
   // A recording has some silence, or tuning, at each end.
@@ -74,6 +82,7 @@ pub fn of_part(score: Score, route: Route, part: Size) -> Timeline {
         and 0 <= own - position(route, moments, i - 1) <= 1
     }
 
+    invariant every moment in moments { is_as_written(score, route, part, moment) }
     invariant visit_starts.size == index and are_starts(route, moments, visit_starts)
 
     visit_starts.push(moments.size)
@@ -88,8 +97,17 @@ pub fn of_part(score: Score, route: Route, part: Size) -> Timeline {
     Skip { from: visit_starts[detour.start] - 1, to: visit_starts[detour.end] }
   })
 
-  rest_ticks = stretches.map(bar => bar.sum(each => if each.pitches == 0 { each.ticks } else { 0 }))
+  rest_ticks = stretches.map(bar => rest_in(bar))
   Timeline { moments, skips, rest_ticks }
+}
+
+pub spec fn is_as_written(score: Score, route: Route, part: Size, moment: ScoreMoment) -> Bool {
+  position = moment.visit else return moment.pitches == 0
+  route.visits.get(position) is some(visit)
+    and score.bars.get(visit.bar) is some(bar)
+    and score.parts.get(part) is some(player)
+    and bar.start + moment.tick < bar.end
+    and is_written(player.notes, bar.start + moment.tick, moment.pitches)
 }
 
 spec fn are_starts(route: Route, moments: [ScoreMoment], starts: [Size]) -> Bool {
@@ -102,17 +120,20 @@ spec fn are_starts(route: Route, moments: [ScoreMoment], starts: [Size]) -> Bool
 
 fn add_moments(edit moments: List<ScoreMoment>, visit: Size, stretches: [Stretch]) {
   proved require stretches.size > 0
-  claim moments.size > old moments.size and extend(moments, old moments, visit)
+  claim moments.size > old moments.size and extend(moments, old moments, visit, stretches)
 
   for at, stretch in stretches {
-    invariant moments.size >= old moments.size + at and extend(moments, old moments, visit)
+    invariant moments.size >= old moments.size + at
+      and extend(moments, old moments, visit, stretches)
 
     // Someone who practices alone may not count out a rest, so it's cheap to pass over.
     step = if stretch.pitches == 0 { stretch.ticks } else { max_moment_ticks }
     var tick: Int = stretch.start
     while tick < stretch.start + stretch.ticks {
       invariant moments.size >= old moments.size + at + Int(tick > stretch.start)
-        and extend(moments, old moments, visit)
+        and extend(moments, old moments, visit, stretches)
+
+      invariant tick >= stretch.start
 
       moments.push(ScoreMoment { visit, tick, pitches: stretch.pitches })
       tick += step
@@ -120,9 +141,20 @@ fn add_moments(edit moments: List<ScoreMoment>, visit: Size, stretches: [Stretch
   }
 }
 
-spec fn extend(moments: [ScoreMoment], before: [ScoreMoment], visit: Size) -> Bool {
+spec fn extend(
+  moments: [ScoreMoment],
+  before: [ScoreMoment],
+  visit: Size,
+  stretches: [Stretch],
+) -> Bool {
   every i, moment in moments {
-    if i < before.size { moment == before[i] } else { moment.visit == visit }
+    if i < before.size {
+      moment == before[i]
+    } else {
+      moment.visit == visit and any each in stretches {
+        each.start <= moment.tick < each.start + each.ticks and moment.pitches == each.pitches
+      }
+    }
   }
 }
 
@@ -131,35 +163,201 @@ pub fn Timeline.sounds(self) -> List<Chroma> {
 }
 
 // A note starts, with a `count` of 1, or ends, with -1.
-data Change { tick: Ticks, pitches: PitchSet, count: Int }
+data Change { tick: Ticks, pitches: PitchSet, count: Int } where -1 <= count <= 1
 
-// The notes may overlap, and be in any order.
-fn stretches_by_bar(bars: [Bar], notes: [Note]) -> List<List<Stretch>> {
-  claim result.size == bars.size and every stretches in result { stretches.size > 0 }
+// How many of these notes have this pitch class at this tick.
+spec fn notes_with(notes: [Note], class: Int, tick: Int) -> Int {
+  notes.count(note => note.start <= tick < note.end and has_class(note.pitches, class))
+}
+
+// The same, from the changes up to this tick.
+spec fn level(changes: [Change], class: Int, tick: Int) -> Int {
+  changes.sum(change => if change.tick <= tick and has_class(change.pitches, class) {
+    change.count
+  } else {
+    0
+  })
+}
+
+spec fn are_changes(changes: [Change], notes: [Note]) -> Bool {
+  opaque
+  every class in 0..12 {
+    every tick: Ticks {
+      level(changes, class, tick) == notes_with(notes, class, tick)
+    }
+  }
+}
+
+fn changes_of(notes: [Note]) -> List<Change> {
+  claim are_changes(result, notes) and result.sorted((a, b) => a.tick < b.tick)
 
   var changes = List<Change>()
-  for note in notes {
+  for at, note in notes {
+    invariant every class in 0..12 {
+      every tick: Ticks {
+        level(changes, class, tick) == notes_with(notes[..at], class, tick)
+      }
+    }
+
     changes.push(Change { tick: note.start, pitches: note.pitches, count: 1 })
     changes.push(Change { tick: note.end, pitches: note.pitches, count: -1 })
   }
 
   changes.sort_by_int(change => change.tick)
+  proof unfold are_changes(changes, notes)
+  changes
+}
 
-  var by_bar = List<List<Stretch>>(), counts = [0; 12], next_change = 0
-  for bar in bars {
+// The pitch classes that sound, as the score's time moves on. `next` is the first change that's
+// not in `counts` yet.
+type Sounding { changes: List<Change>, counts: [Int; 12] = [0; 12], next: Size = 0 }
+  claim @changes.sorted((a, b) => a.tick < b.tick) and @next <= @changes.size
+  claim every class in 0..12 { @counts[class] == net(@changes[..@next], class) }
+
+spec fn net(changes: [Change], class: Int) -> Int {
+  changes.sum(change => if has_class(change.pitches, class) { change.count } else { 0 })
+}
+
+spec fn Sounding.is_before(self, tick: Int) -> Bool {
+  every i in 0..@next { @changes[i].tick <= tick }
+}
+
+// Moves on to `now`. Returns what sounds then, and for how long, up to `end`.
+fn Sounding.move_to(
+  edit self,
+  notes: ProofOnly<List<Note>>,
+  now: Ticks,
+  end: Ticks,
+) -> (PitchSet, Ticks) {
+  proved require are_changes(@changes, notes) and @is_before(now) and now < end
+  claim @changes == old @changes and @is_before(now) and now < result.1 <= end
+  claim every tick in now..result.1 { is_written(notes, tick, result.0) }
+
+  while @changes.get(@next) is some(change) and change.tick <= now {
+    invariant @changes == old @changes and @next <= @changes.size and @is_before(now)
+    invariant every class in 0..12 { @counts[class] == net(@changes[..@next], class) }
+
+    add_change(edit @counts, change)
+    @next += 1
+  }
+
+  until = min(@changes.get(@next)?.tick else end, end)
+  pitches = pitches_of(@counts)
+  prove every tick in now..until { is_written(notes, tick, pitches) } by {
+    counts_are_notes(self, notes, tick, pitches)
+  }
+
+  (pitches, until)
+}
+
+inline fn add_change(edit counts: [Int; 12], change: Change) {
+  claim every class in 0..12 {
+    counts[class]
+      == (old counts)[class] + if has_class(change.pitches, class) { change.count } else { 0 }
+  }
+
+  for class in 0..12 {
+    if (change.pitches >> class) & 1 == 1 { counts[class] += change.count }
+  }
+}
+
+inline fn pitches_of(counts: [Int; 12]) -> PitchSet {
+  claim every class in 0..12 { has_class(result, class) == (counts[class] > 0) }
+
+  var pitches: PitchSet = 0
+  for class in 0..12 { pitches |= u16(Int(counts[class] > 0)) << class }
+  pitches
+}
+
+proof fn counts_are_notes(sounding: Sounding, notes: [Note], tick: Ticks, pitches: PitchSet) {
+  spec (changes, next) = (sounding.changes, sounding.next)
+
+  require are_changes(changes, notes),
+    every i, change in changes { (change.tick <= tick) == (i < next) }
+  require every class in 0..12 { has_class(pitches, class) == (sounding.counts[class] > 0) }
+
+  claim is_written(notes, tick, pitches)
+
+  unfold are_changes(changes, notes)
+  prove every class in 0..12 { sounding.counts[class] == notes_with(notes, class, tick) } by {
+    prove level(changes[..next], class, tick) == net(changes[..next], class)
+    prove level(changes[next..], class, tick) == 0
+    prove level(changes, class, tick)
+      == level(changes[..next], class, tick) + level(changes[next..], class, tick)
+  }
+
+  unfold is_written(notes, tick, pitches)
+}
+
+// These are just the pitch classes of the notes that sound at this tick.
+pub spec fn is_written(notes: [Note], tick: Int, pitches: PitchSet) -> Bool {
+  opaque
+  every class in 0..12 {
+    has_class(pitches, class) == any note in notes {
+      note.start <= tick < note.end and has_class(note.pitches, class)
+    }
+  }
+}
+
+proof fn no_pitches_is_rest(notes: [Note], tick: Int, pitches: PitchSet) {
+  require is_written(notes, tick, pitches)
+  claim (pitches == 0) == score.is_rest(notes, tick)
+
+  unfold is_written(notes, tick, pitches)
+  chroma.has_some_class(pitches)
+  if notes.first_where(note => note.start <= tick < note.end) is some(note) {
+    chroma.has_some_class(note.pitches)
+  }
+}
+
+proof fn rest_grows(notes: [Note], start: Int, now: Int, until: Int, pitches: PitchSet) {
+  require start <= now <= until, every tick in now..until { is_written(notes, tick, pitches) }
+  decreases until - now
+  claim rest_between(notes, start, until)
+    == rest_between(notes, start, now) + if pitches == 0 { until - now } else { 0 }
+
+  if now < until {
+    no_pitches_is_rest(notes, until - 1, pitches)
+    rest_grows(notes, start, now, until - 1, pitches)
+  }
+}
+
+fn rest_in(stretches: [Stretch]) -> Int {
+  stretches.sum(each => if each.pitches == 0 { each.ticks } else { 0 })
+}
+
+spec fn are_stretches(stretches: [Stretch], notes: [Note], bar: Bar, end: Int) -> Bool {
+  stretches.sum(each => if each.pitches == 0 { Int(each.ticks) } else { 0 })
+      == rest_between(notes, bar.start, end)
+    and (stretches.size > 0 or end == bar.start)
+    and every each in stretches {
+      bar.start + each.start + each.ticks <= end
+        and every tick in each.start..each.start + each.ticks {
+          is_written(notes, bar.start + tick, each.pitches)
+        }
+    }
+}
+
+// The notes may overlap, and be in any order.
+fn stretches_by_bar(bars: [Bar], notes: [Note]) -> List<List<Stretch>> {
+  proved require score.have_no_gaps(bars)
+  claim result.size == bars.size
+    and every i, bar in bars { are_stretches(result[i], notes, bar, bar.end) }
+
+  var by_bar = List<List<Stretch>>(), sounding = Sounding { changes: changes_of(notes) }
+  for at, bar in bars {
+    invariant are_changes(sounding.changes, notes)
+      and sounding.is_before(if at == 0 { 0 } else { bars[at - 1].end })
+    invariant by_bar.size == at
+      and every i in 0..at { are_stretches(by_bar[i], notes, bars[i], bars[i].end) }
+
     var stretches = List<Stretch>(), now = bar.start
     while now < bar.end {
-      while changes.get(next_change) is some(change) and change.tick == now {
-        for class in 0..12 {
-          counts[class] += change.count * Int((change.pitches >> class) & 1)
-        }
+      invariant are_changes(sounding.changes, notes) and sounding.is_before(now)
+      invariant bar.start <= now <= bar.end and are_stretches(stretches, notes, bar, now)
 
-        next_change += 1
-      }
-
-      var pitches: PitchSet = 0
-      for class in 0..12 { pitches |= u16(Int(counts[class] > 0)) << class }
-      until = min(changes.get(next_change)?.tick else bar.end, bar.end)
+      (pitches, until) = sounding.move_to(proof_only(notes), now, bar.end)
+      proof rest_grows(notes, bar.start, now, until, pitches)
       stretches.push(Stretch { start: now - bar.start, ticks: until - now, pitches })
       now = until
     }
