@@ -3,6 +3,7 @@ import ./align
 import ./chroma
 import ./grid { Cell, Grid, Sounds }
 import ./listen { HeardBar }
+import ./matching { Aligned }
 import ./optimum
 import ./recording { Recording, Time, max_time }
 import ./route { Route, goes_on, visit_at }
@@ -43,6 +44,17 @@ pub fn judge(score: Score, route: Route, part: Size, take recording: Recording) 
       bar = score.bars[visit.bar]
       rest = rest_between(score.parts[part].notes, bar.start, bar.end)
       (result.verdicts[i] is :rest) == (2 * rest >= bar.end - bar.start)
+    }
+  }
+
+  // Nor does it get one if the recording matches it poorly, and no other bar is called `poor`.
+  claim listen.listen.calls.size <= 1
+  claim if succeeds {
+    any listen.listen(_, _, moments, path) returned _ {
+      every i, verdict in result.verdicts {
+        is_good = Aligned { frames: recording.frames, moments, path }.matches_well(i)
+        if is_good { verdict is not :poor } else { verdict is not :timed(_) }
+      }
     }
   }
 
@@ -149,6 +161,10 @@ proof fn step_is_as_marked(
 fn verdicts(bars: [Bar], rest_ticks: [Int], heard: [HeardBar?]) -> List<Verdict> {
   require rest_ticks.size == bars.size, heard.size == bars.size
   claim result.size == bars.size
+  claim every i in 0..bars.size {
+    if result[i] is :poor { heard[i] is some(bar) and bar.tally.is_poor() }
+  }
+
   claim every i, bar in bars {
     (result[i] is :rest) == (2 * rest_ticks[i] >= bar.end - bar.start)
   }

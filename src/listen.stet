@@ -5,6 +5,7 @@
 import sorted
 import ./chroma { Chroma, PitchSet }
 import ./grid { Cell }
+import ./matching { Aligned, Counts, fitting, is_fit, is_other_note, run_counts, strays }
 import ./recording { Recording, Time }
 import ./score { Bar, Ticks }
 import ./timeline { ScoreMoment }
@@ -17,6 +18,24 @@ pub data Tally {
   missed_notes: Size = 0,
   fitting_frames: Size = 0,
   stray_frames: Size = 0,
+}
+
+pub spec fn Tally.counts(self) -> Counts {
+  Counts {
+    notes: @notes,
+    missed_notes: @missed_notes,
+    fitting: @fitting_frames,
+    stray: @stray_frames,
+  }
+}
+
+fn Tally.plus(self, more: Tally) -> Tally {
+  Tally {
+    notes: @notes + more.notes,
+    missed_notes: @missed_notes + more.missed_notes,
+    fitting_frames: @fitting_frames + more.fitting_frames,
+    stray_frames: @stray_frames + more.stray_frames,
+  }
 }
 
 // From a bar's first onset to its last, which is the next bar's downbeat if that's heard.
@@ -41,28 +60,38 @@ pub fn listen(
   moments: [ScoreMoment],
   path: [Cell],
 ) -> List<HeardBar?> {
-  runs = runs_along(recording.frames, moments, path)
+  spec aligned = Aligned { frames: recording.frames, moments, path }
+  claim result.size == bars.size and every visit, each in result {
+    if each is some(bar) { bar.tally.counts() == aligned.counts_in(visit, path.size) }
+  }
+
+  var tallies = List.filled(bars.size, Tally {})
+  runs = runs_along(recording.frames, moments, path, edit tallies)
 
   // The first and the last of these are outside the score, so each bar has two neighbors.
   played = runs.chunks_by(run => run.start.visit)
-  tallies = played.map(bar => total(bar))
+  is_poor = played.map(bar => total(bar).is_poor())
 
   var heard: List<HeardBar?> = List.filled(bars.size, none)
   for i in 1..played.size - 1 {
+    invariant heard.size == bars.size and every visit, each in heard {
+      if each is some(bar) { bar.tally == tallies[visit] }
+    }
+
     visit = played[i][0].start.visit else panic("a path left the score and came back")
 
     // Beside a bar that matches poorly, the bar line may be in the wrong place.
     var onsets = List<(Ticks, Size)>()
     for run in played[i] {
-      if run.start.tick == 0 and tallies[i - 1].is_poor() { continue }
+      if run.start.tick == 0 and is_poor[i - 1] { continue }
       if run.onset is some(frame) { onsets.push((run.start.tick, frame)) }
     }
 
-    if played[i + 1][0].onset is some(frame) and not tallies[i + 1].is_poor() {
+    if played[i + 1][0].onset is some(frame) and not is_poor[i + 1] {
       onsets.push((bars[visit].ticks(), frame))
     }
 
-    heard[visit] = HeardBar { tally: tallies[i], span: span_of(onsets, recording.times) }
+    heard[visit] = HeardBar { tally: tallies[visit], span: span_of(onsets, recording.times) }
   }
 
   heard
@@ -75,39 +104,66 @@ fn span_of(onsets: [(Ticks, Size)], times: [Time]) -> Span? {
 }
 
 fn total(runs: [Run]) -> Tally {
-  Tally {
-    notes: runs.sum(run => run.tally.notes),
-    missed_notes: runs.sum(run => run.tally.missed_notes),
-    fitting_frames: runs.sum(run => run.tally.fitting_frames),
-    stray_frames: runs.sum(run => run.tally.stray_frames),
-  }
+  var sum = Tally {}
+  for run in runs { sum = sum.plus(run.tally) }
+  sum
 }
 
-fn runs_along(frames: [Chroma], moments: [ScoreMoment], path: [Cell]) -> List<Run> {
-  var runs = List<Run>(), ringing: PitchSet = 0, distances = List<u8>(), end = 0
+// Also adds each run to its visit's tally.
+fn runs_along(
+  frames: [Chroma],
+  moments: [ScoreMoment],
+  path: [Cell],
+  edit tallies: [Tally],
+) -> List<Run> {
+  spec aligned = Aligned { frames, moments, path }
+  proved require every tally in tallies { tally == Tally {} }
+  claim every visit, tally in tallies { tally.counts() == aligned.counts_in(visit, path.size) }
+
+  var runs = List<Run>(), ringing: PitchSet = 0, distances = List<u8>(), end: Size = 0
+  proof unfold aligned.ringing(0)
+  prove every visit in 0..tallies.size { aligned.counts_in(visit, 0) == Counts {} } by {
+    unfold aligned.counts_in(visit, 0)
+  }
+
   while end < path.size {
+    invariant end <= path.size and aligned.begins_run(end) and ringing == aligned.ringing(end)
+    invariant every visit, tally in tallies { tally.counts() == aligned.counts_in(visit, end) }
+
+    spec first = end
     (start, first_frame) = (moments[path[end].moment], path[end].frame)
-    end = end_of_run(moments, path, end)
+    end = end_of_run(moments, path, end, proof_only(frames))
     own_frames = frames[first_frame..path[end - 1].frame + 1]
     written = chroma.of_pitches(start.pitches)
     limit = if start.pitches == 0 { -1 } else { max_distance(written) }
     measure(own_frames, written, edit distances)
-
-    var tally = Tally {}, onset: Size? = none
-    for at, distance in distances {
-      if distance <= limit {
-        tally.fitting_frames += 1
-        ringing = start.pitches  // From here on, the note before is a stray one.
-      } else if has_other_note(own_frames[at], start.pitches | ringing) {
-        tally.stray_frames += 1
-      }
+    prove every i, frame in own_frames {
+      (distances[i] <= limit) == is_fit(frame, start.pitches)
+    } by {
+      unfold is_fit(frame, start.pitches)
     }
 
-    if start.pitches != 0 {
-      (tally.notes, tally.missed_notes) = (1, Int(tally.fitting_frames == 0))
-      if first_good_fit(distances, limit) is some(at) and runs.last() is some(before) {
-        onset = find_onset(frames, first_frame + at, before, start.pitches)
-      }
+    tally = tally_run(own_frames, distances, limit, start.pitches, ringing)
+    prove own_frames == aligned.run_frames(first) and start == aligned.moment(first)
+    prove every visit in 0..tallies.size {
+      aligned.counts_in(visit, first + 1)
+        == if start.visit == visit {
+          aligned.counts_in(visit, first).plus(tally.counts())
+        } else {
+          aligned.counts_in(visit, first)
+        }
+    } by {
+      unfold aligned.counts_in(visit, first + 1)
+    }
+
+    proof unfold aligned.ringing(first + 1)
+    proof matching.within_a_run(aligned, first, end)
+    if tally.fitting_frames > 0 { ringing = start.pitches }
+    if start.visit is some(visit) { tallies[visit] = tallies[visit].plus(tally) }
+
+    var onset: Size? = none
+    if first_good_fit(distances, limit) is some(at) and runs.last() is some(before) {
+      onset = find_onset(frames, first_frame + at, before, start.pitches)
     }
 
     runs.push(Run { start, first_frame, tally, onset })
@@ -116,15 +172,62 @@ fn runs_along(frames: [Chroma], moments: [ScoreMoment], path: [Cell]) -> List<Ru
   runs
 }
 
+// A frame fits if its distance is within the limit. `ringing` is the last note that was heard.
+fn tally_run(
+  frames: [Chroma],
+  distances: [u8],
+  limit: Int,
+  pitches: PitchSet,
+  ringing: PitchSet,
+) -> Tally {
+  proved require distances.size == frames.size
+  proved require every i, frame in frames { (distances[i] <= limit) == is_fit(frame, pitches) }
+  claim result.counts() == run_counts(frames, pitches, ringing)
+
+  var tally = Tally { notes: Int(pitches != 0) }, expected = pitches | ringing
+  for at, distance in distances {
+    invariant tally.notes == Int(pitches != 0)
+      and tally.fitting_frames == fitting(frames[..at], pitches)
+    invariant tally.stray_frames == strays(frames, at, pitches, ringing)
+    invariant expected == if tally.fitting_frames > 0 { pitches } else { pitches | ringing }
+
+    if distance <= limit {
+      tally.fitting_frames += 1
+      expected = pitches  // From here on, the note before is a stray one.
+    } else if has_other_note(frames[at], expected) {
+      tally.stray_frames += 1
+    }
+  }
+
+  tally.missed_notes = Int(pitches != 0 and tally.fitting_frames == 0)
+  tally
+}
+
 // Where the run ends that has the cell at `first`.
-fn end_of_run(moments: [ScoreMoment], path: [Cell], first: Size) -> Size {
+fn end_of_run(
+  moments: [ScoreMoment],
+  path: [Cell],
+  first: Size,
+  frames: ProofOnly<List<Chroma>>,
+) -> Size {
+  spec aligned = Aligned { frames, moments, path }
+  claim first < result <= path.size
+    and result == aligned.run_end(first)
+    and aligned.begins_run(result)
+  claim every at in first + 1..result { not aligned.begins_run(at) }
+
   var moment = path[first].moment
   start = moments[moment]
-  for at, cell in path[first..] {
-    if cell.moment == moment { continue }
-    moment = cell.moment
+  for at in first + 1..path.size {
+    invariant moment == path[at - 1].moment and aligned.run_end(at - 1) == aligned.run_end(first)
+    invariant aligned.moment(at - 1).visit == start.visit
+      and aligned.moment(at - 1).pitches == start.pitches
+    invariant every i in first + 1..at { not aligned.begins_run(i) }
+
+    if path[at].moment == moment { continue }
+    moment = path[at].moment
     if moments[moment].pitches != start.pitches or moments[moment].visit != start.visit {
-      return first + at
+      return at
     }
   }
 
@@ -132,6 +235,9 @@ fn end_of_run(moments: [ScoreMoment], path: [Cell], first: Size) -> Size {
 }
 
 simd fn measure(frames: [Chroma], written: Chroma, edit distances: List<u8>) {
+  claim distances.size == frames.size
+  claim every i, frame in frames { distances[i] == chroma.unshared(frame, written) }
+
   distances.clear()
   distances.grow_by(frames.size, 0)
   for at, frame in frames { distances[at] = chroma.distance(frame, written) }
@@ -189,9 +295,11 @@ fn fits(frame: Chroma, written: Chroma) -> Bool {
   chroma.distance(frame, written) <= max_distance(written)
 }
 
-const single_notes: List<Chroma> = List.filled_by(12, class => chroma.of_pitches(u16(1) << class))
-
 fn has_other_note(frame: Chroma, expected: PitchSet) -> Bool {
+  claim result == is_other_note(frame, expected)
+
   strongest = frame.find_max_by(share => share) else panic("a frame has twelve shares")
-  (expected >> strongest) & 1 == 0 and fits(frame, single_notes[strongest])
+  proof unfold is_other_note(frame, expected)
+  proof unfold is_fit(frame, u16(1) << strongest)
+  (expected >> strongest) & 1 == 0 and fits(frame, chroma.of_pitches(u16(1) << strongest))
 }
