@@ -46,14 +46,68 @@ spec fn time_over(player: Judged, start: Int, end: Int) -> Int {
   time_over(player, start, end - 1) + last
 }
 
-// Returns passages that don't overlap, with the worst first.
+// It's up to eight bars, in each of which `ahead` is over 2% faster. Their gap exceeds 4% of the
+// time by 0.1 s and a frame of each recording.
+spec fn is_worth_discussing(players: [Judged], passage: Passage) -> Bool {
+  opaque
+  (some(ahead), some(behind)) =
+    (players.get(passage.ahead), players.get(passage.behind)) else return false
+  time = time_over(behind, passage.start, passage.end)
+  passage.start < passage.end <= passage.start + 8
+    and is_faster(ahead, behind, passage.start, passage.end)
+    and passage.gap == time - time_over(ahead, passage.start, passage.end)
+    and passage.excess == passage.gap - time / 25
+    and passage.excess >= 100_000 + ahead.frame_time + behind.frame_time
+}
+
+spec fn is_faster(ahead: Judged, behind: Judged, start: Int, end: Int) -> Bool {
+  every visit in start..end {
+    ahead.verdicts.get(visit) is some(:timed(quicker))
+      and behind.verdicts.get(visit) is some(:timed(slower))
+      and 100 * (slower - quicker) > 2 * slower
+  }
+}
+
+spec fn overlap(a: Passage, b: Passage) -> Bool { a.start < b.end and b.start < a.end }
+
+// The worst comes first, and no two have a bar in common.
+spec fn are_ranked_and_apart(passages: [Passage]) -> Bool {
+  every j in 0..passages.size {
+    every i in 0..j {
+      passages[i].excess >= passages[j].excess and not overlap(passages[i], passages[j])
+    }
+  }
+}
+
+// One of those chosen overlaps this passage, and is at least as bad.
+spec fn is_covered(passage: Passage, chosen: [Passage]) -> Bool {
+  any each in chosen { overlap(each, passage) and each.excess >= passage.excess }
+}
+
 pub fn passages(players: [Judged], visit_count: Size) -> List<Passage> {
-  claim every passage in result { is_real(players, passage) }
+  claim every passage in result {
+    is_real(players, passage) and is_worth_discussing(players, passage)
+  }
+
+  claim are_ranked_and_apart(result)
+
+  // A passage is only left out for one that's at least as bad, in some of the same bars.
+  claim every passage: Passage {
+    if passage.start < visit_count and is_worth_discussing(players, passage) {
+      is_covered(passage, result)
+    }
+  }
 
   var candidates = List<Passage>()
   for ahead in 0..players.size {
+    invariant are_found(players, candidates, visit_count, ahead, 0, 0)
+
     for behind in 0..players.size {
+      invariant are_found(players, candidates, visit_count, ahead, behind, 0)
+
       for start in 0..visit_count {
+        invariant are_found(players, candidates, visit_count, ahead, behind, start)
+
         candidates.append(passages_from(players, ahead, behind, start))
       }
     }
@@ -62,15 +116,57 @@ pub fn passages(players: [Judged], visit_count: Size) -> List<Passage> {
   worst_apart(candidates, visit_count)
 }
 
+// These are the passages of the pairs before this one, and this pair's that begin before `start`.
+spec fn are_found(
+  players: [Judged],
+  found: [Passage],
+  visit_count: Int,
+  ahead: Int,
+  behind: Int,
+  start: Int,
+) -> Bool {
+  (every each in found {
+    is_real(players, each) and is_worth_discussing(players, each)
+  })
+    and every each: Passage {
+      is_done = each.ahead < ahead
+        or (each.ahead == ahead
+          and (each.behind < behind or (each.behind == behind and each.start < start)))
+      if is_done
+          and each.behind < players.size
+          and each.start < visit_count
+          and is_worth_discussing(players, each) {
+        found.has(each)
+      }
+    }
+}
+
 // Takes the worst passage, then the worst that doesn't overlap it, and so on.
 fn worst_apart(candidates: [Passage], visit_count: Size) -> List<Passage> {
+  proved require every passage in candidates { passage.start < passage.end }
   claim every passage in result { candidates.has(passage) }
+  claim are_ranked_and_apart(result) and every passage in candidates { is_covered(passage, result) }
 
   ranked =
     candidates.sorted_by(passage => (-passage.excess, passage.end - passage.start, passage.start))
+  prove every j in 0..ranked.size {
+    every i in 0..j { ranked[i].excess >= ranked[j].excess }
+  }
+
   var chosen = List<Passage>(), is_taken = List.filled(visit_count, false)
-  for passage in ranked {
+  for at, passage in ranked {
+    invariant are_ranked_and_apart(chosen)
+      and every each in chosen { ranked[..at].has(each) and each.end <= visit_count }
+    invariant every i in 0..at { is_covered(ranked[i], chosen) }
+    invariant is_taken.size == visit_count and every visit in 0..visit_count {
+      is_taken[visit] == any each in chosen { each.start <= visit < each.end }
+    }
+
     if is_taken[passage.start..passage.end].has(true) { continue }
+    prove every each in chosen { not overlap(each, passage) } by {
+      if overlap(each, passage) { prove is_taken[max(each.start, passage.start)] }
+    }
+
     is_taken[passage.start..passage.end].fill(true)
     chosen.push(passage)
   }
@@ -81,13 +177,37 @@ fn worst_apart(candidates: [Passage], visit_count: Size) -> List<Passage> {
 // The passages that begin at `start`, in which one player gets audibly ahead of another.
 fn passages_from(players: [Judged], ahead: Size, behind: Size, start: Size) -> List<Passage> {
   require ahead < players.size, behind < players.size
-  claim every passage in result { is_real(players, passage) }
+  claim every passage in result {
+    is_real(players, passage) and is_worth_discussing(players, passage)
+  }
+
+  claim every each: Passage {
+    if (each.ahead, each.behind, each.start) == (ahead, behind, start)
+        and is_worth_discussing(players, each) {
+      result.has(each)
+    }
+  }
 
   // Each player's time may be out by a frame, which mustn't pass for drift.
   min_excess = audible_gap + players[ahead].frame_time + players[behind].frame_time
 
   var found = List<Passage>(), ahead_time = 0, behind_time = 0
   for visit in start..start + max_passage_bars {
+    invariant is_faster(players[ahead], players[behind], start, visit)
+    invariant ahead_time == time_over(players[ahead], start, visit)
+      and behind_time == time_over(players[behind], start, visit)
+    invariant every each in found {
+      is_real(players, each) and is_worth_discussing(players, each)
+    }
+
+    invariant every each: Passage {
+      if (each.ahead, each.behind, each.start) == (ahead, behind, start)
+          and each.end <= visit
+          and is_worth_discussing(players, each) {
+        found.has(each)
+      }
+    }
+
     quicker = players[ahead].time(visit) else break
     slower = players[behind].time(visit) else break
 
