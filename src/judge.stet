@@ -35,7 +35,7 @@ pub fn Judged.time(self, visit: Size) -> BarTime? {
 pub type TooManyMoments {}
 
 pub fn judge(score: Score, route: Route, part: Size, take recording: Recording) -> Judged {
-  proved require route.is_of(score)
+  proved require route.is_of(score) and recording.times_rise()
 
   // A bar gets no tempo if the player's notes leave half of it or more empty. Just those say
   // `rest`.

@@ -10,7 +10,7 @@ import ./grid
 import ./judge { Judged }
 import ./lines { Mistake }
 import ./pace
-import ./reader { Reader }
+import ./reader
 import ./recording { Recording }
 import ./report { Findings }
 import ./route { Route }
@@ -39,24 +39,15 @@ fn parse_file<T: Owned>(path: Path, parse: fn(Str) -> T fails Mistake) -> T {
   }
 }
 
-// A piece of this many bytes stays in the cache.
-const piece_size = 128 * 1024
-
 // Returns none for a pipe, which can't be read again, or if the quick reader gives up.
 fn read_in_pieces(path: Path) -> Recording? {
+  claim if succeeds and result is some(found) { found.times_rise() }
+
   if io.stat(path)?.kind != :file { return none }
   file = io.open(path)
-  file.fail_if_changed(() => {
-    size = file.size()
-    var quick = Reader.new(size), piece = List.filled(min(size + 1, piece_size), u8(0)), at = 0
-    loop {
-      count = file.read_at(at, edit piece)
-      used = try quick.add(piece[..count], count < piece.size)
-      if count < piece.size { return quick.finish() }
-      if used == 0 { return none }
-      at += used
-    }
-  })
+  file.fail_if_changed(
+    () => reader.read(file.size(), (at, edit piece) => file.read_at(at, edit piece))
+  )
 }
 
 fn judge_file(written: Score, unfolded: Route, part: Size, path: Path) -> Judged {

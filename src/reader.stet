@@ -9,15 +9,47 @@ import ./grid { Sounds }
 import ./loudness { Planes, Strengths, block_size }
 import ./recording { Columns, Recording, Time }
 
-pub fn parse(text: Str) -> Recording {
-  tested claim same as recording.parse
-  claim if succeeds {
-    every i in 1..result.times.size { result.times[i - 1] < result.times[i] }
-  }
+// A piece of this many bytes stays in the cache. Tests use smaller ones, to cross many edges.
+type PieceSize = Size where it > 0
+const cached_size = 128 * 1024
 
-  var reader = Reader.new(text.size)
-  if reader.add(text.bytes, true) is not none and reader.finish() is some(found) { return found }
-  recording.parse(text)
+// Reads a file of about `size` bytes, or returns none if it gives up. `read_at` fills a piece with
+// the bytes from a position on, and returns how many there were.
+pub fn read<E>(
+  size: Size,
+  read_at: fn(Size, edit [u8]) -> Size fails E,
+  piece_size: PieceSize = cached_size,
+) -> Recording? {
+  claim if succeeds and result is some(found) { found.times_rise() }
+
+  var reader = Reader.new(size), piece = List.filled(min(size + 1, piece_size), u8(0)), at = 0
+  loop {
+    count = read_at(at, edit piece)
+    used = try reader.add(piece[..count], count < piece.size)
+    if count < piece.size { return reader.finish() }
+
+    // The piece has to hold a whole line.
+    if used == 0 { piece.grow_by(piece.size, 0) }
+    at += used
+  }
+}
+
+// Reads a whole text just as a file is read, and has the plain version word any mistake.
+pub fn parse(text: Str, piece_size: PieceSize = cached_size) -> Recording {
+  tested claim same as recording.parse
+  claim if succeeds { result.times_rise() }
+
+  in_pieces(text, piece_size) else recording.parse(text)
+}
+
+fn in_pieces(bytes: [u8], piece_size: PieceSize) -> Recording? {
+  claim if result is some(found) { found.times_rise() }
+
+  read(bytes.size, (at, edit piece) => {
+    own = bytes[at..].first_items(piece.size)
+    piece[..own.size].copy_from(own)
+    own.size
+  }, piece_size)
 }
 
 // A quick line is shorter than this, so the ends of its fields can be found in two masks.
@@ -35,7 +67,7 @@ const lanes = 16
 const ones: Word = 0x0101_0101_0101_0101
 
 // The block that's being read has `size` frames in `planes`.
-pub type Reader {
+type Reader {
   columns: Columns = [0, 1, 2, 3, 4, 5, 6, 7, 8, 9, 10, 11],
   separator: u8 = ',',
   is_at_start: Bool = true,
@@ -48,7 +80,7 @@ pub type Reader {
   starts: Box<[Size; block_size + 1]> = Box.of([0; block_size + 1]),
 }
 
-pub fn Reader.new(file_size: Size) -> Reader {
+fn Reader.new(file_size: Size) -> Reader {
   // A line has at least 26 bytes. Room that isn't used costs nothing.
   var reader = Reader {}
   reader.times.reserve(min(file_size / 26 + 1, grid.max_side))
@@ -57,7 +89,7 @@ pub fn Reader.new(file_size: Size) -> Reader {
 
 // Reads whole lines from the start of `bytes`, and returns how many bytes they have. The next piece
 // has to begin with the rest. Returns none if it gives up.
-pub fn Reader.add(edit self, bytes: [u8], is_last: Bool) -> Size? {
+fn Reader.add(edit self, bytes: [u8], is_last: Bool) -> Size? {
   var at = 0
   if @is_at_start and bytes.starts_with("\u{feff}") {
     at = 3
@@ -85,10 +117,8 @@ pub fn Reader.add(edit self, bytes: [u8], is_last: Bool) -> Size? {
   if @is_at_start { 0 } else { at }
 }
 
-pub fn Reader.finish(take self) -> Recording? {
-  claim if result is some(found) {
-    every i in 1..found.times.size { found.times[i - 1] < found.times[i] }
-  }
+fn Reader.finish(take self) -> Recording? {
+  claim if result is some(found) { found.times_rise() }
 
   Reader { times, strengths, planes, size, .. } = take self
   for i in 1..times.size {

@@ -1,19 +1,6 @@
 import random
 import ./lines
 
-// Reads the text in pieces of up to `size` bytes, as main does.
-fn in_pieces(text: [u8], size: Size) -> Recording? {
-  var reader = Reader.new(text.size), at = 0
-  while at + size <= text.size {
-    used = try reader.add(text[at..][..size], false)
-    expect used > 0
-    at += used
-  }
-
-  _ = try reader.add(text[at..], true)
-  reader.finish()
-}
-
 fn plainly(text: [u8]) -> Recording? {
   recording.parse(try text.utf8()) catch _ { none }
 }
@@ -62,12 +49,12 @@ fn any_recording(seed: Int, frame_count: Size) -> Text {
 }
 
 type FrameCount = Int where 1 <= it <= 600
-type PieceSize = Int where 400 <= it <= 40_000
+type SmallPiece = Int where 1 <= it <= 40_000
 
 test "reads what the plain version does, in pieces of any size" (
   seed: Int,
   frames: FrameCount,
-  size: PieceSize,
+  size: SmallPiece,
 ) {
   text = any_recording(seed, frames)
   expect in_pieces(text, size) == recording.parse(text)
@@ -137,4 +124,102 @@ test "a mistake among quick lines is worded by the plain version" {
   text = "1,1{rest}\n3,1{rest}\n{middle}{rest}\n9,1{rest}\n#{"-".repeat(reach)}"
   expect in_pieces(text, 1000) is none
   expect parse(text) fails lines.Mistake { line: 3, .. }
+}
+
+test "a piece may end anywhere: in a byte-order mark, a character, a field or a line's ending" {
+  header = "\u{feff}t,A,Bb,B,C,C#,D,Eb,E,F,F#,G,Ab\r\n# é\r\n"
+  text = header + List.filled_by(12, i => "{i}.5,{i}{",0.125".repeat(11)}\r\n").join("")
+  expected = recording.parse(text)
+  for size in 1..=text.size + 1 { expect in_pieces(text, size) == expected }
+}
+
+test "a line that's longer than a piece is read by the quick reader too" {
+  text = "0{",1".repeat(12)}\n#{"-".repeat(5000)}\n1{",2".repeat(12)}"
+  expect in_pieces(text, 400) == recording.parse(text)
+}
+
+test "a file may end at the end of a piece or of a block, or be empty" {
+  line_count = each(0, 1, block_size - 1, block_size, block_size + 1, 2 * block_size)
+  text = List.filled_by(line_count, i => "{i.zero_pad(7)}{",1".repeat(11)},{i % 7}\n").join("")
+  expect in_pieces(text, each(max(text.size, 1), 32 * 16)) == plainly(text)
+}
+
+type Unreadable {}
+
+// Reads a file that's said to have `size` bytes, and can't be read from `bad_byte` on.
+fn read_file(bytes: [u8], size: Size, bad_byte: Size) -> Recording? {
+  read(size, (at, edit piece) => {
+    own = bytes[at..].first_items(piece.size)
+    if at + own.size > bad_byte { fail Unreadable {} }
+    piece[..own.size].copy_from(own)
+    own.size
+  }, 1000)
+}
+
+test "a file is read to its real end, and one that can't be isn't taken for a shorter one" {
+  text = any_recording(3, 40)
+  expect read_file(text, each(0, 100, 1 << 20), text.size) == recording.parse(text)
+  expect read_file(text, text.size, each(0, text.size / 2, text.size - 1)) fails Unreadable {}
+}
+
+// As a program would write it, with the same few decimals in every field, so that its blocks pack.
+fn ordinary_recording(seed: Int, frame_count: Size) -> Text {
+  var rng = random.new(seed), text = ""
+  decimals = rng.below(5)
+  for frame in 0..frame_count {
+    text.add((F64(frame) / 86.0).to_fixed(4))
+    loudness = rng.float()
+    for _ in 0..12 {
+      text.add(",{(6.0 * loudness * rng.float().powi(4)).to_fixed(decimals)}")
+    }
+
+    text.add("\n")
+  }
+
+  text
+}
+
+test "ordinary recordings are read as the plain version reads them" (
+  seed: Int,
+  frames: FrameCount,
+) {
+  text = ordinary_recording(seed, frames)
+  expect in_pieces(text, 4096) == recording.parse(text)
+}
+
+test "a recording of several blocks is compared with the plain version's" {
+  expect parse(ordinary_recording(each(1, 2), 2 * block_size + 9), 5000).times.size
+    == 2 * block_size + 9
+}
+
+type Mark =
+  | point
+  | comma
+  | space
+  | tab
+  | newline
+  | carriage_return
+  | hash
+  | exponent
+  | minus
+  | digit
+
+type Slip = insert(Mark) | remove | repeat_rest_of_line
+
+test "so is one in which fields have been cut, joined or repeated" (
+  seed: Int,
+  slips: [(u16, Slip); 3],
+  size: SmallPiece,
+) {
+  var text = copy any_recording(seed, 16).bytes
+  for (position, slip) in slips {
+    at = Int(position) * 7 % text.size
+    match slip {
+      :insert(mark) => text.insert(at, "., \t\n\r#e-7".bytes[Int(mark)])
+      :remove => _ = text.remove(at)
+      :repeat_rest_of_line => text = concat([text[..at + text[at..].find_or_end('\n')], text[at..]])
+    }
+
+    expect in_pieces(text, size) == plainly(text)
+  }
 }

@@ -8,8 +8,11 @@ import ./lines { Mistake }
 pub const max_time = 10_000_000_000_000_000
 pub type Time = Int where 0 <= it <= max_time
 
-// `parse` refuses times that don't rise.
 pub data Recording { times: List<Time>, frames: Sounds } where times.size == frames.size
+
+pub spec fn Recording.times_rise(self) -> Bool {
+  every i in 1..@times.size { @times[i - 1] < @times[i] }
+}
 
 // The average time from one frame to the next.
 pub fn Recording.frame_time(self) -> Time {
@@ -22,9 +25,7 @@ pub type Strengths = [F32; 12]
 pub type Columns = [Size; 12]
 
 pub fn parse(text: Str) -> Recording {
-  claim if succeeds {
-    every i in 1..result.times.size { result.times[i - 1] < result.times[i] }
-  }
+  claim if succeeds { result.times_rise() }
 
   var times = List<Time>(), rows = List<Strengths>()
   var columns: Columns = [0, 1, 2, 3, 4, 5, 6, 7, 8, 9, 10, 11]

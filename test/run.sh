@@ -48,7 +48,7 @@ expect_text out '1    120  120  100  120'
 cat slow | expect_exit 0 "$PROGRAM" score fast fast /dev/stdin fast
 expect_text out '1    120  120  100  120'
 
-# So is a file with a line that's longer than a piece.
+# A line may be longer than a piece.
 { head -n 9 slow; printf '#%200000s\n' ''; tail -n +10 slow; } > long
 expect_exit 0 "$PROGRAM" score fast fast long fast
 expect_text out '1    120  120  100  120'
