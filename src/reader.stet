@@ -262,24 +262,12 @@ simd fn to_numbers(words: [Word], edit numbers: [F32], edit is_odd: [u8]) {
     var flaws: [Word; lanes] = [0; lanes]
     var decimals = [u32(0); lanes]
     row.copy_from(words[at..][..lanes])
-    for k in 0..lanes {
-      // Of a digit and a point, only the point has this bit.
-      point = (row[k] >> 4) & ones
-      point_byte = (point <<% 8) -% point
-      digits = row[k] ^ (point_byte & (ones * ('.' ^ '0')))
-      too_high = ((digits +% ones * 0x76) | digits) & (ones * 0x80)
-      flaws[k] = too_high | (digits & point_byte) | (point & (point -% 1)) | (point >> 56)
-
-      // The digits before the point move up into its place.
-      before = if point == 0 { 0 } else { digits & (point -% 1) }
-      row[k] = (digits ^ before) | (before <<% 8)
-      decimals[k] = u32((point *% 0x0706_0504_0302_0100) >> 56)
-    }
+    for k in 0..lanes { (row[k], decimals[k], flaws[k]) = without_point(row[k]) }
 
     edit own_numbers = numbers[at..][..lanes]
     edit own_is_odd = is_odd[at..][..lanes]
     for k in 0..lanes {
-      own_numbers[k] = value_of(row[k]) / scales[Int(decimals[k] & 7)]
+      own_numbers[k] = F32(value_of(row[k])) / scales[Int(decimals[k] & 7)]
     }
 
     for k in 0..lanes {
@@ -288,8 +276,78 @@ simd fn to_numbers(words: [Word], edit numbers: [F32], edit is_odd: [u8]) {
   }
 }
 
-inline fn value_of(digits: Word) -> F32 {
+spec fn byte_at(word: Word, at: Int) -> Word {
+  require 0 <= at < 8
+
+  (word >> (8 * at)) & 255
+}
+
+spec fn is_digits(word: Word) -> Bool {
+  every at in 0..8 { byte_at(word, at) <= 9 }
+}
+
+// It has a point here, and digits elsewhere.
+spec fn has_point(word: Word, at: Int) -> Bool {
+  every i in 0..8 {
+    if i == at { byte_at(word, i) == '.' ^ '0' } else { byte_at(word, i) <= 9 }
+  }
+}
+
+// Returns the word's digits, how many of them come after its point, and 0 unless it's odd.
+inline fn without_point(word: Word) -> (Word, u32, Word) {
+  spec digits = result.0
+  spec decimals = result.1
+  spec flaws = result.2
+  claim (flaws == 0) == (is_digits(word) or any at in 0..7 { has_point(word, at) }) by bits
+  claim if is_digits(word) { digits == word and decimals == 0 } by bits
+  claim every at in 0..7 {
+    if has_point(word, at) {
+      decimals == 7 - at and byte_at(digits, 0) == 0 and every i in 1..8 {
+        byte_at(digits, i) == byte_at(word, if i <= at { i - 1 } else { i })
+      }
+    }
+  } by bits
+
+  // Of a digit and a point, only the point has this bit.
+  point = (word >> 4) & ones
+  point_byte = (point <<% 8) -% point
+  rest = word ^ (point_byte & (ones * ('.' ^ '0')))
+  too_high = ((rest +% ones * 0x76) | rest) & (ones * 0x80)
+
+  // The digits before the point move up into its place.
+  before = if point == 0 { 0 } else { rest & (point -% 1) }
+  (
+    (rest ^ before) | (before <<% 8),
+    u32((point *% 0x0706_0504_0302_0100) >> 56),
+    too_high | (rest & point_byte) | (point & (point -% 1)) | (point >> 56),
+  )
+}
+
+inline fn value_of(digits: Word) -> i32 {
+  claim if is_digits(digits) {
+    result
+      == 10_000_000 * byte_at(digits, 0)
+        + 1_000_000 * byte_at(digits, 1)
+        + 100_000 * byte_at(digits, 2)
+        + 10_000 * byte_at(digits, 3)
+        + 1000 * byte_at(digits, 4)
+        + 100 * byte_at(digits, 5)
+        + 10 * byte_at(digits, 6)
+        + byte_at(digits, 7)
+  }
+
   pairs = (digits *% 10 +% (digits >> 8)) & 0x00ff_00ff_00ff_00ff
   fours = (pairs *% 100 +% (pairs >> 16)) & 0x0000_ffff_0000_ffff
-  F32(i32((fours & 0xffff) * 10_000 + (fours >> 32)))
+  prove if is_digits(digits) {
+    every i in 0..4 {
+      (pairs >> (16 * i)) & 0xffff == 10 * byte_at(digits, 2 * i) + byte_at(digits, 2 * i + 1)
+    }
+  } by bits
+
+  prove if is_digits(digits) {
+    fours & 0xffff == 100 * (pairs & 0xffff) + ((pairs >> 16) & 0xffff)
+      and fours >> 32 == 100 * ((pairs >> 32) & 0xffff) + ((pairs >> 48) & 0xffff)
+  } by bits
+
+  i32((fours & 0xffff) * 10_000 + (fours >> 32))
 }
