@@ -32,20 +32,23 @@ pub fn Judged.time(self, visit: Size) -> BarTime? {
   if @verdicts.get(visit) is some(:timed(micros)) { micros } else { none }
 }
 
+// Just the bars in which the player's notes leave half or more empty say `rest`.
+pub spec fn Judged.keeps_rests(self, score: Score, route: Route, part: Int) -> Bool {
+  player = score.parts.get(part) else return false
+  @verdicts.size == route.visits.size and every i, visit in route.visits {
+    score.bars.get(visit.bar) is some(bar)
+      and (@verdicts[i] is :rest)
+        == (2 * rest_between(player.notes, bar.start, bar.end) >= bar.end - bar.start)
+  }
+}
+
 pub type TooManyMoments {}
 
 pub fn judge(score: Score, route: Route, part: Size, take recording: Recording) -> Judged {
   proved require route.is_of(score) and recording.times_rise()
 
-  // A bar gets no tempo if the player's notes leave half of it or more empty. Just those say
-  // `rest`.
-  claim if succeeds {
-    result.verdicts.size == route.visits.size and every i, visit in route.visits {
-      bar = score.bars[visit.bar]
-      rest = rest_between(score.parts[part].notes, bar.start, bar.end)
-      (result.verdicts[i] is :rest) == (2 * rest >= bar.end - bar.start)
-    }
-  }
+  // A bar in which the player rests gets no tempo.
+  claim if succeeds { result.keeps_rests(score, route, part) }
 
   // Nor does it get one if the recording matches it poorly, and no other bar is called `poor`.
   claim listen.listen.calls.size <= 1
@@ -58,11 +61,25 @@ pub fn judge(score: Score, route: Route, part: Size, take recording: Recording) 
     }
   }
 
+  // Only a bar of a marked repeat is ever said to be skipped.
+  claim if succeeds {
+    every i, verdict in result.verdicts {
+      if verdict is :skipped {
+        any detour in route.detours { detour.start <= i < detour.end }
+      }
+    }
+  }
+
   // Along the path that the tempos are read from, time never runs backward, and the score jumps
   // only at a marked repeat, over exactly that repeat.
   claim before listen.listen(_, _, moments, path) {
     timeline.follow(route, moments)
       and every i in 1..path.size { is_as_marked(score, route, moments, path[i - 1], path[i]) }
+  }
+
+  // Its moments have the pitch classes that are written in this player's part.
+  claim before listen.listen(_, _, moments, _) {
+    every moment in moments { timeline.is_as_written(score, route, part, moment) }
   }
 
   // That path is a cheapest one between this recording and those moments, and the cost is its own.
@@ -95,6 +112,7 @@ pub fn judge(score: Score, route: Route, part: Size, take recording: Recording) 
     step_is_as_marked(score, route, written, grid, alignment.path[i - 1], alignment.path[i])
   }
 
+  proof only_detours_are_missed(score, route, written, alignment.path, alignment.path.size - 1)
   bars = route.bars(score)
   rest_ticks = route.visits.map(visit => line.rest_ticks[visit.bar])
   heard =
@@ -157,12 +175,39 @@ proof fn step_is_as_marked(
   )
 }
 
+// Up to the cell at `last`, the path has been in every visit that isn't in a detour.
+proof fn only_detours_are_missed(
+  score: Score,
+  route: Route,
+  moments: [ScoreMoment],
+  path: [Cell],
+  last: Int,
+) {
+  require timeline.follow(route, moments), 0 <= last < path.size, path[0].moment == 0
+  require every cell in path { cell.moment < moments.size }
+  require every i in 1..path.size { is_as_marked(score, route, moments, path[i - 1], path[i]) }
+  decreases last
+  claim every visit in 0..timeline.position(route, moments, path[last].moment) + 1 {
+    (any detour in route.detours { detour.start <= visit < detour.end })
+      or any at in 0..last + 1 { timeline.position(route, moments, path[at].moment) == visit }
+  }
+
+  if last > 0 {
+    only_detours_are_missed(score, route, moments, path, last - 1)
+    unfold is_as_marked(score, route, moments, path[last - 1], path[last])
+  }
+}
+
 // Each list has an item for each visit of the route.
 fn verdicts(bars: [Bar], rest_ticks: [Int], heard: [HeardBar?]) -> List<Verdict> {
   require rest_ticks.size == bars.size, heard.size == bars.size
   claim result.size == bars.size
   claim every i in 0..bars.size {
     if result[i] is :poor { heard[i] is some(bar) and bar.tally.is_poor() }
+  }
+
+  claim every i in 0..bars.size {
+    if result[i] is :skipped { heard[i] is none }
   }
 
   claim every i, bar in bars {

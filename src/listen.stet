@@ -61,8 +61,14 @@ pub fn listen(
   path: [Cell],
 ) -> List<HeardBar?> {
   spec aligned = Aligned { frames: recording.frames, moments, path }
+  proved require aligned.moment(0).visit is none and aligned.moment(path.size - 1).visit is none
   claim result.size == bars.size and every visit, each in result {
     if each is some(bar) { bar.tally.counts() == aligned.counts_in(visit, path.size) }
+  }
+
+  // Only a visit that the path has no cell in goes unheard.
+  claim every at in 0..path.size {
+    if aligned.moment(at).visit is some(visit) { result.get(visit) is some(some(_)) }
   }
 
   var tallies = List.filled(bars.size, Tally {})
@@ -70,12 +76,25 @@ pub fn listen(
 
   // The first and the last of these are outside the score, so each bar has two neighbors.
   played = runs.chunks_by(run => run.start.visit)
+  prove every run in runs {
+    any bar in played { bar[0].start.visit == run.start.visit }
+  }
+
+  proof last_chunk(runs)
+  prove if runs.size > 0 {
+    played[0][0].start.visit is none and played[played.size - 1][0].start.visit is none
+  }
+
   is_poor = played.map(bar => total(bar).is_poor())
 
   var heard: List<HeardBar?> = List.filled(bars.size, none)
   for i in 1..played.size - 1 {
     invariant heard.size == bars.size and every visit, each in heard {
       if each is some(bar) { bar.tally == tallies[visit] }
+    }
+
+    invariant every done in 1..i {
+      played[done][0].start.visit is some(visit) and heard.get(visit) is some(some(_))
     }
 
     visit = played[i][0].start.visit else panic("a path left the score and came back")
@@ -97,6 +116,18 @@ pub fn listen(
   heard
 }
 
+proof fn last_chunk(runs: [Run]) {
+  decreases runs.size
+
+  spec played = runs.chunks_by(run => run.start.visit)
+  claim if runs.size > 0 {
+    played[played.size - 1][0].start.visit == runs[runs.size - 1].start.visit
+  }
+
+  unfold runs.chunks_by(run => run.start.visit)
+  if runs.size > 0 { last_chunk(runs[played[0].size..]) }
+}
+
 // Each onset is a tick in the bar and a frame.
 fn span_of(onsets: [(Ticks, Size)], times: [Time]) -> Span? {
   [(first_tick, first), .., (last_tick, last)] = onsets else return none
@@ -107,6 +138,16 @@ fn total(runs: [Run]) -> Tally {
   var sum = Tally {}
   for run in runs { sum = sum.plus(run.tally) }
   sum
+}
+
+// The runs are in the visits that the path is in, up to `end`.
+spec fn have_visits(runs: [Run], aligned: Aligned, end: Int) -> Bool {
+  if runs.size == 0 { return end == 0 }
+  runs[0].start.visit == aligned.moment(0).visit
+    and runs[runs.size - 1].start.visit == aligned.moment(end - 1).visit
+    and every at in 0..end {
+      any run in runs { run.start.visit == aligned.moment(at).visit }
+    }
 }
 
 // Also adds each run to its visit's tally.
@@ -120,6 +161,8 @@ fn runs_along(
   proved require every tally in tallies { tally == Tally {} }
   claim every visit, tally in tallies { tally.counts() == aligned.counts_in(visit, path.size) }
 
+  claim have_visits(result, aligned, path.size)
+
   var runs = List<Run>(), ringing: PitchSet = 0, distances = List<u8>(), end: Size = 0
   proof unfold aligned.ringing(0)
   prove every visit in 0..tallies.size { aligned.counts_in(visit, 0) == Counts {} } by {
@@ -129,6 +172,8 @@ fn runs_along(
   while end < path.size {
     invariant end <= path.size and aligned.begins_run(end) and ringing == aligned.ringing(end)
     invariant every visit, tally in tallies { tally.counts() == aligned.counts_in(visit, end) }
+
+    invariant have_visits(runs, aligned, end)
 
     spec first = end
     (start, first_frame) = (moments[path[end].moment], path[end].frame)
@@ -143,6 +188,7 @@ fn runs_along(
       unfold is_fit(frame, start.pitches)
     }
 
+    prove every at in first..end { aligned.moment(at).visit == start.visit }
     tally = tally_run(own_frames, distances, limit, start.pitches, ringing)
     prove own_frames == aligned.run_frames(first) and start == aligned.moment(first)
     prove every visit in 0..tallies.size {

@@ -52,6 +52,7 @@ fn read_in_pieces(path: Path) -> Recording? {
 
 fn judge_file(written: Score, unfolded: Route, part: Size, path: Path) -> Judged {
   proved require unfolded.is_of(written)
+  claim if succeeds { result.keeps_rests(written, unfolded, part) }
 
   in_pieces = read_in_pieces(path) catch _ { none }
   heard = in_pieces else parse_file(path, text => reader.parse(text))
@@ -61,14 +62,27 @@ fn judge_file(written: Score, unfolded: Route, part: Size, path: Path) -> Judged
   }
 }
 
+fn judge_files(written: Score, unfolded: Route, files: [cli.File]) -> List<Judged> {
+  proved require unfolded.is_of(written)
+  claim if succeeds {
+    every part, player in result { player.keeps_rests(written, unfolded, part) }
+  }
+
+  parts: List<Size> = List.filled_by(part_count, part => part)
+  cores.map(parts, part => judge_file(written, unfolded, part, files[part].path()))
+}
+
 fn run(options: Options) {
+  // What's reported has no tempo where a player rests, with or without --same-pace.
+  claim before Findings.report(findings, _) {
+    every part, player in findings.players {
+      player.keeps_rests(findings.score, findings.route, part)
+    }
+  }
+
   written = parse_file(options.score.path(), text => score.parse(text))
   unfolded = route.unfold(written)
-  var players = cores.map(
-    [0, 1, 2, 3],
-    part => judge_file(written, unfolded, part, options.recordings[part].path()),
-  )
-
+  var players = judge_files(written, unfolded, options.recordings)
   if options.same_pace {
     players = pace.equalize(players) catch _ {
       fail Failure { exit_code: 1, message: "the tempos are too far apart for --same-pace" }

@@ -76,6 +76,14 @@ test "each moment has the pitches that are written there" (notes: List<(Half, Ha
     }
   }
 
+  // No note is left out: it has a moment for each quarter of a beat.
+  for half, pitches in sounds_at {
+    own = timeline.moments.count(
+      moment => moment.visit == half / 6 and moment.tick / 120 == half % 6
+    )
+    if pitches != 0 { expect own == 2 }
+  }
+
   for bar, ticks in timeline.rest_ticks {
     expect ticks == 120 * sounds_at[bar * 6..][..6].count(pitches => pitches == 0)
   }
