@@ -3,6 +3,8 @@
 // Each of the band's frames is compared with each different sound of the score, and the moments
 // that have one sound share its costs. Lane 0 has the band's last tile of frames, and the last lane
 // has its first, as they lie along a diagonal.
+part proofs/planes
+
 import ./chroma { Chroma }
 import ./strips { lanes }
 
@@ -136,29 +138,6 @@ pub simd fn Costs.compare(edit self, frames: [Chroma], palette: [Chroma], is_wan
   }
 }
 
-spec fn has_costs(pairs: Pairs, frames: [Chroma], lane: Int, sound: Chroma) -> Bool {
-  every row in 0..tile_height {
-    byte_of(pairs[row / 2], row % 2) == chroma.unshared(frame_at(frames, lane, row), sound)
-  }
-}
-
-// For each frame of a lane's tile, `planes` has its shares above the floor, and `common` has the
-// floor's cost.
-spec fn is_split(
-  frames: [Chroma],
-  lane: Int,
-  floor: Chroma,
-  planes: [Plane],
-  common: Plane,
-) -> Bool {
-  opaque
-  planes.size == 12 and every k in 0..tile_height {
-    common[k] == chroma.unshared(frame_at(frames, lane, k), floor) and every class in 0..12 {
-      planes[class][k] == max(frame_at(frames, lane, k)[class] - floor[class], 0)
-    }
-  }
-}
-
 inline fn split_tile(
   frames: [Chroma],
   lane: Size,
@@ -202,22 +181,6 @@ inline fn take_floor(floor: u8, edit plane: Plane, edit common: Plane) {
   for k in 0..tile_height {
     common[k] = common[k].saturating_sub(min(plane[k], floor))
     plane[k] = plane[k].saturating_sub(floor)
-  }
-}
-
-// What a frame has in common with the first `count` of these excesses over the floor.
-spec fn excess_overlap(frame: Chroma, floor: Chroma, excesses: [(Size, u8)]) -> Int {
-  excesses.sum(((class, excess)) => if class < 12 {
-    min(max(frame[class] - floor[class], 0), excess)
-  } else {
-    0
-  })
-}
-
-spec fn are_excesses(excesses: [(Size, u8)], sound: Chroma, floor: Chroma, classes: Int) -> Bool {
-  (every each in excesses { each.0 < 12 }) and every frame: Chroma {
-    chroma.overlap(frame, sound, classes)
-      == chroma.overlap(frame, floor, classes) + excess_overlap(frame, floor, excesses)
   }
 }
 
@@ -306,13 +269,6 @@ simd fn split(frames: [Chroma], edit planes: [Plane]) {
   }
 }
 
-proof fn share_in_word(frame: Chroma, class: Int) {
-  require 0 <= class < 12
-  claim (frame.load_le32(4 * (class / 4)) >> (class % 4 * 8)) & 255 == frame[class] by {
-    cases class
-  }
-}
-
 // The costs of one tile's frames.
 pub fn Costs.of_tile(self, sound: u32, lane: Size) -> [u8; tile_height] {
   claim every row in 0..tile_height { result[row] == @at(sound, lane, row) } by {
@@ -381,35 +337,6 @@ inline fn Costs.quarters(self, sounds: [u32]) -> [[Vector; 8]; 4] {
   }
 
   quarters
-}
-
-spec fn Costs.has_blocks(self, sounds: [u32], quarters: [[Vector; 8]; 4], i: Int) -> Bool {
-  require 0 <= i < 8, sounds.size == lanes, every sound in sounds { sound < @tables.size }
-
-  every quarter in 0..4 {
-    every k in 0..lanes {
-      quarters[quarter][i][k] == @tables[sounds[k / 8 * 8 + i]][k / 8 * 8 + i][8 * quarter + k % 8]
-    }
-  }
-}
-
-proof fn block_of_lane(
-  costs: Costs,
-  sounds: [u32],
-  quarters: [[Vector; 8]; 4],
-  lane: Int,
-  quarter: Int,
-  item: Int,
-) {
-  require 0 <= lane < lanes, 0 <= quarter < 4, 0 <= item < 8
-  require sounds.size == lanes, every sound in sounds { sound < costs.tables.size }
-  require costs.has_blocks(sounds, quarters, lane % 8)
-  claim quarters[quarter][lane % 8][lane / 8 * 8 + item]
-    == costs.tables[sounds[lane]][lane][8 * quarter + item]
-
-  k = lane / 8 * 8 + item
-  prove k / 8 == lane / 8 and k % 8 == item
-  prove k / 8 * 8 + lane % 8 == lane
 }
 
 inline fn transposed_blocks(a: Vector, b: Vector, c: Vector, d: Vector) -> [Vector; 4] {

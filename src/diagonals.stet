@@ -7,7 +7,7 @@
 //
 // Totals need 32 bits, but those in one tile are nearly always close together. So each lane counts
 // from a base of its own, in 16 bits, and only a step in which that can't be exact uses all 32.
-part proofs/tiles, proofs/sweep
+part proofs/tiles, proofs/sweep, kernels, entries
 
 import masks
 import ./chroma { Chroma }
@@ -379,521 +379,6 @@ simd fn run_narrow<widest>(
   step
 }
 
-// Computes a diagonal's tiles, and leaves the entries into the next one's.
-inline fn fill_narrow<widest>(
-  strips: Strips,
-  costs: Costs,
-  step: Size,
-  tops: Edge,
-  edit narrow: Narrow,
-) -> Edge {
-  spec tiles = Tiles { front: Front { step, entries: :narrow(old narrow), tops }, strips, costs }
-  proved require widest == strips.widest and step < strips.count() + margin
-  proved require costs.sound_count() == strips.palette.size
-  proved require tops.is_bounded(0) and are_near(narrow.bases, tops.firsts)
-  claim tiles.lead_to(result, :narrow(narrow))
-
-  (sounds, widths) = (strips.sounds[step..][..lanes], strips.widths[step..][..lanes])
-  model: ProofOnly<Tiles> = proof_only(tiles)
-  var above = narrow_tops<widest>(tops, narrow.bases)
-  prove every k in 0..lanes {
-    every column in 0..widest {
-      narrow.bases[k] + above[column][k] == tiles.padded(k, 0, column)
-    }
-  } by {
-    unfold tiles.total(k, 0, column)
-  }
-
-  var width: Vector = [0; lanes]
-  for k in 0..lanes { width[k] = widths[k] }
-  prove every k in 0..lanes { width[k] == tiles.width(k) }
-
-  costs.each_row(sounds, (row, cost) => {
-    invariant narrow.bases == (old narrow).bases
-    invariant 0 <= row <= tile_height and tiles.have_reached<widest>(row, narrow, above)
-
-    prove every k in 0..lanes { cost[k] == tiles.cost(k, row) }
-    narrow_row<widest>(model, row, cost, width, edit narrow, edit above)
-  })
-
-  narrow_bottoms<widest>(model, tops, narrow, above)
-}
-
-inline fn narrow_tops<widest>(tops: Edge, bases: Totals) -> [Vector; widest] {
-  proved require 1 <= widest <= max_width and tops.is_bounded(0) and are_near(bases, tops.firsts)
-  claim every k in 0..lanes {
-    every column in 0..widest { bases[k] + result[column][k] == tops.total(k, column) }
-  }
-
-  var above: [Vector; widest] = [[0; lanes]; widest]
-  for k in 0..lanes { above[0][k] = u16.wrap(tops.firsts[k] -% bases[k]) }
-  for column in 1..widest {
-    invariant every k in 0..lanes {
-      every done in 0..column { bases[k] + above[done][k] == tops.total(k, done) }
-    }
-
-    for k in 0..lanes {
-      above[column][k] = above[column - 1][k] +% tops.rises[column - 1][k]
-    }
-  }
-
-  above
-}
-
-// Computes one row of the tiles, given the one above it.
-inline fn narrow_row<widest>(
-  tiles: ProofOnly<Tiles>,
-  row: Size,
-  cost: Vector,
-  width: Vector,
-  edit narrow: Narrow,
-  edit above: [Vector; widest],
-) {
-  proved require row < tile_height
-    and widest == tiles.strips.widest
-    and tiles.front.tops.is_bounded(0)
-  proved require are_near(narrow.bases, tiles.front.tops.firsts)
-  proved require every k in 0..lanes {
-    cost[k] == tiles.cost(k, row) and width[k] == tiles.width(k)
-  }
-
-  proved require tiles.have_reached<widest>(row, narrow, above)
-  claim narrow.bases == (old narrow).bases and tiles.have_reached<widest>(row + 1, narrow, above)
-
-  var entry = narrow.rows[row]
-  for k in 0..lanes { entry[k] = min(entry[k], above[0][k]) }
-  for column in 0..widest {
-    invariant every k in 0..lanes { narrow.bases[k] + entry[k] == tiles.carried(k, row, column) }
-    invariant every k in 0..lanes {
-      every other in 0..widest {
-        narrow.bases[k] + above[other][k] == tiles.padded(k, row + Int(other < column), other)
-      }
-    }
-
-    prove every k in 0..lanes { tiles.follow_the_rule(k, row, column) } by {
-      cell_of_tile(tiles, k, row, column)
-    }
-
-    narrow_column(column, cost, width, edit entry, edit above[column])
-  }
-
-  narrow.rows[row] = entry
-}
-
-inline fn narrow_column(
-  column: Size,
-  cost: Vector,
-  width: Vector,
-  edit entry: Vector,
-  edit above: Vector,
-) {
-  proved require column < max_width
-  proved require every k in 0..lanes { entry[k] + cost[k] <= max_narrow and width[k] > 0 }
-  claim every k in 0..lanes {
-    above[k] == (old entry)[k] + cost[k]
-      and entry[k] == if width[k] > column { min(above[k], (old above)[k]) } else { (old entry)[k] }
-  }
-
-  for k in 0..lanes {
-    total = entry[k] +% cost[k]
-    entry[k] = if column == 0 or width[k] > u16(column) { min(total, above[k]) } else { entry[k] }
-    above[k] = total
-  }
-}
-
-inline fn narrow_bottoms<widest>(
-  tiles: ProofOnly<Tiles>,
-  tops: Edge,
-  narrow: Narrow,
-  above: [Vector; widest],
-) -> Edge {
-  proved require widest == tiles.strips.widest and tops == tiles.front.tops and tops.is_bounded(0)
-  proved require tiles.have_reached<widest>(tile_height, narrow, above)
-  claim tiles.lead_to(result, :narrow(narrow))
-
-  prove every k in 0..lanes { tiles.end_well(k) } by { bottom_of_tile(tiles, k) }
-  var bottoms = tops
-  for k in 0..lanes { bottoms.firsts[k] = narrow.bases[k] +% u32(above[0][k]) }
-  for column in 1..widest {
-    invariant bottoms.is_bounded(1) and tiles.have_bottoms(bottoms, column)
-
-    spec before = bottoms
-    bottoms.rises[column - 1] = narrow_rises(above[column - 1], above[column])
-    proof add_rises(tiles, before, bottoms, column)
-  }
-
-  bottoms
-}
-
-inline fn narrow_rises(left: Vector, right: Vector) -> Vector {
-  claim every k in 0..lanes {
-    if left[k] <= right[k] { result[k] == right[k] - left[k] }
-  }
-
-  var rises: Vector = [0; lanes]
-  for k in 0..lanes { rises[k] = right[k] -% left[k] }
-  rises
-}
-
-// The same in 32 bits.
-simd fn fill_wide<widest>(
-  strips: Strips,
-  costs: Costs,
-  step: Size,
-  tops: Edge,
-  edit wide: Wide,
-) -> Edge {
-  require costs.sound_count() == strips.palette.size
-  spec tiles = Tiles { front: Front { step, entries: :wide(old wide), tops }, strips, costs }
-  proved require widest == strips.widest and step < strips.count() + margin and tops.is_bounded(0)
-  claim tiles.lead_to(result, :wide(wide))
-
-  (sounds, widths) = (strips.sounds[step..][..lanes], strips.widths[step..][..lanes])
-  model: ProofOnly<Tiles> = proof_only(tiles)
-  var above = wide_tops<widest>(tops)
-  prove every k in 0..lanes {
-    every column in 0..widest { above[column][k] == tiles.padded(k, 0, column) }
-  } by {
-    unfold tiles.total(k, 0, column)
-  }
-
-  var width: Totals = [0; lanes]
-  for k in 0..lanes { width[k] = widths[k] }
-  prove every k in 0..lanes { width[k] == tiles.width(k) }
-
-  costs.each_row(sounds, (row, cost) => {
-    invariant 0 <= row <= tile_height and tiles.have_reached_wide<widest>(row, wide, above)
-
-    prove every k in 0..lanes { cost[k] == tiles.cost(k, row) }
-    wide_row<widest>(model, row, cost, width, edit wide, edit above)
-  })
-
-  wide_bottoms<widest>(model, tops, proof_only(wide), above)
-}
-
-inline fn wide_tops<widest>(tops: Edge) -> [Totals; widest] {
-  proved require 1 <= widest <= max_width and tops.is_bounded(0)
-  claim every k in 0..lanes {
-    every column in 0..widest { result[column][k] == tops.total(k, column) }
-  }
-
-  var above: [Totals; widest] = [tops.firsts; widest]
-  for column in 1..widest {
-    invariant every k in 0..lanes {
-      every done in 0..column { above[done][k] == tops.total(k, done) }
-    }
-
-    for k in 0..lanes {
-      above[column][k] = above[column - 1][k] +% u32(tops.rises[column - 1][k])
-    }
-  }
-
-  above
-}
-
-inline fn wide_row<widest>(
-  tiles: ProofOnly<Tiles>,
-  row: Size,
-  cost: Vector,
-  width: Totals,
-  edit wide: Wide,
-  edit above: [Totals; widest],
-) {
-  proved require row < tile_height
-    and widest == tiles.strips.widest
-    and tiles.front.tops.is_bounded(0)
-  proved require every k in 0..lanes {
-    cost[k] == tiles.cost(k, row) and width[k] == tiles.width(k)
-  }
-
-  proved require tiles.have_reached_wide<widest>(row, wide, above)
-  claim tiles.have_reached_wide<widest>(row + 1, wide, above)
-
-  var entry = wide[row]
-  for k in 0..lanes { entry[k] = min(entry[k], above[0][k]) }
-  for column in 0..widest {
-    invariant every k in 0..lanes { entry[k] == tiles.carried(k, row, column) }
-    invariant every k in 0..lanes {
-      every other in 0..widest {
-        above[other][k] == tiles.padded(k, row + Int(other < column), other)
-      }
-    }
-
-    prove every k in 0..lanes { tiles.follow_the_rule(k, row, column) } by {
-      cell_of_tile(tiles, k, row, column)
-    }
-
-    wide_column(column, cost, width, edit entry, edit above[column])
-  }
-
-  wide[row] = entry
-}
-
-inline fn wide_column(
-  column: Size,
-  cost: Vector,
-  width: Totals,
-  edit entry: Totals,
-  edit above: Totals,
-) {
-  proved require column < max_width
-  proved require every k in 0..lanes { entry[k] + cost[k] <= u32.max_value() and width[k] > 0 }
-  claim every k in 0..lanes {
-    above[k] == (old entry)[k] + cost[k]
-      and entry[k] == if width[k] > column { min(above[k], (old above)[k]) } else { (old entry)[k] }
-  }
-
-  for k in 0..lanes {
-    total = entry[k] +% u32(cost[k])
-    entry[k] = if column == 0 or width[k] > u32(column) { min(total, above[k]) } else { entry[k] }
-    above[k] = total
-  }
-}
-
-inline fn wide_bottoms<widest>(
-  tiles: ProofOnly<Tiles>,
-  tops: Edge,
-  wide: ProofOnly<Wide>,
-  above: [Totals; widest],
-) -> Edge {
-  proved require widest == tiles.strips.widest and tops == tiles.front.tops and tops.is_bounded(0)
-  proved require tiles.have_reached_wide<widest>(tile_height, wide, above)
-  claim tiles.lead_to(result, :wide(wide))
-
-  prove every k in 0..lanes { tiles.end_well(k) } by { bottom_of_tile(tiles, k) }
-  var bottoms = Edge { ..tops, firsts: above[0] }
-  for column in 1..widest {
-    invariant bottoms.is_bounded(1) and tiles.have_bottoms(bottoms, column)
-
-    spec before = bottoms
-    bottoms.rises[column - 1] = wide_rises(above[column - 1], above[column])
-    proof add_rises(tiles, before, bottoms, column)
-  }
-
-  bottoms
-}
-
-inline fn wide_rises(left: Totals, right: Totals) -> Vector {
-  claim every k in 0..lanes {
-    if 0 <= right[k] - left[k] <= max_narrow { result[k] == right[k] - left[k] }
-  }
-
-  var rises: Vector = [0; lanes]
-  for k in 0..lanes { rises[k] = u16.wrap(right[k] -% left[k]) }
-  rises
-}
-
-// Whether tiles below these totals can be computed from the present bases.
-inline fn Narrow.holds(self, tops: Totals) -> Bool {
-  claim result == are_near(@bases, tops)
-
-  // A total below its base wraps around to a large number.
-  is_none(k => tops[k] -% @bases[k] > max_top)
-}
-
-inline fn is_in_reach(tops: Totals, entries: Totals) -> Bool {
-  claim result == every k in 0..lanes { tops[k] <= entries[k] + max_top }
-
-  is_none(k => tops[k].saturating_sub(max_top) > entries[k])
-}
-
-inline fn is_none(is_set: fn(masks.Lane32) -> Bool) -> Bool {
-  claim result == every k in 0..lanes { not is_set(k) }
-
-  masks.bitmask_x32(is_set) == 0
-}
-
-// The highest bases that no entry is below, and that are at least `depth` below the tops.
-inline fn bases_under(tops: Totals, lowest: Totals, depth: u32) -> Totals {
-  claim every k in 0..lanes { result[k] == min(lowest[k], max(tops[k] - depth, 0)) }
-
-  var bases: Totals = [0; lanes]
-  for k in 0..lanes { bases[k] = min(lowest[k], tops[k].saturating_sub(depth)) }
-  bases
-}
-
-// Moves the bases so that they hold these tops. Returns false if some entry is too low for that.
-inline fn Narrow.rebase(edit self, tops: Totals) -> Bool {
-  proved require every top in tops { top <= max_total }
-  claim if result {
-    are_near(@bases, tops) and @stands_for(:narrow(old self), tops)
-  } else {
-    self == old self
-  }
-
-  // Bases that only go down stay below every entry.
-  var lowest = copy @bases
-  if not is_in_reach(tops, lowest) {
-    lowest = @lowest()
-    if not is_in_reach(tops, lowest) { return false }
-  }
-
-  is_falling = masks.bitmask_x32(k => tops[k] < @bases[k]) != 0
-  @move_to(bases_under(tops, lowest, if is_falling { falling_depth } else { 0 }))
-  true
-}
-
-inline fn Narrow.lowest(self) -> Totals {
-  claim every k in 0..lanes {
-    every row in 0..tile_height { result[k] <= @total(k, row) }
-  }
-
-  var least: Vector = [max_narrow; lanes]
-  for at, row in @rows {
-    invariant every k in 0..lanes {
-      every done in 0..at { least[k] <= @rows[done][k] }
-    }
-
-    for k in 0..lanes { least[k] = min(least[k], row[k]) }
-  }
-
-  var lowest = copy @bases
-  for k in 0..lanes { lowest[k] += u32(least[k]) }
-  lowest
-}
-
-// Makes the entries narrow if they can be, with bases that hold these tops.
-simd fn Entries.fit(edit self, tops: Totals) {
-  proved require every top in tops { top <= max_total }
-  claim @suit(tops) and @stand_for(old self, tops)
-
-  match edit self {
-    :narrow(narrow) => if not narrow.holds(tops) and not narrow.rebase(tops) { @widen() }
-    :wide(wide) => {
-      // Entries rise slowly from row to row, so the last row usually shows if one is too low.
-      var lowest = copy wide[tile_height - 1]
-      if not is_in_reach(tops, lowest) { return }
-      for at, row in wide {
-        invariant every k in 0..lanes {
-          every done in 0..at { lowest[k] <= wide[done][k] }
-        }
-
-        for k in 0..lanes { lowest[k] = min(lowest[k], row[k]) }
-      }
-
-      if is_in_reach(tops, lowest) {
-        self = :narrow(narrowed(wide, bases_under(tops, lowest, falling_depth)))
-      }
-    }
-  }
-}
-
-inline fn Narrow.move_to(edit self, bases: Totals) {
-  proved require every k in 0..lanes {
-    bases[k] <= max_total and every row in 0..tile_height { bases[k] <= @total(k, row) }
-  }
-
-  claim @bases == bases and every k in 0..lanes {
-    every row in 0..tile_height {
-      @total(k, row) == min((old self).total(k, row), bases[k] + max_narrow)
-    }
-  }
-
-  var up: Vector = [0; lanes], down: Vector = [0; lanes]
-  for k in 0..lanes { up[k] = distance_above(bases[k], @bases[k]) }
-  for k in 0..lanes { down[k] = distance_above(@bases[k], bases[k]) }
-  for at, edit row in @rows {
-    invariant every k in 0..lanes {
-      every other in 0..tile_height {
-        @rows[other][k]
-          == if other < at {
-            min((old self).total(k, other) - bases[k], max_narrow)
-          } else {
-            (old @rows)[other][k]
-          }
-      }
-    }
-
-    for k in 0..lanes {
-      row[k] = row[k].saturating_sub(up[k]).saturating_add(down[k])
-    }
-  }
-
-  @bases = bases
-}
-
-inline fn narrowed(wide: Wide, bases: Totals) -> Narrow {
-  proved require every base in bases { base <= max_total }
-  claim result.bases == bases and every k in 0..lanes {
-    every row in 0..tile_height {
-      result.rows[row][k] == distance_above(wide[row][k], bases[k])
-    }
-  }
-
-  var narrow = Narrow { bases, rows: List.filled(tile_height, [u16(0); lanes]) }
-  for row in 0..tile_height {
-    invariant narrow.bases == bases and every k in 0..lanes {
-      every done in 0..row {
-        narrow.rows[done][k] == distance_above(wide[done][k], bases[k])
-      }
-    }
-
-    for k in 0..lanes { narrow.rows[row][k] = distance_above(wide[row][k], bases[k]) }
-  }
-
-  narrow
-}
-
-inline fn distance_above(total: u32, base: u32) -> u16 {
-  u16(min(total.saturating_sub(base), max_narrow))
-}
-
-simd fn Entries.widen(edit self) {
-  claim self is :wide(_) and every k in 0..lanes {
-    every row in 0..tile_height { @total(k, row) == (old self).total(k, row) }
-  }
-
-  :narrow(narrow) = self else return
-  var wide = List.filled(tile_height, narrow.bases)
-  for row in 0..tile_height {
-    invariant wide.size == tile_height and every k in 0..lanes {
-      every other in 0..tile_height {
-        wide[other][k] == if other < row { narrow.total(k, other) } else { narrow.bases[k] }
-      }
-    }
-
-    for k in 0..lanes { wide[row][k] += u32(narrow.rows[row][k]) }
-  }
-
-  self = :wide(wide)
-}
-
-// Adds another way into each row of a lane's tile.
-simd fn Entries.lower(edit self, lane: Size, totals: [u32; tile_height]) {
-  require lane < lanes
-  claim every tops: Totals {
-    if (old self).suit(tops) { @suit(tops) }
-  }
-
-  claim every k in 0..lanes {
-    every row in 0..tile_height {
-      @total(k, row)
-        == if k == lane {
-          min((old self).total(k, row), totals[row])
-        } else {
-          (old self).total(k, row)
-        }
-    }
-  }
-
-  var lowest = totals[0]
-  for at, total in totals {
-    invariant every done in 0..at { lowest <= totals[done] }
-
-    lowest = min(lowest, total)
-  }
-
-  if self is :narrow(narrow) and lowest < narrow.bases[lane] { @widen() }
-  match edit self {
-    :narrow(narrow) => {
-      var distances = [u16(0); tile_height]
-      for row, total in totals { distances[row] = distance_above(total, narrow.bases[lane]) }
-      for row, edit entries in narrow.rows { entries[lane] = min(entries[lane], distances[row]) }
-    }
-    :wide(wide) => for row, edit entries in wide { entries[lane] = min(entries[lane], totals[row]) }
-  }
-}
-
 // The next step after this one that has to be prepared.
 fn Band.next_stop(self, strips: Strips, step: Size) -> Size {
   proved require @is_open(strips) and step < strips.count() + margin
@@ -1056,87 +541,4 @@ pub fn Band.crossing(self, strips: Strips, jump: Size, lane: Size, step: ProofOn
   } else {
     @crossings[jump][lane]
   }
-}
-
-// Computes the first `height` rows of one lane's tile by themselves, from what its step started
-// from.
-pub simd fn Band.tile(
-  self,
-  strips: Strips,
-  strip: Size,
-  lane: Size,
-  height: Size,
-  front: Front,
-  edit columns: Tile,
-) {
-  require height <= tile_height
-  spec tiles = Tiles { front, strips, costs: @costs }
-  proved require lane < lanes and strip == front.step + lane - margin and strip < strips.count()
-  proved require @is_open(strips) and @scope.has_tops(strips, front.step, front.tops)
-  proved require @scope.has_entries(strips, front, lane, strips.jumps.size)
-  claim strip >= @scope.end or @scope.has_tile(strips, strip, lane, columns, height)
-
-  own = @costs.of_tile(strips.sounds[margin + strip], lane)
-  columns[0][0] = front.tops.firsts[lane]
-  match front.entries {
-    :narrow(narrow) => fill_down(
-      own[..height],
-      row => narrow.bases[lane] + u32(narrow.rows[row][lane]),
-      edit columns[0],
-    )
-    :wide(wide) => fill_down(own[..height], row => wide[row][lane], edit columns[0])
-  }
-
-  prove every row in 0..height + 1 { columns[0][row] == tiles.total(lane, row, 0) } by {
-    unfold tiles.total(lane, row, 0)
-  }
-
-  for column in 1..strips.width(strip) {
-    invariant every done in 0..column {
-      every row in 0..height + 1 { columns[done][row] == tiles.total(lane, row, done) }
-    }
-
-    prove every row in 0..height + 1 { columns[column - 1][row] <= max_total + max_narrow } by {
-      growth(tiles, lane, row, column - 1)
-    }
-
-    columns[column][0] = columns[column - 1][0] + u32(front.tops.rises[column - 1][lane])
-    fill_across(own[..height], columns[column - 1], edit columns[column])
-    proof unfold tiles.total(lane, 0, column - 1)
-    prove every row in 0..height + 1 { columns[column][row] == tiles.total(lane, row, column) } by {
-      unfold tiles.total(lane, row, column)
-    }
-  }
-
-  proof if strip < @scope.end { tile_is_right(@scope, tiles, lane, columns, height) }
-}
-
-inline fn fill_down(costs: [u8], entry: fn(Size) -> u32, edit column: Column) {
-  proved require costs.size <= tile_height
-  claim column[0] == (old column)[0]
-  claim every row in 1..costs.size + 1 {
-    column[row] == min(column[row - 1], entry(row - 1)) + costs[row - 1]
-  }
-
-  var total = column[0]
-  for row, cost in costs {
-    invariant total == column[row] and column[0] == (old column)[0]
-    invariant every done in 1..row + 1 {
-      column[done] == min(column[done - 1], entry(done - 1)) + costs[done - 1]
-    }
-
-    total = min(total, entry(row)) + u32(cost)
-    column[row + 1] = total
-  }
-}
-
-inline fn fill_across(costs: [u8], left: Column, edit column: Column) {
-  proved require costs.size <= tile_height
-    and every row in 0..costs.size { left[row] <= max_total + max_narrow }
-  claim column[0] == (old column)[0]
-  claim every row in 1..costs.size + 1 {
-    column[row] == min(left[row - 1], left[row]) + costs[row - 1]
-  }
-
-  for row, cost in costs { column[row + 1] = min(left[row], left[row + 1]) + u32(cost) }
 }

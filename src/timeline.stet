@@ -1,4 +1,6 @@
 // One player's part along the route, cut into the moments that a recording is compared with.
+part proofs/changes
+
 import ./chroma { Chroma, PitchSet, has_class }
 import ./grid { Skip }
 import ./route { Detour, Route }
@@ -110,14 +112,6 @@ pub spec fn is_as_written(score: Score, route: Route, part: Size, moment: ScoreM
     and is_written(player.notes, bar.start + moment.tick, moment.pitches)
 }
 
-spec fn are_starts(route: Route, moments: [ScoreMoment], starts: [Size]) -> Bool {
-  every visit, start in starts {
-    0 < start < moments.size
-      and position(route, moments, start) == visit
-      and position(route, moments, start - 1) == visit - 1
-  }
-}
-
 fn add_moments(edit moments: List<ScoreMoment>, visit: Size, stretches: [Stretch]) {
   proved require stretches.size > 0
   claim moments.size > old moments.size and extend(moments, old moments, visit, stretches)
@@ -141,52 +135,12 @@ fn add_moments(edit moments: List<ScoreMoment>, visit: Size, stretches: [Stretch
   }
 }
 
-spec fn extend(
-  moments: [ScoreMoment],
-  before: [ScoreMoment],
-  visit: Size,
-  stretches: [Stretch],
-) -> Bool {
-  every i, moment in moments {
-    if i < before.size {
-      moment == before[i]
-    } else {
-      moment.visit == visit and any each in stretches {
-        each.start <= moment.tick < each.start + each.ticks and moment.pitches == each.pitches
-      }
-    }
-  }
-}
-
 pub fn Timeline.sounds(self) -> List<Chroma> {
   @moments.map(moment => chroma.accepted(moment.pitches))
 }
 
 // A note starts, with a `count` of 1, or ends, with -1.
 data Change { tick: Ticks, pitches: PitchSet, count: Int } where -1 <= count <= 1
-
-// How many of these notes have this pitch class at this tick.
-spec fn notes_with(notes: [Note], class: Int, tick: Int) -> Int {
-  notes.count(note => note.start <= tick < note.end and has_class(note.pitches, class))
-}
-
-// The same, from the changes up to this tick.
-spec fn level(changes: [Change], class: Int, tick: Int) -> Int {
-  changes.sum(change => if change.tick <= tick and has_class(change.pitches, class) {
-    change.count
-  } else {
-    0
-  })
-}
-
-spec fn are_changes(changes: [Change], notes: [Note]) -> Bool {
-  opaque
-  every class in 0..12 {
-    every tick: Ticks {
-      level(changes, class, tick) == notes_with(notes, class, tick)
-    }
-  }
-}
 
 fn changes_of(notes: [Note]) -> List<Change> {
   claim are_changes(result, notes) and result.sorted((a, b) => a.tick < b.tick)
@@ -213,14 +167,6 @@ fn changes_of(notes: [Note]) -> List<Change> {
 type Sounding { changes: List<Change>, counts: [Int; 12] = [0; 12], next: Size = 0 }
   claim @changes.sorted((a, b) => a.tick < b.tick) and @next <= @changes.size
   claim every class in 0..12 { @counts[class] == net(@changes[..@next], class) }
-
-spec fn net(changes: [Change], class: Int) -> Int {
-  changes.sum(change => if has_class(change.pitches, class) { change.count } else { 0 })
-}
-
-spec fn Sounding.is_before(self, tick: Int) -> Bool {
-  every i in 0..@next { @changes[i].tick <= tick }
-}
 
 // Moves on to `now`. Returns what sounds then, and for how long, up to `end`.
 fn Sounding.move_to(
@@ -269,26 +215,6 @@ inline fn pitches_of(counts: [Int; 12]) -> PitchSet {
   pitches
 }
 
-proof fn counts_are_notes(sounding: Sounding, notes: [Note], tick: Ticks, pitches: PitchSet) {
-  spec (changes, next) = (sounding.changes, sounding.next)
-
-  require are_changes(changes, notes),
-    every i, change in changes { (change.tick <= tick) == (i < next) }
-  require every class in 0..12 { has_class(pitches, class) == (sounding.counts[class] > 0) }
-
-  claim is_written(notes, tick, pitches)
-
-  unfold are_changes(changes, notes)
-  prove every class in 0..12 { sounding.counts[class] == notes_with(notes, class, tick) } by {
-    prove level(changes[..next], class, tick) == net(changes[..next], class)
-    prove level(changes[next..], class, tick) == 0
-    prove level(changes, class, tick)
-      == level(changes[..next], class, tick) + level(changes[next..], class, tick)
-  }
-
-  unfold is_written(notes, tick, pitches)
-}
-
 // These are just the pitch classes of the notes that sound at this tick.
 pub spec fn is_written(notes: [Note], tick: Int, pitches: PitchSet) -> Bool {
   opaque
@@ -299,43 +225,8 @@ pub spec fn is_written(notes: [Note], tick: Int, pitches: PitchSet) -> Bool {
   }
 }
 
-proof fn no_pitches_is_rest(notes: [Note], tick: Int, pitches: PitchSet) {
-  require is_written(notes, tick, pitches)
-  claim (pitches == 0) == score.is_rest(notes, tick)
-
-  unfold is_written(notes, tick, pitches)
-  chroma.has_some_class(pitches)
-  if notes.first_where(note => note.start <= tick < note.end) is some(note) {
-    chroma.has_some_class(note.pitches)
-  }
-}
-
-proof fn rest_grows(notes: [Note], start: Int, now: Int, until: Int, pitches: PitchSet) {
-  require start <= now <= until, every tick in now..until { is_written(notes, tick, pitches) }
-  decreases until - now
-  claim rest_between(notes, start, until)
-    == rest_between(notes, start, now) + if pitches == 0 { until - now } else { 0 }
-
-  if now < until {
-    no_pitches_is_rest(notes, until - 1, pitches)
-    rest_grows(notes, start, now, until - 1, pitches)
-  }
-}
-
 fn rest_in(stretches: [Stretch]) -> Int {
   stretches.sum(each => if each.pitches == 0 { each.ticks } else { 0 })
-}
-
-spec fn are_stretches(stretches: [Stretch], notes: [Note], bar: Bar, end: Int) -> Bool {
-  stretches.sum(each => if each.pitches == 0 { Int(each.ticks) } else { 0 })
-      == rest_between(notes, bar.start, end)
-    and (stretches.size > 0 or end == bar.start)
-    and every each in stretches {
-      bar.start + each.start + each.ticks <= end
-        and every tick in each.start..each.start + each.ticks {
-          is_written(notes, bar.start + tick, each.pitches)
-        }
-    }
 }
 
 // The notes may overlap, and be in any order.

@@ -1,0 +1,113 @@
+// Shows that counting where notes start and end gives the pitches that are written.
+part of timeline
+
+spec fn are_starts(route: Route, moments: [ScoreMoment], starts: [Size]) -> Bool {
+  every visit, start in starts {
+    0 < start < moments.size
+      and position(route, moments, start) == visit
+      and position(route, moments, start - 1) == visit - 1
+  }
+}
+
+spec fn extend(
+  moments: [ScoreMoment],
+  before: [ScoreMoment],
+  visit: Size,
+  stretches: [Stretch],
+) -> Bool {
+  every i, moment in moments {
+    if i < before.size {
+      moment == before[i]
+    } else {
+      moment.visit == visit and any each in stretches {
+        each.start <= moment.tick < each.start + each.ticks and moment.pitches == each.pitches
+      }
+    }
+  }
+}
+
+// How many of these notes have this pitch class at this tick.
+spec fn notes_with(notes: [Note], class: Int, tick: Int) -> Int {
+  notes.count(note => note.start <= tick < note.end and has_class(note.pitches, class))
+}
+
+// The same, from the changes up to this tick.
+spec fn level(changes: [Change], class: Int, tick: Int) -> Int {
+  changes.sum(change => if change.tick <= tick and has_class(change.pitches, class) {
+    change.count
+  } else {
+    0
+  })
+}
+
+spec fn are_changes(changes: [Change], notes: [Note]) -> Bool {
+  opaque
+  every class in 0..12 {
+    every tick: Ticks {
+      level(changes, class, tick) == notes_with(notes, class, tick)
+    }
+  }
+}
+
+spec fn net(changes: [Change], class: Int) -> Int {
+  changes.sum(change => if has_class(change.pitches, class) { change.count } else { 0 })
+}
+
+spec fn Sounding.is_before(self, tick: Int) -> Bool {
+  every i in 0..@next { @changes[i].tick <= tick }
+}
+
+proof fn counts_are_notes(sounding: Sounding, notes: [Note], tick: Ticks, pitches: PitchSet) {
+  spec (changes, next) = (sounding.changes, sounding.next)
+
+  require are_changes(changes, notes),
+    every i, change in changes { (change.tick <= tick) == (i < next) }
+  require every class in 0..12 { has_class(pitches, class) == (sounding.counts[class] > 0) }
+
+  claim is_written(notes, tick, pitches)
+
+  unfold are_changes(changes, notes)
+  prove every class in 0..12 { sounding.counts[class] == notes_with(notes, class, tick) } by {
+    prove level(changes[..next], class, tick) == net(changes[..next], class)
+    prove level(changes[next..], class, tick) == 0
+    prove level(changes, class, tick)
+      == level(changes[..next], class, tick) + level(changes[next..], class, tick)
+  }
+
+  unfold is_written(notes, tick, pitches)
+}
+
+proof fn no_pitches_is_rest(notes: [Note], tick: Int, pitches: PitchSet) {
+  require is_written(notes, tick, pitches)
+  claim (pitches == 0) == score.is_rest(notes, tick)
+
+  unfold is_written(notes, tick, pitches)
+  chroma.has_some_class(pitches)
+  if notes.first_where(note => note.start <= tick < note.end) is some(note) {
+    chroma.has_some_class(note.pitches)
+  }
+}
+
+proof fn rest_grows(notes: [Note], start: Int, now: Int, until: Int, pitches: PitchSet) {
+  require start <= now <= until, every tick in now..until { is_written(notes, tick, pitches) }
+  decreases until - now
+  claim rest_between(notes, start, until)
+    == rest_between(notes, start, now) + if pitches == 0 { until - now } else { 0 }
+
+  if now < until {
+    no_pitches_is_rest(notes, until - 1, pitches)
+    rest_grows(notes, start, now, until - 1, pitches)
+  }
+}
+
+spec fn are_stretches(stretches: [Stretch], notes: [Note], bar: Bar, end: Int) -> Bool {
+  stretches.sum(each => if each.pitches == 0 { Int(each.ticks) } else { 0 })
+      == rest_between(notes, bar.start, end)
+    and (stretches.size > 0 or end == bar.start)
+    and every each in stretches {
+      bar.start + each.start + each.ticks <= end
+        and every tick in each.start..each.start + each.ticks {
+          is_written(notes, bar.start + tick, each.pitches)
+        }
+    }
+}
