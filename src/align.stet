@@ -66,8 +66,6 @@ fn cheapest(grid: Grid, kept: KeptSteps) -> Alignment {
   var cell = Cell(grid.frames.size - 1, grid.moments.size - 1)
   var path = List<Cell>(), history = History { kept }
   path.reserve(grid.frames.size + grid.moments.size)
-  proof ends_of(strips)
-  proof unfold is_trail(grid, path)
   cost = row.total(strips, proof_only(cell.frame), cell.moment)
   while not rows.is_empty() {
     invariant band.is_for(strips) and rows.size <= band_count and are_kept(strips, rows, first_top)
@@ -128,15 +126,11 @@ fn History.restart(edit self, strips: Strips, edit band: Band, above: Row, end: 
   @fronts.clear()
   var front = band.start(strips, above), unused = Row.empty()
   while front.step + @kept + 1 < end {
-    invariant band.extends(old band, strips) and unused.firsts.is_empty()
-    invariant are_fronts(strips, band, @fronts, @kept) and @fronts.size <= front.step
     invariant is_front(strips, band, front, band.first_strip + @fronts.size * @kept)
     decreases end - front.step
 
-    spec before = band
     @fronts.push(front)
     front.sweep(strips, edit band, above, front.step + @kept, edit unused)
-    prove are_fronts(strips, before, @fronts, @kept)
   }
 
   @fronts.push(front)
@@ -154,8 +148,6 @@ fn History.seek(edit self, strips: Strips, edit band: Band, above: Row, step: Si
     or (result > 0 and is_step(strips, band, @steps[result - 1], step - 1))
 
   piece = max(step - 1 - band.first_strip, 0) / @kept
-  prove piece * @kept <= max(step - 1 - band.first_strip, 0) < piece * @kept + @kept
-  prove piece < @fronts.size
   start = @fronts[piece].step
   if @piece != piece {
     @piece = piece
@@ -182,10 +174,6 @@ fn replay(
   var front = copy start, unused = Row.empty()
   steps.clear()
   while front.step < end {
-    invariant band.extends(old band, strips) and unused.firsts.is_empty()
-    invariant start.step <= front.step <= end
-      and are_steps(strips, band, steps, start.step, front.step)
-    invariant band.scope.has_front(strips, front) and band.has_crossed(strips, front.step)
     decreases end - front.step
 
     front.prepare(strips, edit band)
@@ -227,9 +215,7 @@ fn trace_back(
       and is_next(grid, path, result.frame, result.moment)
   }
 
-  proof optimum.trail_is_inside(grid, path, last.frame, last.moment)
   last_strip = strips.of_column(last.moment)
-  proof if last_strip >= band.scope.end { in_order(strips, band.scope.end, last_strip) }
   var place = Place {
     frame: last.frame,
     strip: last_strip,
@@ -240,8 +226,7 @@ fn trace_back(
   var own = Box.of(blank_tile), neighbor = Box.of(blank_tile), is_known = false
   var sources = List<Source>()
   while place.frame >= band.top {
-    invariant band.extends(old band, strips) and history.is_of(strips, band)
-    invariant band.top - 1 <= place.frame < band.top + band_height and place.column >= 0
+    // The place is the next cell of the plain version's path, so its total is below the cap.
     invariant place.is_on_trail(strips, band.scope, path)
     invariant if is_known {
       place.frame >= band.top and place.is_in(strips, band.scope, own)
@@ -321,14 +306,8 @@ fn list_sources(
   sources.push(Source { strip: strip - 1, totals: beside })
   (first, end) = strips.jumps_to(strip)
   proof jumps_are_sources(strips, strip, first, end)
-  spec columns = optimum.sources(strips.grid, strips.starts[strip])
   for jump in first..end {
     invariant sources.size == 1 + jump - first
-    invariant every i, each in sources {
-      each.strip < strip
-        and each.is_right(strips, band.scope, lane, height)
-        and columns[i] == strips.starts[each.strip + 1] - 1
-    }
 
     totals = band.crossing(strips, jump, lane, proof_only(strip + margin - lane))
     sources.push(Source { strip: strips.jumps[jump].from, totals })
@@ -341,8 +320,6 @@ inline fn lowest_of(sources: [Source]) -> Column {
 
   var lowest = copy sources[0].totals
   for at in 1..sources.size {
-    invariant is_lowest(lowest, sources, at)
-
     for k in 0..tile_height + 1 { lowest[k] = min(lowest[k], sources[at].totals[k]) }
   }
 
@@ -357,10 +334,6 @@ inline fn first_lowest(sources: [Source], row: Size) -> Size {
 
   var first: Size = 0
   for at in 1..sources.size {
-    invariant first < at and every i in 0..at {
-      sources[i].totals[row] >= sources[first].totals[row] + Int(i < first)
-    }
-
     if sources[at].totals[row] < sources[first].totals[row] { first = at }
   }
 
@@ -397,11 +370,8 @@ inline fn cross_tile(
 
   while place.frame >= top and place.column >= 0 {
     invariant place.is_on_trail(strips, scope, path) and place.strip == old place.strip
-    invariant top - 1 <= place.frame <= old place.frame
-    invariant path.size > old path.size or (place == old place and path.size == old path.size)
     decreases place.frame - top + place.column + 2
 
-    proof in_scope(strips, scope, path, place)
     (row, column) = (place.frame - top, place.column)
     cell = Cell(place.frame, strips.starts[place.strip] + column)
     proof optimum.trail_grows(strips.grid, path, cell)

@@ -15,10 +15,6 @@ pub spec fn has_class(pitches: PitchSet, class: Int) -> Bool {
   0 <= class < 12 and (pitches >> class) & 1 == 1
 }
 
-pub proof fn has_some_class(pitches: PitchSet) {
-  claim (pitches != 0) == any class in 0..12 { has_class(pitches, class) }
-}
-
 // What the two have in common in the first `count` pitch classes.
 pub spec fn overlap(a: Chroma, b: Chroma, count: Int) -> Int {
   claim result >= 0
@@ -34,12 +30,7 @@ pub fn distance(a: Chroma, b: Chroma) -> u8 {
   claim result == unshared(a, b)
 
   var shared = 0
-  for class in 0..12 {
-    invariant shared == overlap(a, b, class)
-
-    shared += min(a[class], b[class])
-  }
-
+  for class in 0..12 { shared += min(a[class], b[class]) }
   u8(max(whole - shared, 0))
 }
 

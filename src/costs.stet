@@ -50,11 +50,7 @@ pub fn Costs.new(palette: [Chroma]) -> Costs {
   claim result.is_for(palette)
 
   var floor: Chroma = [255; 12]
-  for at, sound in palette {
-    invariant every i in 0..at {
-      every class in 0..12 { floor[class] <= palette[i][class] }
-    }
-
+  for sound in palette {
     for class, share in sound { floor[class] = min(floor[class], share) }
   }
 
@@ -80,8 +76,6 @@ pub simd fn Costs.compare(edit self, frames: [Chroma], palette: [Chroma], is_wan
         }
       }
     }
-  } by {
-    unfold @at(sound, lane, row)
   }
 
   // What a frame shares with the floor is taken off first. As in `chroma.distance`, a cost stops
@@ -90,21 +84,15 @@ pub simd fn Costs.compare(edit self, frames: [Chroma], palette: [Chroma], is_wan
   var planes = List.filled(12 * used_lanes, [u8(0); tile_height])
   var common = List.filled(used_lanes, [u8(chroma.whole); tile_height])
   for lane in reverse 0..used_lanes {
-    invariant planes.size == 12 * used_lanes and common.size == used_lanes
     invariant every done in lane..used_lanes {
       is_split(frames, done, @floor, planes[12 * done..][..12], common[done])
     }
 
-    spec before = planes
     split_tile(frames, lane, @floor, edit planes[12 * lane..][..12], edit common[lane])
-    prove every done in lane + 1..used_lanes {
-      planes[12 * done..][..12] == before[12 * done..][..12]
-    }
   }
 
   var excesses = List<(Size, u8)>()
   for index, sound in palette {
-    invariant @tables.size == palette.size
     invariant every done in 0..index {
       every lane in 0..used_lanes {
         if is_wanted[done] { has_costs(@tables[done][lane], frames, lane, palette[done]) }
@@ -150,13 +138,9 @@ inline fn split_tile(
 
   end = frames.size - lane * tile_height
   split(frames[max(end - tile_height, 0)..end], edit planes)
-  prove every class in 0..12 {
-    every k in 0..tile_height { planes[class][k] == frame_at(frames, lane, k)[class] }
-  }
 
   common = [chroma.whole; tile_height]
   for class in 0..12 {
-    invariant planes.size == 12
     invariant every k in 0..tile_height {
       common[k] == max(chroma.whole - chroma.overlap(frame_at(frames, lane, k), floor, class), 0)
     }
@@ -212,7 +196,6 @@ inline fn take_off(
     result[k] == chroma.unshared(frame_at(frames, lane, k), sound)
   }
 
-  proof unfold is_split(frames, lane, floor, planes, common)
   var costs = copy common
   for at, (class, excess) in excesses {
     invariant every k in 0..tile_height {
@@ -253,14 +236,8 @@ simd fn split(frames: [Chroma], edit planes: [Plane]) {
   }
 
   for class in 0..12 {
-    invariant every done in 0..class {
-      every k in 0..tile_height { planes[done][k] == frame_at(frames, 0, k)[done] }
-    }
-
     prove every k in 0..tile_height {
       (words[class / 4][k] >> (class % 4 * 8)) & 255 == frame_at(frames, 0, k)[class]
-    } by {
-      share_in_word(frame_at(frames, 0, k), class)
     }
 
     for k in 0..tile_height {
@@ -313,7 +290,6 @@ inline fn Costs.pairs(
       byte_of(result[i / 2][k], i % 2) == @at(sounds[k], k, 16 * quarter + i)
     }
   } by {
-    unfold @at(sounds[k], k, 16 * quarter + i)
     block_of_lane(self, sounds, quarters, k, quarter, i / 2)
   }
 
@@ -328,8 +304,6 @@ inline fn Costs.quarters(self, sounds: [u32]) -> [[Vector; 8]; 4] {
 
   var quarters: [[Vector; 8]; 4] = [[[0; lanes]; 8]; 4]
   for i in 0..8 {
-    invariant every done in 0..i { @has_blocks(sounds, quarters, done) }
-
     (a, b) = (@tables[sounds[i]][i], @tables[sounds[i + 8]][i + 8])
     (c, d) = (@tables[sounds[i + 16]][i + 16], @tables[sounds[i + 24]][i + 24])
     blocks = transposed_blocks(a, b, c, d)
@@ -346,8 +320,6 @@ inline fn transposed_blocks(a: Vector, b: Vector, c: Vector, d: Vector) -> [Vect
         == (if k < 8 { a } else if k < 16 { b } else if k < 24 { c } else { d })[8 * quarter
           + k % 8]
     }
-  } by {
-    cases quarter, k
   }
 
   (even, later_even) = (every_other_block(a, b, 0), every_other_block(c, d, 0))
@@ -380,8 +352,6 @@ inline fn every_other_block(a: Vector, b: Vector, parity: Int) -> Vector {
 inline fn transposed(vectors: [Vector; 8]) -> [Vector; 8] {
   claim every i in 0..8 {
     every k in 0..lanes { result[i][k] == vectors[k % 8][k / 8 * 8 + i] }
-  } by {
-    cases i, k
   }
 
   interleave(interleave(interleave(vectors)))

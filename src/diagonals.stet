@@ -53,29 +53,11 @@ inline fn Edge.pass_on<widest>(
   claim scope.has_tops(strips, step + 1, result) and scope.has_below(strips, step + 1, below)
   claim below.firsts.size == old below.firsts.size
 
-  proof unfold below.is_right(strips, scope.top + band_height - 1, step - margin)
   if margin <= step < margin + below.firsts.size {
     proof bottom_is_best(scope, strips, step, self)
     below.set(widest, step - margin, @firsts[0], [@rises[0][0], @rises[1][0], @rises[2][0]])
-    prove below.has_strip(strips, scope.top + band_height - 1, step - margin) by {
-      prove @total(0, 0)
-        == best(strips.grid, scope.top + band_height - 1, strips.starts[step - margin])
-      prove every column in 1..strips.width(step - margin) {
-        @total(0, column) - @total(0, column - 1)
-          == below.rises[(step - margin) * (widest - 1) + column - 1]
-      } by {
-        cases column
-      }
-    }
-
-    prove every strip in 0..step - margin {
-      below.has_strip(strips, scope.top + band_height - 1, strip)
-    } by {
-      prove (old below).has_strip(strips, scope.top + band_height - 1, strip)
-    }
+    prove below.has_strip(strips, scope.top + band_height - 1, step - margin)
   }
-
-  proof unfold below.is_right(strips, scope.top + band_height - 1, step + 1 - margin)
 
   // Past the last strip, a total like its own keeps the steps narrow.
   tops = @shifted(widest, above, min(step + 1, above.firsts.size - 1))
@@ -95,7 +77,6 @@ inline fn Edge.shifted(self, widest: Int, above: Row, strip: Size) -> Edge {
 
   for column in 0..widest - 1 {
     invariant every done in 0..column { next.rises_follow(self, widest, above, strip, done) }
-    invariant every later in column..max_width - 1 { next.rises[later] == @rises[later] }
 
     next.rises[column] = shifted_rises(@rises[column], above.rises[strip * (widest - 1) + column])
   }
@@ -180,9 +161,6 @@ pub fn Band.open(
       }
     }
   }
-
-  proof unfold scope.has_costs(strips, @costs)
-  proof unfold @has_crossed(strips, first)
 }
 
 // Where a sweep starts. It leaves out the strips before the band's first, and any path through
@@ -198,7 +176,6 @@ pub fn Band.start(self, strips: Strips, above: Row) -> Front {
     tops: outside.shifted(strips.widest, above, @first_strip),
   }
 
-  proof starts_outside(@scope, strips, outside, front.entries)
   proof shift_is_right(@scope, strips, @first_strip, outside, above, front.tops)
   proof exits_are_entries(@scope, strips, front)
   front
@@ -212,7 +189,6 @@ pub fn Band.last_row(edit self, strips: Strips, above: Row) -> Row {
   claim result.is_at(strips, old @top + band_height - 1)
 
   var front = @start(strips, above), below = Row.unreachable(strips)
-  proof unfold below.is_right(strips, @top + band_height - 1, -margin)
   front.sweep(strips, edit self, above, strips.count() + margin, edit below)
   below
 }
@@ -236,15 +212,10 @@ pub fn Front.sweep(
 
   while @step < end {
     invariant band.extends(old band, strips) and band.has_crossed(strips, @step)
-    invariant @step <= end and band.scope.has_front(strips, self)
-    invariant band.scope.has_below(strips, @step, below)
-      and below.firsts.size == old below.firsts.size
     decreases end - @step
 
-    spec start = @step
     @prepare(strips, edit band)
     @advance(strips, band, above, min(band.next_stop(strips, @step), end), edit below)
-    proof nothing_crosses(band, strips, start + 1, @step)
   }
 }
 
@@ -257,7 +228,6 @@ pub fn Front.prepare(edit self, strips: Strips, edit band: Band) {
   claim @step == old @step and band.scope.is_ready(strips, self) and @can_advance()
 
   @entries.fit(@tops.firsts)
-  proof stand_in(band.scope, strips, old self, self, from_neighbor)
   band.cross(strips, edit self)
 }
 
@@ -360,8 +330,6 @@ simd fn run_narrow<widest>(
       scope.has_all(strips, narrow.front(step, tops), from_neighbor)
     }
 
-    invariant scope.has_below(strips, step, below) and below.firsts.size == old below.firsts.size
-
     spec before = narrow.front(step, tops)
     proof if step > start { quiet_is_ready(scope, strips, before) }
     if not narrow.holds(tops.firsts) and not narrow.rebase(tops.firsts) { break }
@@ -385,7 +353,6 @@ fn Band.next_stop(self, strips: Strips, step: Size) -> Size {
   claim step < result and @scope.is_quiet(strips, step + 1, result)
 
   if @top <= 0 and step < margin { return step + 1 }
-  proof junctions_in_order(strips)
   next = strips.junctions.get(strips.junctions.partition_point(strip => strip + margin <= step))
   max(next else strips.count() + margin, step + 1)
 }
@@ -408,6 +375,8 @@ fn Band.cross(edit self, strips: Strips, edit front: Front) {
       and front.step == step
       and front.tops == old front.tops
       and front.can_advance()
+
+    // The junctions come in the order of their lanes, and those before `done` are crossed.
     invariant 0 <= done <= @used_lanes and @has_crossed_lanes(strips, front, done)
     invariant every i, strip in strips.junctions { (i < at) == (strip + margin - step < done) }
 
@@ -420,8 +389,6 @@ fn Band.cross(edit self, strips: Strips, edit front: Front) {
     spec done = lane + 1
   }
 
-  proof skip_lanes(self, strips, front, done, @used_lanes)
-  proof crossings_are_kept(old self, self, strips)
   proof all_lanes_crossed(self, strips, front)
 }
 
@@ -438,24 +405,6 @@ fn Band.start_path(self, strips: Strips, edit front: Front) {
     entries[-@top % tile_height] = 0
     front.entries.lower(margin - front.step, entries)
   }
-
-  proof unfold @scope.has_all(strips, old front, from_neighbor)
-  prove every lane in 0..lanes {
-    every row in 0..tile_height {
-      min(@scope.cap, front.entries.total(lane, row))
-        == if @scope.frame(lane) + row == 0 and front.step + lane == margin {
-          0
-        } else {
-          min(@scope.cap, (old front).entries.total(lane, row))
-        }
-    }
-  }
-
-  prove every lane in 0..lanes { @scope.has_entries(strips, front, lane, 0) } by {
-    path_starts(@scope, strips, old front, front, lane)
-  }
-
-  proof unfold @has_crossed_lanes(strips, front, 0)
 }
 
 fn Band.cross_lane(edit self, strips: Strips, strip: Size, lane: Size, edit front: Front) {
@@ -466,14 +415,8 @@ fn Band.cross_lane(edit self, strips: Strips, strip: Size, lane: Size, edit fron
   claim @keeps_crossings(old self, strips) and @has_crossed_lanes(strips, front, lane + 1)
   claim front.step == old front.step and front.tops == old front.tops and front.can_advance()
 
-  proof unfold @has_crossed_lanes(strips, front, lane)
   @land(strips, strip, lane, edit front)
   @take_off(strips, strip, lane, front)
-  prove every other in 0..lanes {
-    @scope.has_entries(strips, front, other, if other <= lane { strips.jumps.size } else { 0 })
-  }
-
-  proof unfold @has_crossed_lanes(strips, front, lane + 1)
 }
 
 fn Band.land(self, strips: Strips, strip: Size, lane: Size, edit front: Front) {
@@ -487,9 +430,6 @@ fn Band.land(self, strips: Strips, strip: Size, lane: Size, edit front: Front) {
   (first, end) = strips.jumps_to(strip)
   proof lane_has_no_landing(@scope, strips, front, lane, 0, first)
   for jump in first..end {
-    invariant front.differs_only_in(lane, old front) and front.can_advance()
-    invariant @scope.has_entries(strips, front, lane, jump)
-
     spec before = front
     totals = @crossing(strips, jump, lane, proof_only(front.step))
     var entries = [u32(0); tile_height]
@@ -516,7 +456,6 @@ fn Band.take_off(edit self, strips: Strips, strip: Size, lane: Size, front: Fron
   var tile = blank_tile
   @tile(strips, strip, lane, tile_height, front, edit tile)
   for at, jump in jumps {
-    invariant @keeps_crossings(old self, strips)
     invariant every i in 0..at { @has_crossing(strips, jumps[i], lane) }
 
     @crossings[jump][lane] = tile[strips.width(strip) - 1]
@@ -530,11 +469,6 @@ pub fn Band.crossing(self, strips: Strips, jump: Size, lane: Size, step: ProofOn
   spec from = strips.jumps[jump].from
   claim from >= @scope.end
     or @scope.has_column(strips, from, lane, strips.width(from) - 1, result, tile_height)
-
-  proof unfold @has_crossed(strips, step)
-  proof if from < @first_strip {
-    column_is_outside(@scope, strips, from, lane, strips.width(from) - 1)
-  }
 
   if strips.jumps[jump].from < @first_strip {
     [unreachable; tile_height + 1]

@@ -100,11 +100,7 @@ pub fn passages(players: [Judged], visit_count: Size) -> List<Passage> {
 
   var candidates = List<Passage>()
   for ahead in 0..players.size {
-    invariant are_found(players, candidates, visit_count, ahead, 0, 0)
-
     for behind in 0..players.size {
-      invariant are_found(players, candidates, visit_count, ahead, behind, 0)
-
       for start in 0..visit_count {
         invariant are_found(players, candidates, visit_count, ahead, behind, start)
 
@@ -149,9 +145,6 @@ fn worst_apart(candidates: [Passage], visit_count: Size) -> List<Passage> {
 
   ranked =
     candidates.sorted_by(passage => (-passage.excess, passage.end - passage.start, passage.start))
-  prove every j in 0..ranked.size {
-    every i in 0..j { ranked[i].excess >= ranked[j].excess }
-  }
 
   var chosen = List<Passage>(), is_taken = List.filled(visit_count, false)
   for at, passage in ranked {
@@ -193,12 +186,8 @@ fn passages_from(players: [Judged], ahead: Size, behind: Size, start: Size) -> L
 
   var found = List<Passage>(), ahead_time = 0, behind_time = 0
   for visit in start..start + max_passage_bars {
-    invariant is_faster(players[ahead], players[behind], start, visit)
     invariant ahead_time == time_over(players[ahead], start, visit)
       and behind_time == time_over(players[behind], start, visit)
-    invariant every each in found {
-      is_real(players, each) and is_worth_discussing(players, each)
-    }
 
     invariant every each: Passage {
       if (each.ahead, each.behind, each.start) == (ahead, behind, start)

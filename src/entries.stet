@@ -140,12 +140,6 @@ inline fn narrowed(wide: Wide, bases: Totals) -> Narrow {
 
   var narrow = Narrow { bases, rows: List.filled(tile_height, [u16(0); lanes]) }
   for row in 0..tile_height {
-    invariant narrow.bases == bases and every k in 0..lanes {
-      every done in 0..row {
-        narrow.rows[done][k] == distance_above(wide[done][k], bases[k])
-      }
-    }
-
     for k in 0..lanes { narrow.rows[row][k] = distance_above(wide[row][k], bases[k]) }
   }
 

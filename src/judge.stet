@@ -207,8 +207,6 @@ fn find_stops(bars: [Bar], verdicts: [Verdict]) -> Set<Int> {
   }
 
   for at, (i, tempo) in timed {
-    invariant every stop in stops { verdicts.get(stop) is some(:timed(_)) }
-
     neighbors = [timed.get(at - 1), timed.get(at + 1)].filter_map(each => each?.1)
     if not neighbors.is_empty() and neighbors.all(other => other > 2.0 * tempo) { stops.add(i) }
   }

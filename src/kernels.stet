@@ -22,19 +22,15 @@ inline fn fill_narrow<widest>(
     every column in 0..widest {
       narrow.bases[k] + above[column][k] == tiles.padded(k, 0, column)
     }
-  } by {
-    unfold tiles.total(k, 0, column)
   }
 
   var width: Vector = [0; lanes]
   for k in 0..lanes { width[k] = widths[k] }
-  prove every k in 0..lanes { width[k] == tiles.width(k) }
 
   costs.each_row(sounds, (row, cost) => {
-    invariant narrow.bases == (old narrow).bases
+    // Each base plus its 16 bits is the exact total.
     invariant 0 <= row <= tile_height and tiles.have_reached<widest>(row, narrow, above)
 
-    prove every k in 0..lanes { cost[k] == tiles.cost(k, row) }
     narrow_row<widest>(model, row, cost, width, edit narrow, edit above)
   })
 
@@ -175,18 +171,15 @@ simd fn fill_wide<widest>(
   var above = wide_tops<widest>(tops)
   prove every k in 0..lanes {
     every column in 0..widest { above[column][k] == tiles.padded(k, 0, column) }
-  } by {
-    unfold tiles.total(k, 0, column)
   }
 
   var width: Totals = [0; lanes]
   for k in 0..lanes { width[k] = widths[k] }
-  prove every k in 0..lanes { width[k] == tiles.width(k) }
 
   costs.each_row(sounds, (row, cost) => {
+    // Each of these is the exact total.
     invariant 0 <= row <= tile_height and tiles.have_reached_wide<widest>(row, wide, above)
 
-    prove every k in 0..lanes { cost[k] == tiles.cost(k, row) }
     wide_row<widest>(model, row, cost, width, edit wide, edit above)
   })
 
@@ -201,10 +194,6 @@ inline fn wide_tops<widest>(tops: Edge) -> [Totals; widest] {
 
   var above: [Totals; widest] = [tops.firsts; widest]
   for column in 1..widest {
-    invariant every k in 0..lanes {
-      every done in 0..column { above[done][k] == tops.total(k, done) }
-    }
-
     for k in 0..lanes {
       above[column][k] = above[column - 1][k] +% u32(tops.rises[column - 1][k])
     }

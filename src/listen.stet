@@ -124,7 +124,6 @@ proof fn last_chunk(runs: [Run]) {
     played[played.size - 1][0].start.visit == runs[runs.size - 1].start.visit
   }
 
-  unfold runs.chunks_by(run => run.start.visit)
   if runs.size > 0 { last_chunk(runs[played[0].size..]) }
 }
 
@@ -234,7 +233,6 @@ fn tally_run(
   for at, distance in distances {
     invariant tally.notes == Int(pitches != 0)
       and tally.fitting_frames == fitting(frames[..at], pitches)
-    invariant tally.stray_frames == strays(frames, at, pitches, ringing)
     invariant expected == if tally.fitting_frames > 0 { pitches } else { pitches | ringing }
 
     if distance <= limit {
@@ -268,7 +266,6 @@ fn end_of_run(
     invariant moment == path[at - 1].moment and aligned.run_end(at - 1) == aligned.run_end(first)
     invariant aligned.moment(at - 1).visit == start.visit
       and aligned.moment(at - 1).pitches == start.pitches
-    invariant every i in first + 1..at { not aligned.begins_run(i) }
 
     if path[at].moment == moment { continue }
     moment = path[at].moment
@@ -345,7 +342,5 @@ fn has_other_note(frame: Chroma, expected: PitchSet) -> Bool {
   claim result == is_other_note(frame, expected)
 
   strongest = frame.find_max_by(share => share) else panic("a frame has twelve shares")
-  proof unfold is_other_note(frame, expected)
-  proof unfold is_fit(frame, u16(1) << strongest)
   (expected >> strongest) & 1 == 0 and fits(frame, chroma.of_pitches(u16(1) << strongest))
 }

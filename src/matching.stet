@@ -118,10 +118,4 @@ pub proof fn within_a_run(aligned: Aligned, start: Int, end: Int) {
 
   if end == start + 1 { return }
   within_a_run(aligned, start, end - 1)
-  unfold aligned.ringing(end)
-  prove every visit: Size {
-    aligned.counts_in(visit, end) == aligned.counts_in(visit, end - 1)
-  } by {
-    unfold aligned.counts_in(visit, end)
-  }
 }

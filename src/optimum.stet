@@ -108,7 +108,6 @@ pub proof fn no_path_is_cheaper(grid: Grid, path: [Cell]) {
   require is_path(grid, path)
   claim least_cost(grid) <= path_cost(grid, path)
 
-  best_at(grid, 0, 0)
   prove every i in 0..path.size {
     best(grid, path[i].frame, path[i].moment) <= path_cost(grid, path[..i + 1])
   } by {

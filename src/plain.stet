@@ -19,28 +19,22 @@ pub fn align(grid: Grid) -> Alignment {
 
       before = cheapest_before(grid, totals, Cell(frame, moment))
       so_far = if before is some(cell) { totals[cell.frame][cell.moment] } else { 0 }
-      proof optimum.best_at(grid, 0, 0)
       proof if frame > 0 or moment > 0 { optimum.previous_is_best(grid, frame, moment) }
       proof optimum.is_reachable(grid, frame, moment)
-      proof unfold optimum.cell_cost(grid, frame, moment)
       totals[frame][moment] = so_far + chroma.distance(heard, written)
     }
   }
 
   last = Cell(grid.frames.size - 1, grid.moments.size - 1)
   var path: List<Cell> = [last]
-  proof unfold is_trail(grid, path) 2
   while cheapest_before(grid, totals, path[path.size - 1]) is some(cell) {
-    invariant path.size > 0 and is_trail(grid, path)
     invariant is_inside(grid, path[path.size - 1].frame, path[path.size - 1].moment)
     decreases grid.frames.size + grid.moments.size - path.size
 
     proof optimum.trail_is_inside(grid, path, cell.frame, cell.moment)
-    proof optimum.trail_grows(grid, path, cell)
     path.push(cell)
   }
 
-  prove path.reversed().reversed() == path
   Alignment { cost: totals[last.frame][last.moment], path: path.reversed() }
 }
 
@@ -67,11 +61,9 @@ fn cheapest_before(grid: Grid, totals: [List<Int>], cell: Cell) -> Cell? {
 
   var earlier_moments = List<Position>()
   if cell.moment > 0 { earlier_moments.push(cell.moment - 1) }
-  proof unfold sources_by(grid, cell.moment, 0)
   for at, skip in grid.skips {
     invariant are_sources(earlier_moments, sources_by(grid, cell.moment, at), cell.moment)
 
-    proof unfold sources_by(grid, cell.moment, at + 1)
     if skip.to == cell.moment { earlier_moments.push(u32(skip.from)) }
   }
 
@@ -82,10 +74,6 @@ fn cheapest_before(grid: Grid, totals: [List<Int>], cell: Cell) -> Cell? {
   }
 
   cells += earlier_moments.map(moment => Cell { frame: cell.frame, moment })
-  prove are_candidates(grid, cell, cells)
-  prove every before in cells {
-    totals[before.frame][before.moment] == best(grid, before.frame, before.moment)
-  }
 
   at = try cells.find_min_by(before => totals[before.frame][before.moment])
   proof first_is_previous(grid, cell, cells, at)
@@ -126,26 +114,18 @@ proof fn first_is_previous(grid: Grid, cell: Cell, cells: [Cell], at: Int) {
   claim (Int(cells[at].frame), Int(cells[at].moment)) == previous(grid, cell.frame, cell.moment)
 
   (frame, moment, columns) = (Int(cell.frame), Int(cell.moment), sources(grid, cell.moment))
-  unfold previous(grid, frame, moment)
-  unfold optimum.source(grid, frame, moment)
-  unfold optimum.source(grid, frame - 1, moment)
   corner = optimum.first_lowest(grid, frame - 1, columns, columns.size)
   left = optimum.first_lowest(grid, frame, columns, columns.size)
   optimum.sources_lead_here(grid, moment, grid.skips.size)
-  optimum.best_at(grid, frame - 1, columns[corner])
-  optimum.best_at(grid, frame - 1, moment)
-  optimum.best_at(grid, frame, columns[left])
   if moment == 0 {
     optimum.is_reachable(grid, frame - 1, 0)
   } else {
     if frame == 0 {
       optimum.is_reachable(grid, 0, moment - 1)
       prove cells[left].moment == columns[left]
-      prove at == left
     } else {
       prove cells[corner].moment == columns[corner] and cells[columns.size].moment == moment
       prove cells[columns.size + 1 + left].moment == columns[left]
-      prove at == corner or at == columns.size or at == columns.size + 1 + left
     }
   }
 }

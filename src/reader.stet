@@ -338,16 +338,6 @@ inline fn value_of(digits: Word) -> i32 {
 
   pairs = (digits *% 10 +% (digits >> 8)) & 0x00ff_00ff_00ff_00ff
   fours = (pairs *% 100 +% (pairs >> 16)) & 0x0000_ffff_0000_ffff
-  prove if is_digits(digits) {
-    every i in 0..4 {
-      (pairs >> (16 * i)) & 0xffff == 10 * byte_at(digits, 2 * i) + byte_at(digits, 2 * i + 1)
-    }
-  } by bits
-
-  prove if is_digits(digits) {
-    fours & 0xffff == 100 * (pairs & 0xffff) + ((pairs >> 16) & 0xffff)
-      and fours >> 32 == 100 * ((pairs >> 32) & 0xffff) + ((pairs >> 48) & 0xffff)
-  } by bits
 
   i32((fours & 0xffff) * 10_000 + (fours >> 32))
 }

@@ -84,27 +84,15 @@ pub fn unfold(score: Score) -> Route {
           == Visit { bar: detour.repeat.end }
     }
 
-    spec before = visits
     start = visits.size + repeat.ending - next_bar
     add_bars(edit visits, next_bar, repeat.end, false)
     add_bars(edit visits, repeat.first, repeat.ending, true)
     detours.push(Detour { repeat, start, end: visits.size })
-    prove every i in before.size..visits.size {
-      goes_on(score, visits[i], visits.get(i + 1) else Visit { bar: repeat.end })
-    } by {
-      unfold goes_on(score, visits[i], visits.get(i + 1) else Visit { bar: repeat.end })
-    }
 
     next_bar = repeat.end
   }
 
-  spec before = visits
   add_bars(edit visits, next_bar, score.bars.size, false)
-  prove every i in before.size..visits.size {
-    goes_on(score, visits[i], visit_at(score, visits, i + 1))
-  } by {
-    unfold goes_on(score, visits[i], visit_at(score, visits, i + 1))
-  }
 
   Route { visits, detours }
 }

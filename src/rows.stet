@@ -37,8 +37,6 @@ pub proof fn strip_of_row(row: Row, strips: Strips, frame: Int, end: Int, strip:
   require row.is_right(strips, frame, end), 0 <= strip < min(end, strips.count())
   claim row.has_strip(strips, frame, strip)
   claim row.rises.size == strips.count() * (strips.widest - 1)
-
-  unfold row.is_right(strips, frame, end)
 }
 
 // One that has no room for any totals.
@@ -64,16 +62,10 @@ pub fn Row.total(self, strips: Strips, frame: ProofOnly<Int>, column: Size) -> u
   proved require @reaches(strips, frame, column) and 0 <= frame < strips.grid.frames.size
   claim result == best(strips.grid, frame, column)
 
-  proof ends_of(strips)
-  proof in_order(strips, @firsts.size, strips.count())
   strip = strips.of_column(column)
-  proof if strip >= @firsts.size { in_order(strips, @firsts.size, strip) }
   proof strip_of_row(self, strips, frame, @firsts.size, strip)
   var total = @firsts[strip]
   for at in 1..column - strips.starts[strip] + 1 {
-    invariant total == best(strips.grid, frame, strips.starts[strip] + at - 1)
-
-    proof optimum.is_reachable(strips.grid, frame, strips.starts[strip] + at)
     total += u32(@rises[strip * (strips.widest - 1) + at - 1])
   }
 
@@ -127,10 +119,6 @@ pub simd fn PackedRow.of(take row: Row) -> PackedRow {
 
   var changes = List.filled(row.firsts.size, u16(far)), far_totals = List<u32>()
   for strip in 1..row.firsts.size {
-    invariant changes.size == row.firsts.size and every i, change in changes {
-      change == far or (i > 0 and row.firsts[i] == changed(row.firsts[i - 1], change))
-    }
-
     // One that's too far below wraps around, to be too far above.
     changes[strip] = u16(min((row.firsts[strip] +% no_change) -% row.firsts[strip - 1], far))
   }
@@ -142,12 +130,10 @@ pub simd fn PackedRow.of(take row: Row) -> PackedRow {
       if changes[i] == far { far_totals.get(far_count(changes, i)) == row.firsts[i] }
     }
 
-    prove every i in at..at + distance + 1 { far_count(changes, i) == far_count(changes, at) }
     far_totals.push(row.firsts[at + distance])
     at += distance + 1
   }
 
-  prove every i in at..changes.size + 1 { far_count(changes, i) == far_count(changes, at) }
   PackedRow { changes, far_totals, firsts: proof_only(row.firsts), rises: row.rises }
 }
 
@@ -159,7 +145,6 @@ pub fn PackedRow.unpack(take self, count: Size) -> Row {
   var firsts = List.filled(count, u32(0)), total = u32(0), next_far = 0
   for strip, change in @changes[..count] {
     invariant next_far == far_count(@changes, strip) and (strip == 0 or total == @firsts[strip - 1])
-    invariant firsts.size == count and every i in 0..strip { firsts[i] == @firsts[i] }
 
     if change == far {
       (total, next_far) = (@far_totals[next_far], next_far + 1)

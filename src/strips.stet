@@ -60,7 +60,6 @@ fn runs_of(grid: Grid) -> List<Run> {
 
   var is_edge = List.filled(grid.moments.size, false)
   for at, skip in grid.skips {
-    invariant is_edge.size == grid.moments.size
     invariant every i in 0..at {
       is_edge[grid.skips[i].from + 1] and is_edge[grid.skips[i].to]
     }
@@ -70,8 +69,6 @@ fn runs_of(grid: Grid) -> List<Run> {
 
   var runs: List<Run> = [Run { start: 0, end: 1 }]
   for column in 1..grid.moments.size {
-    invariant are_runs(grid, runs, column)
-
     if is_edge[column] or grid.moments[column] != grid.moments[column - 1] {
       runs.push(Run { start: column, end: column + 1 })
     } else {
@@ -108,13 +105,9 @@ pub fn Strips.new(grid: Grid) -> Strips {
     if sound == palette.size { palette.push(grid.moments[run.start]) }
     var column = run.start
     while column < run.end {
-      invariant run.start <= column <= run.end
       invariant is_cut_to(grid, widest, starts, widths, sounds, palette, column)
 
       width = min(run.end - column, widest)
-      prove is_strip(grid, column, column + width, width, palette.get(sound)) by {
-        unfold is_strip(grid, column, column + width, width, palette.get(sound))
-      }
 
       column += width
       starts.push(u32(column))
@@ -125,7 +118,6 @@ pub fn Strips.new(grid: Grid) -> Strips {
 
   sounds.grow_by(margin, 0)
   widths.grow_by(margin, 1)
-  prove is_cut(grid, starts, widths, sounds, palette)
 
   jumps = jumps_of(grid, starts)
   Strips {
@@ -162,10 +154,7 @@ fn jumps_of(grid: Grid, starts: [u32]) -> List<Jump> {
     jumps.push(Jump { from: strip_of(starts, skip.from), to: strip_of(starts, skip.to), skip: at })
   }
 
-  spec unsorted = jumps
   jumps.sort_by_int(jump => jump.to)
-  prove every i in 0..grid.skips.size { jumps.has(unsorted[i]) }
-  prove every jump in jumps { unsorted.has(jump) }
   jumps
 }
 
@@ -174,9 +163,7 @@ fn order_by_source(jumps: [Jump]) -> List<Int> {
   claim are_indexed(jumps, result)
 
   var by_source = List.filled_by(jumps.size, i => i)
-  spec unsorted = by_source
   by_source.sort_by_int(i => jumps[i].from)
-  prove every i in 0..jumps.size { unsorted[i] == i and by_source.has(unsorted[i]) }
   by_source
 }
 
@@ -214,9 +201,7 @@ pub fn Strips.of_column(self, column: Size) -> Size {
     result < @count() and @starts[result] <= column < @starts[result] + @width(result)
   }
 
-  proof ends_of(self)
   strip = @starts.partition_point(start => start <= column) - 1
-  proof if strip < @count() { strip_at(self, strip) }
   strip
 }
 
@@ -228,12 +213,7 @@ pub fn Strips.sounds_in(self, first: Size, end: Size) -> List<Bool> {
 
   if end - first == @count() { return List.filled(@palette.size, true) }
   var is_used = List.filled(@palette.size, false)
-  for strip in first..end {
-    invariant is_used.size == @palette.size
-      and every done in first..strip { is_used[@sounds[margin + done]] }
-
-    is_used[@sounds[margin + strip]] = true
-  }
+  for strip in first..end { is_used[@sounds[margin + strip]] = true }
 
   is_used
 }
@@ -245,7 +225,6 @@ pub fn Strips.jumps_from(self, strip: Int) -> [Int] {
     if jump.from == strip { result.has(i) }
   }
 
-  proof unfold are_indexed(@jumps, @by_source)
   start = @by_source.partition_point(i => @jumps[i].from < strip)
   @by_source[start..@by_source.partition_point(i => @jumps[i].from <= strip)]
 }
@@ -255,7 +234,6 @@ pub fn Strips.jumps_to(self, strip: Int) -> (Size, Size) {
   claim result.0 <= result.1 <= @jumps.size
   claim every i, jump in @jumps { (jump.to == strip) == (result.0 <= i < result.1) }
 
-  proof unfold are_indexed(@jumps, @by_source)
   (
     @jumps.partition_point(jump => jump.to < strip),
     @jumps.partition_point(jump => jump.to <= strip),

@@ -84,9 +84,6 @@ pub fn of_part(score: Score, route: Route, part: Size) -> Timeline {
         and 0 <= own - position(route, moments, i - 1) <= 1
     }
 
-    invariant every moment in moments { is_as_written(score, route, part, moment) }
-    invariant visit_starts.size == index and are_starts(route, moments, visit_starts)
-
     visit_starts.push(moments.size)
     add_moments(edit moments, index, stretches[visit.bar])
   }
@@ -116,19 +113,11 @@ fn add_moments(edit moments: List<ScoreMoment>, visit: Size, stretches: [Stretch
   proved require stretches.size > 0
   claim moments.size > old moments.size and extend(moments, old moments, visit, stretches)
 
-  for at, stretch in stretches {
-    invariant moments.size >= old moments.size + at
-      and extend(moments, old moments, visit, stretches)
-
+  for stretch in stretches {
     // Someone who practices alone may not count out a rest, so it's cheap to pass over.
     step = if stretch.pitches == 0 { stretch.ticks } else { max_moment_ticks }
     var tick: Int = stretch.start
     while tick < stretch.start + stretch.ticks {
-      invariant moments.size >= old moments.size + at + Int(tick > stretch.start)
-        and extend(moments, old moments, visit, stretches)
-
-      invariant tick >= stretch.start
-
       moments.push(ScoreMoment { visit, tick, pitches: stretch.pitches })
       tick += step
     }
@@ -158,7 +147,6 @@ fn changes_of(notes: [Note]) -> List<Change> {
   }
 
   changes.sort_by_int(change => change.tick)
-  proof unfold are_changes(changes, notes)
   changes
 }
 
@@ -180,9 +168,6 @@ fn Sounding.move_to(
   claim every tick in now..result.1 { is_written(notes, tick, result.0) }
 
   while @changes.get(@next) is some(change) and change.tick <= now {
-    invariant @changes == old @changes and @next <= @changes.size and @is_before(now)
-    invariant every class in 0..12 { @counts[class] == net(@changes[..@next], class) }
-
     add_change(edit @counts, change)
     @next += 1
   }
@@ -239,12 +224,9 @@ fn stretches_by_bar(bars: [Bar], notes: [Note]) -> List<List<Stretch>> {
   for at, bar in bars {
     invariant are_changes(sounding.changes, notes)
       and sounding.is_before(if at == 0 { 0 } else { bars[at - 1].end })
-    invariant by_bar.size == at
-      and every i in 0..at { are_stretches(by_bar[i], notes, bars[i], bars[i].end) }
 
     var stretches = List<Stretch>(), now = bar.start
     while now < bar.end {
-      invariant are_changes(sounding.changes, notes) and sounding.is_before(now)
       invariant bar.start <= now <= bar.end and are_stretches(stretches, notes, bar, now)
 
       (pitches, until) = sounding.move_to(proof_only(notes), now, bar.end)

@@ -66,26 +66,14 @@ proof fn counts_are_notes(sounding: Sounding, notes: [Note], tick: Ticks, pitche
 
   claim is_written(notes, tick, pitches)
 
-  unfold are_changes(changes, notes)
   prove every class in 0..12 { sounding.counts[class] == notes_with(notes, class, tick) } by {
     prove level(changes[..next], class, tick) == net(changes[..next], class)
-    prove level(changes[next..], class, tick) == 0
-    prove level(changes, class, tick)
-      == level(changes[..next], class, tick) + level(changes[next..], class, tick)
   }
-
-  unfold is_written(notes, tick, pitches)
 }
 
 proof fn no_pitches_is_rest(notes: [Note], tick: Int, pitches: PitchSet) {
   require is_written(notes, tick, pitches)
   claim (pitches == 0) == score.is_rest(notes, tick)
-
-  unfold is_written(notes, tick, pitches)
-  chroma.has_some_class(pitches)
-  if notes.first_where(note => note.start <= tick < note.end) is some(note) {
-    chroma.has_some_class(note.pitches)
-  }
 }
 
 proof fn rest_grows(notes: [Note], start: Int, now: Int, until: Int, pitches: PitchSet) {

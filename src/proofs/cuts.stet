@@ -124,15 +124,11 @@ spec fn is_cut_to(
 
 pub proof fn ends_of(strips: Strips) {
   claim strips.starts[0] == 0 and strips.starts[strips.count()] == strips.grid.moments.size
-
-  unfold is_cut(strips.grid, strips.starts, strips.widths, strips.sounds, strips.palette)
 }
 
 pub proof fn in_order(strips: Strips, left: Int, right: Int) {
   require 0 <= left <= right <= strips.count()
   claim left == right or strips.starts[left] < strips.starts[right]
-
-  unfold is_cut(strips.grid, strips.starts, strips.widths, strips.sounds, strips.palette)
 }
 
 // A strip's columns all have its sound, and no skip lands after the first of them.
@@ -148,15 +144,6 @@ pub proof fn strip_at(strips: Strips, strip: Int) {
   }
 
   claim every skip in strips.grid.skips { not (start < skip.to < end) }
-
-  unfold is_cut(strips.grid, strips.starts, strips.widths, strips.sounds, strips.palette)
-  unfold is_strip(
-    strips.grid,
-    start,
-    end,
-    strips.widths[margin + strip],
-    strips.palette.get(strips.sounds[margin + strip]),
-  )
 }
 
 pub proof fn jump_is_skip(strips: Strips, jump: Jump) {
@@ -164,8 +151,6 @@ pub proof fn jump_is_skip(strips: Strips, jump: Jump) {
   claim any skip in strips.grid.skips {
     skip.from + 1 == strips.starts[jump.from + 1] and skip.to == strips.starts[jump.to]
   }
-
-  unfold are_skips(strips.grid, strips.starts, strips.jumps)
 }
 
 pub proof fn skip_is_jump(strips: Strips, skip: Skip, strip: Int) {
@@ -173,9 +158,6 @@ pub proof fn skip_is_jump(strips: Strips, skip: Skip, strip: Int) {
   claim any jump in strips.jumps {
     jump.to == strip and skip.from + 1 == strips.starts[jump.from + 1]
   }
-
-  unfold are_skips(strips.grid, strips.starts, strips.jumps)
-  unfold is_cut(strips.grid, strips.starts, strips.widths, strips.sounds, strips.palette)
 }
 
 pub proof fn junctions_in_order(strips: Strips) {
@@ -184,8 +166,6 @@ pub proof fn junctions_in_order(strips: Strips) {
   claim every jump in strips.jumps {
     strips.junctions.has(jump.from) and strips.junctions.has(jump.to)
   }
-
-  unfold are_junctions(strips.jumps, strips.junctions, strips.starts.size - 1)
 }
 
 // The jumps to a strip are the skips to its first column, in the same order.
@@ -220,17 +200,11 @@ proof fn sources_so_far(strips: Strips, strip: Int, first: Int, end: Int, split:
   )
 
   unfold are_skips(strips.grid, strips.starts, strips.jumps)
-  unfold optimum.sources_by(strips.grid, strips.starts[strip], count)
   prove every i in first..end { (strips.jumps[i].skip < count) == (i < split) }
-  if count == 0 {
-    prove split == first or strips.jumps[first].skip < count
-    return
-  }
+  if count == 0 { return }
 
   if strips.jumps.find_where(jump => jump.skip == count - 1) is some(at) {
-    in_order(strips, min(strip, strips.jumps[at].to), max(strip, strips.jumps[at].to))
     if first <= at < end {
-      prove at == split - 1 by { prove strips.jumps[split - 1].skip < count }
       sources_so_far(strips, strip, first, end, split - 1, count - 1)
     } else {
       sources_so_far(strips, strip, first, end, split, count - 1)

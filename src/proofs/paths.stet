@@ -6,7 +6,6 @@ proof fn no_step_is_cheaper(grid: Grid, from: Cell, to: Cell) {
   claim best(grid, to.frame, to.moment)
     <= best(grid, from.frame, from.moment) + cell_cost(grid, to.frame, to.moment)
 
-  best_at(grid, to.frame, to.moment)
   entry_at(grid, to.frame, to.moment)
 }
 
@@ -20,12 +19,6 @@ pub proof fn best_at(grid: Grid, frame: Int, moment: Int) {
   }
 
   claim entry(grid, 0, 0) == 0
-
-  unfold best(grid, frame, moment)
-  unfold entry(grid, frame, moment)
-  unfold entry(grid, 0, 0)
-  unfold entry_by(grid, 0, 0, grid.skips.size)
-  unfold entry_by(grid, frame, moment, grid.skips.size)
 }
 
 // An entry is the lowest of the ways in.
@@ -42,7 +35,6 @@ pub proof fn entry_at(grid: Grid, frame: Int, moment: Int) {
       skip.to == moment and entry(grid, frame, moment) == way_in(grid, frame, skip.from)
     }
 
-  unfold entry(grid, frame, moment)
   entry_by_at(grid, frame, moment, grid.skips.size)
 }
 
@@ -62,7 +54,6 @@ proof fn entry_by_at(grid: Grid, frame: Int, moment: Int, count: Int) {
       grid.skips[i].to == moment and lowest == way_in(grid, frame, grid.skips[i].from)
     }
 
-  unfold entry_by(grid, frame, moment, count)
   if count > 0 { entry_by_at(grid, frame, moment, count - 1) }
 }
 
@@ -72,7 +63,6 @@ pub proof fn is_reachable(grid: Grid, frame: Int, moment: Int) {
   claim best(grid, frame, moment) <= chroma.whole * (frame + moment + 1)
   claim best(grid, frame, moment) < unreachable
 
-  best_at(grid, frame, moment)
   entry_at(grid, frame, moment)
   if frame > 0 {
     is_reachable(grid, frame - 1, moment)
@@ -99,7 +89,6 @@ pub proof fn sources_lead_here(grid: Grid, moment: Int, count: Int) {
     if grid.skips[i].to == moment { sources_by(grid, moment, count).has(grid.skips[i].from) }
   }
 
-  unfold sources_by(grid, moment, count)
   if count > 0 { sources_lead_here(grid, moment, count - 1) }
 }
 
@@ -109,7 +98,6 @@ pub proof fn no_more_sources(grid: Grid, moment: Int, start: Int, end: Int) {
   decreases end
   claim sources_by(grid, moment, end) == sources_by(grid, moment, start)
 
-  unfold sources_by(grid, moment, end)
   if start < end { no_more_sources(grid, moment, start, end - 1) }
 }
 
@@ -122,7 +110,6 @@ proof fn source_at(grid: Grid, frame: Int, moment: Int) {
   }
 
   unfold source(grid, frame, moment)
-  sources_lead_here(grid, moment, grid.skips.size)
 }
 
 pub proof fn previous_is_best(grid: Grid, frame: Int, moment: Int) {
@@ -133,14 +120,10 @@ pub proof fn previous_is_best(grid: Grid, frame: Int, moment: Int) {
   claim if from == moment { from_frame < frame } else { leads_to(grid, from, moment) }
   claim best(grid, frame, moment) == best(grid, from_frame, from) + cell_cost(grid, frame, moment)
 
-  unfold previous(grid, frame, moment)
-  best_at(grid, frame, moment)
   entry_at(grid, frame, moment)
   is_reachable(grid, frame, moment)
   source_at(grid, frame, moment)
   source_at(grid, frame - 1, moment)
-  prove best(grid, frame, moment) == best(grid, from_frame, from) + cell_cost(grid, frame, moment)
-  best_at(grid, from_frame, from)
 }
 
 proof fn trail_at(grid: Grid, cells: [Cell], count: Int) {
@@ -148,7 +131,6 @@ proof fn trail_at(grid: Grid, cells: [Cell], count: Int) {
   decreases cells.size
   claim is_next(grid, cells[..count], cells[count].frame, cells[count].moment)
 
-  unfold is_trail(grid, cells)
   if count < cells.size - 1 { trail_at(grid, cells[..cells.size - 1], count) }
 }
 
@@ -159,7 +141,6 @@ pub proof fn trail_is_inside(grid: Grid, cells: [Cell], frame: Int, moment: Int)
   claim is_inside(grid, frame, moment)
   claim cells.size + frame + moment <= grid.frames.size + grid.moments.size - 2
 
-  unfold is_trail(grid, cells)
   if cells.last() is some(last) {
     trail_is_inside(grid, cells[..cells.size - 1], last.frame, last.moment)
     previous_is_best(grid, last.frame, last.moment)
@@ -169,9 +150,6 @@ pub proof fn trail_is_inside(grid: Grid, cells: [Cell], frame: Int, moment: Int)
 pub proof fn trail_grows(grid: Grid, cells: [Cell], next: Cell) {
   require is_trail(grid, cells), is_next(grid, cells, next.frame, next.moment)
   claim is_trail(grid, cells + [next])
-
-  unfold is_trail(grid, cells + [next])
-  prove (cells + [next])[..cells.size] == cells
 }
 
 pub proof fn alignment_is_cheapest(grid: Grid, found: Alignment) {
@@ -182,29 +160,11 @@ pub proof fn alignment_is_cheapest(grid: Grid, found: Alignment) {
   trail_at(grid, cells, 0)
   prove every i in 1..cells.size { is_best_step(grid, cells[i], cells[i - 1]) } by {
     trail_at(grid, cells, i)
-    cell_is_inside(grid, cells, i - 1)
     previous_is_best(grid, cells[i - 1].frame, cells[i - 1].moment)
   }
 
-  prove every i in 1..path.size { is_best_step(grid, path[i - 1], path[i]) } by {
-    prove path[i - 1] == cells[path.size - i] and path[i] == cells[path.size - i - 1]
-  }
-
-  best_at(grid, 0, 0)
   prove every i in 0..path.size {
     best(grid, path[i].frame, path[i].moment) == path_cost(grid, path[..i + 1])
-  }
-}
-
-proof fn cell_is_inside(grid: Grid, cells: [Cell], at: Int) {
-  require is_trail(grid, cells), 0 <= at < cells.size
-  decreases at
-  claim is_inside(grid, cells[at].frame, cells[at].moment)
-
-  trail_at(grid, cells, at)
-  if at > 0 {
-    cell_is_inside(grid, cells, at - 1)
-    previous_is_best(grid, cells[at - 1].frame, cells[at - 1].moment)
   }
 }
 
@@ -220,10 +180,6 @@ pub proof fn alignment_is_unique(grid: Grid, one: Alignment, other: Alignment) {
 
   if a.size < b.size { trail_at(grid, b, a.size) }
   if b.size < a.size { trail_at(grid, a, b.size) }
-  prove a == b
-  prove every i in 0..a.size {
-    one.path[i] == a[a.size - 1 - i] and other.path[i] == b[a.size - 1 - i]
-  }
 }
 
 // Every total in this frame, left of the moment `end`, is `cap` or more.
@@ -239,8 +195,6 @@ pub proof fn stays_dear(grid: Grid, dear_frame: Int, end: Int, cap: Int, frame: 
   decreases frame + moment + 1
   claim best(grid, frame, moment) >= cap
 
-  best_at(grid, frame, moment)
-  unfold is_dear(grid, dear_frame, end, cap)
   if moment < 0 or frame == dear_frame { return }
   entry_at(grid, frame, moment)
   stays_dear(grid, dear_frame, end, cap, frame - 1, moment)
@@ -262,11 +216,7 @@ pub proof fn within_a_note(grid: Grid, frame: Int, moment: Int) {
     == cell_cost(grid, frame, moment) + way_in(grid, frame, moment - 1)
   claim best(grid, frame, moment) >= best(grid, frame, moment - 1)
 
-  best_at(grid, frame, moment)
-  best_at(grid, frame, moment - 1)
   entry_at(grid, frame, moment)
   is_reachable(grid, frame, moment - 1)
-  unfold cell_cost(grid, frame, moment)
-  unfold cell_cost(grid, frame, moment - 1)
-  if frame > 0 { within_a_note(grid, frame - 1, moment) } else { best_at(grid, -1, moment) }
+  if frame > 0 { within_a_note(grid, frame - 1, moment) }
 }

@@ -40,13 +40,6 @@ spec fn are_excesses(excesses: [(Size, u8)], sound: Chroma, floor: Chroma, class
   }
 }
 
-proof fn share_in_word(frame: Chroma, class: Int) {
-  require 0 <= class < 12
-  claim (frame.load_le32(4 * (class / 4)) >> (class % 4 * 8)) & 255 == frame[class] by {
-    cases class
-  }
-}
-
 spec fn Costs.has_blocks(self, sounds: [u32], quarters: [[Vector; 8]; 4], i: Int) -> Bool {
   require 0 <= i < 8, sounds.size == lanes, every sound in sounds { sound < @tables.size }
 
@@ -70,8 +63,4 @@ proof fn block_of_lane(
   require costs.has_blocks(sounds, quarters, lane % 8)
   claim quarters[quarter][lane % 8][lane / 8 * 8 + item]
     == costs.tables[sounds[lane]][lane][8 * quarter + item]
-
-  k = lane / 8 * 8 + item
-  prove k / 8 == lane / 8 and k % 8 == item
-  prove k / 8 * 8 + lane % 8 == lane
 }

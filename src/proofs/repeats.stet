@@ -16,14 +16,6 @@ proof fn step_is_as_marked(
   }
 
   claim is_as_marked(score, route, moments, from, to)
-
-  position = timeline.position(route, moments, from.moment)
-  unfold is_as_marked(score, route, moments, from, to)
-  unfold goes_on(
-    score,
-    visit_at(score, route.visits, position),
-    visit_at(score, route.visits, position + 1),
-  )
 }
 
 // Up to the cell at `last`, the path has been in every visit that isn't in a detour.
@@ -45,6 +37,5 @@ proof fn only_detours_are_missed(
 
   if last > 0 {
     only_detours_are_missed(score, route, moments, path, last - 1)
-    unfold is_as_marked(score, route, moments, path[last - 1], path[last])
   }
 }

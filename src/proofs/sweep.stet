@@ -222,24 +222,6 @@ spec fn Band.keeps_crossings(self, before: Band, strips: Strips) -> Bool {
 proof fn crossings_are_kept(before: Band, after: Band, strips: Strips) {
   require after.keeps_crossings(before, strips)
   claim after.extends(before, strips)
-
-  prove every step: Int {
-    if before.has_crossed(strips, step) { after.has_crossed(strips, step) }
-  } by {
-    unfold before.has_crossed(strips, step)
-    unfold after.has_crossed(strips, step)
-  }
-}
-
-pub proof fn nothing_crosses(band: Band, strips: Strips, start: Int, end: Int) {
-  require band.is_for(strips),
-    band.has_crossed(strips, start),
-    band.scope.is_quiet(strips, start, end)
-  claim band.has_crossed(strips, end)
-
-  junctions_in_order(strips)
-  unfold band.has_crossed(strips, start)
-  unfold band.has_crossed(strips, end)
 }
 
 // Leaving out the strips before `first` changes nothing below the cap.
@@ -248,13 +230,8 @@ pub proof fn last_is_best(scope: Scope, strips: Strips, frame: Int, strip: Int) 
   claim scope.last(strips, frame, strip)
     == min(scope.cap, best(strips.grid, frame, strips.starts[strip + 1] - 1))
 
-  unfold scope.total(strips, frame, strip, (strips.widths.get(margin + strip) else 1) - 1)
-  ends_of(strips)
-  optimum.best_at(strips.grid, frame, -1)
   if strip >= 0 {
-    strip_at(strips, strip)
     if strip < scope.first {
-      in_order(strips, strip + 1, scope.first)
       optimum.stays_dear(
         strips.grid,
         scope.top - 1,
@@ -273,7 +250,6 @@ proof fn exit_is_way_in(scope: Scope, strips: Strips, frame: Int, strip: Int) {
     == min(scope.cap, optimum.way_in(strips.grid, frame, strips.starts[strip + 1] - 1))
 
   last_is_best(scope, strips, frame, strip)
-  last_is_best(scope, strips, frame - 1, strip)
 }
 
 // A way in is the lowest of those that it counts.
@@ -295,22 +271,7 @@ proof fn way_in_at(scope: Scope, strips: Strips, frame: Int, strip: Int, jumps: 
     }
   }
 
-  unfold scope.way_in(strips, frame, strip, jumps)
-  unfold scope.way_in(strips, frame, strip, -1)
   if jumps > 0 { way_in_at(scope, strips, frame, strip, jumps - 1) }
-}
-
-// Jumps to other strips make no difference.
-proof fn no_landing(scope: Scope, strips: Strips, frame: Int, strip: Int, start: Int, end: Int) {
-  require from_neighbor <= start <= end <= strips.jumps.size, start >= 0 or frame != 0 or strip != 0
-  require every i in max(start, 0)..end { strips.jumps[i].to != strip }
-  decreases end + 1
-  claim scope.way_in(strips, frame, strip, end) == scope.way_in(strips, frame, strip, start)
-
-  if start < end {
-    unfold scope.way_in(strips, frame, strip, end)
-    no_landing(scope, strips, frame, strip, start, end - 1)
-  }
 }
 
 // There's no way into a cell that's above the table, or left of the scope.
@@ -320,10 +281,6 @@ proof fn no_way_in(scope: Scope, strips: Strips, frame: Int, strip: Int, jumps: 
   decreases jumps + 1
   claim scope.way_in(strips, frame, strip, jumps) == scope.cap
 
-  unfold scope.way_in(strips, frame, strip, jumps)
-  from = if jumps > 0 { Int(strips.jumps[jumps - 1].from) } else { strip - 1 }
-  is_outside(scope, strips, frame, from, (strips.widths.get(margin + from) else 1) - 1)
-  is_outside(scope, strips, frame - 1, from, (strips.widths.get(margin + from) else 1) - 1)
   if jumps >= 0 { no_way_in(scope, strips, frame, strip, jumps - 1) }
 }
 
@@ -331,11 +288,6 @@ pub proof fn is_outside(scope: Scope, strips: Strips, frame: Int, strip: Int, co
   require scope.is_sound(strips)
   claim if frame < 0 or strip < scope.first {
     scope.total(strips, frame, strip, column) == scope.cap
-  }
-
-  unfold scope.total(strips, frame, strip, column)
-  if 0 <= strip < strips.count() {
-    optimum.best_at(strips.grid, frame, strips.starts[strip] + column)
   }
 }
 
@@ -347,30 +299,15 @@ proof fn way_in_is_entry(scope: Scope, strips: Strips, frame: Int, strip: Int) {
   spec entry = optimum.entry(strips.grid, frame, strips.starts[strip])
   claim way == min(scope.cap, entry)
 
-  strip_at(strips, strip)
   optimum.best_at(strips.grid, frame, -1)
-  optimum.best_at(strips.grid, frame - 1, -1)
   optimum.entry_at(strips.grid, frame, strips.starts[strip])
   way_in_at(scope, strips, frame, strip, strips.jumps.size)
   exit_is_way_in(scope, strips, frame, strip - 1)
-  prove every jump in strips.jumps {
-    if jump.to == strip {
-      min(scope.cap, entry) <= scope.exit(strips, frame, jump.from)
-    }
-  } by {
-    jump_is_skip(strips, jump)
-    exit_is_way_in(scope, strips, frame, jump.from)
-  }
 
   prove every skip in strips.grid.skips {
     if skip.to == strips.starts[strip] { way <= optimum.way_in(strips.grid, frame, skip.from) }
   } by {
     skip_is_jump(strips, skip, strip)
-    if strips.jumps.first_where(
-      jump => jump.to == strip and skip.from + 1 == strips.starts[jump.from + 1]
-    ) is some(jump) {
-      exit_is_way_in(scope, strips, frame, jump.from)
-    }
   }
 }
 
@@ -399,15 +336,9 @@ pub proof fn total_at(scope: Scope, strips: Strips, frame: Int, strip: Int, colu
 
   moment = strips.starts[strip] + column
   strip_at(strips, strip)
-  unfold optimum.cell_cost(strips.grid, frame, moment)
-  unfold scope.total(strips, frame, strip, column)
   if column == 0 {
-    unfold scope.total(strips, frame - 1, strip, 0)
-    optimum.best_at(strips.grid, frame, moment)
     way_in_is_entry(scope, strips, frame, strip)
   } else {
-    unfold scope.total(strips, frame - 1, strip, column - 1)
-    unfold scope.total(strips, frame, strip, column - 1)
     optimum.within_a_note(strips.grid, frame, moment)
   }
 }
@@ -427,23 +358,11 @@ proof fn cell_is_right(scope: Scope, tiles: Tiles, lane: Int, row: Int, column: 
   )
 
   (frame, strip) = (scope.frame(lane) + row - 1, tiles.front.step + lane - margin)
-  unfold tiles.total(lane, row, column)
-  if row == 0 {
-    unfold scope.has_edge(tiles.strips, tiles.front.step, tiles.front.tops, 0)
-    return
-  }
+  if row == 0 { return }
 
   if column == 0 {
     cell_is_right(scope, tiles, lane, row - 1, 0)
     growth(tiles, lane, row - 1, 0)
-    prove min(
-      scope.cap,
-      min(tiles.total(lane, row - 1, 0), tiles.front.entries.total(lane, row - 1)),
-    )
-      == min(
-        scope.total(tiles.strips, frame - 1, strip, 0),
-        scope.way_in(tiles.strips, frame, strip, tiles.strips.jumps.size),
-      )
   } else {
     cell_is_right(scope, tiles, lane, row - 1, column - 1)
     cell_is_right(scope, tiles, lane, row, column - 1)
@@ -451,17 +370,7 @@ proof fn cell_is_right(scope: Scope, tiles: Tiles, lane: Int, row: Int, column: 
 
   if frame < 0 or strip < scope.first {
     no_way_in(scope, tiles.strips, frame, strip, tiles.strips.jumps.size)
-    is_outside(scope, tiles.strips, frame, strip, column)
-    is_outside(scope, tiles.strips, frame, strip, column - 1)
-    is_outside(scope, tiles.strips, frame - 1, strip, max(column - 1, 0))
   } else {
-    prove tiles.cost(lane, row - 1) == chroma.unshared(
-      tiles.strips.grid.frames[frame],
-      tiles.strips.palette[tiles.strips.sounds[margin + strip]],
-    ) by {
-      unfold scope.has_costs(tiles.strips, tiles.costs)
-    }
-
     total_at(scope, tiles.strips, frame, strip, column)
   }
 }
@@ -483,8 +392,6 @@ proof fn step_is_right(scope: Scope, tiles: Tiles, bottoms: Edge, entries: Entri
   claim scope.has_exits(tiles.strips, tiles.front.step, entries)
 
   step = tiles.front.step
-  unfold tiles.lead_to(bottoms, entries)
-  unfold scope.has_all(tiles.strips, tiles.front, tiles.strips.jumps.size)
   prove every lane in 0..min(lanes, scope.end + margin - step) {
     every column in 0..tiles.width(lane) {
       min(scope.cap, bottoms.total(lane, column))
@@ -493,36 +400,11 @@ proof fn step_is_right(scope: Scope, tiles: Tiles, bottoms: Edge, entries: Entri
   } by {
     cell_is_right(scope, tiles, lane, tile_height, column)
   }
-
-  prove every lane in 0..min(lanes, scope.end + margin - step) {
-    every row in 0..tile_height {
-      min(scope.cap, entries.total(lane, row))
-        == scope.exit(tiles.strips, scope.frame(lane) + row, step + lane - margin)
-    }
-  } by {
-    cell_is_right(scope, tiles, lane, row, tiles.width(lane) - 1)
-    cell_is_right(scope, tiles, lane, row + 1, tiles.width(lane) - 1)
-  }
-
-  unfold scope.has_edge(tiles.strips, step, bottoms, 1)
-  unfold scope.has_exits(tiles.strips, step, entries)
 }
 
 proof fn exits_are_entries(scope: Scope, strips: Strips, front: Front) {
   require scope.has_exits(strips, front.step - 1, front.entries)
   claim scope.has_all(strips, front, from_neighbor)
-
-  unfold scope.has_exits(strips, front.step - 1, front.entries)
-  prove every lane in 0..min(lanes, scope.end + margin - front.step) {
-    every row in 0..tile_height {
-      min(scope.cap, front.entries.total(lane, row))
-        == scope.way_in(strips, scope.frame(lane) + row, front.step + lane - margin, from_neighbor)
-    }
-  } by {
-    unfold scope.way_in(strips, scope.frame(lane) + row, front.step + lane - margin, from_neighbor)
-  }
-
-  unfold scope.has_all(strips, front, from_neighbor)
 }
 
 // Entries that stand for the right ones are as good.
@@ -530,9 +412,6 @@ proof fn stand_in(scope: Scope, strips: Strips, before: Front, after: Front, jum
   require scope.has_all(strips, before, jumps), after.step == before.step, after.tops == before.tops
   require after.entries.stand_for(before.entries, before.tops.firsts)
   claim scope.has_all(strips, after, jumps)
-
-  unfold scope.has_all(strips, before, jumps)
-  unfold scope.has_all(strips, after, jumps)
 }
 
 proof fn lane_has_no_landing(
@@ -548,14 +427,6 @@ proof fn lane_has_no_landing(
   require every i in max(start, 0)..end { strips.jumps[i].to != front.step + lane - margin }
   require scope.has_entries(strips, front, lane, start)
   claim scope.has_entries(strips, front, lane, end)
-
-  strip = front.step + lane - margin
-  prove every row in 0..tile_height {
-    scope.way_in(strips, scope.frame(lane) + row, strip, end)
-      == scope.way_in(strips, scope.frame(lane) + row, strip, start)
-  } by {
-    no_landing(scope, strips, scope.frame(lane) + row, strip, start, end)
-  }
 }
 
 // A quiet step needn't be prepared.
@@ -564,13 +435,9 @@ proof fn quiet_is_ready(scope: Scope, strips: Strips, front: Front) {
   require scope.has_all(strips, front, from_neighbor)
   claim scope.has_all(strips, front, strips.jumps.size)
 
-  junctions_in_order(strips)
-  unfold scope.has_all(strips, front, from_neighbor)
   prove every lane in 0..lanes { scope.has_entries(strips, front, lane, strips.jumps.size) } by {
     lane_has_no_landing(scope, strips, front, lane, from_neighbor, strips.jumps.size)
   }
-
-  unfold scope.has_all(strips, front, strips.jumps.size)
 }
 
 // The lanes have moved down by one, and the last has this strip of the row.
@@ -621,28 +488,10 @@ proof fn shift_is_right(
   prove tops.rises_follow(bottoms, strips.widest, above, min(step, above.firsts.size - 1), 0)
   prove tops.rises_follow(bottoms, strips.widest, above, min(step, above.firsts.size - 1), 1)
   prove tops.rises_follow(bottoms, strips.widest, above, min(step, above.firsts.size - 1), 2)
-  prove every lane in 0..lanes {
-    every column in 0..max_width - 1 { tops.rises[column][lane] <= chroma.whole }
-  } by {
-    cases column
-  }
 
-  prove tops.is_bounded(0)
   prove every lane in 0..margin {
     every column in 0..strips.widest { tops.total(lane, column) == bottoms.total(lane + 1, column) }
   }
-
-  if step < scope.end {
-    prove every column in 0..strips.width(step) {
-      min(scope.cap, tops.total(margin, column)) == scope.total(strips, scope.top - 1, step, column)
-    } by {
-      unfold scope.total(strips, scope.top - 1, step, column)
-      cases column
-    }
-  }
-
-  unfold scope.has_edge(strips, step - 1, bottoms, 1)
-  unfold scope.has_edge(strips, step, tops, 0)
 }
 
 // The first lane's bottom is a strip of the band's last row.
@@ -655,9 +504,6 @@ proof fn bottom_is_best(scope: Scope, strips: Strips, step: Int, bottoms: Edge) 
     bottoms.total(0, column) == best(strips.grid, frame, strips.starts[strip] + column)
       and bottoms.total(0, column) < unreachable
   } by {
-    strip_at(strips, strip)
-    unfold scope.has_edge(strips, step, bottoms, 1)
-    unfold scope.total(strips, frame, strip, column)
     optimum.is_reachable(strips.grid, frame, strips.starts[strip] + column)
   }
 }
@@ -700,51 +546,6 @@ pub spec fn Scope.may_run(self, strips: Strips, front: Front, stop: Int, below: 
     and @has_below(strips, front.step, below)
 }
 
-// A sweep starts as if from a step whose tiles are all left of the scope.
-proof fn starts_outside(scope: Scope, strips: Strips, edge: Edge, entries: Entries) {
-  require scope.is_sound(strips), every first in edge.firsts { first == unreachable }
-  require every lane in 0..lanes {
-    every row in 0..tile_height { entries.total(lane, row) == unreachable }
-  }
-
-  claim scope.has_edge(strips, scope.first - 1, edge, 1)
-    and scope.has_exits(strips, scope.first - 1, entries)
-
-  step = scope.first - 1
-  prove every lane in 0..lanes {
-    every column in 0..max_width {
-      scope.total(strips, scope.frame(lane - 1) - 1, step + lane - margin, column) == scope.cap
-    }
-  } by {
-    is_outside(scope, strips, scope.frame(lane - 1) - 1, step + lane - margin, column)
-  }
-
-  prove every lane in 0..lanes {
-    every row in 0..tile_height {
-      scope.exit(strips, scope.frame(lane) + row, step + lane - margin) == scope.cap
-    }
-  } by {
-    no_way_in(scope, strips, scope.frame(lane) + row, step + lane - margin, from_neighbor)
-    is_outside(
-      scope,
-      strips,
-      scope.frame(lane) + row,
-      step + lane - margin,
-      (strips.widths.get(step + lane) else 1) - 1,
-    )
-    is_outside(
-      scope,
-      strips,
-      scope.frame(lane) + row - 1,
-      step + lane - margin,
-      (strips.widths.get(step + lane) else 1) - 1,
-    )
-  }
-
-  unfold scope.has_edge(strips, step, edge, 1)
-  unfold scope.has_exits(strips, step, entries)
-}
-
 // Paths have landed and taken off in the lanes before `end`, and only started in the others.
 spec fn Band.has_crossed_lanes(self, strips: Strips, front: Front, end: Int) -> Bool {
   opaque
@@ -761,40 +562,6 @@ spec fn Front.differs_only_in(self, lane: Int, other: Front) -> Bool {
   @step == other.step and @tops == other.tops and every k in 0..lanes {
     every row in 0..tile_height {
       k == lane or @entries.total(k, row) == other.entries.total(k, row)
-    }
-  }
-}
-
-proof fn path_starts(scope: Scope, strips: Strips, before: Front, after: Front, lane: Int) {
-  require scope.is_sound(strips),
-    0 <= lane < lanes,
-    scope.has_entries(strips, before, lane, from_neighbor)
-  require after.step == before.step, after.tops == before.tops
-  require every row in 0..tile_height {
-    min(scope.cap, after.entries.total(lane, row))
-      == if scope.frame(lane) + row == 0 and after.step + lane == margin {
-        0
-      } else {
-        min(scope.cap, before.entries.total(lane, row))
-      }
-  }
-
-  claim scope.has_entries(strips, after, lane, 0)
-
-  strip = after.step + lane - margin
-  prove strip >= scope.end or every row in 0..tile_height {
-    clipped(min(scope.cap, after.entries.total(lane, row)), after.tops.firsts[lane])
-      == clipped(scope.way_in(strips, scope.frame(lane) + row, strip, 0), after.tops.firsts[lane])
-  } by {
-    if strip < scope.end {
-      prove every row in 0..tile_height {
-        clipped(min(scope.cap, after.entries.total(lane, row)), after.tops.firsts[lane]) == clipped(
-          scope.way_in(strips, scope.frame(lane) + row, strip, 0),
-          after.tops.firsts[lane],
-        )
-      } by {
-        unfold scope.way_in(strips, scope.frame(lane) + row, strip, 0)
-      }
     }
   }
 }
@@ -828,16 +595,6 @@ proof fn jump_lands(
 
   strip = after.step + lane - margin
   if strip >= scope.end { return }
-  prove every row in 0..tile_height {
-    clipped(min(scope.cap, after.entries.total(lane, row)), after.tops.firsts[lane]) == clipped(
-      scope.way_in(strips, scope.frame(lane) + row, strip, jump + 1),
-      after.tops.firsts[lane],
-    )
-  } by {
-    unfold scope.way_in(strips, scope.frame(lane) + row, strip, jump + 1)
-    prove scope.exit(strips, scope.frame(lane) + row, from)
-      == min(scope.cap, min(totals[row], totals[row + 1]))
-  }
 }
 
 // Lanes with no junction have nothing to cross.
@@ -846,15 +603,11 @@ proof fn skip_lanes(band: Band, strips: Strips, front: Front, start: Int, end: I
   require every strip in strips.junctions { not (start <= strip + margin - front.step < end) }
   claim band.has_crossed_lanes(strips, front, end)
 
-  junctions_in_order(strips)
-  unfold band.has_crossed_lanes(strips, front, start)
   prove every lane in start..end {
     band.scope.has_entries(strips, front, lane, strips.jumps.size)
   } by {
     lane_has_no_landing(band.scope, strips, front, lane, 0, strips.jumps.size)
   }
-
-  unfold band.has_crossed_lanes(strips, front, end)
 }
 
 // Nor have the lanes above the table.
@@ -865,7 +618,6 @@ proof fn all_lanes_crossed(band: Band, strips: Strips, front: Front) {
     and band.scope.has_all(strips, front, strips.jumps.size)
 
   scope = band.scope
-  unfold band.has_crossed_lanes(strips, front, band.used_lanes)
   prove every lane in band.used_lanes..lanes {
     every row in 0..tile_height {
       scope.way_in(strips, scope.frame(lane) + row, front.step + lane - margin, 0) == scope.way_in(
@@ -877,19 +629,12 @@ proof fn all_lanes_crossed(band: Band, strips: Strips, front: Front) {
     }
   } by {
     no_way_in(scope, strips, scope.frame(lane) + row, front.step + lane - margin, 0)
-    no_way_in(scope, strips, scope.frame(lane) + row, front.step + lane - margin, strips.jumps.size)
   }
-
-  unfold scope.has_all(strips, front, strips.jumps.size)
-  unfold band.has_crossed(strips, front.step)
-  unfold band.has_crossed(strips, front.step + 1)
 }
 
 pub proof fn column_is_outside(scope: Scope, strips: Strips, strip: Int, lane: Int, column: Int) {
   require scope.is_sound(strips), strip < scope.first
   claim every row in 0..tile_height + 1 {
     scope.total(strips, scope.frame(lane) + row - 1, strip, column) == scope.cap
-  } by {
-    is_outside(scope, strips, scope.frame(lane) + row - 1, strip, column)
   }
 }

@@ -137,12 +137,8 @@ proof fn growth(tiles: Tiles, lane: Int, row: Int, column: Int) {
     0 <= total - tiles.total(lane, row, column - 1) <= chroma.whole
   }
 
-  unfold tiles.total(lane, row, column)
   if row > 0 { growth(tiles, lane, row - 1, column) }
-  if column > 0 {
-    unfold tiles.total(lane, row, column - 1)
-    growth(tiles, lane, row, column - 1)
-  }
+  if column > 0 { growth(tiles, lane, row, column - 1) }
 }
 
 // The cheapest way into a cell, as the vector code carries it along a row.
@@ -171,7 +167,6 @@ proof fn cell_of_tile(tiles: Tiles, lane: Int, row: Int, column: Int) {
   claim tiles.follow_the_rule(lane, row, column)
 
   growth(tiles, lane, row + 1, min(column, tiles.width(lane)))
-  unfold tiles.total(lane, row + 1, min(column, tiles.width(lane)))
 }
 
 // The rows before this one are done, and `above` has the last of them.
@@ -237,9 +232,6 @@ proof fn bottom_of_tile(tiles: Tiles, lane: Int) {
   claim tiles.end_well(lane)
 
   growth(tiles, lane, tile_height, 0)
-  growth(tiles, lane, tile_height, 1)
-  growth(tiles, lane, tile_height, 2)
-  growth(tiles, lane, tile_height, 3)
 }
 
 proof fn add_rises(tiles: Tiles, before: Edge, after: Edge, column: Int) {
@@ -255,18 +247,4 @@ proof fn add_rises(tiles: Tiles, before: Edge, after: Edge, column: Int) {
   }
 
   claim after.is_bounded(1) and tiles.have_bottoms(after, column + 1)
-
-  prove every lane in 0..lanes { tiles.end_well(lane) } by { bottom_of_tile(tiles, lane) }
-  prove every lane in 0..lanes {
-    after.total(lane, column) == tiles.padded(lane, tile_height, column)
-  } by {
-    prove before.total(lane, column - 1) == tiles.padded(lane, tile_height, column - 1)
-    cases column
-  }
-
-  prove every lane in 0..lanes {
-    every done in 0..column { after.total(lane, done) == before.total(lane, done) }
-  } by {
-    cases column
-  }
 }

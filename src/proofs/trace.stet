@@ -18,27 +18,11 @@ proof fn above_the_table(strips: Strips, row: Row, frame: Int) {
     row.rises.size == strips.count() * (strips.widest - 1)
   require every first in row.firsts { first == unreachable }, every rise in row.rises { rise == 0 }
   claim row.is_at(strips, frame)
-
-  prove every moment in 0..grid.max_side + 4 {
-    best(strips.grid, frame, moment) == unreachable
-  } by {
-    optimum.best_at(strips.grid, frame, moment)
-  }
-
-  prove every strip in 0..strips.count() { row.has_strip(strips, frame, strip) } by {
-    strip_at(strips, strip)
-    cases strips.widest
-  }
-
-  unfold row.is_right(strips, frame, row.firsts.size)
 }
 
 proof fn whole_band(strips: Strips, top: Int) {
   require -band_height < top <= strips.grid.frames.size - band_height
   claim Scope { top, first: 0, end: strips.count(), cap: unreachable }.is_sound(strips)
-
-  ends_of(strips)
-  unfold optimum.is_dear(strips.grid, top - 1, strips.starts[0], unreachable)
 }
 
 proof fn part_of_row(strips: Strips, whole: Row, row: Row, frame: Int) {
@@ -46,13 +30,6 @@ proof fn part_of_row(strips: Strips, whole: Row, row: Row, frame: Int) {
     row.firsts.is_prefix_of(whole.firsts),
     row.rises == whole.rises
   claim row.is_at(strips, frame)
-
-  unfold whole.is_right(strips, frame, whole.firsts.size)
-  prove every strip in 0..row.firsts.size { row.has_strip(strips, frame, strip) } by {
-    prove whole.has_strip(strips, frame, strip)
-  }
-
-  unfold row.is_right(strips, frame, row.firsts.size)
 }
 
 // Strips whose first totals in the row above are too high can be left out.
@@ -66,10 +43,7 @@ proof fn strips_in_reach(strips: Strips, above: Row, scope: Scope) {
   require scope.first == 0 or above.firsts[scope.first] < scope.cap
   claim scope.is_sound(strips)
 
-  rows.strip_of_row(above, strips, scope.top - 1, scope.end, scope.first)
-  optimum.best_at(strips.grid, scope.top - 1, strips.starts[scope.first])
   strips_are_dear(strips, above, scope.top - 1, scope.first, scope.cap)
-  unfold optimum.is_dear(strips.grid, scope.top - 1, strips.starts[scope.first], scope.cap)
 }
 
 proof fn strips_are_dear(strips: Strips, row: Row, frame: Int, end: Int, cap: Int) {
@@ -79,20 +53,9 @@ proof fn strips_are_dear(strips: Strips, row: Row, frame: Int, end: Int, cap: In
   decreases end
   claim every moment in 0..strips.starts[end] { best(strips.grid, frame, moment) >= cap }
 
-  ends_of(strips)
   if end == 0 { return }
   strips_are_dear(strips, row, frame, end - 1, cap)
   strip_at(strips, end - 1)
-  rows.strip_of_row(row, strips, frame, row.firsts.size, end - 1)
-  prove every column in 0..strips.width(end - 1) {
-    best(strips.grid, frame, strips.starts[end - 1] + column) >= cap
-  }
-
-  prove every moment in strips.starts[end - 1]..strips.starts[end] {
-    best(strips.grid, frame, moment) >= cap
-  } by {
-    cases moment - strips.starts[end - 1]
-  }
 }
 
 spec fn is_front(strips: Strips, band: Band, front: Front, step: Int) -> Bool {
@@ -160,10 +123,7 @@ proof fn in_scope(strips: Strips, scope: Scope, path: [Cell], place: Place) {
   claim path.size <= strips.grid.frames.size + strips.grid.moments.size - 2
 
   optimum.trail_is_inside(strips.grid, path, place.frame, place.moment(strips))
-  strip_at(strips, place.strip)
-  in_order(strips, place.strip + 1, scope.end)
   if place.strip < scope.first {
-    in_order(strips, place.strip + 1, scope.first)
     optimum.stays_dear(
       strips.grid,
       scope.top - 1,
@@ -251,7 +211,6 @@ proof fn sources_are_best(
       and min(scope.cap, each.totals[row]) == min(scope.cap, best(strips.grid, frame, columns[i]))
   }
 
-  unfold are_sources(strips, scope, strip, lane, sources, height)
   prove every i, each in sources {
     min(scope.cap, each.totals[row]) == min(scope.cap, best(strips.grid, frame, columns[i]))
   } by {
@@ -286,12 +245,7 @@ proof fn lowest_is_source(
       ),
     )
   } by {
-    (frame, columns) =
-      (scope.frame(lane) + row - 1, optimum.sources(strips.grid, strips.starts[strip]))
     sources_are_best(strips, scope, strip, lane, sources, height, row)
-    unfold source(strips.grid, frame, strips.starts[strip])
-    prove lowest[row]
-      <= sources[optimum.first_lowest(strips.grid, frame, columns, columns.size)].totals[row]
   }
 }
 
@@ -322,13 +276,8 @@ proof fn first_is_source(
   spec from = sources[first].strip
   claim scope.first <= from < strip and moment == strips.starts[from] + strips.width(from) - 1
 
-  columns = optimum.sources(strips.grid, strips.starts[strip])
   sources_are_best(strips, scope, strip, lane, sources, height, row)
-  unfold source(strips.grid, frame, strips.starts[strip])
-  prove first == optimum.first_lowest(strips.grid, frame, columns, columns.size)
-  diagonals.last_is_best(scope, strips, frame, from)
   diagonals.is_outside(scope, strips, frame, from, strips.widths[margin + from] - 1)
-  strip_at(strips, from)
 }
 
 // Below the cap, these are the totals of the three cells with a step to this place.
@@ -368,12 +317,7 @@ proof fn neighbors_are_best(
   spec before = if column > 0 { tile[column - 1] } else { outside }
   claim place.has_neighbors(strips, scope, before[row], before[row + 1], tile[column][row])
 
-  prove scope.has_column(strips, place.strip, lane, column, tile[column], height)
-  unfold scope.total(strips, place.frame - 1, place.strip, column)
   if column > 0 {
-    prove scope.has_column(strips, place.strip, lane, column - 1, tile[column - 1], height)
-    unfold scope.total(strips, place.frame - 1, place.strip, column - 1)
-    unfold scope.total(strips, place.frame, place.strip, column - 1)
     source_is_neighbor(strips, place.frame, place.strip, column)
     source_is_neighbor(strips, place.frame - 1, place.strip, column)
   }
@@ -385,10 +329,7 @@ proof fn source_is_neighbor(strips: Strips, frame: Int, strip: Int, column: Int)
   spec moment = strips.starts[strip] + column
   claim source(strips.grid, frame, moment) == moment - 1
 
-  strip_at(strips, strip)
   optimum.no_more_sources(strips.grid, moment, 0, strips.grid.skips.size)
-  unfold optimum.sources_by(strips.grid, moment, 0)
-  unfold source(strips.grid, frame, moment)
 }
 
 proof fn step_is_previous(
@@ -415,7 +356,6 @@ proof fn step_is_previous(
   claim (to.frame, to.moment(strips)) == previous(grid, from.frame, moment)
   claim best(grid, to.frame, to.moment(strips)) < scope.cap
 
-  unfold previous(grid, from.frame, moment)
   optimum.previous_is_best(grid, from.frame, moment)
   if from.column > 0 {
     source_is_neighbor(strips, to.frame, from.strip, from.column)
