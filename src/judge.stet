@@ -179,6 +179,16 @@ fn verdicts(bars: [Bar], rest_ticks: [Int], heard: [HeardBar?]) -> List<Verdict>
     }
   }
 
+  // It's timed over at least half of its length and four frames, and scaled to the whole bar.
+  claim every i, bar in bars {
+    if result[i] is :timed(micros) {
+      heard[i]?.span is some(span)
+        and 2 * span.ticks >= bar.end - bar.start
+        and span.frames >= 4
+        and 2 * (micros * span.ticks - span.time * (bar.end - bar.start)).abs() <= span.ticks
+    }
+  }
+
   alone = List.filled_by(bars.size, i => verdict(bars[i], rest_ticks[i], heard[i]))
   stops = find_stops(bars, alone)
   List.filled_by(bars.size, i => if stops.has(i) { :stop } else { alone[i] })

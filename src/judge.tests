@@ -146,3 +146,38 @@ test "a player who breaks off, goes back or leaves bars out gets no wrong tempo"
     if verdict is :timed(micros) { expect (micros - 2_000_000).abs() <= 50_000 }
   }
 }
+
+fn one_beat_bars(count: Size) -> List<Bar> {
+  List.filled_by(count, i => Bar { name: "{i}", start: 240 * i, end: 240 * (i + 1) })
+}
+
+// The verdict on a bar of 240 ticks that matches well, and whose span takes a second.
+fn verdict_on_span(ticks: Int, frames: Size) -> Verdict {
+  span = listen.Span { ticks, time: 1_000_000, frames }
+  verdict(one_beat_bars(1)[0], 0, HeardBar { tally: listen.Tally {}, span })
+}
+
+test verdict_on_span {
+  240, 4 => :timed(1_000_000)
+  240, 3 => :held
+  120, 4 => :timed(2_000_000)
+  119, 4 => :held
+  0, 4   => :held
+}
+
+// Each number is a bar's time in milliseconds, and 0 is a rest.
+fn stops_among(times: [Int]) -> List<Int> {
+  alone = times.map(ms => if ms == 0 { Verdict.rest } else { Verdict.timed(ms * 1000) })
+  find_stops(one_beat_bars(times.size), alone).keys()
+}
+
+test stops_among {
+  [500, 1001, 500]       => [1]
+  [500, 1000, 500]       => []
+  [500, 1001, 501]       => []
+  [501, 1001, 500]       => []
+  [500, 0, 1001, 0, 500] => [2]
+  [1001, 500, 1001]      => [0, 2]
+  [0, 9000, 0]           => []
+  []                     => []
+}

@@ -289,7 +289,11 @@ simd fn measure(frames: [Chroma], written: Chroma, edit distances: List<u8>) {
 // The frame in which the pitches begin, given the one from which they fit. Returns none if it's
 // unclear.
 fn find_onset(frames: [Chroma], first_fit: Size, before: Run, pitches: PitchSet) -> Size? {
-  // Onsets have to stay in order.
+  // Onsets stay in order, so that no bar is timed backward.
+  claim if result is some(frame) {
+    before.first_frame < frame <= first_fit and (before.onset else 0) < frame
+  }
+
   from = max(before.first_frame, before.onset else 0)
   new_pitches = pitches & ~before.start.pitches
   if first_fit <= from or new_pitches == 0 { return none }

@@ -88,3 +88,10 @@ test "time runs forward in every span, however muddy the sound" (seed: Int) {
 
   expect listen_to(written, frames).all(bar => (bar.span?.time else 1) > 0)
 }
+
+test "a note that fits from the frame in which the one before began has no onset" {
+  start = ScoreMoment { visit: 0, tick: 0, pitches: 1 }
+  before = Run { start, first_frame: 1, tally: Tally {}, onset: each(none, 2) }
+  expect find_onset(tune("CCCDD"), before.onset else 1, before, 1 << 2) is none
+  expect find_onset(tune("CCCDD"), 3, before, 1 << 2) == 3
+}

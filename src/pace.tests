@@ -35,3 +35,11 @@ test "times that can't be scaled are refused" {
   huge = 10_000_000_000_000
   expect equalized([[1, huge], [huge, 0]]) fails TooFarApart {}
 }
+
+test "a player's frames are stretched along with their bars" {
+  players = [900_000, 1_100_000].map(micros => {
+    Judged { verdicts: [:timed(micros)], cost: 0, frame_time: micros / 100 }
+  })
+
+  expect equalize(players).all(player => (player.frame_time - 10_000).abs() <= 1)
+}

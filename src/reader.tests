@@ -223,3 +223,13 @@ test "so is one in which fields have been cut, joined or repeated" (
     expect in_pieces(text, size) == plainly(text)
   }
 }
+
+test "a time with more digits than an F64 holds is rounded just once" {
+  field = each("9007199254.740993", "9.007199254740995", "99999999.99999999", "0.9007199254740993")
+  expect to_seconds(field) == field.to_float()
+}
+
+test "a line with both commas and spaces is split at its commas, time and all" {
+  text = "1{" 1".repeat(12)}\n5{each(" 6", " ")},1{" ,1".repeat(11)}\n#{"-".repeat(reach)}"
+  expect in_pieces(text, 1000) == plainly(text)
+}
