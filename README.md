@@ -68,24 +68,43 @@ with one comma or space between them, are the quickest to read. To time five suc
     time PROGRAM=tmp/tempos bench/run.sh tmp/load > /dev/null
 
 ## What's proved, and what isn't
+The claims to read are on `judge.judge`, `align.align` and `drift.passages`. src/optimum.stet
+defines the cheapest path, and src/matching.stet a poor match. The proofs take the score and the
+strengths as they were read, and stop before anything is put into words.
+
 Proved:
-- A recording is only accepted if its times rise.
-- A bar only gets a tempo if less than half of it is rest, at least nine tenths of its notes were
-  heard, and at most a tenth of what sounded was wrong. Measuring those three is only tested.
-  `--same-pace` gives no bar a tempo that it didn't have.
-- In every bar of a passage, the two players both have a tempo, and the one who's ahead is faster.
-  The gap is exactly the sum of their differences. Putting that into words is only tested.
+- **The cost is exact.** On every table, the vector code returns the same integer cost, and the same
+  path, as the plain version in src/plain.stet. Neither can panic or run forever, though a large
+  table may use up the memory. That covers the sums in 16 and 32 bits, and the packed rows.
+- **It's the cheapest.** A player's cost is the sum along the very path that their bars are judged
+  by. That goes from the first frame and moment to the last, and no such path costs less.
+- **Time never runs backward** along that path, in the recording or in the score. A recording is
+  only accepted if its times rise, whether it's a file or a pipe.
+- **The score jumps only at marked repeats.** Each repeat has one skip, which leaves out just its
+  first ending and its second time through. The path passes over nothing else, and only those bars
+  can say `skipped`.
+- **A rest gets no tempo.** A bar says `rest` exactly if the player's notes leave half of it or more
+  empty. That's proved of what's handed to the report, with or without `--same-pace`.
+- **A poor match gets no tempo.** A bar only gets one if at least nine tenths of its notes were
+  heard along the path, and at most a tenth of what sounded was wrong. No such bar is called `poor`.
+  Each moment has the pitch classes that are written there, but that every note gets its moments is
+  only tested. `--same-pace` gives no bar a tempo that it didn't have.
+- **The passages are the worst ones.** In every bar of a passage, the two players both have a tempo,
+  and the one who's ahead is faster. The gap is exactly the sum of their differences. Each passage
+  meets the rule in NOTES.md, the worst comes first, and none overlap. One that meets the rule is
+  only left out if it overlaps one that's at least as bad.
 
 Checked on every run:
-- The alignment never goes backward, in the recording or in the score, and jumps only by one of the
-  skips that it was given. That those skips are exactly the marked repeats is only tested.
+- The stretch that a bar is timed over doesn't end before it begins.
 
 Only tested:
-- The vector code gives the same integer cost, and the same path, as the plain version in
-  src/plain.stet. That includes its sums never wrapping around. On small tables, the plain version
-  is compared with every possible path.
 - The quick reader of strengths gives the same times and sounds as the plain one in
-  src/recording.stet, whatever pieces the file comes in.
-- The tempos are right to about two frames a bar, and the worst passages are the ones reported. The
-  tests use simulated players. It hasn't been tried on a real quartet's recordings.
-- Reading the score, and the plain reader's strengths.
+  src/recording.stet, whatever pieces the file comes in. The tests call the loop that main does.
+  Finding the digits and the point in a field's word is proved, but splitting lines into fields,
+  rounding and loudness aren't.
+- Reading the score, the plain reader's strengths, and the sound that's expected of each pitch.
+- A bar that's played well does get a tempo, and it's right to about two frames a bar. The tests use
+  simulated players. It hasn't been tried on a real quartet's recordings.
+- Which bars are `held` or a `stop`, and how `--same-pace` scales the tempos.
+- Each file goes to its own part, and the report prints the costs, verdicts and passages it's given.
+- Outside the alignment, no input causes a panic.

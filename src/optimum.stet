@@ -4,7 +4,7 @@ part proofs/paths
 import ./chroma
 import ./grid { Alignment, Cell, Grid, max_side }
 
-// More than any path costs.
+// More than any path costs. It stands for the total of a cell that's outside the table.
 pub const unreachable: u32 = 1 << 31
 
 pub spec fn is_inside(grid: Grid, frame: Int, moment: Int) -> Bool {
