@@ -181,3 +181,10 @@ test stops_among {
   [0, 9000, 0]           => []
   []                     => []
 }
+
+test "a note that comes again after a short rest isn't timed from another gap" {
+  // The rest in bar 4 is shorter than the silence after the half note in bar 5.
+  notes = "a 4 1 2 G\na 4 3 1 B\na 4 4 1/2 A\na 4 4.75 1/4 A\na 5 1 2 A\na 5 3 1 A\na 5 4 1 G"
+  verdicts = judge_playing(tune_score(1, notes, [3, 4]), steady(all_bars), Room { held_share: 0.5 })
+  expect outline(verdicts[..4]) == "120 120 120 120"
+}
