@@ -188,3 +188,38 @@ test "a note that comes again after a short rest isn't timed from another gap" {
   verdicts = judge_playing(tune_score(1, notes, [3, 4]), steady(all_bars), Room { held_share: 0.5 })
   expect outline(verdicts[..4]) == "120 120 120 120"
 }
+
+// Eight bars of notes of mixed lengths. Each may be a rest, or repeat the pitch before, by these
+// chances. A note is written with `written_share` of its length, and the remainder is rest.
+fn rhythm_score(seed: Int, rests: F64, repeats: F64, written_share: F64 = 1.0) -> Score {
+  var rng = random.new(seed), text = "parts a b c d\nbars 1-8 4\n", class = 0
+  for bar in 1..=8 {
+    var sixteenth = 0
+    while sixteenth < 16 {
+      length = min([1, 2, 2, 4, 4, 6, 8][rng.below(7)], 16 - sixteenth)
+      if not rng.chance(rests) {
+        if not rng.chance(repeats) { class = (class + 1 + rng.below(5)) % 6 }
+        text.add("a {bar} {sixteenth + 4}/4 {F64(length) / 4.0 * written_share} {class}\n")
+      }
+
+      sixteenth += length
+    }
+  }
+
+  score.parse(text)
+}
+
+// Two frames over half of a bar make four over the whole.
+fn is_120(micros: BarTime) -> Bool { (micros - 2_000_000).abs() <= 100_000 }
+
+test "whatever the rhythm, a steady player gets no tempo but their own" {
+  seed = each(0..60)
+  written = rhythm_score(seed, rests: 0.25, repeats: 0.5)
+  for verdict in judge_playing(written, steady(all_bars), Room {
+    seed,
+    held_share: each(0.5, 1.0),
+  }) {
+    expect verdict is not :stop
+    if verdict is :timed(micros) { expect is_120(micros) }
+  }
+}
