@@ -23,6 +23,8 @@
 ## Other rules
 - A bar is timed between the first and the last change of pitch that's heard in it, counting the next
   downbeat. If those span less than half of the bar, or fewer than four frames, it's `held`.
+- The same pitch after a rest only counts as a change after a whole bar of rest, with half a second
+  of silence.
 - A bar line beside a poor bar isn't used for timing, and nor is the note after a missed one.
 - A bar that's less than half as fast as the nearest timed bars on both sides is a `stop`, and gets no
   tempo. A long fermata counts as one.

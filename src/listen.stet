@@ -10,6 +10,9 @@ import ./recording { Recording, Time }
 import ./score { Bar, Ticks }
 import ./timeline { ScoreMoment }
 
+// Microseconds. The gap between two detached notes is seldom this long.
+const min_break = 500_000
+
 // Here a note lasts for as long as the same pitch classes sound, and it's missed if no frame fits
 // it. A stray frame has some other note in it. Silence is neither fitting nor stray, so staccato is
 // fine.
@@ -72,7 +75,7 @@ pub fn listen(
   }
 
   var tallies = List.filled(bars.size, Tally {})
-  runs = runs_along(recording.frames, moments, path, edit tallies)
+  runs = runs_along(recording.frames, recording.times, moments, path, edit tallies)
 
   // The first and the last of these are outside the score, so each bar has two neighbors.
   played = runs.chunks_by(run => run.start.visit)
@@ -152,6 +155,7 @@ spec fn have_visits(runs: [Run], aligned: Aligned, end: Int) -> Bool {
 // Also adds each run to its visit's tally.
 fn runs_along(
   frames: [Chroma],
+  times: [Time],
   moments: [ScoreMoment],
   path: [Cell],
   edit tallies: [Tally],
@@ -207,7 +211,8 @@ fn runs_along(
     if start.visit is some(visit) { tallies[visit] = tallies[visit].plus(tally) }
 
     var onset: Size? = none
-    if first_good_fit(distances, limit) is some(at) and runs.last() is some(before) {
+    if first_good_fit(distances, limit) is some(at) and not runs.is_empty() {
+      before = runs[heard_before(runs, start.visit, first_frame, times)]
       onset = find_onset(frames, first_frame + at, before, start.pitches)
     }
 
@@ -284,6 +289,17 @@ simd fn measure(frames: [Chroma], written: Chroma, edit distances: List<u8>) {
   distances.clear()
   distances.grow_by(frames.size, 0)
   for at, frame in frames { distances[at] = chroma.distance(frame, written) }
+}
+
+// The position of the run that a note has to differ from, to be heard to begin. That's the note
+// before it, even across a rest: the gaps between repeated notes all sound alike, and the path may
+// have put the rest in any of them. Only a whole bar of rest, with a long silence, is unmistakable.
+fn heard_before(runs: [Run], visit: Size?, first_frame: Size, times: [Time]) -> Size {
+  note = runs.find_last_where(run => run.start.pitches != 0) else return 0
+  rests = runs[note + 1..]
+  is_break = rests.any(rest => rest.start.tick == 0 and rest.start.visit != visit)
+    and times[first_frame] - times[rests[0].first_frame] >= min_break
+  if is_break { note + 1 } else { note }
 }
 
 // The frame in which the pitches begin, given the one from which they fit. Returns none if it's

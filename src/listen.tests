@@ -51,6 +51,12 @@ test "a note that rings through a rest has no onset after it" {
   expect spans("CDE.EFGA", ". CC DD EEEEEE FF GG AA .") == "2:4 2:4"
 }
 
+test "the same note is only timed again after a whole bar of rest, and half a second of silence" {
+  expect spans("CDE.EFGA", ". CC DD EE ...... EE FF GG AA .") == "2:4 2:4"
+  expect spans("CDEF....FGAB", ". CC DD EE FF ..... FF GG AA BB .") == "3:6 none 3:6"
+  expect spans("CDEF....FGAB", ". CC DD EE FF .... FF GG AA BB .") == "3:6 none 2:4"
+}
+
 test "a recording that begins in its first note doesn't time that note" {
   expect spans("CDEF", "C DDD EEE FFF .") == "2:6"
 }
