@@ -223,3 +223,13 @@ test "whatever the rhythm, a steady player gets no tempo but their own" {
     if verdict is :timed(micros) { expect is_120(micros) }
   }
 }
+
+test "a note list with a sliver of rest after each note, as from MIDI, is judged as any other" {
+  var text = "parts a b c d\nbars 1-3 4\n"
+  for note in 0..24 {
+    text.add("a {note / 8 + 1} {note % 8 + 2}/2 0.475 {note % 5}\n")
+  }
+
+  room = Room { held_share: 1.0, frames_per_second: each(20.0, 40.0) }
+  expect outline(judge_playing(score.parse(text), steady([0, 1, 2]), room)) == "120 120 120"
+}
