@@ -233,3 +233,13 @@ test "a note list with a sliver of rest after each note, as from MIDI, is judged
   room = Room { held_share: 1.0, frames_per_second: each(20.0, 40.0) }
   expect outline(judge_playing(score.parse(text), steady([0, 1, 2]), room)) == "120 120 120"
 }
+
+test "a player who holds notes through their short rests gets every tempo" {
+  (seed, written_share) = (each(0..12), each(0.99, 0.95, 0.85))
+  room = Room { seed, frames_per_second: each(20.0, 50.0) }
+  heard = recording.parse(performer.record(rhythm_score(seed, 0.0, 0.0), 0, steady(all_bars), room))
+  written = rhythm_score(seed, 0.0, 0.0, written_share)
+  for verdict in judge(written, route.unfold(written), 0, heard).verdicts {
+    expect verdict is :timed(micros) and is_120(micros)
+  }
+}
