@@ -244,7 +244,8 @@ fn tally_run(
       tally.fitting_frames += 1
       expected = pitches  // From here on, the note before is a stray one.
     } else if has_other_note(frames[at], expected) {
-      tally.stray_frames += 1
+      // Even a rest that's too short to hear gets a frame, which may be the next note's.
+      if pitches != 0 or at < frames.size - 1 { tally.stray_frames += 1 }
     }
   }
 
@@ -317,15 +318,8 @@ fn find_onset(frames: [Chroma], first_fit: Size, before: Run, pitches: PitchSet)
   // After a wrong note, this one may have come early.
   if before.tally.missed_notes > 0 { return none }
 
-  // A note may ring on through a short rest, and be played again.
-  (frame, written) = (frames[first_fit - 1], chroma.of_pitches(pitches))
-  earlier = chroma.of_pitches(before.start.pitches)
-  if fits(frame, written) and chroma.distance(frame, written) <= chroma.distance(frame, earlier) {
-    return none
-  }
-
-  // A soft note begins some frames before it outweighs the echo of a loud one. So go back to where
-  // its share was halfway up.
+  // A soft note begins some frames before it outweighs the echo of a loud one, and a short rest may
+  // have been given a note's first frame. So go back to where its share was halfway up.
   shares = frames[from..first_fit].map(each => share_of(each, new_pitches))
   var ordered = copy shares
   middle = (shares.size - 1) / 2

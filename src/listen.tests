@@ -74,6 +74,11 @@ test "a bar with an extra note is poor" {
   expect spans("CDEF", ". CCC DDD EEE DDD EEE FFF .") == "poor"
 }
 
+test "a note in a rest is wrong, unless it's only in the last frame" {
+  expect spans("CD.E", ". CC DD B EE .") == "3:5"
+  expect spans("CD.E", ". CC DD BB EE .") == "poor"
+}
+
 test "the note after a wrong one isn't timed, since it may have come early" {
   expect spans("CDEFGCDEFG", ". CCC DDD EEE FFF GGG CCC DDD EEE BB GGG .", 10) == "7:21"
   expect spans("CDEFGCDEFG", ". CCC DDD EEE FFF GGG CCC DDD EEE GGG GGG .", 10) == "7:21"

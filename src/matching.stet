@@ -34,14 +34,15 @@ pub spec fn is_other_note(frame: Chroma, expected: PitchSet) -> Bool {
 }
 
 // How many of the first `count` frames of a run have a wrong note. The one that's `ringing` isn't
-// wrong until the run's own is heard.
+// wrong until the run's own is heard, and nothing is wrong in a rest's last frame.
 pub spec fn strays(frames: [Chroma], count: Int, pitches: PitchSet, ringing: PitchSet) -> Int {
   if count <= 0 or count > frames.size { return 0 }
   frame = frames[count - 1]
   is_heard = fitting(frames[..count - 1], pitches) > 0
   expected = if is_heard { pitches } else { pitches | ringing }
+  ends_rest = pitches == 0 and count == frames.size
   strays(frames, count - 1, pitches, ringing)
-    + Int(not is_fit(frame, pitches) and is_other_note(frame, expected))
+    + Int(not ends_rest and not is_fit(frame, pitches) and is_other_note(frame, expected))
 }
 
 pub spec fn fitting(frames: [Chroma], pitches: PitchSet) -> Int {
