@@ -243,3 +243,10 @@ test "a player who holds notes through their short rests gets every tempo" {
     expect verdict is :timed(micros) and is_120(micros)
   }
 }
+
+test "a short note that's repeated over a bar line isn't taken for a missed one" {
+  notes = "a 4 1 1 G\na 4 2 1 B\na 4 3 1 G\na 4 4 1 A\na 5 1 2 A\na 5 3 1 G\na 5 4 1 B"
+  room = Room { held_share: 0.5 }
+  expect outline(judge_playing(tune_score(1, notes, [3, 4]), steady(all_bars), room))
+    == "120 120 120 120 120 120 120 120"
+}
