@@ -250,3 +250,9 @@ test "a short note that's repeated over a bar line isn't taken for a missed one"
   expect outline(judge_playing(tune_score(1, notes, [3, 4]), steady(all_bars), room))
     == "120 120 120 120 120 120 120 120"
 }
+
+test "repeated notes that are played as written are never poor, however short" {
+  seed = each(0..20)
+  room = Room { seed, held_share: each(0.5, 0.95), frames_per_second: each(40.0, 100.0) }
+  expect not judge_playing(rhythm_score(seed, 0.0, 0.6), steady(all_bars), room).has(:poor)
+}
