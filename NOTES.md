@@ -28,6 +28,7 @@
 - A bar line beside a poor bar isn't used for timing, and nor is the note after a missed one.
 - A bar that's less than half as fast as the nearest timed bars on both sides is a `stop`, and gets no
   tempo. A long fermata counts as one.
+- Repeated notes count as one. If they go on over a bar line, it's enough to hear them before it.
 - A rest may be too short to hear, so no note is wrong in its last frame.
 - A player needn't count out rests. A bar that's half rest says `rest` even in a skipped repeat.
 - Sound at about a hundredth of a recording's loud level, or less, counts as silence.

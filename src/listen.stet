@@ -180,6 +180,7 @@ fn runs_along(
 
     spec first = end
     (start, first_frame) = (moments[path[end].moment], path[end].frame)
+    earlier: PitchSet = if end > 0 { moments[path[end - 1].moment].pitches } else { 0 }
     end = end_of_run(moments, path, end, proof_only(frames))
     own_frames = frames[first_frame..path[end - 1].frame + 1]
     written = chroma.of_pitches(start.pitches)
@@ -192,7 +193,7 @@ fn runs_along(
     }
 
     prove every at in first..end { aligned.moment(at).visit == start.visit }
-    tally = tally_run(own_frames, distances, limit, start.pitches, ringing)
+    tally = tally_run(own_frames, distances, limit, start.pitches, earlier, ringing)
     prove own_frames == aligned.run_frames(first) and start == aligned.moment(first)
     prove every visit in 0..tallies.size {
       aligned.counts_in(visit, first + 1)
@@ -222,17 +223,19 @@ fn runs_along(
   runs
 }
 
-// A frame fits if its distance is within the limit. `ringing` is the last note that was heard.
+// A frame fits if its distance is within the limit. `earlier` is what's written in the run before,
+// and `ringing` is the last note that was heard.
 fn tally_run(
   frames: [Chroma],
   distances: [u8],
   limit: Int,
   pitches: PitchSet,
+  earlier: PitchSet,
   ringing: PitchSet,
 ) -> Tally {
   proved require distances.size == frames.size
   proved require every i, frame in frames { (distances[i] <= limit) == is_fit(frame, pitches) }
-  claim result.counts() == run_counts(frames, pitches, ringing)
+  claim result.counts() == run_counts(frames, pitches, earlier, ringing)
 
   var tally = Tally { notes: Int(pitches != 0) }, expected = pitches | ringing
   for at, distance in distances {
@@ -249,7 +252,9 @@ fn tally_run(
     }
   }
 
-  tally.missed_notes = Int(pitches != 0 and tally.fitting_frames == 0)
+  // The path can't place a bar line among repeated notes, and may leave this side only silence.
+  was_heard = earlier == pitches and ringing == pitches
+  tally.missed_notes = Int(pitches != 0 and tally.fitting_frames == 0 and not was_heard)
   tally
 }
 

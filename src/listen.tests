@@ -70,6 +70,11 @@ test "one wrong note in ten is borne, and one in nine isn't" {
   expect spans("CDEFGCDEF", ". CCC BB EEE FFF GGG CCC DDD EEE FFF .", 9) == "poor"
 }
 
+test "a note that goes on over a bar line needn't be heard again after it" {
+  expect spans("CDEFFGAB", ". CC DD EE FF ...... GG AA BB .") == "3:6 2:4"
+  expect spans("CDEFFGAB", ". CC DD EE ........ GG AA BB .") == "poor poor"
+}
+
 test "a bar with an extra note is poor" {
   expect spans("CDEF", ". CCC DDD EEE DDD EEE FFF .") == "poor"
 }

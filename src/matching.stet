@@ -49,10 +49,17 @@ pub spec fn fitting(frames: [Chroma], pitches: PitchSet) -> Int {
   frames.count(frame => is_fit(frame, pitches))
 }
 
-pub spec fn run_counts(frames: [Chroma], pitches: PitchSet, ringing: PitchSet) -> Counts {
+// A note that goes on from the `earlier` run, over a bar line, isn't missed if it was heard there.
+pub spec fn run_counts(
+  frames: [Chroma],
+  pitches: PitchSet,
+  earlier: PitchSet,
+  ringing: PitchSet,
+) -> Counts {
+  is_heard = fitting(frames, pitches) > 0 or (earlier == pitches and ringing == pitches)
   Counts {
     notes: Int(pitches != 0),
-    missed_notes: Int(pitches != 0 and fitting(frames, pitches) == 0),
+    missed_notes: Int(pitches != 0 and not is_heard),
     fitting: fitting(frames, pitches),
     stray: strays(frames, frames.size, pitches, ringing),
   }
@@ -94,9 +101,10 @@ pub spec fn Aligned.ringing(self, end: Int) -> PitchSet {
 pub spec fn Aligned.counts_in(self, visit: Int, end: Int) -> Counts {
   opaque
   if end <= 0 { return Counts {} }
-  (earlier, at) = (@counts_in(visit, end - 1), end - 1)
-  if not (@begins_run(at) and @moment(at).visit is some(own) and own == visit) { return earlier }
-  earlier.plus(run_counts(@run_frames(at), @moment(at).pitches, @ringing(at)))
+  (so_far, at) = (@counts_in(visit, end - 1), end - 1)
+  if not (@begins_run(at) and @moment(at).visit is some(own) and own == visit) { return so_far }
+  (pitches, earlier) = (@moment(at).pitches, @moment(at - 1).pitches)
+  so_far.plus(run_counts(@run_frames(at), pitches, earlier, @ringing(at)))
 }
 
 pub spec fn Counts.plus(self, more: Counts) -> Counts {
