@@ -1,0 +1,43 @@
+import random
+import /demo/performer { Played, Room }
+import ./recording
+
+// Sixteen bars, of which the first six are repeated. The sixth is the first ending.
+fn repeat_score() -> Score {
+  var rng = random.new(1), text = "parts a b c d\nbars 1-16 2\nrepeat 1 6 ending 6\n", class = 0
+  for note in 0..64 {
+    class = (class + 1 + rng.below(11)) % 12
+    text.add("a {note / 4 + 1} {note % 4 + 2}/2 1/2 {class}\n")
+  }
+
+  score.parse(text)
+}
+
+// Positions in that score.
+const with_repeat = [0, 1, 2, 3, 4, 5, 0, 1, 2, 3, 4, 6, 7, 8, 9, 10, 11, 12, 13, 14, 15]
+const without_repeat = [0, 1, 2, 3, 4, 6, 7, 8, 9, 10, 11, 12, 13, 14, 15]
+const with_both_endings = [0, 1, 2, 3, 4, 5, 6, 7, 8, 9, 10, 11, 12, 13, 14, 15]
+
+// The report when a takes the repeat, b skips it, and c plays these bars. All play a's notes.
+fn report_on(bars: [Int]) -> Text {
+  written = repeat_score()
+  unfolded = route.unfold(written)
+  ways: List<List<Int>> = [with_repeat, without_repeat, bars]
+  players = ways.map(way => {
+    played = way.map(bar => Played { bar, tempo: 120.0 })
+    text = performer.record(written, 0, played, Room { frames_per_second: 60.0 })
+    judge.judge(written, unfolded, 0, recording.parse(text))
+  })
+
+  Findings { score: written, route: unfolded, players, is_same_pace: false }.report(5)
+}
+
+const without_c = "is taken by a, and skipped by b.\n"
+
+test "a recording that's cut short in the second time through isn't said to skip the repeat" {
+  expect report_on(with_repeat[..7]).ends_with(without_c)
+}
+
+test "a player who goes on after the first ending isn't said to take the repeat" {
+  expect report_on(with_both_endings).ends_with(without_c)
+}
