@@ -41,3 +41,18 @@ test "a recording that's cut short in the second time through isn't said to skip
 test "a player who goes on after the first ending isn't said to take the repeat" {
   expect report_on(with_both_endings).ends_with(without_c)
 }
+
+test "wherever a recording ends, all that's said about its repeat is true" {
+  ways: List<List<Int>> = [with_repeat, without_repeat, with_both_endings]
+  way = ways[each(0..3)]
+  bars = way.first_items(each(0, 2, 4, 5, 6, 7, 8, 10, 12, 21))
+  report = report_on(bars)
+  (takes, skips) = (bars.count(bar => bar == 0) == 2, bars.has(6) and way != with_repeat)
+
+  if report.contains("taken by a, c") { expect takes }
+  if report.contains("skipped by b, c") or report.contains("skipped  skipped") { expect skips }
+
+  // A whole performance, as the score allows it, leaves no doubt.
+  if bars == with_repeat { expect report.contains("taken by a, c") }
+  if bars == without_repeat { expect report.contains("skipped by b, c") }
+}
