@@ -35,7 +35,10 @@
 - Octaves are ignored, and a note's start and end are rounded to 1/240 of a beat.
 - A repeat is played once or twice. Someone who skips it also skips its first ending. Each time
   through is compared separately.
-- A player is only said to take or skip a repeat if they have a tempo in one of its bars.
+- A player is only said to take a repeat if they have a tempo in its second time through.
+- They're only said to skip it if they have a tempo in its first time through, and one of the next
+  four bars that they play isn't poor. If none follow, the last four count. Otherwise the bars that
+  the alignment left out say `unclear`.
 - A passage is up to eight bars in which one player is over 2% faster than another in each. Their gap
   has to exceed 4% of the time by 0.1 s and a frame of each recording. Passages are ranked by how far
   it exceeds the 4%, and don't overlap.

@@ -8,12 +8,15 @@ import ./listen { HeardBar }
 import ./matching { Aligned }
 import ./optimum
 import ./recording { Recording, Time, max_time }
-import ./route { Route, goes_on, visit_at }
+import ./route { Detour, Route, goes_on, visit_at }
 import ./score { Bar, Score, rest_between }
 import ./timeline { ScoreMoment }
 
 // With fewer frames than this between two onsets, their rounding would swamp the tempo.
 const min_span_frames = 4
+
+// A slip can spoil a bar and both its neighbors. With more poor bars in a row, the player is lost.
+const lost_bars = 4
 
 // Microseconds. A bar is timed over at least half of its length.
 pub type BarTime = Int where 0 <= it <= 2 * max_time
@@ -22,6 +25,7 @@ pub type Verdict =
   | timed(BarTime)  // the microseconds that the whole bar takes, at the tempo that was heard
   | rest            // half of the bar or more is rest
   | skipped         // the player didn't take this repeat
+  | unclear         // the recording doesn't show whether they took it
   | poor            // the recording doesn't match the score here
   | held            // too few changes of pitch were heard to time it
   | stop            // the player seems to have stopped in it
@@ -119,7 +123,8 @@ pub fn judge(score: Score, route: Route, part: Size, take recording: Recording) 
   rest_ticks = route.visits.map(visit => line.rest_ticks[visit.bar])
   heard =
     listen.listen(Recording { times, frames: take grid.frames }, bars, line.moments, alignment.path)
-  Judged { verdicts: verdicts(bars, rest_ticks, heard), cost: alignment.cost, frame_time }
+  found = doubt_skips(verdicts(bars, rest_ticks, heard), route.detours)
+  Judged { verdicts: found, cost: alignment.cost, frame_time }
 }
 
 // The position of a moment's bar in the written score. The silences at the ends are just outside
@@ -222,4 +227,43 @@ fn find_stops(bars: [Bar], verdicts: [Verdict]) -> Set<Int> {
   }
 
   stops
+}
+
+// A path has to take or skip each repeat, even through noise, or after the recording has broken
+// off. So a bar only stays `skipped` if the recording bears that out.
+fn doubt_skips(verdicts: [Verdict], detours: [Detour]) -> List<Verdict> {
+  claim result.size == verdicts.size and every i, verdict in verdicts {
+    result[i] == verdict or (verdict is :skipped and result[i] is :unclear)
+  }
+
+  var is_doubtful = List.filled(verdicts.size, false)
+  for detour in detours {
+    if not shows_skip(verdicts, detour) { is_doubtful[detour.start..detour.end].fill(true) }
+  }
+
+  List.filled_by(verdicts.size, i => {
+    if is_doubtful[i] and verdicts[i] is :skipped { :unclear } else { verdicts[i] }
+  })
+}
+
+// Whether the player has a tempo in the first time through, and is heard to go on after the repeat.
+// If they've nothing more to play, they have to be heard to reach its end.
+fn shows_skip(verdicts: [Verdict], detour: Detour) -> Bool {
+  first_time = verdicts[detour.first_time()..detour.start]
+  if not first_time.any(verdict => verdict is :timed(_)) { return false }
+
+  var nearest = first_played(verdicts[detour.end..])
+  if nearest.is_empty() { nearest = first_played(first_time.reversed()) }
+  nearest.any(verdict => verdict is not :poor)
+}
+
+// The first few of these bars that the player should be heard in.
+fn first_played(verdicts: [Verdict]) -> List<Verdict> {
+  var played = List<Verdict>()
+  for verdict in verdicts {
+    if verdict is not :rest | :skipped { played.push(verdict) }
+    if played.size == lost_bars { break }
+  }
+
+  played
 }

@@ -256,3 +256,16 @@ test "repeated notes that are played as written are never poor, however short" {
   room = Room { seed, held_share: each(0.5, 0.95), frames_per_second: each(40.0, 100.0) }
   expect not judge_playing(rhythm_score(seed, 0.0, 0.6), steady(all_bars), room).has(:poor)
 }
+
+test "a last repeat is only skipped by a player who gets to its end" {
+  written = tune_score(1, "repeat 3 8")
+  expect outline(judge_playing(written, steady(all_bars))).ends_with("120" + " skipped".repeat(6))
+  expect outline(judge_playing(written, steady(all_bars[..4])))
+    == "120 120 120 120 poor poor poor poor" + " unclear".repeat(6)
+}
+
+test "a slip just after a skipped repeat leaves it skipped" {
+  var bars = steady(all_bars)
+  bars[each(2, 3, 4)].manner = :wrong_notes
+  expect outline(judge_playing(tune_score(1, "repeat 1 2"), bars)[2..4]) == "skipped skipped"
+}

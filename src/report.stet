@@ -62,6 +62,7 @@ table explanation(verdict: Verdict) -> Str {
   :timed(_) => "the bar has a tempo"
   :rest     => "half of the bar or more is rest"
   :skipped  => "the player didn't take the repeat"
+  :unclear  => "the recording doesn't show whether the player took the repeat"
   :poor     => "the recording doesn't match the score"
   :held     => "too few changes of pitch were heard to time the bar"
   :stop     => "the player seems to have stopped"
@@ -70,7 +71,7 @@ table explanation(verdict: Verdict) -> Str {
 // Explains the words that are in the table.
 fn Findings.legend(self) -> Text {
   var text = ""
-  for verdict in [Verdict.rest, :skipped, :held, :poor, :stop] {
+  for verdict in [Verdict.rest, :skipped, :unclear, :held, :poor, :stop] {
     if @players.any(player => player.verdicts.has(verdict)) {
       text.add("  {verdict}: {explanation(verdict)}\n")
     }
@@ -126,17 +127,13 @@ fn Findings.agenda(self, passages: [Passage], max_passages: Size) -> Text {
 }
 
 // Returns a line if some players took this repeat and others didn't. An alignment has to go one way
-// or the other even through rests or noise, so it only counts for a player with a tempo there.
+// or the other even through rests or noise, so a taker needs a tempo in the second time through.
 fn Findings.repeat_dispute(self, detour: Detour) -> Text? {
-  first_time = detour.start - (detour.repeat.ending - detour.repeat.first)
   var takers = List<Str>(), skippers = List<Str>()
   for index, player in @players {
-    (before, within) =
-      (player.verdicts[first_time..detour.start], player.verdicts[detour.start..detour.end])
-    if within.any(verdict => verdict is :timed(_)) { takers.push(@name(index)) }
-    if within.has(:skipped) and before.any(verdict => verdict is :timed(_)) {
-      skippers.push(@name(index))
-    }
+    second_time = player.verdicts[detour.second_time()..detour.end]
+    if second_time.any(verdict => verdict is :timed(_)) { takers.push(@name(index)) }
+    if second_time.has(:skipped) { skippers.push(@name(index)) }
   }
 
   if takers.is_empty() or skippers.is_empty() { return none }

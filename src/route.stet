@@ -8,6 +8,10 @@ pub data Visit { bar: Size, is_second_time: Bool = false }
 // and its second time through.
 pub data Detour { repeat: Repeat, start: Size, end: Size } where start < end
 
+// The visits at which the repeat's first and second times through begin.
+pub fn Detour.first_time(self) -> Size { @start - (@repeat.ending - @repeat.first) }
+pub fn Detour.second_time(self) -> Size { @start + (@repeat.end - @repeat.ending) }
+
 pub data Route { visits: List<Visit>, detours: List<Detour> }
 
 // The bar of each visit.
