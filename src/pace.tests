@@ -43,3 +43,14 @@ test "a player's frames are stretched along with their bars" {
 
   expect equalize(players).all(player => (player.frame_time - 10_000).abs() <= 1)
 }
+
+test "two players with the same tempos keep them the same, whichever bars they rest in" {
+  // The first player rushes the opening, in which the last one rests, and doesn't play the end.
+  rushing = List.filled(12, 1600) + List.filled(8, 2000) + List.filled(4, 0)
+  [_, b, c] = equalized([
+    rushing,
+    List.filled(24, 2000),
+    List.filled(12, 0) + List.filled(12, 2000),
+  ]) else panic("three players")
+  expect b[12..] == c[12..]
+}
