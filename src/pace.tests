@@ -1,11 +1,13 @@
-// Each number is a bar's time in milliseconds, and 0 is a rest.
-fn equalized(times: [List<Int>]) -> List<List<Int>> {
-  players = times.map(bars => {
-    verdicts = bars.map(ms => if ms == 0 { Verdict.rest } else { Verdict.timed(ms * 1000) })
-    Judged { verdicts, cost: 0, frame_time: 0 }
-  })
+import ./drift
 
-  equalize(players).map(player => {
+// Each number is a bar's time in milliseconds, and 0 is a rest.
+fn player_of(bars: [Int]) -> Judged {
+  verdicts = bars.map(ms => if ms == 0 { Verdict.rest } else { Verdict.timed(ms * 1000) })
+  Judged { verdicts, cost: 0, frame_time: 0 }
+}
+
+fn equalized(times: [List<Int>]) -> List<List<Int>> {
+  equalize(times.map(bars => player_of(bars))).map(player => {
     List.filled_by(player.verdicts.size, visit => ((player.time(visit) else 0) + 500) / 1000)
   })
 }
@@ -53,4 +55,33 @@ test "two players with the same tempos keep them the same, whichever bars they r
     List.filled(12, 0) + List.filled(12, 2000),
   ]) else panic("three players")
   expect b[12..] == c[12..]
+}
+
+type Tenths = Int where 12 <= it <= 24
+type Percent = Int where 75 <= it <= 125
+
+// Four bars. Two of the players keep to `agreed`, and the others go their own ways.
+data Phrase { agreed: Tenths, others: [Tenths; 2], rests: [Bool; 4] }
+
+test "two players who shape the piece alike don't drift, whatever the others do" (
+  phrases: [Phrase; 6],
+  pace: Percent,
+) {
+  var times = List.filled(4, List<Int>())
+  for at, phrase in phrases {
+    own = [
+      100 * phrase.others[0],
+      100 * phrase.agreed,
+      100 * phrase.others[1],
+      pace * phrase.agreed,
+    ]
+    for index, ms in own {
+      // The two play together in at least half of the piece.
+      rests = phrase.rests[index] and not (index is 1 | 3 and at >= 3)
+      times[index].grow_by(4, if rests { 0 } else { ms })
+    }
+  }
+
+  players = equalize(times.map(bars => player_of(bars)))
+  expect drift.passages([players[1], players[3]], 24).is_empty()
 }
