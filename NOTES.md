@@ -42,5 +42,7 @@
 - A passage is up to eight bars in which one player is over 2% faster than another in each. Their gap
   has to exceed 4% of the time by 0.1 s and a frame of each recording. Passages are ranked by how far
   it exceeds the 4%, and don't overlap.
+- `--same-pace` matches players in pairs, by their median ratio in the bars that both have a tempo
+  in. Pairs with many such bars and a steady ratio come first, and then all meet at their mean pace.
 - A score may have 250,000 beats and as many bars. A recording may have 4,000,000 frames, and a part
   as many moments, so that a cost fits in 32 bits.

@@ -4,8 +4,8 @@ import sorted
 import ./judge { BarTime, Judged, Verdict }
 import ./recording { Time }
 
-// Who has a tempo differs from bar to bar, so one round only gets close.
-const rounds = 8
+// What's added to the scatter of two players' ratios, since a bar or two can agree by chance.
+const min_scatter = 0.05
 
 // No bar has gained a tempo or lost one.
 spec fn times_same_bars(before: Judged, after: Judged) -> Bool {
@@ -21,34 +21,60 @@ pub fn equalize(players: [Judged]) -> List<Judged> {
       and every i, player in players { times_same_bars(player, result[i]) }
   }
 
-  var factors = List.filled(players.size, 1.0)
-  for _ in 0..rounds {
-    factors =
-      List.filled_by(players.size, index => factors[index] * correction(players, factors, index))
-  }
-
+  factors = factors_of(players)
   List.filled_by(players.size, index => scale(players[index], factors[index]))
 }
 
-// The median ratio of the group's time to this player's, over the bars that can be compared.
-fn correction(players: [Judged], factors: [F64], index: Size) -> F64 {
-  var ratios = List<F64>()
-  for visit in 0..players[index].verdicts.size {
-    own = players[index].time(visit) else continue
-    var total = 0.0, count = 0
-    for other, player in players {
-      if player.time(visit) is some(time) {
-        (total, count) = (total + F64(time) * factors[other], count + 1)
-      }
-    }
+// In a typical bar that both have a tempo in, `second` takes `ratio` times as long as `first`.
+// `doubt` is lower the more such bars there are, and the less the ratio varies among them.
+data Link { first: Size, second: Size, ratio: F64, doubt: F64 }
 
-    if count >= 2 {
-      ratios.push(total / F64(count) / (F64(own) * factors[index]))
+fn link_between(players: [Judged], first: Size, second: Size) -> Link? {
+  var logs = List<F64>()
+  for visit in 0..players[first].verdicts.size {
+    if (players[first].time(visit), players[second].time(visit)) is (some(a), some(b)) {
+      logs.push((F64(b) / F64(a)).ln())
     }
   }
 
-  median = sorted.quantiles(ratios, [0.5]) else return 1.0
-  median[0]
+  median = (try sorted.quantiles(logs, [0.5]))[0]
+  var scatter = min_scatter
+  for log in logs { scatter += (log - median).abs() }
+  count = F64(logs.size)
+  Link { first, second, ratio: median.exp(), doubt: scatter / count / count.sqrt() }
+}
+
+// Who has a tempo differs from bar to bar, so not every pair can be matched exactly. The surest
+// links come first, so that two players who agree aren't parted for the sake of one who varies.
+fn factors_of(players: [Judged]) -> List<F64> {
+  var links = List<Link>()
+  for second in 0..players.size {
+    for first in 0..second {
+      if link_between(players, first, second) is some(link) { links.push(link) }
+    }
+  }
+
+  // A player's pace is how long they take, next to the others in their group.
+  var paces = List.filled(players.size, 1.0), groups = List.filled_by(players.size, index => index)
+  for link in links.sorted_by(each => each.doubt) {
+    (kept, joined) = (groups[link.first], groups[link.second])
+    if kept == joined { continue }
+    change = paces[link.first] * link.ratio / paces[link.second]
+    for index in 0..players.size {
+      if groups[index] == joined {
+        (groups[index], paces[index]) = (kept, paces[index] * change)
+      }
+    }
+  }
+
+  List.filled_by(players.size, index => {
+    var total = 0.0, count = 0.0
+    for other, pace in paces {
+      if groups[other] == groups[index] { (total, count) = (total + pace, count + 1.0) }
+    }
+
+    total / count / paces[index]
+  })
 }
 
 fn scale(player: Judged, factor: F64) -> Judged {

@@ -57,6 +57,14 @@ test "two players with the same tempos keep them the same, whichever bars they r
   expect b[12..] == c[12..]
 }
 
+test "a player with only a bar or two doesn't decide how the others compare" {
+  // The first player is slower than the second in all but the opening, where the third breaks off.
+  slower = List.filled(2, 2000) + List.filled(22, 2400)
+  [a, b, _] = equalized([slower, List.filled(24, 2000), List.filled(2, 2000) + List.filled(22, 0)])
+    else panic("three players")
+  expect a[2..] == b[2..]
+}
+
 type Tenths = Int where 12 <= it <= 24
 type Percent = Int where 75 <= it <= 125
 
