@@ -108,6 +108,14 @@ test "recordings that don't match aren't said to agree, or to skip a repeat" wit
   })
 }
 
+test "a pause in a recording's times doesn't hide a passage" with scenarios {
+  with_quartet(() => {
+    record(0, [(0, 120), (0, 120), (1, 150), (2, 150)])
+    write_file("0.csv", ((read_file("0.csv") else "").bytes) + "600{",0".repeat(12)}\n")
+    expect run_command(all_files).stdout.contains("In bars 2 to 3, v1 would get 0.40 s ahead")
+  })
+}
+
 test "--passages says how many to describe" with scenarios {
   with_quartet(() => {
     record(0, [(0, 75), (0, 120), (1, 120), (2, 200)])
