@@ -64,3 +64,18 @@ test "a frame's time is the average gap between frames" {
   expect parse(sample).frame_time() == 62_500
   expect parse("7 0 0 0 0 0 0 0 0 0 0 0 0").frame_time() == 0
 }
+
+type Step = Int where 1 <= it <= 100_000
+
+test "a few pauses, of any length, don't change a frame's time" (
+  step: Step,
+  pauses: [(u8, u32); 3],
+) {
+  var times: List<Time> = [0]
+  for frame in 0..20 {
+    paused = pauses.sum(((at, micros)) => if at % 20 == frame { Int(micros) } else { 0 })
+    times.push(times[frame] + step + paused)
+  }
+
+  expect Recording { times, frames: List.filled(21, chroma.silence) }.frame_time() == step
+}
