@@ -31,7 +31,7 @@ pub type Verdict =
   | stop            // the player seems to have stopped in it
 
 // Has a verdict for each visit of the route. `cost` is the alignment's, and `frame_time` is the
-// average time from one frame of the recording to the next.
+// usual time from one frame of the recording to the next.
 pub data Judged { verdicts: List<Verdict>, cost: Int, frame_time: Time }
 
 pub fn Judged.time(self, visit: Size) -> BarTime? {

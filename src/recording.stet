@@ -14,9 +14,12 @@ pub spec fn Recording.times_rise(self) -> Bool {
   every i in 1..@times.size { @times[i - 1] < @times[i] }
 }
 
-// The average time from one frame to the next.
+// The usual time from one frame to the next. It's the median, since a recorder may have been
+// paused.
 pub fn Recording.frame_time(self) -> Time {
-  if @times.size == 1 { 0 } else { (@times[@times.size - 1] - @times[0]) / (@times.size - 1) }
+  steps = List.filled_by(@times.size - 1, i => F64(@times[i + 1] - @times[i]))
+  median = sorted.quantiles(steps, [0.5]) else return 0
+  median[0].to_int(0, max_time) else panic("the times rise")
 }
 
 pub type Strengths = [F32; 12]

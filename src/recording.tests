@@ -60,7 +60,7 @@ test "a damaged recording is read or refused, with no panic" (position: u16, rep
   expect read.times.is_sorted()
 }
 
-test "a frame's time is the average gap between frames" {
+test "a frame's time is the median gap between frames" {
   expect parse(sample).frame_time() == 62_500
   expect parse("7 0 0 0 0 0 0 0 0 0 0 0 0").frame_time() == 0
 }
