@@ -214,7 +214,11 @@ fn runs_along(
     var onset: Size? = none
     if first_good_fit(distances, limit) is some(at) and not runs.is_empty() {
       before = runs[heard_before(runs, start.visit, first_frame, times)]
-      onset = find_onset(frames, first_frame + at, before, start.pitches)
+
+      // A short rest may have been given this note's first frame.
+      is_late =
+        earlier == 0 and first_frame + at > 0 and fits(frames[first_frame + at - 1], written)
+      onset = find_onset(frames, first_frame + at - Int(is_late), before, start.pitches)
     }
 
     runs.push(Run { start, first_frame, tally, onset })
@@ -323,8 +327,16 @@ fn find_onset(frames: [Chroma], first_fit: Size, before: Run, pitches: PitchSet)
   // After a wrong note, this one may have come early.
   if before.tally.missed_notes > 0 { return none }
 
-  // A soft note begins some frames before it outweighs the echo of a loud one, and a short rest may
-  // have been given a note's first frame. So go back to where its share was halfway up.
+  // If the frame before is already nearer to this note, it's unclear where the path should have
+  // changed.
+  (frame, written) = (frames[first_fit - 1], chroma.of_pitches(pitches))
+  earlier = chroma.of_pitches(before.start.pitches)
+  if fits(frame, written) and chroma.distance(frame, written) <= chroma.distance(frame, earlier) {
+    return none
+  }
+
+  // A soft note begins some frames before it outweighs the echo of a loud one. So go back to where
+  // its share was halfway up.
   shares = frames[from..first_fit].map(each => share_of(each, new_pitches))
   var ordered = copy shares
   middle = (shares.size - 1) / 2

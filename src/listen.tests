@@ -111,3 +111,9 @@ test "a note that fits from the frame in which the one before began has no onset
   expect find_onset(tune("CCCDD"), before.onset else 1, before, 1 << 2) is none
   expect find_onset(tune("CCCDD"), 3, before, 1 << 2) == 3
 }
+
+test "a note that was already sounding in the frame before has no onset" {
+  start = ScoreMoment { visit: 0, tick: 0, pitches: 1 }
+  before = Run { start, first_frame: 0, tally: Tally {}, onset: none }
+  expect find_onset(tune("CCCDD"), 4, before, 1 << 2) is none
+}
