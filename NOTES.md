@@ -7,6 +7,18 @@
 - **What's a poor match?** Here, more than a tenth of the bar's notes weren't heard, or more than a
   tenth of the frames with a note in them have a wrong one. So one wrong note in a simple bar costs
   it its tempo. That was chosen with simulated players, and real recordings may call for another limit.
+  Sound with no clear note in it isn't counted, so a bar that's mostly covered by noise or a dense
+  chord can still get a tempo. Counting it would make more bars poor in a noisy room.
+- **When has a player stopped?** Here, only if one bar takes over twice as long as its neighbors. A
+  shorter page turn, stops in two bars running, or trying the first note just before starting, is
+  reported as a slow tempo. Treating any long silence as a stop would also hide real pauses.
+- **Do players 3% apart stay together?** Here they do, since a gap has to exceed 4% of a passage,
+  though after ten minutes alone they'd be 18 s apart. The report could also compare whole movements.
+- **Should one pitch be timed by its rests?** Here a part such as C C C rest, C C C rest is `held`,
+  since the alignment can't tell a short rest from the gaps between the notes. Timing it would take
+  matching each bow stroke to a written note.
+- **What do missing frames mean?** Here a note begins at its first frame, which is right if only
+  silence was left out. If a dropout hides a downbeat, one bar looks slow and the next fast.
 - **Is a da capo a marked repeat?** Here it isn't. Repeats can't nest or overlap, so a da capo has to
   be written out as further bars.
 - **Must the whole table be computed?** SPEC.md says that every recorded moment is compared with every
@@ -41,8 +53,9 @@
   the alignment left out say `unclear`.
 - A passage is up to eight bars in which one player is over 2% faster than another in each. Their gap
   has to exceed 4% of the time by 0.1 s and a frame of each recording. Passages are ranked by how far
-  it exceeds the 4%, and don't overlap.
+  it exceeds the 4%, and don't overlap. A frame is the median step between a recording's times.
 - `--same-pace` matches players in pairs, by their median ratio in the bars that both have a tempo
   in. Pairs with many such bars and a steady ratio come first, and then all meet at their mean pace.
+  Drift is then judged on the scaled tempos, so two who seldom play together may be left unmatched.
 - A score may have 250,000 beats and as many bars. A recording may have 4,000,000 frames, and a part
   as many moments, so that a cost fits in 32 bits.

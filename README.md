@@ -47,8 +47,8 @@ In both kinds, a line that begins with # is a comment.
 A pitch is a name or a MIDI number, and several make a chord. A note may last beyond its bar.
 
 **A recording** has a line for each frame: its time in seconds, and the strengths of C, C# and so on
-up to B, on any scale. Commas or spaces separate them. A header may name the columns in another
-order. Twenty frames a second or more is best.
+up to B, on any scale. Commas or spaces separate them. A header may put the pitch classes in
+another order, after the time. Twenty frames a second or more is best.
 
     time,C,C#,D,Eb,E,F,F#,G,Ab,A,Bb,B
     0.025,0.02,0.01,0.3,0,0.01,0,0.02,0.9,0.01,0,0.01,0.08
@@ -86,9 +86,11 @@ Proved:
 - **A rest gets no tempo.** A bar says `rest` exactly if the player's notes leave half of it or more
   empty. That's proved of what's handed to the report, with or without `--same-pace`.
 - **A poor match gets no tempo.** A bar only gets one if at least nine tenths of its notes were
-  heard along the path, and at most a tenth of what sounded was wrong. No such bar is called `poor`.
-  Each moment has the pitch classes that are written there, but that every note gets its moments is
-  only tested. `--same-pace` gives no bar a tempo that it didn't have.
+  heard along the path, and at most a tenth of its frames with a clear note have a wrong one. No such
+  bar is called `poor`. One frame is enough to hear a note, repeated notes count as one, and noise or
+  a dense chord is neither right nor wrong. Each moment has the pitch classes that are written there,
+  but that every note gets its moments is only tested. `--same-pace` gives no bar a tempo that it
+  didn't have.
 - **The passages are the worst ones.** In every bar of a passage, the two players both have a tempo,
   and the one who's ahead is faster. The gap is exactly the sum of their differences. Each passage
   meets the rule in NOTES.md, the worst comes first, and none overlap. One that meets the rule is
@@ -103,8 +105,11 @@ Only tested:
   Finding the digits and the point in a field's word is proved, but splitting lines into fields,
   rounding and loudness aren't.
 - Reading the score, the plain reader's strengths, and the sound that's expected of each pitch.
-- A bar that's played well does get a tempo, and it's right to about two frames a bar. The tests use
-  simulated players. It hasn't been tried on a real quartet's recordings.
-- Which bars are `held` or a `stop`, and how `--same-pace` scales the tempos.
+- A bar that's played well, and has enough changes of pitch, gets a tempo that's right to about two
+  frames a bar. The tests use simulated players. It hasn't been tried on a real quartet's recordings.
+  With a long echo, or notes barely above the noise, a few bars in a thousand were 10% out or more.
+  Where repeated notes and rests mix, up to three good bars in a hundred were called `poor`.
+- Which bars are `held`, `unclear` or a `stop`, and who is said to take or skip a repeat.
+- How `--same-pace` scales the tempos.
 - Each file goes to its own part, and the report prints the costs, verdicts and passages it's given.
 - Outside the alignment, no input causes a panic.
