@@ -4,6 +4,7 @@ import /demo/performer { Played, Room }
 import /demo/quartet
 import ./grid { Grid }
 import ./plain
+import ./takes { bars, pause, recorded, unison }
 import ./timeline
 
 // Three bars, of which the first is repeated. The cello rests in the second.
@@ -179,4 +180,44 @@ test "a reader that goes away ends the tool with 141" with scenarios {
     process.close_output()
     expect process.wait_for_exit(1m) == 141
   })
+}
+
+// Expects this report, given the texts of a score and its four recordings.
+fn expect_report(written: Str, recordings: [Text], expected: Str, options: Str = "") {
+  scenarios.run(main, autostart: false, files: [("score", written.bytes)], () => {
+    for part, text in recordings { write_file("{part}.csv", text) }
+    expect run_command("{all_files} {options}") == CommandResult { stdout: expected }
+  })
+}
+
+test "a bar that's mostly wrong chords is poor, and one that's mostly noise isn't" with scenarios {
+  whole = "x".repeat(10)
+  recordings = ["xx######xx", "xx~~~~~~xx", whole, whole].map(shape => {
+    recorded(bars(1, 3, whole) + bars(4, 4, shape) + bars(5, 8, whole), 50)
+  })
+
+  expected = """
+    Tempo in beats a minute
+    bar    v1   v2   va   vc   apart
+    1     120  120  120  120  0.00 s
+    2     120  120  120  120  0.00 s
+    3     120  120  120  120  0.00 s
+    4    poor  120  120  120  0.00 s
+    5     120  120  120  120  0.00 s
+    6     120  120  120  120  0.00 s
+    7     120  120  120  120  0.00 s
+    8     120  120  120  120  0.00 s
+      apart: the time from the first player to finish the bar to the last
+      poor: the recording doesn't match the score
+
+    player  median tempo  timed bars  poor bars  alignment cost
+    v1               120           7          1           23450
+    v2               120           8          0           21686
+    va               120           8          0           20990
+    vc               120           8          0           20990
+
+    The players stay together in the bars that could be compared.
+
+    """
+  expect_report(unison(8, 4), recordings, expected)
 }
