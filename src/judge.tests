@@ -269,3 +269,70 @@ test "a slip just after a skipped repeat leaves it skipped" {
   bars[each(2, 3, 4)].manner = :wrong_notes
   expect outline(judge_playing(tune_score(1, "repeat 1 2"), bars)[2..4]) == "skipped skipped"
 }
+
+type NoteCount = Int where 1 <= it <= 4
+type ChordSize = Int where 2 <= it <= 5
+type Halves = Int where 0 <= it <= 2
+
+// One bar of the tune is rewritten as `notes` even notes. The player covers part of each with a
+// chord of `size` pitch classes, and touches the note for the remainder, `lead` halves of which
+// come before the chord.
+data Smudge { seed: Int, bar: BarPosition, notes: NoteCount, size: ChordSize, lead: Halves }
+
+fn judge_smudged(smudge: Smudge, percent: Int) -> List<Verdict> {
+  // Each note differs from the one before, and the chords have none of the tune's pitch classes.
+  tune = tune_score(smudge.seed).parts[0].notes
+  sides = [4 * smudge.bar - 1, 4 * smudge.bar + 4].filter_map(at => tune.get(at)?.pitches)
+  own = [0, 1, 2, 3, 4, 5].filter(class => not sides.has(u16(1) << class))
+  var wrong = [6, 7, 8, 9, 10, 11]
+
+  var rng = random.new(smudge.seed), written = "", played = ""
+  (line, length) = ("a {smudge.bar + 1}", 4.0 / F64(smudge.notes))
+  covered = length * F64(percent) / 100.0
+  before = (length - covered) * F64(smudge.lead) / 2.0
+  for note in 0..smudge.notes {
+    (start, class) = (1.0 + F64(note) * length, own[note])
+    written.add("{line} {start} {length} {class}\n")
+    rng.shuffle(edit wrong)
+    chord = wrong[..smudge.size].map(each => "{each}").join(" ")
+    played.add("{line} {start + before} {covered} {chord}\n")
+    if smudge.lead > 0 { played.add("{line} {start} {before} {class}\n") }
+    if smudge.lead < 2 {
+      played.add("{line} {start + before + covered} {length - covered - before} {class}\n")
+    }
+  }
+
+  room = Room { seed: smudge.seed, held_share: 1.0, echo_seconds: 0.01 }
+  text = performer.record(tune_score(smudge.seed, played, [smudge.bar]), 0, steady(all_bars), room)
+  rewritten = tune_score(smudge.seed, written, [smudge.bar])
+  judge(rewritten, route.unfold(rewritten), 0, recording.parse(text)).verdicts
+}
+
+type Most = Int where 60 <= it <= 85
+
+test "a bar that's mostly wrong chords is poor, wherever in its notes they come" (
+  smudge: Smudge,
+  percent: Most,
+) {
+  verdicts = judge_smudged(smudge, percent)
+  expect verdicts[smudge.bar] is :poor | :held
+
+  // Rarely, the alignment puts a lone note's whole chord inside the next bar or the one before.
+  // Then that bar is the poor one.
+  if verdicts[smudge.bar] is :held { expect smudge.notes == 1 and verdicts.has(:poor) }
+  for bar, verdict in verdicts {
+    if (bar - smudge.bar).abs() > 1 { expect verdict is :timed(_) }
+  }
+}
+
+test "good playing keeps its tempos in a noisy or an echoing room" {
+  seed = each(0..8)
+  room = each(
+    Room { seed, held_share: 0.2, noise: 0.06 },
+    Room { seed, held_share: 0.3, noise: 0.15 },
+    Room { seed, echo_seconds: 0.15 },
+    Room { seed, held_share: 0.4, echo_seconds: 0.3 },
+  )
+  expect judge_playing(tune_score(seed), steady(all_bars), room)
+    .all(verdict => verdict is :timed(_))
+}
