@@ -4,11 +4,6 @@
 - **How much rest silences a bar?** SPEC.md says that a bar "in which a player rests" gets no
   tempo. Taken at its strictest, one eighth rest would do, and an accompanying part would hardly
   ever be judged. Here a player rests in a bar when half of it or more is rest.
-- **What's a poor match?** Here, more than a tenth of the bar's notes weren't heard, or more than a
-  tenth of the frames with a note in them have a wrong one. So one wrong note in a simple bar costs
-  it its tempo. That was chosen with simulated players, and real recordings may call for another limit.
-  Sound with no clear note in it isn't counted, so a bar that's mostly covered by noise or a dense
-  chord can still get a tempo. Counting it would make more bars poor in a noisy room.
 - **When has a player stopped?** Here, only if one bar takes over twice as long as its neighbors. A
   shorter page turn, stops in two bars running, or trying the first note just before starting, is
   reported as a slow tempo. Treating any long silence as a stop would also hide real pauses.
@@ -33,6 +28,13 @@
 5. I'm never said to drift in a bar where I have no tempo, or from someone who has my tempo.
 
 ## Other rules
+- A bar is `poor` if more than a tenth of its notes weren't heard, or more than a tenth of its frames
+  with a clear note have a wrong one, or more than half of all its frames are wrong chords. Plain
+  noise is neither right nor wrong.
+- A chord is heard if up to five pitch classes have over half of a frame's sound, and each is over
+  half as strong again as any other. It's wrong if it doesn't fit the written note, and that note and
+  the last one heard have at most half of the sound.
+- Wrong chords that touch a bar line count in both bars, unless they take the place of a missed note.
 - A bar is timed between the first and the last change of pitch that's heard in it, counting the next
   downbeat. If those span less than half of the bar, or fewer than four frames, it's `held`.
 - The same pitch after a rest only counts as a change after a whole bar of rest, with half a second

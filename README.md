@@ -53,6 +53,13 @@ another order, after the time. Twenty frames a second or more is best.
     time,C,C#,D,Eb,E,F,F#,G,Ab,A,Bb,B
     0.025,0.02,0.01,0.3,0,0.01,0,0.02,0.9,0.01,0,0.01,0.08
 
+## Limits
+- **Noise.** It's neither right nor wrong, so a bar that's mostly noise gets a tempo if its notes are
+  heard. Six pitch classes or more count as noise, and so may a chord that's barely above it.
+- **Wrong chords.** One that has much of the written note, or of a note near it, may pass for that
+  note. With chords drawn from all twelve pitch classes, about one bar in seven that they covered 60%
+  of still got a tempo.
+
 ## Speed
 Vector code compares every frame with every moment of the score, and computes every cell of that
 table, along diagonals of 32 small tiles (src/diagonals.stet). Moments that have the same sound share
@@ -86,11 +93,11 @@ Proved:
 - **A rest gets no tempo.** A bar says `rest` exactly if the player's notes leave half of it or more
   empty. That's proved of what's handed to the report, with or without `--same-pace`.
 - **A poor match gets no tempo.** A bar only gets one if at least nine tenths of its notes were
-  heard along the path, and at most a tenth of its frames with a clear note have a wrong one. No such
-  bar is called `poor`. One frame is enough to hear a note, repeated notes count as one, and noise or
-  a dense chord is neither right nor wrong. Each moment has the pitch classes that are written there,
-  but that every note gets its moments is only tested. `--same-pace` gives no bar a tempo that it
-  didn't have.
+  heard along the path, at most a tenth of its frames with a clear note have a wrong one, and at most
+  half of its frames are heard as wrong chords. No such bar is called `poor`. One frame is enough to
+  hear a note, and repeated notes count as one. Each moment has the pitch classes that are written
+  there, but that every note gets its moments is only tested, and so is telling a chord from noise.
+  `--same-pace` gives no bar a tempo that it didn't have.
 - **The passages are the worst ones.** In every bar of a passage, the two players both have a tempo,
   and the one who's ahead is faster. The gap is exactly the sum of their differences. Each passage
   meets the rule in NOTES.md, the worst comes first, and none overlap. One that meets the rule is

@@ -79,6 +79,39 @@ pub fn accepted(pitches: PitchSet) -> Chroma {
   shares
 }
 
+pub fn share_of(sound: Chroma, pitches: PitchSet) -> Int {
+  var total = 0
+  for class, share in sound { total += Int(share) * Int((pitches >> class) & 1) }
+  total
+}
+
+const max_chord_size = 5
+
+// The fewest pitch classes that stand out as a note or a chord: together they have over half of the
+// sound, and each is over half as strong again as any other. Noise mostly has none, but about one
+// frame in ten of it does by chance.
+pub fn chord_in(sound: Chroma) -> PitchSet {
+  var rest = sound, chord: PitchSet = 0, total = 0, weakest = 0
+  for _ in 0..=max_chord_size {
+    next = strongest(rest)
+    if 2 * total > whole and 2 * weakest > 3 * Int(rest[next]) { return chord }
+    (chord, total, weakest) = (chord | u16(1) << next, total + rest[next], rest[next])
+    rest[next] = 0
+  }
+
+  0
+}
+
+fn strongest(sound: Chroma) -> Size {
+  sound.find_max_by(share => share) else panic("a sound has twelve shares")
+}
+
+// Whether it's a chord in which the expected pitch classes have at most half of the sound.
+// A note that's heard along with the echoes of earlier ones has more.
+pub fn is_other_chord(sound: Chroma, expected: PitchSet) -> Bool {
+  2 * share_of(sound, expected) <= whole and chord_in(sound) != 0
+}
+
 table natural_class(letter: u8) -> Int? {
   'C'  => 0
   'D'  => 2

@@ -174,13 +174,14 @@ fn verdicts(bars: [Bar], rest_ticks: [Int], heard: [HeardBar?]) -> List<Verdict>
   }
 
   // A bar only gets a tempo if the player has notes for most of it, played at least nine tenths
-  // of them, and played little else.
+  // of them, played few other notes, and spent at most half of it on wrong chords.
   claim every i in 0..bars.size {
     if result[i] is :timed(_) {
       2 * rest_ticks[i] < bars[i].end - bars[i].start
         and heard[i] is some(bar)
         and 10 * (bar.tally.notes - bar.tally.missed_notes) >= 9 * bar.tally.notes
         and 10 * bar.tally.stray_frames <= bar.tally.stray_frames + bar.tally.fitting_frames
+        and bar.tally.chord_frames <= bar.tally.other_frames
     }
   }
 

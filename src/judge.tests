@@ -3,6 +3,7 @@ import /demo/performer { Played, Room }
 import ./recording
 import ./route
 import ./score
+import ./takes
 
 // Eight bars of four quarter notes, each of which differs from the one before. The notes stay
 // within C to F, so that a tritone away is always wrong.
@@ -335,4 +336,26 @@ test "good playing keeps its tempos in a noisy or an echoing room" {
   )
   expect judge_playing(tune_score(seed), steady(all_bars), room)
     .all(verdict => verdict is :timed(_))
+}
+
+// The outline of a clean recording of the first eight bars of the melody in takes.tests.
+fn outline_of(text: Str) -> Text {
+  written = score.parse(takes.unison(8, 4))
+  outline(judge(written, route.unfold(written), 0, recording.parse(text)).verdicts)
+}
+
+// The outline when each of bar 4's notes has this shape, of ten frames.
+fn outline_with_shape(shape: Str) -> Text {
+  whole = "x".repeat(10)
+  frames = takes.bars(1, 3, whole) + takes.bars(4, 4, shape) + takes.bars(5, 8, whole)
+  outline_of(takes.recorded(frames, 50))
+}
+
+test outline_with_shape {
+  "xx#####xxx" => "120 120 120 120 120 120 120 120"
+  "xxxxx#####" => "120 120 120 120 120 120 120 120"
+  "x~~####~~x" => "120 120 120 120 120 120 120 120"
+  "xxxx######" => "120 120 120 poor 120 120 120 120"
+  "######xxxx" => "120 120 120 poor 120 120 120 120"
+  "x~######~x" => "120 120 120 poor 120 120 120 120"
 }

@@ -3,7 +3,7 @@
 // A path says little about time within a held note or a rest, where every frame matches every
 // moment equally. So time is only read where a new pitch class is heard to begin.
 import sorted
-import ./chroma { Chroma, PitchSet }
+import ./chroma { Chroma, PitchSet, share_of }
 import ./grid { Cell }
 import ./matching { Aligned, Counts, fitting, is_fit, is_other_note, run_counts, strays }
 import ./recording { Recording, Time }
@@ -15,12 +15,14 @@ const min_break = 500_000
 
 // Here a note lasts for as long as the same pitch classes sound, and it's missed if no frame fits
 // it. A stray frame has some other note in it. Silence is neither fitting nor stray, so staccato is
-// fine.
+// fine. Apart from that, each frame is either a wrong chord or one of the `other_frames`.
 pub data Tally {
   notes: Size = 0,
   missed_notes: Size = 0,
   fitting_frames: Size = 0,
   stray_frames: Size = 0,
+  chord_frames: Size = 0,
+  other_frames: Size = 0,
 }
 
 pub spec fn Tally.counts(self) -> Counts {
@@ -29,6 +31,8 @@ pub spec fn Tally.counts(self) -> Counts {
     missed_notes: @missed_notes,
     fitting: @fitting_frames,
     stray: @stray_frames,
+    chords: @chord_frames,
+    others: @other_frames,
   }
 }
 
@@ -38,6 +42,8 @@ fn Tally.plus(self, more: Tally) -> Tally {
     missed_notes: @missed_notes + more.missed_notes,
     fitting_frames: @fitting_frames + more.fitting_frames,
     stray_frames: @stray_frames + more.stray_frames,
+    chord_frames: @chord_frames + more.chord_frames,
+    other_frames: @other_frames + more.other_frames,
   }
 }
 
@@ -46,9 +52,12 @@ pub data Span { ticks: Ticks, time: Time, frames: Size }
 
 pub data HeardBar { tally: Tally, span: Span? }
 
-// More than a tenth of the notes are missing, or more than a tenth of what sounds is wrong.
+// More than a tenth of the notes are missing, or more than a tenth of the clear notes are wrong, or
+// wrong chords cover more than half.
 pub fn Tally.is_poor(self) -> Bool {
-  10 * @missed_notes > @notes or 9 * @stray_frames > @fitting_frames
+  10 * @missed_notes > @notes
+    or 9 * @stray_frames > @fitting_frames
+    or @chord_frames > @other_frames
 }
 
 // A stretch of the path that stays in one bar and on the same pitch classes. `onset` is the frame
@@ -88,7 +97,9 @@ pub fn listen(
     played[0][0].start.visit is none and played[played.size - 1][0].start.visit is none
   }
 
-  is_poor = played.map(bar => total(bar).is_poor())
+  is_poor = played.map(bar => {
+    if bar[0].start.visit is some(visit) { tallies[visit].is_poor() } else { total(bar).is_poor() }
+  })
 
   var heard: List<HeardBar?> = List.filled(bars.size, none)
   for i in 1..played.size - 1 {
@@ -167,13 +178,16 @@ fn runs_along(
   claim have_visits(result, aligned, path.size)
 
   var runs = List<Run>(), ringing: PitchSet = 0, distances = List<u8>(), end: Size = 0
+  var trailing: Size = 0
   proof unfold aligned.ringing(0)
+  proof unfold aligned.trailing_chords(0)
   prove every visit in 0..tallies.size { aligned.counts_in(visit, 0) == Counts {} } by {
     unfold aligned.counts_in(visit, 0)
   }
 
   while end < path.size {
     invariant end <= path.size and aligned.begins_run(end) and ringing == aligned.ringing(end)
+    invariant trailing == aligned.trailing_chords(end)
     invariant every visit, tally in tallies { tally.counts() == aligned.counts_in(visit, end) }
 
     invariant have_visits(runs, aligned, end)
@@ -193,23 +207,25 @@ fn runs_along(
     }
 
     prove every at in first..end { aligned.moment(at).visit == start.visit }
-    tally = tally_run(own_frames, distances, limit, start.pitches, earlier, ringing)
+    chords = wrong_chords(own_frames, distances, limit, start.pitches, ringing)
+    tally = tally_run(own_frames, distances, limit, chords, start.pitches, earlier, ringing)
     prove own_frames == aligned.run_frames(first) and start == aligned.moment(first)
+    (leading, at_end) = chords_at_ends(chords, tally)
+    prove (leading, at_end) == aligned.chords_at_ends(first)
+    left = runs.last()?.start.visit
+    prove left == aligned.moment(first - 1).visit
+    add_run(edit tallies, left, start.visit, tally, trailing, leading)
     prove every visit in 0..tallies.size {
-      aligned.counts_in(visit, first + 1)
-        == if start.visit == visit {
-          aligned.counts_in(visit, first).plus(tally.counts())
-        } else {
-          aligned.counts_in(visit, first)
-        }
+      aligned.counts_in(visit, first + 1) == tallies[visit].counts()
     } by {
       unfold aligned.counts_in(visit, first + 1)
     }
 
     proof unfold aligned.ringing(first + 1)
+    proof unfold aligned.trailing_chords(first + 1)
     proof matching.within_a_run(aligned, first, end)
     if tally.fitting_frames > 0 { ringing = start.pitches }
-    if start.visit is some(visit) { tallies[visit] = tallies[visit].plus(tally) }
+    trailing = at_end
 
     var onset: Size? = none
     if first_good_fit(distances, limit) is some(at) and not runs.is_empty() {
@@ -227,18 +243,67 @@ fn runs_along(
   runs
 }
 
+// Adds a run of the visit `own`, which comes after one of the visit `left`. The path can't place a
+// bar line among wrong chords, so those that lead up to one, or on from it, count in both bars.
+fn add_run(
+  edit tallies: [Tally],
+  left: Size?,
+  own: Size?,
+  run: Tally,
+  trailing: Size,
+  leading: Size,
+) {
+  claim every visit, tally in tallies {
+    tally.counts() == (old tallies)[visit].counts()
+      .plus(matching.added(visit, left, own, run.counts(), trailing, leading))
+  }
+
+  if own is some(visit) { tallies[visit] = tallies[visit].plus(run) }
+  if own == left { return }
+  if own is some(visit) { tallies[visit].chord_frames += trailing }
+  if left is some(visit) { tallies[visit].chord_frames += leading }
+}
+
+// Says of each frame whether it's a wrong chord.
+fn wrong_chords(
+  frames: [Chroma],
+  distances: [u8],
+  limit: Int,
+  pitches: PitchSet,
+  ringing: PitchSet,
+) -> List<Bool> {
+  proved require distances.size == frames.size
+  proved require every i, frame in frames { (distances[i] <= limit) == is_fit(frame, pitches) }
+  claim result == matching.wrong_chords(frames, pitches, ringing)
+
+  List.filled_by(frames.size, at => {
+    distances[at] > limit and chroma.is_other_chord(frames[at], pitches | ringing)
+  })
+}
+
+// How many frames of wrong chords a run begins with, and ends with. Those of a missed note are all
+// its own.
+fn chords_at_ends(chords: [Bool], tally: Tally) -> (Size, Size) {
+  if tally.missed_notes > 0 { return (0, 0) }
+  first = chords.find(false) else chords.size
+  last = chords.find_last_where(is_chord => not is_chord) else -1
+  (first, chords.size - 1 - last)
+}
+
 // A frame fits if its distance is within the limit. `earlier` is what's written in the run before,
 // and `ringing` is the last note that was heard.
 fn tally_run(
   frames: [Chroma],
   distances: [u8],
   limit: Int,
+  chords: [Bool],
   pitches: PitchSet,
   earlier: PitchSet,
   ringing: PitchSet,
 ) -> Tally {
   proved require distances.size == frames.size
   proved require every i, frame in frames { (distances[i] <= limit) == is_fit(frame, pitches) }
+  proved require chords == matching.wrong_chords(frames, pitches, ringing)
   claim result.counts() == run_counts(frames, pitches, earlier, ringing)
 
   var tally = Tally { notes: Int(pitches != 0) }, expected = pitches | ringing
@@ -259,6 +324,8 @@ fn tally_run(
   // The path can't place a bar line among repeated notes, and may leave this side only silence.
   was_heard = earlier == pitches and ringing == pitches
   tally.missed_notes = Int(pitches != 0 and tally.fitting_frames == 0 and not was_heard)
+  tally.chord_frames = chords.count(is_chord => is_chord)
+  tally.other_frames = frames.size - tally.chord_frames
   tally
 }
 
@@ -343,12 +410,6 @@ fn find_onset(frames: [Chroma], first_fit: Size, before: Run, pitches: PitchSet)
   sorted.select_nth(edit ordered, middle, (a, b) => a < b)
   halfway = (ordered[middle] + share_of(frames[first_fit], new_pitches)) / 2
   from + 1 + try shares.find_last_where(share => share <= halfway)
-}
-
-fn share_of(frame: Chroma, pitches: PitchSet) -> Int {
-  var total = 0
-  for class, share in frame { total += Int(share) * Int((pitches >> class) & 1) }
-  total
 }
 
 // Where the first stretch of fitting frames begins that gets at least halfway to the best fit.
