@@ -221,3 +221,74 @@ test "a bar that's mostly wrong chords is poor, and one that's mostly noise isn'
     """
   expect_report(unison(8, 4), recordings, expected)
 }
+
+test "a page turn, a note that's tried first and stops in two bars running are stops"
+    with scenarios {
+  turn = bars(1, 4) + pause(15) + bars(5, 8)
+  tried = "22222" + pause(12) + bars(1, 8)
+  twice = bars(1, 4) + "2222200000{pause(30)}33333555554444455555{pause(30)}2222233333" + bars(7, 8)
+  expected = """
+    Tempo in beats a minute
+    bar    v1    v2    va   vc   apart
+    1     120  stop   120  120  0.00 s
+    2     120   120   120  120  0.00 s
+    3     120   120   120  120  0.00 s
+    4    stop   120   120  120  0.00 s
+    5     120   120  stop  120  0.00 s
+    6     120   120  stop  120  0.00 s
+    7     120   120   120  120  0.00 s
+    8     120   120   120  120  0.00 s
+      apart: the time from the first player to finish the bar to the last
+      stop: the player seems to have stopped
+
+    player  median tempo  timed bars  poor bars  alignment cost
+    v1               120           7          0           12145
+    v2               120           7          0           12186
+    va               120           6          0           16330
+    vc               120           8          0           10750
+
+    The players stay together in the bars that could be compared.
+
+    """
+  expect_report(
+    unison(8, 4),
+    [turn, tried, twice, bars(1, 8)].map(each => recorded(each)),
+    expected,
+  )
+}
+
+test "a breath, a broad bar and slow plucked notes keep their tempos" with scenarios {
+  breath = bars(1, 2) + pause(8) + bars(3, 8)
+  broad = bars(1, 5) + bars(6, 6, "xxxxxxxx") + bars(7, 8)
+  plucked = bars(1, 8, "xxx" + pause(12))
+  expected = """
+    Tempo in beats a minute
+    bar   v1   v2   va  vc   apart
+    1    120  120  120  40  4.00 s  < 1
+    2     86  120  120  40  4.00 s  < 1
+    3    120  120  120  40  4.00 s  < 1
+    4    120  120  120  40  4.00 s  < 1
+    5    120  120  120  40  4.00 s  < 1
+    6    120   75  120  40  4.00 s  < 1
+    7    120  120  120  40  4.00 s  < 1
+    8    120  120  120  40  4.00 s  < 1
+      apart: the time from the first player to finish the bar to the last
+      <: they would drift apart here, and the worst passage is 1
+
+    player  median tempo  timed bars  poor bars  alignment cost
+    v1               120           8          0           11494
+    v2               120           8          0           11518
+    va               120           8          0           10750
+    vc                40           8          0           41862
+
+    Worth discussing
+    1. In bars 1 to 8, va would get 32.00 s ahead of vc.
+       Tempos: v1 114, v2 112, va 120, vc 40
+
+    """
+  expect_report(
+    unison(8, 4),
+    [breath, broad, bars(1, 8), plucked].map(each => recorded(each)),
+    expected,
+  )
+}
