@@ -359,3 +359,65 @@ test outline_with_shape {
   "######xxxx" => "120 120 120 poor 120 120 120 120"
   "x~######~x" => "120 120 120 poor 120 120 120 120"
 }
+
+// Judges the tune played at 120, with this many seconds more after each of the `delayed` notes. The
+// player either holds the note on, or is silent.
+fn judge_delayed(delayed: [Int], seconds: F64, is_held: Bool, room: Room) -> List<Verdict> {
+  written = tune_score(room.seed)
+  var text = "parts a b c d\nbars 1 {32.0 + 2.0 * seconds * F64(delayed.size)}\n", beat = 1.0
+  for at, note in written.parts[0].notes {
+    length = if delayed.has(at) { 1.0 + 2.0 * seconds } else { 1.0 }
+    text.add("a 1 {beat} {if is_held { length } else { 1.0 }} {note.pitches.trailing_zeros()}\n")
+    beat += length
+  }
+
+  heard = recording.parse(performer.record(score.parse(text), 0, steady([0]), room))
+  judge(written, route.unfold(written), 0, heard).verdicts
+}
+
+// A note that's always within the time that its bar is timed over. The first needn't be, since
+// noise before it can hide where it begins.
+type NotePosition = Int where 1 <= it < 31
+type PauseTenths = Int where 13 <= it <= 40
+type FrameRate = Int where 20 <= it <= 100
+type NoisePercent = Int where 0 <= it <= 10
+
+fn room_of(seed: Int, rate: FrameRate, noise: NoisePercent) -> Room {
+  Room { seed, frames_per_second: F64(rate), noise: F64(noise) / 100.0 }
+}
+
+test "wherever a steady player pauses, that bar is a stop and the others have their tempo" (
+  seed: Int,
+  note: NotePosition,
+  tenths: PauseTenths,
+  is_twice: Bool,
+  rate: FrameRate,
+  noise: NoisePercent,
+) {
+  // A stop in the first or the last bar has only two neighbors, so one that also stops can hide it.
+  var delayed: List<Int> = [note]
+  if is_twice and 4 <= note < 24 { delayed.push(note + 4) }
+
+  for bar, verdict in judge_delayed(
+    delayed,
+    F64(tenths) / 10.0,
+    false,
+    room_of(seed, rate, noise),
+  ) {
+    if delayed.any(each => each / 4 == bar) {
+      expect verdict == :stop
+    } else {
+      expect verdict is :timed(micros) and is_120(micros)
+    }
+  }
+}
+
+test "a note that's held on isn't a pause" (
+  seed: Int,
+  note: NotePosition,
+  rate: FrameRate,
+  noise: NoisePercent,
+) {
+  verdicts = judge_delayed([note], 1.2, true, room_of(seed, rate, noise))
+  expect verdicts[note / 4] is :timed(micros) and micros > 3_000_000
+}
