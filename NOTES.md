@@ -4,9 +4,6 @@
 - **How much rest silences a bar?** SPEC.md says that a bar "in which a player rests" gets no
   tempo. Taken at its strictest, one eighth rest would do, and an accompanying part would hardly
   ever be judged. Here a player rests in a bar when half of it or more is rest.
-- **When has a player stopped?** Here, only if one bar takes over twice as long as its neighbors. A
-  shorter page turn, stops in two bars running, or trying the first note just before starting, is
-  reported as a slow tempo. Treating any long silence as a stop would also hide real pauses.
 - **Do players 3% apart stay together?** Here they do, since a gap has to exceed 4% of a passage,
   though after ten minutes alone they'd be 18 s apart. The report could also compare whole movements.
 - **Should one pitch be timed by its rests?** Here a part such as C C C rest, C C C rest is `held`,
@@ -42,6 +39,12 @@
 - A bar line beside a poor bar isn't used for timing, and nor is the note after a missed one.
 - A bar that's less than half as fast as the nearest timed bars on both sides is a `stop`, and gets no
   tempo. A long fermata counts as one.
+- A bar is also a `stop` if no note is heard for an unbroken second or more of the time that it's
+  timed over, and it takes over a quarter longer, and at least a second longer, than it would at its
+  neighbors' median tempo. Those are the nearest two timed bars on each side, or as many as there are,
+  before any is called a stop. With none, it keeps its tempo.
+- Any note or chord ends a silence, even a wrong one. It has to be heard in two frames running,
+  unless one pitch class has a third of the sound. Plain noise and missing frames have no note.
 - Repeated notes count as one. If they go on over a bar line, it's enough to hear them before it.
 - A rest may be too short to hear, so no note is wrong in its last frame.
 - A player needn't count out rests. A bar that's half rest says `rest` even in a skipped repeat.

@@ -54,6 +54,10 @@ another order, after the time. Twenty frames a second or more is best.
     0.025,0.02,0.01,0.3,0,0.01,0,0.02,0.9,0.01,0,0.01,0.08
 
 ## Limits
+- **Pauses.** One that's under a second once the echo has died away, or that adds no more than a
+  quarter to a long bar, still reads as a slower tempo. So can stops in three bars running, or in the
+  first or last two, since each is measured against the others. A silence that's meant, as after a
+  fermata, can't be told from a page turn.
 - **Noise.** It's neither right nor wrong, so a bar that's mostly noise gets a tempo if its notes are
   heard. Six pitch classes or more count as noise, and so may a chord that's barely above it.
 - **Wrong chords.** One that has much of the written note, or of a note near it, may pass for that

@@ -79,6 +79,13 @@ pub fn accepted(pitches: PitchSet) -> Chroma {
   shares
 }
 
+// A frame fits a sound if it's at least a quarter nearer to it than silence is.
+pub fn max_distance(written: Chroma) -> Int { Int(distance(silence, written)) * 3 / 4 }
+
+pub fn fits(frame: Chroma, written: Chroma) -> Bool {
+  distance(frame, written) <= max_distance(written)
+}
+
 pub fn share_of(sound: Chroma, pitches: PitchSet) -> Int {
   var total = 0
   for class, share in sound { total += Int(share) * Int((pitches >> class) & 1) }
@@ -102,7 +109,7 @@ pub fn chord_in(sound: Chroma) -> PitchSet {
   0
 }
 
-fn strongest(sound: Chroma) -> Size {
+pub fn strongest(sound: Chroma) -> Size {
   sound.find_max_by(share => share) else panic("a sound has twelve shares")
 }
 

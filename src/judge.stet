@@ -1,6 +1,7 @@
 // Decides, for each bar of one player's recording, whether it gets a tempo.
 part proofs/repeats
 
+import sorted
 import ./align
 import ./chroma
 import ./grid { Cell, Grid, Sounds }
@@ -17,6 +18,9 @@ const min_span_frames = 4
 
 // A slip can spoil a bar and both its neighbors. With more poor bars in a row, the player is lost.
 const lost_bars = 4
+
+// Microseconds. A pause is at least this long, and adds at least as much to its bar.
+const min_pause = 1_000_000
 
 // Microseconds. A bar is timed over at least half of its length.
 pub type BarTime = Int where 0 <= it <= 2 * max_time
@@ -59,7 +63,7 @@ pub fn judge(score: Score, route: Route, part: Size, take recording: Recording) 
   // Nor does it get one if the recording matches it poorly, and no other bar is called `poor`.
   claim listen.listen.calls.size <= 1
   claim if succeeds {
-    any listen.listen(_, _, moments, path) returned _ {
+    any listen.listen(_, _, moments, path, _) returned _ {
       every i, verdict in result.verdicts {
         is_good = Aligned { frames: recording.frames, moments, path }.matches_well(i)
         if is_good { verdict is not :poor } else { verdict is not :timed(_) }
@@ -78,19 +82,19 @@ pub fn judge(score: Score, route: Route, part: Size, take recording: Recording) 
 
   // Along the path that the tempos are read from, time never runs backward, and the score jumps
   // only at a marked repeat, over exactly that repeat.
-  claim before listen.listen(_, _, moments, path) {
+  claim before listen.listen(_, _, moments, path, _) {
     timeline.follow(route, moments)
       and every i in 1..path.size { is_as_marked(score, route, moments, path[i - 1], path[i]) }
   }
 
   // Its moments have the pitch classes that are written in this player's part.
-  claim before listen.listen(_, _, moments, _) {
+  claim before listen.listen(_, _, moments, _, _) {
     every moment in moments { timeline.is_as_written(score, route, part, moment) }
   }
 
   // That path is a cheapest one between this recording and those moments, and the cost is its own.
   claim if succeeds {
-    any listen.listen(heard, _, moments, path) returned _ {
+    any listen.listen(heard, _, moments, path, _) returned _ {
       heard == recording and any align.align(grid) returned _ {
         grid.frames == recording.frames
           and grid.moments == moments.map(moment => chroma.accepted(moment.pitches))
@@ -121,8 +125,13 @@ pub fn judge(score: Score, route: Route, part: Size, take recording: Recording) 
   proof only_detours_are_missed(score, route, written, alignment.path, alignment.path.size - 1)
   bars = route.bars(score)
   rest_ticks = route.visits.map(visit => line.rest_ticks[visit.bar])
-  heard =
-    listen.listen(Recording { times, frames: take grid.frames }, bars, line.moments, alignment.path)
+  heard = listen.listen(
+    Recording { times, frames: take grid.frames },
+    bars,
+    line.moments,
+    alignment.path,
+    frame_time,
+  )
   found = doubt_skips(verdicts(bars, rest_ticks, heard), route.detours)
   Judged { verdicts: found, cost: alignment.cost, frame_time }
 }
@@ -196,7 +205,7 @@ fn verdicts(bars: [Bar], rest_ticks: [Int], heard: [HeardBar?]) -> List<Verdict>
   }
 
   alone = List.filled_by(bars.size, i => verdict(bars[i], rest_ticks[i], heard[i]))
-  stops = find_stops(bars, alone)
+  stops = find_stops(bars, alone, heard)
   List.filled_by(bars.size, i => if stops.has(i) { :stop } else { alone[i] })
 }
 
@@ -210,24 +219,51 @@ fn verdict(bar: Bar, rest_ticks: Int, heard: HeardBar?) -> Verdict {
   :timed(span.time.mul_div(bar.ticks(), span.ticks, :half_even) else panic("it's at most doubled"))
 }
 
-// The bars that are less than half as fast as the nearest timed bar on each side. That's a page
-// turn or a fresh start, and not a tempo. A real change of tempo has one neighbor that agrees.
-fn find_stops(bars: [Bar], verdicts: [Verdict]) -> Set<Int> {
+// `silence` is the longest time without a note in what the bar is timed over.
+data TimedBar { visit: Size, ticks: Int, time: BarTime, silence: Time }
+
+fn TimedBar.tempo(self) -> F64 { score.tempo(@ticks, @time) }
+
+// The bars whose time shows a page turn or a fresh start, and not a tempo.
+fn find_stops(bars: [Bar], verdicts: [Verdict], heard: [HeardBar?]) -> Set<Int> {
   claim every i in result { verdicts.get(i) is some(:timed(_)) }
 
-  var timed = List<(Int, F64)>(), stops = Set<Int>()
-  for i, verdict in verdicts {
-    invariant every each in timed { verdicts.get(each.0) is some(:timed(_)) }
+  var timed = List<TimedBar>(), stops = Set<Int>()
+  for visit, verdict in verdicts {
+    invariant every each in timed { verdicts.get(each.visit) is some(:timed(_)) }
 
-    if verdict is :timed(micros) { timed.push((i, score.tempo(bars[i].ticks(), micros))) }
+    :timed(time) = verdict else continue
+    span = heard[visit]?.span else panic("a timed bar has a span")
+    timed.push(TimedBar { visit, ticks: bars[visit].ticks(), time, silence: span.silence })
   }
 
-  for at, (i, tempo) in timed {
-    neighbors = [timed.get(at - 1), timed.get(at + 1)].filter_map(each => each?.1)
-    if not neighbors.is_empty() and neighbors.all(other => other > 2.0 * tempo) { stops.add(i) }
+  for at, bar in timed {
+    (before, after) = (timed[..at], timed[at + 1..])
+    if bar.is_far_slower(before.last_items(1) + after.first_items(1))
+        or bar.has_pause(before.last_items(2) + after.first_items(2)) {
+      stops.add(bar.visit)
+    }
   }
 
   stops
+}
+
+// Whether it's less than half as fast as each of them. A real change of tempo has one neighbor that
+// agrees.
+fn TimedBar.is_far_slower(self, neighbors: [TimedBar]) -> Bool {
+  not neighbors.is_empty() and neighbors.all(other => other.tempo() > 2.0 * @tempo())
+}
+
+// Whether it has a long silence, and takes much longer than it would at their median tempo. Slow
+// plucked notes have only the first, and a broad bar has only the second.
+fn TimedBar.has_pause(self, neighbors: [TimedBar]) -> Bool {
+  if @silence < min_pause { return false }
+  median = sorted.quantiles(neighbors.map(other => other.tempo()), [0.5]) else return false
+
+  // In whole microseconds, as its own time is.
+  usual = (F64(@time) * @tempo() / median[0]).round()
+  extra = F64(@time) - usual
+  extra > usual / 4.0 and extra >= F64(min_pause)
 }
 
 // A path has to take or skip each repeat, even through noise, or after the recording has broken

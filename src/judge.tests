@@ -154,7 +154,7 @@ fn one_beat_bars(count: Size) -> List<Bar> {
 
 // The verdict on a bar of 240 ticks that matches well, and whose span takes a second.
 fn verdict_on_span(ticks: Int, frames: Size) -> Verdict {
-  span = listen.Span { ticks, time: 1_000_000, frames }
+  span = listen.Span { ticks, time: 1_000_000, frames, silence: 0 }
   verdict(one_beat_bars(1)[0], 0, HeardBar { tally: listen.Tally {}, span })
 }
 
@@ -167,9 +167,44 @@ test verdict_on_span {
 }
 
 // Each number is a bar's time in milliseconds, and 0 is a rest.
-fn stops_among(times: [Int]) -> List<Int> {
+fn stops_among(times: [Int]) -> List<Int> { stops_with_silence(times, 0) }
+
+// The same, if each bar has this many milliseconds of silence.
+fn stops_with_silence(times: [Int], silence_ms: Int) -> List<Int> {
   alone = times.map(ms => if ms == 0 { Verdict.rest } else { Verdict.timed(ms * 1000) })
-  find_stops(one_beat_bars(times.size), alone).keys()
+  heard: List<HeardBar?> = times.map(ms => {
+    span = listen.Span { ticks: 240, time: ms * 1000, frames: 4, silence: silence_ms * 1000 }
+    some(HeardBar { tally: listen.Tally {}, span })
+  })
+
+  find_stops(one_beat_bars(times.size), alone, heard).keys()
+}
+
+test stops_with_silence {
+  [2000, 3000, 2000], 1000                         => [1]
+  [2000, 3000, 2000], 999                          => []
+  [2000, 2999, 2000], 1000                         => []
+  [1300, 2300, 1300], 1000                         => [1]
+  [6000, 7501, 6000], 1000                         => [1]
+  [6000, 7500, 6000], 1000                         => []
+  [2000, 0, 0, 3000], 1000                         => [3]
+  [0, 9000, 0], 5000                               => []
+  [2000, 2000, 3500, 3500, 2000, 2000], 1500       => [2, 3]
+
+  // The median of 30 and 20 beats a minute is 25, at which a bar takes 2.4 s.
+  [2000, 3400, 3000], 1000                         => [1]
+  [2000, 3399, 3000], 1000                         => []
+
+  // Only two bars on each side count, and they count even if they're stops.
+  [2000, 2000, 3000, 3000, 3000, 2000, 2000], 1000 => []
+  [2000, 2000, 4000, 3000, 4000, 2000, 2000], 1000 => [2, 4]
+}
+
+test "neighbors of other lengths are compared by their tempo" {
+  neighbors = [TimedBar { visit: 0, ticks: 480, time: 1_000_000, silence: 0 }]
+  bar = TimedBar { visit: 1, ticks: 1440, time: 4_000_000, silence: 1_000_000 }
+  expect bar.has_pause(neighbors)
+  expect not TimedBar { ..bar, time: 3_999_999 }.has_pause(neighbors)
 }
 
 test stops_among {
@@ -360,25 +395,29 @@ test outline_with_shape {
   "x~######~x" => "120 120 120 poor 120 120 120 120"
 }
 
-// Judges the tune played at 120, with this many seconds more after each of the `delayed` notes. The
-// player either holds the note on, or is silent.
-fn judge_delayed(delayed: [Int], seconds: F64, is_held: Bool, room: Room) -> List<Verdict> {
+// Judges the tune played at this tempo, with this many beats more after each of the `delayed`
+// notes. The player either holds the note on, or is silent.
+fn judge_delayed(
+  delayed: [Int],
+  beats: F64,
+  tempo: F64,
+  is_held: Bool,
+  room: Room,
+) -> List<Verdict> {
   written = tune_score(room.seed)
-  var text = "parts a b c d\nbars 1 {32.0 + 2.0 * seconds * F64(delayed.size)}\n", beat = 1.0
+  var text = "parts a b c d\nbars 1 {32.0 + beats * F64(delayed.size)}\n", beat = 1.0
   for at, note in written.parts[0].notes {
-    length = if delayed.has(at) { 1.0 + 2.0 * seconds } else { 1.0 }
+    length = if delayed.has(at) { 1.0 + beats } else { 1.0 }
     text.add("a 1 {beat} {if is_held { length } else { 1.0 }} {note.pitches.trailing_zeros()}\n")
     beat += length
   }
 
-  heard = recording.parse(performer.record(score.parse(text), 0, steady([0]), room))
+  heard = recording.parse(performer.record(score.parse(text), 0, [Played { bar: 0, tempo }], room))
   judge(written, route.unfold(written), 0, heard).verdicts
 }
 
-// A note that's always within the time that its bar is timed over. The first needn't be, since
-// noise before it can hide where it begins.
-type NotePosition = Int where 1 <= it < 31
-type PauseTenths = Int where 13 <= it <= 40
+type NotePosition = Int where 0 <= it < 31
+type PauseTenths = Int where 14 <= it <= 40  // The echo fills up to 0.35 s of it.
 type FrameRate = Int where 20 <= it <= 100
 type NoisePercent = Int where 0 <= it <= 10
 
@@ -400,14 +439,20 @@ test "wherever a steady player pauses, that bar is a stop and the others have th
 
   for bar, verdict in judge_delayed(
     delayed,
-    F64(tenths) / 10.0,
+    F64(tenths) / 5.0,
+    120.0,
     false,
     room_of(seed, rate, noise),
   ) {
-    if delayed.any(each => each / 4 == bar) {
-      expect verdict == :stop
+    if not delayed.any(each => each / 4 == bar) {
+      // The last bar has no downbeat after it, so two unclear starts can leave too little to time.
+      expect (verdict is :timed(micros) and is_120(micros)) or (verdict == :held and bar == 7)
+    } else if verdict is :timed(micros) {
+      // If a downbeat's start is unclear, its bar is timed from the next note, after the pause.
+      expect note % 4 == 0 and is_120(micros)
     } else {
-      expect verdict is :timed(micros) and is_120(micros)
+      // A long pause near an end may be aligned with the silence there, which leaves notes missed.
+      expect verdict == :stop or (verdict == :poor and bar is 0 | 7)
     }
   }
 }
@@ -418,6 +463,15 @@ test "a note that's held on isn't a pause" (
   rate: FrameRate,
   noise: NoisePercent,
 ) {
-  verdicts = judge_delayed([note], 1.2, true, room_of(seed, rate, noise))
-  expect verdicts[note / 4] is :timed(micros) and micros > 3_000_000
+  // The bar takes 4.25 s in place of 3, unless the note is beside a bar line that can't be timed.
+  verdicts = judge_delayed([note], 5.0 / 3.0, 80.0, true, room_of(seed, rate, noise))
+  expect verdicts[note / 4] is :timed(micros) and (micros > 4_000_000 or note % 4 is 0 | 3)
+}
+
+test "a page turn is a stop if it's noisy, or if the recorder was paused for it" {
+  (before, after) = (takes.bars(1, 4), takes.bars(5, 8))
+  noisy = takes.recorded(before + "~".repeat(15) + after)
+  lines = noisy.lines()
+  paused = (lines[..85] + lines[100..]).join("\n")
+  expect outline_of(each(noisy, paused)) == "120 120 120 stop 120 120 120 120"
 }

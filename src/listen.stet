@@ -3,11 +3,12 @@
 // A path says little about time within a held note or a rest, where every frame matches every
 // moment equally. So time is only read where a new pitch class is heard to begin.
 import sorted
-import ./chroma { Chroma, PitchSet, share_of }
+import ./chroma { Chroma, PitchSet, fits, max_distance, share_of }
 import ./grid { Cell }
 import ./matching { Aligned, Counts, fitting, is_fit, is_other_note, run_counts, strays }
 import ./recording { Recording, Time }
 import ./score { Bar, Ticks }
+import ./silence
 import ./timeline { ScoreMoment }
 
 // Microseconds. The gap between two detached notes is seldom this long.
@@ -48,7 +49,8 @@ fn Tally.plus(self, more: Tally) -> Tally {
 }
 
 // From a bar's first onset to its last, which is the next bar's downbeat if that's heard.
-pub data Span { ticks: Ticks, time: Time, frames: Size }
+// `silence` is the longest time within it in which no note is heard.
+pub data Span { ticks: Ticks, time: Time, frames: Size, silence: Time }
 
 pub data HeardBar { tally: Tally, span: Span? }
 
@@ -71,6 +73,7 @@ pub fn listen(
   bars: [Bar],
   moments: [ScoreMoment],
   path: [Cell],
+  frame_time: Time,
 ) -> List<HeardBar?> {
   spec aligned = Aligned { frames: recording.frames, moments, path }
   proved require aligned.moment(0).visit is none and aligned.moment(path.size - 1).visit is none
@@ -124,7 +127,7 @@ pub fn listen(
       onsets.push((bars[visit].ticks(), frame))
     }
 
-    heard[visit] = HeardBar { tally: tallies[visit], span: span_of(onsets, recording.times) }
+    heard[visit] = HeardBar { tally: tallies[visit], span: span_of(onsets, recording, frame_time) }
   }
 
   heard
@@ -142,9 +145,14 @@ proof fn last_chunk(runs: [Run]) {
 }
 
 // Each onset is a tick in the bar and a frame.
-fn span_of(onsets: [(Ticks, Size)], times: [Time]) -> Span? {
+fn span_of(onsets: [(Ticks, Size)], recording: Recording, frame_time: Time) -> Span? {
   [(first_tick, first), .., (last_tick, last)] = onsets else return none
-  Span { ticks: last_tick - first_tick, time: times[last] - times[first], frames: last - first }
+  Span {
+    ticks: last_tick - first_tick,
+    time: recording.times[last] - recording.times[first],
+    frames: last - first,
+    silence: silence.longest(recording, frame_time, first, last),
+  }
 }
 
 fn total(runs: [Run]) -> Tally {
@@ -423,16 +431,9 @@ fn first_good_fit(distances: [u8], limit: Int) -> Size? {
   first
 }
 
-// A frame fits a sound if it's at least a quarter nearer to it than silence is.
-fn max_distance(written: Chroma) -> Int { Int(chroma.distance(chroma.silence, written)) * 3 / 4 }
-
-fn fits(frame: Chroma, written: Chroma) -> Bool {
-  chroma.distance(frame, written) <= max_distance(written)
-}
-
 fn has_other_note(frame: Chroma, expected: PitchSet) -> Bool {
   claim result == is_other_note(frame, expected)
 
-  strongest = frame.find_max_by(share => share) else panic("a frame has twelve shares")
+  strongest = chroma.strongest(frame)
   (expected >> strongest) & 1 == 0 and fits(frame, chroma.of_pitches(u16(1) << strongest))
 }

@@ -19,7 +19,8 @@ fn listen_to(written: Str, frames: [Chroma], meter: Int = 4) -> List<HeardBar> {
   line = timeline.of_part(parsed, route.unfold(parsed), 0)
   grid = Grid { frames, moments: line.sounds(), skips: [] }
   recording = Recording { times: List.filled_by(frames.size, i => i * 100_000), frames }
-  listen(recording, parsed.bars, line.moments, align.align(grid).path).filter_map(bar => bar)
+  listen(recording, parsed.bars, line.moments, align.align(grid).path, 100_000)
+    .filter_map(bar => bar)
 }
 
 // The beats and the frames in each bar's span. `played` has a letter or a dot for each frame.
