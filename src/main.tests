@@ -292,3 +292,41 @@ test "a breath, a broad bar and slow plucked notes keep their tempos" with scena
     expected,
   )
 }
+
+// Plays these ranges of bars at 60, if they have two beats each.
+fn slowly(ranges: [(Int, Int)]) -> Text {
+  recorded(ranges.map(((first, last)) => bars(first, last, "x".repeat(10))).join(""), 50)
+}
+
+test "a player who goes back a bar inside a skipped repeat isn't said to take it" with scenarios {
+  (retries, repeats, skips) = (slowly([(1, 3), (3, 7)]), slowly([(1, 4), (1, 7)]), slowly([(1, 7)]))
+  expected = """
+    Tempo in beats a minute
+    bar        v1  v2       va  vc   apart
+    1          60  60       60  60  0.00 s
+    2          60  60       60  60  0.00 s
+    3        poor  60       60  60  0.00 s
+    4        poor  60       60  60  0.00 s
+    1 again  poor  60  skipped  60  0.00 s
+    2 again  poor  60  skipped  60  0.00 s
+    3 again  poor  60  skipped  60  0.00 s
+    4 again    60  60  skipped  60  0.00 s
+    5          60  60       60  60  0.00 s
+    6          60  60       60  60  0.00 s
+    7          60  60       60  60  0.00 s
+      apart: the time from the first player to finish the bar to the last
+      skipped: the player didn't take the repeat
+      poor: the recording doesn't match the score
+
+    player  median tempo  timed bars  poor bars  alignment cost
+    v1                60           6          5           24134
+    v2                60          11          0           28670
+    va                60           7          0           18430
+    vc                60          11          0           28670
+
+    Worth discussing
+    *  The repeat of bars 1 to 4 is taken by v2, vc, and skipped by va.
+
+    """
+  expect_report(unison(7, 2, "repeat 1 4"), [retries, repeats, skips, repeats], expected)
+}
