@@ -17,14 +17,20 @@ fn repeat_score() -> Score {
 const with_repeat = [0, 1, 2, 3, 4, 5, 0, 1, 2, 3, 4, 6, 7, 8, 9, 10, 11, 12, 13, 14, 15]
 const without_repeat = [0, 1, 2, 3, 4, 6, 7, 8, 9, 10, 11, 12, 13, 14, 15]
 const with_both_endings = [0, 1, 2, 3, 4, 5, 6, 7, 8, 9, 10, 11, 12, 13, 14, 15]
+const silent_bar = -1
 
-// The report when a takes the repeat, b skips it, and c plays these bars. All play a's notes.
+// The report when a takes the repeat, b skips it, and c plays these bars. All play a's notes,
+// and `silent_bar` stands for a second's pause.
 fn report_on(bars: [Int]) -> Text {
   written = repeat_score()
   unfolded = route.unfold(written)
   ways: List<List<Int>> = [with_repeat, without_repeat, bars]
   players = ways.map(way => {
-    played = way.map(bar => Played { bar, tempo: 120.0 })
+    played = way.map(bar => {
+      if bar == silent_bar { return Played { bar: 0, tempo: 120.0, manner: :silent } }
+      Played { bar, tempo: 120.0 }
+    })
+
     text = performer.record(written, 0, played, Room { frames_per_second: 60.0 })
     judge.judge(written, unfolded, 0, recording.parse(text))
   })
@@ -55,4 +61,19 @@ test "wherever a recording ends, all that's said about its repeat is true" {
   // A whole performance, as the score allows it, leaves no doubt.
   if bars == with_repeat { expect report.contains("taken by a, c") }
   if bars == without_repeat { expect report.contains("skipped by b, c") }
+}
+
+test "wherever a player goes back or pauses in a repeat, they're only a taker if they took it" {
+  takes = each(false, true)
+  way: List<Int> = if takes { with_repeat } else { without_repeat }
+  at = each(1..=5)
+  slips: List<List<Int>> = [
+    [way[at - 1]],
+    [silent_bar, way[at - 1]],
+    List.filled(3, silent_bar),
+    List.filled(8, silent_bar),
+    List.filled(20, silent_bar),
+  ]
+  report = report_on(way[..at] + slips[each(0..5)] + way[at..])
+  expect report.contains("taken by a, c") == takes
 }
