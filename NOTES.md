@@ -52,7 +52,9 @@
 - Octaves are ignored, and a note's start and end are rounded to 1/240 of a beat.
 - A repeat is played once or twice. Someone who skips it also skips its first ending. Each time
   through is compared separately.
-- A player is only said to take a repeat if they have a tempo in its second time through.
+- A player is only said to take a repeat if they have a tempo in its second time through, and
+  more than half of the bars that come twice, not counting those that say `rest`, are `poor` neither
+  time.
 - They're only said to skip it if they have a tempo in its first time through, and one of the next
   four bars that they play isn't poor. If none follow, the last four count. Otherwise the bars that
   the alignment left out say `unclear`.

@@ -58,6 +58,10 @@ another order, after the time. Twenty frames a second or more is best.
   quarter to a long bar, still reads as a slower tempo. So can stops in three bars running, or in the
   first or last two, since each is measured against the others. A silence that's meant, as after a
   fermata, can't be told from a page turn.
+- **Slips inside a skipped repeat.** The alignment may then take the repeat, so the table can show
+  `poor` bars, and tempos under `again`, in place of `skipped`. Such a player isn't named on either
+  side. But one who goes back over more than half of the repeat, such as its only bar, is said to take
+  it, and one who takes it with half of its bars poor isn't.
 - **Noise.** It's neither right nor wrong, so a bar that's mostly noise gets a tempo if its notes are
   heard. Six pitch classes or more count as noise, and so may a chord that's barely above it.
 - **Wrong chords.** One that has much of the written note, or of a note near it, may pass for that

@@ -77,3 +77,32 @@ test "wherever a player goes back or pauses in a repeat, they're only a taker if
   report = report_on(way[..at] + slips[each(0..5)] + way[at..])
   expect report.contains("taken by a, c") == takes
 }
+
+// Each bar is t for timed, or the first letter of its word. The repeat's first ending is whatever
+// `first_time` has beyond the size of `second_time`.
+fn is_taker(first_time: Str, second_time: Str) -> Bool {
+  verdicts = "{first_time}{second_time}".char_list().map(letter => match letter {
+    't' => Verdict.timed(1_000_000)
+    'r' => Verdict.rest
+    'h' => Verdict.held
+    's' => Verdict.stop
+    else => Verdict.poor
+  })
+
+  repeat = score.Repeat { first: 0, ending: second_time.size, end: first_time.size }
+  shows_take(verdicts, Detour { repeat, start: repeat.ending, end: verdicts.size })
+}
+
+test is_taker {
+  "tttt", "tttp"  => true
+  "tttt", "ttpp"  => false
+  "pttt", "pttt"  => true
+  "pttt", "tttp"  => false
+  "rrrt", "rrrt"  => true
+  "rrtt", "rrtp"  => false
+  "hsh", "sht"    => true
+  "ttt", "hsh"    => false
+  "rr", "rr"      => false
+  "tttppp", "ttp" => true
+  "ttpttt", "ptt" => false
+}
