@@ -330,3 +330,44 @@ test "a player who goes back a bar inside a skipped repeat isn't said to take it
     """
   expect_report(unison(7, 2, "repeat 1 4"), [retries, repeats, skips, repeats], expected)
 }
+
+test "a late start isn't a skipped repeat, and a drone isn't a taken one" with scenarios {
+  var written = "parts v1 v2 va vc\nbars 1-7 2\nrepeat 1 4\n{takes.part_lines("vc", 5, 7, 2)}"
+  for part in ["v1", "v2", "va"] { written.add(takes.part_lines(part, 1, 7, 2)) }
+  for bar in 1..=4 { written.add("vc {bar} 1 2 45\n") }
+
+  drone = recorded("9".repeat(160) + bars(5, 7, "x".repeat(10)), 50)
+  recordings = [slowly([(1, 4), (1, 7)]), slowly([(1, 7)]), slowly([(5, 7)]), drone]
+  expected = """
+    Tempo in beats a minute
+    bar      v1       v2       va    vc   apart
+    1        60       60     poor  held  0.00 s
+    2        60       60     poor  held  0.00 s
+    3        60       60     poor  held  0.00 s
+    4        60       60     poor  held  0.00 s
+    1 again  60  skipped  unclear  held
+    2 again  60  skipped  unclear  held
+    3 again  60  skipped  unclear  held
+    4 again  60  skipped  unclear  held
+    5        60       60       60    60  0.00 s
+    6        60       60       60    60  0.00 s
+    7        60       60       60    60  0.00 s
+      apart: the time from the first player to finish the bar to the last
+      skipped: the player didn't take the repeat
+      unclear: the recording doesn't show whether the player took the repeat
+      held: too few changes of pitch were heard to time the bar
+      poor: the recording doesn't match the score
+
+    player  median tempo  timed bars  poor bars  alignment cost
+    v1                60          11          0           28670
+    v2                60           7          0           18430
+    va                60           3          4           10948
+    vc                60           3          0           18430
+    Little of va's recording matches. Are the files in the order of the parts?
+
+    Worth discussing
+    *  The repeat of bars 1 to 4 is taken by v1, and skipped by v2.
+
+    """
+  expect_report(written, recordings, expected)
+}
