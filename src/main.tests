@@ -371,3 +371,136 @@ test "a late start isn't a skipped repeat, and a drone isn't a taken one" with s
     """
   expect_report(written, recordings, expected)
 }
+
+// The second violin is 3% faster than the others for twenty bars.
+fn with_brisk_second() -> List<Text> { [100, 97, 100, 100].map(ms => recorded(bars(1, 20), ms)) }
+
+test "players who are 3% apart throughout would drift" with scenarios {
+  expected = """
+    Tempo in beats a minute
+    bar   v1   v2   va   vc   apart
+    1    120  124  120  120  0.06 s
+    2    120  124  120  120  0.06 s
+    3    120  124  120  120  0.06 s
+    4    120  124  120  120  0.06 s
+    5    120  124  120  120  0.06 s
+    6    120  124  120  120  0.06 s
+    7    120  124  120  120  0.06 s
+    8    120  124  120  120  0.06 s
+    9    120  124  120  120  0.06 s
+    10   120  124  120  120  0.06 s
+    11   120  124  120  120  0.06 s
+    12   120  124  120  120  0.06 s
+    13   120  124  120  120  0.06 s
+    14   120  124  120  120  0.06 s
+    15   120  124  120  120  0.06 s
+    16   120  124  120  120  0.06 s
+    17   120  124  120  120  0.06 s
+    18   120  124  120  120  0.06 s
+    19   120  124  120  120  0.06 s
+    20   120  124  120  120  0.06 s
+      apart: the time from the first player to finish the bar to the last
+
+    player  median tempo  timed bars  poor bars  alignment cost
+    v1               120          20          0           26110
+    v2               124          20          0           26110
+    va               120          20          0           26110
+    vc               120          20          0           26110
+
+    Worth discussing
+    *  Over the 20 bars that both have a tempo in, v2 would get 1.20 s ahead of v1.
+
+    """
+  expect_report(unison(20, 4), with_brisk_second(), expected)
+  expect_report(unison(20, 4), with_brisk_second(), expected, "--passages 0")
+}
+
+test "players who are 3% apart throughout stay together with --same-pace" with scenarios {
+  expected = """
+    Tempo in beats a minute, after bringing everyone to one basic tempo
+    bar   v1   v2   va   vc   apart
+    1    121  121  121  121  0.00 s
+    2    121  121  121  121  0.00 s
+    3    121  121  121  121  0.00 s
+    4    121  121  121  121  0.00 s
+    5    121  121  121  121  0.00 s
+    6    121  121  121  121  0.00 s
+    7    121  121  121  121  0.00 s
+    8    121  121  121  121  0.00 s
+    9    121  121  121  121  0.00 s
+    10   121  121  121  121  0.00 s
+    11   121  121  121  121  0.00 s
+    12   121  121  121  121  0.00 s
+    13   121  121  121  121  0.00 s
+    14   121  121  121  121  0.00 s
+    15   121  121  121  121  0.00 s
+    16   121  121  121  121  0.00 s
+    17   121  121  121  121  0.00 s
+    18   121  121  121  121  0.00 s
+    19   121  121  121  121  0.00 s
+    20   121  121  121  121  0.00 s
+      apart: the time from the first player to finish the bar to the last
+
+    player  median tempo  timed bars  poor bars  alignment cost
+    v1               121          20          0           26110
+    v2               121          20          0           26110
+    va               121          20          0           26110
+    vc               121          20          0           26110
+
+    The players stay together in the bars that could be compared.
+
+    """
+  expect_report(unison(20, 4), with_brisk_second(), expected, "--same-pace")
+}
+
+test "the widest drift is given after the repeats and before the passages" with scenarios {
+  steady = recorded(bars(1, 2) + bars(1, 20))
+  drags = recorded(bars(1, 2) + bars(1, 9) + bars(10, 10, "xxxxxx") + bars(11, 20))
+  expected = """
+    Tempo in beats a minute
+    bar       v1       v2   va   vc   apart
+    1        120      124  120  120  0.06 s
+    2        120      124  120  120  0.06 s
+    1 again  120  skipped  120  120  0.00 s
+    2 again  120  skipped  120  120  0.00 s
+    3        120      124  120  120  0.06 s
+    4        120      124  120  120  0.06 s
+    5        120      124  120  120  0.06 s
+    6        120      124  120  120  0.06 s
+    7        120      124  120  120  0.06 s
+    8        120      124  120  120  0.06 s
+    9        120      124  120  120  0.06 s
+    10       120      124  100  120  0.46 s  < 1
+    11       120      124  120  120  0.06 s
+    12       120      124  120  120  0.06 s
+    13       120      124  120  120  0.06 s
+    14       120      124  120  120  0.06 s
+    15       120      124  120  120  0.06 s
+    16       120      124  120  120  0.06 s
+    17       120      124  120  120  0.06 s
+    18       120      124  120  120  0.06 s
+    19       120      124  120  120  0.06 s
+    20       120      124  120  120  0.06 s
+      apart: the time from the first player to finish the bar to the last
+      <: they would drift apart here, and the worst passage is 1
+      skipped: the player didn't take the repeat
+
+    player  median tempo  timed bars  poor bars  alignment cost
+    v1               120          22          0           28670
+    v2               124          20          0           26110
+    va               120          22          0           28926
+    vc               120          22          0           28670
+
+    Worth discussing
+    *  The repeat of bars 1 to 2 is taken by v1, va, vc, and skipped by v2.
+    *  Over the 20 bars that both have a tempo in, v2 would get 1.60 s ahead of va.
+    1. In bar 10, v2 would get 0.46 s ahead of va.
+       Tempos: v1 120, v2 124, va 100, vc 120
+
+    """
+  expect_report(
+    unison(20, 4, "repeat 1 2"),
+    [steady, recorded(bars(1, 20), 97), drags, steady],
+    expected,
+  )
+}
