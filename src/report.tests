@@ -106,3 +106,55 @@ test is_taker {
   "tttppp", "ttp" => true
   "ttpttt", "ptt" => false
 }
+
+// The report on players whose bars take these many milliseconds, where 0 is a rest.
+fn report_on_times(times: [List<Int>], max_passages: Size) -> Text {
+  written = score.parse("parts a b c d\nbars 1-{times[0].size} 4")
+  players = times.map(bars => {
+    verdicts = bars.map(ms => if ms == 0 { Verdict.rest } else { Verdict.timed(ms * 1000) })
+    Judged { verdicts, cost: 0, frame_time: 25_000 }
+  })
+
+  unfolded = route.unfold(written)
+  Findings { score: written, route: unfolded, players, is_same_pace: false }.report(max_passages)
+}
+
+type Steps = Int where 0 <= it <= 3
+type BarCount = Int where 1 <= it <= 30
+
+test "the pair that would part the furthest over the whole piece is named, if any would" (
+  seed: Int,
+  paces: [Steps; 4],
+  bar_count: BarCount,
+  max_passages: Steps,
+) {
+  // There are few different times, so that pairs often tie or are just at a limit.
+  var rng = random.new(seed)
+  times = paces.map(pace => List.filled_by(bar_count, _ => {
+    if rng.chance(0.1) { 0 } else { 4000 + 50 * (pace + Int(rng.chance(0.1))) }
+  }))
+
+  var expected = List<Text>(), widest = 0
+  for ahead, quicker in times {
+    for behind, slower in times {
+      shared = List
+        .filled_by(bar_count, bar => (quicker[bar], slower[bar]))
+        .filter(((first, second)) => first > 0 and second > 0)
+      gap = shared.sum(((first, second)) => second - first)
+      if shared.size > 8
+          and gap >= 1000
+          and 100 * gap > 2 * shared.sum(pair => pair.1)
+          and gap > widest {
+        widest = gap
+        (first, second) = ("abcd"[ahead..ahead + 1], "abcd"[behind..behind + 1])
+        expected = [
+          "*  Over the {shared.size} bars that both have a tempo in, {first} would get {gap / 1000}.{(gap % 1000 / 10).zero_pad(2)} s ahead of {second}.",
+        ]
+      }
+    }
+  }
+
+  report = report_on_times(times, max_passages)
+  expect report.lines().filter(line => line.starts_with("*")).join("\n") == expected.join("\n")
+  if widest > 0 { expect not report.contains("stay together") }
+}
