@@ -4,8 +4,6 @@
 - **How much rest silences a bar?** SPEC.md says that a bar "in which a player rests" gets no
   tempo. Taken at its strictest, one eighth rest would do, and an accompanying part would hardly
   ever be judged. Here a player rests in a bar when half of it or more is rest.
-- **Do players 3% apart stay together?** Here they do, since a gap has to exceed 4% of a passage,
-  though after ten minutes alone they'd be 18 s apart. The report could also compare whole movements.
 - **Should one pitch be timed by its rests?** Here a part such as C C C rest, C C C rest is `held`,
   since the alignment can't tell a short rest from the gaps between the notes. Timing it would take
   matching each bow stroke to a written note.
@@ -22,7 +20,7 @@
 2. Time never runs backward, in my recording or in the score.
 3. The score jumps only where a repeat is marked, and then over exactly that repeat.
 4. A bar in which I rest, or which my recording matches poorly, gets no tempo.
-5. I'm never said to drift in a bar where I have no tempo, or from someone who has my tempo.
+5. I'm never said to drift over bars where I have no tempo, or from someone who has my tempos.
 
 ## Other rules
 - A bar is `poor` if more than a tenth of its notes weren't heard, or more than a tenth of its frames
@@ -61,6 +59,10 @@
 - A passage is up to eight bars in which one player is over 2% faster than another in each. Their gap
   has to exceed 4% of the time by 0.1 s and a frame of each recording. Passages are ranked by how far
   it exceeds the 4%, and don't overlap. A frame is the median step between a recording's times.
+- Two players also drift if both have a tempo in over eight bars, and their times over all of those
+  differ by at least a second, and by over 2% of the slower one's. Only the pair with the largest gap
+  is given, after the repeats and before the passages. A tie goes to the earliest part that's ahead,
+  and then the earliest that's behind. `--passages` doesn't affect it.
 - `--same-pace` matches players in pairs, by their median ratio in the bars that both have a tempo
   in. Pairs with many such bars and a steady ratio come first, and then all meet at their mean pace.
   Drift is then judged on the scaled tempos, so two who seldom play together may be left unmatched.

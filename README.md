@@ -1,7 +1,8 @@
 # Where Our Tempos Differ
 
 `tempos` aligns four separately recorded string parts with their score. It prints each player's
-tempo by bar, and the passages in which they would have drifted apart.
+tempo by bar, the passages in which they would have drifted apart, and the two who would part the
+furthest over the whole piece.
 
 ## Try it
 The demo makes up four players' recordings of a minuet.
@@ -83,8 +84,8 @@ with one comma or space between them, are the quickest to read. To time five suc
     time PROGRAM=tmp/tempos bench/run.sh tmp/load > /dev/null
 
 ## What's proved, and what isn't
-The claims to read are on `judge.judge`, `align.align` and `drift.passages`. src/optimum.stet
-defines the cheapest path, and src/matching.stet a poor match. The proofs take the score and the
+The claims to read are on `judge.judge`, `align.align`, `drift.passages` and `lead.widest`.
+src/optimum.stet defines the cheapest path, and src/matching.stet a poor match. The proofs take the score and the
 strengths as they were read, and stop before anything is put into words.
 
 Proved:
@@ -110,6 +111,10 @@ Proved:
   and the one who's ahead is faster. The gap is exactly the sum of their differences. Each passage
   meets the rule in NOTES.md, the worst comes first, and none overlap. One that meets the rule is
   only left out if it overlaps one that's at least as bad.
+- **The drift over the whole piece is the widest one.** A pair is found exactly if some pair meets
+  the rule in NOTES.md, and it's the one with the largest gap, or the earliest on a tie. Its gap and
+  its count of bars cover just the bars in which both have a tempo. Two whose times are the same in
+  all of those, after any scaling by `--same-pace`, are never that pair.
 
 Checked on every run:
 - The stretch that a bar is timed over doesn't end before it begins.
@@ -126,5 +131,5 @@ Only tested:
   Where repeated notes and rests mix, up to three good bars in a hundred were called `poor`.
 - Which bars are `held`, `unclear` or a `stop`, and who is said to take or skip a repeat.
 - How `--same-pace` scales the tempos.
-- Each file goes to its own part, and the report prints the costs, verdicts and passages it's given.
+- Each file goes to its own part, and the report prints the costs, verdicts and drifts it's given.
 - Outside the alignment, no input causes a panic.

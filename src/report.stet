@@ -3,6 +3,7 @@ import sorted
 import unicode { Align }
 import ./drift { Passage }
 import ./judge { Judged, Verdict }
+import ./lead
 import ./route { Detour, Route }
 import ./score { Bar, Score, tempo }
 
@@ -56,7 +57,7 @@ fn Findings.bar_table(self, passages: [Passage]) -> Text {
     }
 }
 
-fn seconds(micros: Int) -> Text { "{(F64(micros) / 1e6).to_fixed(2)} s" }
+fn seconds(micros: i128) -> Text { "{(F64(micros) / 1e6).to_fixed(2)} s" }
 
 table explanation(verdict: Verdict) -> Str {
   :timed(_) => "the bar has a tempo"
@@ -107,6 +108,7 @@ fn Findings.player_table(self) -> Text {
 fn Findings.agenda(self, passages: [Passage], max_passages: Size) -> Text {
   var text = ""
   for detour in @route.detours { text.add(@repeat_dispute(detour) else "") }
+  text.add(@long_drift() else "")
   for rank, passage in passages.first_items(max_passages) {
     text.add("{rank + 1}. {@describe(passage)}")
   }
@@ -154,6 +156,12 @@ fn shows_take(verdicts: [Verdict], detour: Detour) -> Bool {
   }
 
   second_time.any(verdict => verdict is :timed(_)) and 2 * matched > played
+}
+
+fn Findings.long_drift(self) -> Text? {
+  found = try lead.widest(@players, @route.visits.size)
+  (ahead, behind, gap) = (@name(found.ahead), @name(found.behind), seconds(found.gap))
+  "*  Over the {found.bars} bars that both have a tempo in, {ahead} would get {gap} ahead of {behind}.\n"
 }
 
 fn Findings.describe(self, passage: Passage) -> Text {
