@@ -1,19 +1,12 @@
 # Notes
 
 ## Open questions
-- **How much rest silences a bar?** SPEC.md says that a bar "in which a player rests" gets no
-  tempo. Taken at its strictest, one eighth rest would do, and an accompanying part would hardly
-  ever be judged. Here a player rests in a bar when half of it or more is rest.
-- **Should one pitch be timed by its rests?** Here a part such as C C C rest, C C C rest is `held`,
-  since the alignment can't tell a short rest from the gaps between the notes. Timing it would take
-  matching each bow stroke to a written note.
-- **What do missing frames mean?** Here a note begins at its first frame, which is right if only
-  silence was left out. If a dropout hides a downbeat, one bar looks slow and the next fast.
-- **Is a da capo a marked repeat?** Here it isn't. Repeats can't nest or overlap, so a da capo has to
-  be written out as further bars.
-- **Must the whole table be computed?** SPEC.md says that every recorded moment is compared with every
-  score moment, so it is. Leaving out cells that can't be on the cheapest path could give the same
-  answers sooner.
+- **Are missing frames a silence?** Here no note is heard in them, so a recorder that's paused for a
+  page turn gives a `stop`. Otherwise that bar would be reported as dragging.
+- **Is a chord wrong if it has the written note?** Here it isn't, if the note fits. Counting those
+  too caught more bad bars, but cost good players some tempos under a long echo.
+- **Whose tempos are the same with `--same-pace`?** Here it's judged after scaling. Two who seldom
+  play together may be scaled apart, and then be said to drift, though they agreed in those bars.
 
 ## Rules that must always hold
 1. The alignment is the cheapest one, and its cost is exactly the plain version's, in integers.
@@ -23,6 +16,8 @@
 5. I'm never said to drift over bars where I have no tempo, or from someone who has my tempos.
 
 ## Other rules
+- Every cell of the table is computed, even those that can't be on the cheapest path.
+- A player rests in a bar if half of it or more is rest.
 - A bar is `poor` if more than a tenth of its notes weren't heard, or more than a tenth of its frames
   with a clear note have a wrong one, or more than half of all its frames are wrong chords. Plain
   noise is neither right nor wrong.
@@ -33,7 +28,8 @@
 - A bar is timed between the first and the last change of pitch that's heard in it, counting the next
   downbeat. If those span less than half of the bar, or fewer than four frames, it's `held`.
 - The same pitch after a rest only counts as a change after a whole bar of rest, with half a second
-  of silence.
+  of silence. So one pitch isn't timed by its rests, and C C C rest, C C C rest is `held`.
+- A note begins at its first frame, even if frames are missing before it.
 - A bar line beside a poor bar isn't used for timing, and nor is the note after a missed one.
 - A bar that's less than half as fast as the nearest timed bars on both sides is a `stop`, and gets no
   tempo. A long fermata counts as one.
@@ -50,6 +46,7 @@
 - Octaves are ignored, and a note's start and end are rounded to 1/240 of a beat.
 - A repeat is played once or twice. Someone who skips it also skips its first ending. Each time
   through is compared separately.
+- Repeats can't nest or overlap, so a da capo has to be written out as further bars.
 - A player is only said to take a repeat if they have a tempo in its second time through, and
   more than half of the bars that come twice, not counting those that say `rest`, are `poor` neither
   time.

@@ -64,10 +64,14 @@ another order, after the time. Twenty frames a second or more is best.
   side. But one who goes back over more than half of the repeat, such as its only bar, is said to take
   it, and one who takes it with half of its bars poor isn't.
 - **Noise.** It's neither right nor wrong, so a bar that's mostly noise gets a tempo if its notes are
-  heard. Six pitch classes or more count as noise, and so may a chord that's barely above it.
+  heard. Six pitch classes or more count as noise, and so may a chord that's barely above it. A hum
+  on one pitch isn't plain noise: it counts as a note, and can hide a pause or make a bar `poor`.
 - **Wrong chords.** One that has much of the written note, or of a note near it, may pass for that
   note. With chords drawn from all twelve pitch classes, about one bar in seven that they covered 60%
-  of still got a tempo.
+  of still got a tempo. Rarely, the alignment puts a chord inside the neighboring bar, and then that's
+  the one that's `poor`.
+- **Missing frames.** They count as silence, and a note begins at its first frame. So if a dropout
+  hides a downbeat, one bar looks slow, or is a `stop`, and the next looks fast.
 
 ## Speed
 Vector code compares every frame with every moment of the score, and computes every cell of that
@@ -129,7 +133,8 @@ Only tested:
   frames a bar. The tests use simulated players. It hasn't been tried on a real quartet's recordings.
   With a long echo, or notes barely above the noise, a few bars in a thousand were 10% out or more.
   Where repeated notes and rests mix, up to three good bars in a hundred were called `poor`.
-- Which bars are `held`, `unclear` or a `stop`, and who is said to take or skip a repeat.
+- Which bars are `held`, `unclear` or a `stop`, where no note is heard, and who is said to take or
+  skip a repeat.
 - How `--same-pace` scales the tempos.
 - Each file goes to its own part, and the report prints the costs, verdicts and drifts it's given.
 - Outside the alignment, no input causes a panic.
