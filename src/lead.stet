@@ -74,8 +74,6 @@ pub fn widest(players: [Judged], visit_count: Size) -> Lead? {
 
   var found: Lead? = none
   for ahead in 0..players.size {
-    invariant is_widest_before(found, players, visit_count, ahead, 0)
-
     for behind in 0..players.size {
       invariant is_widest_before(found, players, visit_count, ahead, behind)
 

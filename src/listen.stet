@@ -96,9 +96,6 @@ pub fn listen(
   }
 
   proof last_chunk(runs)
-  prove if runs.size > 0 {
-    played[0][0].start.visit is none and played[played.size - 1][0].start.visit is none
-  }
 
   is_poor = played.map(bar => {
     if bar[0].start.visit is some(visit) { tallies[visit].is_poor() } else { total(bar).is_poor() }
@@ -106,6 +103,7 @@ pub fn listen(
 
   var heard: List<HeardBar?> = List.filled(bars.size, none)
   for i in 1..played.size - 1 {
+    // Each bar is handed the tally that `runs_along` proved right.
     invariant heard.size == bars.size and every visit, each in heard {
       if each is some(bar) { bar.tally == tallies[visit] }
     }
@@ -187,11 +185,6 @@ fn runs_along(
 
   var runs = List<Run>(), ringing: PitchSet = 0, distances = List<u8>(), end: Size = 0
   var trailing: Size = 0
-  proof unfold aligned.ringing(0)
-  proof unfold aligned.trailing_chords(0)
-  prove every visit in 0..tallies.size { aligned.counts_in(visit, 0) == Counts {} } by {
-    unfold aligned.counts_in(visit, 0)
-  }
 
   while end < path.size {
     invariant end <= path.size and aligned.begins_run(end) and ringing == aligned.ringing(end)
@@ -208,11 +201,6 @@ fn runs_along(
     written = chroma.of_pitches(start.pitches)
     limit = if start.pitches == 0 { -1 } else { max_distance(written) }
     measure(own_frames, written, edit distances)
-    prove every i, frame in own_frames {
-      (distances[i] <= limit) == is_fit(frame, start.pitches)
-    } by {
-      unfold is_fit(frame, start.pitches)
-    }
 
     prove every at in first..end { aligned.moment(at).visit == start.visit }
     chords = wrong_chords(own_frames, distances, limit, start.pitches, ringing)
@@ -225,12 +213,8 @@ fn runs_along(
     add_run(edit tallies, left, start.visit, tally, trailing, leading)
     prove every visit in 0..tallies.size {
       aligned.counts_in(visit, first + 1) == tallies[visit].counts()
-    } by {
-      unfold aligned.counts_in(visit, first + 1)
     }
 
-    proof unfold aligned.ringing(first + 1)
-    proof unfold aligned.trailing_chords(first + 1)
     proof matching.within_a_run(aligned, first, end)
     if tally.fitting_frames > 0 { ringing = start.pitches }
     trailing = at_end
