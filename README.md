@@ -89,8 +89,8 @@ with one comma or space between them, are the quickest to read. To time five suc
 
 ## What's proved, and what isn't
 The claims to read are on `judge.judge`, `align.align`, `drift.passages` and `lead.widest`.
-src/optimum.stet defines the cheapest path, and src/matching.stet a poor match. The proofs take the score and the
-strengths as they were read, and stop before anything is put into words.
+src/optimum.stet defines the cheapest path, and src/matching.stet a poor match. The proofs take the
+score and the strengths as they were read, and stop before anything is put into words.
 
 Proved:
 - **The cost is exact.** On every table, the vector code returns the same integer cost, and the same
@@ -107,10 +107,11 @@ Proved:
   empty. That's proved of what's handed to the report, with or without `--same-pace`.
 - **A poor match gets no tempo.** A bar only gets one if at least nine tenths of its notes were
   heard along the path, at most a tenth of its frames with a clear note have a wrong one, and at most
-  half of its frames are heard as wrong chords. No such bar is called `poor`. One frame is enough to
-  hear a note, and repeated notes count as one. Each moment has the pitch classes that are written
-  there, but that every note gets its moments is only tested, and so is telling a chord from noise.
-  `--same-pace` gives no bar a tempo that it didn't have.
+  half of its frames are heard as wrong chords, counting those that run on beyond its bar lines. No
+  such bar is called `poor`. One frame is enough to hear a note, and repeated notes count as one. Each
+  moment has the pitch classes that are written there, but that every note gets its moments is only
+  tested, and so is telling a wrong chord from noise or an echo. `--same-pace` gives no bar a tempo
+  that it didn't have.
 - **The passages are the worst ones.** In every bar of a passage, the two players both have a tempo,
   and the one who's ahead is faster. The gap is exactly the sum of their differences. Each passage
   meets the rule in NOTES.md, the worst comes first, and none overlap. One that meets the rule is
