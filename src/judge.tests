@@ -351,14 +351,19 @@ test "a bar that's mostly wrong chords is poor, wherever in its notes they come"
   percent: Most,
 ) {
   verdicts = judge_smudged(smudge, percent)
-  expect verdicts[smudge.bar] is :poor | :held
 
   // Rarely, the alignment puts a lone note's whole chord inside the next bar or the one before.
   // Then that bar is the poor one.
-  if verdicts[smudge.bar] is :held { expect smudge.notes == 1 and verdicts.has(:poor) }
+  expect verdicts[smudge.bar] == :poor
+    or (verdicts[smudge.bar] == :held and smudge.notes == 1 and verdicts.has(:poor))
   for bar, verdict in verdicts {
     if (bar - smudge.bar).abs() > 1 { expect verdict is :timed(_) }
   }
+}
+
+test "a bar gets no tempo if its chord is aligned with a note in the bar before" {
+  smudge = Smudge { seed: 0, bar: 5, notes: 1, size: 2, lead: 0 }
+  expect outline(judge_smudged(smudge, 77)) == "120 120 120 120 poor held 120 120"
 }
 
 test "good playing keeps its tempos in a noisy or an echoing room" {

@@ -1,4 +1,3 @@
-import arrays
 import random
 import ./takes
 
@@ -34,6 +33,11 @@ test "a soft note is heard if it lasts for two frames" {
 
 test "hardly any plain noise passes for a note" {
   var rng = random.new(1)
-  frames = List.filled_by(10_000, _ => chroma.of_strengths(arrays.map([0; 12], _ => rng.float())))
+  frames = List.filled_by(10_000, _ => {
+    var strengths = [0.0; 12]
+    for edit strength in strengths { strength = rng.float() }
+    chroma.of_strengths(strengths)
+  })
+
   expect List.filled_by(frames.size, at => Int(has_note(frames, at))).sum() <= 5
 }
