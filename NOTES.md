@@ -1,19 +1,20 @@
 # Notes
 
 ## Open questions
-- **Are missing frames a silence?** Here no note is heard in them, so a recorder that's paused for a
-  page turn gives a `stop`. Otherwise that bar would be reported as dragging.
-- **Is a chord wrong if it has the written note?** Here it isn't, if the note fits. Counting those
-  too caught more bad bars, but cost good players some tempos under a long echo.
-- **Whose tempos are the same with `--same-pace`?** Here it's judged after scaling. Two who seldom
-  play together may be scaled apart, and then be said to drift, though they agreed in those bars.
+None.
 
 ## Rules that must always hold
-1. The alignment is the cheapest one, and its cost is exactly the plain version's, in integers.
+Without `--takes`, each player's recording is one take of the whole piece.
+
+1. Each take's alignment is the cheapest over its range, and its cost is exactly the plain version's,
+   in integers.
 2. Time never runs backward, in my recording or in the score.
 3. The score jumps only where a repeat is marked, and then over exactly that repeat.
-4. A bar in which I rest, or which my recording matches poorly, gets no tempo.
-5. I'm never said to drift over bars where I have no tempo, or from someone who has my tempos.
+4. A bar in which I rest gets no tempo, and a take gives none to a bar that it matches poorly.
+5. I'm never said to drift over bars where I have no tempo, or from someone who has my tempos. With
+   `--same-pace`, those are the scaled tempos.
+6. Each of my tempos is just what one of my takes gives alone, before any scaling, and I get none for
+   a bar that's in none of them.
 
 ## Other rules
 - Every cell of the table is computed, even those that can't be on the cheapest path.
@@ -23,7 +24,8 @@
   noise is neither right nor wrong.
 - A chord is heard if up to five pitch classes have over half of a frame's sound, and each is over
   half as strong again as any other. It's wrong if it doesn't fit the written note, and that note and
-  the last one heard have at most half of the sound.
+  the last one heard have at most half of the sound. So one that has the written note isn't wrong, if
+  that note fits.
 - Wrong chords that touch a bar line count in both bars, unless they take the place of a missed note.
 - A bar is timed between the first and the last change of pitch that's heard in it, counting the next
   downbeat. If those span less than half of the bar, or fewer than four frames, it's `held`.
@@ -38,7 +40,8 @@
   neighbors' median tempo. Those are the nearest two timed bars on each side, or as many as there are,
   before any is called a stop. With none, it keeps its tempo.
 - Any note or chord ends a silence, even a wrong one. It has to be heard in two frames running,
-  unless one pitch class has a third of the sound. Plain noise and missing frames have no note.
+  unless one pitch class has a third of the sound. Plain noise and missing frames have no note, so a
+  recorder that's paused for a page turn gives a `stop`.
 - Repeated notes count as one. If they go on over a bar line, it's enough to hear them before it.
 - A rest may be too short to hear, so no note is wrong in its last frame.
 - A player needn't count out rests. A bar that's half rest says `rest` even in a skipped repeat.
@@ -49,19 +52,32 @@
 - Repeats can't nest or overlap, so a da capo has to be written out as further bars.
 - A player is only said to take a repeat if they have a tempo in its second time through, and
   more than half of the bars that come twice, not counting those that say `rest`, are `poor` neither
-  time.
+  time. Here `absent` and `unclear` count as `poor`.
 - They're only said to skip it if they have a tempo in its first time through, and one of the next
   four bars that they play isn't poor. If none follow, the last four count. Otherwise the bars that
   the alignment left out say `unclear`.
+- A player whose second time through has both a tempo and `skipped` is named on neither side.
 - A passage is up to eight bars in which one player is over 2% faster than another in each. Their gap
   has to exceed 4% of the time by 0.1 s and a frame of each recording. Passages are ranked by how far
-  it exceeds the 4%, and don't overlap. A frame is the median step between a recording's times.
+  it exceeds the 4%, and don't overlap. A frame is the median step between a recording's times,
+  and a player's is the longest of their takes', used or not.
 - Two players also drift if both have a tempo in over eight bars, and their times over all of those
   differ by at least a second, and by over 2% of the slower one's. Only the pair with the largest gap
   is given, after the repeats and before the passages. A tie goes to the earliest part that's ahead,
   and then the earliest that's behind. `--passages` doesn't affect it.
 - `--same-pace` matches players in pairs, by their median ratio in the bars that both have a tempo
   in. Pairs with many such bars and a steady ratio come first, and then all meet at their mean pace.
-  Drift is then judged on the scaled tempos, so two who seldom play together may be left unmatched.
-- A score may have 250,000 beats and as many bars. A recording may have 4,000,000 frames, and a part
-  as many moments, so that a cost fits in 32 bits.
+  Drift is then judged on the scaled tempos, so two who seldom play together may be scaled apart,
+  and be said to drift though they agreed in those bars.
+- Each take is aligned and judged alone, as if the piece had only its range. So `stop` and `unclear`
+  look only at its own bars.
+- A take can skip a repeat only if its range has all the rows that are left out, and the row before
+  them. If it does so having begun after the repeat's first bar, it doesn't count as having those
+  rows. They're still in its range, so the table shows them.
+- A player's takes are laid over each other from the oldest on. `held`, `poor`, `stop` and `unclear`
+  don't replace a tempo, but `skipped` does, and a still later take doesn't bring that tempo back.
+  A player's cost is the sum of their takes'.
+- An incomplete group is reported first, then a mistake in the score, then the earliest unknown part
+  or wrong bars, and then the earliest take whose file has a mistake.
+- A score may have 250,000 beats and as many bars. A recording may have 4,000,000 frames, and its
+  range as many moments, so that a cost fits in 32 bits.
