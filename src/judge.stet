@@ -11,7 +11,7 @@ import ./optimum
 import ./recording { Recording, Time, max_time }
 import ./route { Detour, Route, goes_on, visit_at }
 import ./score { Bar, Score, rest_between }
-import ./timeline { ScoreMoment }
+import ./timeline { ScoreMoment, Voice }
 
 // With fewer frames than this between two onsets, their rounding would swamp the tempo.
 const min_span_frames = 4
@@ -54,11 +54,11 @@ pub spec fn Judged.keeps_rests(self, score: Score, route: Route, part: Int) -> B
 
 pub type TooManyMoments {}
 
-pub fn judge(score: Score, route: Route, part: Size, take recording: Recording) -> Judged {
-  proved require route.is_of(score) and recording.times_rise()
+pub fn judge(score: Score, route: Route, voice: Voice, take recording: Recording) -> Judged {
+  proved require route.is_of(score) and voice.is_of(score) and recording.times_rise()
 
   // A bar in which the player rests gets no tempo.
-  claim if succeeds { result.keeps_rests(score, route, part) }
+  claim if succeeds { result.keeps_rests(score, route, voice.part) }
 
   // Nor does it get one if the recording matches it poorly, and no other bar is called `poor`.
   claim listen.listen.calls.size <= 1
@@ -89,7 +89,7 @@ pub fn judge(score: Score, route: Route, part: Size, take recording: Recording) 
 
   // Its moments have the pitch classes that are written in this player's part.
   claim before listen.listen(_, _, moments, _, _) {
-    every moment in moments { timeline.is_as_written(score, route, part, moment) }
+    every moment in moments { timeline.is_as_written(score, route, voice.part, moment) }
   }
 
   // That path is a cheapest one between this recording and those moments, and the cost is its own.
@@ -109,7 +109,7 @@ pub fn judge(score: Score, route: Route, part: Size, take recording: Recording) 
     }
   }
 
-  line = timeline.of_part(score, route, part)
+  line = voice.along(score, route)
   spec written = line.moments
   moments = Sounds.of(line.sounds()) else fail TooManyMoments {}
   frame_time = recording.frame_time()
@@ -124,7 +124,7 @@ pub fn judge(score: Score, route: Route, part: Size, take recording: Recording) 
 
   proof only_detours_are_missed(score, route, written, alignment.path, alignment.path.size - 1)
   bars = route.bars(score)
-  rest_ticks = route.visits.map(visit => line.rest_ticks[visit.bar])
+  rest_ticks = route.visits.map(visit => voice.rest_ticks[visit.bar])
   heard = listen.listen(
     Recording { times, frames: take grid.frames },
     bars,

@@ -23,9 +23,13 @@ fn steady(bars: [Int]) -> List<Played> { bars.map(bar => Played { bar, tempo: 12
 
 const all_bars = [0, 1, 2, 3, 4, 5, 6, 7]
 
+fn judge_whole(written: Score, take heard: Recording) -> Judged {
+  judge(written, route.unfold(written), Voice(written, 0), heard)
+}
+
 fn judge_playing(written: Score, bars: [Played], room: Room = Room {}) -> List<Verdict> {
   heard = recording.parse(performer.record(written, 0, bars, room))
-  judge(written, route.unfold(written), 0, heard).verdicts
+  judge_whole(written, heard).verdicts
 }
 
 // A word for each bar, in which a tempo is rounded to the nearest 10.
@@ -130,7 +134,7 @@ test "a page turn is a stop, and a change of tempo isn't" {
 test "a recording of silence, or of one frame, gets no tempo" {
   written = tune_score(1)
   text = each(performer.record(written, 1, steady(all_bars), Room {}), "0 1 0 0 0 0 0 0 0 0 0 0 0")
-  judged = judge(written, route.unfold(written), 0, recording.parse(text))
+  judged = judge_whole(written, recording.parse(text))
   expect judged.verdicts == List.filled(8, Verdict.poor)
 }
 
@@ -275,7 +279,7 @@ test "a player who holds notes through their short rests gets every tempo" {
   room = Room { seed, frames_per_second: each(20.0, 50.0) }
   heard = recording.parse(performer.record(rhythm_score(seed, 0.0, 0.0), 0, steady(all_bars), room))
   written = rhythm_score(seed, 0.0, 0.0, written_share)
-  for verdict in judge(written, route.unfold(written), 0, heard).verdicts {
+  for verdict in judge_whole(written, heard).verdicts {
     expect verdict is :timed(micros) and is_120(micros)
   }
 }
@@ -341,7 +345,7 @@ fn judge_smudged(smudge: Smudge, percent: Int) -> List<Verdict> {
   room = Room { seed: smudge.seed, held_share: 1.0, echo_seconds: 0.01 }
   text = performer.record(tune_score(smudge.seed, played, [smudge.bar]), 0, steady(all_bars), room)
   rewritten = tune_score(smudge.seed, written, [smudge.bar])
-  judge(rewritten, route.unfold(rewritten), 0, recording.parse(text)).verdicts
+  judge_whole(rewritten, recording.parse(text)).verdicts
 }
 
 type Most = Int where 60 <= it <= 85
@@ -381,7 +385,7 @@ test "good playing keeps its tempos in a noisy or an echoing room" {
 // The outline of a clean recording of the first eight bars of the melody in takes.tests.
 fn outline_of(text: Str) -> Text {
   written = score.parse(takes.unison(8, 4))
-  outline(judge(written, route.unfold(written), 0, recording.parse(text)).verdicts)
+  outline(judge_whole(written, recording.parse(text)).verdicts)
 }
 
 // The outline when each of bar 4's notes has this shape, of ten frames.
@@ -418,7 +422,7 @@ fn judge_delayed(
   }
 
   heard = recording.parse(performer.record(score.parse(text), 0, [Played { bar: 0, tempo }], room))
-  judge(written, route.unfold(written), 0, heard).verdicts
+  judge_whole(written, heard).verdicts
 }
 
 type NotePosition = Int where 0 <= it < 31

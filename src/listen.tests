@@ -16,7 +16,7 @@ fn listen_to(written: Str, frames: [Chroma], meter: Int = 4) -> List<HeardBar> {
   }
 
   parsed = score.parse(text)
-  line = timeline.of_part(parsed, route.unfold(parsed), 0)
+  line = timeline.Voice(parsed, 0).along(parsed, route.unfold(parsed))
   grid = Grid { frames, moments: line.sounds(), skips: [] }
   recording = Recording { times: List.filled_by(frames.size, i => i * 100_000), frames }
   listen(recording, parsed.bars, line.moments, align.align(grid).path, 100_000)

@@ -15,6 +15,7 @@ import ./recording { Recording }
 import ./report { Findings }
 import ./route { Route }
 import ./score { Score, part_count }
+import ./timeline { Voice }
 
 // Aligns four separately recorded string parts with their score, and shows the bars where the
 // players would have drifted apart.
@@ -56,7 +57,7 @@ fn judge_file(written: Score, unfolded: Route, part: Size, path: Path) -> Judged
 
   in_pieces = read_in_pieces(path) catch _ { none }
   heard = in_pieces else parse_file(path, text => reader.parse(text))
-  judge.judge(written, unfolded, part, heard) catch _ {
+  judge.judge(written, unfolded, Voice(written, part), heard) catch _ {
     name = written.parts[part].name
     fail Failure { exit_code: 1, message: "{name} has over {grid.max_side.with_commas()} moments" }
   }

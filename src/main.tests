@@ -5,7 +5,6 @@ import /demo/quartet
 import ./grid { Grid }
 import ./plain
 import ./takes { bars, pause, recorded, unison }
-import ./timeline
 
 // Three bars, of which the first is repeated. The cello rests in the second.
 fn short_score() -> Text {
@@ -40,7 +39,7 @@ fn with_quartet(scene: fn()) {
 // The plain version's cost for a player's file, as wide as its column.
 fn plain_cost(part: Size) -> Text {
   written = score.parse(short_score())
-  line = timeline.of_part(written, route.unfold(written), part)
+  line = Voice(written, part).along(written, route.unfold(written))
   frames = recording.parse(read_file("{part}.csv") else "").frames
   "{plain.align(Grid { frames, moments: line.sounds(), skips: line.skips }).cost}".pad_start(14)
 }

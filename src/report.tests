@@ -1,6 +1,7 @@
 import random
 import /demo/performer { Played, Room }
 import ./recording
+import ./timeline { Voice }
 
 // Sixteen bars, of which the first six are repeated. The sixth is the first ending.
 fn repeat_score() -> Score {
@@ -32,7 +33,7 @@ fn report_on(bars: [Int]) -> Text {
     })
 
     text = performer.record(written, 0, played, Room { frames_per_second: 60.0 })
-    judge.judge(written, unfolded, 0, recording.parse(text))
+    judge.judge(written, unfolded, Voice(written, 0), recording.parse(text))
   })
 
   Findings { score: written, route: unfolded, players, is_same_pace: false }.report(5)

@@ -12,11 +12,36 @@ const max_moment_ticks = ticks_per_beat / 4
 // `tick` counts from the start of the bar. `visit` is none before the first bar and after the last.
 pub data ScoreMoment { visit: Size?, tick: Ticks, pitches: PitchSet }
 
-// `rest_ticks` says how long the player rests in each of the score's bars.
-pub data Timeline { moments: List<ScoreMoment>, skips: List<Skip>, rest_ticks: List<Int> }
+pub data Timeline { moments: List<ScoreMoment>, skips: List<Skip> }
 
 // A time within one bar during which the same pitch classes sound.
 data Stretch { start: Ticks, ticks: Ticks, pitches: PitchSet } where ticks > 0
+
+// A part's notes, cut at the bar lines. That takes a pass over the whole score, so all of a
+// player's takes share one. `rest_ticks` says how long they rest in each of the score's bars.
+pub type Voice {
+  pub readonly part: Size,
+  pub readonly rest_ticks: List<Int>,
+  stretches: List<List<Stretch>>,
+}
+
+pub fn Voice.new(score: Score, part: Size) -> Voice {
+  claim result.part == part and result.is_of(score)
+
+  stretches = stretches_by_bar(score.bars, score.parts[part].notes)
+  Voice { part, rest_ticks: stretches.map(bar => rest_in(bar)), stretches }
+}
+
+// It has the part's notes, and a bar's rest is the ticks in which none of them sounds.
+pub spec fn Voice.is_of(self, score: Score) -> Bool {
+  player = score.parts.get(@part) else return false
+  @stretches.size == score.bars.size
+    and @rest_ticks.size == score.bars.size
+    and every i, bar in score.bars {
+      are_stretches(@stretches[i], player.notes, bar, bar.end)
+        and @rest_ticks[i] == rest_between(player.notes, bar.start, bar.end)
+    }
+}
 
 // The position in the route of this moment's visit, counting the silences at the two ends.
 pub spec fn position(route: Route, moments: [ScoreMoment], moment: Int) -> Int {
@@ -52,8 +77,8 @@ pub spec fn leaves_out(
     and position(route, moments, to) == detour.end
 }
 
-pub fn of_part(score: Score, route: Route, part: Size) -> Timeline {
-  proved require route.is_of(score)
+pub fn Voice.along(self, score: Score, route: Route) -> Timeline {
+  proved require @is_of(score) and route.is_of(score)
   claim follow(route, result.moments)
 
   // There's one skip for each repeat, and it leaves out exactly that repeat.
@@ -61,15 +86,8 @@ pub fn of_part(score: Score, route: Route, part: Size) -> Timeline {
     leaves_out(route, result.moments, skip.from, skip.to, route.detours[i])
   }
 
-  // A bar's rest is the ticks in which none of the part's notes sounds.
-  claim result.rest_ticks.size == score.bars.size and every i, bar in score.bars {
-    result.rest_ticks[i] == rest_between(score.parts[part].notes, bar.start, bar.end)
-  }
-
   // Each moment has the pitch classes that are written at its time.
-  claim every moment in result.moments { is_as_written(score, route, part, moment) }
-
-  stretches = stretches_by_bar(score.bars, score.parts[part].notes)
+  claim every moment in result.moments { is_as_written(score, route, @part, moment) }
 
   // A recording has some silence, or tuning, at each end.
   outside = ScoreMoment { visit: none, tick: 0, pitches: 0 }
@@ -85,7 +103,7 @@ pub fn of_part(score: Score, route: Route, part: Size) -> Timeline {
     }
 
     visit_starts.push(moments.size)
-    add_moments(edit moments, index, stretches[visit.bar])
+    add_moments(edit moments, index, @stretches[visit.bar])
   }
 
   visit_starts.push(moments.size)
@@ -96,8 +114,7 @@ pub fn of_part(score: Score, route: Route, part: Size) -> Timeline {
     Skip { from: visit_starts[detour.start] - 1, to: visit_starts[detour.end] }
   })
 
-  rest_ticks = stretches.map(bar => rest_in(bar))
-  Timeline { moments, skips, rest_ticks }
+  Timeline { moments, skips }
 }
 
 pub spec fn is_as_written(score: Score, route: Route, part: Size, moment: ScoreMoment) -> Bool {

@@ -1,13 +1,15 @@
 import ./route
 import ./score
 
-fn timeline_of(text: Str) -> Timeline {
+// Also returns the rest in each bar.
+fn timeline_of(text: Str) -> (Timeline, List<Int>) {
   parsed = score.parse("parts a b c d\n{text}")
-  of_part(parsed, route.unfold(parsed), 0)
+  voice = Voice(parsed, 0)
+  (voice.along(parsed, route.unfold(parsed)), voice.rest_ticks)
 }
 
 test "notes are cut into quarter beats, at bar lines and where they overlap" {
-  timeline = timeline_of("bars 1-2 1\na 1 1.5 3/4 C\na 1 1.875 1/8 D\nb 1 1 2 E")
+  (timeline, rest_ticks) = timeline_of("bars 1-2 1\na 1 1.5 3/4 C\na 1 1.875 1/8 D\nb 1 1 2 E")
   expect timeline.moments.map(moment => (moment.visit, moment.tick, moment.pitches)) == [
     (none, 0, 0),
     (0, 0, 0),
@@ -18,14 +20,14 @@ test "notes are cut into quarter beats, at bar lines and where they overlap" {
     (1, 60, 0),
     (none, 0, 0),
   ]
-  expect timeline.rest_ticks == [120, 180]
+  expect rest_ticks == [120, 180]
 }
 
 // The bars that a player goes through who takes these skips. Each bar has to be one moment.
 fn bars_played(repeats: Str, skips_taken: [Int]) -> Text {
   parsed = score.parse("parts a b c d\nbars 1-6 1\n{repeats}")
   unfolded = route.unfold(parsed)
-  timeline = of_part(parsed, unfolded, 0)
+  timeline = Voice(parsed, 0).along(parsed, unfolded)
 
   var names = "", at = 0
   while at < timeline.moments.size {
@@ -52,7 +54,7 @@ test bars_played {
 }
 
 test "a score without repeats has no skips" {
-  expect timeline_of("bars 1-9 4\na 1 1 36 C").skips.is_empty()
+  expect timeline_of("bars 1-9 4\na 1 1 36 C").0.skips.is_empty()
 }
 
 type Half = Int where 0 <= it < 12
@@ -64,7 +66,7 @@ test "each moment has the pitches that are written there" (notes: List<(Half, Ha
     text.add("a {start / 6 + 1} {start % 6 + 2}/2 {length + 1}/2 {class}\n")
   }
 
-  timeline = timeline_of(text)
+  (timeline, rest_ticks) = timeline_of(text)
   sounds_at = List.filled_by(24, half => {
     sounding = notes.filter(((start, length, _)) => start <= half <= start + length)
     Set.of(sounding.map(note => 1 << note.2)).keys().sum()
@@ -84,7 +86,7 @@ test "each moment has the pitches that are written there" (notes: List<(Half, Ha
     if pitches != 0 { expect own == 2 }
   }
 
-  for bar, ticks in timeline.rest_ticks {
+  for bar, ticks in rest_ticks {
     expect ticks == 120 * sounds_at[bar * 6..][..6].count(pitches => pitches == 0)
   }
 }

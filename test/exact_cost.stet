@@ -43,7 +43,7 @@ fn main() {
     strengths = performer.record(written, part, bars, Room { seed: part, frames_per_second: 50.0 })
     io.save("./{part}.csv", strengths)
 
-    line = timeline.of_part(written, unfolded, part)
+    line = timeline.Voice(written, part).along(written, unfolded)
     grid = Grid {
       frames: recording.parse(strengths).frames,
       moments: line.sounds(),
