@@ -9,7 +9,7 @@ import ./listen { HeardBar }
 import ./matching { Aligned }
 import ./optimum
 import ./recording { Recording, Time, max_time }
-import ./route { Detour, Route, goes_on, visit_at }
+import ./route { Detour, Route, goes_on }
 import ./score { Bar, Score, rest_between }
 import ./timeline { ScoreMoment, Voice }
 
@@ -33,6 +33,7 @@ pub type Verdict =
   | poor            // the recording doesn't match the score here
   | held            // too few changes of pitch were heard to time it
   | stop            // the player seems to have stopped in it
+  | absent          // the take doesn't have this bar
 
 // Has a verdict for each visit of the route. `cost` is the alignment's, and `frame_time` is the
 // usual time from one frame of the recording to the next.
@@ -54,8 +55,9 @@ pub spec fn Judged.keeps_rests(self, score: Score, route: Route, part: Int) -> B
 
 pub type TooManyMoments {}
 
+// `route` is the whole piece's, or just that of a take's range.
 pub fn judge(score: Score, route: Route, voice: Voice, take recording: Recording) -> Judged {
-  proved require route.is_of(score) and voice.is_of(score) and recording.times_rise()
+  proved require route.is_part_of(score) and voice.is_of(score) and recording.times_rise()
 
   // A bar in which the player rests gets no tempo.
   claim if succeeds { result.keeps_rests(score, route, voice.part) }
@@ -76,6 +78,15 @@ pub fn judge(score: Score, route: Route, voice: Voice, take recording: Recording
     every i, verdict in result.verdicts {
       if verdict is :skipped {
         any detour in route.detours { detour.start <= i < detour.end }
+      }
+    }
+  }
+
+  // A take has every bar of its range, but for a repeat that it joins late and then skips.
+  claim if succeeds {
+    every i, verdict in result.verdicts {
+      if verdict is :absent {
+        any detour in route.detours { detour.is_joined_late() and detour.start <= i < detour.end }
       }
     }
   }
@@ -136,11 +147,9 @@ pub fn judge(score: Score, route: Route, voice: Voice, take recording: Recording
   Judged { verdicts: found, cost: alignment.cost, frame_time }
 }
 
-// The position of a moment's bar in the written score. The silences at the ends are just outside
-// it.
-spec fn bar_of(score: Score, route: Route, moments: [ScoreMoment], moment: Int) -> Int {
-  position = timeline.position(route, moments, moment)
-  if position < 0 { -1 } else { visit_at(score, route.visits, position).bar }
+// The position of a moment's bar in the written score. The silences at the ends have none.
+spec fn bar_of(route: Route, moments: [ScoreMoment], moment: Int) -> Size? {
+  route.visits.get(timeline.position(route, moments, moment))?.bar
 }
 
 // Neither time goes backward, and no moment is passed over unless a whole detour is. In the written
@@ -153,17 +162,18 @@ spec fn is_as_marked(
   to: Cell,
 ) -> Bool {
   opaque
-  (left, reached) =
-    (bar_of(score, route, moments, from.moment), bar_of(score, route, moments, to.moment))
+  bars = (bar_of(route, moments, from.moment), bar_of(route, moments, to.moment))
   from.frame <= to.frame <= from.frame + 1
     and from.moment <= to.moment
     and (to.moment <= from.moment + 1 or any detour in route.detours {
       timeline.leaves_out(route, moments, from.moment, to.moment, detour)
     })
-    and (left <= reached <= left + 1 or any repeat in score.repeats {
-      (left + 1 == repeat.end and reached == repeat.first)
-        or (left + 1 == repeat.ending and reached == repeat.end)
-    })
+    and if bars is (some(left), some(reached)) {
+      left <= reached <= left + 1 or any repeat in score.repeats {
+        (left + 1 == repeat.end and reached == repeat.first)
+          or (left + 1 == repeat.ending and reached == repeat.end)
+      }
+    }
 }
 
 // Each list has an item for each visit of the route.
@@ -178,6 +188,7 @@ fn verdicts(bars: [Bar], rest_ticks: [Int], heard: [HeardBar?]) -> List<Verdict>
     if result[i] is :skipped { heard[i] is none }
   }
 
+  claim not result.has(:absent)
   claim every i, bar in bars {
     (result[i] is :rest) == (2 * rest_ticks[i] >= bar.end - bar.start)
   }
@@ -267,20 +278,35 @@ fn TimedBar.has_pause(self, neighbors: [TimedBar]) -> Bool {
 }
 
 // A path has to take or skip each repeat, even through noise, or after the recording has broken
-// off. So a bar only stays `skipped` if the recording bears that out.
+// off. So a bar only stays `skipped` if the recording bears that out. A take that joins the repeat
+// late was only leading into the next section, and says nothing of the bars that it left out.
 fn doubt_skips(verdicts: [Verdict], detours: [Detour]) -> List<Verdict> {
   claim result.size == verdicts.size and every i, verdict in verdicts {
-    result[i] == verdict or (verdict is :skipped and result[i] is :unclear)
+    result[i] == verdict or (verdict is :skipped and means_left_out(result[i], i, detours))
   }
 
-  var is_doubtful = List.filled(verdicts.size, false)
+  var left_out = List.filled(verdicts.size, Verdict.skipped)
   for detour in detours {
-    if not shows_skip(verdicts, detour) { is_doubtful[detour.start..detour.end].fill(true) }
+    if detour.is_joined_late() {
+      left_out[detour.start..detour.end].fill(:absent)
+    } else if not shows_skip(verdicts, detour) {
+      left_out[detour.start..detour.end].fill(:unclear)
+    }
   }
 
-  List.filled_by(verdicts.size, i => {
-    if is_doubtful[i] and verdicts[i] is :skipped { :unclear } else { verdicts[i] }
+  List.filled_by(verdicts.size, i => if verdicts[i] is :skipped {
+    left_out[i]
+  } else {
+    verdicts[i]
   })
+}
+
+// Whether this may be said of a visit that the path left out.
+spec fn means_left_out(verdict: Verdict, visit: Int, detours: [Detour]) -> Bool {
+  verdict is :skipped | :unclear
+    or (verdict is :absent and any detour in detours {
+      detour.is_joined_late() and detour.start <= visit < detour.end
+    })
 }
 
 // Whether the player has a tempo in the first time through, and is heard to go on after the repeat.

@@ -1,7 +1,7 @@
 import random
 import /demo/performer { Played, Room }
 import ./recording
-import ./route
+import ./route { Range }
 import ./score
 import ./takes
 
@@ -483,4 +483,72 @@ test "a page turn is a stop if it's noisy, or if the recorder was paused for it"
   lines = noisy.lines()
   paused = (lines[..85] + lines[100..]).join("\n")
   expect outline_of(each(noisy, paused)) == "120 120 120 stop 120 120 120 120"
+}
+
+// The outline of a take of the rows `start..end`.
+fn outline_of_take(written: Score, start: Size, end: Size, text: Str) -> Text {
+  own = route.unfold(written).within(Range { start, end })
+  outline(judge(written, own, Voice(written, 0), recording.parse(text)).verdicts)
+}
+
+// The rows are the bars 1, 2, 3, 4, 2 again, 3 again, 5, 6, 7 and 8.
+fn take_in_repeat(start: Size, end: Size, bars: [Int]) -> Text {
+  written = tune_score(1, "repeat 2 4 ending 4")
+  outline_of_take(written, start, end, performer.record(written, 0, steady(bars), Room {}))
+}
+
+test take_in_repeat {
+  1, 8, [1, 2, 3, 1, 2, 4, 5] => "120 120 120 120 120 120 120"
+  1, 7, [1, 2, 4]             => "120 120 skipped skipped skipped 120"
+  1, 6, [1, 2]                => "120 120 skipped skipped skipped"
+  4, 7, [1, 2, 4]             => "120 120 120"
+
+  // Here bar 5 begins on the pitch before it, and there's no downbeat after it.
+  1, 7, [1, 2, 3, 1, 2, 4]    => "120 120 120 120 120 held"
+
+  // One that begins after the repeat's first bar may take it, or just lead into what follows.
+  2, 7, [2, 3, 1, 2, 4]       => "120 120 120 120 120"
+  2, 7, [2, 4]                => "120 absent absent absent 120"
+  2, 6, [2]                   => "120 absent absent absent"
+
+  // These lack the row before those that are left out, or the last of them.
+  3, 8, [4, 5]                => "poor poor poor 120 120"
+  0, 5, [0, 1, 2]             => "120 120 120 poor poor"
+}
+
+test "a rest is still a rest in a repeat that a take only leads out of" {
+  written = tune_score(1, "repeat 1 3", rest_bars: [1])
+  text = performer.record(written, 0, steady([2, 3]), Room {})
+  expect outline_of_take(written, 2, 7, text) == "120 absent rest absent 120"
+}
+
+test "a skip is unclear if the take's own bars don't show it" {
+  written = score.parse(takes.unison(8, 4, "repeat 1 2"))
+  slip = takes.bars(1, 2) + takes.bars(3, 3, "xx999")
+  expect outline_of_take(written, 0, 6, takes.recorded(slip + takes.bars(4, 4)))
+    == "120 120 skipped skipped poor 120"
+  expect outline_of_take(written, 0, 5, takes.recorded(slip)) == "120 120 unclear unclear poor"
+}
+
+test "a take is judged just as a piece that had only its bars would be" (
+  seed: Int,
+  ends: [BarPosition; 2],
+  tempos: [Tempo; 8],
+  bad_bar: BarPosition,
+) {
+  (start, end) = (min(ends[0], ends[1]), max(ends[0], ends[1]) + 1)
+  written = rhythm_score(seed, rests: 0.25, repeats: 0.2)
+  var text = "parts a b c d\nbars {start + 1}-{end} 4\n"
+  for note in written.parts[0].notes {
+    (bar, beat) = (note.start / 960, F64(note.start % 960) / 240.0 + 1.0)
+    if start <= bar < end {
+      text.add("a {bar + 1} {beat} {note.end - note.start}/240 {note.pitches.trailing_zeros()}\n")
+    }
+  }
+
+  var bars = List.filled_by(8, bar => Played { bar, tempo: F64(tempos[bar]) })
+  bars[bad_bar].manner = :wrong_notes
+  heard = recording.parse(performer.record(written, 0, bars[start..end], Room { seed }))
+  own = route.unfold(written).within(Range { start, end })
+  expect judge(written, own, Voice(written, 0), heard) == judge_whole(score.parse(text), heard)
 }

@@ -67,6 +67,7 @@ table explanation(verdict: Verdict) -> Str {
   :poor     => "the recording doesn't match the score"
   :held     => "too few changes of pitch were heard to time the bar"
   :stop     => "the player seems to have stopped"
+  :absent   => "none of the player's takes has the bar"
 }
 
 // Explains the words that are in the table.

@@ -8,11 +8,50 @@ pub data Visit { bar: Size, is_second_time: Bool = false }
 // and its second time through.
 pub data Detour { repeat: Repeat, start: Size, end: Size } where start < end
 
+// Whether its route begins after the repeat's first bar, as that of a take may.
+pub fn Detour.is_joined_late(self) -> Bool { @start < @repeat.ending - @repeat.first }
+
 // The visits at which the repeat's first and second times through begin.
 pub fn Detour.first_time(self) -> Size { @start - (@repeat.ending - @repeat.first) }
 pub fn Detour.second_time(self) -> Size { @start + (@repeat.end - @repeat.ending) }
 
 pub data Route { visits: List<Visit>, detours: List<Detour> }
+
+// The visits `start..end` of a route, which are rows of the table.
+pub data Range { start: Size, end: Size } where start < end
+
+// The route as if the piece had only this range. Its positions count from the range's start.
+pub fn Route.within(self, range: Range) -> Route {
+  require range.end <= @visits.size
+  claim result.visits == @visits[range.start..range.end]
+
+  // A repeat can be skipped just if the range has all that's left out, and the row before.
+  claim every own in result.detours {
+    any detour in @detours { own.is_moved(detour, range) }
+  }
+
+  claim every detour in @detours {
+    if range.start <= detour.start - 1 and detour.end <= range.end {
+      any own in result.detours { own.is_moved(detour, range) }
+    }
+  }
+
+  detours = @detours.filter(detour => range.start < detour.start and detour.end <= range.end)
+  Route {
+    visits: @visits[range.start..range.end],
+    detours: detours.map(detour => {
+      Detour { ..detour, start: detour.start - range.start, end: detour.end - range.start }
+    }),
+  }
+}
+
+// It's the detour `whole`, counted from the start of a range that has it.
+spec fn Detour.is_moved(self, whole: Detour, range: Range) -> Bool {
+  @repeat == whole.repeat
+    and 0 < @start == whole.start - range.start
+    and @end == whole.end - range.start
+    and whole.end <= range.end
+}
 
 // The bar of each visit.
 pub fn Route.bars(self, score: Score) -> List<Bar> { @visits.map(visit => score.bars[visit.bar]) }
@@ -70,6 +109,20 @@ pub spec fn Route.is_of(self, score: Score) -> Bool {
       detour.repeat == score.repeats[i]
         and detour.is_in(@visits)
         and visit_at(score, @visits, detour.end) == Visit { bar: detour.repeat.end }
+    }
+}
+
+// It's a stretch of the score's route, and each of its detours is a marked repeat.
+pub spec fn Route.is_part_of(self, score: Score) -> Bool {
+  @visits.size > 0
+    and (every i, visit in @visits {
+      visit.bar < score.bars.size
+        and if @visits.get(i + 1) is some(next) { goes_on(score, visit, next) }
+    })
+    and every detour in @detours {
+      score.repeats.has(detour.repeat)
+        and detour.is_in(@visits)
+        and if @visits.get(detour.end) is some(next) { next == Visit { bar: detour.repeat.end } }
     }
 }
 

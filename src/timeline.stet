@@ -78,7 +78,7 @@ pub spec fn leaves_out(
 }
 
 pub fn Voice.along(self, score: Score, route: Route) -> Timeline {
-  proved require @is_of(score) and route.is_of(score)
+  proved require @is_of(score) and route.is_part_of(score)
   claim follow(route, result.moments)
 
   // There's one skip for each repeat, and it leaves out exactly that repeat.

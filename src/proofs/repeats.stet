@@ -9,7 +9,7 @@ proof fn step_is_as_marked(
   from: Cell,
   to: Cell,
 ) {
-  require route.is_of(score), timeline.follow(route, moments), optimum.is_step(grid, from, to)
+  require route.is_part_of(score), timeline.follow(route, moments), optimum.is_step(grid, from, to)
   require grid.moments.size == moments.size, grid.skips.size == route.detours.size
   require every i, skip in grid.skips {
     timeline.leaves_out(route, moments, skip.from, skip.to, route.detours[i])
