@@ -19,9 +19,7 @@ fn Findings.name(self, player: Size) -> Str { @score.parts[player].name }
 
 fn Findings.bar(self, visit: Size) -> read Bar { @score.bars[@route.visits[visit].bar] }
 
-fn Findings.label(self, visit: Size) -> Text {
-  if @route.visits[visit].is_second_time { "{@bar(visit).name} again" } else { @bar(visit).name }
-}
+fn Findings.label(self, visit: Size) -> Text { @route.visits[visit].label(@score) }
 
 fn Findings.bar_table(self, passages: [Passage]) -> Text {
   var rows: List<List<Text>> = [["bar"] + @score.parts.map(part => part.name) + ["apart"]]

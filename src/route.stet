@@ -4,6 +4,12 @@ import ./score { Bar, Repeat, Score }
 // `bar` is a position in the score's bars.
 pub data Visit { bar: Size, is_second_time: Bool = false }
 
+// What the table calls its row.
+pub fn Visit.label(self, score: Score) -> Text {
+  name = score.bars[@bar].name
+  if @is_second_time { "{name} again" } else { name }
+}
+
 // The visits `start..end` are what a player leaves out by not taking `repeat`: its first ending,
 // and its second time through.
 pub data Detour { repeat: Repeat, start: Size, end: Size } where start < end
@@ -19,6 +25,8 @@ pub data Route { visits: List<Visit>, detours: List<Detour> }
 
 // The visits `start..end` of a route, which are rows of the table.
 pub data Range { start: Size, end: Size } where start < end
+
+pub fn Route.whole(self) -> Range { Range { start: 0, end: @visits.size } }
 
 // The route as if the piece had only this range. Its positions count from the range's start.
 pub fn Route.within(self, range: Range) -> Route {
