@@ -33,7 +33,7 @@ pub type Verdict =
   | poor            // the recording doesn't match the score here
   | held            // too few changes of pitch were heard to time it
   | stop            // the player seems to have stopped in it
-  | absent          // the take doesn't have this bar
+  | absent          // no take has this bar
 
 // Has a verdict for each visit of the route. `cost` is the alignment's, and `frame_time` is the
 // usual time from one frame of the recording to the next.
@@ -52,6 +52,21 @@ pub spec fn Judged.keeps_rests(self, score: Score, route: Route, part: Int) -> B
         == (2 * rest_between(player.notes, bar.start, bar.end) >= bar.end - bar.start)
   }
 }
+
+// What's known of a player before any recording is heard.
+pub fn unrecorded(score: Score, route: Route, voice: Voice) -> Judged {
+  proved require voice.is_of(score)
+  claim result.keeps_rests(score, route, voice.part)
+  claim every verdict in result.verdicts { verdict is :rest | :absent }
+
+  verdicts: List<Verdict> = route.visits.map(visit => {
+    if is_half_rest(score.bars[visit.bar], voice.rest_ticks[visit.bar]) { :rest } else { :absent }
+  })
+
+  Judged { verdicts, cost: 0, frame_time: 0 }
+}
+
+fn is_half_rest(bar: Bar, rest_ticks: Int) -> Bool { 2 * rest_ticks >= bar.ticks() }
 
 pub type TooManyMoments {}
 
@@ -221,7 +236,7 @@ fn verdicts(bars: [Bar], rest_ticks: [Int], heard: [HeardBar?]) -> List<Verdict>
 }
 
 fn verdict(bar: Bar, rest_ticks: Int, heard: HeardBar?) -> Verdict {
-  if 2 * rest_ticks >= bar.ticks() { return :rest }
+  if is_half_rest(bar, rest_ticks) { return :rest }
   played = heard else return :skipped
   if played.tally.is_poor() { return :poor }
 

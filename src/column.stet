@@ -1,0 +1,84 @@
+// Lays a player's takes over each other, to make their column of the table.
+import ./groups { Group }
+import ./judge { Judged, Verdict }
+import ./route { Route }
+import ./score { Score }
+import ./timeline { Voice }
+
+// `judged` is what its recording gives alone, with a verdict for each row of its range.
+pub data Take { group: Group, judged: Judged }
+  where judged.verdicts.size == group.range.end - group.range.start
+
+// For each row that has a tempo, `sources` has the position of the take that it's from.
+pub data Column { judged: Judged, sources: List<Size?> }
+
+// What it says of this player in this row.
+spec fn Take.at(self, part: Int, row: Int) -> Verdict {
+  if @group.part != part { return :absent }
+  @judged.verdicts.get(row - @group.range.start) else :absent
+}
+
+// What these takes make of a row in which the player doesn't rest.
+spec fn outcome(takes: [Take], count: Int, part: Int, row: Int) -> Verdict {
+  claim result is not :rest
+  claim result is :absent or any each in takes { each.at(part, row) == result }
+
+  if count <= 0 or count > takes.size { return :absent }
+  (earlier, latest) = (outcome(takes, count - 1, part, row), takes[count - 1].at(part, row))
+  if latest is :absent | :rest { return earlier }
+  if earlier is :timed(_) and latest is :held | :poor | :stop | :unclear { earlier } else { latest }
+}
+
+// One of the player's takes has this row in its range, and gives it this verdict.
+pub spec fn is_from_a_take(takes: [Take], part: Int, row: Int, verdict: Verdict) -> Bool {
+  any each in takes {
+    each.group.part == part
+      and each.group.range.start <= row < each.group.range.end
+      and each.judged.verdicts.get(row - each.group.range.start) == verdict
+  }
+}
+
+// `takes` are everyone's, oldest first.
+pub fn of_player(score: Score, route: Route, voice: Voice, takes: [Take]) -> Column {
+  proved require voice.is_of(score)
+  claim result.judged.keeps_rests(score, route, voice.part)
+
+  // The latest take that has the row counts, but only `skipped` or a tempo replaces a tempo.
+  claim every row, verdict in result.judged.verdicts {
+    verdict is :rest or verdict == outcome(takes, takes.size, voice.part, row)
+  }
+
+  // No tempo is made up, or moved from another row or another player.
+  claim every row, verdict in result.judged.verdicts {
+    if verdict is :timed(_) { is_from_a_take(takes, voice.part, row, verdict) }
+  }
+
+  var judged = judge.unrecorded(score, route, voice)
+  var sources: List<Size?> = List.filled(route.visits.size, none)
+  for position, each in takes {
+    if each.group.part != voice.part { continue }
+    judged.cost += each.judged.cost
+    judged.frame_time = max(judged.frame_time, each.judged.frame_time)
+    for at, verdict in each.judged.verdicts {
+      row = each.group.range.start + at
+      if not replaces(verdict, judged.verdicts[row]) { continue }
+      judged.verdicts[row] = verdict
+      sources[row] = if verdict is :timed(_) { position } else { none }
+    }
+  }
+
+  Column { judged, sources }
+}
+
+table replaces(later: Verdict, earlier: Verdict) -> Bool {
+  _                                   | :rest     => false
+  :absent or :rest                    | _         => false
+  :held or :poor or :stop or :unclear | :timed(_) => false
+  _                                   | _         => true
+}
+
+// How many tempos it has from the take at this position.
+pub fn Column.used(self, takes: [Take], position: Size) -> Size {
+  range = takes[position].group.range
+  @sources[range.start..range.end].count(source => source == position)
+}
