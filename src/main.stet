@@ -1,12 +1,16 @@
 // tempos SCORE RECORDING RECORDING RECORDING RECORDING
+// tempos SCORE --takes PART BARS RECORDING [PART BARS RECORDING]...
 //
 // Exits with 1 for a mistake in a file, 2 for a wrong option or a file that can't be read, and 3 if
 // output was lost.
 import cli
 import cores
 import io
+import parallel
 import system
+import ./column { Take }
 import ./grid
+import ./groups { Group }
 import ./judge { Judged }
 import ./lines { Mistake }
 import ./pace
@@ -23,10 +27,14 @@ data Options {
   score: cli.File,  // the score's note list
   // each player's pitch-class strengths, in the order of the score's parts
   recordings: List<cli.File>,
+  // each recording comes as PART BARS FILE, oldest first, where BARS is all or FIRST-LAST
+  takes: Bool,
   passages: Size = 5,  // how many passages to describe
   // first bring everyone to one basic tempo, to compare only how they shape the piece
   same_pace: Bool,
-} where recordings.size == part_count, "expected a score and four recordings"
+}
+  where takes or recordings.size == part_count, "expected a score and four recordings",
+    not takes or recordings.size > 0, "--takes needs a part, bars and a file"
 
 Options is cli.Cli { score as "SCORE", recordings as "RECORDING" }
 
@@ -51,14 +59,14 @@ fn read_in_pieces(path: Path) -> Recording? {
   )
 }
 
-fn judge_file(written: Score, unfolded: Route, part: Size, path: Path) -> Judged {
-  proved require unfolded.is_of(written)
-  claim if succeeds { result.keeps_rests(written, unfolded, part) }
+fn judge_file(written: Score, played: Route, voice: Voice, path: Path) -> Judged {
+  proved require played.is_part_of(written) and voice.is_of(written)
+  claim if succeeds { result.keeps_rests(written, played, voice.part) }
 
   in_pieces = read_in_pieces(path) catch _ { none }
   heard = in_pieces else parse_file(path, text => reader.parse(text))
-  judge.judge(written, unfolded, Voice(written, part), heard) catch _ {
-    name = written.parts[part].name
+  judge.judge(written, played, voice, heard) catch _ {
+    name = written.parts[voice.part].name
     fail Failure { exit_code: 1, message: "{name} has over {grid.max_side.with_commas()} moments" }
   }
 }
@@ -70,7 +78,48 @@ fn judge_files(written: Score, unfolded: Route, files: [cli.File]) -> List<Judge
   }
 
   parts: List<Size> = List.filled_by(part_count, part => part)
-  cores.map(parts, part => judge_file(written, unfolded, part, files[part].path()))
+  cores.map(parts, part => judge_file(written, unfolded, Voice(written, part), files[part].path()))
+}
+
+fn judge_take(written: Score, unfolded: Route, voice: Voice, group: Group, path: Path) -> Take {
+  proved require unfolded.is_of(written) and voice.is_of(written) and voice.part == group.part
+
+  Take { group, judged: judge_file(written, unfolded.within(group.range), voice, path) }
+}
+
+fn judge_takes(written: Score, unfolded: Route, voices: [Voice], words: [cli.File]) -> List<Take> {
+  proved require unfolded.is_of(written)
+  proved require every part, voice in voices { voice.part == part and voice.is_of(written) }
+
+  named = groups.parse(written, unfolded, words.map(word => word.text())) catch e {
+    fail Failure { exit_code: 2, message: e.message }
+  }
+
+  positions: List<Size> = List.filled_by(named.size, position => position)
+  cores.map(positions, position => {
+    (group, file) = (named[position], words[(position + 1) * groups.words_per_group - 1])
+    judge_take(written, unfolded, voices[group.part], group, file.path())
+  })
+}
+
+fn find(options: Options) -> Findings {
+  if options.takes {
+    groups.check_complete(options.recordings.map(word => word.text())) catch e {
+      fail Failure { exit_code: 2, message: e.message }
+    }
+  }
+
+  written = parse_file(options.score.path(), text => score.parse(text))
+  unfolded = route.unfold(written)
+  if not options.takes {
+    players = judge_files(written, unfolded, options.recordings)
+    return Findings { score: written, route: unfolded, players }
+  }
+
+  voices = parallel.filled_by(part_count, part => Voice(written, part))
+  takes = judge_takes(written, unfolded, voices, options.recordings)
+  columns = voices.map(voice => column.of_player(written, unfolded, voice, takes))
+  Findings { score: written, route: unfolded, players: columns.map(each => each.judged), takes }
 }
 
 fn run(options: Options) {
@@ -81,22 +130,16 @@ fn run(options: Options) {
     }
   }
 
-  written = parse_file(options.score.path(), text => score.parse(text))
-  unfolded = route.unfold(written)
-  var players = judge_files(written, unfolded, options.recordings)
+  var found = find(options)
   if options.same_pace {
-    players = pace.equalize(players) catch _ {
+    found.players = pace.equalize(found.players) catch _ {
       fail Failure { exit_code: 1, message: "the tempos are too far apart for --same-pace" }
     }
+
+    found.is_same_pace = true
   }
 
-  text = Findings {
-    score: written,
-    route: unfolded,
-    players,
-    is_same_pace: options.same_pace,
-  }.report(options.passages)
-
+  text = found.report(options.passages)
   io.with_stdout(add => add(text)) catch e {
     fail Failure { exit_code: 3, message: "the output is incomplete: {e}" }
   }

@@ -503,3 +503,49 @@ test "the widest drift is given after the repeats and before the passages" with 
     expected,
   )
 }
+
+// Runs the tool on a score, with each recording written to its name.
+fn run_takes(written: Str, recordings: [(Str, Text)], arguments: Str) -> CommandResult {
+  var outcome = CommandResult {}
+  scenarios.run(main, autostart: false, files: [("score", written.bytes)], () => {
+    for (name, text) in recordings { write_file(name, text) }
+    outcome = run_command("score --takes {arguments}")
+  })
+
+  outcome
+}
+
+test "rows outside every take are left out, and so are their words" with scenarios {
+  // The others only rest in bar 1.
+  var written = "parts v1 v2 va vc\nbars 1-6 4\n{takes.part_lines("v1", 1, 6, 4)}"
+  for part in ["v2", "va", "vc"] { written.add(takes.part_lines(part, 2, 6, 4)) }
+  recordings = [
+    ("a", recorded(bars(2, 3))),
+    ("b", recorded(bars(5, 5))),
+    ("c", recorded(bars(5, 5, "xxxx"))),
+  ]
+  expected = """
+    Tempo in beats a minute
+    bar   v1      v2      va      vc   apart
+    2    120  absent  absent  absent
+    3    120  absent  absent  absent
+    5    120  absent  absent     150  0.40 s  < 1
+      apart: the time from the first player to finish the bar to the last
+      <: they would drift apart here, and the worst passage is 1
+      absent: none of the player's takes has the bar
+
+    """
+  expect run_takes(written, recordings, "v1 5-5 b vc 5-5 c v1 2-3 a").stdout.starts_with(expected)
+}
+
+test "a wrong group is named before any recording is read" with scenarios {
+  (arguments, message) = each(
+    ("", "--takes needs a part, bars and a file (see --help)"),
+    ("v1 all missing v2 1-2", "the take `v2 1-2` needs a part, bars and a file"),
+    ("v1 all missing v3 1-2 missing", "the score has no part v3"),
+    ("v1 all missing v2 1-9 missing", "in `1-9`, the table has no bar `9`"),
+    ("v1 all missing v2 '1 again-2' missing", "the bars `1 again-2` run backward"),
+  )
+  expect run_takes(unison(4, 4, "repeat 1 2"), [], arguments)
+    == CommandResult { exit_code: 2, stderr: "tempos: {message}\n" }
+}

@@ -1,18 +1,40 @@
 // Puts the findings into words and tables.
 import sorted
 import unicode { Align }
+import ./column { Take }
 import ./drift { Passage }
 import ./judge { Judged, Verdict }
 import ./lead
 import ./route { Detour, Route }
 import ./score { Bar, Score, tempo }
 
-// `players` is in the order of the score's parts.
-pub data Findings { score: Score, route: Route, players: List<Judged>, is_same_pace: Bool }
+pub data Findings {
+  score: Score,
+  route: Route,
+  players: List<Judged>,   // in the order of the score's parts
+  takes: List<Take> = [],  // none without --takes
+  is_same_pace: Bool = false,
+}
 
 pub fn Findings.report(self, max_passages: Size) -> Text {
   passages = drift.passages(@players, @route.visits.size)
-  [@bar_table(passages) + @legend(), @player_table(), @agenda(passages, max_passages)].join("\n")
+  shown = @shown_visits()
+  [
+    @bar_table(shown, passages) + @legend(shown),
+    @player_table(),
+    @agenda(passages, max_passages),
+  ].join("\n")
+}
+
+// Those that are outside every take's range are left out.
+fn Findings.shown_visits(self) -> List<Size> {
+  var is_shown = List.filled(@route.visits.size, @takes.is_empty())
+  for each in @takes {
+    is_shown[each.group.range.start..each.group.range.end].fill(true)
+  }
+
+  visits: List<Size> = List.filled_by(is_shown.size, visit => visit)
+  visits.filter(visit => is_shown[visit])
 }
 
 fn Findings.name(self, player: Size) -> Str { @score.parts[player].name }
@@ -21,9 +43,12 @@ fn Findings.bar(self, visit: Size) -> read Bar { @score.bars[@route.visits[visit
 
 fn Findings.label(self, visit: Size) -> Text { @route.visits[visit].label(@score) }
 
-fn Findings.bar_table(self, passages: [Passage]) -> Text {
+fn Findings.bar_table(self, shown: [Size], passages: [Passage]) -> Text {
+  var ranks: List<Int?> = List.filled(@route.visits.size, none)
+  for rank, passage in passages { ranks[passage.start..passage.end].fill(rank + 1) }
+
   var rows: List<List<Text>> = [["bar"] + @score.parts.map(part => part.name) + ["apart"]]
-  for visit in 0..@route.visits.size {
+  for visit in shown {
     var row: List<Text> = [@label(visit)]
     for player in @players {
       verdict = player.verdicts[visit]
@@ -37,11 +62,8 @@ fn Findings.bar_table(self, passages: [Passage]) -> Text {
     }
 
     if drift.bar_gap(@players, visit) is some(gap) { row.push(seconds(gap)) }
+    if ranks[visit] is some(rank) { row.push("< {rank}") }
     rows.push(row)
-  }
-
-  for rank, passage in passages {
-    for visit in passage.start..passage.end { rows[visit + 1].push("< {rank + 1}") }
   }
 
   scaling = if @is_same_pace { ", after bringing everyone to one basic tempo" } else { "" }
@@ -69,10 +91,10 @@ table explanation(verdict: Verdict) -> Str {
 }
 
 // Explains the words that are in the table.
-fn Findings.legend(self) -> Text {
+fn Findings.legend(self, shown: [Size]) -> Text {
   var text = ""
-  for verdict in [Verdict.rest, :skipped, :unclear, :held, :poor, :stop] {
-    if @players.any(player => player.verdicts.has(verdict)) {
+  for verdict in [Verdict.rest, :skipped, :unclear, :held, :poor, :stop, :absent] {
+    if @players.any(player => shown.any(visit => player.verdicts[visit] == verdict)) {
       text.add("  {verdict}: {explanation(verdict)}\n")
     }
   }
