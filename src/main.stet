@@ -87,6 +87,8 @@ fn judge_take(written: Score, unfolded: Route, voice: Voice, group: Group, path:
   Take { group, judged: judge_file(written, unfolded.within(group.range), voice, path) }
 }
 
+type Outcome = judged(Take) | failed(Failure)
+
 fn judge_takes(written: Score, unfolded: Route, voices: [Voice], words: [cli.File]) -> List<Take> {
   proved require unfolded.is_of(written)
   proved require every part, voice in voices { voice.part == part and voice.is_of(written) }
@@ -95,10 +97,19 @@ fn judge_takes(written: Score, unfolded: Route, voices: [Voice], words: [cli.Fil
     fail Failure { exit_code: 2, message: e.message }
   }
 
+  // A failure that left the map would cancel the earlier takes, and their mistakes have to come
+  // first.
   positions: List<Size> = List.filled_by(named.size, position => position)
-  cores.map(positions, position => {
+  outcomes = cores.map(positions, position => {
     (group, file) = (named[position], words[(position + 1) * groups.words_per_group - 1])
-    judge_take(written, unfolded, voices[group.part], group, file.path())
+    Outcome.judged(judge_take(written, unfolded, voices[group.part], group, file.path())) catch e {
+      Outcome.failed(e)
+    }
+  })
+
+  outcomes.map(outcome => match outcome {
+    :judged(found) => found
+    :failed(e) => fail e
   })
 }
 

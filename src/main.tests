@@ -549,3 +549,16 @@ test "a wrong group is named before any recording is read" with scenarios {
   expect run_takes(unison(4, 4, "repeat 1 2"), [], arguments)
     == CommandResult { exit_code: 2, stderr: "tempos: {message}\n" }
 }
+
+test "a mistake in a file is reported for the earliest take that has one" with scenarios {
+  good = recorded(bars(1, 4))
+  recordings = [("good", good), ("late", recorded(pause(5000)) + "1\n"), ("early", "1\n")]
+  expect run_takes(unison(4, 4), recordings, "v1 all good vc 1-2 late v1 all early v2 all missing")
+    == CommandResult {
+      exit_code: 1,
+      stderr: "tempos: late:5011: expected a time and twelve strengths\n",
+    }
+
+  expect run_takes(unison(4, 4), recordings, "v1 all good vc 1-2 missing v1 all early")
+    == CommandResult { exit_code: 2, stderr: "tempos: missing: no such file or folder\n" }
+}

@@ -67,5 +67,12 @@ expect_text err 'score:1: expected a time and twelve strengths'
 expect_exit 2 "$PROGRAM" score fast fast missing fast
 expect_text err 'no such file or folder'
 
+expect_exit 0 "$PROGRAM" score --takes v1 all fast va 1-1 slow
+expect_text out '1    120  absent  100  absent'
+
+# The earliest take's mistake is the one that's reported, even if a later one's is found first.
+{ sleep 1; echo 1; } | expect_exit 1 "$PROGRAM" score --takes v2 all /dev/stdin v1 all missing
+expect_text err '/dev/stdin:1: expected a time and twelve strengths'
+
 expect_exit 0 "$PROGRAM" --help
 expect_text out usage
