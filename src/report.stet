@@ -154,6 +154,9 @@ fn Findings.repeat_dispute(self, detour: Detour) -> Text? {
   var takers = List<Str>(), skippers = List<Str>()
   for index, player in @players {
     second_time = player.verdicts[detour.second_time()..detour.end]
+
+    // Their takes disagree.
+    if second_time.has(:skipped) and second_time.any(verdict => verdict is :timed(_)) { continue }
     if shows_take(player.verdicts, detour) { takers.push(@name(index)) }
     if second_time.has(:skipped) { skippers.push(@name(index)) }
   }
@@ -173,11 +176,13 @@ fn shows_take(verdicts: [Verdict], detour: Detour) -> Bool {
   for at, again in second_time {
     if again is :rest { continue }
     played += 1
-    if first_time[at] is not :poor and again is not :poor { matched += 1 }
+    if not counts_as_poor(first_time[at]) and not counts_as_poor(again) { matched += 1 }
   }
 
   second_time.any(verdict => verdict is :timed(_)) and 2 * matched > played
 }
+
+fn counts_as_poor(verdict: Verdict) -> Bool { verdict is :poor | :absent | :unclear }
 
 fn Findings.long_drift(self) -> Text? {
   found = try lead.widest(@players, @route.visits.size)

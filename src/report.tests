@@ -79,17 +79,23 @@ test "wherever a player goes back or pauses in a repeat, they're only a taker if
   expect report.contains("taken by a, c") == takes
 }
 
-// Each bar is t for timed, or the first letter of its word. The repeat's first ending is whatever
-// `first_time` has beyond the size of `second_time`.
-fn is_taker(first_time: Str, second_time: Str) -> Bool {
-  verdicts = "{first_time}{second_time}".char_list().map(letter => match letter {
+// Each bar is t for timed, a dash for skipped, or the first letter of its word.
+fn verdicts_of(letters: Str) -> List<Verdict> {
+  letters.char_list().map(letter => match letter {
     't' => Verdict.timed(1_000_000)
     'r' => Verdict.rest
     'h' => Verdict.held
     's' => Verdict.stop
+    'a' => Verdict.absent
+    'u' => Verdict.unclear
+    '-' => Verdict.skipped
     else => Verdict.poor
   })
+}
 
+// The repeat's first ending is whatever `first_time` has beyond the size of `second_time`.
+fn is_taker(first_time: Str, second_time: Str) -> Bool {
+  verdicts = verdicts_of("{first_time}{second_time}")
   repeat = score.Repeat { first: 0, ending: second_time.size, end: first_time.size }
   shows_take(verdicts, Detour { repeat, start: repeat.ending, end: verdicts.size })
 }
@@ -106,6 +112,30 @@ test is_taker {
   "rr", "rr"      => false
   "tttppp", "ttp" => true
   "ttpttt", "ptt" => false
+  "attt", "tttt"  => true
+  "aatt", "tttt"  => false
+  "tttt", "ttaa"  => false
+  "tttt", "ttuu"  => false
+}
+
+// What's said of a repeat that a takes and b skips, given c's second time through.
+fn dispute(second_time: Str) -> Text? {
+  written = score.parse("parts a b c d\nbars 1-3 4\nrepeat 1 3")
+  players = ["ttt", "---", second_time].map(letters => {
+    Judged { verdicts: verdicts_of("ttt{letters}"), cost: 0, frame_time: 0 }
+  })
+
+  unfolded = route.unfold(written)
+  line = Findings { score: written, route: unfolded, players }.repeat_dispute(unfolded.detours[0])
+  try (try line).trim().cut_text("taken by ").1
+}
+
+test dispute {
+  "tta" => "a, c, and skipped by b."
+  "-p-" => "a, and skipped by b, c."
+  "tt-" => "a, and skipped by b."
+  "t--" => "a, and skipped by b."
+  "aaa" => "a, and skipped by b."
 }
 
 // The report on players whose bars take these many milliseconds, where 0 is a rest.
