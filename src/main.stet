@@ -130,7 +130,14 @@ fn find(options: Options) -> Findings {
   voices = parallel.filled_by(part_count, part => Voice(written, part))
   takes = judge_takes(written, unfolded, voices, options.recordings)
   columns = voices.map(voice => column.of_player(written, unfolded, voice, takes))
-  Findings { score: written, route: unfolded, players: columns.map(each => each.judged), takes }
+  used = List.filled_by(takes.size, at => columns[takes[at].group.part].used(takes, at))
+  Findings {
+    score: written,
+    route: unfolded,
+    players: columns.map(each => each.judged),
+    takes,
+    used,
+  }
 }
 
 fn run(options: Options) {

@@ -4,7 +4,7 @@ import /demo/performer { Played, Room }
 import /demo/quartet
 import ./grid { Grid }
 import ./plain
-import ./takes { bars, pause, recorded, unison }
+import ./takes { bars, notes, pause, recorded, unison, unison_of, without_lines }
 
 // Three bars, of which the first is repeated. The cello rests in the second.
 fn short_score() -> Text {
@@ -561,4 +561,139 @@ test "a mistake in a file is reported for the earliest take that has one" with s
 
   expect run_takes(unison(4, 4), recordings, "v1 all good vc 1-2 missing v1 all early")
     == CommandResult { exit_code: 2, stderr: "tempos: missing: no such file or folder\n" }
+}
+
+test "a file's name can't break the table of takes, or its warning" with scenarios {
+  output = run_takes(unison(4, 4), [("a\nb", recorded(""))], "v1 all 'a\nb'").stdout
+  expect output.contains("\na\u{fffd}b   v1 ")
+    and output.contains("\nLittle of a\u{fffd}b matches.")
+}
+
+test "takes of the same few bars are compared" with scenarios {
+  written = unison_of("4315 4351 0435 0413 4343 1540 5050 1240 5041 5405 1423 4253")
+  recordings = [
+    ("a.csv", recorded(notes("4343154050501240", 5))),
+    ("b.csv", recorded(notes("4343", 5) + notes("15405050", 4) + notes("1240", 5))),
+  ]
+  arguments = "v1 5-8 a.csv v2 5-8 b.csv va 5-8 a.csv vc 5-8 a.csv"
+  expected = """
+    Tempo in beats a minute
+    bar   v1   v2   va   vc   apart
+    5    120  120  120  120  0.00 s
+    6    120  150  120  120  0.40 s  < 1
+    7    120  150  120  120  0.40 s  < 1
+    8    120  120  120  120  0.00 s
+      apart: the time from the first player to finish the bar to the last
+      <: they would drift apart here, and the worst passage is 1
+
+    player  median tempo  timed bars  poor bars  alignment cost
+    v1               120           4          0            5630
+    v2               135           4          0            5118
+    va               120           4          0            5630
+    vc               120           4          0            5630
+
+    take   player  timed bars  used  poor bars  alignment cost
+    a.csv  v1               4     4          0            5630
+    b.csv  v2               4     4          0            5118
+    a.csv  va               4     4          0            5630
+    a.csv  vc               4     4          0            5630
+
+    Worth discussing
+    1. In bars 6 to 7, v2 would get 0.80 s ahead of v1.
+       Tempos: v1 120, v2 150, va 120, vc 120
+
+    """
+  expect run_takes(written, recordings, arguments) == CommandResult { stdout: expected }
+}
+
+test "a later take replaces a tempo, but not with a poor bar" with scenarios {
+  written = unison_of("1404 1205 3232 0521 0424 5015 1243 1310 5213")
+  recordings = [
+    ("mon.csv", recorded(notes("140412059898", 5) + notes("052104245015", 4))),
+    ("v2.csv", recorded(notes("140412053232052104245015124313105213", 5))),
+    ("tue.csv", recorded(notes("32326b87", 5))),
+    ("wed.csv", recorded(notes("50151243", 8) + notes("13105213", 10), 50)),
+  ]
+  arguments = "v1 1-6 mon.csv v2 all v2.csv v1 3-4 tue.csv v1 6-9 wed.csv"
+  expected = """
+    Tempo in beats a minute
+    bar   v1   v2      va      vc   apart
+    1    120  120  absent  absent  0.00 s
+    2    120  120  absent  absent  0.00 s
+    3    120  120  absent  absent  0.00 s
+    4    150  120  absent  absent  0.40 s  < 1
+    5    150  120  absent  absent  0.40 s  < 1
+    6    150  120  absent  absent  0.40 s  < 1
+    7    150  120  absent  absent  0.40 s  < 1
+    8    120  120  absent  absent  0.00 s
+    9    120  120  absent  absent  0.00 s
+      apart: the time from the first player to finish the bar to the last
+      <: they would drift apart here, and the worst passage is 1
+      absent: none of the player's takes has the bar
+
+    player  median tempo  timed bars  poor bars  alignment cost
+    v1               120           9          0           27085
+    v2               120           9          0           12030
+    va              none           0          0               0
+    vc              none           0          0               0
+
+    take     player  timed bars  used  poor bars  alignment cost
+    mon.csv  v1               5     4          1           10846
+    v2.csv   v2               9     9          0           12030
+    tue.csv  v1               1     1          1            6513
+    wed.csv  v1               4     4          0            9726
+
+    Worth discussing
+    *  Over the 9 bars that both have a tempo in, v1 would get 1.60 s ahead of v2.
+    1. In bars 4 to 7, v1 would get 1.60 s ahead of v2.
+       Tempos: v1 150, v2 120
+
+    """
+  expect run_takes(written, recordings, arguments) == CommandResult { stdout: expected }
+}
+
+test "a stop and a held bar don't replace a tempo, and a wrong take gets a warning" with scenarios {
+  written = without_lines(unison_of("3152 0201 5240 1414 0523 5412"), ["v1 4 "]) + "v1 4 1 4 61\n"
+  recordings = [
+    ("first.csv", recorded(notes("315202015240", 5) + notes("1", 20) + notes("05235412", 5))),
+    ("second.csv", recorded(notes("315202", 6) + pause(20) + notes("015240", 6) + notes("1", 24))),
+    ("v2.csv", recorded(notes("315202015240141405235412", 5))),
+    ("other.csv", recorded(notes("6867b8a67a7a", 5))),
+  ]
+  arguments = "v1 all first.csv v1 1-4 second.csv v2 all v2.csv va 2-4 other.csv"
+  expected = """
+    Tempo in beats a minute
+    bar   v1   v2      va      vc   apart
+    1    100  120  absent  absent  0.40 s  < 1
+    2    120  120    poor  absent  0.00 s
+    3    100  120    poor  absent  0.40 s  < 2
+    4    120  120    poor  absent  0.00 s
+    5    120  120  absent  absent  0.00 s
+    6    120  120  absent  absent  0.00 s
+      apart: the time from the first player to finish the bar to the last
+      <: they would drift apart here, and the worst passage is 1
+      poor: the recording doesn't match the score
+      absent: none of the player's takes has the bar
+
+    player  median tempo  timed bars  poor bars  alignment cost
+    v1               120           6          0           16704
+    v2               120           6          0            8190
+    va              none           0          3           14587
+    vc              none           0          0               0
+
+    take        player  timed bars  used  poor bars  alignment cost
+    first.csv   v1               6     4          0            8190
+    second.csv  v1               2     2          0            8514
+    v2.csv      v2               6     6          0            8190
+    other.csv   va               0     0          3           14587
+    Little of other.csv matches. Are its part and bars right?
+
+    Worth discussing
+    1. In bar 1, v2 would get 0.40 s ahead of v1.
+       Tempos: v1 100, v2 120
+    2. In bar 3, v2 would get 0.40 s ahead of v1.
+       Tempos: v1 100, v2 120
+
+    """
+  expect run_takes(written, recordings, arguments) == CommandResult { stdout: expected }
 }

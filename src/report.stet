@@ -1,4 +1,5 @@
 // Puts the findings into words and tables.
+import printf
 import sorted
 import unicode { Align }
 import ./column { Take }
@@ -13,17 +14,17 @@ pub data Findings {
   route: Route,
   players: List<Judged>,   // in the order of the score's parts
   takes: List<Take> = [],  // none without --takes
+  used: List<Size> = [],   // how many of each take's tempos are in its player's column
   is_same_pace: Bool = false,
 }
 
 pub fn Findings.report(self, max_passages: Size) -> Text {
   passages = drift.passages(@players, @route.visits.size)
   shown = @shown_visits()
-  [
-    @bar_table(shown, passages) + @legend(shown),
-    @player_table(),
-    @agenda(passages, max_passages),
-  ].join("\n")
+  var sections: List<Text> = [@bar_table(shown, passages) + @legend(shown), @player_table()]
+  if not @takes.is_empty() { sections.push(@take_table()) }
+  sections.push(@agenda(passages, max_passages))
+  sections.join("\n")
 }
 
 // Those that are outside every take's range are left out.
@@ -116,7 +117,7 @@ fn Findings.player_table(self) -> Text {
     median = sorted.quantiles(tempos, [0.5]).map(found => found[0].to_fixed(0)) else "none"
     poor_count = player.verdicts.count(verdict => verdict is :poor)
     rows.push([@name(index), median, "{tempos.size}", "{poor_count}", "{player.cost}"])
-    if poor_count > tempos.size {
+    if @takes.is_empty() and poor_count > tempos.size {
       warnings.add(
         "Little of {@name(index)}'s recording matches. Are the files in the order of the parts?\n"
       )
@@ -124,6 +125,31 @@ fn Findings.player_table(self) -> Text {
   }
 
   unicode.format_table(rows, [:left, :right, :right, :right, :right]) + warnings
+}
+
+fn Findings.take_table(self) -> Text {
+  var rows: List<List<Text>> = [
+    ["take", "player", "timed bars", "used", "poor bars", "alignment cost"],
+  ]
+  var warnings = ""
+  for position, each in @takes {
+    (name, player) = (printf.replace_control_chars(each.group.file_name), @name(each.group.part))
+    timed_count = each.judged.verdicts.count(verdict => verdict is :timed(_))
+    poor_count = each.judged.verdicts.count(verdict => verdict is :poor)
+    rows.push([
+      name,
+      player,
+      "{timed_count}",
+      "{@used[position]}",
+      "{poor_count}",
+      "{each.judged.cost}",
+    ])
+    if poor_count > timed_count {
+      warnings.add("Little of {name} matches. Are its part and bars right?\n")
+    }
+  }
+
+  unicode.format_table(rows, [:left, :left, :right, :right, :right, :right]) + warnings
 }
 
 fn Findings.agenda(self, passages: [Passage], max_passages: Size) -> Text {
