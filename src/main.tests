@@ -697,3 +697,207 @@ test "a stop and a held bar don't replace a tempo, and a wrong take gets a warni
     """
   expect run_takes(written, recordings, arguments) == CommandResult { stdout: expected }
 }
+
+test "a player may have several takes, or none, and rests either way" with scenarios {
+  written = without_lines(
+    unison_of("4103 5341 5205 1010 2035 2454 0103 1234 3504 2313 2543 5051"),
+    ["vc 3 ", "vc 7 "],
+  )
+  recordings = [
+    ("b.csv", recorded(notes("520510102035", 5))),
+    ("a.csv", recorded(notes("534152051010", 5))),
+    ("c.csv", recorded(notes("23132543", 6))),
+    ("slow.csv", recorded(notes("2035", 12))),
+  ]
+  arguments = "v2 3-5 b.csv v1 2-4 a.csv va 10-11 c.csv v1 5-5 slow.csv"
+  expected = """
+    Tempo in beats a minute
+    bar      v1      v2      va      vc   apart
+    2       120  absent  absent  absent
+    3       120     120  absent    rest  0.00 s
+    4       120     120  absent  absent  0.00 s
+    5        50     120  absent  absent  2.80 s  < 1
+    10   absent  absent     100  absent
+    11   absent  absent     100  absent
+      apart: the time from the first player to finish the bar to the last
+      <: they would drift apart here, and the worst passage is 1
+      rest: half of the bar or more is rest
+      absent: none of the player's takes has the bar
+
+    player  median tempo  timed bars  poor bars  alignment cost
+    v1               120           4          0            7932
+    v2               120           3          0            4350
+    va               100           2          0            3582
+    vc              none           0          0               0
+
+    take      player  timed bars  used  poor bars  alignment cost
+    b.csv     v2               3     3          0            4350
+    a.csv     v1               3     3          0            4350
+    c.csv     va               2     2          0            3582
+    slow.csv  v1               1     1          0            3582
+
+    Worth discussing
+    1. In bar 5, v2 would get 2.80 s ahead of v1.
+       Tempos: v1 50, v2 120
+
+    """
+  expect run_takes(written, recordings, arguments) == CommandResult { stdout: expected }
+}
+
+test "a take that only leads out of a repeat doesn't skip it" with scenarios {
+  written = unison_of("1051 4145 3042 0140 3030 5132", "repeat 1 4")
+  recordings = [
+    ("full.csv", recorded(notes("1051414530420140105141453042014030305132", 5))),
+    ("short.csv", recorded(notes("105141453042014030305132", 5))),
+    ("once.csv", recorded(notes("1051414530420140", 5))),
+    ("twice.csv", recorded(notes("10514145304201401051414530420140", 5))),
+    ("patch.csv", recorded(notes("30420140", 5) + notes("30305132", 6))),
+  ]
+  arguments = "v1 all full.csv v2 1-6 short.csv"
+    + " va 1-4 once.csv vc '1-4 again' twice.csv vc 3-6 patch.csv"
+  expected = """
+    Tempo in beats a minute
+    bar       v1       v2      va   vc   apart
+    1        120      120     120  120  0.00 s
+    2        120      120     120  120  0.00 s
+    3        120      120     120  120  0.00 s
+    4        120      120     120  120  0.00 s
+    1 again  120  skipped  absent  120  0.00 s
+    2 again  120  skipped  absent  120  0.00 s
+    3 again  120  skipped  absent  120  0.00 s
+    4 again  120  skipped  absent  120  0.00 s
+    5        120      120  absent  100  0.40 s  < 1
+    6        120      120  absent  100  0.40 s  < 1
+      apart: the time from the first player to finish the bar to the last
+      <: they would drift apart here, and the worst passage is 1
+      skipped: the player didn't take the repeat
+      absent: none of the player's takes has the bar
+
+    player  median tempo  timed bars  poor bars  alignment cost
+    v1               120          10          0           13310
+    v2               120           6          0            8190
+    va               120           4          0            5630
+    vc               120          10          0           16892
+
+    take       player  timed bars  used  poor bars  alignment cost
+    full.csv   v1              10    10          0           13310
+    short.csv  v2               6     6          0            8190
+    once.csv   va               4     4          0            5630
+    twice.csv  vc               8     6          0           10750
+    patch.csv  vc               4     4          0            6142
+
+    Worth discussing
+    *  The repeat of bars 1 to 4 is taken by v1, vc, and skipped by v2.
+    1. In bars 5 to 6, v1 would get 0.80 s ahead of vc.
+       Tempos: v1 120, v2 120, vc 100
+
+    """
+  expect run_takes(written, recordings, arguments) == CommandResult { stdout: expected }
+}
+
+test "a later take may skip a repeat, or take it" with scenarios {
+  written = unison_of("2323 5123 5245 2030 4140 2524 1040", "repeat 1 5 ending 5")
+  recordings = [
+    ("full.csv", recorded(notes("23235123524520304140232351235245203025241040", 5))),
+    ("short.csv", recorded(notes("232351235245203025241040", 5))),
+    ("middle.csv", recorded(notes("51235245", 5))),
+    ("end.csv", recorded(notes("5245203025241040", 5))),
+  ]
+  arguments = "v1 all full.csv v1 all short.csv v2 all short.csv v2 all full.csv"
+    + " va all short.csv va '2 again-3 again' middle.csv vc '3 again-7' end.csv"
+  expected = """
+    Tempo in beats a minute
+    bar           v1   v2       va      vc   apart
+    1            120  120      120  absent  0.00 s
+    2            120  120      120  absent  0.00 s
+    3            120  120      120  absent  0.00 s
+    4            120  120      120  absent  0.00 s
+    5        skipped  120  skipped  absent
+    1 again  skipped  120  skipped  absent
+    2 again  skipped  120      120  absent  0.00 s
+    3 again  skipped  120      120     120  0.00 s
+    4 again  skipped  120  skipped     120  0.00 s
+    6            120  120      120     120  0.00 s
+    7            120  120      120     120  0.00 s
+      apart: the time from the first player to finish the bar to the last
+      skipped: the player didn't take the repeat
+      absent: none of the player's takes has the bar
+
+    player  median tempo  timed bars  poor bars  alignment cost
+    v1               120           6          0           22780
+    v2               120          11          0           22780
+    va               120           8          0           11260
+    vc               120           4          0            5630
+
+    take        player  timed bars  used  poor bars  alignment cost
+    full.csv    v1              11     0          0           14590
+    short.csv   v1               6     6          0            8190
+    short.csv   v2               6     0          0            8190
+    full.csv    v2              11    11          0           14590
+    short.csv   va               6     6          0            8190
+    middle.csv  va               2     2          0            3070
+    end.csv     vc               4     4          0            5630
+
+    Worth discussing
+    *  The repeat of bars 1 to 5 is taken by v2, and skipped by v1.
+
+    """
+  expect run_takes(written, recordings, arguments) == CommandResult { stdout: expected }
+}
+
+test "--same-pace scales a player's takes together" with scenarios {
+  written = unison_of("5303 0214 5020 4103 1323 5132 1305 0142 3205 1541 2032 3015")
+  recordings = [
+    ("a.csv", recorded(notes("5303021450204103132351321305", 4))),
+    ("b.csv", recorded(notes("01423205154120323015", 5))),
+    ("c.csv", recorded(notes("530302145020410313235132130501423205154120323015", 6))),
+  ]
+  arguments = "v1 1-7 a.csv v1 8-12 b.csv vc all c.csv --same-pace"
+  expected = """
+    Tempo in beats a minute, after bringing everyone to one basic tempo
+    bar   v1      v2      va   vc   apart
+    1    120  absent  absent  120  0.00 s
+    2    120  absent  absent  120  0.00 s
+    3    120  absent  absent  120  0.00 s
+    4    120  absent  absent  120  0.00 s
+    5    120  absent  absent  120  0.00 s
+    6    120  absent  absent  120  0.00 s
+    7    120  absent  absent  120  0.00 s
+    8     96  absent  absent  120  0.50 s  < 1
+    9     96  absent  absent  120  0.50 s  < 1
+    10    96  absent  absent  120  0.50 s  < 1
+    11    96  absent  absent  120  0.50 s  < 1
+    12    96  absent  absent  120  0.50 s  < 1
+      apart: the time from the first player to finish the bar to the last
+      <: they would drift apart here, and the worst passage is 1
+      absent: none of the player's takes has the bar
+
+    player  median tempo  timed bars  poor bars  alignment cost
+    v1               120          12          0           14588
+    v2              none           0          0               0
+    va              none           0          0               0
+    vc               120          12          0           18942
+
+    take   player  timed bars  used  poor bars  alignment cost
+    a.csv  v1               7     7          0            7678
+    b.csv  v1               5     5          0            6910
+    c.csv  vc              12    12          0           18942
+
+    Worth discussing
+    *  Over the 12 bars that both have a tempo in, vc would get 2.50 s ahead of v1.
+    1. In bars 8 to 12, vc would get 2.50 s ahead of v1.
+       Tempos: v1 96, vc 120
+
+    """
+  expect run_takes(written, recordings, arguments) == CommandResult { stdout: expected }
+}
+
+test "a first ending has no second time to name" with scenarios {
+  written = unison_of("2314 0204 0415 2412 5402 4025", "repeat 1 4 ending 4")
+  recordings = [("spoiled.csv", "0,1,2\n"), ("b.csv", recorded(notes("2314020404152412", 5)))]
+  arguments = "v1 all spoiled.csv v2 '1-4 again' b.csv"
+  expect run_takes(written, recordings, arguments) == CommandResult {
+    exit_code: 2,
+    stderr: "tempos: in `1-4 again`, the table has no bar `4 again`\n",
+  }
+}
