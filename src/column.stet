@@ -29,12 +29,18 @@ spec fn outcome(takes: [Take], count: Int, part: Int, row: Int) -> Verdict {
   if earlier is :timed(_) and latest is :held | :poor | :stop | :unclear { earlier } else { latest }
 }
 
-// One of the player's takes has this row in its range, and gives it this verdict.
-pub spec fn is_from_a_take(takes: [Take], part: Int, row: Int, verdict: Verdict) -> Bool {
-  any each in takes {
-    each.group.part == part
-      and each.group.range.start <= row < each.group.range.end
-      and each.judged.verdicts.get(row - each.group.range.start) == verdict
+// Wherever the player has a tempo, one of their takes has that row in its range, and a tempo there.
+// It's the same one, unless it has been scaled.
+pub spec fn has_own_tempos(player: Judged, part: Int, takes: [Take], is_scaled: Bool) -> Bool {
+  every row, verdict in player.verdicts {
+    if verdict is :timed(micros) {
+      any each in takes {
+        each.group.part == part
+          and each.group.range.start <= row < each.group.range.end
+          and each.judged.verdicts.get(row - each.group.range.start) is some(:timed(own))
+          and (is_scaled or own == micros)
+      }
+    }
   }
 }
 
@@ -49,9 +55,7 @@ pub fn of_player(score: Score, route: Route, voice: Voice, takes: [Take]) -> Col
   }
 
   // No tempo is made up, or moved from another row or another player.
-  claim every row, verdict in result.judged.verdicts {
-    if verdict is :timed(_) { is_from_a_take(takes, voice.part, row, verdict) }
-  }
+  claim has_own_tempos(result.judged, voice.part, takes, false)
 
   var judged = judge.unrecorded(score, route, voice)
   var sources: List<Size?> = List.filled(route.visits.size, none)

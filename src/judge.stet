@@ -302,6 +302,8 @@ fn doubt_skips(verdicts: [Verdict], detours: [Detour]) -> List<Verdict> {
 
   var left_out = List.filled(verdicts.size, Verdict.skipped)
   for detour in detours {
+    invariant every i, verdict in left_out { means_left_out(verdict, i, detours) }
+
     if detour.is_joined_late() {
       left_out[detour.start..detour.end].fill(:absent)
     } else if not shows_skip(verdicts, detour) {

@@ -84,6 +84,13 @@ fn judge_files(written: Score, unfolded: Route, files: [cli.File]) -> List<Judge
 fn judge_take(written: Score, unfolded: Route, voice: Voice, group: Group, path: Path) -> Take {
   proved require unfolded.is_of(written) and voice.is_of(written) and voice.part == group.part
 
+  // A take has just what one recording gives alone, against its own part and range.
+  claim if succeeds {
+    result.group == group and any judge.judge(_, played, own, _) returned judged {
+      played == unfolded.within(group.range) and own.part == group.part and result.judged == judged
+    }
+  }
+
   Take { group, judged: judge_file(written, unfolded.within(group.range), voice, path) }
 }
 
@@ -145,6 +152,15 @@ fn run(options: Options) {
   claim before Findings.report(findings, _) {
     every part, player in findings.players {
       player.keeps_rests(findings.score, findings.route, part)
+    }
+  }
+
+  // With --takes, each tempo that's reported is from one of that player's takes.
+  claim before Findings.report(findings, _) {
+    if options.takes {
+      every part, player in findings.players {
+        column.has_own_tempos(player, part, findings.takes, options.same_pace)
+      }
     }
   }
 
