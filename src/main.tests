@@ -2,6 +2,7 @@
 import server/scenarios { CommandResult, read_file, run_command, start_command, write_file }
 import /demo/performer { Played, Room }
 import /demo/quartet
+import ./chroma
 import ./grid { Grid }
 import ./plain
 import ./takes { bars, notes, pause, recorded, unison, unison_of, without_lines }
@@ -900,4 +901,32 @@ test "a first ending has no second time to name" with scenarios {
     exit_code: 2,
     stderr: "tempos: in `1-4 again`, the table has no bar `4 again`\n",
   }
+}
+
+test "each take's cost is the plain version's over its range" with scenarios {
+  // The rows are the bars 1, 2, 3, 4, 2 again, 3 again, 5 and 6.
+  text = unison(6, 4, "repeat 2 4 ending 4")
+  (written, played) = (score.parse(text), recorded(bars(2, 3) + bars(5, 5, "xxx#")))
+  unfolded = route.unfold(written)
+  start = each(0..8)
+  last = each(start..8)
+  range = "{unfolded.visits[start].label(written)}-{unfolded.visits[last].label(written)}"
+  output = run_takes(text, [("a.csv", played)], "va '{range}' a.csv").stdout
+
+  // A bar has sixteen moments, and there's a silent one at each end.
+  var moments: List<chroma.Chroma> = [chroma.accepted(0)]
+  for bar in [1, 2, 3, 4, 2, 3, 5, 6][start..last + 1] {
+    for class in bars(bar, bar, "xxxx").bytes {
+      moments.push(chroma.accepted(u16(1) << (class - '0')))
+    }
+  }
+
+  moments.push(chroma.accepted(0))
+  var skips = List<grid.Skip>()
+  if start <= 2 and last >= 5 {
+    skips.push(grid.Skip { from: 16 * (3 - start), to: 16 * (6 - start) + 1 })
+  }
+
+  cost = plain.align(Grid { frames: recording.parse(played).frames, moments, skips }).cost
+  expect output.lines().any(line => line.starts_with("a.csv ") and line.ends_with(" {cost}"))
 }

@@ -10,11 +10,20 @@ awk -v bars="$bars" '
   function play(part, first, last,    bar, beat) {
     for (bar = first; bar <= last; bar++)
       for (beat = 1; beat <= 4; beat++)
-        sound(part, pitch[bar, beat], part == "viola" && bar > 300 && bar <= 304 ? 40 : 50)
+        sound(pitch[bar, beat], part == "viola" && bar > 300 && bar <= 304 ? 40 : 50)
   }
 
-  function sound(part, class, count) {
-    while (count--) printf "%.2f%s\n", (frame++) / 100, strengths[class] > (part ".csv")
+  # Begins a file, and a take of these bars if there are any.
+  function begin(part, name, range) {
+    close(file)
+    file = name
+    frame = 0
+    if (range) print part "\n" range "\n" name > "takes"
+    sound(-1, 100)
+  }
+
+  function sound(class, count) {
+    while (count--) printf "%.2f%s\n", (frame++) / 100, strengths[class] > file
   }
 
   BEGIN {
@@ -33,11 +42,22 @@ awk -v bars="$bars" '
           print parts[p], bar, beat, 1, 60 + class > "score"
         }
 
-      frame = 0
-      sound(parts[p], -1, 100)
+      begin(parts[p], parts[p] ".csv", "")
       if (parts[p] != "cello") play(parts[p], 1, 150)
       play(parts[p], 1, bars)
-      sound(parts[p], -1, 100)
+      sound(-1, 100)
+
+      # The same playing, as a take of the repeat and then one for every three bars.
+      begin(parts[p], parts[p] "-1.csv", "1-150 again")
+      if (parts[p] != "cello") play(parts[p], 1, 150)
+      play(parts[p], 1, 150)
+      sound(-1, 100)
+      for (first = 151; first <= bars; first += 3) {
+        last = first + 2 < bars ? first + 2 : bars
+        begin(parts[p], parts[p] "-" first ".csv", first "-" last)
+        play(parts[p], first, last)
+        sound(-1, 100)
+      }
     }
   }'
 
@@ -53,3 +73,9 @@ tail -n 4 out | diff expected -
 
 # Every other bar has exactly the tempo that was played.
 test "$(grep -cE ' 120 +120 +120 +(120|skipped) +0.00 s$' out)" = $((bars + 150 - 4))
+
+# The takes give the same table of bars, and the same passage, which runs from one into the next.
+tr '\n' '\0' < takes | xargs -0 -x "$PROGRAM" score --takes > out_of_takes
+tail -n 4 out_of_takes | diff expected -
+sed '/^$/q' out > table
+sed '/^$/q' out_of_takes | diff table -
