@@ -29,6 +29,40 @@ of five. `--same-pace` first brings everyone to one basic tempo, so that someone
 throughout doesn't hide the other differences. The exit code is 1 for a mistake in a file, 2 for a
 wrong option or a file that can't be read, and 3 if output was lost.
 
+## Takes of parts of the piece
+With `--takes`, recordings come in groups of part, bars and file, oldest first. A part may have any
+number of takes, or none. Here the cello has sent only the second half, and the first violin has
+redone its end:
+
+    tmp/tempos demo/minuet.score --takes violin1 all tmp/demo/violin1.csv cello 9-16 tmp/demo/ending.csv violin1 11-16 tmp/demo/calmer.csv
+
+Part of what it prints:
+
+    bar      violin1  violin2   viola   cello   apart
+    8b           109   absent  absent  absent
+    10           126   absent    rest     106  0.28 s  < 1
+    11           107   absent  absent     106  0.03 s
+
+    take                  player   timed bars  used  poor bars  alignment cost
+    tmp/demo/violin1.csv  violin1          23    18          0           29769
+    tmp/demo/ending.csv   cello             7     7          0           13844
+    tmp/demo/calmer.csv   violin1           5     5          0           12568
+
+The bars are `all` or FIRST-LAST, each as the table labels it. So `"5-7 again"` runs from the first
+time through into the second, and one bar is `5-5`. An incomplete group, an unknown part or label, or
+bars that run backward exit with 2.
+
+Each take is judged alone. In each row a player's latest take counts, except that `held`, `poor`,
+`stop` and `unclear` don't replace a tempo. A row that none of their takes has says `absent`, unless
+they rest in it, and one that's outside everyone's takes is left out. `used` is how many of a take's
+tempos are in the column. A take with more poor bars than timed ones gets a warning.
+
+**If a take begins with an upbeat,** name it from the bar that the upbeat is in: `12-16` for one that
+leads into bar 13. That bar will usually say `poor` or `rest`, and an earlier take's tempo there
+stays. Named `13-16`, the upbeat could make bar 13 look slow, or `poor`. If the upbeat is in the last
+bar of a repeat, leave out `again`. The take then only leads out of the repeat, and says nothing
+about its second time through.
+
 ## The files
 In both kinds, a line that begins with # is a comment.
 
@@ -72,46 +106,52 @@ another order, after the time. Twenty frames a second or more is best.
   the one that's `poor`.
 - **Missing frames.** They count as silence, and a note begins at its first frame. So if a dropout
   hides a downbeat, one bar looks slow, or is a `stop`, and the next looks fast.
+- **The ends of a take.** Its last bar has no downbeat after it, so it's timed up to its last note, or
+  is `held`. A pause in a take of one bar has no neighbors to show it up, and reads as a slower tempo.
 
 ## Speed
 Vector code compares every frame with every moment of the score, and computes every cell of that
 table, along diagonals of 32 small tiles (src/diagonals.stet). Moments that have the same sound share
 their costs. Totals are kept in 16 bits wherever that's exact, and otherwise in 32.
 
-A quartet of 45 minutes, at 86 frames a second, makes 16 billion cells. It takes 0.4 seconds and 55 MB
-on four cores with AVX-512, or 0.7 seconds with only AVX2. Both grow with the square of the length:
-four hours, at 100 frames a second, took 7 seconds and 600 MB. Strengths of up to eight characters,
-with one comma or space between them, are the quickest to read. To time five such quartets:
+A quartet of 45 minutes, at 86 frames a second, makes 16 billion cells. It takes 0.4 seconds and 55
+MB on four cores with AVX-512, or 0.7 seconds with only AVX2. Both grow with the square of the
+length: four hours, at 100 frames a second, took 7 seconds and 600 MB. Strengths of up to eight
+characters, with one comma or space between them, are the quickest to read. A take is only compared
+with its own range, so a piece of 40 minutes ran in about a third of the time when cut into takes of
+50 bars. Each file adds about 0.1 ms. To time five quartets of 45 minutes:
 
     stet build bench/quartets.stet -o tmp/quartets
     tmp/quartets tmp/load
     time PROGRAM=tmp/tempos bench/run.sh tmp/load > /dev/null
 
 ## What's proved, and what isn't
-The claims to read are on `judge.judge`, `align.align`, `drift.passages` and `lead.widest`.
-src/optimum.stet defines the cheapest path, and src/matching.stet a poor match. The proofs take the
-score and the strengths as they were read, and stop before anything is put into words.
+The claims to read are on `judge.judge`, `align.align`, `Route.within`, `column.of_player`,
+`drift.passages`, `lead.widest` and main's `judge_take` and `run`. src/optimum.stet defines the
+cheapest path, and src/matching.stet a poor match. The proofs take the score and the strengths as
+they were read, and stop before anything is put into words.
 
 Proved:
 - **The cost is exact.** On every table, the vector code returns the same integer cost, and the same
   path, as the plain version in src/plain.stet. Neither can panic or run forever, though a large
   table may use up the memory. That covers the sums in 16 and 32 bits, and the packed rows.
-- **It's the cheapest.** A player's cost is the sum along the very path that their bars are judged
-  by. That goes from the first frame and moment to the last, and no such path costs less.
+- **It's the cheapest.** A recording's cost is the sum along the very path that its bars are judged
+  by. That goes from the first frame and moment to the last, of the whole piece or of a take's range,
+  and no such path costs less.
 - **Time never runs backward** along that path, in the recording or in the score. A recording is
   only accepted if its times rise, whether it's a file or a pipe.
 - **The score jumps only at marked repeats.** Each repeat has one skip, which leaves out just its
   first ending and its second time through. The path passes over nothing else, and only those bars
-  can say `skipped`.
+  can say `skipped`. A take has that skip just if its range has those rows, and the one before.
 - **A rest gets no tempo.** A bar says `rest` exactly if the player's notes leave half of it or more
   empty. That's proved of what's handed to the report, with or without `--same-pace`.
-- **A poor match gets no tempo.** A bar only gets one if at least nine tenths of its notes were
-  heard along the path, at most a tenth of its frames with a clear note have a wrong one, and at most
-  half of its frames are heard as wrong chords, counting those that run on beyond its bar lines. No
-  such bar is called `poor`. One frame is enough to hear a note, and repeated notes count as one. Each
-  moment has the pitch classes that are written there, but that every note gets its moments is only
-  tested, and so is telling a wrong chord from noise or an echo. `--same-pace` gives no bar a tempo
-  that it didn't have.
+- **A poor match gets no tempo.** A recording only gives a bar one if at least nine tenths of its
+  notes were heard along the path, at most a tenth of its frames with a clear note have a wrong one,
+  and at most half of its frames are heard as wrong chords, counting those that run on beyond its
+  bar lines. No such bar is called `poor`. One frame is enough to hear a note, and repeated notes
+  count as one. Each moment has the pitch classes that are written there, but that every note gets
+  its moments is only tested, and so is telling a wrong chord from noise or an echo. `--same-pace`
+  gives no bar a tempo that it didn't have.
 - **The passages are the worst ones.** In every bar of a passage, the two players both have a tempo,
   and the one who's ahead is faster. The gap is exactly the sum of their differences. Each passage
   meets the rule in NOTES.md, the worst comes first, and none overlap. One that meets the rule is
@@ -120,6 +160,10 @@ Proved:
   the rule in NOTES.md, and it's the one with the largest gap, or the earliest on a tie. Its gap and
   its count of bars cover just the bars in which both have a tempo. Two whose times are the same in
   all of those, after any scaling by `--same-pace`, are never that pair.
+- **A tempo comes from the player's own takes.** Each one that's handed to the report is just what one
+  of their takes has for that row, and that row is in the take's range. With `--same-pace` it's
+  scaled, but one of their takes still has a tempo there. Which take counts in a row is exactly as
+  described above. A take has what one recording gives alone, against its own part and range.
 
 Checked on every run:
 - The stretch that a bar is timed over doesn't end before it begins.
@@ -137,5 +181,9 @@ Only tested:
 - Which bars are `held`, `unclear` or a `stop`, where no note is heard, and who is said to take or
   skip a repeat.
 - How `--same-pace` scales the tempos.
-- Each file goes to its own part, and the report prints the costs, verdicts and drifts it's given.
+- Reading a take's part and bars, which mistake is reported, and which rows are shown.
+- That a take which only leads out of a repeat leaves its rows `absent`.
+- A take's `used`, and a player's cost and frame when they have several takes.
+- Each file goes to its own part or take, the takes stay in order, and the report prints the costs,
+  verdicts and drifts it's given.
 - Outside the alignment, no input causes a panic.

@@ -26,3 +26,16 @@ pub fn recordings() -> List<(Text, Text)> {
     (written.parts[part].name, performer.record(written, part, players[part], Room { seed: part }))
   })
 }
+
+// Returns the name and the text of each take that has only some bars.
+pub fn later_takes() -> List<(Text, Text)> {
+  written = score.parse(minuet.utf8_lossy())
+
+  // The first violin tries bars 11 to 16 again without rushing, and the cello sends bars 9 to 16.
+  calmer = [11, 12, 13, 14, 15, 16].map(bar => Played { bar, tempo: 108.0 })
+  ending = [9, 10, 11, 12, 13, 14, 15, 16].map(bar => Played { bar, tempo: 106.0 })
+  [
+    ("calmer", performer.record(written, 0, calmer, Room { seed: 4 })),
+    ("ending", performer.record(written, 3, ending, Room { seed: 5 })),
+  ]
+}

@@ -2,7 +2,7 @@ import cli
 import io
 import ./quartet
 
-// Writes the demo's four recordings, as FOLDER/violin1.csv and so on.
+// Writes the demo's four recordings and two later takes, as FOLDER/violin1.csv and so on.
 data Options { folder: cli.File }
 
 Options is cli.Cli { folder as "FOLDER" }
@@ -11,6 +11,9 @@ fn main() -> u8 {
   options = cli.read<Options>("record") catch e { return cli.report(e) }
   folder = options.folder.path()
   io.make_folders(folder)
-  for (name, text) in quartet.recordings() { io.save("{folder}/{name}.csv", text) }
+  for (name, text) in quartet.recordings() + quartet.later_takes() {
+    io.save("{folder}/{name}.csv", text)
+  }
+
   0
 }

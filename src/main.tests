@@ -930,3 +930,34 @@ test "each take's cost is the plain version's over its range" with scenarios {
   cost = plain.align(Grid { frames: recording.parse(played).frames, moments, skips }).cost
   expect output.lines().any(line => line.starts_with("a.csv ") and line.ends_with(" {cost}"))
 }
+
+test "README.md's takes give what it shows" with scenarios {
+  scenarios.run(main, autostart: false, files: [("minuet", quartet.minuet)], () => {
+    for (name, text) in quartet.recordings() + quartet.later_takes() {
+      write_file("{name}.csv", text)
+    }
+
+    output = run_command(
+      "minuet --takes violin1 all violin1.csv cello 9-16 ending.csv violin1 11-16 calmer.csv"
+    ).stdout
+    expect output.contains("\n8b           109   absent  absent  absent\n")
+    expect output.contains("\n10           126   absent    rest     106  0.28 s  < 1\n")
+    expect output.contains("\n11           107   absent  absent     106  0.03 s\n")
+    expect output.contains("\nviolin1.csv  violin1          23    18          0           29769\n")
+  })
+}
+
+test "a take is named from the bar that has its upbeat, without `again`" with scenarios {
+  recordings = [
+    ("whole", recorded(bars(1, 4))),
+    ("upbeat", recorded(notes("0", 5) + bars(3, 4, "xxxx"))),
+  ]
+  (arguments, column) = each(
+    ("v1 2-4 upbeat", "poor absent absent 150 150"),
+    ("v1 all whole v1 2-4 upbeat", "120 120 skipped skipped 150 150"),
+    ("v1 all whole v1 '2 again-4' upbeat", "120 120 skipped poor 150 150"),
+  )
+  output = run_takes(unison(4, 4, "repeat 1 2"), recordings, arguments).stdout
+  rows = output.replace(" again", "").lines().filter(line => line.ends_with("absent"))
+  expect rows.map(row => row.words().list()[1]).join(" ") == column
+}
