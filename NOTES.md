@@ -1,7 +1,10 @@
 # Notes
 
 ## Open questions
-None.
+- **How should `--listen` show a passage whose tempos come from several of a player's takes?** The
+  ticket only shows one line for each player, but no one file has such a passage. For now it gets a
+  line for each run of bars from one take, in the order of the bars and in the ticket's words. So
+  those lines don't say which bars each has.
 
 ## Rules that must always hold
 Without `--takes`, each player's recording is one take of the whole piece.
@@ -15,6 +18,9 @@ Without `--takes`, each player's recording is one take of the whole piece.
    `--same-pace`, those are the scaled tempos.
 6. Each of my tempos is just what one of my takes gives alone, before any scaling, and I get none for
    a bar that's in none of them.
+7. `--listen` sends me to the playing that my tempos in the table came from, and never to bars that a
+   later take replaced. The times are my own recording's, whatever `--same-pace` does to my tempos.
+8. `--listen` only adds its own lines to the report.
 
 ## Other rules
 - Every cell of the table is computed, even those that can't be on the cheapest path.
@@ -77,6 +83,12 @@ Without `--takes`, each player's recording is one take of the whole piece.
 - A player's takes are laid over each other from the oldest on. `held`, `poor`, `stop` and `unclear`
   don't replace a tempo, but `skipped` does, and a still later take doesn't bring that tempo back.
   A player's cost is the sum of their takes'.
+- `--listen` gives the stretch from the first change of pitch that a run of bars is timed by to the
+  last. So it begins after the downbeat if that isn't used, as beside a poor bar, and at the end of a
+  take it stops where the last note begins.
+- A recording's times are read to the nearest microsecond, before `--listen` rounds them outward.
+- In the table of takes and in `--listen`'s lines, a control character in a file's name is shown as
+  U+FFFD, so that a name can't add a line.
 - An incomplete group is reported first, then a mistake in the score, then the earliest unknown part
   or wrong bars, and then the earliest take whose file has a mistake.
 - A score may have 250,000 beats and as many bars. A recording may have 4,000,000 frames, and its
