@@ -7,9 +7,10 @@ import ./timeline { Voice }
 
 // `judged` is what its recording gives alone, with a verdict for each row of its range.
 pub data Take { group: Group, judged: Judged }
-  where judged.verdicts.size == group.range.end - group.range.start
+  where judged.verdicts.size == judged.stretches.size == group.range.end - group.range.start
 
-// For each row that has a tempo, `sources` has the position of the take that it's from.
+// For each row that has a tempo, `sources` has the position of the take that it's from, and its
+// stretch is in that take's recording.
 pub data Column { judged: Judged, sources: List<Size?> }
 
 // What it says of this player in this row.
@@ -67,6 +68,7 @@ pub fn of_player(score: Score, route: Route, voice: Voice, takes: [Take]) -> Col
       row = each.group.range.start + at
       if not replaces(verdict, judged.verdicts[row]) { continue }
       judged.verdicts[row] = verdict
+      judged.stretches[row] = each.judged.stretches[at]
       sources[row] = if verdict is :timed(_) { position } else { none }
     }
   }

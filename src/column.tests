@@ -1,3 +1,4 @@
+import ./recording { Stretch }
 import ./route { Range }
 
 // Six bars, of which the first player rests in the fifth.
@@ -8,10 +9,16 @@ fn first_column(takes: [Take]) -> Column {
   of_player(parsed, route.unfold(parsed), Voice(parsed, 0), takes)
 }
 
+// A made-up stretch, which shows the row and the tempo that it belongs to.
+fn stretch_of(row: Int, verdict: Verdict) -> Stretch? {
+  if verdict is :timed(micros) { Stretch { start: row, end: row + micros } } else { none }
+}
+
 fn take_of(part: Size, start: Size, verdicts: [Verdict], cost: Int = 0, frame: u16 = 0) -> Take {
+  stretches = List.filled_by(verdicts.size, at => stretch_of(start + at, verdicts[at]))
   Take {
     group: Group { part, range: Range { start, end: start + verdicts.size }, file_name: "" },
-    judged: Judged { verdicts, cost, frame_time: frame },
+    judged: Judged { verdicts, stretches, cost, frame_time: frame },
   }
 }
 
@@ -67,6 +74,7 @@ test "a row has the last tempo since it was skipped, or else the last word" (dra
     since_skip = said[(said.find_last_where(verdict => verdict == :skipped) else 0)..]
     expected = since_skip.last_where(verdict => verdict is :timed(_)) else said.last() else :absent
     expect found.judged.verdicts[row] == expected
+    expect found.judged.stretches[row] == stretch_of(row, expected)
     if expected is :timed(position) { used[position] += 1 }
   }
 

@@ -4,7 +4,7 @@ import ./judge { Verdict }
 fn player(tenths: [Int], frame_time: Int = 25_000) -> Judged {
   verdicts =
     tenths.map(time => if time == 0 { Verdict.rest } else { Verdict.timed(time * 100_000) })
-  Judged { verdicts, cost: 0, frame_time }
+  Judged { verdicts, stretches: [], cost: 0, frame_time }
 }
 
 fn outline(first: [Int], second: [Int]) -> Text {

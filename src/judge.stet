@@ -8,7 +8,7 @@ import ./grid { Cell, Grid, Sounds }
 import ./listen { HeardBar }
 import ./matching { Aligned }
 import ./optimum
-import ./recording { Recording, Time, max_time }
+import ./recording { Recording, Stretch, Time, max_time }
 import ./route { Detour, Route, goes_on }
 import ./score { Bar, Score, rest_between }
 import ./timeline { ScoreMoment, Voice }
@@ -35,9 +35,10 @@ pub type Verdict =
   | stop            // the player seems to have stopped in it
   | absent          // no take has this bar
 
-// Has a verdict for each visit of the route. `cost` is the alignment's, and `frame_time` is the
-// usual time from one frame of the recording to the next.
-pub data Judged { verdicts: List<Verdict>, cost: Int, frame_time: Time }
+// Has a verdict for each visit of the route, and for each that has a tempo, the stretch of the
+// recording that it was timed over. `cost` is the alignment's, and `frame_time` is the usual time
+// from one frame of the recording to the next.
+pub data Judged { verdicts: List<Verdict>, stretches: List<Stretch?>, cost: Int, frame_time: Time }
 
 pub fn Judged.time(self, visit: Size) -> BarTime? {
   if @verdicts.get(visit) is some(:timed(micros)) { micros } else { none }
@@ -63,7 +64,7 @@ pub fn unrecorded(score: Score, route: Route, voice: Voice) -> Judged {
     if is_half_rest(score.bars[visit.bar], voice.rest_ticks[visit.bar]) { :rest } else { :absent }
   })
 
-  Judged { verdicts, cost: 0, frame_time: 0 }
+  Judged { verdicts, stretches: List.filled(verdicts.size, none), cost: 0, frame_time: 0 }
 }
 
 fn is_half_rest(bar: Bar, rest_ticks: Int) -> Bool { 2 * rest_ticks >= bar.ticks() }
@@ -159,7 +160,11 @@ pub fn judge(score: Score, route: Route, voice: Voice, take recording: Recording
     frame_time,
   )
   found = doubt_skips(verdicts(bars, rest_ticks, heard), route.detours)
-  Judged { verdicts: found, cost: alignment.cost, frame_time }
+  stretches = List.filled_by(found.size, i => {
+    if found[i] is :timed(_) { heard[i]?.span?.stretch } else { none }
+  })
+
+  Judged { verdicts: found, stretches, cost: alignment.cost, frame_time }
 }
 
 // The position of a moment's bar in the written score. The silences at the ends have none.
@@ -226,7 +231,8 @@ fn verdicts(bars: [Bar], rest_ticks: [Int], heard: [HeardBar?]) -> List<Verdict>
       heard[i]?.span is some(span)
         and 2 * span.ticks >= bar.end - bar.start
         and span.frames >= 4
-        and 2 * (micros * span.ticks - span.time * (bar.end - bar.start)).abs() <= span.ticks
+        and 2 * (micros * span.ticks - span.stretch.length() * (bar.end - bar.start)).abs()
+          <= span.ticks
     }
   }
 
@@ -242,7 +248,8 @@ fn verdict(bar: Bar, rest_ticks: Int, heard: HeardBar?) -> Verdict {
 
   span = played.span else return :held
   if 2 * span.ticks < bar.ticks() or span.frames < min_span_frames { return :held }
-  :timed(span.time.mul_div(bar.ticks(), span.ticks, :half_even) else panic("it's at most doubled"))
+  time = span.stretch.length()
+  :timed(time.mul_div(bar.ticks(), span.ticks, :half_even) else panic("it's at most doubled"))
 }
 
 // `silence` is the longest time without a note in what the bar is timed over.

@@ -158,7 +158,8 @@ fn one_beat_bars(count: Size) -> List<Bar> {
 
 // The verdict on a bar of 240 ticks that matches well, and whose span takes a second.
 fn verdict_on_span(ticks: Int, frames: Size) -> Verdict {
-  span = listen.Span { ticks, time: 1_000_000, frames, silence: 0 }
+  stretch = Stretch { start: 5_000_000, end: 6_000_000 }
+  span = listen.Span { ticks, stretch, frames, silence: 0 }
   verdict(one_beat_bars(1)[0], 0, HeardBar { tally: listen.Tally {}, span })
 }
 
@@ -177,7 +178,8 @@ fn stops_among(times: [Int]) -> List<Int> { stops_with_silence(times, 0) }
 fn stops_with_silence(times: [Int], silence_ms: Int) -> List<Int> {
   alone = times.map(ms => if ms == 0 { Verdict.rest } else { Verdict.timed(ms * 1000) })
   heard: List<HeardBar?> = times.map(ms => {
-    span = listen.Span { ticks: 240, time: ms * 1000, frames: 4, silence: silence_ms * 1000 }
+    stretch = Stretch { start: 0, end: ms * 1000 }
+    span = listen.Span { ticks: 240, stretch, frames: 4, silence: silence_ms * 1000 }
     some(HeardBar { tally: listen.Tally {}, span })
   })
 
@@ -551,4 +553,23 @@ test "a take is judged just as a piece that had only its bars would be" (
   heard = recording.parse(performer.record(written, 0, bars[start..end], Room { seed }))
   own = route.unfold(written).within(Range { start, end })
   expect judge(written, own, Voice(written, 0), heard) == judge_whole(score.parse(text), heard)
+}
+
+// The tenths of a second that each of four bars is timed over. The first begins at 0.5 s.
+fn stretches_in(frames: Str) -> Text {
+  judge_whole(score.parse(takes.unison(4, 4)), recording.parse(takes.recorded(frames))).stretches
+    .map(found => found.map(each => "{each.start / 100_000}-{each.end / 100_000}") else "none")
+    .join(" ")
+}
+
+test "a bar's stretch runs from downbeat to downbeat, or else to the last note" {
+  played = takes.bars(1, 1) + takes.bars(2, 2, "xxxx") + takes.bars(3, 4)
+  expect stretches_in(played) == "5-25 25-41 41-61 61-76"
+}
+
+test "a bar without a tempo has no stretch, and a poor bar's bar lines are in none" {
+  expect stretches_in(takes.bars(1, 1) + takes.notes("8989", 5) + takes.bars(3, 4))
+    == "5-20 none 50-65 65-80"
+  expect stretches_in(takes.bars(1, 2) + takes.pause(40) + takes.bars(3, 4))
+    == "5-25 none 85-105 105-120"
 }

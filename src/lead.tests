@@ -1,7 +1,8 @@
 // Two players each keep to one time, in microseconds, for this many bars.
 fn gap_between(bar_count: Size, first: Int, second: Int) -> i128? {
   players = [first, second].map(micros => {
-    Judged { verdicts: List.filled(bar_count, judge.Verdict.timed(micros)), cost: 0, frame_time: 0 }
+    verdicts = List.filled(bar_count, judge.Verdict.timed(micros))
+    Judged { verdicts, stretches: [], cost: 0, frame_time: 0 }
   })
 
   widest(players, bar_count)?.gap

@@ -6,7 +6,7 @@ import sorted
 import ./chroma { Chroma, PitchSet, fits, max_distance, share_of }
 import ./grid { Cell }
 import ./matching { Aligned, Counts, fitting, is_fit, is_other_note, run_counts, strays }
-import ./recording { Recording, Time }
+import ./recording { Recording, Stretch, Time }
 import ./score { Bar, Ticks }
 import ./silence
 import ./timeline { ScoreMoment }
@@ -50,7 +50,7 @@ fn Tally.plus(self, more: Tally) -> Tally {
 
 // From a bar's first onset to its last, which is the next bar's downbeat if that's heard.
 // `silence` is the longest time within it in which no note is heard.
-pub data Span { ticks: Ticks, time: Time, frames: Size, silence: Time }
+pub data Span { ticks: Ticks, stretch: Stretch, frames: Size, silence: Time }
 
 pub data HeardBar { tally: Tally, span: Span? }
 
@@ -147,7 +147,7 @@ fn span_of(onsets: [(Ticks, Size)], recording: Recording, frame_time: Time) -> S
   [(first_tick, first), .., (last_tick, last)] = onsets else return none
   Span {
     ticks: last_tick - first_tick,
-    time: recording.times[last] - recording.times[first],
+    stretch: Stretch { start: recording.times[first], end: recording.times[last] },
     frames: last - first,
     silence: silence.longest(recording, frame_time, first, last),
   }

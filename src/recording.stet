@@ -8,6 +8,11 @@ import ./lines { Mistake }
 pub const max_time = 10_000_000_000_000_000
 pub type Time = Int where 0 <= it <= max_time
 
+// From one of a recording's times to another.
+pub data Stretch { start: Time, end: Time } where start <= end
+
+pub fn Stretch.length(self) -> Time { @end - @start }
+
 pub data Recording { times: List<Time>, frames: Sounds } where times.size == frames.size
 
 pub spec fn Recording.times_rise(self) -> Bool {

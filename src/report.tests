@@ -122,7 +122,7 @@ test is_taker {
 fn dispute(second_time: Str) -> Text? {
   written = score.parse("parts a b c d\nbars 1-3 4\nrepeat 1 3")
   players = ["ttt", "---", second_time].map(letters => {
-    Judged { verdicts: verdicts_of("ttt{letters}"), cost: 0, frame_time: 0 }
+    Judged { verdicts: verdicts_of("ttt{letters}"), stretches: [], cost: 0, frame_time: 0 }
   })
 
   unfolded = route.unfold(written)
@@ -143,7 +143,7 @@ fn report_on_times(times: [List<Int>], max_passages: Size) -> Text {
   written = score.parse("parts a b c d\nbars 1-{times[0].size} 4")
   players = times.map(bars => {
     verdicts = bars.map(ms => if ms == 0 { Verdict.rest } else { Verdict.timed(ms * 1000) })
-    Judged { verdicts, cost: 0, frame_time: 25_000 }
+    Judged { verdicts, stretches: [], cost: 0, frame_time: 25_000 }
   })
 
   unfolded = route.unfold(written)
