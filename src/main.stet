@@ -32,6 +32,7 @@ data Options {
   passages: Size = 5,  // how many passages to describe
   // first bring everyone to one basic tempo, to compare only how they shape the piece
   same_pace: Bool,
+  listen: Bool,  // say where in the recordings to hear each passage that's described
 }
   where takes or recordings.size == part_count, "expected a score and four recordings",
     not takes or recordings.size > 0, "--takes needs a part, bars and a file"
@@ -131,7 +132,13 @@ fn find(options: Options) -> Findings {
   unfolded = route.unfold(written)
   if not options.takes {
     players = judge_files(written, unfolded, options.recordings)
-    return Findings { score: written, route: unfolded, players }
+    return Findings {
+      score: written,
+      route: unfolded,
+      players,
+      file_names: options.recordings.map(file => file.text()),
+      sources: List.filled_by(part_count, part => List.filled(unfolded.visits.size, some(part))),
+    }
   }
 
   voices = parallel.filled_by(part_count, part => Voice(written, part))
@@ -144,19 +151,21 @@ fn find(options: Options) -> Findings {
     players: columns.map(each => each.judged),
     takes,
     used,
+    file_names: takes.map(each => each.group.file_name),
+    sources: columns.map(each => each.sources),
   }
 }
 
 fn run(options: Options) {
   // What's reported has no tempo where a player rests, with or without --same-pace.
-  claim before Findings.report(findings, _) {
+  claim before Findings.report(findings, _, _) {
     every part, player in findings.players {
       player.keeps_rests(findings.score, findings.route, part)
     }
   }
 
   // With --takes, each tempo that's reported is from one of that player's takes.
-  claim before Findings.report(findings, _) {
+  claim before Findings.report(findings, _, _) {
     if options.takes {
       every part, player in findings.players {
         column.has_own_tempos(player, part, findings.takes, options.same_pace)
@@ -173,7 +182,7 @@ fn run(options: Options) {
     found.is_same_pace = true
   }
 
-  text = found.report(options.passages)
+  text = found.report(options.passages, options.listen)
   io.with_stdout(add => add(text)) catch e {
     fail Failure { exit_code: 3, message: "the output is incomplete: {e}" }
   }

@@ -507,10 +507,14 @@ test "the widest drift is given after the repeats and before the passages" with 
 
 // Runs the tool on a score, with each recording written to its name.
 fn run_takes(written: Str, recordings: [(Str, Text)], arguments: Str) -> CommandResult {
+  run_on(written, recordings, "--takes {arguments}")
+}
+
+fn run_on(written: Str, recordings: [(Str, Text)], arguments: Str) -> CommandResult {
   var outcome = CommandResult {}
   scenarios.run(main, autostart: false, files: [("score", written.bytes)], () => {
     for (name, text) in recordings { write_file(name, text) }
-    outcome = run_command("score --takes {arguments}")
+    outcome = run_command("score {arguments}")
   })
 
   outcome
@@ -960,4 +964,311 @@ test "a take is named from the bar that has its upbeat, without `again`" with sc
   output = run_takes(unison(4, 4, "repeat 1 2"), recordings, arguments).stdout
   rows = output.replace(" again", "").lines().filter(line => line.ends_with("absent"))
   expect rows.map(row => row.words().list()[1]).join(" ") == column
+}
+
+const four_files = "v1.csv v2.csv va.csv vc.csv"
+
+fn in_parts(played: [Text]) -> List<(Str, Text)> {
+  names = four_files.words().list()
+  List.filled_by(4, part => (names[part], played[part]))
+}
+
+// `expected` is the report with --listen. Without it, only the lines that begin with Hear go.
+fn expect_with_and_without_cues(
+  written: Str,
+  recordings: [(Str, Text)],
+  arguments: Str,
+  expected: Str,
+) {
+  expect run_on(written, recordings, "{arguments} --listen") == CommandResult { stdout: expected }
+  expect run_on(written, recordings, arguments)
+    == CommandResult { stdout: without_lines(expected, ["   Hear "]) }
+}
+
+test "--listen says where to hear who's ahead, and then who's behind" with scenarios {
+  written = unison(6, 4)
+  played = [
+    recorded(bars(1, 6)),
+    recorded(bars(1, 6)),
+    recorded(bars(1, 2) + bars(3, 4, "xxxx") + bars(5, 6)),
+    recorded(bars(1, 2) + bars(3, 4, "xxxxxx") + bars(5, 6)),
+  ]
+  expected = """
+    Tempo in beats a minute
+    bar   v1   v2   va   vc   apart
+    1    120  120  120  120  0.00 s
+    2    120  120  120  120  0.00 s
+    3    120  120  150  100  0.80 s  < 1
+    4    120  120  150  100  0.80 s  < 1
+    5    120  120  120  120  0.00 s
+    6    120  120  120  120  0.00 s
+      apart: the time from the first player to finish the bar to the last
+      <: they would drift apart here, and the worst passage is 1
+
+    player  median tempo  timed bars  poor bars  alignment cost
+    v1               120           6          0            8190
+    v2               120           6          0            8190
+    va               120           6          0            7678
+    vc               120           6          0            8702
+
+    Worth discussing
+    1. In bars 3 to 4, va would get 1.60 s ahead of vc.
+       Tempos: v1 120, v2 120, va 150, vc 100
+       Hear va in va.csv from 0:04.5 to 0:07.7
+       Hear vc in vc.csv from 0:04.5 to 0:09.3
+
+    """
+  expect_with_and_without_cues(written, in_parts(played), "{four_files}", expected)
+}
+
+test "only a passage that's described gets times, and they allow for a repeat" with scenarios {
+  written = unison_of("1230 2521 3232 4205 2154 2531 0213 5124", "repeat 1 3")
+  (opening, ending) = (notes("123025213232", 5), notes("02135124", 5))
+  played = [
+    recorded(opening + opening + notes("4205", 5) + notes("21542531", 4) + ending),
+    recorded(
+      notes("1230", 5) + notes("2521", 6) + notes("3232123025213232420521542531", 5) + ending
+    ),
+    recorded(opening + opening + notes("420521542531", 5) + ending),
+    recorded(opening + notes("4205", 5) + notes("21542531", 6) + ending),
+  ]
+  expected = """
+    Tempo in beats a minute
+    bar       v1   v2   va       vc   apart
+    1        120  120  120      120  0.00 s
+    2        120  100  120      120  0.40 s  < 2
+    3        120  120  120      120  0.00 s
+    1 again  120  120  120  skipped  0.00 s
+    2 again  120  120  120  skipped  0.00 s
+    3 again  120  120  120  skipped  0.00 s
+    4        120  120  120      120  0.00 s
+    5        150  120  120      100  0.80 s  < 1
+    6        150  120  120      100  0.80 s  < 1
+    7        120  120  120      120  0.00 s
+    8        120  120  120      120  0.00 s
+      apart: the time from the first player to finish the bar to the last
+      <: they would drift apart here, and the worst passage is 1
+      skipped: the player didn't take the repeat
+
+    player  median tempo  timed bars  poor bars  alignment cost
+    v1               120          11          0           14078
+    v2               120          11          0           14846
+    va               120          11          0           14590
+    vc               120           8          0           11262
+
+    Worth discussing
+    *  The repeat of bars 1 to 3 is taken by v1, v2, va, and skipped by vc.
+    *  Over the 11 bars that both have a tempo in, v1 would get 1.20 s ahead of v2.
+    1. In bars 5 to 6, v1 would get 1.60 s ahead of vc.
+       Tempos: v1 150, v2 120, va 120, vc 100
+       Hear v1 in v1.csv from 0:14.5 to 0:17.7
+       Hear vc in vc.csv from 0:08.5 to 0:13.3
+    The table marks 1 more passage.
+
+    """
+  expect_with_and_without_cues(written, in_parts(played), "{four_files} --passages 1", expected)
+}
+
+test "times are rounded outward, and the last bar's end at its last note" with scenarios {
+  written = unison_of("2102 5421 2120 3240 4320")
+  opening = notes("210254212120", 10)
+  played = [
+    recorded(opening + notes("32404320", 9), 49),
+    recorded(opening + notes("32404320", 12), 49),
+    recorded(opening + notes("32404320", 10), 50),
+    recorded(opening + notes("32404320", 10), 49),
+  ]
+  expected = """
+    Tempo in beats a minute
+    bar   v1   v2   va   vc   apart
+    1    122  122  120  122  0.04 s
+    2    122  122  120  122  0.04 s
+    3    122  122  120  122  0.04 s
+    4    136  102  120  122  0.59 s  < 1
+    5    136  102  120  122  0.59 s  < 1
+      apart: the time from the first player to finish the bar to the last
+      <: they would drift apart here, and the worst passage is 1
+
+    player  median tempo  timed bars  poor bars  alignment cost
+    v1               122           5          0           12798
+    v2               122           5          0           14334
+    va               120           5          0           13310
+    vc               122           5          0           13310
+
+    Worth discussing
+    1. In bars 4 to 5, v1 would get 1.18 s ahead of v2.
+       Tempos: v1 136, v2 102, va 120, vc 122
+       Hear v1 in v1.csv from 0:06.1 to 0:09.3
+       Hear v2 in v2.csv from 0:06.1 to 0:10.3
+
+    """
+  expect_with_and_without_cues(written, in_parts(played), "{four_files}", expected)
+}
+
+test "times leave out the bar line beside a poor bar" with scenarios {
+  written = unison_of("5303 0214 5020 4103 1323 5132")
+  steady = recorded(notes("530302145020410313235132", 5))
+  played = [
+    recorded(notes("5303687a", 5) + notes("50204103", 4) + notes("13235132", 5)),
+    recorded(notes("53030214", 5) + notes("50204103", 6) + notes("79895132", 5)),
+    steady,
+    steady,
+  ]
+  expected = """
+    Tempo in beats a minute
+    bar    v1    v2   va   vc   apart
+    1     120   120  120  120  0.00 s
+    2    poor   120  120  120  0.00 s
+    3     150   100  120  120  0.80 s  < 1
+    4     150   100  120  120  0.80 s  < 1
+    5     120  poor  120  120  0.00 s
+    6     120   120  120  120  0.00 s
+      apart: the time from the first player to finish the bar to the last
+      <: they would drift apart here, and the worst passage is 1
+      poor: the recording doesn't match the score
+
+    player  median tempo  timed bars  poor bars  alignment cost
+    v1               120           5          1           11180
+    v2               120           5          1           12165
+    va               120           6          0            8190
+    vc               120           6          0            8190
+
+    Worth discussing
+    1. In bars 3 to 4, v1 would get 1.60 s ahead of v2.
+       Tempos: v1 150, v2 100, va 120, vc 120
+       Hear v1 in v1.csv from 0:04.9 to 0:07.7
+       Hear v2 in v2.csv from 0:04.5 to 0:08.7
+
+    """
+  expect_with_and_without_cues(written, in_parts(played), "{four_files}", expected)
+}
+
+test "--same-pace doesn't scale the times to listen at" with scenarios {
+  written = unison_of("5254 5350 2304 0434 3502 0353 5021")
+  tune = "5254535023040434350203535021"
+  played = [
+    recorded(notes(tune, 4)),
+    recorded(notes(tune, 5)),
+    recorded(notes("525453502304", 5) + notes("04343502", 7) + notes("03535021", 5)),
+    recorded(notes(tune, 5)),
+  ]
+  expected = """
+    Tempo in beats a minute, after bringing everyone to one basic tempo
+    bar   v1   v2   va   vc   apart
+    1    126  126  126  126  0.00 s
+    2    126  126  126  126  0.00 s
+    3    126  126  126  126  0.00 s
+    4    126  126   90  126  0.76 s  < 1
+    5    126  126   90  126  0.76 s  < 1
+    6    126  126  126  126  0.00 s
+    7    126  126  126  126  0.00 s
+      apart: the time from the first player to finish the bar to the last
+      <: they would drift apart here, and the worst passage is 1
+
+    player  median tempo  timed bars  poor bars  alignment cost
+    v1               126           7          0            7678
+    v2               126           7          0            9470
+    va               126           7          0           10494
+    vc               126           7          0            9470
+
+    Worth discussing
+    1. In bars 4 to 5, v1 would get 1.52 s ahead of va.
+       Tempos: v1 126, v2 126, va 90, vc 126
+       Hear v1 in v1.csv from 0:05.3 to 0:08.5
+       Hear va in va.csv from 0:06.5 to 0:12.1
+
+    """
+  expect_with_and_without_cues(written, in_parts(played), "{four_files} --same-pace", expected)
+}
+
+test "times are from the take that counts, by its own first column" with scenarios {
+  written = unison_of("5041 2354 2523 0404 3235 4305 0412 5304")
+  recordings = [
+    (
+      "mon.csv",
+      recorded(notes("5041235425230404", 5) + notes("32354305", 6) + notes("04125304", 5)),
+    ),
+    ("cello.csv", recorded(notes("252304043235430504125304", 5), start_ms: 3_592_000)),
+    (
+      "tue.csv",
+      recorded(notes("0404", 5) + notes("32354305", 4) + notes("0412", 5), start_ms: 57_000),
+    ),
+    ("wed.csv", recorded(notes("989ba96b", 5))),
+  ]
+  arguments = "--takes v1 all mon.csv vc 3-8 cello.csv v1 4-7 tue.csv v1 5-6 wed.csv"
+  expected = """
+    Tempo in beats a minute
+    bar   v1      v2      va      vc   apart
+    1    120  absent  absent  absent
+    2    120  absent  absent  absent
+    3    120  absent  absent     120  0.00 s
+    4    120  absent  absent     120  0.00 s
+    5    150  absent  absent     120  0.40 s  < 1
+    6    150  absent  absent     120  0.40 s  < 1
+    7    120  absent  absent     120  0.00 s
+    8    120  absent  absent     120  0.00 s
+      apart: the time from the first player to finish the bar to the last
+      <: they would drift apart here, and the worst passage is 1
+      absent: none of the player's takes has the bar
+
+    player  median tempo  timed bars  poor bars  alignment cost
+    v1               120           8          0           26149
+    v2              none           0          0               0
+    va              none           0          0               0
+    vc               120           6          0            8190
+
+    take       player  timed bars  used  poor bars  alignment cost
+    mon.csv    v1               8     4          0           11262
+    cello.csv  vc               6     6          0            8190
+    tue.csv    v1               4     4          0            5118
+    wed.csv    v1               0     0          2            9769
+    Little of wed.csv matches. Are its part and bars right?
+
+    Worth discussing
+    1. In bars 5 to 6, v1 would get 0.80 s ahead of vc.
+       Tempos: v1 150, vc 120
+       Hear v1 in tue.csv from 0:59.5 to 1:02.7
+       Hear vc in cello.csv from 59:56.5 to 60:00.5
+
+    """
+  expect_with_and_without_cues(written, recordings, arguments, expected)
+}
+
+test "the lines about repeats and the whole piece get no times" with scenarios {
+  written = unison_of("3534 5452 1213 4531 2454 2323 5454 3124 5403 1323 2540 1051", "repeat 1 2")
+  once = notes("353454521213453124542323545431245403132325401051", 10)
+  twice = notes("35345452", 10) + once
+  played = [recorded(twice, 50), recorded(twice, 52), recorded(twice, 51), recorded(once, 51)]
+  expected = """
+    Tempo in beats a minute
+    bar       v1   v2   va       vc   apart
+    1        120  115  118      118  0.08 s
+    2        120  115  118      118  0.08 s
+    1 again  120  115  118  skipped  0.08 s
+    2 again  120  115  118  skipped  0.08 s
+    3        120  115  118      118  0.08 s
+    4        120  115  118      118  0.08 s
+    5        120  115  118      118  0.08 s
+    6        120  115  118      118  0.08 s
+    7        120  115  118      118  0.08 s
+    8        120  115  118      118  0.08 s
+    9        120  115  118      118  0.08 s
+    10       120  115  118      118  0.08 s
+    11       120  115  118      118  0.08 s
+    12       120  115  118      118  0.08 s
+      apart: the time from the first player to finish the bar to the last
+      skipped: the player didn't take the repeat
+
+    player  median tempo  timed bars  poor bars  alignment cost
+    v1               120          14          0           36350
+    v2               115          14          0           36350
+    va               118          14          0           36350
+    vc               118          12          0           31230
+
+    Worth discussing
+    *  The repeat of bars 1 to 2 is taken by v1, v2, va, and skipped by vc.
+    *  Over the 14 bars that both have a tempo in, v1 would get 1.12 s ahead of v2.
+
+    """
+  expect_with_and_without_cues(written, in_parts(played), "{four_files}", expected)
 }

@@ -3,10 +3,11 @@ import printf
 import sorted
 import unicode { Align }
 import ./column { Take }
+import ./cues
 import ./drift { Passage }
 import ./judge { Judged, Verdict }
 import ./lead
-import ./route { Detour, Route }
+import ./route { Detour, Range, Route }
 import ./score { Bar, Score, tempo }
 
 pub data Findings {
@@ -16,14 +17,17 @@ pub data Findings {
   takes: List<Take> = [],  // none without --takes
   used: List<Size> = [],   // how many of each take's tempos are in its player's column
   is_same_pace: Bool = false,
+  file_names: List<Text> = [],  // of the recordings, in the order they were given
+  // For each player and each row that they have a tempo in, the recording that it's from.
+  sources: List<List<Size?>> = [],
 }
 
-pub fn Findings.report(self, max_passages: Size) -> Text {
+pub fn Findings.report(self, max_passages: Size, with_cues: Bool = false) -> Text {
   passages = drift.passages(@players, @route.visits.size)
   shown = @shown_visits()
   var sections: List<Text> = [@bar_table(shown, passages) + @legend(shown), @player_table()]
   if not @takes.is_empty() { sections.push(@take_table()) }
-  sections.push(@agenda(passages, max_passages))
+  sections.push(@agenda(passages, max_passages, with_cues))
   sections.join("\n")
 }
 
@@ -152,12 +156,13 @@ fn Findings.take_table(self) -> Text {
   unicode.format_table(rows, [:left, :left, :right, :right, :right, :right]) + warnings
 }
 
-fn Findings.agenda(self, passages: [Passage], max_passages: Size) -> Text {
+fn Findings.agenda(self, passages: [Passage], max_passages: Size, with_cues: Bool) -> Text {
   var text = ""
   for detour in @route.detours { text.add(@repeat_dispute(detour) else "") }
   text.add(@long_drift() else "")
   for rank, passage in passages.first_items(max_passages) {
     text.add("{rank + 1}. {@describe(passage)}")
+    if with_cues { text.add(@where_to_hear(passage)) }
   }
 
   if passages.size > max_passages {
@@ -233,6 +238,19 @@ fn Findings.describe(self, passage: Passage) -> Text {
   bars = bar_range(@label(passage.start), @label(passage.end - 1))
   (ahead, behind) = (@name(passage.ahead), @name(passage.behind))
   "In {bars}, {ahead} would get {seconds(passage.gap)} ahead of {behind}.\n   Tempos: {tempos.join(", ")}\n"
+}
+
+fn Findings.where_to_hear(self, passage: Passage) -> Text {
+  rows = Range { start: passage.start, end: passage.end }
+  var text = ""
+  for player in [passage.ahead, passage.behind] {
+    for cue in cues.of_rows(rows, @sources[player], @players[player].stretches) {
+      file_name = printf.replace_control_chars(@file_names[cue.source])
+      text.add("   Hear {@name(player)} in {file_name} {cues.times(cue.stretch)}\n")
+    }
+  }
+
+  text
 }
 
 fn bar_range(first: Str, last: Str) -> Text {

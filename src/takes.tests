@@ -51,10 +51,10 @@ pub fn pause(frame_count: Size) -> Text { ".".repeat(frame_count) }
 
 // A frame is a pitch class in base 12, a dot for silence, a ~ for noise or a # for a chord of five
 // high notes. Five frames of silence are added at each end.
-pub fn recorded(frames: Str, step_ms: Int = 100) -> Text {
+pub fn recorded(frames: Str, step_ms: Int = 100, start_ms: Int = 0) -> Text {
   var text = ""
   for at, frame in "{pause(5)}{frames}{pause(5)}".char_list() {
-    text.add((F64(at * step_ms) / 1000.0).to_fixed(3))
+    text.add((F64(start_ms + at * step_ms) / 1000.0).to_fixed(3))
     for class in 0..12 {
       is_on = frame == '~' or (frame == '#' and class is 6 | 8..=11) or frame.to_digit(12) == class
       text.add(",{Int(is_on)}")
