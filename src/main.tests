@@ -1272,3 +1272,127 @@ test "the lines about repeats and the whole piece get no times" with scenarios {
     """
   expect_with_and_without_cues(written, in_parts(played), "{four_files}", expected)
 }
+
+// The lines that --listen adds.
+fn cue_lines(written: Str, recordings: [(Str, Text)], arguments: Str) -> List<Text> {
+  output = run_on(written, recordings, "{arguments} --listen").stdout
+  output.lines().filter_map(line => line.strip_prefix("   Hear ").map(rest => "{rest}"))
+}
+
+test "a passage from several takes has a line for each run of bars from one" with scenarios {
+  recordings = [
+    ("mon", recorded(bars(1, 6, "xxxx"))),
+    ("tue", recorded(bars(3, 4, "xxx"))),
+    ("cello", recorded(bars(1, 6, "xxxxxx"))),
+  ]
+  expect cue_lines(unison(6, 4), recordings, "--takes v1 all mon vc all cello v1 3-4 tue") == [
+    "v1 in mon from 0:00.5 to 0:03.7",
+    "v1 in tue from 0:00.5 to 0:02.6",
+    "v1 in mon from 0:06.9 to 0:09.7",
+    "vc in cello from 0:00.5 to 0:14.3",
+  ]
+}
+
+test "an earlier take is heard just where a later one has no tempo" with scenarios {
+  recordings = [
+    ("mon", recorded(bars(1, 4, "xxxx"))),
+    ("tue", recorded(bars(1, 1, "xxx") + notes("8989", 3) + bars(3, 4, "xxx"))),
+    ("cello", recorded(bars(1, 4, "xxxxxx"))),
+  ]
+  expect cue_lines(unison(4, 4), recordings, "--takes v1 all mon v1 all tue vc all cello") == [
+    "v1 in tue from 0:00.5 to 0:01.4",
+    "v1 in mon from 0:02.1 to 0:03.7",
+    "v1 in tue from 0:03.2 to 0:05.0",
+    "vc in cello from 0:00.5 to 0:09.5",
+  ]
+}
+
+test "the second time through is heard in the take that has it" with scenarios {
+  recordings = [
+    ("twice", recorded(bars(1, 2, "xxxx") + bars(1, 3, "xxxx"))),
+    ("lead-in", recorded(bars(2, 3, "xxx"))),
+    ("cello", recorded(bars(1, 2, "xxxxxx") + bars(1, 3, "xxxxxx"))),
+  ]
+  arguments = "--takes v1 all twice v1 2-3 lead-in vc all cello"
+  expect cue_lines(unison(3, 4, "repeat 1 2"), recordings, arguments) == [
+    "v1 in twice from 0:00.5 to 0:02.1",
+    "v1 in lead-in from 0:00.5 to 0:01.7",
+    "v1 in twice from 0:03.7 to 0:06.9",
+    "v1 in lead-in from 0:01.7 to 0:02.6",
+    "vc in cello from 0:00.5 to 0:11.9",
+  ]
+}
+
+test "one file that's given as two takes is heard twice" with scenarios {
+  recordings = [("a", recorded(notes("2125", 4))), ("b", recorded(notes("21252125", 6)))]
+  expect cue_lines(unison_of("2125 2125"), recordings, "--takes v1 1-1 a v1 2-2 a vc all b") == [
+    "v1 in a from 0:00.5 to 0:01.7",
+    "v1 in a from 0:00.5 to 0:01.7",
+    "vc in b from 0:00.5 to 0:04.7",
+  ]
+}
+
+test "--same-pace doesn't scale a take's times either" with scenarios {
+  recordings = [
+    ("mon", recorded(bars(1, 6, "xxxx"))),
+    ("tue", recorded(bars(5, 6, "xxx"), start_ms: 10_000)),
+    ("cello", recorded(bars(1, 6, "xxxxxx"))),
+  ]
+  arguments = "--same-pace --takes v1 all mon v1 5-6 tue vc all cello"
+  expect cue_lines(unison(6, 4), recordings, arguments)
+    == ["v1 in tue from 0:10.5 to 0:12.6", "vc in cello from 0:10.1 to 0:14.3"]
+}
+
+test "a file to listen to is named as it was given, but can't add a line" with scenarios {
+  recordings = [("my take", recorded(bars(1, 1, "xxxx"))), ("a\nb", recorded(bars(1, 1)))]
+  arguments = each("'./my take' 'a\nb' 'a\nb' 'a\nb'", "--takes v1 all './my take' v2 all 'a\nb'")
+  expect cue_lines(unison(1, 4), recordings, arguments)
+    == ["v1 in ./my take from 0:00.5 to 0:01.7", "v2 in a\u{fffd}b from 0:00.5 to 0:02.0"]
+}
+
+type BarNumber = Int where 1 <= it <= 6
+type StepMs = Int where 40 <= it <= 110
+type StartMs = Int where 0 <= it <= 2_000_000_000_000
+data DrawnTake { ends: [BarNumber; 2], step_ms: StepMs, start_ms: StartMs }
+
+fn minutes_and_seconds(tenths: Int) -> Text {
+  "{tenths / 600}:{(F64(tenths % 600) / 10.0).to_fixed(1).pad_start(4, '0')}"
+}
+
+test "each bar is heard in its latest take, and in no other" (drawn: [DrawnTake; 4])
+    with scenarios {
+  // The first take has every bar. Each is faster than the cello, so there's just one passage.
+  ranges = List.filled_by(4, at => {
+    ends = drawn[at].ends
+    if at == 0 { (1, 6) } else { (min(ends[0], ends[1]), max(ends[0], ends[1])) }
+  })
+
+  var recordings: List<(Str, Text)> = [("cello", recorded(bars(1, 6, "xxxxxx")))]
+  var arguments = "--takes vc all cello"
+  for at, (first, last) in ranges {
+    name = "abcd"[at..at + 1]
+    recordings.push(
+      (name, recorded(bars(first, last, "xxxx"), drawn[at].step_ms, drawn[at].start_ms))
+    )
+    arguments.add(" v1 {first}-{last} {name}")
+  }
+
+  latest = [1, 2, 3, 4, 5, 6].map(bar => {
+    (bar, ranges.find_last_where(((first, last)) => first <= bar <= last) else 0)
+  })
+
+  expected = latest.chunks_by(pair => pair.1).map(run => {
+    ((first_bar, at), (last_bar, _)) = (run[0], run[run.size - 1])
+    ((first, last), DrawnTake { step_ms, start_ms, .. }) = (ranges[at], drawn[at])
+
+    // A take has five frames of silence, and then four for each note.
+    first_note = 4 * (first_bar - first)
+    last_note = 4 * (last_bar - first) + if last_bar == last { 3 } else { 4 }
+    from = minutes_and_seconds((start_ms + (5 + 4 * first_note) * step_ms) / 100)
+    to = minutes_and_seconds((start_ms + (5 + 4 * last_note) * step_ms + 99) / 100)
+    "v1 in {"abcd"[at..at + 1]} from {from} to {to}"
+  })
+
+  expect cue_lines(unison(6, 4), recordings, arguments)
+    == expected + ["vc in cello from 0:00.5 to 0:14.3"]
+}

@@ -79,3 +79,18 @@ tr '\n' '\0' < takes | xargs -0 -x "$PROGRAM" score --takes > out_of_takes
 tail -n 4 out_of_takes | diff expected -
 sed '/^$/q' out > table
 sed '/^$/q' out_of_takes | diff table -
+
+# --listen only adds its lines. Bar 301 is the 451st that's played, and begins a take of three.
+"$PROGRAM" score violin1.csv violin2.csv viola.csv cello.csv --listen > heard
+cat out - <<'END' | diff - heard
+   Hear viola in viola.csv from 15:01.0 to 15:07.4
+   Hear violin1 in violin1.csv from 15:01.0 to 15:09.0
+END
+
+tr '\n' '\0' < takes | xargs -0 -x "$PROGRAM" score --listen --takes > heard
+cat out_of_takes - <<'END' | diff - heard
+   Hear viola in viola-301.csv from 0:01.0 to 0:05.4
+   Hear viola in viola-304.csv from 0:01.0 to 0:02.6
+   Hear violin1 in violin1-301.csv from 0:01.0 to 0:06.5
+   Hear violin1 in violin1-304.csv from 0:01.0 to 0:03.0
+END

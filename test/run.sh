@@ -48,6 +48,11 @@ expect_text out '1    120  120  100  120'
 cat slow | expect_exit 0 "$PROGRAM" score fast fast /dev/stdin fast
 expect_text out '1    120  120  100  120'
 
+# --listen doesn't read it again, and names it as it was given.
+cat slow | expect_exit 0 "$PROGRAM" score ./fast fast /dev/stdin fast --listen
+expect_text out 'Hear v1 in ./fast from 0:00.5 to 0:02.0'
+expect_text out 'Hear va in /dev/stdin from 0:00.6 to 0:02.4'
+
 # A line may be longer than a piece.
 { head -n 9 slow; printf '#%200000s\n' ''; tail -n +10 slow; } > long
 expect_exit 0 "$PROGRAM" score fast fast long fast
