@@ -45,6 +45,41 @@ pub spec fn has_own_tempos(player: Judged, part: Int, takes: [Take], is_scaled: 
   }
 }
 
+// Wherever the player has a tempo, its source is a take of theirs that has that tempo, unless it
+// has been scaled, and just that stretch. No later take has replaced it.
+pub spec fn points_to_takes(
+  player: Judged,
+  sources: [Size?],
+  part: Int,
+  takes: [Take],
+  is_scaled: Bool,
+) -> Bool {
+  every row in 0..player.verdicts.size {
+    points_to_take(player, sources, part, takes, takes.size, row, is_scaled)
+  }
+}
+
+// The same for one row, and the first `count` takes.
+spec fn points_to_take(
+  player: Judged,
+  sources: [Size?],
+  part: Int,
+  takes: [Take],
+  count: Int,
+  row: Int,
+  is_scaled: Bool,
+) -> Bool {
+  some(:timed(micros)) = player.verdicts.get(row) else return true
+  sources.get(row) is some(some(source))
+    and takes.get(source) is some(own)
+    and own.at(part, row) is :timed(own_micros)
+    and (is_scaled or own_micros == micros)
+    and player.stretches.get(row) == own.judged.stretches.get(row - own.group.range.start)
+    and every later in source + 1..min(count, takes.size) {
+      takes[later].at(part, row) is not :timed(_) | :skipped
+    }
+}
+
 // `takes` are everyone's, oldest first.
 pub fn of_player(score: Score, route: Route, voice: Voice, takes: [Take]) -> Column {
   proved require voice.is_of(score)
@@ -58,13 +93,25 @@ pub fn of_player(score: Score, route: Route, voice: Voice, takes: [Take]) -> Col
   // No tempo is made up, or moved from another row or another player.
   claim has_own_tempos(result.judged, voice.part, takes, false)
 
+  // Nobody is sent to hear other playing than what their tempo came from.
+  claim points_to_takes(result.judged, result.sources, voice.part, takes, false)
+
   var judged = judge.unrecorded(score, route, voice)
   var sources: List<Size?> = List.filled(route.visits.size, none)
   for position, each in takes {
+    invariant every row in 0..judged.verdicts.size {
+      points_to_take(judged, sources, voice.part, takes, position, row, false)
+    }
+
     if each.group.part != voice.part { continue }
     judged.cost += each.judged.cost
     judged.frame_time = max(judged.frame_time, each.judged.frame_time)
     for at, verdict in each.judged.verdicts {
+      invariant every other in 0..judged.verdicts.size {
+        count = position + Int(other < each.group.range.start + at)
+        points_to_take(judged, sources, voice.part, takes, count, other, false)
+      }
+
       row = each.group.range.start + at
       if not replaces(verdict, judged.verdicts[row]) { continue }
       judged.verdicts[row] = verdict

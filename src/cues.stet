@@ -7,11 +7,35 @@ const micros_per_tenth = 100_000
 // The tempos of `rows` are all from the recording `source`, and were timed over this stretch of it.
 pub data Cue { rows: Range, source: Size, stretch: Stretch }
 
+// They have each row of `start..end` once, in order, and only part where the recording changes.
+spec fn cover(cues: [Cue], start: Int, end: Int) -> Bool {
+  if cues.size == 0 { return start == end }
+  cues[0].rows.start == start and cues[cues.size - 1].rows.end == end and every i in 1..cues.size {
+    cues[i - 1].rows.end == cues[i].rows.start and cues[i - 1].source != cues[i].source
+  }
+}
+
+// It has no row whose tempo is from another recording, and runs from where its first row's stretch
+// begins to where its last row's ends.
+spec fn is_own_playing(cue: Cue, sources: [Size?], stretches: [Stretch?]) -> Bool {
+  (every row in cue.rows.start..cue.rows.end { sources.get(row) == some(some(cue.source)) })
+    and stretches.get(cue.rows.start) is some(some(first))
+    and stretches.get(cue.rows.end - 1) is some(some(last))
+    and cue.stretch.start == first.start
+    and cue.stretch.end == last.end
+}
+
 // The lists say which recording each row's tempo is from, and what it was timed over. One cue for
 // all of a take's rows would run through any that a later take replaced, so each run has its own.
 pub fn of_rows(rows: Range, sources: [Size?], stretches: [Stretch?]) -> List<Cue> {
+  claim cover(result, rows.start, rows.end)
+  claim every cue in result { is_own_playing(cue, sources, stretches) }
+
   var cues = List<Cue>()
   for row in rows.start..rows.end {
+    invariant cover(cues, rows.start, row)
+    invariant every cue in cues { is_own_playing(cue, sources, stretches) }
+
     (some(source), some(stretch)) =
       (sources[row], stretches[row]) else panic("every row of a passage has a tempo")
 
@@ -34,6 +58,9 @@ pub fn times(stretch: Stretch) -> Text {
 
 // Rounds outward, so that none of the stretch is cut off.
 fn in_tenths(stretch: Stretch) -> (Size, Size) {
+  claim 0 <= stretch.start - 100_000 * result.0 < 100_000
+  claim 0 <= 100_000 * result.1 - stretch.end < 100_000
+
   (stretch.start / micros_per_tenth, stretch.end.ceil_div(micros_per_tenth))
 }
 

@@ -89,6 +89,22 @@ pub fn judge(score: Score, route: Route, voice: Voice, take recording: Recording
     }
   }
 
+  // Just the bars that have a tempo have a stretch, and it's the one that the tempo comes from.
+  claim if succeeds {
+    result.stretches.size == result.verdicts.size
+      and any listen.listen(_, bars, _, _, _) returned heard {
+        every i, verdict in result.verdicts {
+          if verdict is :timed(micros) {
+            heard[i]?.span is some(span)
+              and result.stretches[i] == span.stretch
+              and is_scaled_from(micros, span, bars[i])
+          } else {
+            result.stretches[i] is none
+          }
+        }
+      }
+  }
+
   // Only a bar of a marked repeat is ever said to be skipped.
   claim if succeeds {
     every i, verdict in result.verdicts {
@@ -196,6 +212,12 @@ spec fn is_as_marked(
     }
 }
 
+// To the nearest microsecond, the whole bar would take this long at the span's tempo.
+spec fn is_scaled_from(micros: Int, span: listen.Span, bar: Bar) -> Bool {
+  time = span.stretch.end - span.stretch.start
+  2 * (micros * span.ticks - time * (bar.end - bar.start)).abs() <= span.ticks
+}
+
 // Each list has an item for each visit of the route.
 fn verdicts(bars: [Bar], rest_ticks: [Int], heard: [HeardBar?]) -> List<Verdict> {
   require rest_ticks.size == bars.size, heard.size == bars.size
@@ -231,8 +253,7 @@ fn verdicts(bars: [Bar], rest_ticks: [Int], heard: [HeardBar?]) -> List<Verdict>
       heard[i]?.span is some(span)
         and 2 * span.ticks >= bar.end - bar.start
         and span.frames >= 4
-        and 2 * (micros * span.ticks - span.stretch.length() * (bar.end - bar.start)).abs()
-          <= span.ticks
+        and is_scaled_from(micros, span, bar)
     }
   }
 

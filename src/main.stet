@@ -173,6 +173,29 @@ fn run(options: Options) {
     }
   }
 
+  // And it comes with that take's file, and the stretch of it that the tempo was timed over.
+  claim before Findings.report(findings, _, _) {
+    if options.takes {
+      findings.file_names == findings.takes.map(each => each.group.file_name)
+        and every part, player in findings.players {
+          findings.sources.get(part) is some(sources)
+            and column.points_to_takes(player, sources, part, findings.takes, options.same_pace)
+        }
+    }
+  }
+
+  // --same-pace doesn't change where any bar is to be heard, with or without --takes.
+  claim before Findings.report(findings, _, _) {
+    any find(_) returned unscaled {
+      findings.sources == unscaled.sources
+        and findings.file_names == unscaled.file_names
+        and findings.players.size == unscaled.players.size
+        and every part, player in findings.players {
+          player.stretches == unscaled.players[part].stretches
+        }
+    }
+  }
+
   var found = find(options)
   if options.same_pace {
     found.players = pace.equalize(found.players) catch _ {

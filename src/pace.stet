@@ -7,11 +7,17 @@ import ./recording { Time }
 // What's added to the scatter of two players' ratios, since a bar or two can agree by chance.
 const min_scatter = 0.05
 
-// No bar has gained a tempo or lost one.
+// No bar has gained a tempo or lost one, or moved in its recording.
 spec fn times_same_bars(before: Judged, after: Judged) -> Bool {
-  after.verdicts.size == before.verdicts.size and every i, verdict in before.verdicts {
-    if verdict is :timed(_) { after.verdicts[i] is :timed(_) } else { after.verdicts[i] == verdict }
-  }
+  after.stretches == before.stretches
+    and after.verdicts.size == before.verdicts.size
+    and every i, verdict in before.verdicts {
+      if verdict is :timed(_) {
+        after.verdicts[i] is :timed(_)
+      } else {
+        after.verdicts[i] == verdict
+      }
+    }
 }
 
 // Scales each player's times, so that in a typical bar they equal the group's.
