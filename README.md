@@ -10,7 +10,7 @@ The demo makes up four players' recordings of a minuet.
     stet build -o tmp/tempos
     stet build demo/record.stet -o tmp/record
     tmp/record tmp/demo
-    tmp/tempos demo/minuet.score tmp/demo/violin1.csv tmp/demo/violin2.csv tmp/demo/viola.csv tmp/demo/cello.csv
+    tmp/tempos demo/minuet.score tmp/demo/violin1.csv tmp/demo/violin2.csv tmp/demo/viola.csv tmp/demo/cello.csv --listen
 
 Part of what it prints:
 
@@ -23,11 +23,18 @@ Part of what it prints:
     *  The repeat of bars 1 to 8a is taken by violin1, violin2, viola, and skipped by cello.
     1. In bars 9 to 12, violin1 would get 1.07 s ahead of cello.
        Tempos: violin1 126, violin2 108, cello 106
+       Hear violin1 in tmp/demo/violin1.csv from 0:27.6 to 0:33.4
+       Hear cello in tmp/demo/cello.csv from 0:14.6 to 0:21.4
 
 Give the recordings in the order of the score's parts. `--passages N` describes N passages, in place
 of five. `--same-pace` first brings everyone to one basic tempo, so that someone who's just faster
 throughout doesn't hide the other differences. The exit code is 1 for a mistake in a file, 2 for a
 wrong option or a file that can't be read, and 3 if output was lost.
+
+`--listen` adds the lines that say where to hear each passage that's described, first for the player
+who's ahead and then for the one who's behind. They give the stretch that the bars were timed over,
+which usually runs from the first downbeat to the one after the last bar. The times are those of the
+recording's first column, even with `--same-pace`, and are rounded outward to a tenth of a second.
 
 ## Takes of parts of the piece
 With `--takes`, recordings come in groups of part, bars and file, oldest first. A part may have any
@@ -56,6 +63,10 @@ Each take is judged alone. In each row a player's latest take counts, except tha
 `stop` and `unclear` don't replace a tempo. A row that none of their takes has says `absent`, unless
 they rest in it, and one that's outside everyone's takes is left out. `used` is how many of a take's
 tempos are in the column. A take with more poor bars than timed ones gets a warning.
+
+`--listen` points to the takes that the table's tempos came from. If a player's tempos in a passage
+are from several, each run of bars from one take gets a line, in the order of the bars. So a take
+whose middle was redone is named twice, before and after the newer one.
 
 **If a take begins with an upbeat,** name it from the bar that the upbeat is in: `12-16` for one that
 leads into bar 13. That bar will usually say `poor` or `rest`, and an earlier take's tempo there
@@ -127,9 +138,9 @@ with its own range, so a piece of 40 minutes ran in about a third of the time wh
 
 ## What's proved, and what isn't
 The claims to read are on `judge.judge`, `align.align`, `Route.within`, `column.of_player`,
-`drift.passages`, `lead.widest` and main's `judge_take` and `run`. src/optimum.stet defines the
-cheapest path, and src/matching.stet a poor match. The proofs take the score and the strengths as
-they were read, and stop before anything is put into words.
+`drift.passages`, `lead.widest`, `cues.of_rows` and main's `judge_take` and `run`. src/optimum.stet
+defines the cheapest path, and src/matching.stet a poor match. The proofs take the score and the
+strengths as they were read, and stop before anything is put into words.
 
 Proved:
 - **The cost is exact.** On every table, the vector code returns the same integer cost, and the same
@@ -164,9 +175,17 @@ Proved:
   of their takes has for that row, and that row is in the take's range. With `--same-pace` it's
   scaled, but one of their takes still has a tempo there. Which take counts in a row is exactly as
   described above. A take has what one recording gives alone, against its own part and range.
+- **`--listen` has the stretches that the tempos came from.** Just the bars that a recording gives a
+  tempo have a stretch, and the tempo is worked out from its length. With `--takes`, the report is
+  handed the file and the stretch of the take that each tempo is from, and no later take has a tempo
+  or `skipped` there. `--same-pace` changes no file or stretch. A passage's rows are divided just
+  where the take changes, and each run goes from the start of its first bar's stretch to the end of
+  its last's. Rounding cuts nothing off, and adds less than a tenth of a second at each end. That a
+  stretch lies at the right changes of pitch is only tested.
 
 Checked on every run:
-- The stretch that a bar is timed over doesn't end before it begins.
+- The stretch that a bar is timed over doesn't end before it begins, and nor does one that `--listen`
+  gives.
 
 Only tested:
 - The quick reader of strengths gives the same times and sounds as the plain one in
@@ -184,6 +203,8 @@ Only tested:
 - Reading a take's part and bars, which mistake is reported, and which rows are shown.
 - That a take which only leads out of a repeat leaves its rows `absent`.
 - A take's `used`, and a player's cost and frame when they have several takes.
+- Which passages and players `--listen` gives lines to, how it writes times and names, which file it
+  names without `--takes`, and that it changes nothing else in the report.
 - Each file goes to its own part or take, the takes stay in order, and the report prints the costs,
   verdicts and drifts it's given.
 - Outside the alignment, no input causes a panic.

@@ -90,6 +90,24 @@ test "finds the habits of the demo's players" with scenarios {
   })
 }
 
+test "README.md's times to listen at are the demo's" with scenarios {
+  scenarios.run(main, autostart: false, files: [("minuet", quartet.minuet)], () => {
+    for (name, text) in quartet.recordings() { write_file(name, text) }
+    expected = """
+      1. In bars 9 to 12, violin1 would get 1.07 s ahead of cello.
+         Tempos: violin1 126, violin2 108, cello 106
+         Hear violin1 in violin1 from 0:27.6 to 0:33.4
+         Hear cello in cello from 0:14.6 to 0:21.4
+      2. In bars 14 to 15, violin1 would get 0.53 s ahead of violin2.
+         Tempos: violin1 107, violin2 93, viola 107, cello 107
+         Hear violin1 in violin1 from 0:35.0 to 0:38.4
+         Hear violin2 in violin2 from 0:36.0 to 0:39.9
+
+      """
+    expect run_command("minuet violin1 violin2 viola cello --listen").stdout.ends_with(expected)
+  })
+}
+
 test "players who agree have nothing to discuss, even if they all skip the repeat" with scenarios {
   with_quartet(() => {
     together = "\nThe players stay together in the bars that could be compared.\n"
