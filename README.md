@@ -137,51 +137,52 @@ with its own range, so a piece of 40 minutes ran in about a third of the time wh
     time PROGRAM=tmp/tempos bench/run.sh tmp/load > /dev/null
 
 ## What's proved, and what isn't
-The claims to read are on `judge.judge`, `align.align`, `Route.within`, `column.of_player`,
-`drift.passages`, `lead.widest`, `cues.of_rows` and main's `judge_take` and `run`. src/optimum.stet
-defines the cheapest path, and src/matching.stet a poor match. The proofs take the score and the
-strengths as they were read, and stop before anything is put into words.
+The recording is cut into *frames* and the score into *moments*, and an *alignment* pairs them up.
+The proofs take the score and the strengths as they were read, and stop before anything is put into
+words.
+
+**That a tempo is right isn't proved.** Even the cheapest alignment can give a bar frames that were
+really tuning, a silence or the bar beside it. The rules below take a bar's frames, and its tempo, as
+they were found. REVIEWS.md has cases in which a well-played bar is `poor` or gets a false tempo.
 
 Proved:
-- **The cost is exact.** On every table, the vector code returns the same integer cost, and the same
-  path, as the plain version in src/plain.stet. Neither can panic or run forever, though a large
-  table may use up the memory. That covers the sums in 16 and 32 bits, and the packed rows.
-- **It's the cheapest.** A recording's cost is the sum along the very path that its bars are judged
-  by. That goes from the first frame and moment to the last, of the whole piece or of a take's range,
-  and no such path costs less.
-- **Time never runs backward** along that path, in the recording or in the score. A recording is
-  only accepted if its times rise, whether it's a file or a pipe.
-- **The score jumps only at marked repeats.** Each repeat has one skip, which leaves out just its
-  first ending and its second time through. The path passes over nothing else, and only those bars
-  can say `skipped`. A take has that skip just if its range has those rows, and the one before.
-- **A rest gets no tempo.** A bar says `rest` exactly if the player's notes leave half of it or more
-  empty. That's proved of what's handed to the report, with or without `--same-pace`.
-- **A poor match gets no tempo.** A recording only gives a bar one if at least nine tenths of its
-  notes were heard along the path, at most a tenth of its frames with a clear note have a wrong one,
-  and at most half of its frames are heard as wrong chords, counting those that run on beyond its
-  bar lines. No such bar is called `poor`. One frame is enough to hear a note, and repeated notes
-  count as one. Each moment has the pitch classes that are written there, but that every note gets
-  its moments is only tested, and so is telling a wrong chord from noise or an echo. `--same-pace`
-  gives no bar a tempo that it didn't have.
+- **The cost is exact.** The vector code always returns the same integer cost, and the same
+  alignment, as the plain version in src/plain.stet. Neither can panic or run forever, though a large
+  input may use up the memory.
+- **The alignment is the cheapest.** It runs from the start to the end of the recording, and of the
+  piece or the take's range, and no other costs less. A recording's cost is that of the very alignment
+  that its bars are judged by.
+- **Time never runs backward** in an alignment, in the recording or in the score. A recording is only
+  accepted if its times rise.
+- **The score jumps only at marked repeats.** A jump leaves out just a repeat's first ending and its
+  second time through, and only those bars can say `skipped`. A take may jump just if its range has
+  those rows, and the one before. That a player who did skip is shown as skipping is only tested.
+- **A rest gets no tempo.** A bar says `rest` exactly if the player's written notes leave half of it
+  or more empty, with or without `--same-pace`.
+- **A poor match gets no tempo,** and only a poor match is called `poor`. A bar matches poorly if over
+  a tenth of its notes weren't heard, or over a tenth of its frames with a clear note have a wrong
+  one, or over half of its frames are wrong chords, counting those that run on beyond its bar lines.
+  It takes little to be heard: one frame is enough, repeated notes count as one, and one note of a
+  double stop can pass for both. Telling a wrong chord from noise or an echo is only tested.
+  `--same-pace` gives no bar a tempo that it didn't have.
 - **The passages are the worst ones.** In every bar of a passage, the two players both have a tempo,
-  and the one who's ahead is faster. The gap is exactly the sum of their differences. Each passage
-  meets the rule in NOTES.md, the worst comes first, and none overlap. One that meets the rule is
-  only left out if it overlaps one that's at least as bad.
+  and the one who's ahead is faster, after any scaling by `--same-pace`. The gap is exactly the sum of
+  their differences. Each passage meets the rule in NOTES.md, the worst comes first, and none overlap.
+  One that meets the rule is only left out if it overlaps one that's at least as bad. The rule allows
+  for the length of a frame, and finding that length is only tested.
 - **The drift over the whole piece is the widest one.** A pair is found exactly if some pair meets
   the rule in NOTES.md, and it's the one with the largest gap, or the earliest on a tie. Its gap and
   its count of bars cover just the bars in which both have a tempo. Two whose times are the same in
   all of those, after any scaling by `--same-pace`, are never that pair.
-- **A tempo comes from the player's own takes.** Each one that's handed to the report is just what one
-  of their takes has for that row, and that row is in the take's range. With `--same-pace` it's
-  scaled, but one of their takes still has a tempo there. Which take counts in a row is exactly as
-  described above. A take has what one recording gives alone, against its own part and range.
-- **`--listen` has the stretches that the tempos came from.** Just the bars that a recording gives a
-  tempo have a stretch, and the tempo is worked out from its length. With `--takes`, the report is
-  handed the file and the stretch of the take that each tempo is from, and no later take has a tempo
-  or `skipped` there. `--same-pace` changes no file or stretch. A passage's rows are divided just
-  where the take changes, and each run goes from the start of its first bar's stretch to the end of
-  its last's. Rounding cuts nothing off, and adds less than a tenth of a second at each end. That a
-  stretch lies at the right changes of pitch is only tested.
+- **A tempo comes from the player's own takes.** Before any scaling, it's just what one of their takes
+  gives for that row, when judged alone against its own part and range. Which take counts in a row is
+  exactly as "Takes of parts of the piece" says.
+- **`--listen` points to what the tempos came from.** Each tempo is worked out from one stretch of a
+  recording. With `--takes`, that stretch and its file are those of the take that counts.
+  `--same-pace` changes neither. A passage is divided just where the take changes, and each piece runs
+  from the start of its first bar's stretch to the end of its last's. Rounding cuts nothing off, and
+  adds less than a tenth of a second at each end. That a stretch has the first column's times, at the
+  right changes of pitch, is only tested.
 
 Checked on every run:
 - The stretch that a bar is timed over doesn't end before it begins, and nor does one that `--listen`
@@ -193,6 +194,8 @@ Only tested:
   Finding the digits and the point in a field's word is proved, but splitting lines into fields,
   rounding and loudness aren't.
 - Reading the score, the plain reader's strengths, and the sound that's expected of each pitch.
+- That every written note gets its moments. It's proved that each moment has the pitch classes that
+  are written there.
 - A bar that's played well, and has enough changes of pitch, gets a tempo that's right to about two
   frames a bar. The tests use simulated players. It hasn't been tried on a real quartet's recordings.
   With a long echo, or notes barely above the noise, a few bars in a thousand were 10% out or more.
@@ -208,3 +211,7 @@ Only tested:
 - Each file goes to its own part or take, the takes stay in order, and the report prints the costs,
   verdicts and drifts it's given.
 - Outside the alignment, no input causes a panic.
+
+The claims to read are on `judge.judge`, `align.align`, `align.cheapest`, `Route.within`,
+`column.of_player`, `drift.passages`, `lead.widest`, `cues.of_rows` and main's `judge_take` and `run`.
+src/optimum.stet defines the cheapest alignment, and src/matching.stet a poor match.
