@@ -1,5 +1,96 @@
 # Reviews
 
+## 2027-01-07, second review, at f266111
+I found five more bugs. The first two need no slip at all: players who agree exactly are said to
+drift. The other three are new ways to meet what the first review's bugs 3 to 5 show.
+
+**What I tried,** on the built program and with simulated players only: some 16,000 drawn tunes, on
+what the first review left out. They had four different parts that share a fermata or a ritardando,
+several repeats with endings, phrases that come back, changes of meter, ties, triplets as decimals,
+overlapping and unquantized notes, staccato, count-ins, false starts, long silences at the ends,
+dropped silent frames, and takes that run beyond their bars. Also 20 to 500 frames a second, and
+strengths from 1e-40 to 1e38. I found no panic, and nothing wrong in reading files. A piece with 2,000
+repeats took 4 s, and 5,000 takes took 0.3 s.
+
+### Bugs, worst first
+case.py is at the end of this file. Where an input is just its arguments, run them as the first review
+says.
+
+1. **Four players who are exactly together are said to drift at a fermata or a ritardando.**
+
+       python3 case.py 120 40 'C D E F|G A B C|D E F G|A G F E' 'C D E F|G A B C:3|D E F G|A G F E'
+       grep -v '^vc' score > both; mv v1.csv upper.csv
+       python3 case.py 120 40 'C G E C|E F D G|G C D E|F G A C' 'C G E C|E F D G:3|G C D E|F G A C'
+       grep '^vc' score >> both
+       tempos both upper.csv upper.csv upper.csv v1.csv
+
+   All four hold the last beat of bar 2 for three beats, and every note of theirs begins at the same
+   instant. There should be nothing to discuss, since SPEC.md asks for the bars where they'd have
+   drifted apart. The program gives bar 2 as 80, 80, 80, **120**, and says that **vc would get 1.00 s
+   ahead of v1**. Each tempo follows NOTES.md's rule for timing a bar, but the drift isn't there. Of
+   300 drawn quartets that were exactly together, 195 were said to drift at such a fermata, 118 at a
+   ritardando in bar 4, and 151 at one in the last bar. At a steady tempo, none was.
+
+2. **One performance is said to drift from itself, at 20 frames a second.**
+
+       B='r C E G|r C E G|r C E G|r C E G|r C E G|r C E G'
+       python3 case.py 192 80 "$B|$B" "$B|$B"
+       awk 'NR%4==1' good.csv > a.csv; awk 'NR%4==3' good.csv > b.csv
+       tempos score a.csv b.csv a.csv a.csv
+
+   Both files are the same steady playing, at a rate that README.md recommends, with their frames 25 ms
+   apart. The players should stay together. The program gives **185 and 200** in every bar, a passage
+   of 0.80 s, and a gap of **1.20 s** over the piece. Each bar is within README.md's two frames, but
+   they're all out the same way. Off-beat eighths in 2/4 at 96 give 100 and 92, and the same gaps. I
+   only saw it with playing as steady as a metronome's.
+
+3. **A skipped repeat is missed in staccato, and the well-played bars become `poor`.**
+
+       python3 case.py 60 40 'C D E F|F G A B|D E F G|B C D:2|E F G A' \
+         "$(printf '%s:.5 r:.5 ' C D E F F G A B D E F G B C) D:2|E F G A" 'repeat 1 4'
+       tempos score v1.csv good.csv good.csv good.csv
+
+   v1 keeps time, plays the quarters at half length, and holds the repeat's last note in full. Bars 1
+   to 5 should be 60, and the second time through `skipped`. The program gives **seven `poor` bars**,
+   four of them never played, and asks whether the files are in order. Of 300 drawn tunes at 50 to 80,
+   this went wrong in 240 with notes at half length, 299 at a quarter, and 1 at three quarters. Nine of
+   those also reported a drift from a player at the same tempo. A pause of 2 s at the double bar loses
+   the skip too. So the first review's bug 5 isn't only about the last note.
+
+4. **A metronome's count-in is timed as part of bar 1, if it beeps on the first note's pitch.**
+
+       120 40 'A D E F|G A B C|D E F G|A G F E' 'A:.2 r:.8 A:.2 r:.8 A:.2 r:.8 A:.2 r:.8 A:.7 r:.3 D E F|G A B C|D E F G|A G F E'
+
+   v1 is steady after four beeps, so bar 1 should be 120, or have no tempo. The program gives **60**,
+   and says that v2 would get 2.00 s ahead. Nothing is `poor`, so nothing warns of it. With beeps on a
+   drawn note of the scale, 27 of 300 tunes had bar 1 at half its tempo.
+
+5. **Playing into a take's bars, or on beyond them, can give a false tempo.**
+
+       80 40 'r A:2 B|G:.5 F:.5 D C:2|D E F G|C E F:2' 'A:.5 B:2 D:1.5|E D:2 G|r A:2 B|G:.5 F:.5 D C:2|D E F G|C E F:2'
+       50 20 'B G:2 D|E G B:.5 D:.5 A:.5 D:.5|A D:2 E' 'B G:2 D|E G B:.5 D:.5 A:.5 D:.5|A D:2 E|A E B:.5 G:.5 C|B:.5 A:2 C:.5 B:.5 F:.5'
+
+   v1 is steady, and plays two more bars, before the named ones in the first case and after them in the
+   second. A bar should have its own tempo or none. The program gives bar 1 **320** for 80, and bar 2
+   **35** for 50, and reports gaps of over 2 s. That's rare: 2 of 600 drawn takes. Usually a bar at that
+   end is just `poor`. README.md only warns of an upbeat.
+
+### For the owner to decide
+- **A real holdup can go unreported.** If only v1 holds bar 2's last note for a second longer, and bar 3
+  begins on the same pitch, every bar is 120 and the players "stay together". It's bug 1's other side.
+- **An unused take can hide a player's passages.** v1 plays a bar at 240 for 120, which is reported.
+  Add a take of two frames that are 2 s apart, and the players "stay together", though the table still
+  shows 1.00 s. NOTES.md takes the longest frame of all of a player's takes, used or not.
+- **A grace note on the downbeat** that the note list leaves out moves the bar line. At 60, one of 0.4
+  beats gives 55 and 67, and two passages. One of half a beat makes the bar *before* it `poor`.
+- **A note list that isn't quantized loses bars.** With each note up to 1/30 of a beat late, as from a
+  keyboard, 18 of 300 perfect recordings had over half of their bars `held`, and 106 had a `poor` one.
+- **A skip needs a tempo in the first time through.** A player who has only held notes and rests there
+  gets `unclear`, and so isn't named as skipping it.
+- **A recording that matches nowhere still ends in "The players stay together",** if two others agree.
+  The warning above it only asks about the files' order. A header that begins with `#` does this if its
+  columns start at A, and so does a floor of 40% of a note's strength under every pitch class.
+
 ## 2027-01-07, at 08c698c
 I found six bugs, all in how a recording is heard. I found none in `--listen` itself, in the laying
 over of takes or in reading files, though `--listen` sends you to whatever a false tempo came from.
