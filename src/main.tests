@@ -6,6 +6,7 @@ import ./chroma
 import ./grid { Grid }
 import ./plain
 import ./takes { bars, notes, pause, recorded, unison, unison_of, without_lines }
+import ./tunes
 
 // Three bars, of which the first is repeated. The cello rests in the second.
 fn short_score() -> Text {
@@ -1413,4 +1414,84 @@ test "each bar is heard in its latest take, and in no other" (drawn: [DrawnTake;
 
   expect cue_lines(unison(6, 4), recordings, arguments)
     == expected + ["vc in cello from 0:00.5 to 0:14.3"]
+}
+
+test "players who share a fermata and a ritardando stay together" with scenarios {
+  (upper, cello) =
+    ("C D E F | G A B C | D E F G | A G F E", "C G E C | E F D G | G C D E | F G A C")
+  written = tunes.quartet(List.filled(3, "{upper} | D E F G") + ["{cello} | G:2 C:2"])
+  upper_played = tunes.played("C D E F | G A B C:3 | D E F G | A G F E | D E:1.4 F:2.6 G:3")
+  cello_played = tunes.played("C G E C | E F D G:3 | G C D E | F G A C | G:2.4 C:5.6")
+  expected = """
+    Tempo in beats a minute
+    bar   v1   v2   va   vc   apart
+    1    120  120  120  120  0.00 s
+    2     80   80   80  120  0.00 s
+    3    120  120  120  120  0.00 s
+    4    120  120  120  120  0.00 s
+    5     72   72   72  100  0.00 s
+      apart: the time from the first player to finish the bar to the last
+
+    player  median tempo  timed bars  poor bars  alignment cost
+    v1               120           5          0            8830
+    v2               120           5          0            8830
+    va               120           5          0            8830
+    vc               120           5          0            8830
+
+    The players stay together in the bars that could be compared.
+
+    """
+  expect_report(written, List.filled(3, upper_played) + [cello_played], expected)
+}
+
+test "a bar that isn't compared ends a passage, and isn't counted over the whole piece"
+    with scenarios {
+  upper = "C D E F | G A B C | D E F G | A:4 | D E F G | C E D F"
+    + " | G B A C | E D C B | A C B D | F E D G | E C A B | C G E D"
+  cello = "C G E C | E F D G | E C D E | F G A C | C A B E | F D G E"
+    + " | C D F A | G E A F | D G E C | A F B D | G D F E | A D G C"
+  written = tunes.quartet([upper, upper, upper, cello])
+  recordings = [("v1.csv", tunes.played(upper)), ("vc.csv", tunes.played(cello, 6))]
+  expected = """
+    Tempo in beats a minute
+    bar   v1      v2      va   vc   apart
+    1    120  absent  absent  100  0.40 s  < 2
+    2    120  absent  absent  100  0.40 s  < 2
+    3    120  absent  absent  100  0.40 s  < 2
+    4    120  absent  absent  100
+    5    120  absent  absent  100  0.40 s  < 1
+    6    120  absent  absent  100  0.40 s  < 1
+    7    120  absent  absent  100  0.40 s  < 1
+    8    120  absent  absent  100  0.40 s  < 1
+    9    120  absent  absent  100  0.40 s  < 1
+    10   120  absent  absent  100  0.40 s  < 1
+    11   120  absent  absent  100  0.40 s  < 1
+    12   120  absent  absent  100  0.40 s  < 1
+      apart: the time from the first player to finish the bar to the last
+      <: they would drift apart here, and the worst passage is 1
+      absent: none of the player's takes has the bar
+
+    player  median tempo  timed bars  poor bars  alignment cost
+    v1               120          12          0           15870
+    v2              none           0          0               0
+    va              none           0          0               0
+    vc               100          12          0           18942
+
+    take    player  timed bars  used  poor bars  alignment cost
+    v1.csv  v1              12    12          0           15870
+    vc.csv  vc              12    12          0           18942
+
+    Worth discussing
+    *  Over the 11 bars that could be compared, v1 would get 4.40 s ahead of vc.
+    1. In bars 5 to 12, v1 would get 3.20 s ahead of vc.
+       Tempos: v1 120, vc 100
+       Hear v1 in v1.csv from 0:08.5 to 0:24.0
+       Hear vc in vc.csv from 0:10.7 to 0:28.7
+    2. In bars 1 to 3, v1 would get 1.20 s ahead of vc.
+       Tempos: v1 120, vc 100
+       Hear v1 in v1.csv from 0:00.5 to 0:06.5
+       Hear vc in vc.csv from 0:00.5 to 0:07.7
+
+    """
+  expect_with_and_without_cues(written, recordings, "--takes v1 all v1.csv vc all vc.csv", expected)
 }

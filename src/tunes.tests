@@ -1,0 +1,82 @@
+// Scores and recordings from a short notation, for tests in which the rhythm matters. In
+// "C D:0.5 r:0.5 D+B:2 | E:4", a note has one beat unless it says otherwise, r is a rest, and D+B
+// is a double stop. A score's bars have four beats, and the bar lines are only there to be read.
+import ./chroma
+
+pub data Note { pitches: List<Text>, beats: F64 }
+
+pub fn notes(tune: Str) -> List<Note> {
+  tune.words().filter(word => word != "|").map(word => {
+    (chord, length) = word.cut(':')
+    var pitches = List<Text>()
+    if chord != "r" {
+      for name in chord.split('+') { pitches.push(name) }
+    }
+
+    Note { pitches, beats: (length else "1").to_float() else panic("a length is a number") }
+  })
+}
+
+pub fn Note.text(self) -> Text {
+  "{if @pitches.is_empty() { "r" } else { @pitches.join("+") }}:{@beats}"
+}
+
+fn beats_in(tune: Str) -> F64 { notes(tune).sum(note => note.beats) }
+
+fn whole(number: F64) -> Int { number.round().to_int() else panic("it's finite") }
+
+fn part_lines(part: Str, tune: Str, bar_beats: F64) -> Text {
+  var text = "", beat = 0.0
+  for note in notes(tune) {
+    bar = (beat / bar_beats).floor()
+    if not note.pitches.is_empty() {
+      place = "{bar + 1.0} {beat - bar * bar_beats + 1.0}"
+      text.add("{part} {place} {note.beats} {note.pitches.join(" ")}\n")
+    }
+
+    beat += note.beats
+  }
+
+  text
+}
+
+// `more_lines` come after the bars.
+pub fn quartet(parts: [Text], more_lines: Str = "") -> Text {
+  var text = "parts v1 v2 va vc\nbars 1-{beats_in(parts[0]) / 4.0} 4\n{more_lines}\n"
+  for at, name in ["v1", "v2", "va", "vc"] { text.add(part_lines(name, parts[at], 4.0)) }
+  text
+}
+
+pub fn in_unison(tune: Text, more_lines: Str = "") -> Text {
+  quartet(List.filled(4, tune), more_lines)
+}
+
+// A perfectly clean recording, with five frames of silence at each end.
+pub fn played(
+  tune: Str,
+  frames_per_beat: Int = 5,
+  step_ms: Int = 100,
+  has_harmonics: Bool = false,
+) -> Text {
+  var frames = List.filled(5, [0; 12]), beat = 0.0
+  for note in notes(tune) {
+    var strengths = [0; 12]
+    for name in note.pitches {
+      class = chroma.pitch_class(name) else panic("a pitch has a name")
+      strengths[class] += 100
+      strengths[(class + 7) % 12] += 25 * Int(has_harmonics)
+      strengths[(class + 4) % 12] += 8 * Int(has_harmonics)
+    }
+
+    beat += note.beats
+    frames.grow_to(5 + whole(beat * F64(frames_per_beat)), strengths)
+  }
+
+  frames.grow_by(5, [0; 12])
+  var text = ""
+  for at, strengths in frames {
+    text.add("{F64(at * step_ms) / 1000.0},{strengths.map(each => "{each}").join(",")}\n")
+  }
+
+  text
+}
