@@ -1,4 +1,5 @@
 // These tests run the real main on a simulated machine.
+import random
 import server/scenarios { CommandResult, read_file, run_command, start_command, write_file }
 import /demo/performer { Played, Room }
 import /demo/quartet
@@ -1494,4 +1495,29 @@ test "a bar that isn't compared ends a passage, and isn't counted over the whole
 
     """
   expect_with_and_without_cues(written, recordings, "--takes v1 all v1.csv vc all vc.csv", expected)
+}
+
+test "players who change pitch together never drift, however they bend the time" (seed: Int)
+    with scenarios {
+  // How many tenths of a beat each of the piece's eighths is played for, by everyone.
+  var rng = random.new(seed)
+  tenths = List.filled_by(12 * 8, _ => if rng.chance(0.1) { 5 + rng.below(20) } else { 5 })
+
+  var parts = List<Text>(), played = List<Text>()
+  for _ in 0..4 {
+    part = tunes.joined(tunes.drawn(edit rng, 12, tunes.Style { rests: 0.1, repeats: 0.2 }))
+    var bent = tunes.notes(part), eighth = 0
+    for edit note in bent {
+      end = eighth + ((2.0 * note.beats).to_int() else panic("it's whole eighths"))
+      note.beats = F64(tenths[eighth..end].sum()) / 10.0
+      eighth = end
+    }
+
+    parts.push(part)
+    played.push(tunes.played(tunes.text_of(bent), 10, 50))
+  }
+
+  output = run_on(tunes.quartet(parts), in_parts(played), four_files).stdout
+  expect output.ends_with("\nThe players stay together in the bars that could be compared.\n")
+  expect output.count(" s\n") == output.count(" 0.00 s\n")
 }

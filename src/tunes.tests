@@ -1,6 +1,7 @@
 // Scores and recordings from a short notation, for tests in which the rhythm matters. In
 // "C D:0.5 r:0.5 D+B:2 | E:4", a note has one beat unless it says otherwise, r is a rest, and D+B
 // is a double stop. A score's bars have four beats, and the bar lines are only there to be read.
+import random
 import ./chroma
 
 pub data Note { pitches: List<Text>, beats: F64 }
@@ -17,9 +18,38 @@ pub fn notes(tune: Str) -> List<Note> {
   })
 }
 
-pub fn Note.text(self) -> Text {
+fn Note.text(self) -> Text {
   "{if @pitches.is_empty() { "r" } else { @pitches.join("+") }}:{@beats}"
 }
+
+pub fn text_of(tune: [Note]) -> Text { tune.map(note => note.text()).join(" ") }
+
+// How a tune is drawn. Each note may be a rest, or have the pitch before it, by these chances.
+pub data Style { lengths: List<F64> = [0.5, 1.0, 1.0, 2.0], rests: F64 = 0.0, repeats: F64 = 0.0 }
+
+pub const scale: List<Text> = ["C", "D", "E", "F", "G", "A", "B"]
+
+// Returns each bar's notes.
+pub fn drawn(edit rng: random.Rng, bar_count: Size, style: Style = Style {}) -> List<List<Note>> {
+  var bars = List.filled(bar_count, List<Note>()), degree = 0
+  for edit bar in bars {
+    var left = 4.0
+    while left > 0.0 {
+      beats = min(style.lengths[rng.below(style.lengths.size)], left)
+      left -= beats
+      if rng.chance(style.rests) {
+        bar.push(Note { pitches: [], beats })
+      } else {
+        if not rng.chance(style.repeats) { degree = (degree + 1 + rng.below(6)) % 7 }
+        bar.push(Note { pitches: [scale[degree]], beats })
+      }
+    }
+  }
+
+  bars
+}
+
+pub fn joined(bars: [List<Note>]) -> Text { bars.map(bar => text_of(bar)).join(" | ") }
 
 fn beats_in(tune: Str) -> F64 { notes(tune).sum(note => note.beats) }
 
