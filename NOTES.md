@@ -1,11 +1,5 @@
 # Notes
 
-## Open questions
-- **How should `--listen` show a passage whose tempos come from several of a player's takes?** The
-  ticket only shows one line for each player, but no one file has such a passage. For now it gets a
-  line for each run of bars from one take, in the order of the bars and in the ticket's words. So
-  those lines don't say which bars each has.
-
 ## Rules that must always hold
 Without `--takes`, each player's recording is one take of the whole piece.
 
@@ -21,6 +15,8 @@ Without `--takes`, each player's recording is one take of the whole piece.
 7. `--listen` sends me to the playing that my tempos in the table came from, and never to bars that a
    later take replaced. The times are my own recording's, whatever `--same-pace` does to my tempos.
 8. `--listen` only adds its own lines to the report.
+9. Two players who are heard to change pitch together are never said to drift, unless `--same-pace`
+   scales them apart.
 
 ## Other rules
 - Every cell of the table is computed, even those that can't be on the cheapest path.
@@ -63,14 +59,17 @@ Without `--takes`, each player's recording is one take of the whole piece.
   four bars that they play isn't poor. If none follow, the last four count. Otherwise the bars that
   the alignment left out say `unclear`.
 - A player whose second time through has both a tempo and `skipped` is named on neither side.
-- A passage is up to eight bars in which one player is over 2% faster than another in each. Their gap
-  has to exceed 4% of the time by 0.1 s and a frame of each recording. Passages are ranked by how far
-  it exceeds the 4%, and don't overlap. A frame is the median step between a recording's times,
-  and a player's is the longest of their takes', used or not.
-- Two players also drift if both have a tempo in over eight bars, and their times over all of those
-  differ by at least a second, and by over 2% of the slower one's. Only the pair with the largest gap
-  is given, after the repeats and before the passages. A tie goes to the earliest part that's ahead,
-  and then the earliest that's behind. `--passages` doesn't affect it.
+- A passage is up to eight bars running, in each of which two players are compared, and one gains
+  over 2% of the other's time. Their gap has to exceed 4% of the time by 0.1 s and a frame of each
+  recording. Passages are ranked by how far it exceeds the 4%, and don't overlap. A frame is the
+  median step between a recording's times, and a player's is the longest of their takes', used or not.
+- Two players also drift if they're compared in over eight bars, and over all of those one gains at
+  least a second, and over 2% of the other's time. Only the pair with the largest gap is given, after
+  the repeats and before the passages. A tie goes to the earliest part that's ahead, and then the
+  earliest that's behind. `--passages` doesn't affect it.
+- In those two rules, a player's time is that of their tempos in the table.
+- If some bar has two tempos, but no two players are compared in any, the report says that they don't
+  share enough changes of pitch, and not that they stay together.
 - `--same-pace` matches players in pairs, by their median ratio in the bars that both have a tempo
   in. Pairs with many such bars and a steady ratio come first, and then all meet at their mean pace.
   Drift is then judged on the scaled tempos, so two who seldom play together may be scaled apart,

@@ -31,6 +31,13 @@ of five. `--same-pace` first brings everyone to one basic tempo, so that someone
 throughout doesn't hide the other differences. The exit code is 1 for a mistake in a file, 2 for a
 wrong option or a file that can't be read, and 3 if output was lost.
 
+A bar's tempo is timed between the player's own changes of pitch, so two who share a fermata can have
+different tempos. Two players are therefore also timed between the first and last change of pitch that
+they share in the bar, counting the next downbeat. That's scaled to the whole bar, and by any
+`--same-pace`. What one *gains* on the other is the smaller of the two differences, or zero if those
+disagree on who's ahead. If what they share spans less than half of the bar, they aren't compared
+there. `apart` is the largest gain, or is blank if no two are compared.
+
 `--listen` adds the lines that say where to hear each passage that's described, first for the player
 who's ahead and then for the one who's behind. They give the stretch that the bars were timed over,
 which usually runs from the first downbeat to the one after the last bar. The times are those of the
@@ -165,14 +172,19 @@ Proved:
   It takes little to be heard: one frame is enough, repeated notes count as one, and one note of a
   double stop can pass for both. Telling a wrong chord from noise or an echo is only tested.
   `--same-pace` gives no bar a tempo that it didn't have.
-- **The passages are the worst ones.** In every bar of a passage, the two players both have a tempo,
-  and the one who's ahead is faster, after any scaling by `--same-pace`. The gap is exactly the sum of
-  their differences. Each passage meets the rule in NOTES.md, the worst comes first, and none overlap.
+- **Players who change pitch together don't drift.** Take two whose tempos aren't scaled, and who take
+  just as long between any two changes of pitch that they share in a bar. Neither gains there, no
+  passage of theirs has that bar, and it adds nothing to their gap over the whole piece. Nor is a gain
+  ever more than two tempos differ by. That it's otherwise as large as it should be, which bars are
+  compared, and finding the changes of pitch are only tested.
+- **The passages are the worst ones.** In every bar of a passage, the two players are compared, and
+  the one who's ahead is faster, after any scaling by `--same-pace`. The gap is exactly the sum of
+  their gains. Each passage meets the rule in NOTES.md, the worst comes first, and none overlap.
   One that meets the rule is only left out if it overlaps one that's at least as bad. The rule allows
   for the length of a frame, and finding that length is only tested.
 - **The drift over the whole piece is the widest one.** A pair is found exactly if some pair meets
   the rule in NOTES.md, and it's the one with the largest gap, or the earliest on a tie. Its gap and
-  its count of bars cover just the bars in which both have a tempo. Two whose times are the same in
+  its count of bars cover just the bars in which they're compared. Two whose times are the same in
   all of those, after any scaling by `--same-pace`, are never that pair.
 - **A tempo comes from the player's own takes.** Before any scaling, it's just what one of their takes
   gives for that row, when judged alone against its own part and range. Which take counts in a row is
@@ -213,5 +225,5 @@ Only tested:
 - Outside the alignment, no input causes a panic.
 
 The claims to read are on `judge.judge`, `align.align`, `align.cheapest`, `Route.within`,
-`column.of_player`, `drift.passages`, `lead.widest`, `cues.of_rows` and main's `judge_take` and `run`.
-src/optimum.stet defines the cheapest alignment, and src/matching.stet a poor match.
+`column.of_player`, `gap.gain`, `drift.passages`, `lead.widest`, `cues.of_rows` and main's `judge_take`
+and `run`. src/optimum.stet defines the cheapest alignment, and src/matching.stet a poor match.

@@ -7,7 +7,10 @@ import ./timeline { Voice }
 
 // `judged` is what its recording gives alone, with a verdict for each row of its range.
 pub data Take { group: Group, judged: Judged }
-  where judged.verdicts.size == judged.stretches.size == group.range.end - group.range.start
+  where judged.verdicts.size
+    == judged.stretches.size
+    == judged.timings.size
+    == group.range.end - group.range.start
 
 // For each row that has a tempo, `sources` has the position of the take that it's from, and its
 // stretch is in that take's recording.
@@ -46,7 +49,7 @@ pub spec fn has_own_tempos(player: Judged, part: Int, takes: [Take], is_scaled: 
 }
 
 // Wherever the player has a tempo, its source is a take of theirs that has that tempo, unless it
-// has been scaled, and just that stretch. No later take has replaced it.
+// has been scaled, and just that stretch and timing. No later take has replaced it.
 pub spec fn points_to_takes(
   player: Judged,
   sources: [Size?],
@@ -75,6 +78,7 @@ spec fn points_to_take(
     and own.at(part, row) is :timed(own_micros)
     and (is_scaled or own_micros == micros)
     and player.stretches.get(row) == own.judged.stretches.get(row - own.group.range.start)
+    and player.timings.get(row) == own.judged.timings.get(row - own.group.range.start)
     and every later in source + 1..min(count, takes.size) {
       takes[later].at(part, row) is not :timed(_) | :skipped
     }
@@ -116,6 +120,7 @@ pub fn of_player(score: Score, route: Route, voice: Voice, takes: [Take]) -> Col
       if not replaces(verdict, judged.verdicts[row]) { continue }
       judged.verdicts[row] = verdict
       judged.stretches[row] = each.judged.stretches[at]
+      judged.timings[row] = each.judged.timings[at]
       sources[row] = if verdict is :timed(_) { position } else { none }
     }
   }

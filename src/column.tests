@@ -1,3 +1,4 @@
+import ./made_up { with_verdicts }
 import ./recording { Stretch }
 import ./route { Range }
 
@@ -18,7 +19,7 @@ fn take_of(part: Size, start: Size, verdicts: [Verdict], cost: Int = 0, frame: u
   stretches = List.filled_by(verdicts.size, at => stretch_of(start + at, verdicts[at]))
   Take {
     group: Group { part, range: Range { start, end: start + verdicts.size }, file_name: "" },
-    judged: Judged { verdicts, stretches, cost, frame_time: frame },
+    judged: Judged { ..with_verdicts(verdicts, frame), stretches, cost },
   }
 }
 

@@ -1,4 +1,5 @@
 // Finds where the players would have drifted apart, had they played together at their own tempos.
+import ./gap
 import ./judge { Judged }
 
 // A passage is at most a phrase long, so that there's something definite to rehearse.
@@ -14,30 +15,23 @@ const audible_gap = 100_000
 // microseconds before `behind`. `excess` is the part of the gap that's beyond the tolerance.
 pub data Passage { start: Size, end: Size, ahead: Size, behind: Size, gap: Int, excess: Int }
 
-// The microseconds between the first and the last player to finish this bar, if two have a tempo.
-pub fn bar_gap(players: [Judged], visit: Size) -> Int? {
-  times = players.filter_map(player => player.time(visit))
-  if times.size < 2 { return none }
-  (try times.max()) - (try times.min())
-}
-
-// In every bar both players have a tempo, and `ahead` is the faster. The gap is what their times
-// differ by in all.
+// In every bar the two players are compared, and `ahead` gains. The gap is what they gain in all.
 spec fn is_real(players: [Judged], passage: Passage) -> Bool {
   passage.ahead < players.size
     and passage.behind < players.size
     and passage.start < passage.end
     and passage.gap > 0
-    and passage.end <= players[passage.ahead].verdicts.size
-    and passage.end <= players[passage.behind].verdicts.size
-    and every visit in passage.start..passage.end {
-      players[passage.ahead].verdicts[visit] is :timed(quicker)
-        and players[passage.behind].verdicts[visit] is :timed(slower)
-        and quicker < slower
-    }
+    and (every visit in passage.start..passage.end {
+      gap.gain(players[passage.ahead], players[passage.behind], visit) is some(gained)
+        and gained > 0
+    })
     and passage.gap
-      == time_over(players[passage.behind], passage.start, passage.end)
-        - time_over(players[passage.ahead], passage.start, passage.end)
+      == gain_over(players[passage.ahead], players[passage.behind], passage.start, passage.end)
+}
+
+spec fn gain_over(ahead: Judged, behind: Judged, start: Int, end: Int) -> Int {
+  if end <= start or end <= 0 { return 0 }
+  gain_over(ahead, behind, start, end - 1) + (gap.gain(ahead, behind, end - 1) else 0)
 }
 
 spec fn time_over(player: Judged, start: Int, end: Int) -> Int {
@@ -46,8 +40,8 @@ spec fn time_over(player: Judged, start: Int, end: Int) -> Int {
   time_over(player, start, end - 1) + last
 }
 
-// It's up to eight bars, in each of which `ahead` is over 2% faster. Their gap exceeds 4% of the
-// time by 0.1 s and a frame of each recording.
+// It's up to eight bars, in each of which `ahead` gains over 2% of the time. Their gap exceeds 4%
+// of the time by 0.1 s and a frame of each recording.
 spec fn is_worth_discussing(players: [Judged], passage: Passage) -> Bool {
   opaque
   (some(ahead), some(behind)) =
@@ -55,16 +49,16 @@ spec fn is_worth_discussing(players: [Judged], passage: Passage) -> Bool {
   time = time_over(behind, passage.start, passage.end)
   passage.start < passage.end <= passage.start + 8
     and is_faster(ahead, behind, passage.start, passage.end)
-    and passage.gap == time - time_over(ahead, passage.start, passage.end)
+    and passage.gap == gain_over(ahead, behind, passage.start, passage.end)
     and passage.excess == passage.gap - time / 25
     and passage.excess >= 100_000 + ahead.frame_time + behind.frame_time
 }
 
 spec fn is_faster(ahead: Judged, behind: Judged, start: Int, end: Int) -> Bool {
   every visit in start..end {
-    ahead.verdicts.get(visit) is some(:timed(quicker))
+    gap.gain(ahead, behind, visit) is some(gained)
       and behind.verdicts.get(visit) is some(:timed(slower))
-      and 100 * (slower - quicker) > 2 * slower
+      and 100 * gained > 2 * slower
   }
 }
 
@@ -87,6 +81,17 @@ spec fn is_covered(passage: Passage, chosen: [Passage]) -> Bool {
 pub fn passages(players: [Judged], visit_count: Size) -> List<Passage> {
   claim every passage in result {
     is_real(players, passage) and is_worth_discussing(players, passage)
+  }
+
+  // In each of its bars, the one who's ahead has the faster tempo, and the two weren't heard to
+  // change pitch together.
+  claim every passage in result {
+    every visit in passage.start..passage.end {
+      players[passage.ahead].verdicts.get(visit) is some(:timed(quicker))
+        and players[passage.behind].verdicts.get(visit) is some(:timed(slower))
+        and quicker < slower
+        and not gap.are_together(players[passage.ahead], players[passage.behind], visit)
+    }
   }
 
   claim are_ranked_and_apart(result)
@@ -184,9 +189,9 @@ fn passages_from(players: [Judged], ahead: Size, behind: Size, start: Size) -> L
   // Each player's time may be out by a frame, which mustn't pass for drift.
   min_excess = audible_gap + players[ahead].frame_time + players[behind].frame_time
 
-  var found = List<Passage>(), ahead_time = 0, behind_time = 0
+  var found = List<Passage>(), lead = 0, behind_time = 0
   for visit in start..start + max_passage_bars {
-    invariant ahead_time == time_over(players[ahead], start, visit)
+    invariant lead == gain_over(players[ahead], players[behind], start, visit)
       and behind_time == time_over(players[behind], start, visit)
 
     invariant every each: Passage {
@@ -197,18 +202,17 @@ fn passages_from(players: [Judged], ahead: Size, behind: Size, start: Size) -> L
       }
     }
 
-    quicker = players[ahead].time(visit) else break
+    gained = gap.gain(players[ahead], players[behind], visit) else break
     slower = players[behind].time(visit) else break
 
     // A bar in which the two are well within the tolerance separates one disagreement from the
     // next.
-    if slower - quicker <= slower / (2 * tolerance_parts) { break }
+    if gained <= slower / (2 * tolerance_parts) { break }
 
-    (ahead_time, behind_time) = (ahead_time + quicker, behind_time + slower)
-    gap = behind_time - ahead_time
-    excess = gap - behind_time / tolerance_parts
+    (lead, behind_time) = (lead + gained, behind_time + slower)
+    excess = lead - behind_time / tolerance_parts
     if excess >= min_excess {
-      found.push(Passage { start, end: visit + 1, ahead, behind, gap, excess })
+      found.push(Passage { start, end: visit + 1, ahead, behind, gap: lead, excess })
     }
   }
 

@@ -12,6 +12,7 @@ import ./recording { Recording, Stretch, Time, max_time }
 import ./route { Detour, Route, goes_on }
 import ./score { Bar, Score, rest_between }
 import ./timeline { ScoreMoment, Voice }
+import ./timing { Timing }
 
 // With fewer frames than this between two onsets, their rounding would swamp the tempo.
 const min_span_frames = 4
@@ -36,9 +37,15 @@ pub type Verdict =
   | absent          // no take has this bar
 
 // Has a verdict for each visit of the route, and for each that has a tempo, the stretch of the
-// recording that it was timed over. `cost` is the alignment's, and `frame_time` is the usual time
-// from one frame of the recording to the next.
-pub data Judged { verdicts: List<Verdict>, stretches: List<Stretch?>, cost: Int, frame_time: Time }
+// recording that it was timed over and the changes of pitch in it. `cost` is the alignment's, and
+// `frame_time` is the usual time from one frame of the recording to the next.
+pub data Judged {
+  verdicts: List<Verdict>,
+  stretches: List<Stretch?>,
+  timings: List<Timing?>,
+  cost: Int,
+  frame_time: Time,
+}
 
 pub fn Judged.time(self, visit: Size) -> BarTime? {
   if @verdicts.get(visit) is some(:timed(micros)) { micros } else { none }
@@ -64,7 +71,13 @@ pub fn unrecorded(score: Score, route: Route, voice: Voice) -> Judged {
     if is_half_rest(score.bars[visit.bar], voice.rest_ticks[visit.bar]) { :rest } else { :absent }
   })
 
-  Judged { verdicts, stretches: List.filled(verdicts.size, none), cost: 0, frame_time: 0 }
+  Judged {
+    verdicts,
+    stretches: List.filled(verdicts.size, none),
+    timings: List.filled(verdicts.size, none),
+    cost: 0,
+    frame_time: 0,
+  }
 }
 
 fn is_half_rest(bar: Bar, rest_ticks: Int) -> Bool { 2 * rest_ticks >= bar.ticks() }
@@ -100,6 +113,21 @@ pub fn judge(score: Score, route: Route, voice: Voice, take recording: Recording
               and is_scaled_from(micros, span, bars[i])
           } else {
             result.stretches[i] is none
+          }
+        }
+      }
+  }
+
+  // They also keep the changes of pitch that were heard in them, and their own time.
+  claim if succeeds {
+    result.timings.size == result.verdicts.size
+      and any listen.listen(_, _, _, _, _) returned heard {
+        every i, verdict in result.verdicts {
+          if verdict is :timed(micros) {
+            result.timings[i] is some(own)
+              and own.time == micros
+              and heard[i]?.span is some(span)
+              and own.changes == span.changes
           }
         }
       }
@@ -180,7 +208,13 @@ pub fn judge(score: Score, route: Route, voice: Voice, take recording: Recording
     if found[i] is :timed(_) { heard[i]?.span?.stretch } else { none }
   })
 
-  Judged { verdicts: found, stretches, cost: alignment.cost, frame_time }
+  timings = List.filled_by(found.size, i => timing_of(bars[i], found[i], heard[i]))
+  Judged { verdicts: found, stretches, timings, cost: alignment.cost, frame_time }
+}
+
+fn timing_of(bar: Bar, verdict: Verdict, heard: HeardBar?) -> Timing? {
+  :timed(time) = verdict else return none
+  Timing { ticks: bar.ticks(), time, changes: (try heard?.span).changes }
 }
 
 // The position of a moment's bar in the written score. The silences at the ends have none.
@@ -269,8 +303,7 @@ fn verdict(bar: Bar, rest_ticks: Int, heard: HeardBar?) -> Verdict {
 
   span = played.span else return :held
   if 2 * span.ticks < bar.ticks() or span.frames < min_span_frames { return :held }
-  time = span.stretch.length()
-  :timed(time.mul_div(bar.ticks(), span.ticks, :half_even) else panic("it's at most doubled"))
+  :timed(timing.for_whole_bar(span.stretch.length(), span.ticks, bar.ticks()))
 }
 
 // `silence` is the longest time without a note in what the bar is timed over.

@@ -159,7 +159,7 @@ fn one_beat_bars(count: Size) -> List<Bar> {
 // The verdict on a bar of 240 ticks that matches well, and whose span takes a second.
 fn verdict_on_span(ticks: Int, frames: Size) -> Verdict {
   stretch = Stretch { start: 5_000_000, end: 6_000_000 }
-  span = listen.Span { ticks, stretch, frames, silence: 0 }
+  span = listen.Span { ticks, stretch, frames, silence: 0, changes: [] }
   verdict(one_beat_bars(1)[0], 0, HeardBar { tally: listen.Tally {}, span })
 }
 
@@ -179,7 +179,7 @@ fn stops_with_silence(times: [Int], silence_ms: Int) -> List<Int> {
   alone = times.map(ms => if ms == 0 { Verdict.rest } else { Verdict.timed(ms * 1000) })
   heard: List<HeardBar?> = times.map(ms => {
     stretch = Stretch { start: 0, end: ms * 1000 }
-    span = listen.Span { ticks: 240, stretch, frames: 4, silence: silence_ms * 1000 }
+    span = listen.Span { ticks: 240, stretch, frames: 4, silence: silence_ms * 1000, changes: [] }
     some(HeardBar { tally: listen.Tally {}, span })
   })
 

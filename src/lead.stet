@@ -1,5 +1,6 @@
 // Finds the two players who would part the furthest over the whole piece. A difference that's too
 // small for any one passage still adds up.
+import ./gap
 import ./judge { Judged }
 
 // Anything shorter could be a passage, which has its own rule.
@@ -11,36 +12,34 @@ const min_gap = 1_000_000
 // The gap has to be over one part in 50 of the slower player's time.
 const tolerance_parts = 50
 
-// Over the `bars` that both have a tempo in, `ahead` takes `gap` microseconds less than `behind`.
+// Over the `bars` that the two are compared in, `ahead` gains `gap` microseconds on `behind`.
 // Times that --same-pace has scaled can add up to more than an Int holds.
 pub data Lead { ahead: Size, behind: Size, bars: Size, gap: i128 }
 
 spec data Sums { bars: Int = 0, gap: Int = 0, time_behind: Int = 0 }
 
-// Over the visits before `end` in which both have a tempo.
+// Over the visits before `end` in which the two are compared.
 spec fn sums(ahead: Judged, behind: Judged, end: Int) -> Sums {
   claim if result.gap > 0 { is_ever_faster(ahead, behind) }
 
   if end <= 0 { return Sums {} }
   so_far = sums(ahead, behind, end - 1)
-  (some(:timed(quicker)), some(:timed(slower))) =
-    (ahead.verdicts.get(end - 1), behind.verdicts.get(end - 1)) else return so_far
-  Sums {
-    bars: so_far.bars + 1,
-    gap: so_far.gap + slower - quicker,
-    time_behind: so_far.time_behind + slower,
-  }
+  (some(gained), some(:timed(slower))) =
+    (gap.gain(ahead, behind, end - 1), behind.verdicts.get(end - 1)) else return so_far
+  Sums { bars: so_far.bars + 1, gap: so_far.gap + gained, time_behind: so_far.time_behind + slower }
 }
 
 spec fn Sums.is_drift(self) -> Bool {
   @bars > 8 and @gap >= 1_000_000 and 100 * @gap > 2 * @time_behind
 }
 
+// In some bar `ahead` has the faster tempo, and the two weren't heard to change pitch together.
 spec fn is_ever_faster(ahead: Judged, behind: Judged) -> Bool {
   any visit in 0..ahead.verdicts.size {
     ahead.verdicts[visit] is :timed(quicker)
       and behind.verdicts.get(visit) is some(:timed(slower))
       and quicker < slower
+      and not gap.are_together(ahead, behind, visit)
   }
 }
 
@@ -69,7 +68,8 @@ pub fn widest(players: [Judged], visit_count: Size) -> Lead? {
     every behind in 0..players.size { covers(result, players, visit_count, ahead, behind) }
   }
 
-  // Nobody is said to drift from someone who has the same tempo wherever both have one.
+  // Nobody is said to drift from someone who has the same tempo wherever both have one, or who
+  // changes pitch together with them.
   claim if result is some(lead) { is_ever_faster(players[lead.ahead], players[lead.behind]) }
 
   var found: Lead? = none
@@ -114,17 +114,17 @@ fn lead_of(players: [Judged], ahead: Size, behind: Size, visit_count: Size) -> L
     lead.ahead == ahead and lead.behind == behind and is_real(players, visit_count, lead)
   }
 
-  var bars: Size = 0, gap: i128 = 0, time_behind: i128 = 0
+  var bars: Size = 0, total: i128 = 0, time_behind: i128 = 0
   for visit in 0..visit_count {
-    invariant sums(players[ahead], players[behind], visit) == Sums { bars, gap, time_behind }
+    invariant sums(players[ahead], players[behind], visit) == Sums { bars, gap: total, time_behind }
 
-    quicker = players[ahead].time(visit) else continue
+    gained = gap.gain(players[ahead], players[behind], visit) else continue
     slower = players[behind].time(visit) else continue
     bars += 1
-    gap += slower - quicker
+    total += gained
     time_behind += slower
   }
 
-  if bars < min_bars or gap < min_gap or gap * tolerance_parts <= time_behind { return none }
-  Lead { ahead, behind, bars, gap }
+  if bars < min_bars or total < min_gap or total * tolerance_parts <= time_behind { return none }
+  Lead { ahead, behind, bars, gap: total }
 }

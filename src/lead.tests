@@ -1,8 +1,9 @@
+import ./made_up { with_verdicts }
+
 // Two players each keep to one time, in microseconds, for this many bars.
 fn gap_between(bar_count: Size, first: Int, second: Int) -> i128? {
   players = [first, second].map(micros => {
-    verdicts = List.filled(bar_count, judge.Verdict.timed(micros))
-    Judged { verdicts, stretches: [], cost: 0, frame_time: 0 }
+    with_verdicts(List.filled(bar_count, judge.Verdict.timed(micros)))
   })
 
   widest(players, bar_count)?.gap

@@ -10,6 +10,7 @@ import ./recording { Recording, Stretch, Time }
 import ./score { Bar, Ticks }
 import ./silence
 import ./timeline { ScoreMoment }
+import ./timing { Change }
 
 // Microseconds. The gap between two detached notes is seldom this long.
 const min_break = 500_000
@@ -50,7 +51,7 @@ fn Tally.plus(self, more: Tally) -> Tally {
 
 // From a bar's first onset to its last, which is the next bar's downbeat if that's heard.
 // `silence` is the longest time within it in which no note is heard.
-pub data Span { ticks: Ticks, stretch: Stretch, frames: Size, silence: Time }
+pub data Span { ticks: Ticks, stretch: Stretch, frames: Size, silence: Time, changes: List<Change> }
 
 pub data HeardBar { tally: Tally, span: Span? }
 
@@ -150,6 +151,7 @@ fn span_of(onsets: [(Ticks, Size)], recording: Recording, frame_time: Time) -> S
     stretch: Stretch { start: recording.times[first], end: recording.times[last] },
     frames: last - first,
     silence: silence.longest(recording, frame_time, first, last),
+    changes: onsets.map(((tick, frame)) => Change { tick, time: recording.times[frame] }),
   }
 }
 

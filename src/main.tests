@@ -428,7 +428,7 @@ test "players who are 3% apart throughout would drift" with scenarios {
     vc               120          20          0           26110
 
     Worth discussing
-    *  Over the 20 bars that both have a tempo in, v2 would get 1.20 s ahead of v1.
+    *  Over the 20 bars that could be compared, v2 would get 1.20 s ahead of v1.
 
     """
   expect_report(unison(20, 4), with_brisk_second(), expected)
@@ -513,7 +513,7 @@ test "the widest drift is given after the repeats and before the passages" with 
 
     Worth discussing
     *  The repeat of bars 1 to 2 is taken by v1, va, vc, and skipped by v2.
-    *  Over the 20 bars that both have a tempo in, v2 would get 1.60 s ahead of va.
+    *  Over the 20 bars that could be compared, v2 would get 1.60 s ahead of va.
     1. In bar 10, v2 would get 0.46 s ahead of va.
        Tempos: v1 120, v2 124, va 100, vc 120
 
@@ -669,7 +669,7 @@ test "a later take replaces a tempo, but not with a poor bar" with scenarios {
     wed.csv  v1               4     4          0            9726
 
     Worth discussing
-    *  Over the 9 bars that both have a tempo in, v1 would get 1.60 s ahead of v2.
+    *  Over the 9 bars that could be compared, v1 would get 1.60 s ahead of v2.
     1. In bars 4 to 7, v1 would get 1.60 s ahead of v2.
        Tempos: v1 150, v2 120
 
@@ -909,7 +909,7 @@ test "--same-pace scales a player's takes together" with scenarios {
     c.csv  vc              12    12          0           18942
 
     Worth discussing
-    *  Over the 12 bars that both have a tempo in, vc would get 2.50 s ahead of v1.
+    *  Over the 12 bars that could be compared, vc would get 2.50 s ahead of v1.
     1. In bars 8 to 12, vc would get 2.50 s ahead of v1.
        Tempos: v1 96, vc 120
 
@@ -1078,7 +1078,7 @@ test "only a passage that's described gets times, and they allow for a repeat" w
 
     Worth discussing
     *  The repeat of bars 1 to 3 is taken by v1, v2, va, and skipped by vc.
-    *  Over the 11 bars that both have a tempo in, v1 would get 1.20 s ahead of v2.
+    *  Over the 11 bars that could be compared, v1 would get 1.20 s ahead of v2.
     1. In bars 5 to 6, v1 would get 1.60 s ahead of vc.
        Tempos: v1 150, v2 120, va 120, vc 100
        Hear v1 in v1.csv from 0:14.5 to 0:17.7
@@ -1287,7 +1287,7 @@ test "the lines about repeats and the whole piece get no times" with scenarios {
 
     Worth discussing
     *  The repeat of bars 1 to 2 is taken by v1, v2, va, and skipped by vc.
-    *  Over the 14 bars that both have a tempo in, v1 would get 1.12 s ahead of v2.
+    *  Over the 14 bars that could be compared, v1 would get 1.12 s ahead of v2.
 
     """
   expect_with_and_without_cues(written, in_parts(played), "{four_files}", expected)
@@ -1520,4 +1520,14 @@ test "players who change pitch together never drift, however they bend the time"
   output = run_on(tunes.quartet(parts), in_parts(played), four_files).stdout
   expect output.ends_with("\nThe players stay together in the bars that could be compared.\n")
   expect output.count(" s\n") == output.count(" 0.00 s\n")
+}
+
+test "players whose changes of pitch never meet aren't said to stay together" with scenarios {
+  (upper, cello) = ("C:2 D:2 | E:4", "r G:2 A | A:4")
+  recordings = [("v1", tunes.played(upper)), ("vc", tunes.played(cello))]
+  output = run_takes(tunes.quartet([upper, upper, upper, cello]), recordings, "v1 all v1 vc all vc")
+  expect output.stdout.contains("\n1     120  absent  absent   120\n")
+  expect output.stdout.ends_with(
+    "\nNo two players share enough changes of pitch in a bar, so there's nothing to compare.\n"
+  )
 }

@@ -10,6 +10,7 @@ const min_scatter = 0.05
 // No bar has gained a tempo or lost one, or moved in its recording.
 spec fn times_same_bars(before: Judged, after: Judged) -> Bool {
   after.stretches == before.stretches
+    and after.timings == before.timings
     and after.verdicts.size == before.verdicts.size
     and every i, verdict in before.verdicts {
       if verdict is :timed(_) {

@@ -1,10 +1,11 @@
 import ./drift
+import ./made_up { with_verdicts }
 import ./recording
 
 // Each number is a bar's time in milliseconds, and 0 is a rest.
 fn player_of(bars: [Int]) -> Judged {
   verdicts = bars.map(ms => if ms == 0 { Verdict.rest } else { Verdict.timed(ms * 1000) })
-  Judged { verdicts, stretches: [], cost: 0, frame_time: 0 }
+  with_verdicts(verdicts)
 }
 
 fn equalized(times: [List<Int>]) -> List<List<Int>> {
@@ -40,9 +41,7 @@ test "times that can't be scaled are refused" {
 }
 
 test "a player's frames are stretched along with their bars" {
-  players = [900_000, 1_100_000].map(micros => {
-    Judged { verdicts: [:timed(micros)], stretches: [], cost: 0, frame_time: micros / 100 }
-  })
+  players = [900_000, 1_100_000].map(micros => { with_verdicts([:timed(micros)], micros / 100) })
 
   expect equalize(players).all(player => (player.frame_time - 10_000).abs() <= 1)
 }
@@ -98,7 +97,7 @@ test "two players who shape the piece alike don't drift, whatever the others do"
 test "where a bar is in its recording isn't scaled" {
   players = [900_000, 1_100_000].map(micros => {
     stretch = recording.Stretch { start: 5_000_000, end: 5_000_000 + micros }
-    Judged { verdicts: [:timed(micros)], stretches: [stretch], cost: 0, frame_time: 0 }
+    Judged { ..with_verdicts([:timed(micros)]), stretches: [stretch] }
   })
 
   expect equalize(players).map(player => player.stretches)

@@ -5,6 +5,7 @@ import unicode { Align }
 import ./column { Take }
 import ./cues
 import ./drift { Passage }
+import ./gap
 import ./judge { Judged, Verdict }
 import ./lead
 import ./route { Detour, Range, Route }
@@ -66,7 +67,7 @@ fn Findings.bar_table(self, shown: [Size], passages: [Passage]) -> Text {
       )
     }
 
-    if drift.bar_gap(@players, visit) is some(gap) { row.push(seconds(gap)) }
+    if gap.widest(@players, visit) is some(apart) { row.push(seconds(apart)) }
     if ranks[visit] is some(rank) { row.push("< {rank}") }
     rows.push(row)
   }
@@ -172,9 +173,15 @@ fn Findings.agenda(self, passages: [Passage], max_passages: Size, with_cues: Boo
   }
 
   if not text.is_empty() { return "Worth discussing\n{text}" }
-  can_compare = any visit in 0..@route.visits.size { drift.bar_gap(@players, visit) is not none }
+  can_compare = any visit in 0..@route.visits.size { gap.widest(@players, visit) is not none }
+  has_two_tempos = any visit in 0..@route.visits.size {
+    @players.count(player => player.time(visit) is not none) >= 2
+  }
+
   if can_compare {
     "The players stay together in the bars that could be compared.\n"
+  } else if has_two_tempos {
+    "No two players share enough changes of pitch in a bar, so there's nothing to compare.\n"
   } else {
     "No bar has a tempo from two players, so there's nothing to compare.\n"
   }
@@ -217,8 +224,8 @@ fn counts_as_poor(verdict: Verdict) -> Bool { verdict is :poor | :absent | :uncl
 
 fn Findings.long_drift(self) -> Text? {
   found = try lead.widest(@players, @route.visits.size)
-  (ahead, behind, gap) = (@name(found.ahead), @name(found.behind), seconds(found.gap))
-  "*  Over the {found.bars} bars that both have a tempo in, {ahead} would get {gap} ahead of {behind}.\n"
+  (ahead, behind, apart) = (@name(found.ahead), @name(found.behind), seconds(found.gap))
+  "*  Over the {found.bars} bars that could be compared, {ahead} would get {apart} ahead of {behind}.\n"
 }
 
 fn Findings.describe(self, passage: Passage) -> Text {

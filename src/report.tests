@@ -1,5 +1,6 @@
 import random
 import /demo/performer { Played, Room }
+import ./made_up { with_verdicts }
 import ./recording
 import ./timeline { Voice }
 
@@ -121,9 +122,8 @@ test is_taker {
 // What's said of a repeat that a takes and b skips, given c's second time through.
 fn dispute(second_time: Str) -> Text? {
   written = score.parse("parts a b c d\nbars 1-3 4\nrepeat 1 3")
-  players = ["ttt", "---", second_time].map(letters => {
-    Judged { verdicts: verdicts_of("ttt{letters}"), stretches: [], cost: 0, frame_time: 0 }
-  })
+  players =
+    ["ttt", "---", second_time].map(letters => { with_verdicts(verdicts_of("ttt{letters}")) })
 
   unfolded = route.unfold(written)
   line = Findings { score: written, route: unfolded, players }.repeat_dispute(unfolded.detours[0])
@@ -143,7 +143,7 @@ fn report_on_times(times: [List<Int>], max_passages: Size) -> Text {
   written = score.parse("parts a b c d\nbars 1-{times[0].size} 4")
   players = times.map(bars => {
     verdicts = bars.map(ms => if ms == 0 { Verdict.rest } else { Verdict.timed(ms * 1000) })
-    Judged { verdicts, stretches: [], cost: 0, frame_time: 25_000 }
+    with_verdicts(verdicts, 25_000)
   })
 
   unfolded = route.unfold(written)
@@ -179,7 +179,7 @@ test "the pair that would part the furthest over the whole piece is named, if an
         widest = gap
         (first, second) = ("abcd"[ahead..ahead + 1], "abcd"[behind..behind + 1])
         expected = [
-          "*  Over the {shared.size} bars that both have a tempo in, {first} would get {gap / 1000}.{(gap % 1000 / 10).zero_pad(2)} s ahead of {second}.",
+          "*  Over the {shared.size} bars that could be compared, {first} would get {gap / 1000}.{(gap % 1000 / 10).zero_pad(2)} s ahead of {second}.",
         ]
       }
     }
