@@ -1531,3 +1531,61 @@ test "players whose changes of pitch never meet aren't said to stay together" wi
     "\nNo two players share enough changes of pitch in a bar, so there's nothing to compare.\n"
   )
 }
+
+test "tuning before the piece is taken for silence" with scenarios {
+  tune = "E:2 G E | B:2 C:2 | A D G E | G G F:2 | D E F G | A G F E"
+  tunings = ["A:8 r:2 D:8 r G:8 r:3", "A:6 D+A:8 D+G:8 r E+A:8 r:4", "", ""]
+  expected = """
+    Tempo in beats a minute
+    bar   v1   v2   va   vc   apart
+    1    120  120  120  120  0.00 s
+    2    120  120  120  120  0.00 s
+    3    120  120  120  120  0.00 s
+    4    120  120  120  120  0.00 s
+    5    120  120  120  120  0.00 s
+    6    120  120  120  120  0.00 s
+      apart: the time from the first player to finish the bar to the last
+
+    player  median tempo  timed bars  poor bars  alignment cost
+    v1               120           6          0           15840
+    v2               120           6          0           17115
+    va               120           6          0            8190
+    vc               120           6          0            8190
+
+    The players stay together in the bars that could be compared.
+
+    """
+  expect_report(tunes.in_unison(tune), tunings.map(each => tunes.played("{each} {tune}")), expected)
+}
+
+test "a part that's written to begin like tuning keeps its bars" with scenarios {
+  tune = "A:4 | D+G:4 | r:2 E F | G A B C | D E F G | A G F E"
+  expected = """
+    Tempo in beats a minute
+    bar    v1    v2    va    vc   apart
+    1     120   100   100   100  0.40 s  < 2
+    2    held  held  held  held
+    3    rest  rest  rest  rest
+    4     120   100   100   100  0.40 s  < 1
+    5     120   100   100   100  0.40 s  < 1
+    6     120   100   100   100  0.40 s  < 1
+      apart: the time from the first player to finish the bar to the last
+      <: they would drift apart here, and the worst passage is 1
+      rest: half of the bar or more is rest
+      held: too few changes of pitch were heard to time the bar
+
+    player  median tempo  timed bars  poor bars  alignment cost
+    v1               120           4          0            7560
+    v2               100           4          0            8970
+    va               100           4          0            8970
+    vc               100           4          0            8970
+
+    Worth discussing
+    1. In bars 4 to 6, v1 would get 1.20 s ahead of v2.
+       Tempos: v1 120, v2 100, va 100, vc 100
+    2. In bar 1, v1 would get 0.40 s ahead of v2.
+       Tempos: v1 120, v2 100, va 100, vc 100
+
+    """
+  expect_report(tunes.in_unison(tune), [5, 6, 6, 6].map(each => tunes.played(tune, each)), expected)
+}
