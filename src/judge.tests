@@ -4,6 +4,7 @@ import ./recording
 import ./route { Range }
 import ./score
 import ./takes
+import ./tunes { Note, Style }
 
 // Eight bars of four quarter notes, each of which differs from the one before. The notes stay
 // within C to F, so that a tritone away is always wrong.
@@ -572,4 +573,65 @@ test "a bar without a tempo has no stretch, and a poor bar's bar lines are in no
     == "5-20 none 50-65 65-80"
   expect stretches_in(takes.bars(1, 2) + takes.pause(40) + takes.bars(3, 4))
     == "5-25 none 85-105 105-120"
+}
+
+// One open string, or two that are side by side.
+fn open_strings(edit rng: random.Rng) -> List<Text> {
+  strings: List<Text> = ["C", "G", "D", "A", "E"]
+  copy strings[rng.below(5)..].first_items(1 + rng.below(2))
+}
+
+// At 120, each is held for two seconds or more, and a second or more of silence comes last.
+fn drawn_tuning(edit rng: random.Rng) -> List<Note> {
+  var tuning = List<Note>()
+  for _ in 0..=rng.below(4) {
+    if rng.chance(0.6) {
+      tuning.push(Note { pitches: [], beats: F64(1 + rng.below(3)) })
+    }
+
+    tuning.push(Note { pitches: open_strings(edit rng), beats: F64(4 + rng.below(4)) })
+  }
+
+  tuning + [Note { pitches: [], beats: F64(2 + rng.below(3)) }]
+}
+
+// Six bars that begin on any note. Up to two more come first, which sound just like tuning.
+fn drawn_piece(edit rng: random.Rng) -> Text {
+  var bars = tunes.drawn(edit rng, 6, Style { repeats: 0.1 })
+  if rng.chance(0.5) { return tunes.joined(bars) }
+  bars.insert(0, [Note { pitches: [], beats: 4.0 }])
+  for _ in 0..=rng.below(2) {
+    bars.insert(0, [Note { pitches: open_strings(edit rng), beats: 4.0 }])
+  }
+
+  tunes.joined(bars)
+}
+
+// The take has all but the score's first bar.
+fn judge_take_of(piece: Str, text: Str) -> Judged {
+  written = score.parse(tunes.in_unison("B F B F | {piece}"))
+  own = route.unfold(written).within(Range { start: 1, end: written.bars.size })
+  judge(written, own, Voice(written, 0), recording.parse(text))
+}
+
+test "a take is judged just as if its tuning were silence, and keeps all of its own notes" (
+  seed: Int,
+) {
+  var rng = random.new(seed)
+  (tuning, piece) = (drawn_tuning(edit rng), drawn_piece(edit rng))
+  silence = "r:{tuning.sum(note => note.beats)}"
+  quiet = judge_take_of(piece, tunes.played("{silence} {piece}", 10, 50))
+  expect quiet.verdicts.all(verdict => verdict is :timed(2_000_000) | :held | :rest)
+  expect judge_take_of(piece, tunes.played("{tunes.text_of(tuning)} {piece}", 10, 50)) == quiet
+}
+
+test "tuning spoils no bar in a noisy or an echoing room" {
+  seed = each(0..40)
+  var rng = random.new(seed)
+  (tuning, piece) = (drawn_tuning(edit rng), drawn_piece(edit rng))
+  room = each(Room { seed }, Room { seed, noise: 0.1 }, Room { seed, echo_seconds: 0.08 })
+  text = tunes.performed("{tunes.text_of(tuning)} {piece}", 120.0, room)
+  for verdict in judge_take_of(piece, text).verdicts {
+    expect verdict is :held | :rest or (verdict is :timed(micros) and is_120(micros))
+  }
 }

@@ -2,7 +2,9 @@
 // "C D:0.5 r:0.5 D+B:2 | E:4", a note has one beat unless it says otherwise, r is a rest, and D+B
 // is a double stop. A score's bars have four beats, and the bar lines are only there to be read.
 import random
+import /demo/performer { Played, Room }
 import ./chroma
+import ./score
 
 pub data Note { pitches: List<Text>, beats: F64 }
 
@@ -109,4 +111,11 @@ pub fn played(
   }
 
   text
+}
+
+// The demo's player's recording of it, in that room.
+pub fn performed(tune: Str, tempo: F64, room: Room) -> Text {
+  beats = beats_in(tune)
+  written = score.parse("parts a b c d\nbars 1 {beats}\n{part_lines("a", tune, beats)}")
+  performer.record(written, 0, [Played { bar: 0, tempo }], room)
 }
