@@ -107,6 +107,14 @@ another order, after the time. Twenty frames a second or more is best.
     0.025,0.02,0.01,0.3,0,0.01,0,0.02,0.9,0.01,0,0.01,0.08
 
 ## Limits
+- **Tuning.** At the start of any recording, open strings (C, G, D, A, E) count as silence if each is
+  held for 1.5 s or more, alone or in a pair, and a quarter of a second of silence follows once the
+  echo has died away. They're kept if the part begins with them, going by the notes that follow and
+  then by their length. Shorter strokes, other pitches, over a quarter of a second of other sound
+  before or among them, or a very noisy room hide the tuning, and it's then judged as playing. So is
+  tuning later on. A wrong note in an opening of long open strings can make it pass for tuning, and so
+  can real tuning before one that has over eight silences. Tuning still counts toward the recording's
+  loud level, so it can slightly change what's too faint to hear, and the cost.
 - **Pauses.** One that's under a second once the echo has died away, or that adds no more than a
   quarter to a long bar, still reads as a slower tempo. So can stops in three bars running, or in the
   first or last two, since each is measured against the others. A silence that's meant, as after a
@@ -145,8 +153,8 @@ with its own range, so a piece of 40 minutes ran in about a third of the time wh
 
 ## What's proved, and what isn't
 The recording is cut into *frames* and the score into *moments*, and an *alignment* pairs them up.
-The proofs take the score and the strengths as they were read, and stop before anything is put into
-words.
+The proofs take the score and the strengths as they were read, with silence in place of what's taken
+for tuning, and stop before anything is put into words.
 
 **That a tempo is right isn't proved.** Even the cheapest alignment can give a bar frames that were
 really tuning, a silence or the bar beside it. The rules below take a bar's frames, and its tempo, as
@@ -212,6 +220,7 @@ Only tested:
   frames a bar. The tests use simulated players. It hasn't been tried on a real quartet's recordings.
   With a long echo, or notes barely above the noise, a few bars in a thousand were 10% out or more.
   Where repeated notes and rests mix, up to three good bars in a hundred were called `poor`.
+- Which frames are tuning.
 - Which bars are `held`, `unclear` or a `stop`, where no note is heard, and who is said to take or
   skip a repeat.
 - How `--same-pace` scales the tempos.

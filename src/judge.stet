@@ -13,6 +13,7 @@ import ./route { Detour, Route, goes_on }
 import ./score { Bar, Score, rest_between }
 import ./timeline { ScoreMoment, Voice }
 import ./timing { Timing }
+import ./tuning
 
 // With fewer frames than this between two onsets, their rounding would swamp the tempo.
 const min_span_frames = 4
@@ -91,12 +92,21 @@ pub fn judge(score: Score, route: Route, voice: Voice, take recording: Recording
   // A bar in which the player rests gets no tempo.
   claim if succeeds { result.keeps_rests(score, route, voice.part) }
 
-  // Nor does it get one if the recording matches it poorly, and no other bar is called `poor`.
+  // What's heard is this recording, with silence in place of its tuning.
+  claim before listen.listen(heard, _, _, _, _) {
+    heard.times == recording.times and any tuning.frame_count(_, _, _, _) returned count {
+      every i, frame in heard.frames {
+        frame == if i < count { chroma.silence } else { recording.frames[i] }
+      }
+    }
+  }
+
+  // A bar gets no tempo if that matches it poorly, and no other bar is called `poor`.
   claim listen.listen.calls.size <= 1
   claim if succeeds {
-    any listen.listen(_, _, moments, path, _) returned _ {
+    any listen.listen(heard, _, moments, path, _) returned _ {
       every i, verdict in result.verdicts {
-        is_good = Aligned { frames: recording.frames, moments, path }.matches_well(i)
+        is_good = Aligned { frames: heard.frames, moments, path }.matches_well(i)
         if is_good { verdict is not :poor } else { verdict is not :timed(_) }
       }
     }
@@ -163,11 +173,11 @@ pub fn judge(score: Score, route: Route, voice: Voice, take recording: Recording
     every moment in moments { timeline.is_as_written(score, route, voice.part, moment) }
   }
 
-  // That path is a cheapest one between this recording and those moments, and the cost is its own.
+  // That path is a cheapest one between what's heard and those moments, and the cost is its own.
   claim if succeeds {
     any listen.listen(heard, _, moments, path, _) returned _ {
-      heard == recording and any align.align(grid) returned _ {
-        grid.frames == recording.frames
+      any align.align(grid) returned _ {
+        grid.frames == heard.frames
           and grid.moments == moments.map(moment => chroma.accepted(moment.pitches))
           and grid.skips.size == route.detours.size
           and (every i, skip in grid.skips {
@@ -184,7 +194,11 @@ pub fn judge(score: Score, route: Route, voice: Voice, take recording: Recording
   spec written = line.moments
   moments = Sounds.of(line.sounds()) else fail TooManyMoments {}
   frame_time = recording.frame_time()
-  Recording { times, frames } = take recording
+  bars = route.bars(score)
+  tuning_end = tuning.frame_count(recording, frame_time, bars, line.moments)
+  Recording { times, frames: recorded } = take recording
+  var frames = recorded
+  frames[..tuning_end].fill(chroma.silence)
   grid = Grid { frames, moments, skips: line.skips }
   alignment = align.align(grid)
   prove every i in 1..alignment.path.size {
@@ -194,7 +208,6 @@ pub fn judge(score: Score, route: Route, voice: Voice, take recording: Recording
   }
 
   proof only_detours_are_missed(score, route, written, alignment.path, alignment.path.size - 1)
-  bars = route.bars(score)
   rest_ticks = route.visits.map(visit => voice.rest_ticks[visit.bar])
   heard = listen.listen(
     Recording { times, frames: take grid.frames },

@@ -631,7 +631,11 @@ test "tuning spoils no bar in a noisy or an echoing room" {
   (tuning, piece) = (drawn_tuning(edit rng), drawn_piece(edit rng))
   room = each(Room { seed }, Room { seed, noise: 0.1 }, Room { seed, echo_seconds: 0.08 })
   text = tunes.performed("{tunes.text_of(tuning)} {piece}", 120.0, room)
-  for verdict in judge_take_of(piece, text).verdicts {
-    expect verdict is :held | :rest or (verdict is :timed(micros) and is_120(micros))
-  }
+
+  // The same frames, with no sound until 0.2 s before the piece.
+  silent = (20.0 * tuning.sum(note => note.beats) + 32.0).to_int() else panic("it's finite")
+  var quiet = text.lines().map(line => "{line}")
+  for edit line in quiet[1..=silent] { line = "{line.cut(',').0}{",0".repeat(12)}" }
+  expect outline(judge_take_of(piece, text).verdicts)
+    == outline(judge_take_of(piece, quiet.join("\n")).verdicts)
 }

@@ -17,7 +17,7 @@ pub fn longest(recording: Recording, frame_time: Time, first: Size, last: Size) 
 
 // A frame of noise can pass for a soft note or a chord, but two in a row hardly ever pass for the
 // same one. So a single frame is only enough if one pitch class has a third of its sound.
-fn has_note(frames: [Chroma], at: Size) -> Bool {
+pub fn has_note(frames: [Chroma], at: Size) -> Bool {
   if frames[at].any(share => share >= chroma.whole / 3) { return true }
   notes = notes_in(frames[at])
   notes != 0

@@ -1,0 +1,64 @@
+import ./route
+import ./timeline { Voice }
+import ./tunes
+
+// How many beats of what's played are tuning, at 120.
+fn beats_of_tuning(written: Str, played: Str) -> Int { beats_in(written, tunes.played(played)) }
+
+fn beats_in(written: Str, text: Str) -> Int {
+  parsed = score.parse(tunes.in_unison(written))
+  (unfolded, heard) = (route.unfold(parsed), recording.parse(text))
+  moments = Voice(parsed, 0).along(parsed, unfolded).moments
+  count = frame_count(heard, 100_000, unfolded.bars(parsed), moments)
+
+  // The recording begins with a beat of silence.
+  (heard.frames[..count].find_last_where(frame => frame != chroma.silence) else 0) / 5
+}
+
+test beats_of_tuning {
+  "F B F B", "A:4 r:2 F B F B"                               => 4
+  "F B F B", "C:4 G+D:4 r E:4 r:2 F B F B"                   => 13
+  "F B F B", "B:0.4 r:0.6 A:4 r:2 F B F B"                   => 5
+
+  // These are just within the rule, and then just outside it.
+  "F B F B", "A:3 r:0.6 F B F B"                             => 3
+  "F B F B", "A:2.8 r:2 F B F B"                             => 0
+  "F B F B", "A:4 r:0.4 F B F B"                             => 0
+  "F B F B", "B:4 r:2 F B F B"                               => 0
+  "F B F B", "B A:4 r:2 F B F B"                             => 0
+  "F B F B", "A:4 r:2 B D:4 r:2 F B F B"                     => 4
+
+  // The part begins on the last string, or on a wrong note, or on short notes with gaps.
+  "A B F B", "A:4 r:2 A B F B"                               => 4
+  "A r A r | B F B F", "A:4 r:2 A r A r B F B F"             => 4
+  "A D A D | B F B F", "A:4 D:4 r:2 A D A D B F B F"         => 8
+  "A B F B", "A:4 D:4 r:2 F B F B"                           => 8
+  "F F F B", "A:4 r:2 F:0.2 r:0.8 F:0.2 r:0.8 F:0.2 r:0.8 B" => 4
+
+  // It's written to begin like tuning, and may have some before it.
+  "A:4 | r:2 B F", "A:4 r:2 B F"                             => 0
+  "A:4 | r:2 B F", "A:4 r:2 A:4 r:2 B F"                     => 4
+  "A:4 | r:2 A A | B F B F", "A:4 r:2 A A B F B F"           => 0
+  "A:4 | r:2 A A | B F B F", "A:4 r:2 A:4 r:2 A A B F B F"   => 4
+  "A:4 | A:4 | B F B F", "A:3 r A:3 r B F B F"               => 0
+  "A:4 | r:4 | A:4", "A:4 r:4 A:4"                           => 0
+  "r:4 | D+G:4 | r:2 B F", "A:4 r:2 D+G:4 r:2 B F"           => 4
+
+  // Slow quarters, and a tune over a drone.
+  "A r B F", "A:4 r:4 B:4 F:4"                               => 0
+  "D+F D+G D+A D+B | r:2 F B", "D+F D+G D+A D+B r:2 F B"     => 0
+}
+
+test "missing frames count as the silence after tuning" {
+  lines = tunes.played("A:4 r:2 A B F B").lines()
+  expect beats_in("A B F B", (lines[..25] + lines[35..]).join("\n")) == 4
+}
+
+test "a part that's all long open strings and rests keeps them all" {
+  tune = "A:4 | r:4 | D:4 | r:4 | ".repeat(10)
+  expect beats_of_tuning(tune, tune) == 0
+}
+
+test "an opening keeps its first string if that's heard to turn into the next pair too soon" {
+  expect beats_of_tuning("A:4 | A+E:4 | r:2 B F", "A:0.2 A+E:2.8 r A+E:3 r:3 B F") == 0
+}
