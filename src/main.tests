@@ -1589,3 +1589,77 @@ test "a part that's written to begin like tuning keeps its bars" with scenarios 
     """
   expect_report(tunes.in_unison(tune), [5, 6, 6, 6].map(each => tunes.played(tune, each)), expected)
 }
+
+// At 60, the first violin plays `once` and then the ending. The others play `twice` two times
+// first.
+fn skipping_and_taking(once: Str, twice: Str, ending: Str) -> List<Text> {
+  [tunes.played("{once} {ending}", 40, 25)]
+    + List.filled(3, tunes.played("{twice} {twice} {ending}", 40, 25))
+}
+
+test "in staccato, a repeat may be skipped or taken" with scenarios {
+  written =
+    tunes.in_unison("C D E F | G E A B | D E F G | B C D:2 | E F G A | B A G F", "repeat 1 4")
+  [opening, ending] = ["CDEFGEABDEFGBC", "EFGABAGF"].map(letters => {
+    letters.char_list().map(letter => "{letter}:0.5 r:0.5").join(" ")
+  }) else panic("there are two")
+
+  expected = """
+    Tempo in beats a minute
+    bar           v1  v2  va  vc   apart
+    1             60  60  60  60  0.00 s
+    2             60  60  60  60  0.00 s
+    3             60  60  60  60  0.00 s
+    4             60  60  60  60  0.00 s
+    1 again  skipped  60  60  60  0.00 s
+    2 again  skipped  60  60  60  0.00 s
+    3 again  skipped  60  60  60  0.00 s
+    4 again  skipped  60  60  60  0.00 s
+    5             60  60  60  60  0.00 s
+    6             60  60  60  60  0.00 s
+      apart: the time from the first player to finish the bar to the last
+      skipped: the player didn't take the repeat
+
+    player  median tempo  timed bars  poor bars  alignment cost
+    v1                60           6          0           73870
+    v2                60          10          0          122950
+    va                60          10          0          122950
+    vc                60          10          0          122950
+
+    Worth discussing
+    *  The repeat of bars 1 to 4 is taken by v2, va, vc, and skipped by v1.
+
+    """
+  expect_report(written, skipping_and_taking("{opening} D:2", "{opening} D:2", ending), expected)
+}
+
+test "a repeat is skipped by a player who lets go of its last note early" with scenarios {
+  (opening, ending) = ("C D E F | G E A r | B C", "E F G A | B A G F")
+  written = tunes.in_unison("{opening} D:2 | {ending}", "repeat 1 3")
+  expected = """
+    Tempo in beats a minute
+    bar           v1  v2  va  vc   apart
+    1             60  60  60  60  0.00 s
+    2             60  60  60  60  0.00 s
+    3             60  60  60  60  0.00 s
+    1 again  skipped  60  60  60  0.00 s
+    2 again  skipped  60  60  60  0.00 s
+    3 again  skipped  60  60  60  0.00 s
+    4             60  60  60  60  0.00 s
+    5             60  60  60  60  0.00 s
+      apart: the time from the first player to finish the bar to the last
+      skipped: the player didn't take the repeat
+
+    player  median tempo  timed bars  poor bars  alignment cost
+    v1                60           5          0           52930
+    v2                60           8          0           81390
+    va                60           8          0           81390
+    vc                60           8          0           81390
+
+    Worth discussing
+    *  The repeat of bars 1 to 3 is taken by v2, va, vc, and skipped by v1.
+
+    """
+  recordings = skipping_and_taking("{opening} D:0.5 r:1.5", "{opening} D:2", ending)
+  expect_report(written, recordings, expected)
+}
