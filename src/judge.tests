@@ -639,3 +639,44 @@ test "tuning spoils no bar in a noisy or an echoing room" {
   expect outline(judge_take_of(piece, text).verdicts)
     == outline(judge_take_of(piece, quiet.join("\n")).verdicts)
 }
+
+type Percent = Int where 20 <= it <= 100
+type Beats = Int where 0 <= it <= 8
+
+// Two to four bars, from the second on, are repeated. Each note is held for `held` of its length,
+// and the player waits for `pause` beats before the bars that come after the repeat.
+data Repeated { seed: Int, is_taken: Bool, has_ending: Bool, held: Percent, pause: Beats }
+
+test "however much silence a player leaves, a repeat is just as they played it" (
+  way: Repeated,
+  rate: FrameRate,
+  is_noisy: Bool,
+) {
+  var rng = random.new(way.seed)
+  (bars, end) = (tunes.drawn(edit rng, 7, Style { rests: 0.1 }), 3 + rng.below(3))
+  ending = end - Int(way.has_ending)
+  line = "repeat 2 {end}" + if way.has_ending { " ending {end}" } else { "" }
+  written = score.parse(tunes.in_unison(tunes.joined(bars), line))
+  opening = if way.is_taken { bars[..end] + bars[1..ending] } else { copy bars[..ending] }
+  pause = if way.pause == 0 { "" } else { "r:{way.pause}" }
+  room = Room {
+    ..room_of(way.seed, rate, 3 * Int(is_noisy)),
+    held_share: F64(way.held) / 100.0,
+    echo_seconds: 0.01,
+  }
+
+  text = tunes.performed("{tunes.joined(opening)} {pause} {tunes.joined(bars[end..])}", 60.0, room)
+  verdicts = judge_whole(written, recording.parse(text)).verdicts
+  shows_skip = verdicts[1..ending].any(verdict => verdict is :timed(_))
+  for row, verdict in verdicts {
+    if verdict == :rest { continue }
+    if not way.is_taken and ending <= row < end + ending - 1 {
+      expect verdict == if shows_skip { Verdict.skipped } else { Verdict.unclear }
+    } else if way.pause > 0 and row == opening.size - 1 {
+      expect verdict is :timed(_) | :held | :stop
+    } else {
+      expect verdict == :held
+        or (verdict is :timed(micros) and (micros - 4_000_000).abs() <= 200_000)
+    }
+  }
+}
