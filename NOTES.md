@@ -1,5 +1,10 @@
 # Notes
 
+## Open questions
+- **May a silence be shortened before it's compared with the score?** SPEC.md has every recorded moment
+  compared. But with every silent frame in the table, the cheapest path can cross a repeat that was
+  never played. So a take that has a repeat to choose leaves most of them out, and its cost is lower.
+
 ## Rules that must always hold
 Without `--takes`, each player's recording is one take of the whole piece.
 
@@ -19,6 +24,8 @@ Without `--takes`, each player's recording is one take of the whole piece.
    scales them apart.
 
 ## Other rules
+- In a take that can skip a repeat, a silence of over three frames between two notes is aligned, and
+  costed, as three: its first, one of plain silence, and its last. Its bars are judged on all its frames.
 - Every cell of the table is computed, even those that can't be on the cheapest path.
 - A player rests in a bar if half of it or more is rest.
 - A bar is `poor` if more than a tenth of its notes weren't heard, or more than a tenth of its frames

@@ -123,6 +123,8 @@ another order, after the time. Twenty frames a second or more is best.
   `poor` bars, and tempos under `again`, in place of `skipped`. Such a player isn't named on either
   side. But one who goes back over more than half of the repeat, such as its only bar, is said to take
   it, and one who takes it with half of its bars poor isn't.
+- **Very short notes in a repeat.** If most of its notes sound for only a frame or so for each beat
+  that's written, a repeat that was taken can read as skipped. More frames a second put that right.
 - **Noise.** It's neither right nor wrong, so a bar that's mostly noise gets a tempo if its notes are
   heard. Six pitch classes or more count as noise, and so may a chord that's barely above it. A hum
   on one pitch isn't plain noise: it counts as a note, and can hide a pause or make a bar `poor`.
@@ -138,7 +140,8 @@ another order, after the time. Twenty frames a second or more is best.
 ## Speed
 Vector code compares every frame with every moment of the score, and computes every cell of that
 table, along diagonals of 32 small tiles (src/diagonals.stet). Moments that have the same sound share
-their costs. Totals are kept in 16 bits wherever that's exact, and otherwise in 32.
+their costs. Totals are kept in 16 bits wherever that's exact, and otherwise in 32. If there's a repeat
+to choose, each silence between notes is first cut to three frames, so that it can't pass for one.
 
 A quartet of 45 minutes, at 86 frames a second, makes 16 billion cells. It takes 0.4 seconds and 55
 MB on four cores with AVX-512, or 0.7 seconds with only AVX2. Both grow with the square of the
@@ -166,7 +169,9 @@ Proved:
   input may use up the memory.
 - **The alignment is the cheapest.** It runs from the start to the end of the recording, and of the
   piece or the take's range, and no other costs less. A recording's cost is that of the very alignment
-  that its bars are judged by.
+  that its bars are judged by. If there's a repeat to choose, that holds for the frames that are kept,
+  and each of the others stays at the moment before it. That just the middles of silences are left out
+  is only tested.
 - **Time never runs backward** in an alignment, in the recording or in the score. A recording is only
   accepted if its times rise.
 - **The score jumps only at marked repeats.** A jump leaves out just a repeat's first ending and its
@@ -233,6 +238,6 @@ Only tested:
   verdicts and drifts it's given.
 - Outside the alignment, no input causes a panic.
 
-The claims to read are on `judge.judge`, `align.align`, `align.cheapest`, `Route.within`,
+The claims to read are on `judge.judge`, `shorten.align_grid`, `align.align`, `align.cheapest`, `Route.within`,
 `column.of_player`, `gap.gain`, `drift.passages`, `lead.widest`, `cues.of_rows` and main's `judge_take`
 and `run`. src/optimum.stet defines the cheapest alignment, and src/matching.stet a poor match.

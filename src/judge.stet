@@ -2,7 +2,6 @@
 part proofs/repeats
 
 import sorted
-import ./align
 import ./chroma
 import ./grid { Cell, Grid, Sounds }
 import ./listen { HeardBar }
@@ -11,6 +10,7 @@ import ./optimum
 import ./recording { Recording, Stretch, Time, max_time }
 import ./route { Detour, Route, goes_on }
 import ./score { Bar, Score, rest_between }
+import ./shorten
 import ./timeline { ScoreMoment, Voice }
 import ./timing { Timing }
 import ./tuning
@@ -173,10 +173,11 @@ pub fn judge(score: Score, route: Route, voice: Voice, take recording: Recording
     every moment in moments { timeline.is_as_written(score, route, voice.part, moment) }
   }
 
-  // That path is a cheapest one between what's heard and those moments, and the cost is its own.
+  // That path is the one that `align_grid` proves cheapest between what's heard and those moments,
+  // and the cost is its own.
   claim if succeeds {
     any listen.listen(heard, _, moments, path, _) returned _ {
-      any align.align(grid) returned _ {
+      any shorten.align_grid(grid) returned found {
         grid.frames == heard.frames
           and grid.moments == moments.map(moment => chroma.accepted(moment.pitches))
           and grid.skips.size == route.detours.size
@@ -184,8 +185,8 @@ pub fn judge(score: Score, route: Route, voice: Voice, take recording: Recording
             timeline.leaves_out(route, moments, skip.from, skip.to, route.detours[i])
           })
           and optimum.is_path(grid, path)
-          and result.cost == optimum.path_cost(grid, path)
-          and result.cost == optimum.least_cost(grid)
+          and path == found.path
+          and result.cost == found.cost
       }
     }
   }
@@ -200,7 +201,7 @@ pub fn judge(score: Score, route: Route, voice: Voice, take recording: Recording
   var frames = recorded
   frames[..tuning_end].fill(chroma.silence)
   grid = Grid { frames, moments, skips: line.skips }
-  alignment = align.align(grid)
+  alignment = shorten.align_grid(grid)
   prove every i in 1..alignment.path.size {
     is_as_marked(score, route, written, alignment.path[i - 1], alignment.path[i])
   } by {

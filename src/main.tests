@@ -6,6 +6,7 @@ import /demo/quartet
 import ./chroma
 import ./grid { Grid }
 import ./plain
+import ./silence
 import ./takes { bars, notes, pause, recorded, unison, unison_of, without_lines }
 import ./tunes
 
@@ -39,12 +40,29 @@ fn with_quartet(scene: fn()) {
   })
 }
 
+// The middle of each silence between two notes becomes one frame.
+fn with_short_silences(frames: [chroma.Chroma]) -> List<chroma.Chroma> {
+  runs = List.filled_by(frames.size, at => (silence.has_note(frames, at), frames[at]))
+  var short = List<chroma.Chroma>()
+  all_runs = runs.chunks_by(frame => frame.0)
+  for at, own in all_runs {
+    if not own[0].0 and own.size > 3 and 0 < at < all_runs.size - 1 {
+      short.extend([own[0].1, chroma.silence, own[own.size - 1].1])
+    } else {
+      short.append(own.map(frame => frame.1))
+    }
+  }
+
+  short
+}
+
 // The plain version's cost for a player's file, as wide as its column.
 fn plain_cost(part: Size) -> Text {
   written = score.parse(short_score())
   line = Voice(written, part).along(written, route.unfold(written))
   frames = recording.parse(read_file("{part}.csv") else "").frames
-  "{plain.align(Grid { frames, moments: line.sounds(), skips: line.skips }).cost}".pad_start(14)
+  short = Grid { frames: with_short_silences(frames), moments: line.sounds(), skips: line.skips }
+  "{plain.align(short).cost}".pad_start(14)
 }
 
 test "reports each player's tempo by bar, and what to discuss" with scenarios {
@@ -1621,10 +1639,10 @@ test "in staccato, a repeat may be skipped or taken" with scenarios {
       skipped: the player didn't take the repeat
 
     player  median tempo  timed bars  poor bars  alignment cost
-    v1                60           6          0           73870
-    v2                60          10          0          122950
-    va                60          10          0          122950
-    vc                60          10          0          122950
+    v1                60           6          0           40669
+    v2                60          10          0           67615
+    va                60          10          0           67615
+    vc                60          10          0           67615
 
     Worth discussing
     *  The repeat of bars 1 to 4 is taken by v2, va, vc, and skipped by v1.
@@ -1651,10 +1669,10 @@ test "a repeat is skipped by a player who lets go of its last note early" with s
       skipped: the player didn't take the repeat
 
     player  median tempo  timed bars  poor bars  alignment cost
-    v1                60           5          0           52930
-    v2                60           8          0           81390
-    va                60           8          0           81390
-    vc                60           8          0           81390
+    v1                60           5          0           45742
+    v2                60           8          0           77616
+    va                60           8          0           77616
+    vc                60           8          0           77616
 
     Worth discussing
     *  The repeat of bars 1 to 3 is taken by v2, va, vc, and skipped by v1.

@@ -10,6 +10,7 @@ import /src/plain
 import /src/recording
 import /src/route
 import /src/score
+import /src/shorten
 import /src/timeline
 
 fn random_score() -> Text {
@@ -50,7 +51,8 @@ fn main() {
       skips: line.skips,
     }
 
-    costs.push("{plain.align(grid).cost}")
+    short = shorten.grid_of(grid, shorten.kept_frames(grid.frames))
+    costs.push("{plain.align(short).cost}")
   }
 
   program = Env.get("PROGRAM") else fail error.other("PROGRAM isn't set")
