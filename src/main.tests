@@ -1681,3 +1681,32 @@ test "a repeat is skipped by a player who lets go of its last note early" with s
   recordings = skipping_and_taking("{opening} D:0.5 r:1.5", "{opening} D:2", ending)
   expect_report(written, recordings, expected)
 }
+
+test "a wrong note doesn't give the bar before it a false tempo" with scenarios {
+  (opening, ending) = ("G F E D:0.5 E:0.5", "A:2 G:2 | A:0.5 G:0.5 E D B | C D E F | G A B C")
+  recordings =
+    ["E", "A", "A", "A"].map(note => tunes.played("{opening} D:2 {note}:2 {ending}", 20, 25))
+  expected = """
+    Tempo in beats a minute
+    bar    v1   v2   va   vc   apart
+    1    held  120  120  120  0.00 s
+    2    poor  120  120  120  0.00 s
+    3     120  120  120  120  0.00 s
+    4     120  120  120  120  0.00 s
+    5     120  120  120  120  0.00 s
+    6     120  120  120  120  0.00 s
+      apart: the time from the first player to finish the bar to the last
+      held: too few changes of pitch were heard to time the bar
+      poor: the recording doesn't match the score
+
+    player  median tempo  timed bars  poor bars  alignment cost
+    v1               120           4          1           34140
+    v2               120           6          0           31230
+    va               120           6          0           31230
+    vc               120           6          0           31230
+
+    The players stay together in the bars that could be compared.
+
+    """
+  expect_report(tunes.in_unison("{opening} | D:2 A:2 | {ending}"), recordings, expected)
+}
