@@ -680,3 +680,21 @@ test "however much silence a player leaves, a repeat is just as they played it" 
     }
   }
 }
+
+test "wrong notes from the tune's own scale put no bar beside them far from a steady tempo" {
+  var rng = random.new(each(0..1500))
+  var bars = tunes.drawn(edit rng, 8, Style { repeats: 0.2 })
+  written = score.parse(tunes.in_unison(tunes.joined(bars)))
+  for edit note in bars[rng.below(8)] {
+    if rng.chance(0.5) { note.pitches = [tunes.scale[rng.below(7)]] }
+  }
+
+  verdicts =
+    judge_whole(written, recording.parse(tunes.played(tunes.joined(bars), 10, 50))).verdicts
+  for bar, verdict in verdicts {
+    is_beside_poor = verdicts.get(bar - 1) == :poor or verdicts.get(bar + 1) == :poor
+    if is_beside_poor and verdict is :timed(micros) {
+      expect 10 * max(micros, 2_000_000) <= 13 * min(micros, 2_000_000)
+    }
+  }
+}
