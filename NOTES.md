@@ -48,6 +48,8 @@ Without `--takes`, each player's recording is one take of the whole piece.
   timed over, and it takes over a quarter longer, and at least a second longer, than it would at its
   neighbors' median tempo. Those are the nearest two timed bars on each side, or as many as there are,
   before any is called a stop. With none, it keeps its tempo.
+- The rule for a bar beside a `poor` one, in README.md's limits, comes after those for a `stop`. So a
+  stop stays one, and isn't a neighbor. A bar of rest comes between two bars, and a skipped one doesn't.
 - Any note or chord ends a silence, even a wrong one. It has to be heard in two frames running,
   unless one pitch class has a third of the sound. Plain noise and missing frames have no note, so a
   recorder that's paused for a page turn gives a `stop`.

@@ -119,6 +119,11 @@ another order, after the time. Twenty frames a second or more is best.
   quarter to a long bar, still reads as a slower tempo. So can stops in three bars running, or in the
   first or last two, since each is measured against the others. A silence that's meant, as after a
   fermata, can't be told from a page turn.
+- **Beside a poor bar.** A wrong note can pass for part of the next or previous bar. So a bar that's
+  played next to a `poor` one says `held` if its tempo and its neighbors' median differ by a factor of
+  over 1.3. Its neighbors are the take's nearest two bars on each side that would otherwise have a
+  tempo, and with none it keeps its own. A false tempo within that factor still shows, and a real
+  change of tempo beyond it is lost in that bar.
 - **Slips inside a skipped repeat.** The alignment may then take the repeat, so the table can show
   `poor` bars, and tempos under `again`, in place of `skipped`. Such a player isn't named on either
   side. But one who goes back over more than half of the repeat, such as its only bar, is said to take

@@ -33,7 +33,7 @@ pub type Verdict =
   | skipped         // the player didn't take this repeat
   | unclear         // the recording doesn't show whether they took it
   | poor            // the recording doesn't match the score here
-  | held            // too few changes of pitch were heard to time it
+  | held            // too few changes of pitch were heard, or can be trusted, to time it
   | stop            // the player seems to have stopped in it
   | absent          // no take has this bar
 
@@ -307,7 +307,9 @@ fn verdicts(bars: [Bar], rest_ticks: [Int], heard: [HeardBar?]) -> List<Verdict>
 
   alone = List.filled_by(bars.size, i => verdict(bars[i], rest_ticks[i], heard[i]))
   stops = find_stops(bars, alone, heard)
-  List.filled_by(bars.size, i => if stops.has(i) { :stop } else { alone[i] })
+  found: List<Verdict> = List.filled_by(bars.size, i => if stops.has(i) { :stop } else { alone[i] })
+  misled = find_misled(bars, found, heard)
+  List.filled_by(bars.size, i => if misled.has(i) { :held } else { found[i] })
 }
 
 fn verdict(bar: Bar, rest_ticks: Int, heard: HeardBar?) -> Verdict {
@@ -325,11 +327,10 @@ data TimedBar { visit: Size, ticks: Int, time: BarTime, silence: Time }
 
 fn TimedBar.tempo(self) -> F64 { score.tempo(@ticks, @time) }
 
-// The bars whose time shows a page turn or a fresh start, and not a tempo.
-fn find_stops(bars: [Bar], verdicts: [Verdict], heard: [HeardBar?]) -> Set<Int> {
-  claim every i in result { verdicts.get(i) is some(:timed(_)) }
+fn timed_bars(bars: [Bar], verdicts: [Verdict], heard: [HeardBar?]) -> List<TimedBar> {
+  claim every each in result { verdicts.get(each.visit) is some(:timed(_)) }
 
-  var timed = List<TimedBar>(), stops = Set<Int>()
+  var timed = List<TimedBar>()
   for visit, verdict in verdicts {
     invariant every each in timed { verdicts.get(each.visit) is some(:timed(_)) }
 
@@ -338,6 +339,15 @@ fn find_stops(bars: [Bar], verdicts: [Verdict], heard: [HeardBar?]) -> Set<Int> 
     timed.push(TimedBar { visit, ticks: bars[visit].ticks(), time, silence: span.silence })
   }
 
+  timed
+}
+
+// The bars whose time shows a page turn or a fresh start, and not a tempo.
+fn find_stops(bars: [Bar], verdicts: [Verdict], heard: [HeardBar?]) -> Set<Int> {
+  claim every i in result { verdicts.get(i) is some(:timed(_)) }
+
+  timed = timed_bars(bars, verdicts, heard)
+  var stops = Set<Int>()
   for at, bar in timed {
     (before, after) = (timed[..at], timed[at + 1..])
     if bar.is_far_slower(before.last_items(1) + after.first_items(1))
@@ -359,12 +369,41 @@ fn TimedBar.is_far_slower(self, neighbors: [TimedBar]) -> Bool {
 // plucked notes have only the first, and a broad bar has only the second.
 fn TimedBar.has_pause(self, neighbors: [TimedBar]) -> Bool {
   if @silence < min_pause { return false }
-  median = sorted.quantiles(neighbors.map(other => other.tempo()), [0.5]) else return false
-
-  // In whole microseconds, as its own time is.
-  usual = (F64(@time) * @tempo() / median[0]).round()
+  usual = @usual_time(neighbors) else return false
   extra = F64(@time) - usual
   extra > usual / 4.0 and extra >= F64(min_pause)
+}
+
+// How long it would take at their median tempo, in whole microseconds, as its own time is.
+fn TimedBar.usual_time(self, neighbors: [TimedBar]) -> F64? {
+  median = try sorted.quantiles(neighbors.map(other => other.tempo()), [0.5])
+  (F64(@time) * @tempo() / median[0]).round()
+}
+
+// The bars that are played next to a poor one, and are over 1.3 times as fast or as slow as their
+// neighbors. A wrong note can match one of theirs, and so move a change of pitch that they're timed
+// by.
+fn find_misled(bars: [Bar], verdicts: [Verdict], heard: [HeardBar?]) -> Set<Int> {
+  claim every i in result { verdicts.get(i) is some(:timed(_)) }
+
+  timed = timed_bars(bars, verdicts, heard)
+  var misled = Set<Int>()
+  for at, bar in timed {
+    if not is_played_beside_poor(bar.visit, verdicts, heard) { continue }
+    neighbors = timed[..at].last_items(2) + timed[at + 1..].first_items(2)
+    (own, usual) = (F64(bar.time), bar.usual_time(neighbors) else continue)
+    if 10.0 * max(own, usual) > 13.0 * min(own, usual) { misled.add(bar.visit) }
+  }
+
+  misled
+}
+
+// The bars of a skipped repeat don't come between.
+fn is_played_beside_poor(visit: Size, verdicts: [Verdict], heard: [HeardBar?]) -> Bool {
+  before = heard[..visit].find_last_where(bar => bar is not none)
+  after = heard[visit + 1..].find_where(bar => bar is not none)
+  (before is some(at) and verdicts[at] is :poor)
+    or (after is some(further) and verdicts[visit + 1 + further] is :poor)
 }
 
 // A path has to take or skip each repeat, even through noise, or after the recording has broken

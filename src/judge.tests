@@ -698,3 +698,41 @@ test "wrong notes from the tune's own scale put no bar beside them far from a st
     }
   }
 }
+
+// Each word is a bar's time in milliseconds, or its verdict. Returns those that become `held`.
+fn held_among(words: Str) -> List<Int> {
+  heard: List<HeardBar?> = words.words().map(word => {
+    if word == "skipped" { return none }
+    stretch = Stretch { start: 0, end: 1000 * (word.to_int() else 1) }
+    span = listen.Span { ticks: 240, stretch, frames: 4, silence: 0, changes: [] }
+    some(HeardBar { tally: listen.Tally { missed_notes: Int(word == "poor") }, span })
+  })
+
+  rest_ticks = words.words().map(word => if word == "rest" { 240 } else { 0 })
+  found = verdicts(one_beat_bars(heard.size), rest_ticks, heard)
+  List.filled_by(found.size, bar => bar).filter(bar => found[bar] == :held)
+}
+
+test held_among {
+  "1301 poor 1000 1000 1000"            => [0]
+  "1300 poor 1000 1000 1000"            => []
+  "1300 1300 1300 poor 999"             => [4]
+  "1300 1300 1300 poor 1000"            => []
+  "poor 500"                            => []
+  "1000 poor 500"                       => [0, 2]
+
+  // It has to be played next to the poor bar.
+  "poor 1000 1500 1000 1000"            => []
+  "poor rest 1500 1000 1000"            => []
+  "poor skipped skipped 1500 1000 1000" => [3]
+  "1000 1000 1500 skipped poor"         => [2]
+
+  // The median of 60 and 30 beats a minute is 45, at which a bar takes 1.333 s.
+  "poor 1734 1000 2000"                 => [1]
+  "poor 1732 1000 2000"                 => []
+
+  // Only two bars on each side count. A stop isn't one of them, and stays a stop.
+  "poor 1500 1500 1500 1000 1000 1000"  => []
+  "poor 1000 9000 1000 1000"            => []
+  "1000 poor 9000 1000 1000"            => []
+}
