@@ -1710,3 +1710,30 @@ test "a wrong note doesn't give the bar before it a false tempo" with scenarios 
     """
   expect_report(tunes.in_unison("{opening} | D:2 A:2 | {ending}"), recordings, expected)
 }
+
+test "a double stop after a rest begins where its new note does" with scenarios {
+  (opening, ending) = ("C D E F | E F D r", "C E G | C D E F")
+  recordings = ["D:0.04 D+B:0.96", "D+B", "D+B", "D+B"].map(chord => {
+    tunes.played("{opening} {chord} {ending}", 25, 20, has_harmonics: true)
+  })
+
+  expected = """
+    Tempo in beats a minute
+    bar   v1   v2   va   vc   apart
+    1    120  120  120  120  0.00 s
+    2    119  120  120  120  0.02 s
+    3    121  120  120  120  0.02 s
+    4    120  120  120  120  0.00 s
+      apart: the time from the first player to finish the bar to the last
+
+    player  median tempo  timed bars  poor bars  alignment cost
+    v1               120           4          0            4101
+    v2               120           4          0            3985
+    va               120           4          0            3985
+    vc               120           4          0            3985
+
+    The players stay together in the bars that could be compared.
+
+    """
+  expect_report(tunes.in_unison("{opening} | D+B {ending}"), recordings, expected)
+}
