@@ -736,3 +736,20 @@ test held_among {
   "poor 1000 9000 1000 1000"            => []
   "1000 poor 9000 1000 1000"            => []
 }
+
+test "a chord that has the note before it begins with its other notes, whatever the silence" {
+  // Bar 2 ends in a D and a beat of silence, and bar 3 begins with the D and one or two more.
+  first = each(0..6)
+  others = [first, each(first..6)].map(at => ["C", "E", "F", "G", "A", "B"][at])
+  chord = "D+{Set.of(others).keys().join("+")}"
+  (opening, ending) = ("C# Eb F# Ab | Bb Eb", "Ab Eb Bb | C# Eb F# Ab")
+  written = score.parse(tunes.in_unison("{opening} {each("D r", "D:2")} | {chord} {ending}"))
+
+  late_frames = each(0, 1, 4)
+  late = F64(late_frames) / 25.0
+  played = "{opening} D r D:{late} {chord}:{1.0 - late} {ending}"
+  judged = judge_whole(written, recording.parse(tunes.played(played, 25, 20, each(false, true))))
+  downbeat = 4_100_000 + 20_000 * late_frames
+  expect judged.stretches[1] == Stretch { start: 2_100_000, end: downbeat }
+  expect judged.stretches[2] == Stretch { start: downbeat, end: 6_100_000 }
+}
