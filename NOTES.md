@@ -40,6 +40,8 @@ Without `--takes`, each player's recording is one take of the whole piece.
   downbeat. If those span less than half of the bar, or fewer than four frames, it's `held`.
 - The same pitch after a rest only counts as a change after a whole bar of rest, with half a second
   of silence. So one pitch isn't timed by its rests, and C C C rest, C C C rest is `held`.
+- A chord that keeps a pitch from the note before begins where its new ones do, even after a rest,
+  unless that's a whole bar. If they aren't heard, it isn't a change of pitch.
 - A note begins at its first frame, even if frames are missing before it.
 - A bar line beside a poor bar isn't used for timing, and nor is the note after a missed one.
 - A bar that's less than half as fast as the nearest timed bars on both sides is a `stop`, and gets no

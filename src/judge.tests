@@ -753,3 +753,11 @@ test "a chord that has the note before it begins with its other notes, whatever 
   expect judged.stretches[1] == Stretch { start: 2_100_000, end: downbeat }
   expect judged.stretches[2] == Stretch { start: downbeat, end: 6_100_000 }
 }
+
+test "a chord isn't timed if only the note from before the rest is played" {
+  written = score.parse(tunes.in_unison("C D E F | E F D r | D+B C E G | C D E F"))
+  text = tunes.played("C D E F | E F D r | D C E G | C D E F", 25, 20, has_harmonics: true)
+  judged = judge_whole(written, recording.parse(text))
+  expect outline(judged.verdicts) == "120 120 120 120"
+  expect judged.stretches[2] == Stretch { start: 4_600_000, end: 6_100_000 }
+}

@@ -228,7 +228,8 @@ fn runs_along(
       // A short rest may have been given this note's first frame.
       is_late =
         earlier == 0 and first_frame + at > 0 and fits(frames[first_frame + at - 1], written)
-      onset = find_onset(frames, first_frame + at - Int(is_late), before, start.pitches)
+      so_far = frames[..first_frame + own_frames.size]
+      onset = find_onset(so_far, first_frame + at - Int(is_late), before, start.pitches)
     }
 
     runs.push(Run { start, first_frame, tally, onset })
@@ -374,11 +375,11 @@ fn heard_before(runs: [Run], visit: Size?, first_frame: Size, times: [Time]) -> 
 }
 
 // The frame in which the pitches begin, given the one from which they fit. Returns none if it's
-// unclear.
+// unclear. `frames` end with their run.
 fn find_onset(frames: [Chroma], first_fit: Size, before: Run, pitches: PitchSet) -> Size? {
   // Onsets stay in order, so that no bar is timed backward.
   claim if result is some(frame) {
-    before.first_frame < frame <= first_fit and (before.onset else 0) < frame
+    before.first_frame < frame < frames.size and (before.onset else 0) < frame
   }
 
   from = max(before.first_frame, before.onset else 0)
@@ -390,20 +391,35 @@ fn find_onset(frames: [Chroma], first_fit: Size, before: Run, pitches: PitchSet)
 
   // If the frame before is already nearer to this note, it's unclear where the path should have
   // changed.
-  (frame, written) = (frames[first_fit - 1], chroma.of_pitches(pitches))
-  earlier = chroma.of_pitches(before.start.pitches)
-  if fits(frame, written) and chroma.distance(frame, written) <= chroma.distance(frame, earlier) {
-    return none
+  (written, earlier) = (chroma.of_pitches(pitches), chroma.of_pitches(before.start.pitches))
+  if is_nearer(frames[first_fit - 1], written, earlier) { return none }
+
+  // After a silence, a chord may seem to begin with just the notes that it keeps from before. But
+  // it's the others that change the pitch.
+  var entry = first_fit
+  in_silence = share_of(chroma.silence, new_pitches)
+  if new_pitches != pitches {
+    unplayed = max(in_silence, share_of(earlier, new_pitches))
+    entry += frames[first_fit..].find_where(frame => {
+      share_of(frame, new_pitches) > unplayed and is_nearer(frame, written, earlier)
+    }) else 0
+
+    if share_of(frames[entry], new_pitches) <= unplayed { return none }
   }
 
   // A soft note begins some frames before it outweighs the echo of a loud one. So go back to where
-  // its share was halfway up.
-  shares = frames[from..first_fit].map(each => share_of(each, new_pitches))
+  // its share was halfway up, but never through a silence, which has a little of every pitch class.
+  shares = frames[from..entry].map(each => share_of(each, new_pitches))
   var ordered = copy shares
   middle = (shares.size - 1) / 2
   sorted.select_nth(edit ordered, middle, (a, b) => a < b)
-  halfway = (ordered[middle] + share_of(frames[first_fit], new_pitches)) / 2
-  from + 1 + try shares.find_last_where(share => share <= halfway)
+  halfway = (ordered[middle] + share_of(frames[entry], new_pitches)) / 2
+  from + 1 + try shares.find_last_where(share => share <= max(halfway, in_silence))
+}
+
+// Whether the frame fits what's written, and does so at least as well as the earlier sound.
+fn is_nearer(frame: Chroma, written: Chroma, earlier: Chroma) -> Bool {
+  fits(frame, written) and chroma.distance(frame, written) <= chroma.distance(frame, earlier)
 }
 
 // Where the first stretch of fitting frames begins that gets at least halfway to the best fit.
