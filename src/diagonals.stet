@@ -367,7 +367,6 @@ fn Band.cross(edit self, strips: Strips, edit front: Front) {
   step = front.step
   @start_path(strips, edit front)
 
-  proof junctions_in_order(strips)
   spec var done = 0
   passed = strips.junctions.partition_point(strip => strip + margin < step)
   for at in passed..strips.junctions.size {
@@ -384,7 +383,6 @@ fn Band.cross(edit self, strips: Strips, edit front: Front) {
     lane = strip + margin - step
     if lane >= @used_lanes { break }
     proof skip_lanes(self, strips, front, done, lane)
-    proof crossings_are_kept(old self, self, strips)
     @cross_lane(strips, strip, lane, edit front)
     spec done = lane + 1
   }

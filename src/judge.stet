@@ -332,8 +332,6 @@ fn timed_bars(bars: [Bar], verdicts: [Verdict], heard: [HeardBar?]) -> List<Time
 
   var timed = List<TimedBar>()
   for visit, verdict in verdicts {
-    invariant every each in timed { verdicts.get(each.visit) is some(:timed(_)) }
-
     :timed(time) = verdict else continue
     span = heard[visit]?.span else panic("a timed bar has a span")
     timed.push(TimedBar { visit, ticks: bars[visit].ticks(), time, silence: span.silence })

@@ -18,11 +18,6 @@ inline fn fill_narrow<widest>(
   (sounds, widths) = (strips.sounds[step..][..lanes], strips.widths[step..][..lanes])
   model: ProofOnly<Tiles> = proof_only(tiles)
   var above = narrow_tops<widest>(tops, narrow.bases)
-  prove every k in 0..lanes {
-    every column in 0..widest {
-      narrow.bases[k] + above[column][k] == tiles.padded(k, 0, column)
-    }
-  }
 
   var width: Vector = [0; lanes]
   for k in 0..lanes { width[k] = widths[k] }
@@ -169,9 +164,6 @@ simd fn fill_wide<widest>(
   (sounds, widths) = (strips.sounds[step..][..lanes], strips.widths[step..][..lanes])
   model: ProofOnly<Tiles> = proof_only(tiles)
   var above = wide_tops<widest>(tops)
-  prove every k in 0..lanes {
-    every column in 0..widest { above[column][k] == tiles.padded(k, 0, column) }
-  }
 
   var width: Totals = [0; lanes]
   for k in 0..lanes { width[k] = widths[k] }

@@ -211,7 +211,6 @@ fn runs_along(
     (leading, at_end) = chords_at_ends(chords, tally)
     prove (leading, at_end) == aligned.chords_at_ends(first)
     left = runs.last()?.start.visit
-    prove left == aligned.moment(first - 1).visit
     add_run(edit tallies, left, start.visit, tally, trailing, leading)
     prove every visit in 0..tallies.size {
       aligned.counts_in(visit, first + 1) == tallies[visit].counts()

@@ -118,6 +118,7 @@ fn restore(
   var cells: List<Cell> = [path[0]]
   cells.reserve(path.size + kept[kept.size - 1] + 1 - kept.size)
   for i in 1..path.size {
+    // The cells so far are a path across the whole grid, as far as the short one's previous cell.
     invariant cells.size > 0 and cells[0] == path[0] and follows(cells, path, kept)
     invariant cells[cells.size - 1] == Cell { ..path[i - 1], frame: kept[path[i - 1].frame] }
     invariant every j in 1..cells.size { optimum.is_step(whole, cells[j - 1], cells[j]) }

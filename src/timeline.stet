@@ -93,6 +93,7 @@ pub fn Voice.along(self, score: Score, route: Route) -> Timeline {
   outside = ScoreMoment { visit: none, tick: 0, pitches: 0 }
   var moments: List<ScoreMoment> = [outside], visit_starts = List<Size>()
   for index, visit in route.visits {
+    // The moments so far go through the earlier visits in order, and leave none out.
     invariant moments.size > 0
       and moments[0].visit is none
       and position(route, moments, moments.size - 1) == index - 1
@@ -239,6 +240,7 @@ fn stretches_by_bar(bars: [Bar], notes: [Note]) -> List<List<Stretch>> {
 
   var by_bar = List<List<Stretch>>(), sounding = Sounding { changes: changes_of(notes) }
   for at, bar in bars {
+    // What sounds hasn't moved past this bar's start.
     invariant are_changes(sounding.changes, notes)
       and sounding.is_before(if at == 0 { 0 } else { bars[at - 1].end })
 

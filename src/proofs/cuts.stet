@@ -199,8 +199,8 @@ proof fn sources_so_far(strips: Strips, strip: Int, first: Int, end: Int, split:
     split,
   )
 
-  unfold are_skips(strips.grid, strips.starts, strips.jumps)
   prove every i in first..end { (strips.jumps[i].skip < count) == (i < split) }
+
   if count == 0 { return }
 
   if strips.jumps.find_where(jump => jump.skip == count - 1) is some(at) {

@@ -219,11 +219,6 @@ spec fn Band.keeps_crossings(self, before: Band, strips: Strips) -> Bool {
     }
 }
 
-proof fn crossings_are_kept(before: Band, after: Band, strips: Strips) {
-  require after.keeps_crossings(before, strips)
-  claim after.extends(before, strips)
-}
-
 // Leaving out the strips before `first` changes nothing below the cap.
 pub proof fn last_is_best(scope: Scope, strips: Strips, frame: Int, strip: Int) {
   require scope.is_sound(strips), frame >= scope.top - 1, -1 <= strip < strips.count()
@@ -299,7 +294,6 @@ proof fn way_in_is_entry(scope: Scope, strips: Strips, frame: Int, strip: Int) {
   spec entry = optimum.entry(strips.grid, frame, strips.starts[strip])
   claim way == min(scope.cap, entry)
 
-  optimum.best_at(strips.grid, frame, -1)
   optimum.entry_at(strips.grid, frame, strips.starts[strip])
   way_in_at(scope, strips, frame, strip, strips.jumps.size)
   exit_is_way_in(scope, strips, frame, strip - 1)
