@@ -148,9 +148,9 @@ table, along diagonals of 32 small tiles (src/diagonals.stet). Moments that have
 their costs. Totals are kept in 16 bits wherever that's exact, and otherwise in 32. If there's a repeat
 to choose, each silence between notes is first cut to three frames, so that it can't pass for one.
 
-A quartet of 45 minutes, at 86 frames a second, makes 16 billion cells. It takes 0.4 seconds and 55
+A quartet of 45 minutes, at 86 frames a second, makes 16 billion cells. It takes 0.4 seconds and 65
 MB on four cores with AVX-512, or 0.7 seconds with only AVX2. Both grow with the square of the
-length: four hours, at 100 frames a second, took 7 seconds and 600 MB. Strengths of up to eight
+length: four hours, at 100 frames a second, took 7 seconds and 730 MB. Strengths of up to eight
 characters, with one comma or space between them, are the quickest to read. A take is only compared
 with its own range, so a piece of 40 minutes ran in about a third of the time when cut into takes of
 50 bars. Each file adds about 0.1 ms. To time five quartets of 45 minutes:
@@ -165,7 +165,7 @@ The proofs take the score and the strengths as they were read, with silence in p
 for tuning, and stop before anything is put into words.
 
 **That a tempo is right isn't proved.** Even the cheapest alignment can give a bar frames that were
-really tuning, a silence or the bar beside it. The rules below take a bar's frames, and its tempo, as
+really a count-in, a silence or the bar beside it. The rules below take a bar's frames, and its tempo, as
 they were found. REVIEWS.md has cases in which a well-played bar is `poor` or gets a false tempo.
 
 Proved:

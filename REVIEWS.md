@@ -1,5 +1,8 @@
 # Reviews
 
+Fixed since: bugs 1, 3 and 5 of the second review, and 1, 3, 4 and 5 of the first. The question about
+`--listen` is settled as the program has it. The other bugs are still open.
+
 ## 2027-01-07, second review, at f266111
 I found five more bugs. The first two need no slip at all: players who agree exactly are said to
 drift. The other three are new ways to meet what the first review's bugs 3 to 5 show.

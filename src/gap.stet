@@ -34,6 +34,8 @@ pub fn gain(ahead: Judged, behind: Judged, visit: Int) -> Int? {
   (own_shared, other_shared) = try timing.over_shared(own, other)
   whole = slower - quicker
   shared = scaled(other_shared, other, slower) - scaled(own_shared, own, quicker)
+
+  // That's the smaller of the two, or zero if they disagree on who's ahead.
   Int(shared.clamp(min(whole, 0), max(whole, 0)))
 }
 
