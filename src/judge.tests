@@ -3,6 +3,7 @@ import /demo/performer { Played, Room }
 import ./recording
 import ./route { Range }
 import ./score
+import ./silence
 import ./takes
 import ./tunes { Note, Style }
 
@@ -647,11 +648,7 @@ type Beats = Int where 0 <= it <= 8
 // and the player waits for `pause` beats before the bars that come after the repeat.
 data Repeated { seed: Int, is_taken: Bool, has_ending: Bool, held: Percent, pause: Beats }
 
-test "however much silence a player leaves, a repeat is just as they played it" (
-  way: Repeated,
-  rate: FrameRate,
-  is_noisy: Bool,
-) {
+fn expect_repeat_as_played(way: Repeated, rate: FrameRate, is_noisy: Bool) {
   var rng = random.new(way.seed)
   (bars, end) = (tunes.drawn(edit rng, 7, Style { rests: 0.1 }), 3 + rng.below(3))
   ending = end - Int(way.has_ending)
@@ -666,12 +663,20 @@ test "however much silence a player leaves, a repeat is just as they played it" 
   }
 
   text = tunes.performed("{tunes.joined(opening)} {pause} {tunes.joined(bars[end..])}", 60.0, room)
-  verdicts = judge_whole(written, recording.parse(text)).verdicts
+  heard = recording.parse(text)
+  verdicts = judge_whole(written, heard).verdicts
   shows_skip = verdicts[1..ending].any(verdict => verdict is :timed(_))
   for row, verdict in verdicts {
     if verdict == :rest { continue }
     if not way.is_taken and ending <= row < end + ending - 1 {
       expect verdict == if shows_skip { Verdict.skipped } else { Verdict.unclear }
+    } else if verdict == :poor {
+      // Single frames of noise can count as wrong notes. Nothing else may have made it poor.
+      frames = List.filled_by(heard.frames.size, at => {
+        if silence.has_note(heard.frames, at) { heard.frames[at] } else { chroma.silence }
+      })
+
+      expect is_noisy and judge_whole(written, Recording { ..heard, frames }).verdicts[row] != :poor
     } else if way.pause > 0 and row == opening.size - 1 {
       expect verdict is :timed(_) | :held | :stop
     } else {
@@ -679,6 +684,19 @@ test "however much silence a player leaves, a repeat is just as they played it" 
         or (verdict is :timed(micros) and (micros - 4_000_000).abs() <= 200_000)
     }
   }
+}
+
+test "however much silence a player leaves, a repeat is just as they played it" (
+  way: Repeated,
+  rate: FrameRate,
+  is_noisy: Bool,
+) {
+  expect_repeat_as_played(way, rate, is_noisy)
+}
+
+test "a long noisy pause isn't taken for a repeat, though its bar may be poor" {
+  way = Repeated { seed: 8738, is_taken: false, has_ending: true, held: 26, pause: 6 }
+  expect_repeat_as_played(way, 37, true)
 }
 
 test "wrong notes from the tune's own scale put no bar beside them far from a steady tempo" {
