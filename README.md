@@ -109,12 +109,13 @@ another order, after the time. Twenty frames a second or more is best.
 ## Limits
 - **Tuning.** At the start of any recording, open strings (C, G, D, A, E) count as silence if each is
   held for 1.5 s or more, alone or in a pair, and a quarter of a second of silence follows once the
-  echo has died away. They're kept if the part begins with them, going by the notes that follow and
-  then by their length. Shorter strokes, other pitches, over a quarter of a second of other sound
-  before or among them, or a very noisy room hide the tuning, and it's then judged as playing. So is
-  tuning later on. A wrong note in an opening of long open strings can make it pass for tuning, and so
-  can real tuning before one that has over eight silences. Tuning still counts toward the recording's
-  loud level, so it can slightly change what's too faint to hear, and the cost.
+  echo has died away. They're kept if the part begins with them, going by the notes that follow, then
+  by its rests, and then by their length. Shorter strokes, other pitches, over a quarter of a second
+  of other sound before or among them, or a very noisy room hide the tuning, and it's then judged as
+  playing. So is tuning later on, and a last string that the part begins by playing twice, if the rest
+  between isn't heard. An opening of long open strings can pass for tuning if it has a wrong note, or
+  is very noisy, or has real tuning before it and over eight silences. Tuning still counts toward the
+  recording's loud level, so it can slightly change what's too faint to hear, and the cost.
 - **Pauses.** One that's under a second once the echo has died away, or that adds no more than a
   quarter to a long bar, still reads as a slower tempo. So can stops in three bars running, or in the
   first or last two, since each is measured against the others. A silence that's meant, as after a
@@ -243,6 +244,7 @@ Only tested:
   verdicts and drifts it's given.
 - Outside the alignment, no input causes a panic.
 
-The claims to read are on `judge.judge`, `shorten.align_grid`, `align.align`, `align.cheapest`, `Route.within`,
-`column.of_player`, `gap.gain`, `drift.passages`, `lead.widest`, `cues.of_rows` and main's `judge_take`
-and `run`. src/optimum.stet defines the cheapest alignment, and src/matching.stet a poor match.
+The claims to read are on `judge.judge`, `shorten.align_grid`, `align.align`, `align.cheapest`,
+`Route.within`, `column.of_player`, `gap.gain`, `drift.passages`, `lead.widest`, `cues.of_rows` and
+main's `judge_take` and `run`.
+src/optimum.stet defines the cheapest alignment, and src/matching.stet a poor match.

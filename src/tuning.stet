@@ -29,8 +29,7 @@ pub fn frame_count(
   starts = after_open_strings(recording, frame_time)
   latest = starts.last() else return 0
 
-  // The part may be written to begin like tuning. So it begins where it can be followed furthest,
-  // or on a tie, where its opening is the nearest to its written length.
+  // The part may be written to begin like tuning, so each start is tried against it.
   (part, since) = (changes_of(bars, moments), recording.times[latest])
   var best = latest, best_rank = follow(recording, frame_time, latest, part).rank(part, since)
   for start in reverse [0] + starts[..starts.size - 1].last_items(max_starts) {
@@ -101,18 +100,31 @@ fn goes_on(recording: Recording, frame_time: Time, string: Size, at: Size) -> Bo
     and not is_silence_between(recording, frame_time, at, at + 1)
 }
 
-// `tick` counts from the start of the first bar.
-data Change { tick: Int, pitches: PitchSet }
+// `tick` counts from the start of the first bar. The same pitches come again `reentries` times
+// after a rest that's long enough to hear.
+data Change { tick: Int, pitches: PitchSet, reentries: Size = 0 }
+
+const audible_rest = ticks_per_beat / 2
 
 // Where the part changes pitch, whatever rests come between. The last change is its end.
 fn changes_of(bars: [Bar], moments: [ScoreMoment]) -> List<Change> {
-  var changes = List<Change>(), bar_start = 0
+  var changes = List<Change>(), bar_start = 0, rest_start: Int? = none
   for own in moments.chunks_by(moment => moment.visit) {
     visit = own[0].visit else continue
     for moment in own {
-      if moment.pitches != 0 and changes.last()?.pitches != moment.pitches {
-        changes.push(Change { tick: bar_start + moment.tick, pitches: moment.pitches })
+      tick = bar_start + moment.tick
+      if moment.pitches == 0 {
+        rest_start = rest_start else tick
+        continue
       }
+
+      if edit changes.last() is some(last) and last.pitches == moment.pitches {
+        if tick - (rest_start else tick) >= audible_rest { last.reentries += 1 }
+      } else {
+        changes.push(Change { tick, pitches: moment.pitches })
+      }
+
+      rest_start = none
     }
 
     bar_start += bars[visit].ticks()
@@ -122,11 +134,13 @@ fn changes_of(bars: [Bar], moments: [ScoreMoment]) -> List<Change> {
 }
 
 // `times` has when each of the part's first changes was heard, and then when the last of those
-// notes ended. Something else is heard at the frame `end`, unless the recording is over.
-data Followed { times: List<Time>, end: Size }
+// notes ended. Something else is heard at the frame `end`, unless the recording is over. The first
+// note came again `reentries` times after a gap.
+data Followed { times: List<Time>, reentries: Size, end: Size }
 
 fn follow(recording: Recording, frame_time: Time, start: Size, part: [Change]) -> Followed {
   var times = List<Time>(), at = start, last_fit = start, noise = 0, own: PitchSet = 0
+  var reentries: Size = 0
   while at < recording.frames.size and noise <= max_noise {
     if silence.has_note(recording.frames, at) {
       (frame, next) = (recording.frames[at], part[times.size].pitches)
@@ -134,6 +148,9 @@ fn follow(recording: Recording, frame_time: Time, start: Size, part: [Change]) -
       if is_note(frame, next) and (own == 0 or is_nearer) {
         own = next
         times.push(recording.times[at])
+      } else if times.size == 1 and is_note(frame, own) {
+        has_gap = 2 * (recording.times[at] - recording.times[last_fit]) > 3 * frame_time
+        reentries += Int(has_gap)
       }
 
       if is_note(frame, own) { (last_fit, noise) = (at, 0) } else { noise += frame_time }
@@ -142,17 +159,19 @@ fn follow(recording: Recording, frame_time: Time, start: Size, part: [Change]) -
     at += 1
   }
 
-  Followed { times: times + [recording.times[last_fit]], end: at }
+  Followed { times: times + [recording.times[last_fit]], reentries, end: at }
 }
 
 fn is_note(frame: chroma.Chroma, pitches: PitchSet) -> Bool {
   pitches != 0 and fits(frame, chroma.of_pitches(pitches))
 }
 
-// Higher is better. The part's opening lasts until the first change of pitch after `since`.
-fn Followed.rank(self, part: [Change], since: Time) -> (Size, F64) {
+// The best start is the one from which the most notes are heard. Next, the first note should come
+// again after each of its rests. And then the opening should be near its written length, which
+// lasts until the first change of pitch after `since`.
+fn Followed.rank(self, part: [Change], since: Time) -> (Size, Size, F64) {
   heard = @times.size - 1
-  if heard == 0 { return (0, 0.0) }
+  if heard == 0 { return (0, 0, 0.0) }
   end = @times.partition_point(time => time < since).clamp(1, heard)
 
   // It should go at the tempo of the next four notes. If there are none, a beat takes a second.
@@ -164,5 +183,6 @@ fn Followed.rank(self, part: [Change], since: Time) -> (Size, F64) {
   }
 
   expected = micros_per_tick * F64(part[end].tick - part[0].tick)
-  (heard, -(F64(@times[end] - @times[0]) - expected).abs())
+  actual = F64(@times[end] - @times[0])
+  (heard, min(@reentries, part[0].reentries), min(actual, expected) / max(actual, expected))
 }

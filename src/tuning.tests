@@ -44,6 +44,13 @@ test beats_of_tuning {
   "A:4 | r:4 | A:4", "A:4 r:4 A:4"                           => 0
   "r:4 | D+G:4 | r:2 B F", "A:4 r:2 D+G:4 r:2 B F"           => 4
 
+  // Its first note has a fermata, and comes again after a short rest.
+  "E:2 r:0.5 E:1.5 | B F B F", "E:6.4 r:0.6 E:1.4 B F B F"   => 0
+  "C:2 r C | F B F B", "C:3 r C:3 F B F B"                   => 0
+
+  // A rest that's too short to hear doesn't make tuning pass for the first note.
+  "A:0.9 r:0.1 A F B", "A:4 r:2 A A F B"                     => 4
+
   // Slow quarters, and a tune over a drone.
   "A r B F", "A:4 r:4 B:4 F:4"                               => 0
   "D+F D+G D+A D+B | r:2 F B", "D+F D+G D+A D+B r:2 F B"     => 0
