@@ -1,9 +1,7 @@
 # Notes
 
 ## Open questions
-- **May a silence be shortened before it's compared with the score?** SPEC.md has every recorded moment
-  compared. But with every silent frame in the table, the cheapest path can cross a repeat that was
-  never played. So a take that has a repeat to choose leaves most of them out, and its cost is lower.
+None.
 
 ## Rules that must always hold
 Without `--takes`, each player's recording is one take of the whole piece.
