@@ -641,6 +641,81 @@ test "tuning spoils no bar in a noisy or an echoing room" {
     == outline(judge_take_of(piece, quiet.join("\n")).verdicts)
 }
 
+// Bars that are played once, or else repeated with any `ending` as their first ending.
+data Section { bars: List<Text>, ending: List<Text> = [], is_repeated: Bool = false }
+
+// Each bar has one open string or two, or is a rest.
+fn bass_bars(edit rng: random.Rng, count: Size) -> List<Text> {
+  rhythms: List<Text> = ["x:4", "x:4", "x:3 r", "x x x x", "x x x r", "x:2 y:2", "r:4"]
+  List.filled_by(count, _ => {
+    (x, y) = (open_strings(edit rng)[0], open_strings(edit rng)[0])
+    rhythms[rng.below(rhythms.size)].replace("x", x).replace("y", y)
+  })
+}
+
+// Up to three repeats of such bars. More may come before each, and a tune may follow.
+fn drawn_bass_line(edit rng: random.Rng) -> List<Section> {
+  var sections = List<Section>()
+  for _ in 0..=rng.below(3) {
+    if rng.chance(0.3) { sections.push(Section { bars: bass_bars(edit rng, 1) }) }
+    (count, ending_count) = (1 + rng.below(4), rng.below(2))
+    (bars, ending) = (bass_bars(edit rng, count), bass_bars(edit rng, ending_count))
+    sections.push(Section { bars, ending, is_repeated: true })
+  }
+
+  if rng.chance(0.8) { sections.push(Section { bars: ["G B A F#", "G A B G"] }) }
+  sections
+}
+
+fn score_of(sections: [Section]) -> Text {
+  var bars = List<Text>(), repeats = ""
+  for section in sections {
+    first = bars.size + 1
+    bars += section.bars + section.ending
+    ending = if section.ending.is_empty() { "" } else { " ending {first + section.bars.size}" }
+    if section.is_repeated { repeats.add("repeat {first} {bars.size}{ending}\n") }
+  }
+
+  tunes.in_unison(bars.join(" | "), repeats)
+}
+
+// What's played from the bar `first` on, for each choice of repeats to take.
+fn ways_through(sections: [Section], first: Size) -> List<Text> {
+  var ways: List<List<Text>> = [[]]
+  for section in sections {
+    once = ways.map(bars => bars + section.bars)
+    twice = once.map(bars => bars + section.ending + section.bars)
+    ways = if section.is_repeated { once + twice } else { once }
+  }
+
+  ways.map(bars => bars[first..].join(" | "))
+}
+
+// A score or a tune a semitone higher, where no open string is one any more.
+fn sharpened(text: Str) -> Text {
+  var higher: Text = text
+  for name in tunes.scale { higher = higher.replace(name, "{name}#") }
+  higher
+}
+
+fn judge_from(first: Size, score_text: Str, played: Str, frames_per_beat: Int) -> Judged {
+  written = score.parse(score_text)
+  whole = route.unfold(written)
+  own = whole.within(Range { start: first, end: whole.visits.size })
+  judge(written, own, Voice(written, 0), recording.parse(tunes.played(played, frames_per_beat)))
+}
+
+test "open strings are judged as any other notes, whichever repeats are taken" {
+  var rng = random.new(each(0..200))
+  sections = drawn_bass_line(edit rng)
+  first = if rng.chance(0.3) { rng.below(sections[0].bars.size) } else { 0 }
+  (written, pace) = (score_of(sections), 4 + rng.below(7))
+  for played in ways_through(sections, first) {
+    expect judge_from(first, written, played, pace)
+      == judge_from(first, sharpened(written), sharpened(played), pace)
+  }
+}
+
 type Percent = Int where 20 <= it <= 100
 type Beats = Int where 0 <= it <= 8
 
