@@ -20,6 +20,8 @@ Without `--takes`, each player's recording is one take of the whole piece.
 8. `--listen` only adds its own lines to the report.
 9. Two players who are heard to change pitch together are never said to drift, unless `--same-pace`
    scales them apart.
+10. If I play my part as it's written, my opening keeps its bars, whichever repeats I take or skip.
+11. Tuning before I play counts as silence. README.md's limits say what can be told to be tuning.
 
 ## Other rules
 - In a take that can skip a repeat, a silence of over three frames between two notes is aligned, and

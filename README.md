@@ -110,7 +110,8 @@ another order, after the time. Twenty frames a second or more is best.
 - **Tuning.** At the start of any recording, open strings (C, G, D, A, E) count as silence if each is
   held for 1.5 s or more, alone or in a pair, and a quarter of a second of silence follows once the
   echo has died away. They're kept if the part begins with them, going by the notes that follow, then
-  by its rests, and then by their length. Shorter strokes, other pitches, over a quarter of a second
+  by its rests, and then by their length. Each repeat is tried both as taken and as skipped.
+  Shorter strokes, other pitches, over a quarter of a second
   of other sound before or among them, or a very noisy room hide the tuning, and it's then judged as
   playing. So is tuning later on, and a last string that the part begins by playing twice, if the rest
   between isn't heard. An opening of long open strings can pass for tuning if it has a wrong note, or

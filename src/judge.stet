@@ -196,7 +196,7 @@ pub fn judge(score: Score, route: Route, voice: Voice, take recording: Recording
   moments = Sounds.of(line.sounds()) else fail TooManyMoments {}
   frame_time = recording.frame_time()
   bars = route.bars(score)
-  tuning_end = tuning.frame_count(recording, frame_time, bars, line.moments)
+  tuning_end = tuning.frame_count(recording, frame_time, bars, line)
   Recording { times, frames: recorded } = take recording
   var frames = recorded
   frames[..tuning_end].fill(chroma.silence)

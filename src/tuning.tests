@@ -5,11 +5,11 @@ import ./tunes
 // How many beats of what's played are tuning, at 120.
 fn beats_of_tuning(written: Str, played: Str) -> Int { beats_in(written, tunes.played(played)) }
 
-fn beats_in(written: Str, text: Str) -> Int {
-  parsed = score.parse(tunes.in_unison(written))
+fn beats_in(written: Str, text: Str, repeats: Str = "") -> Int {
+  parsed = score.parse(tunes.in_unison(written, repeats))
   (unfolded, heard) = (route.unfold(parsed), recording.parse(text))
-  moments = Voice(parsed, 0).along(parsed, unfolded).moments
-  count = frame_count(heard, 100_000, unfolded.bars(parsed), moments)
+  line = Voice(parsed, 0).along(parsed, unfolded)
+  count = frame_count(heard, 100_000, unfolded.bars(parsed), line)
 
   // The recording begins with a beat of silence.
   (heard.frames[..count].find_last_where(frame => frame != chroma.silence) else 0) / 5
@@ -68,4 +68,34 @@ test "a part that's all long open strings and rests keeps them all" {
 
 test "an opening keeps its first string if that's heard to turn into the next pair too soon" {
   expect beats_of_tuning("A:4 | A+E:4 | r:2 B F", "A:0.2 A+E:2.8 r A+E:3 r:3 B F") == 0
+}
+
+fn beats_before_repeats(written: Str, repeats: Str, played: Str) -> Int {
+  beats_in(written, tunes.played(played), repeats)
+}
+
+test beats_before_repeats {
+  // The first time through isn't tuning, though what's left would be the part without its repeat.
+  "G:4 | D:3 r | B F B F", "repeat 1 2", "G:4 D:3 r G:4 D:3 r B F B F"   => 0
+  "G:4 | D:4 | B F B F", "repeat 1 2", "G:5 D:7 r:9 G:4 D:4 B F B F"     => 0
+
+  // The tuning has more of the part's notes than the playing does, but doesn't lead to its end.
+  "A:4 | D:4", "repeat 1 2", "A:4 D:4 A:4 D:4 r:2 A:4 D:4"               => 16
+
+  // A repeat on one pitch goes by its rests, and then by its length.
+  "G:3 r | B F B F", "repeat 1 1", "G:6 r G:3 r B F B F"                 => 0
+  "G:3 r | G:3 r | B F B F", "repeat 1 2", "G:5 r:3 G:3 r G:3 r B F B F" => 5
+  "G:4 | B F B F", "repeat 1 1", "G:4 r G:4 B F B F"                     => 0
+  "G:4 | B F B F", "repeat 1 1", "G:5 r:3 G:4 B F B F"                   => 5
+  "G:4 | B F B F", "repeat 1 1", "G:5 r:3 G:8 B F B F"                   => 5
+
+  // Skipped bars take no time, in the opening or after it.
+  "A:4 | r:4 | r:4 | B F B F", "repeat 2 3", "A:5 r:3 A:4 r:8 B F B F"   => 5
+  "A:8 | B:8 | F B F B", "repeat 3 4", "A:3 r A:4 B:8 F B F B"           => 0
+}
+
+test "many repeats that sound alike don't have to be tried in every combination" {
+  tune = "G:3 r | {"{each("G:2 D:2", "G:3 r", "r:4")} | ".repeat(60)} B F B F"
+  repeats = List.filled_by(60, at => "repeat {at + 2} {at + 2}").join("\n")
+  expect beats_before_repeats(tune, repeats, tune) == 0
 }
