@@ -99,3 +99,14 @@ test "many repeats that sound alike don't have to be tried in every combination"
   repeats = List.filled_by(60, at => "repeat {at + 2} {at + 2}").join("\n")
   expect beats_before_repeats(tune, repeats, tune) == 0
 }
+
+test "an opening with a rest in every bar keeps them all after tuning" {
+  tune = "G:3 r | C:3 r | D:3 r | ".repeat(each(4, 20)) + "B F B F"
+  expect beats_of_tuning(tune, "A:4 r E:4 r:2 {tune}") == 9
+}
+
+test "two strings that are tuned together aren't two notes of a skipped repeat" {
+  tune = "{each("G:4 | D:4", "D:4 | G:4")} | B F B F"
+  text = tunes.played("G+D:5 r:3 {tune}", has_harmonics: true)
+  expect beats_in(tune, text, "repeat 1 2") == 5
+}
