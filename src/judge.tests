@@ -698,11 +698,11 @@ fn sharpened(text: Str) -> Text {
   higher
 }
 
-fn judge_from(first: Size, score_text: Str, played: Str, frames_per_beat: Int) -> Judged {
+fn judge_from(first: Size, score_text: Str, take heard: Recording) -> Judged {
   written = score.parse(score_text)
   whole = route.unfold(written)
   own = whole.within(Range { start: first, end: whole.visits.size })
-  judge(written, own, Voice(written, 0), recording.parse(tunes.played(played, frames_per_beat)))
+  judge(written, own, Voice(written, 0), heard)
 }
 
 test "open strings are judged as any other notes, whichever repeats are taken" {
@@ -711,8 +711,47 @@ test "open strings are judged as any other notes, whichever repeats are taken" {
   first = if rng.chance(0.3) { rng.below(sections[0].bars.size) } else { 0 }
   (written, pace) = (score_of(sections), 4 + rng.below(7))
   for played in ways_through(sections, first) {
-    expect judge_from(first, written, played, pace)
-      == judge_from(first, sharpened(written), sharpened(played), pace)
+    heard = recording.parse(tunes.played(played, pace))
+    higher = recording.parse(tunes.played(sharpened(played), pace))
+    expect judge_from(first, written, heard) == judge_from(first, sharpened(written), higher)
+  }
+}
+
+fn pitches_in(tune: Str) -> List<Text> {
+  var pitches = tunes.notes(tune).flat_map(note => note.pitches)
+  pitches.dedup()
+  pitches
+}
+
+fn note_count(tune: Str) -> Size { tunes.notes(tune).count(note => not note.pitches.is_empty()) }
+
+// Whether the end of the tuning, with one string for each pair, turns what's played into a longer
+// way through the part. That can't be told from a player who takes a repeat and pauses in it.
+fn passes_for_repeat(tuning: [Note], played: Text, ways: [Text]) -> Bool {
+  longer = ways.filter(way => note_count(way) > note_count(played)).map(way => pitches_in(way))
+  var heard: List<Text> = [played]
+  for held in reverse tuning.filter(note => not note.pitches.is_empty()) {
+    heard = heard.flat_map(tune => held.pitches.map(string => "{string} {tune}"))
+    if heard.any(tune => longer.has(pitches_in(tune))) { return true }
+  }
+
+  false
+}
+
+test "tuning before open strings is judged as silence, whichever repeats are taken" {
+  var rng = random.new(each(0..200))
+  (sections, tuning) = (drawn_bass_line(edit rng), drawn_tuning(edit rng))
+  first = if rng.chance(0.3) { rng.below(sections[0].bars.size) } else { 0 }
+  (written, ways) = (score_of(sections), ways_through(sections, first))
+  for played in ways {
+    // These are README.md's limits. With only one pitch, there's no tempo to go by.
+    if pitches_in(played).size < 2 or passes_for_repeat(tuning, played, ways) { continue }
+
+    // Tuning counts toward the loud level, so it's only silenced once the recording has been read.
+    heard = recording.parse(tunes.played("{tunes.text_of(tuning)} {played}"))
+    end = (5.0 + 5.0 * tuning.sum(note => note.beats)).to_int() else panic("it's finite")
+    quiet = Recording { ..heard, frames: List.filled(end, chroma.silence) + heard.frames[end..] }
+    expect judge_from(first, written, heard) == judge_from(first, written, quiet)
   }
 }
 
