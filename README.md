@@ -115,7 +115,7 @@ another order, after the time. Twenty frames a second or more is best.
   of other sound before or among them, or a very noisy room hide the tuning, and it's then judged as
   playing. So is tuning later on, and a last string that the part begins by playing twice, if the rest
   between isn't heard. An opening of long open strings can pass for tuning if it has a wrong note, or
-  is very noisy, or has real tuning before it and over eight silences. Tuning still counts toward the
+  is very noisy, or has over eight silences after real tuning with over 32. Tuning still counts toward the
   recording's loud level, so it can slightly change what's too faint to hear, and the cost.
 - **Pauses.** One that's under a second once the echo has died away, or that adds no more than a
   quarter to a long bar, still reads as a slower tempo. So can stops in three bars running, or in the

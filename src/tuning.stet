@@ -16,8 +16,10 @@ const min_silence = 250_000
 // Microseconds. A click or a scrape of the bow is no longer than this.
 const max_noise = 250_000
 
-// Each start that's tried may be followed through the whole recording.
-const max_starts = 8
+// Each start that's tried may be followed through the whole recording. So they're those that leave
+// the tuning, or else the part's opening, no more than this many silences.
+const max_tuning_silences = 32
+const max_opening_silences = 8
 
 // How many frames at the start are tuning, and not the part. `bars` has the bar of each visit.
 pub fn frame_count(recording: Recording, frame_time: Time, bars: [Bar], line: Timeline) -> Size {
@@ -27,7 +29,8 @@ pub fn frame_count(recording: Recording, frame_time: Time, bars: [Bar], line: Ti
   // The part may be written to begin like tuning, so each start is tried against it. On a tie,
   // the later one counts.
   part = notes_of(bars, line)
-  tried = [0] + starts[..starts.size - 1].last_items(max_starts) + [latest]
+  early = starts.first_items(max_tuning_silences)
+  tried = [0] + early + starts[early.size..].last_items(max_opening_silences + 1)
   ranked = tried.filter_map(start => {
     follow(recording, frame_time, part, start, latest).map(rank => (rank, start))
   })
