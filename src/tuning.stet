@@ -202,6 +202,8 @@ fn follow(
     for way in to_next_changes(part, ways) {
       next = part.get(way.next)?.pitches else 0
       held = hear(recording, frame_time, way.frame, way.pitches, next)
+      if held.end < latest and is_one_pair(recording, way, held, next) { continue }
+
       var on = copy way
       on.lengthen(micros: held.micros)
       if on.changes == 1 { on.heard_reentries = held.reentries }
@@ -288,6 +290,15 @@ fn hear(
 
   micros = recording.times[last_fit] - recording.times[start]
   Held { micros, reentries, end: at, is_changed: false }
+}
+
+// Whether what passed for a brief note and the next is really the two of them, held together.
+fn is_one_pair(recording: Recording, way: Way, held: Held, next: PitchSet) -> Bool {
+  if held.micros > max_noise or way.pitches & next != 0 { return false }
+  later = recording.times.partition_point(time => time <= recording.times[held.end] + max_noise) - 1
+  [way.frame, later].all(at => {
+    is_note(recording.frames[at], way.pitches) and is_note(recording.frames[at], next)
+  })
 }
 
 fn is_note(frame: chroma.Chroma, pitches: PitchSet) -> Bool {
