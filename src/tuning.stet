@@ -151,10 +151,12 @@ data Way {
   changes: Size = 0,
   changes_after: Size = 0,  // those that aren't in the opening
 
-  // Of the first pitch: how often it comes again after a rest, and how often it's skipped.
+  // Of the first pitch: how often it comes again after a rest, how many notes are written for it,
+  // played or not, and how many repeats are skipped before it changes.
   rest_ticks: Int = 0,
   written_reentries: Size = 0,
   heard_reentries: Size = 0,
+  notes: Size = 0,
   skips: Size = 0,
 
   // Of the first pitch, the opening's other ones, and the `tempo_changes` that follow.
@@ -184,7 +186,18 @@ fn Way.pass(edit self, note: Note) {
   } else {
     @written_reentries += Int(@rest_ticks >= audible_rest)
     @rest_ticks = 0
+    @notes += 1
   }
+}
+
+fn Way.skipping(self, left_out: [Note]) -> Way {
+  var on = Way { ..self, next: @next + left_out.size }
+  if @changes == 1 {
+    on.notes += left_out.count(note => note.pitches == @pitches)
+    on.skips += 1
+  }
+
+  on
 }
 
 // Follows the part from `start` in every way, one change of pitch at a time. Returns the best rank
@@ -240,11 +253,7 @@ fn to_next_changes(part: [Note], ways: [Way]) -> List<Way> {
     if part.get(way.next) is some(note) and (note.pitches == 0 or note.pitches == way.pitches) {
       var on = way
       on.pass(note)
-      if note.skip_to is some(next) {
-        skips_first =
-          on.changes == 1 and part[on.next..next].any(each => each.pitches == on.pitches)
-        waiting.push(Way { ..on, next, skips: on.skips + Int(skips_first) })
-      }
+      if note.skip_to is some(next) { waiting.push(on.skipping(part[on.next..next])) }
 
       waiting.push(on)
     } else {
@@ -322,17 +331,21 @@ fn Way.rank(self, is_whole: Bool) -> Rank {
     changes: @changes,
     has_every_reentry: @heard_reentries >= @written_reentries,
     reentries: min(@heard_reentries, @written_reentries),
-    length_fit: @length_fit(),
+    length_fit: @length_fit(is_whole) * if @notes > 1 { skip_discount.powi(@skips) } else { 1.0 },
   }
 }
 
-// The second time through a repeat on one pitch fits as well as both times do. So a skip has to fit
-// clearly better, or a breath between the two would make the first time tuning.
+// If the first pitch has several notes, the later ones with a skip may fit as well as all of them
+// do without. So the skip has to fit clearly better, or a breath would make the first one tuning.
 const skip_discount = 0.8
 
-// It's highest if the opening goes at the tempo of the notes after it, and so does its first pitch.
-fn Way.length_fit(self) -> F64 {
+// It's 1 if the opening goes at the tempo of the notes after it, and so does its first pitch. That
+// only counts in a whole way, since tuning may be as even as the part's first notes are.
+fn Way.length_fit(self, is_whole: Bool) -> F64 {
   if @changes == 0 { return 0.0 }
-  fit = @first.plus(@others).fit(@after) + @first.fit(@others.plus(@after))
-  fit * skip_discount.powi(@skips)
+  of_opening = @first.plus(@others).fit(@after)
+  if not is_whole { return of_opening }
+
+  of_first = @first.fit(@others.plus(@after))
+  if @changes_after == 0 { of_first } else { (of_opening + of_first) / 2.0 }
 }

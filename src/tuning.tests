@@ -110,3 +110,18 @@ test "two strings that are tuned together aren't two notes of a skipped repeat" 
   text = tunes.played("G+D:5 r:3 {tune}", has_harmonics: true)
   expect beats_in(tune, text, "repeat 1 2") == 5
 }
+
+test "a short rest in the first pitch isn't the end of tuning, though bars of rest may be skipped" {
+  played = "G:3.75 r:0.25 G:3.75 r:8.25 B F B F"
+  text = tunes.played(played, 24, 50)
+  expect beats_in("G:3.75 r:0.25 | G:3.75 r:0.25 | r:4 | B F B F", text, "repeat 3 3") == 0
+}
+
+test "tuning is found before a part that's all long open strings" {
+  tune = "G:4 | C:3 r | E:3 r"
+  expect beats_before_repeats(tune, "repeat 3 3", "G:7 r:2 {tune} E:3 r") == 7
+}
+
+test "even tuning doesn't pass for the notes before a wrong one" {
+  expect beats_of_tuning("A D B F", "A:4 D:4 r:2 A D C# F") == 8
+}
