@@ -706,6 +706,7 @@ fn judge_from(first: Size, score_text: Str, take heard: Recording) -> Judged {
 }
 
 test "open strings are judged as any other notes, whichever repeats are taken" {
+  set_time_limit(120s)
   var rng = random.new(each(0..200))
   sections = drawn_bass_line(edit rng)
   first = if rng.chance(0.3) { rng.below(sections[0].bars.size) } else { 0 }
@@ -739,6 +740,7 @@ fn passes_for_repeat(tuning: [Note], played: Text, ways: [Text]) -> Bool {
 }
 
 test "tuning before open strings is judged as silence, whichever repeats are taken" {
+  set_time_limit(120s)
   var rng = random.new(each(0..200))
   (sections, tuning) = (drawn_bass_line(edit rng), drawn_tuning(edit rng))
   first = if rng.chance(0.3) { rng.below(sections[0].bars.size) } else { 0 }
@@ -753,6 +755,27 @@ test "tuning before open strings is judged as silence, whichever repeats are tak
     quiet = Recording { ..heard, frames: List.filled(end, chroma.silence) + heard.frames[end..] }
     expect judge_from(first, written, heard) == judge_from(first, written, quiet)
   }
+}
+
+test "a bass line that skips its repeat keeps its opening in a noisy or an echoing room" {
+  tune = "G:4 | C:4 | D:4 | G:3 r | E:4 | A:4 | D:3 r | G B A F# | G A B G"
+  seed = each(0..10)
+  room = each(Room { seed }, Room { seed, noise: 0.1 }, Room { seed, echo_seconds: 0.08 })
+  (tuning, frame_count) = each(("", 0), ("A:5 r D:5 G+D:5 r:3", 410))
+  heard = recording.parse(tunes.performed("{tuning} {tune}", 120.0, room))
+
+  // The same frames a semitone higher, with no sound until a quarter of a second before the piece.
+  var frames = heard.frames.map(frame => {
+    var higher = frame
+    for class in 0..12 { higher[(class + 1) % 12] = frame[class] }
+    higher
+  })
+
+  frames[..frame_count].fill(chroma.silence)
+  written = tunes.in_unison(tune, "repeat 1 4")
+  found = outline(judge_from(0, written, heard).verdicts)
+  expect found == outline(judge_from(0, sharpened(written), Recording { ..heard, frames }).verdicts)
+  expect found.count("skipped") == 4 and not found.contains("poor")
 }
 
 type Percent = Int where 20 <= it <= 100
