@@ -1,7 +1,10 @@
 # Notes
 
 ## Open questions
-None.
+- **Is it tuning, or the first time through?** Someone who tunes G and D, waits, and plays a repeat of
+  G and D once sounds just like someone who takes it with a pause. The program says that they took it,
+  so that a page turn costs nobody their opening. But if the repeat has only one pitch, the first is
+  tuning when the rests, or clearly the length, fit that better.
 
 ## Rules that must always hold
 Without `--takes`, each player's recording is one take of the whole piece.

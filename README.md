@@ -110,13 +110,19 @@ another order, after the time. Twenty frames a second or more is best.
 - **Tuning.** At the start of any recording, open strings (C, G, D, A, E) count as silence if each is
   held for 1.5 s or more, alone or in a pair, and a quarter of a second of silence follows once the
   echo has died away. They're kept if the part begins with them, going by the notes that follow, then
-  by its rests, and then by their length. Each repeat is tried both as taken and as skipped.
-  Shorter strokes, other pitches, over a quarter of a second
-  of other sound before or among them, or a very noisy room hide the tuning, and it's then judged as
-  playing. So is tuning later on, and a last string that the part begins by playing twice, if the rest
-  between isn't heard. An opening of long open strings can pass for tuning if it has a wrong note, or
-  is very noisy, or has over eight silences after real tuning with over 32. Tuning still counts toward the
-  recording's loud level, so it can slightly change what's too faint to hear, and the cost.
+  by its rests, and then by their length. Each repeat is tried both as taken and as skipped. Shorter
+  strokes, other pitches, over a quarter of a second of other sound before or among them, or a very
+  noisy room hide the tuning, and it's then judged as playing. So is tuning later on, and a last
+  string that the part begins by playing twice, if the rest between isn't heard. An opening of long
+  open strings can pass for tuning if it has a wrong note, or is very noisy, or has over eight
+  silences after real tuning with over 32. Tuning still counts toward the recording's loud level, so
+  it can slightly change what's too faint to hear, and the cost.
+- **Tuning that sounds like a repeat.** If its last strings are just the pitches that a skipped repeat
+  would have added, the player reads as taking that repeat, with a pause. One string of a pair is
+  enough. Where the part begins on the last string, and a repeat near its start has only one pitch or
+  only rests, the rests and lengths have to decide. Tuning may then pass for playing, and a first note
+  with a long unwritten pause after it for tuning. A take that has only one pitch has no tempo to go
+  by, so it's measured against 60 beats a minute.
 - **Pauses.** One that's under a second once the echo has died away, or that adds no more than a
   quarter to a long bar, still reads as a slower tempo. So can stops in three bars running, or in the
   first or last two, since each is measured against the others. A silence that's meant, as after a
@@ -232,7 +238,7 @@ Only tested:
   frames a bar. The tests use simulated players. It hasn't been tried on a real quartet's recordings.
   With a long echo, or notes barely above the noise, a few bars in a thousand were 10% out or more.
   Where repeated notes and rests mix, up to three good bars in a hundred were called `poor`.
-- Which frames are tuning.
+- Which frames are tuning, and so that an opening keeps its bars, whichever repeats are skipped.
 - Which bars are `held`, `unclear` or a `stop`, where no note is heard, and who is said to take or
   skip a repeat.
 - How `--same-pace` scales the tempos.
