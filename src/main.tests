@@ -2013,3 +2013,253 @@ test "a retake from bar 2 keeps its open strings if it skips the repeat" with sc
   expect run_takes(written, recordings, "v1 all v1.csv vc all mon.csv vc 2-10 tue.csv")
     == CommandResult { stdout: expected }
 }
+
+// The same frames, with a comment, a header whose pitch classes begin at A, and spaces for commas.
+fn with_columns_from_a(text: Str) -> Text {
+  lines = text.lines().map(line => {
+    fields = line.split(',').list()
+    (fields[..1] + fields[10..] + fields[1..10]).join(" ")
+  })
+
+  "# From A, with spaces.\ntime A Bb B C C# D Eb E F F# G Ab\n{lines.join("\n")}\n"
+}
+
+test "a score may have an upbeat, endings and a new meter, and a recording a header"
+    with scenarios {
+  var written = """
+    # An upbeat, two endings, and a change of meter.
+    parts v1 v2 va vc
+    bars 0 1
+    bars 1-2 3
+    bars 3a 3
+    bars 3b 3
+    bars 4-5 4
+    repeat 1 3a ending 3a
+
+    """
+  note_lines = "0 1 1 D5, 1 1 1 B4, 1 2 1/3 A4, 1 7/3 1/3 G4, 1 8/3 1/3 F#4, 1 3 1 G4,"
+    + " 2 1 1.5 E4, 2 2.5 0.5 F4, 2 3 1 Bb3, 3a 1 1 A3, 3a 2 1 C#4, 3a 3 1 62,"
+    + " 3b 1 1 A3, 3b 2 1 Eb4, 3b 3 2 F#4, 4 2 1 G3 B3, 4 3 1 C4, 4 4 1 A, 5 1 4 D4"
+  for part in ["v1", "v2", "va", "vc"] {
+    for line in note_lines.split(',') { written.add("{part} {line}\n") }
+  }
+
+  repeated = "B A:0.33 G:0.34 F#:0.33 G | E:1.5 F:0.5 Bb"
+  (once, twice) = ("D | {repeated} | A Eb F#", "D | {repeated} | A C# D | {repeated} | A Eb F#")
+  (ending, slower_ending) = ("F# G+B C A | D:4", "F#:1.33 G+B:1.33 C:1.33 A:1.33 | D:5.33")
+  played = [
+    tunes.played("{twice} {ending}", 6),
+    with_columns_from_a(tunes.played("{twice} {ending}", 6)),
+    tunes.played("{once} {ending}", 6),
+    tunes.played("{twice} {slower_ending}", 6),
+  ]
+
+  expected = """
+    Tempo in beats a minute
+    bar        v1    v2       va    vc   apart
+    0         100   100      100   100  0.00 s
+    1         100   100      100   100  0.00 s
+    2         100   100      100   100  0.00 s
+    3a        100   100  skipped   100  0.00 s
+    1 again   100   100  skipped   100  0.00 s
+    2 again   100   100  skipped   100  0.00 s
+    3b        100   100      100   100  0.00 s
+    4         100   100      100    75  0.80 s  < 1
+    5        held  held     held  held
+      apart: the time from the first player to finish the bar to the last
+      <: they would drift apart here, and the worst passage is 1
+      skipped: the player didn't take the repeat
+      held: too few changes of pitch were heard to time the bar
+
+    player  median tempo  timed bars  poor bars  alignment cost
+    v1               100           8          0           10842
+    v2               100           8          0           10842
+    va               100           5          0            7386
+    vc               100           8          0           11854
+
+    Worth discussing
+    *  The repeat of bars 1 to 3a is taken by v1, v2, vc, and skipped by va.
+    The table marks 1 more passage.
+
+    """
+  expect_report(written, played, expected, "--passages 0")
+}
+
+test "a take whose middle was redone is heard before and after the newer one" with scenarios {
+  written = unison_of("4315 4351 0435 0413 4343 1540")
+  recordings = [
+    ("mon.csv", recorded(notes("4315", 5) + notes("4351043504134343", 4) + notes("1540", 5))),
+    ("cello.csv", recorded(notes("431543510435041343431540", 5))),
+    ("tue.csv", recorded(notes("04350413", 3))),
+  ]
+  arguments = "--takes v1 all mon.csv vc all cello.csv v1 3-4 tue.csv"
+  expected = """
+    Tempo in beats a minute
+    bar   v1      v2      va   vc   apart
+    1    120  absent  absent  120  0.00 s
+    2    150  absent  absent  120  0.40 s  < 1
+    3    200  absent  absent  120  0.80 s  < 1
+    4    200  absent  absent  120  0.80 s  < 1
+    5    150  absent  absent  120  0.40 s  < 1
+    6    120  absent  absent  120  0.00 s
+      apart: the time from the first player to finish the bar to the last
+      <: they would drift apart here, and the worst passage is 1
+      absent: none of the player's takes has the bar
+
+    player  median tempo  timed bars  poor bars  alignment cost
+    v1               150           6          0            9680
+    v2              none           0          0               0
+    va              none           0          0               0
+    vc               120           6          0            8190
+
+    take       player  timed bars  used  poor bars  alignment cost
+    mon.csv    v1               6     4          0            7166
+    cello.csv  vc               6     6          0            8190
+    tue.csv    v1               2     2          0            2514
+
+    Worth discussing
+    1. In bars 2 to 5, v1 would get 2.40 s ahead of vc.
+       Tempos: v1 171, vc 120
+       Hear v1 in mon.csv from 0:02.5 to 0:04.1
+       Hear v1 in tue.csv from 0:00.5 to 0:02.6
+       Hear v1 in mon.csv from 0:07.3 to 0:08.9
+       Hear vc in cello.csv from 0:02.5 to 0:10.5
+
+    """
+  expect_with_and_without_cues(written, recordings, arguments, expected)
+}
+
+test "two tempos in a bar aren't compared if their changes of pitch never meet" with scenarios {
+  parts: List<Text> = ["C:2 D:2 | D:4", "r F:2 B | B:4", "E:4 | E:4", "r:4 | r:2 F#:2"]
+  expected = """
+    Tempo in beats a minute
+    bar    v1    v2    va    vc  apart
+    1     120   120  held  rest
+    2    held  held  held  rest
+      apart: the time from the first player to finish the bar to the last
+      rest: half of the bar or more is rest
+      held: too few changes of pitch were heard to time the bar
+
+    player  median tempo  timed bars  poor bars  alignment cost
+    v1               120           1          0            3070
+    v2               120           1          0            3005
+    va              none           0          0            3070
+    vc              none           0          0            2680
+
+    No two players share enough changes of pitch in a bar, so there's nothing to compare.
+
+    """
+  expect_report(tunes.quartet(parts), parts.map(part => tunes.played(part)), expected)
+}
+
+test "if three recordings are out of order, there's nothing to compare" with scenarios {
+  parts: List<Text> = [
+    "C C# D C# | C D C# D",
+    "Eb E F E | Eb F E F",
+    "F# G Ab G | F# Ab G Ab",
+    "A Bb B Bb | A B Bb B",
+  ]
+
+  expected = """
+    Tempo in beats a minute
+    bar   v1    v2    va    vc  apart
+    1    120  poor  poor  poor
+    2    120  poor  poor  poor
+      apart: the time from the first player to finish the bar to the last
+      poor: the recording doesn't match the score
+
+    player  median tempo  timed bars  poor bars  alignment cost
+    v1               120           2          0            3070
+    v2              none           0          2           10190
+    va              none           0          2           10190
+    vc              none           0          2            9632
+    Little of v2's recording matches. Are the files in the order of the parts?
+    Little of va's recording matches. Are the files in the order of the parts?
+    Little of vc's recording matches. Are the files in the order of the parts?
+
+    No bar has a tempo from two players, so there's nothing to compare.
+
+    """
+  played = in_parts(parts.map(part => tunes.played(part)))
+  expect run_on(tunes.quartet(parts), played, "v1.csv va.csv vc.csv v2.csv")
+    == CommandResult { stdout: expected }
+}
+
+test "tuning that has just a skipped repeat's pitches reads as taking it" with scenarios {
+  ending = "B F# A C | B A G F#"
+  (upper, bass) = ("B A F# A | B C F# A | {ending}", "G:4 | D:4 | {ending}")
+  played: List<Text> = [upper, upper, upper, "G:4 D:4 r:6 {bass}"]
+  expected = """
+    Tempo in beats a minute
+    bar           v1       v2       va    vc   apart
+    1            120      120      120   120  0.00 s
+    2            120      120      120  stop  0.00 s
+    1 again  skipped  skipped  skipped   120
+    2 again  skipped  skipped  skipped   120
+    3            120      120      120   120  0.00 s
+    4            120      120      120   120  0.00 s
+      apart: the time from the first player to finish the bar to the last
+      skipped: the player didn't take the repeat
+      stop: the player seems to have stopped
+
+    player  median tempo  timed bars  poor bars  alignment cost
+    v1               120           4          0            5630
+    v2               120           4          0            5630
+    va               120           4          0            5630
+    vc               120           5          0            8469
+
+    Worth discussing
+    *  The repeat of bars 1 to 2 is taken by vc, and skipped by v1, v2, va.
+
+    """
+  written = tunes.quartet([upper, upper, upper, bass], "repeat 1 2")
+  expect_report(written, played.map(each => tunes.played(each)), expected)
+}
+
+test "an opening with rests keeps its bars after tuning with over 32 silences" with scenarios {
+  ending = "B F# A C | B A G F#"
+  (upper, bass) = ("B A F# A | B C F# A | B F# C A | {ending}", "G:3 r | C:3 r | D:3 r | {ending}")
+  played: List<Text> = [upper, upper, upper, "A:3.2 r:0.8 E:3.2 r:0.8 ".repeat(18) + bass]
+  expected = """
+    Tempo in beats a minute
+    bar   v1   v2   va   vc   apart
+    1    120  120  120  120  0.00 s
+    2    120  120  120  120  0.00 s
+    3    120  120  120  120  0.00 s
+    4    120  120  120  120  0.00 s
+    5    120  120  120  120  0.00 s
+      apart: the time from the first player to finish the bar to the last
+
+    player  median tempo  timed bars  poor bars  alignment cost
+    v1               120           5          0            6910
+    v2               120           5          0            6910
+    va               120           5          0            6910
+    vc               120           5          0           43435
+
+    The players stay together in the bars that could be compared.
+
+    """
+  written = tunes.quartet([upper, upper, upper, bass])
+  expect_report(written, played.map(each => tunes.played(each)), expected)
+}
+
+test "a time that doesn't rise, or a repeat that overlaps, is named with its line" with scenarios {
+  tune = "C D E F | G A B C | D E F G"
+  good = tunes.played("C D E F | G A B C | {tune}")
+  doubled = (good.lines()[..11] + good.lines()[10..]).join("\n")
+  expect run_on(
+    tunes.in_unison(tune, "repeat 1 2"),
+    in_parts([good, good, doubled, good]),
+    four_files,
+  )
+    == CommandResult {
+      exit_code: 1,
+      stderr: "tempos: va.csv:12: the time 1 isn't after the one before\n",
+    }
+
+  overlapping = tunes.in_unison(tune, "repeat 1 2\nrepeat 2 3")
+  expect run_on(overlapping, in_parts(List.filled(4, good)), four_files) == CommandResult {
+    exit_code: 1,
+    stderr: "tempos: score:4: a repeat has to begin after the end of the one before\n",
+  }
+}
