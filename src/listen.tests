@@ -118,3 +118,11 @@ test "a note that was already sounding in the frame before has no onset" {
   before = Run { start, first_frame: 0, tally: Tally {}, onset: none }
   expect find_onset(tune("CCCDD"), 4, before, 1 << 2) is none
 }
+
+test "a chord's faint new note isn't traced back through the silence before it" {
+  // The B has less than twice its share of a silence, so a silent frame is over halfway up to it.
+  chord: Chroma = [0, 0, 180, 0, 0, 0, 0, 0, 0, 35, 0, 40]
+  start = ScoreMoment { visit: 0, tick: 0, pitches: 1 << 2 }
+  before = Run { start, first_frame: 0, tally: Tally {}, onset: none }
+  expect find_onset(tune("DDDDD...") + [chord], 8, before, 1 << 2 | 1 << 11) == 8
+}

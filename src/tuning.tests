@@ -105,6 +105,11 @@ test "an opening with a rest in every bar keeps them all after tuning" {
   expect beats_of_tuning(tune, "A:4 r E:4 r:2 {tune}") == 9
 }
 
+test "after tuning with over 32 silences, an opening may still have eight of its own" {
+  tune = "G:3 r | ".repeat(7) + "D:3 r | B F B F"
+  expect beats_of_tuning(tune, "A:3 r E:3 r ".repeat(18) + tune) == 143
+}
+
 test "two strings that are tuned together aren't two notes of a skipped repeat" {
   tune = "{each("G:4 | D:4", "D:4 | G:4")} | B F B F"
   text = tunes.played("G+D:5 r:3 {tune}", has_harmonics: true)

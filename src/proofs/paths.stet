@@ -9,18 +9,6 @@ proof fn no_step_is_cheaper(grid: Grid, from: Cell, to: Cell) {
   entry_at(grid, to.frame, to.moment)
 }
 
-pub proof fn best_at(grid: Grid, frame: Int, moment: Int) {
-  claim if frame < 0 or moment < 0 {
-    best(grid, frame, moment) == unreachable and entry(grid, frame, moment) == unreachable
-  } else {
-    best(grid, frame, moment)
-      == cell_cost(grid, frame, moment)
-        + min(best(grid, frame - 1, moment), entry(grid, frame, moment))
-  }
-
-  claim entry(grid, 0, 0) == 0
-}
-
 // An entry is the lowest of the ways in.
 pub proof fn entry_at(grid: Grid, frame: Int, moment: Int) {
   require frame >= 0, moment >= 0
