@@ -4,17 +4,16 @@ import ./judge { Judged, Verdict }
 import ./route { Route }
 import ./score { Score }
 import ./timeline { Voice }
+import ./timing
 
 // `judged` is what its recording gives alone, with a verdict for each row of its range.
 pub data Take { group: Group, judged: Judged }
-  where judged.verdicts.size
-    == judged.stretches.size
-    == judged.timings.size
-    == group.range.end - group.range.start
+  where judged.verdicts.size == group.range.end - group.range.start
 
-// For each row that has a tempo, `sources` has the position of the take that it's from, and its
-// stretch is in that take's recording.
-pub data Column { judged: Judged, sources: List<Size?> }
+// Each one's tempos have its own position as their source.
+pub spec fn are_numbered(takes: [Take]) -> Bool {
+  every position, each in takes { each.judged.is_from(position) }
+}
 
 // What it says of this player in this row.
 spec fn Take.at(self, part: Int, row: Int) -> Verdict {
@@ -37,95 +36,60 @@ spec fn outcome(takes: [Take], count: Int, part: Int, row: Int) -> Verdict {
 // It's the same one, unless it has been scaled.
 pub spec fn has_own_tempos(player: Judged, part: Int, takes: [Take], is_scaled: Bool) -> Bool {
   every row, verdict in player.verdicts {
-    if verdict is :timed(micros) {
+    if verdict is :timed(bar) {
       any each in takes {
         each.group.part == part
           and each.group.range.start <= row < each.group.range.end
           and each.judged.verdicts.get(row - each.group.range.start) is some(:timed(own))
-          and (is_scaled or own == micros)
+          and (is_scaled or own.time == bar.time)
       }
     }
   }
 }
 
-// Wherever the player has a tempo, its source is a take of theirs that has that tempo, unless it
-// has been scaled, and just that stretch and timing. No later take has replaced it.
-pub spec fn points_to_takes(
-  player: Judged,
-  sources: [Size?],
-  part: Int,
-  takes: [Take],
-  is_scaled: Bool,
-) -> Bool {
-  every row in 0..player.verdicts.size {
-    points_to_take(player, sources, part, takes, takes.size, row, is_scaled)
+// Wherever the player has a tempo, its source is a take of theirs that has just that timing, but
+// for any scaling. No later take has replaced it.
+pub spec fn points_to_takes(player: Judged, part: Int, takes: [Take], is_scaled: Bool) -> Bool {
+  every row, verdict in player.verdicts {
+    if verdict is :timed(bar) {
+      takes.get(bar.source) is some(source)
+        and source.at(part, row) is :timed(own)
+        and (if is_scaled { timing.are_same_playing(own, bar) } else { own == bar })
+        and every later in bar.source + 1..takes.size {
+          takes[later].at(part, row) is not :timed(_) | :skipped
+        }
+    }
   }
 }
 
-// The same for one row, and the first `count` takes.
-spec fn points_to_take(
-  player: Judged,
-  sources: [Size?],
-  part: Int,
-  takes: [Take],
-  count: Int,
-  row: Int,
-  is_scaled: Bool,
-) -> Bool {
-  some(:timed(micros)) = player.verdicts.get(row) else return true
-  sources.get(row) is some(some(source))
-    and takes.get(source) is some(own)
-    and own.at(part, row) is :timed(own_micros)
-    and (is_scaled or own_micros == micros)
-    and player.stretches.get(row) == own.judged.stretches.get(row - own.group.range.start)
-    and player.timings.get(row) == own.judged.timings.get(row - own.group.range.start)
-    and every later in source + 1..min(count, takes.size) {
-      takes[later].at(part, row) is not :timed(_) | :skipped
-    }
-}
-
 // `takes` are everyone's, oldest first.
-pub fn of_player(score: Score, route: Route, voice: Voice, takes: [Take]) -> Column {
-  proved require voice.is_of(score)
-  claim result.judged.keeps_rests(score, route, voice.part)
+pub fn of_player(score: Score, route: Route, voice: Voice, takes: [Take]) -> Judged {
+  proved require voice.is_of(score) and are_numbered(takes)
+  claim result.keeps_rests(score, route, voice.part)
 
   // The latest take that has the row counts, but only `skipped` or a tempo replaces a tempo.
-  claim every row, verdict in result.judged.verdicts {
+  claim every row, verdict in result.verdicts {
     verdict is :rest or verdict == outcome(takes, takes.size, voice.part, row)
   }
 
   // No tempo is made up, or moved from another row or another player.
-  claim has_own_tempos(result.judged, voice.part, takes, false)
+  claim has_own_tempos(result, voice.part, takes, false)
 
   // Nobody is sent to hear other playing than what their tempo came from.
-  claim points_to_takes(result.judged, result.sources, voice.part, takes, false)
+  claim points_to_takes(result, voice.part, takes, false)
 
-  var judged = judge.unrecorded(score, route, voice)
-  var sources: List<Size?> = List.filled(route.visits.size, none)
-  for position, each in takes {
-    invariant every row in 0..judged.verdicts.size {
-      points_to_take(judged, sources, voice.part, takes, position, row, false)
-    }
-
+  var column = judge.unrecorded(score, route, voice)
+  for each in takes {
     if each.group.part != voice.part { continue }
-    judged.cost += each.judged.cost
-    judged.frame_time = max(judged.frame_time, each.judged.frame_time)
+    column.cost += each.judged.cost
+    column.frame_time = max(column.frame_time, each.judged.frame_time)
     for at, verdict in each.judged.verdicts {
-      invariant every other in 0..judged.verdicts.size {
-        count = position + Int(other < each.group.range.start + at)
-        points_to_take(judged, sources, voice.part, takes, count, other, false)
-      }
-
       row = each.group.range.start + at
-      if not replaces(verdict, judged.verdicts[row]) { continue }
-      judged.verdicts[row] = verdict
-      judged.stretches[row] = each.judged.stretches[at]
-      judged.timings[row] = each.judged.timings[at]
-      sources[row] = if verdict is :timed(_) { position } else { none }
+      if replaces(verdict, column.verdicts[row]) { column.verdicts[row] = verdict }
     }
   }
 
-  Column { judged, sources }
+  column
 }
 
 table replaces(later: Verdict, earlier: Verdict) -> Bool {
@@ -135,8 +99,10 @@ table replaces(later: Verdict, earlier: Verdict) -> Bool {
   _                                   | _         => true
 }
 
-// How many tempos it has from the take at this position.
-pub fn Column.used(self, takes: [Take], position: Size) -> Size {
+// How many tempos its player's column has from the take at this position.
+pub fn used(column: Judged, takes: [Take], position: Size) -> Size {
   range = takes[position].group.range
-  @sources[range.start..range.end].count(source => source == position)
+  column.verdicts[range.start..range.end].count(
+    verdict => verdict is :timed(bar) and bar.source == position
+  )
 }

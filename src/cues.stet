@@ -1,4 +1,5 @@
 // Finds where in a player's recordings some bars can be heard.
+import ./judge { Verdict }
 import ./recording { Stretch }
 import ./route { Range }
 
@@ -17,33 +18,34 @@ spec fn cover(cues: [Cue], start: Int, end: Int) -> Bool {
 
 // It has no row whose tempo is from another recording, and runs from where its first row's stretch
 // begins to where its last row's ends.
-spec fn is_own_playing(cue: Cue, sources: [Size?], stretches: [Stretch?]) -> Bool {
-  (every row in cue.rows.start..cue.rows.end { sources.get(row) == some(some(cue.source)) })
-    and stretches.get(cue.rows.start) is some(some(first))
-    and stretches.get(cue.rows.end - 1) is some(some(last))
-    and cue.stretch.start == first.start
-    and cue.stretch.end == last.end
+spec fn is_own_playing(cue: Cue, verdicts: [Verdict]) -> Bool {
+  (every row in cue.rows.start..cue.rows.end {
+    verdicts.get(row) is some(:timed(bar)) and bar.source == cue.source
+  })
+    and verdicts.get(cue.rows.start) is some(:timed(first))
+    and verdicts.get(cue.rows.end - 1) is some(:timed(last))
+    and cue.stretch.start == first.span.changes.first()?.time
+    and cue.stretch.end == last.span.changes.last()?.time
 }
 
-// The lists say which recording each row's tempo is from, and what it was timed over. One cue for
-// all of a take's rows would run through any that a later take replaced, so each run has its own.
-pub fn of_rows(rows: Range, sources: [Size?], stretches: [Stretch?]) -> List<Cue> {
+// One cue for all of a take's rows would run through any that a later take replaced, so each run
+// has its own.
+pub fn of_rows(rows: Range, verdicts: [Verdict]) -> List<Cue> {
   claim cover(result, rows.start, rows.end)
-  claim every cue in result { is_own_playing(cue, sources, stretches) }
+  claim every cue in result { is_own_playing(cue, verdicts) }
 
   var cues = List<Cue>()
   for row in rows.start..rows.end {
     invariant cover(cues, rows.start, row)
-    invariant every cue in cues { is_own_playing(cue, sources, stretches) }
+    invariant every cue in cues { is_own_playing(cue, verdicts) }
 
-    (some(source), some(stretch)) =
-      (sources[row], stretches[row]) else panic("every row of a passage has a tempo")
-
-    if edit cues.last() is some(cue) and cue.source == source {
+    :timed(bar) = verdicts[row] else panic("every row of a passage has a tempo")
+    stretch = bar.span.stretch()
+    if edit cues.last() is some(cue) and cue.source == bar.source {
       cue.rows.end = row + 1
       cue.stretch.end = stretch.end
     } else {
-      cues.push(Cue { rows: Range { start: row, end: row + 1 }, source, stretch })
+      cues.push(Cue { rows: Range { start: row, end: row + 1 }, source: bar.source, stretch })
     }
   }
 

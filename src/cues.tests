@@ -1,3 +1,5 @@
+import ./made_up { timed }
+
 fn times_of(start: Int, end: Int) -> Text { times(Stretch { start, end }) }
 
 test times_of {
@@ -13,13 +15,12 @@ test times_of {
 // Each digit is a row's recording. Row n is timed from 10 n to 10 n + 9, after 100 times that
 // digit.
 fn cues_of(digits: Str, start: Size, end: Size) -> Text {
-  sources: List<Size?> = digits.bytes.map(digit => Size.of(Int(digit) - '0'))
-  stretches: List<Stretch?> = List.filled_by(digits.size, row => {
-    begins = 100 * (try sources[row]) + 10 * row
-    Stretch { start: begins, end: begins + 9 }
+  verdicts = List.filled_by(digits.size, row => {
+    source = digits[row].to_digit(10) else return Verdict.rest
+    Verdict.timed(timed(9, 100 * source + 10 * row, source))
   })
 
-  of_rows(Range { start, end }, sources, stretches)
+  of_rows(Range { start, end }, verdicts)
     .map(cue => "{cue.source}: {cue.stretch.start}-{cue.stretch.end}")
     .join(", ")
 }

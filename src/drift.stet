@@ -36,7 +36,7 @@ spec fn gain_over(ahead: Judged, behind: Judged, start: Int, end: Int) -> Int {
 
 spec fn time_over(player: Judged, start: Int, end: Int) -> Int {
   if end <= start or end <= 0 { return 0 }
-  last = if player.verdicts.get(end - 1) is some(:timed(micros)) { micros } else { 0 }
+  last = if player.verdicts.get(end - 1) is some(:timed(bar)) { bar.time } else { 0 }
   time_over(player, start, end - 1) + last
 }
 
@@ -58,7 +58,7 @@ spec fn is_faster(ahead: Judged, behind: Judged, start: Int, end: Int) -> Bool {
   every visit in start..end {
     gap.gain(ahead, behind, visit) is some(gained)
       and behind.verdicts.get(visit) is some(:timed(slower))
-      and 100 * gained > 2 * slower
+      and 100 * gained > 2 * slower.time
   }
 }
 
@@ -89,7 +89,7 @@ pub fn passages(players: [Judged], visit_count: Size) -> List<Passage> {
     every visit in passage.start..passage.end {
       players[passage.ahead].verdicts.get(visit) is some(:timed(quicker))
         and players[passage.behind].verdicts.get(visit) is some(:timed(slower))
-        and quicker < slower
+        and quicker.time < slower.time
         and not gap.are_together(players[passage.ahead], players[passage.behind], visit)
     }
   }

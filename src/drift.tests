@@ -1,10 +1,10 @@
 import ./judge { Verdict }
-import ./made_up { with_verdicts }
+import ./made_up { timed, with_verdicts }
 
 // Each number is a bar's time in tenths of a second, and 0 is a rest.
 fn player(tenths: [Int], frame_time: Int = 25_000) -> Judged {
   verdicts =
-    tenths.map(time => if time == 0 { Verdict.rest } else { Verdict.timed(time * 100_000) })
+    tenths.map(time => if time == 0 { Verdict.rest } else { Verdict.timed(timed(time * 100_000)) })
   with_verdicts(verdicts, frame_time)
 }
 

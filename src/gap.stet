@@ -1,15 +1,15 @@
 // How far apart two players would get in one bar. Their tempos alone can't say: one whose bar ends
 // in a held or repeated note is timed over fewer of its beats, which may leave out a fermata.
-import ./judge { BarTime, Judged }
+import ./judge { Judged }
 import ./timing { Timing }
 
 // Both were heard to change pitch together in this bar, and neither's tempo has been scaled.
 pub spec fn are_together(a: Judged, b: Judged, visit: Int) -> Bool {
-  a.timings.get(visit) is some(some(own))
-    and b.timings.get(visit) is some(some(other))
-    and a.verdicts.get(visit) == some(:timed(own.time))
-    and b.verdicts.get(visit) == some(:timed(other.time))
-    and timing.are_together(own, other)
+  a.verdicts.get(visit) is some(:timed(own))
+    and b.verdicts.get(visit) is some(:timed(other))
+    and own.time == own.unscaled_time
+    and other.time == other.unscaled_time
+    and timing.are_together(own.span, other.span)
 }
 
 // The microseconds that `ahead` gains on `behind`, or none if the two aren't compared in this bar.
@@ -21,28 +21,25 @@ pub fn gain(ahead: Judged, behind: Judged, visit: Int) -> Int? {
   claim if result is some(gained) {
     ahead.verdicts.get(visit) is some(:timed(quicker))
       and behind.verdicts.get(visit) is some(:timed(slower))
-      and min(slower - quicker, 0) <= gained <= max(slower - quicker, 0)
+      and min(slower.time - quicker.time, 0) <= gained <= max(slower.time - quicker.time, 0)
   }
 
   claim if are_together(ahead, behind, visit) { (result else 0) == 0 }
 
-  (some(:timed(quicker)), some(:timed(slower))) =
-    (ahead.verdicts.get(visit), behind.verdicts.get(visit)) else return none
-  (own, other) = (try (try ahead.timings.get(visit)), try (try behind.timings.get(visit)))
+  some(:timed(own)) = ahead.verdicts.get(visit) else return none
+  some(:timed(other)) = behind.verdicts.get(visit) else return none
 
   // If they were timed over the same beats, the two differences are the same.
   (own_shared, other_shared) = try timing.over_shared(own, other)
-  whole = slower - quicker
-  shared = scaled(other_shared, other, slower) - scaled(own_shared, own, quicker)
+  whole = other.time - own.time
+  shared = scaled(other_shared, other) - scaled(own_shared, own)
 
   // That's the smaller of the two, or zero if they disagree on who's ahead.
   Int(shared.clamp(min(whole, 0), max(whole, 0)))
 }
 
-// Scales a time as --same-pace has scaled the bar's, which now takes `bar_time`.
-fn scaled(time: Int, unscaled: Timing, bar_time: BarTime) -> i128 {
-  i128(time) * bar_time / unscaled.time
-}
+// Scales a time as --same-pace has scaled this bar's.
+fn scaled(time: Int, bar: Timing) -> i128 { i128(time) * bar.time / bar.unscaled_time }
 
 // The most that any player gains on another in this bar, if any two are compared.
 pub fn widest(players: [Judged], visit: Size) -> Int? {

@@ -1,17 +1,20 @@
+import ./made_up { with_verdicts }
 import ./timing { Change }
 
-// A player of one bar of four beats. Each pair is a beat, from 0, and when its pitch changed in
-// tenths of a second.
-fn player(beats: [(Int, Int)]) -> Judged {
-  changes = beats.map(((beat, tenths)) => Change { tick: 240 * beat, time: 100_000 * tenths })
-  [first, .., last] = changes else panic("a bar is timed by two changes")
-  time = timing.for_whole_bar(last.time - first.time, last.tick - first.tick, 960)
-  timings: List<Timing?> = [Timing { ticks: 960, time, changes }]
-  Judged { verdicts: [:timed(time)], stretches: [], timings, cost: 0, frame_time: 0 }
+// Each pair is a beat, from 0, and when its pitch changed in tenths of a second.
+fn bar_of(beats: [(Int, Int)]) -> Timing {
+  made_up.timed_by(beats.map(((beat, tenths)) => Change {
+    tick: 240 * beat,
+    time: 100_000 * tenths,
+  }))
+}
+
+fn gain_in(ahead: Timing, behind: Timing) -> Int? {
+  gain(with_verdicts([:timed(ahead)]), with_verdicts([:timed(behind)]), 0)
 }
 
 fn tenths_gained(ahead: [(Int, Int)], behind: [(Int, Int)]) -> Int? {
-  (try gain(player(ahead), player(behind), 0)) / 100_000
+  (try gain_in(bar_of(ahead), bar_of(behind))) / 100_000
 }
 
 test tenths_gained {
@@ -34,8 +37,8 @@ test tenths_gained {
 
 test "--same-pace scales the time over the shared beats too" {
   // The slow one is brought to twice its pace, so its shared beats make a bar of 2.2 s.
-  (quick, slow) = (player([(0, 0), (2, 10)]), player([(0, 0), (2, 22), (4, 60)]))
-  expect gain(quick, Judged { ..slow, verdicts: [:timed(3_000_000)] }, 0) == 200_000
+  (quick, slow) = (bar_of([(0, 0), (2, 10)]), bar_of([(0, 0), (2, 22), (4, 60)]))
+  expect gain_in(quick, Timing { ..slow, time: 3_000_000 }) == 200_000
 }
 
 type Tenths = Int where 1 <= it <= 12
@@ -54,9 +57,9 @@ fn Drawn.bar_time(self, beats: [Int]) -> F64? {
 
 test "a gain is as the rule says, whichever beats each was timed over" (a: Drawn, b: Drawn) {
   (some(a_time), some(b_time)) = (a.bar_time(a.beats()), b.bar_time(b.beats())) else return
-  players = [a, b].map(each => player(each.beats().map(beat => (beat, each.lengths[..beat].sum()))))
-  found = gain(players[0], players[1], 0)
-  expect gain(players[1], players[0], 0) == found.map(gained => -gained)
+  bars = [a, b].map(each => bar_of(each.beats().map(beat => (beat, each.lengths[..beat].sum()))))
+  found = gain_in(bars[0], bars[1])
+  expect gain_in(bars[1], bars[0]) == found.map(gained => -gained)
 
   both = a.beats().filter(beat => b.changes[beat])
   if (a.bar_time(both), b.bar_time(both)) is (some(a_shared), some(b_shared)) {

@@ -7,12 +7,12 @@ import ./grid { Cell, Grid, Sounds }
 import ./listen { HeardBar }
 import ./matching { Aligned }
 import ./optimum
-import ./recording { Recording, Stretch, Time, max_time }
+import ./recording { Recording, Time }
 import ./route { Detour, Route, goes_on }
 import ./score { Bar, Score, rest_between }
 import ./shorten
 import ./timeline { ScoreMoment, Voice }
-import ./timing { Timing }
+import ./timing { BarTime, Span, Timing }
 import ./tuning
 
 // With fewer frames than this between two onsets, their rounding would swamp the tempo.
@@ -24,32 +24,29 @@ const lost_bars = 4
 // Microseconds. A pause is at least this long, and adds at least as much to its bar.
 const min_pause = 1_000_000
 
-// Microseconds. A bar is timed over at least half of its length.
-pub type BarTime = Int where 0 <= it <= 2 * max_time
-
 pub type Verdict =
-  | timed(BarTime)  // the microseconds that the whole bar takes, at the tempo that was heard
-  | rest            // half of the bar or more is rest
-  | skipped         // the player didn't take this repeat
-  | unclear         // the recording doesn't show whether they took it
-  | poor            // the recording doesn't match the score here
-  | held            // too few changes of pitch were heard, or can be trusted, to time it
-  | stop            // the player seems to have stopped in it
-  | absent          // no take has this bar
+  | timed(Timing)  // the bar has a tempo
+  | rest           // half of the bar or more is rest
+  | skipped        // the player didn't take this repeat
+  | unclear        // the recording doesn't show whether they took it
+  | poor           // the recording doesn't match the score here
+  | held           // too few changes of pitch were heard, or can be trusted, to time it
+  | stop           // the player seems to have stopped in it
+  | absent         // no take has this bar
 
-// Has a verdict for each visit of the route, and for each that has a tempo, the stretch of the
-// recording that it was timed over and the changes of pitch in it. `cost` is the alignment's, and
-// `frame_time` is the usual time from one frame of the recording to the next.
-pub data Judged {
-  verdicts: List<Verdict>,
-  stretches: List<Stretch?>,
-  timings: List<Timing?>,
-  cost: Int,
-  frame_time: Time,
-}
+// Has a verdict for each visit of the route. `cost` is the alignment's, and `frame_time` is the
+// usual time from one frame of the recording to the next.
+pub data Judged { verdicts: List<Verdict>, cost: Int, frame_time: Time }
 
 pub fn Judged.time(self, visit: Size) -> BarTime? {
-  if @verdicts.get(visit) is some(:timed(micros)) { micros } else { none }
+  if @verdicts.get(visit) is some(:timed(bar)) { bar.time } else { none }
+}
+
+// All of its tempos are from the recording at this position.
+pub spec fn Judged.is_from(self, source: Int) -> Bool {
+  every verdict in @verdicts {
+    if verdict is :timed(bar) { bar.source == source }
+  }
 }
 
 // Just the bars in which the player's notes leave half or more empty say `rest`.
@@ -72,21 +69,22 @@ pub fn unrecorded(score: Score, route: Route, voice: Voice) -> Judged {
     if is_half_rest(score.bars[visit.bar], voice.rest_ticks[visit.bar]) { :rest } else { :absent }
   })
 
-  Judged {
-    verdicts,
-    stretches: List.filled(verdicts.size, none),
-    timings: List.filled(verdicts.size, none),
-    cost: 0,
-    frame_time: 0,
-  }
+  Judged { verdicts, cost: 0, frame_time: 0 }
 }
 
 fn is_half_rest(bar: Bar, rest_ticks: Int) -> Bool { 2 * rest_ticks >= bar.ticks() }
 
 pub type TooManyMoments {}
 
-// `route` is the whole piece's, or just that of a take's range.
-pub fn judge(score: Score, route: Route, voice: Voice, take recording: Recording) -> Judged {
+// `route` is the whole piece's, or just that of a take's range. `source` is the recording's
+// position among those that were given.
+pub fn judge(
+  score: Score,
+  route: Route,
+  voice: Voice,
+  take recording: Recording,
+  source: Size,
+) -> Judged {
   proved require route.is_part_of(score) and voice.is_of(score) and recording.times_rise()
 
   // A bar in which the player rests gets no tempo.
@@ -112,35 +110,15 @@ pub fn judge(score: Score, route: Route, voice: Voice, take recording: Recording
     }
   }
 
-  // Just the bars that have a tempo have a stretch, and it's the one that the tempo comes from.
+  // Each tempo comes from the changes of pitch that were heard in its bar, in this recording.
   claim if succeeds {
-    result.stretches.size == result.verdicts.size
-      and any listen.listen(_, bars, _, _, _) returned heard {
-        every i, verdict in result.verdicts {
-          if verdict is :timed(micros) {
-            heard[i]?.span is some(span)
-              and result.stretches[i] == span.stretch
-              and is_scaled_from(micros, span, bars[i])
-          } else {
-            result.stretches[i] is none
-          }
+    result.is_from(source) and any listen.listen(_, bars, _, _, _) returned heard {
+      every i, verdict in result.verdicts {
+        if verdict is :timed(own) {
+          heard[i]?.span == own.span and is_timed_by_span(own, bars[i])
         }
       }
-  }
-
-  // They also keep the changes of pitch that were heard in them, and their own time.
-  claim if succeeds {
-    result.timings.size == result.verdicts.size
-      and any listen.listen(_, _, _, _, _) returned heard {
-        every i, verdict in result.verdicts {
-          if verdict is :timed(micros) {
-            result.timings[i] is some(own)
-              and own.time == micros
-              and heard[i]?.span is some(span)
-              and own.changes == span.changes
-          }
-        }
-      }
+    }
   }
 
   // Only a bar of a marked repeat is ever said to be skipped.
@@ -217,18 +195,9 @@ pub fn judge(score: Score, route: Route, voice: Voice, take recording: Recording
     alignment.path,
     frame_time,
   )
-  found = doubt_skips(verdicts(bars, rest_ticks, heard), route.detours)
-  stretches = List.filled_by(found.size, i => {
-    if found[i] is :timed(_) { heard[i]?.span?.stretch } else { none }
-  })
-
-  timings = List.filled_by(found.size, i => timing_of(bars[i], found[i], heard[i]))
-  Judged { verdicts: found, stretches, timings, cost: alignment.cost, frame_time }
-}
-
-fn timing_of(bar: Bar, verdict: Verdict, heard: HeardBar?) -> Timing? {
-  :timed(time) = verdict else return none
-  Timing { ticks: bar.ticks(), time, changes: (try heard?.span).changes }
+  var found = verdicts(bars, rest_ticks, heard, source)
+  doubt_skips(edit found, route.detours)
+  Judged { verdicts: found, cost: alignment.cost, frame_time }
 }
 
 // The position of a moment's bar in the written score. The silences at the ends have none.
@@ -260,14 +229,16 @@ spec fn is_as_marked(
     }
 }
 
-// To the nearest microsecond, the whole bar would take this long at the span's tempo.
-spec fn is_scaled_from(micros: Int, span: listen.Span, bar: Bar) -> Bool {
-  time = span.stretch.end - span.stretch.start
-  2 * (micros * span.ticks - time * (bar.end - bar.start)).abs() <= span.ticks
+// To the nearest microsecond, the whole bar would take this long at its span's tempo.
+spec fn is_timed_by_span(own: Timing, bar: Bar) -> Bool {
+  [first, .., last] = own.span.changes else return false
+  (ticks, time) = (last.tick - first.tick, last.time - first.time)
+  own.time == own.unscaled_time
+    and 2 * (own.time * ticks - time * (bar.end - bar.start)).abs() <= ticks
 }
 
 // Each list has an item for each visit of the route.
-fn verdicts(bars: [Bar], rest_ticks: [Int], heard: [HeardBar?]) -> List<Verdict> {
+fn verdicts(bars: [Bar], rest_ticks: [Int], heard: [HeardBar?], source: Size) -> List<Verdict> {
   require rest_ticks.size == bars.size, heard.size == bars.size
   claim result.size == bars.size
   claim every i in 0..bars.size {
@@ -297,29 +268,30 @@ fn verdicts(bars: [Bar], rest_ticks: [Int], heard: [HeardBar?]) -> List<Verdict>
 
   // It's timed over at least half of its length and four frames, and scaled to the whole bar.
   claim every i, bar in bars {
-    if result[i] is :timed(micros) {
-      heard[i]?.span is some(span)
-        and 2 * span.ticks >= bar.end - bar.start
-        and span.frames >= 4
-        and is_scaled_from(micros, span, bar)
+    if result[i] is :timed(own) {
+      heard[i]?.span == own.span
+        and own.source == source
+        and 2 * own.span.ticks() >= bar.end - bar.start
+        and own.span.frames >= 4
+        and is_timed_by_span(own, bar)
     }
   }
 
-  alone = List.filled_by(bars.size, i => verdict(bars[i], rest_ticks[i], heard[i]))
-  stops = find_stops(bars, alone, heard)
-  found: List<Verdict> = List.filled_by(bars.size, i => if stops.has(i) { :stop } else { alone[i] })
-  misled = find_misled(bars, found, heard)
-  List.filled_by(bars.size, i => if misled.has(i) { :held } else { found[i] })
+  var found = List.filled_by(bars.size, i => verdict(bars[i], rest_ticks[i], heard[i], source))
+  for visit in find_stops(found) { found[visit] = :stop }
+  for visit in find_misled(found, heard) { found[visit] = :held }
+  found
 }
 
-fn verdict(bar: Bar, rest_ticks: Int, heard: HeardBar?) -> Verdict {
+fn verdict(bar: Bar, rest_ticks: Int, heard: HeardBar?, source: Size) -> Verdict {
   if is_half_rest(bar, rest_ticks) { return :rest }
   played = heard else return :skipped
   if played.tally.is_poor() { return :poor }
 
   span = played.span else return :held
-  if 2 * span.ticks < bar.ticks() or span.frames < min_span_frames { return :held }
-  :timed(timing.for_whole_bar(span.stretch.length(), span.ticks, bar.ticks()))
+  if 2 * span.ticks() < bar.ticks() or span.frames < min_span_frames { return :held }
+  time = timing.for_whole_bar(span.stretch().length(), span.ticks(), bar.ticks())
+  :timed(Timing { ticks: bar.ticks(), time, unscaled_time: time, span, source })
 }
 
 // `silence` is the longest time without a note in what the bar is timed over.
@@ -327,24 +299,23 @@ data TimedBar { visit: Size, ticks: Int, time: BarTime, silence: Time }
 
 fn TimedBar.tempo(self) -> F64 { score.tempo(@ticks, @time) }
 
-fn timed_bars(bars: [Bar], verdicts: [Verdict], heard: [HeardBar?]) -> List<TimedBar> {
+fn timed_bars(verdicts: [Verdict]) -> List<TimedBar> {
   claim every each in result { verdicts.get(each.visit) is some(:timed(_)) }
 
   var timed = List<TimedBar>()
   for visit, verdict in verdicts {
-    :timed(time) = verdict else continue
-    span = heard[visit]?.span else panic("a timed bar has a span")
-    timed.push(TimedBar { visit, ticks: bars[visit].ticks(), time, silence: span.silence })
+    :timed(bar) = verdict else continue
+    timed.push(TimedBar { visit, ticks: bar.ticks, time: bar.time, silence: bar.span.silence })
   }
 
   timed
 }
 
 // The bars whose time shows a page turn or a fresh start, and not a tempo.
-fn find_stops(bars: [Bar], verdicts: [Verdict], heard: [HeardBar?]) -> Set<Int> {
+fn find_stops(verdicts: [Verdict]) -> Set<Int> {
   claim every i in result { verdicts.get(i) is some(:timed(_)) }
 
-  timed = timed_bars(bars, verdicts, heard)
+  timed = timed_bars(verdicts)
   var stops = Set<Int>()
   for at, bar in timed {
     (before, after) = (timed[..at], timed[at + 1..])
@@ -381,10 +352,10 @@ fn TimedBar.usual_time(self, neighbors: [TimedBar]) -> F64? {
 // The bars that are played next to a poor one, and are over 1.3 times as fast or as slow as their
 // neighbors. A wrong note can match one of theirs, and so move a change of pitch that they're timed
 // by.
-fn find_misled(bars: [Bar], verdicts: [Verdict], heard: [HeardBar?]) -> Set<Int> {
+fn find_misled(verdicts: [Verdict], heard: [HeardBar?]) -> Set<Int> {
   claim every i in result { verdicts.get(i) is some(:timed(_)) }
 
-  timed = timed_bars(bars, verdicts, heard)
+  timed = timed_bars(verdicts)
   var misled = Set<Int>()
   for at, bar in timed {
     if not is_played_beside_poor(bar.visit, verdicts, heard) { continue }
@@ -407,9 +378,9 @@ fn is_played_beside_poor(visit: Size, verdicts: [Verdict], heard: [HeardBar?]) -
 // A path has to take or skip each repeat, even through noise, or after the recording has broken
 // off. So a bar only stays `skipped` if the recording bears that out. A take that joins the repeat
 // late was only leading into the next section, and says nothing of the bars that it left out.
-fn doubt_skips(verdicts: [Verdict], detours: [Detour]) -> List<Verdict> {
-  claim result.size == verdicts.size and every i, verdict in verdicts {
-    result[i] == verdict or (verdict is :skipped and means_left_out(result[i], i, detours))
+fn doubt_skips(edit verdicts: [Verdict], detours: [Detour]) {
+  claim every i, verdict in old verdicts {
+    verdicts[i] == verdict or (verdict is :skipped and means_left_out(verdicts[i], i, detours))
   }
 
   var left_out = List.filled(verdicts.size, Verdict.skipped)
@@ -423,11 +394,9 @@ fn doubt_skips(verdicts: [Verdict], detours: [Detour]) -> List<Verdict> {
     }
   }
 
-  List.filled_by(verdicts.size, i => if verdicts[i] is :skipped {
-    left_out[i]
-  } else {
-    verdicts[i]
-  })
+  for visit in 0..verdicts.size {
+    if verdicts[visit] is :skipped { verdicts[visit] = left_out[visit] }
+  }
 }
 
 // Whether this may be said of a visit that the path left out.

@@ -1,10 +1,11 @@
 import random
 import /demo/performer { Played, Room }
-import ./recording
+import ./recording { Stretch }
 import ./route { Range }
 import ./score
 import ./silence
 import ./takes
+import ./timing { Change }
 import ./tunes { Note, Style }
 
 // Eight bars of four quarter notes, each of which differs from the one before. The notes stay
@@ -26,7 +27,7 @@ fn steady(bars: [Int]) -> List<Played> { bars.map(bar => Played { bar, tempo: 12
 const all_bars = [0, 1, 2, 3, 4, 5, 6, 7]
 
 fn judge_whole(written: Score, take heard: Recording) -> Judged {
-  judge(written, route.unfold(written), Voice(written, 0), heard)
+  judge(written, route.unfold(written), Voice(written, 0), heard, 0)
 }
 
 fn judge_playing(written: Score, bars: [Played], room: Room = Room {}) -> List<Verdict> {
@@ -38,7 +39,7 @@ fn judge_playing(written: Score, bars: [Played], room: Room = Room {}) -> List<V
 fn outline(verdicts: [Verdict]) -> Text {
   verdicts
     .map(verdict => match verdict {
-      :timed(micros) => "{(24_000_000 + micros / 2) / micros * 10}"
+      :timed(bar) => "{(24_000_000 + bar.time / 2) / bar.time * 10}"
       else => "{verdict}"
     })
     .join(" ")
@@ -62,7 +63,7 @@ test "finds each bar's tempo, to within two frames" (
   for bar, verdict in judge_playing(tune_score(seed), bars, room) {
     // The last bar is timed over three of its four beats, which scales its error up.
     max_error = if bar == 7 { 50_000 * 4 / 3 } else { 50_000 }
-    expect verdict is :timed(micros) and (micros - 240_000_000 / tempos[bar]).abs() <= max_error
+    expect verdict is :timed(own) and (own.time - 240_000_000 / tempos[bar]).abs() <= max_error
   }
 }
 
@@ -77,7 +78,7 @@ test "a soft note is timed from its start, under the echo of a loud one" {
   bars = all_bars.map(bar => Played { bar, tempo: 100.0 })
   room = Room { seed: each(0..4), held_share: 1.0, echo_seconds: 0.12 }
   for verdict in judge_playing(tune_score(9), bars, room) {
-    expect verdict is :timed(micros) and (micros - 2_400_000).abs() <= 50_000
+    expect verdict is :timed(own) and (own.time - 2_400_000).abs() <= 50_000
   }
 }
 
@@ -120,7 +121,7 @@ test "a bar of wrong notes or of silence gets no tempo, and no other bar gets a 
   expect verdicts[bad_bar] == :poor
   for bar, verdict in verdicts {
     if (bar - bad_bar).abs() > 1 { expect verdict is :timed(_) }
-    if verdict is :timed(micros) { expect (micros - 2_000_000).abs() <= 50_000 }
+    if verdict is :timed(own) { expect (own.time - 2_000_000).abs() <= 50_000 }
   }
 }
 
@@ -150,7 +151,7 @@ test "a player who breaks off, goes back or leaves bars out gets no wrong tempo"
   verdicts = judge_playing(tune_score(seed), bars, Room { seed })
   expect verdicts[0] is :timed(_)
   for verdict in verdicts {
-    if verdict is :timed(micros) { expect (micros - 2_000_000).abs() <= 50_000 }
+    if verdict is :timed(own) { expect (own.time - 2_000_000).abs() <= 50_000 }
   }
 }
 
@@ -158,19 +159,24 @@ fn one_beat_bars(count: Size) -> List<Bar> {
   List.filled_by(count, i => Bar { name: "{i}", start: 240 * i, end: 240 * (i + 1) })
 }
 
-// The verdict on a bar of 240 ticks that matches well, and whose span takes a second.
-fn verdict_on_span(ticks: Int, frames: Size) -> Verdict {
-  stretch = Stretch { start: 5_000_000, end: 6_000_000 }
-  span = listen.Span { ticks, stretch, frames, silence: 0, changes: [] }
-  verdict(one_beat_bars(1)[0], 0, HeardBar { tally: listen.Tally {}, span })
+fn span_of(ticks: Int, micros: Int, frames: Size = 4, silence: Time = 0) -> Span {
+  changes = [Change { tick: 0, time: 5_000_000 }, Change { tick: ticks, time: 5_000_000 + micros }]
+  Span { changes, frames, silence }
+}
+
+// The time of a bar of 240 ticks that matches well, and whose span takes a second, or its verdict.
+fn verdict_on_span(ticks: Int, frames: Size) -> Text {
+  heard = HeardBar { tally: listen.Tally {}, span: span_of(ticks, 1_000_000, frames) }
+  found = verdict(one_beat_bars(1)[0], 0, heard, 0)
+  if found is :timed(bar) { "{bar.time}" } else { "{found}" }
 }
 
 test verdict_on_span {
-  240, 4 => :timed(1_000_000)
-  240, 3 => :held
-  120, 4 => :timed(2_000_000)
-  119, 4 => :held
-  0, 4   => :held
+  240, 4 => "1000000"
+  240, 3 => "held"
+  120, 4 => "2000000"
+  119, 4 => "held"
+  0, 4   => "held"
 }
 
 // Each number is a bar's time in milliseconds, and 0 is a rest.
@@ -178,14 +184,13 @@ fn stops_among(times: [Int]) -> List<Int> { stops_with_silence(times, 0) }
 
 // The same, if each bar has this many milliseconds of silence.
 fn stops_with_silence(times: [Int], silence_ms: Int) -> List<Int> {
-  alone = times.map(ms => if ms == 0 { Verdict.rest } else { Verdict.timed(ms * 1000) })
-  heard: List<HeardBar?> = times.map(ms => {
-    stretch = Stretch { start: 0, end: ms * 1000 }
-    span = listen.Span { ticks: 240, stretch, frames: 4, silence: silence_ms * 1000, changes: [] }
-    some(HeardBar { tally: listen.Tally {}, span })
+  alone = times.map(ms => {
+    if ms == 0 { return Verdict.rest }
+    span = span_of(240, ms * 1000, silence: silence_ms * 1000)
+    verdict(one_beat_bars(1)[0], 0, HeardBar { tally: listen.Tally {}, span }, 0)
   })
 
-  find_stops(one_beat_bars(times.size), alone, heard).keys()
+  find_stops(alone).keys()
 }
 
 test stops_with_silence {
@@ -264,7 +269,7 @@ test "whatever the rhythm, a steady player gets no tempo but their own" {
     held_share: each(0.5, 1.0),
   }) {
     expect verdict is not :stop
-    if verdict is :timed(micros) { expect is_120(micros) }
+    if verdict is :timed(own) { expect is_120(own.time) }
   }
 }
 
@@ -284,7 +289,7 @@ test "a player who holds notes through their short rests gets every tempo" {
   heard = recording.parse(performer.record(rhythm_score(seed, 0.0, 0.0), 0, steady(all_bars), room))
   written = rhythm_score(seed, 0.0, 0.0, written_share)
   for verdict in judge_whole(written, heard).verdicts {
-    expect verdict is :timed(micros) and is_120(micros)
+    expect verdict is :timed(own) and is_120(own.time)
   }
 }
 
@@ -459,10 +464,10 @@ test "wherever a steady player pauses, that bar is a stop and the others have th
   ) {
     if not delayed.any(each => each / 4 == bar) {
       // The last bar has no downbeat after it, so two unclear starts can leave too little to time.
-      expect (verdict is :timed(micros) and is_120(micros)) or (verdict == :held and bar == 7)
-    } else if verdict is :timed(micros) {
+      expect (verdict is :timed(own) and is_120(own.time)) or (verdict == :held and bar == 7)
+    } else if verdict is :timed(own) {
       // If a downbeat's start is unclear, its bar is timed from the next note, after the pause.
-      expect note % 4 == 0 and is_120(micros)
+      expect note % 4 == 0 and is_120(own.time)
     } else {
       // A long pause near an end may be aligned with the silence there, which leaves notes missed.
       expect verdict == :stop or (verdict == :poor and bar is 0 | 7)
@@ -478,7 +483,7 @@ test "a note that's held on isn't a pause" (
 ) {
   // The bar takes 4.25 s in place of 3, unless the note is beside a bar line that can't be timed.
   verdicts = judge_delayed([note], 5.0 / 3.0, 80.0, true, room_of(seed, rate, noise))
-  expect verdicts[note / 4] is :timed(micros) and (micros > 4_000_000 or note % 4 is 0 | 3)
+  expect verdicts[note / 4] is :timed(own) and (own.time > 4_000_000 or note % 4 is 0 | 3)
 }
 
 test "a page turn is a stop if it's noisy, or if the recorder was paused for it" {
@@ -492,7 +497,7 @@ test "a page turn is a stop if it's noisy, or if the recorder was paused for it"
 // The outline of a take of the rows `start..end`.
 fn outline_of_take(written: Score, start: Size, end: Size, text: Str) -> Text {
   own = route.unfold(written).within(Range { start, end })
-  outline(judge(written, own, Voice(written, 0), recording.parse(text)).verdicts)
+  outline(judge(written, own, Voice(written, 0), recording.parse(text), 0).verdicts)
 }
 
 // The rows are the bars 1, 2, 3, 4, 2 again, 3 again, 5, 6, 7 and 8.
@@ -554,13 +559,20 @@ test "a take is judged just as a piece that had only its bars would be" (
   bars[bad_bar].manner = :wrong_notes
   heard = recording.parse(performer.record(written, 0, bars[start..end], Room { seed }))
   own = route.unfold(written).within(Range { start, end })
-  expect judge(written, own, Voice(written, 0), heard) == judge_whole(score.parse(text), heard)
+  expect judge(written, own, Voice(written, 0), heard, 0) == judge_whole(score.parse(text), heard)
+}
+
+fn stretch_of(verdict: Verdict) -> Stretch? {
+  if verdict is :timed(bar) { bar.span.stretch() } else { none }
 }
 
 // The tenths of a second that each of four bars is timed over. The first begins at 0.5 s.
 fn stretches_in(frames: Str) -> Text {
-  judge_whole(score.parse(takes.unison(4, 4)), recording.parse(takes.recorded(frames))).stretches
-    .map(found => found.map(each => "{each.start / 100_000}-{each.end / 100_000}") else "none")
+  judge_whole(score.parse(takes.unison(4, 4)), recording.parse(takes.recorded(frames))).verdicts
+    .map(
+      verdict => stretch_of(verdict).map(each => "{each.start / 100_000}-{each.end / 100_000}")
+        else "none"
+    )
     .join(" ")
 }
 
@@ -612,7 +624,7 @@ fn drawn_piece(edit rng: random.Rng) -> Text {
 fn judge_take_of(piece: Str, text: Str) -> Judged {
   written = score.parse(tunes.in_unison("B F B F | {piece}"))
   own = route.unfold(written).within(Range { start: 1, end: written.bars.size })
-  judge(written, own, Voice(written, 0), recording.parse(text))
+  judge(written, own, Voice(written, 0), recording.parse(text), 0)
 }
 
 test "a take is judged just as if its tuning were silence, and keeps all of its own notes" (
@@ -622,7 +634,9 @@ test "a take is judged just as if its tuning were silence, and keeps all of its 
   (tuning, piece) = (drawn_tuning(edit rng), drawn_piece(edit rng))
   silence = "r:{tuning.sum(note => note.beats)}"
   quiet = judge_take_of(piece, tunes.played("{silence} {piece}", 10, 50))
-  expect quiet.verdicts.all(verdict => verdict is :timed(2_000_000) | :held | :rest)
+  expect quiet.verdicts.all(
+    verdict => verdict is :timed(Timing { time: 2_000_000, .. }) | :held | :rest
+  )
   expect judge_take_of(piece, tunes.played("{tunes.text_of(tuning)} {piece}", 10, 50)) == quiet
 }
 
@@ -702,7 +716,7 @@ fn judge_from(first: Size, score_text: Str, take heard: Recording) -> Judged {
   written = score.parse(score_text)
   whole = route.unfold(written)
   own = whole.within(Range { start: first, end: whole.visits.size })
-  judge(written, own, Voice(written, 0), heard)
+  judge(written, own, Voice(written, 0), heard, 0)
 }
 
 test "open strings are judged as any other notes, whichever repeats are taken" {
@@ -818,7 +832,7 @@ fn expect_repeat_as_played(way: Repeated, rate: FrameRate, is_noisy: Bool) {
       expect verdict is :timed(_) | :held | :stop
     } else {
       expect verdict == :held
-        or (verdict is :timed(micros) and (micros - 4_000_000).abs() <= 200_000)
+        or (verdict is :timed(own) and (own.time - 4_000_000).abs() <= 200_000)
     }
   }
 }
@@ -848,8 +862,8 @@ test "wrong notes from the tune's own scale put no bar beside them far from a st
     judge_whole(written, recording.parse(tunes.played(tunes.joined(bars), 10, 50))).verdicts
   for bar, verdict in verdicts {
     is_beside_poor = verdicts.get(bar - 1) == :poor or verdicts.get(bar + 1) == :poor
-    if is_beside_poor and verdict is :timed(micros) {
-      expect 10 * max(micros, 2_000_000) <= 13 * min(micros, 2_000_000)
+    if is_beside_poor and verdict is :timed(own) {
+      expect 10 * max(own.time, 2_000_000) <= 13 * min(own.time, 2_000_000)
     }
   }
 }
@@ -858,13 +872,12 @@ test "wrong notes from the tune's own scale put no bar beside them far from a st
 fn held_among(words: Str) -> List<Int> {
   heard: List<HeardBar?> = words.words().map(word => {
     if word == "skipped" { return none }
-    stretch = Stretch { start: 0, end: 1000 * (word.to_int() else 1) }
-    span = listen.Span { ticks: 240, stretch, frames: 4, silence: 0, changes: [] }
+    span = span_of(240, 1000 * (word.to_int() else 1))
     some(HeardBar { tally: listen.Tally { missed_notes: Int(word == "poor") }, span })
   })
 
   rest_ticks = words.words().map(word => if word == "rest" { 240 } else { 0 })
-  found = verdicts(one_beat_bars(heard.size), rest_ticks, heard)
+  found = verdicts(one_beat_bars(heard.size), rest_ticks, heard, 0)
   List.filled_by(found.size, bar => bar).filter(bar => found[bar] == :held)
 }
 
@@ -905,8 +918,8 @@ test "a chord that has the note before it begins with its other notes, whatever 
   played = "{opening} D r D:{late} {chord}:{1.0 - late} {ending}"
   judged = judge_whole(written, recording.parse(tunes.played(played, 25, 20, each(false, true))))
   downbeat = 4_100_000 + 20_000 * late_frames
-  expect judged.stretches[1] == Stretch { start: 2_100_000, end: downbeat }
-  expect judged.stretches[2] == Stretch { start: downbeat, end: 6_100_000 }
+  expect stretch_of(judged.verdicts[1]) == Stretch { start: 2_100_000, end: downbeat }
+  expect stretch_of(judged.verdicts[2]) == Stretch { start: downbeat, end: 6_100_000 }
 }
 
 test "a chord isn't timed if only the note from before the rest is played" {
@@ -914,5 +927,5 @@ test "a chord isn't timed if only the note from before the rest is played" {
   text = tunes.played("C D E F | E F D r | D C E G | C D E F", 25, 20, has_harmonics: true)
   judged = judge_whole(written, recording.parse(text))
   expect outline(judged.verdicts) == "120 120 120 120"
-  expect judged.stretches[2] == Stretch { start: 4_600_000, end: 6_100_000 }
+  expect stretch_of(judged.verdicts[2]) == Stretch { start: 4_600_000, end: 6_100_000 }
 }

@@ -26,7 +26,11 @@ spec fn sums(ahead: Judged, behind: Judged, end: Int) -> Sums {
   so_far = sums(ahead, behind, end - 1)
   (some(gained), some(:timed(slower))) =
     (gap.gain(ahead, behind, end - 1), behind.verdicts.get(end - 1)) else return so_far
-  Sums { bars: so_far.bars + 1, gap: so_far.gap + gained, time_behind: so_far.time_behind + slower }
+  Sums {
+    bars: so_far.bars + 1,
+    gap: so_far.gap + gained,
+    time_behind: so_far.time_behind + slower.time,
+  }
 }
 
 spec fn Sums.is_drift(self) -> Bool {
@@ -38,7 +42,7 @@ spec fn is_ever_faster(ahead: Judged, behind: Judged) -> Bool {
   any visit in 0..ahead.verdicts.size {
     ahead.verdicts[visit] is :timed(quicker)
       and behind.verdicts.get(visit) is some(:timed(slower))
-      and quicker < slower
+      and quicker.time < slower.time
       and not gap.are_together(ahead, behind, visit)
   }
 }

@@ -6,11 +6,11 @@ import sorted
 import ./chroma { Chroma, PitchSet, fits, max_distance, share_of }
 import ./grid { Cell }
 import ./matching { Aligned, Counts, fitting, is_fit, is_other_note, run_counts, strays }
-import ./recording { Recording, Stretch, Time }
+import ./recording { Recording, Time }
 import ./score { Bar, Ticks }
 import ./silence
 import ./timeline { ScoreMoment }
-import ./timing { Change }
+import ./timing { Change, Span }
 
 // Microseconds. The gap between two detached notes is seldom this long.
 const min_break = 500_000
@@ -49,10 +49,7 @@ fn Tally.plus(self, more: Tally) -> Tally {
   }
 }
 
-// From a bar's first onset to its last, which is the next bar's downbeat if that's heard.
-// `silence` is the longest time within it in which no note is heard.
-pub data Span { ticks: Ticks, stretch: Stretch, frames: Size, silence: Time, changes: List<Change> }
-
+// The span ends at the next bar's downbeat, if that's heard.
 pub data HeardBar { tally: Tally, span: Span? }
 
 // More than a tenth of the notes are missing, or more than a tenth of the clear notes are wrong, or
@@ -145,13 +142,11 @@ proof fn last_chunk(runs: [Run]) {
 
 // Each onset is a tick in the bar and a frame.
 fn span_of(onsets: [(Ticks, Size)], recording: Recording, frame_time: Time) -> Span? {
-  [(first_tick, first), .., (last_tick, last)] = onsets else return none
+  [(_, first), .., (_, last)] = onsets else return none
   Span {
-    ticks: last_tick - first_tick,
-    stretch: Stretch { start: recording.times[first], end: recording.times[last] },
+    changes: onsets.map(((tick, frame)) => Change { tick, time: recording.times[frame] }),
     frames: last - first,
     silence: silence.longest(recording, frame_time, first, last),
-    changes: onsets.map(((tick, frame)) => Change { tick, time: recording.times[frame] }),
   }
 }
 

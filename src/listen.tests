@@ -29,7 +29,7 @@ fn spans(written: Str, played: Str, meter: Int = 4) -> Text {
     .map(bar => {
       if bar.tally.is_poor() { return "poor" }
       span = bar.span else return "none"
-      "{span.ticks / 240}:{span.stretch.length() / 100_000}"
+      "{span.ticks() / 240}:{span.stretch().length() / 100_000}"
     })
     .join(" ")
 }
@@ -103,7 +103,7 @@ test "time runs forward in every span, however muddy the sound" (seed: Int) {
     frames.push(chroma.of_strengths(strengths))
   }
 
-  expect listen_to(written, frames).all(bar => (bar.span?.stretch.length() else 1) > 0)
+  expect listen_to(written, frames).all(bar => (bar.span?.stretch().length() else 1) > 0)
 }
 
 test "a note that fits from the frame in which the one before began has no onset" {

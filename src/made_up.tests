@@ -1,15 +1,20 @@
 // Made-up players, for the tests of what comes after their recordings are judged.
 import ./judge { Judged, Verdict }
 import ./recording { Time }
-import ./timing { Change, Timing }
+import ./timing { Change, Span, Timing }
 
-// Every bar that has a tempo was timed from its downbeat to the next.
+// A bar of four beats that was timed by these changes of pitch.
+pub fn timed_by(changes: [Change], source: Size = 0) -> Timing {
+  span = Span { changes, frames: 4, silence: 0 }
+  time = timing.for_whole_bar(span.stretch().length(), span.ticks(), 960)
+  Timing { ticks: 960, time, unscaled_time: time, span, source }
+}
+
+// One that was timed from its downbeat, at `start`, to the next.
+pub fn timed(micros: Time, start: Time = 0, source: Size = 0) -> Timing {
+  timed_by([Change { tick: 0, time: start }, Change { tick: 960, time: start + micros }], source)
+}
+
 pub fn with_verdicts(verdicts: [Verdict], frame_time: Time = 0) -> Judged {
-  // A verdict's time needn't be its timing's, as after --same-pace, so one will do for them all.
-  changes: List<Change> = [Change { tick: 0, time: 0 }, Change { tick: 960, time: 1 }]
-  timings: List<Timing?> = verdicts.map(verdict => {
-    if verdict is :timed(_) { Timing { ticks: 960, time: 1, changes } } else { none }
-  })
-
-  Judged { verdicts, stretches: [], timings, cost: 0, frame_time }
+  Judged { verdicts, cost: 0, frame_time }
 }

@@ -60,13 +60,15 @@ fn read_in_pieces(path: Path) -> Recording? {
   )
 }
 
-fn judge_file(written: Score, played: Route, voice: Voice, path: Path) -> Judged {
+fn judge_file(written: Score, played: Route, voice: Voice, path: Path, source: Size) -> Judged {
   proved require played.is_part_of(written) and voice.is_of(written)
-  claim if succeeds { result.keeps_rests(written, played, voice.part) }
+  claim if succeeds {
+    result.keeps_rests(written, played, voice.part) and result.is_from(source)
+  }
 
   in_pieces = read_in_pieces(path) catch _ { none }
   heard = in_pieces else parse_file(path, text => reader.parse(text))
-  judge.judge(written, played, voice, heard) catch _ {
+  judge.judge(written, played, voice, heard, source) catch _ {
     name = written.parts[voice.part].name
     fail Failure { exit_code: 1, message: "{name} has over {grid.max_side.with_commas()} moments" }
   }
@@ -79,20 +81,32 @@ fn judge_files(written: Score, unfolded: Route, files: [cli.File]) -> List<Judge
   }
 
   parts: List<Size> = List.filled_by(part_count, part => part)
-  cores.map(parts, part => judge_file(written, unfolded, Voice(written, part), files[part].path()))
+  cores.map(
+    parts,
+    part => judge_file(written, unfolded, Voice(written, part), files[part].path(), part),
+  )
 }
 
-fn judge_take(written: Score, unfolded: Route, voice: Voice, group: Group, path: Path) -> Take {
+fn judge_take(
+  written: Score,
+  unfolded: Route,
+  voice: Voice,
+  group: Group,
+  path: Path,
+  position: Size,
+) -> Take {
   proved require unfolded.is_of(written) and voice.is_of(written) and voice.part == group.part
 
   // A take has just what one recording gives alone, against its own part and range.
   claim if succeeds {
-    result.group == group and any judge.judge(_, played, own, _) returned judged {
+    result.group == group and any judge.judge(_, played, own, _, _) returned judged {
       played == unfolded.within(group.range) and own.part == group.part and result.judged == judged
     }
   }
 
-  Take { group, judged: judge_file(written, unfolded.within(group.range), voice, path) }
+  claim if succeeds { result.judged.is_from(position) }
+
+  Take { group, judged: judge_file(written, unfolded.within(group.range), voice, path, position) }
 }
 
 type Outcome = judged(Take) | failed(Failure)
@@ -100,6 +114,7 @@ type Outcome = judged(Take) | failed(Failure)
 fn judge_takes(written: Score, unfolded: Route, voices: [Voice], words: [cli.File]) -> List<Take> {
   proved require unfolded.is_of(written)
   proved require every part, voice in voices { voice.part == part and voice.is_of(written) }
+  claim if succeeds { column.are_numbered(result) }
 
   named = groups.parse(written, unfolded, words.map(word => word.text())) catch e {
     fail Failure { exit_code: 2, message: e.message }
@@ -110,7 +125,9 @@ fn judge_takes(written: Score, unfolded: Route, voices: [Voice], words: [cli.Fil
   positions: List<Size> = List.filled_by(named.size, position => position)
   outcomes = cores.map(positions, position => {
     (group, file) = (named[position], words[(position + 1) * groups.words_per_group - 1])
-    Outcome.judged(judge_take(written, unfolded, voices[group.part], group, file.path())) catch e {
+    Outcome.judged(
+      judge_take(written, unfolded, voices[group.part], group, file.path(), position)
+    ) catch e {
       Outcome.failed(e)
     }
   })
@@ -137,22 +154,17 @@ fn find(options: Options) -> Findings {
       route: unfolded,
       players,
       file_names: options.recordings.map(file => file.text()),
-      sources: List.filled_by(part_count, part => List.filled(unfolded.visits.size, some(part))),
     }
   }
 
   voices = parallel.filled_by(part_count, part => Voice(written, part))
   takes = judge_takes(written, unfolded, voices, options.recordings)
-  columns = voices.map(voice => column.of_player(written, unfolded, voice, takes))
-  used = List.filled_by(takes.size, at => columns[takes[at].group.part].used(takes, at))
   Findings {
     score: written,
     route: unfolded,
-    players: columns.map(each => each.judged),
+    players: voices.map(voice => column.of_player(written, unfolded, voice, takes)),
     takes,
-    used,
     file_names: takes.map(each => each.group.file_name),
-    sources: columns.map(each => each.sources),
   }
 }
 
@@ -178,8 +190,7 @@ fn run(options: Options) {
     if options.takes {
       findings.file_names == findings.takes.map(each => each.group.file_name)
         and every part, player in findings.players {
-          findings.sources.get(part) is some(sources)
-            and column.points_to_takes(player, sources, part, findings.takes, options.same_pace)
+          column.points_to_takes(player, part, findings.takes, options.same_pace)
         }
     }
   }
@@ -187,11 +198,10 @@ fn run(options: Options) {
   // --same-pace doesn't change where any bar is to be heard, with or without --takes.
   claim before Findings.report(findings, _, _) {
     any find(_) returned unscaled {
-      findings.sources == unscaled.sources
-        and findings.file_names == unscaled.file_names
+      findings.file_names == unscaled.file_names
         and findings.players.size == unscaled.players.size
         and every part, player in findings.players {
-          player.stretches == unscaled.players[part].stretches
+          pace.times_same_bars(unscaled.players[part], player)
         }
     }
   }

@@ -1,24 +1,22 @@
 // Takes out the differences in the players' basic tempos, which one word at a rehearsal would
 // settle. What's left is how each of them shapes the piece.
 import sorted
-import ./judge { BarTime, Judged, Verdict }
+import ./judge { Judged, Verdict }
 import ./recording { Time }
+import ./timing { BarTime, Timing }
 
 // What's added to the scatter of two players' ratios, since a bar or two can agree by chance.
 const min_scatter = 0.05
 
 // No bar has gained a tempo or lost one, or moved in its recording.
-spec fn times_same_bars(before: Judged, after: Judged) -> Bool {
-  after.stretches == before.stretches
-    and after.timings == before.timings
-    and after.verdicts.size == before.verdicts.size
-    and every i, verdict in before.verdicts {
-      if verdict is :timed(_) {
-        after.verdicts[i] is :timed(_)
-      } else {
-        after.verdicts[i] == verdict
-      }
+pub spec fn times_same_bars(before: Judged, after: Judged) -> Bool {
+  after.verdicts.size == before.verdicts.size and every i, verdict in before.verdicts {
+    if verdict is :timed(bar) {
+      after.verdicts[i] is :timed(scaled) and timing.are_same_playing(bar, scaled)
+    } else {
+      after.verdicts[i] == verdict
     }
+  }
 }
 
 // Scales each player's times, so that in a typical bar they equal the group's.
@@ -88,15 +86,13 @@ fn scale(player: Judged, factor: F64) -> Judged {
   claim if succeeds { times_same_bars(player, result) }
 
   verdicts = player.verdicts.map(verdict => {
-    :timed(micros) = verdict else return verdict
-    Verdict.timed(BarTime.of(scale_time(micros, factor)) else fail TooFarApart {})
+    :timed(bar) = verdict else return verdict
+    time = BarTime.of(scale_time(bar.time, factor)) else fail TooFarApart {}
+    Verdict.timed(Timing { ..bar, time })
   })
 
-  Judged {
-    ..player,
-    verdicts,
-    frame_time: Time.of(scale_time(player.frame_time, factor)) else fail TooFarApart {},
-  }
+  frame_time = Time.of(scale_time(player.frame_time, factor)) else fail TooFarApart {}
+  Judged { verdicts, cost: player.cost, frame_time }
 }
 
 // Scaling would make some bar last for centuries.

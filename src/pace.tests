@@ -1,10 +1,10 @@
 import ./drift
-import ./made_up { with_verdicts }
+import ./made_up { timed, with_verdicts }
 import ./recording
 
 // Each number is a bar's time in milliseconds, and 0 is a rest.
 fn player_of(bars: [Int]) -> Judged {
-  verdicts = bars.map(ms => if ms == 0 { Verdict.rest } else { Verdict.timed(ms * 1000) })
+  verdicts = bars.map(ms => if ms == 0 { Verdict.rest } else { Verdict.timed(timed(ms * 1000)) })
   with_verdicts(verdicts)
 }
 
@@ -41,7 +41,7 @@ test "times that can't be scaled are refused" {
 }
 
 test "a player's frames are stretched along with their bars" {
-  players = [900_000, 1_100_000].map(micros => { with_verdicts([:timed(micros)], micros / 100) })
+  players = [900_000, 1_100_000].map(micros => with_verdicts([:timed(timed(micros))], micros / 100))
 
   expect equalize(players).all(player => (player.frame_time - 10_000).abs() <= 1)
 }
@@ -95,11 +95,10 @@ test "two players who shape the piece alike don't drift, whatever the others do"
 }
 
 test "where a bar is in its recording isn't scaled" {
-  players = [900_000, 1_100_000].map(micros => {
-    stretch = recording.Stretch { start: 5_000_000, end: 5_000_000 + micros }
-    Judged { ..with_verdicts([:timed(micros)]), stretches: [stretch] }
-  })
-
-  expect equalize(players).map(player => player.stretches)
-    == players.map(player => player.stretches)
+  micros = each(900_000, 1_100_000)
+  bars = [timed(micros, start: 5_000_000), timed(1_000_000)]
+  scaled = equalize(bars.map(bar => with_verdicts([:timed(bar)])))[0].verdicts[0]
+  expect scaled is :timed(bar)
+    and bar.time != micros
+    and bar.span.stretch() == recording.Stretch { start: 5_000_000, end: 5_000_000 + micros }
 }

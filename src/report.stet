@@ -16,11 +16,8 @@ pub data Findings {
   route: Route,
   players: List<Judged>,   // in the order of the score's parts
   takes: List<Take> = [],  // none without --takes
-  used: List<Size> = [],   // how many of each take's tempos are in its player's column
   is_same_pace: Bool = false,
   file_names: List<Text> = [],  // of the recordings, in the order they were given
-  // For each player and each row that they have a tempo in, the recording that it's from.
-  sources: List<List<Size?>> = [],
 }
 
 pub fn Findings.report(self, max_passages: Size, with_cues: Bool = false) -> Text {
@@ -59,8 +56,8 @@ fn Findings.bar_table(self, shown: [Size], passages: [Passage]) -> Text {
     for player in @players {
       verdict = player.verdicts[visit]
       row.push(
-        if verdict is :timed(micros) {
-          tempo(@bar(visit).ticks(), micros).to_fixed(0)
+        if verdict is :timed(bar) {
+          tempo(@bar(visit).ticks(), bar.time).to_fixed(0)
         } else {
           "{verdict}"
         }
@@ -116,7 +113,7 @@ fn Findings.player_table(self) -> Text {
   for index, player in @players {
     var tempos = List<F64>()
     for visit, verdict in player.verdicts {
-      if verdict is :timed(micros) { tempos.push(tempo(@bar(visit).ticks(), micros)) }
+      if verdict is :timed(bar) { tempos.push(tempo(@bar(visit).ticks(), bar.time)) }
     }
 
     median = sorted.quantiles(tempos, [0.5]).map(found => found[0].to_fixed(0)) else "none"
@@ -145,7 +142,7 @@ fn Findings.take_table(self) -> Text {
       name,
       player,
       "{timed_count}",
-      "{@used[position]}",
+      "{column.used(@players[each.group.part], @takes, position)}",
       "{poor_count}",
       "{each.judged.cost}",
     ])
@@ -251,7 +248,7 @@ fn Findings.where_to_hear(self, passage: Passage) -> Text {
   rows = Range { start: passage.start, end: passage.end }
   var text = ""
   for player in [passage.ahead, passage.behind] {
-    for cue in cues.of_rows(rows, @sources[player], @players[player].stretches) {
+    for cue in cues.of_rows(rows, @players[player].verdicts) {
       file_name = printf.replace_control_chars(@file_names[cue.source])
       text.add("   Hear {@name(player)} in {file_name} {cues.times(cue.stretch)}\n")
     }

@@ -1,6 +1,6 @@
 import random
 import /demo/performer { Played, Room }
-import ./made_up { with_verdicts }
+import ./made_up { timed, with_verdicts }
 import ./recording
 import ./timeline { Voice }
 
@@ -34,7 +34,7 @@ fn report_on(bars: [Int]) -> Text {
     })
 
     text = performer.record(written, 0, played, Room { frames_per_second: 60.0 })
-    judge.judge(written, unfolded, Voice(written, 0), recording.parse(text))
+    judge.judge(written, unfolded, Voice(written, 0), recording.parse(text), 0)
   })
 
   Findings { score: written, route: unfolded, players, is_same_pace: false }.report(5)
@@ -83,7 +83,7 @@ test "wherever a player goes back or pauses in a repeat, they're only a taker if
 // Each bar is t for timed, a dash for skipped, or the first letter of its word.
 fn verdicts_of(letters: Str) -> List<Verdict> {
   letters.char_list().map(letter => match letter {
-    't' => Verdict.timed(1_000_000)
+    't' => Verdict.timed(timed(1_000_000))
     'r' => Verdict.rest
     'h' => Verdict.held
     's' => Verdict.stop
@@ -142,7 +142,7 @@ test dispute {
 fn report_on_times(times: [List<Int>], max_passages: Size) -> Text {
   written = score.parse("parts a b c d\nbars 1-{times[0].size} 4")
   players = times.map(bars => {
-    verdicts = bars.map(ms => if ms == 0 { Verdict.rest } else { Verdict.timed(ms * 1000) })
+    verdicts = bars.map(ms => if ms == 0 { Verdict.rest } else { Verdict.timed(timed(ms * 1000)) })
     with_verdicts(verdicts, 25_000)
   })
 
