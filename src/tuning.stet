@@ -1,20 +1,10 @@
 // Finds the tuning at the start of a recording: long open strings, and then a silence.
 import ./chroma { PitchSet, distance, fits }
+import ./open_strings { max_noise }
 import ./recording { Recording, Time }
 import ./score { Bar, ticks_per_beat }
 import ./silence
 import ./timeline { Timeline }
-
-// C, G, D, A and E.
-const open_strings: PitchSet = 0b0010_1001_0101
-
-// Microseconds. A string is held for two seconds, with a second of silence before the piece. These
-// leave room for a slow attack, and for an echo.
-const min_hold = 1_500_000
-const min_silence = 250_000
-
-// Microseconds. A click or a scrape of the bow is no longer than this.
-const max_noise = 250_000
 
 // Each start that's tried may be followed through the whole recording. So they're those that leave
 // the tuning, or else the part's opening, no more than this many silences.
@@ -23,7 +13,7 @@ const max_opening_silences = 8
 
 // How many frames at the start are tuning, and not the part. `bars` has the bar of each visit.
 pub fn frame_count(recording: Recording, frame_time: Time, bars: [Bar], line: Timeline) -> Size {
-  starts = after_open_strings(recording, frame_time)
+  starts = open_strings.silences_after(recording, frame_time)
   latest = starts.last() else return 0
 
   // The part may be written to begin like tuning, so each start is tried against it. On a tie,
@@ -36,65 +26,6 @@ pub fn frame_count(recording: Recording, frame_time: Time, bars: [Bar], line: Ti
   })
 
   (ranked.max() else panic("the latest start has a rank")).1
-}
-
-// Where the part could begin: in each silence that has only long open strings before it, and late
-// enough to leave out their echo.
-fn after_open_strings(recording: Recording, frame_time: Time) -> List<Size> {
-  var starts = List<Size>(), at: Size = 0, noise = 0
-
-  // The last frame with a note, if a string has been held since the last silence.
-  var last_heard: Size? = none
-  while at < recording.frames.size and noise <= max_noise {
-    if not silence.has_note(recording.frames, at) {
-      at += 1
-      continue
-    }
-
-    if last_heard is some(last) and is_silence_between(recording, frame_time, last, at) {
-      starts.push(recording.times.partition_point(time => time < recording.times[at] - min_silence))
-      last_heard = none
-    }
-
-    if end_of_hold(recording, frame_time, at) is some(end) {
-      (at, noise, last_heard) = (end, 0, end - 1)
-    } else {
-      if last_heard is not none { last_heard = at }
-      (at, noise) = (at + 1, noise + frame_time)
-    }
-  }
-
-  starts
-}
-
-// Whether these two frames have room for one.
-fn is_silence_between(recording: Recording, frame_time: Time, earlier: Size, later: Size) -> Bool {
-  recording.times[later] - recording.times[earlier] - frame_time >= min_silence
-}
-
-// If this frame's strongest pitch class is an open string that's held, the frame after its last.
-// Each string of a pair is followed by itself, so it doesn't matter which is the louder.
-fn end_of_hold(recording: Recording, frame_time: Time, at: Size) -> Size? {
-  string = chroma.strongest(recording.frames[at])
-  if (open_strings >> string) & 1 == 0 { return none }
-
-  var first = at, last = at
-  while first > 0 and goes_on(recording, frame_time, string, first - 1) { first -= 1 }
-  while last + 1 < recording.frames.size and goes_on(recording, frame_time, string, last) {
-    last += 1
-  }
-
-  if recording.times[last] + frame_time - recording.times[first] >= min_hold {
-    last + 1
-  } else {
-    none
-  }
-}
-
-// Whether the string sounds in this frame and the next, and none are missing between them.
-fn goes_on(recording: Recording, frame_time: Time, string: Size, at: Size) -> Bool {
-  recording.frames[at..at + 2].all(frame => frame[string] >= chroma.whole / 5)
-    and not is_silence_between(recording, frame_time, at, at + 1)
 }
 
 // A note or a rest of the part, within one bar. Repeated notes count as one. A player who skips a
