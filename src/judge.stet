@@ -1,11 +1,11 @@
 // Decides, for each bar of one player's recording, whether it gets a tempo.
 part proofs/repeats
 
-import sorted
 import ./chroma
 import ./grid { Cell, Grid, Sounds }
 import ./listen { HeardBar }
 import ./matching { Aligned }
+import ./neighbors
 import ./optimum
 import ./recording { Recording, Time }
 import ./route { Detour, Route, goes_on }
@@ -20,9 +20,6 @@ const min_span_frames = 4
 
 // A slip can spoil a bar and both its neighbors. With more poor bars in a row, the player is lost.
 const lost_bars = 4
-
-// Microseconds. A pause is at least this long, and adds at least as much to its bar.
-const min_pause = 1_000_000
 
 pub type Verdict =
   | timed(Timing)  // the bar has a tempo
@@ -278,8 +275,8 @@ fn verdicts(bars: [Bar], rest_ticks: [Int], heard: [HeardBar?], source: Size) ->
   }
 
   var found = List.filled_by(bars.size, i => verdict(bars[i], rest_ticks[i], heard[i], source))
-  for visit in find_stops(found) { found[visit] = :stop }
-  for visit in find_misled(found, heard) { found[visit] = :held }
+  for visit in neighbors.find_stops(found) { found[visit] = :stop }
+  for visit in neighbors.find_misled(found, heard) { found[visit] = :held }
   found
 }
 
@@ -292,87 +289,6 @@ fn verdict(bar: Bar, rest_ticks: Int, heard: HeardBar?, source: Size) -> Verdict
   if 2 * span.ticks() < bar.ticks() or span.frames < min_span_frames { return :held }
   time = timing.for_whole_bar(span.stretch().length(), span.ticks(), bar.ticks())
   :timed(Timing { ticks: bar.ticks(), time, unscaled_time: time, span, source })
-}
-
-// `silence` is the longest time without a note in what the bar is timed over.
-data TimedBar { visit: Size, ticks: Int, time: BarTime, silence: Time }
-
-fn TimedBar.tempo(self) -> F64 { score.tempo(@ticks, @time) }
-
-fn timed_bars(verdicts: [Verdict]) -> List<TimedBar> {
-  claim every each in result { verdicts.get(each.visit) is some(:timed(_)) }
-
-  var timed = List<TimedBar>()
-  for visit, verdict in verdicts {
-    :timed(bar) = verdict else continue
-    timed.push(TimedBar { visit, ticks: bar.ticks, time: bar.time, silence: bar.span.silence })
-  }
-
-  timed
-}
-
-// The bars whose time shows a page turn or a fresh start, and not a tempo.
-fn find_stops(verdicts: [Verdict]) -> Set<Int> {
-  claim every i in result { verdicts.get(i) is some(:timed(_)) }
-
-  timed = timed_bars(verdicts)
-  var stops = Set<Int>()
-  for at, bar in timed {
-    (before, after) = (timed[..at], timed[at + 1..])
-    if bar.is_far_slower(before.last_items(1) + after.first_items(1))
-        or bar.has_pause(before.last_items(2) + after.first_items(2)) {
-      stops.add(bar.visit)
-    }
-  }
-
-  stops
-}
-
-// Whether it's less than half as fast as each of them. A real change of tempo has one neighbor that
-// agrees.
-fn TimedBar.is_far_slower(self, neighbors: [TimedBar]) -> Bool {
-  not neighbors.is_empty() and neighbors.all(other => other.tempo() > 2.0 * @tempo())
-}
-
-// Whether it has a long silence, and takes much longer than it would at their median tempo. Slow
-// plucked notes have only the first, and a broad bar has only the second.
-fn TimedBar.has_pause(self, neighbors: [TimedBar]) -> Bool {
-  if @silence < min_pause { return false }
-  usual = @usual_time(neighbors) else return false
-  extra = F64(@time) - usual
-  extra > usual / 4.0 and extra >= F64(min_pause)
-}
-
-// How long it would take at their median tempo, in whole microseconds, as its own time is.
-fn TimedBar.usual_time(self, neighbors: [TimedBar]) -> F64? {
-  median = try sorted.quantiles(neighbors.map(other => other.tempo()), [0.5])
-  (F64(@time) * @tempo() / median[0]).round()
-}
-
-// The bars that are played next to a poor one, and are over 1.3 times as fast or as slow as their
-// neighbors. A wrong note can match one of theirs, and so move a change of pitch that they're timed
-// by.
-fn find_misled(verdicts: [Verdict], heard: [HeardBar?]) -> Set<Int> {
-  claim every i in result { verdicts.get(i) is some(:timed(_)) }
-
-  timed = timed_bars(verdicts)
-  var misled = Set<Int>()
-  for at, bar in timed {
-    if not is_played_beside_poor(bar.visit, verdicts, heard) { continue }
-    neighbors = timed[..at].last_items(2) + timed[at + 1..].first_items(2)
-    (own, usual) = (F64(bar.time), bar.usual_time(neighbors) else continue)
-    if 10.0 * max(own, usual) > 13.0 * min(own, usual) { misled.add(bar.visit) }
-  }
-
-  misled
-}
-
-// The bars of a skipped repeat don't come between.
-fn is_played_beside_poor(visit: Size, verdicts: [Verdict], heard: [HeardBar?]) -> Bool {
-  before = heard[..visit].find_last_where(bar => bar is not none)
-  after = heard[visit + 1..].find_where(bar => bar is not none)
-  (before is some(at) and verdicts[at] is :poor)
-    or (after is some(further) and verdicts[visit + 1 + further] is :poor)
 }
 
 // A path has to take or skip each repeat, even through noise, or after the recording has broken

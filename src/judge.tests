@@ -190,7 +190,7 @@ fn stops_with_silence(times: [Int], silence_ms: Int) -> List<Int> {
     verdict(one_beat_bars(1)[0], 0, HeardBar { tally: listen.Tally {}, span }, 0)
   })
 
-  find_stops(alone).keys()
+  neighbors.find_stops(alone).keys()
 }
 
 test stops_with_silence {
@@ -211,13 +211,6 @@ test stops_with_silence {
   // Only two bars on each side count, and they count even if they're stops.
   [2000, 2000, 3000, 3000, 3000, 2000, 2000], 1000 => []
   [2000, 2000, 4000, 3000, 4000, 2000, 2000], 1000 => [2, 4]
-}
-
-test "neighbors of other lengths are compared by their tempo" {
-  neighbors = [TimedBar { visit: 0, ticks: 480, time: 1_000_000, silence: 0 }]
-  bar = TimedBar { visit: 1, ticks: 1440, time: 4_000_000, silence: 1_000_000 }
-  expect bar.has_pause(neighbors)
-  expect not TimedBar { ..bar, time: 3_999_999 }.has_pause(neighbors)
 }
 
 test stops_among {

@@ -55,13 +55,7 @@ fn Findings.bar_table(self, shown: [Size], passages: [Passage]) -> Text {
     var row: List<Text> = [@label(visit)]
     for player in @players {
       verdict = player.verdicts[visit]
-      row.push(
-        if verdict is :timed(bar) {
-          tempo(@bar(visit).ticks(), bar.time).to_fixed(0)
-        } else {
-          "{verdict}"
-        }
-      )
+      row.push(if verdict is :timed(bar) { bar.tempo().to_fixed(0) } else { "{verdict}" })
     }
 
     if gap.widest(@players, visit) is some(apart) { row.push(seconds(apart)) }
@@ -112,8 +106,8 @@ fn Findings.player_table(self) -> Text {
   var warnings = ""
   for index, player in @players {
     var tempos = List<F64>()
-    for visit, verdict in player.verdicts {
-      if verdict is :timed(bar) { tempos.push(tempo(@bar(visit).ticks(), bar.time)) }
+    for verdict in player.verdicts {
+      if verdict is :timed(bar) { tempos.push(bar.tempo()) }
     }
 
     median = sorted.quantiles(tempos, [0.5]).map(found => found[0].to_fixed(0)) else "none"

@@ -33,6 +33,9 @@ pub data Timing {
   source: Size,  // the position of the span's recording, among those that were given
 } where ticks > 0 and unscaled_time > 0
 
+// In beats a minute.
+pub fn Timing.tempo(self) -> F64 { score.tempo(@ticks, @time) }
+
 // They're the same, but for any scaling by --same-pace.
 pub spec fn are_same_playing(a: Timing, b: Timing) -> Bool { Timing { ..a, time: b.time } == b }
 
