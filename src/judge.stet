@@ -1,5 +1,5 @@
 // Decides, for each bar of one player's recording, whether it gets a tempo.
-part proofs/repeats
+part proofs/jumps
 
 import ./chroma
 import ./grid { Cell, Grid, Sounds }
@@ -8,7 +8,8 @@ import ./matching { Aligned }
 import ./neighbors
 import ./optimum
 import ./recording { Recording, Time }
-import ./route { Detour, Route, goes_on }
+import ./repeats
+import ./route { Route, goes_on }
 import ./score { Bar, Score, rest_between }
 import ./shorten
 import ./timeline { ScoreMoment, Voice }
@@ -17,9 +18,6 @@ import ./tuning
 
 // With fewer frames than this between two onsets, their rounding would swamp the tempo.
 const min_span_frames = 4
-
-// A slip can spoil a bar and both its neighbors. With more poor bars in a row, the player is lost.
-const lost_bars = 4
 
 pub type Verdict =
   | timed(Timing)  // the bar has a tempo
@@ -193,7 +191,7 @@ pub fn judge(
     frame_time,
   )
   var found = verdicts(bars, rest_ticks, heard, source)
-  doubt_skips(edit found, route.detours)
+  repeats.doubt_skips(edit found, route.detours)
   Judged { verdicts: found, cost: alignment.cost, frame_time }
 }
 
@@ -289,58 +287,4 @@ fn verdict(bar: Bar, rest_ticks: Int, heard: HeardBar?, source: Size) -> Verdict
   if 2 * span.ticks() < bar.ticks() or span.frames < min_span_frames { return :held }
   time = timing.for_whole_bar(span.stretch().length(), span.ticks(), bar.ticks())
   :timed(Timing { ticks: bar.ticks(), time, unscaled_time: time, span, source })
-}
-
-// A path has to take or skip each repeat, even through noise, or after the recording has broken
-// off. So a bar only stays `skipped` if the recording bears that out. A take that joins the repeat
-// late was only leading into the next section, and says nothing of the bars that it left out.
-fn doubt_skips(edit verdicts: [Verdict], detours: [Detour]) {
-  claim every i, verdict in old verdicts {
-    verdicts[i] == verdict or (verdict is :skipped and means_left_out(verdicts[i], i, detours))
-  }
-
-  var left_out = List.filled(verdicts.size, Verdict.skipped)
-  for detour in detours {
-    invariant every i, verdict in left_out { means_left_out(verdict, i, detours) }
-
-    if detour.is_joined_late() {
-      left_out[detour.start..detour.end].fill(:absent)
-    } else if not shows_skip(verdicts, detour) {
-      left_out[detour.start..detour.end].fill(:unclear)
-    }
-  }
-
-  for visit in 0..verdicts.size {
-    if verdicts[visit] is :skipped { verdicts[visit] = left_out[visit] }
-  }
-}
-
-// Whether this may be said of a visit that the path left out.
-spec fn means_left_out(verdict: Verdict, visit: Int, detours: [Detour]) -> Bool {
-  verdict is :skipped | :unclear
-    or (verdict is :absent and any detour in detours {
-      detour.is_joined_late() and detour.start <= visit < detour.end
-    })
-}
-
-// Whether the player has a tempo in the first time through, and is heard to go on after the repeat.
-// If they've nothing more to play, they have to be heard to reach its end.
-fn shows_skip(verdicts: [Verdict], detour: Detour) -> Bool {
-  first_time = verdicts[detour.first_time()..detour.start]
-  if not first_time.any(verdict => verdict is :timed(_)) { return false }
-
-  var nearest = first_played(verdicts[detour.end..])
-  if nearest.is_empty() { nearest = first_played(first_time.reversed()) }
-  nearest.any(verdict => verdict is not :poor)
-}
-
-// The first few of these bars that the player should be heard in.
-fn first_played(verdicts: [Verdict]) -> List<Verdict> {
-  var played = List<Verdict>()
-  for verdict in verdicts {
-    if verdict is not :rest | :skipped { played.push(verdict) }
-    if played.size == lost_bars { break }
-  }
-
-  played
 }

@@ -18,3 +18,17 @@ pub fn timed(micros: Time, start: Time = 0, source: Size = 0) -> Timing {
 pub fn with_verdicts(verdicts: [Verdict], frame_time: Time = 0) -> Judged {
   Judged { verdicts, cost: 0, frame_time }
 }
+
+// Each bar is t for timed, a dash for skipped, or the first letter of its word.
+pub fn verdicts_of(letters: Str) -> List<Verdict> {
+  letters.char_list().map(letter => match letter {
+    't' => Verdict.timed(timed(1_000_000))
+    'r' => Verdict.rest
+    'h' => Verdict.held
+    's' => Verdict.stop
+    'a' => Verdict.absent
+    'u' => Verdict.unclear
+    '-' => Verdict.skipped
+    else => Verdict.poor
+  })
+}

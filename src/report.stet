@@ -8,6 +8,7 @@ import ./drift { Passage }
 import ./gap
 import ./judge { Judged, Verdict }
 import ./lead
+import ./repeats
 import ./route { Detour, Range, Route }
 import ./score { Bar, Score, tempo }
 
@@ -182,36 +183,17 @@ fn Findings.agenda(self, passages: [Passage], max_passages: Size, with_cues: Boo
 fn Findings.repeat_dispute(self, detour: Detour) -> Text? {
   var takers = List<Str>(), skippers = List<Str>()
   for index, player in @players {
-    second_time = player.verdicts[detour.second_time()..detour.end]
-
-    // Their takes disagree.
-    if second_time.has(:skipped) and second_time.any(verdict => verdict is :timed(_)) { continue }
-    if shows_take(player.verdicts, detour) { takers.push(@name(index)) }
-    if second_time.has(:skipped) { skippers.push(@name(index)) }
+    match repeats.choice(player.verdicts, detour) {
+      :takes => takers.push(@name(index))
+      :skips => skippers.push(@name(index))
+      :unknown => {}
+    }
   }
 
   if takers.is_empty() or skippers.is_empty() { return none }
   bars = bar_range(@score.bars[detour.repeat.first].name, @score.bars[detour.repeat.end - 1].name)
   "*  The repeat of {bars} is taken by {takers.join(", ")}, and skipped by {skippers.join(", ")}.\n"
 }
-
-// An alignment has to go one way or the other even through rests or noise, so a taker needs a tempo
-// in the second time through. After a slip it may also spread one playing over both times, so most
-// of the bars have to match in both.
-fn shows_take(verdicts: [Verdict], detour: Detour) -> Bool {
-  first_time = verdicts[detour.first_time()..detour.start]
-  second_time = verdicts[detour.second_time()..detour.end]
-  var played = 0, matched = 0
-  for at, again in second_time {
-    if again is :rest { continue }
-    played += 1
-    if not counts_as_poor(first_time[at]) and not counts_as_poor(again) { matched += 1 }
-  }
-
-  second_time.any(verdict => verdict is :timed(_)) and 2 * matched > played
-}
-
-fn counts_as_poor(verdict: Verdict) -> Bool { verdict is :poor | :absent | :unclear }
 
 fn Findings.long_drift(self) -> Text? {
   found = try lead.widest(@players, @route.visits.size)

@@ -1,6 +1,6 @@
 import random
 import /demo/performer { Played, Room }
-import ./made_up { timed, with_verdicts }
+import ./made_up { timed, verdicts_of, with_verdicts }
 import ./recording
 import ./timeline { Voice }
 
@@ -78,45 +78,6 @@ test "wherever a player goes back or pauses in a repeat, they're only a taker if
   ]
   report = report_on(way[..at] + slips[each(0..5)] + way[at..])
   expect report.contains("taken by a, c") == takes
-}
-
-// Each bar is t for timed, a dash for skipped, or the first letter of its word.
-fn verdicts_of(letters: Str) -> List<Verdict> {
-  letters.char_list().map(letter => match letter {
-    't' => Verdict.timed(timed(1_000_000))
-    'r' => Verdict.rest
-    'h' => Verdict.held
-    's' => Verdict.stop
-    'a' => Verdict.absent
-    'u' => Verdict.unclear
-    '-' => Verdict.skipped
-    else => Verdict.poor
-  })
-}
-
-// The repeat's first ending is whatever `first_time` has beyond the size of `second_time`.
-fn is_taker(first_time: Str, second_time: Str) -> Bool {
-  verdicts = verdicts_of("{first_time}{second_time}")
-  repeat = score.Repeat { first: 0, ending: second_time.size, end: first_time.size }
-  shows_take(verdicts, Detour { repeat, start: repeat.ending, end: verdicts.size })
-}
-
-test is_taker {
-  "tttt", "tttp"  => true
-  "tttt", "ttpp"  => false
-  "pttt", "pttt"  => true
-  "pttt", "tttp"  => false
-  "rrrt", "rrrt"  => true
-  "rrtt", "rrtp"  => false
-  "hsh", "sht"    => true
-  "ttt", "hsh"    => false
-  "rr", "rr"      => false
-  "tttppp", "ttp" => true
-  "ttpttt", "ptt" => false
-  "attt", "tttt"  => true
-  "aatt", "tttt"  => false
-  "tttt", "ttaa"  => false
-  "tttt", "ttuu"  => false
 }
 
 // What's said of a repeat that a takes and b skips, given c's second time through.
