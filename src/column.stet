@@ -1,10 +1,10 @@
 // Lays a player's takes over each other, to make their column of the table.
 import ./groups { Group }
-import ./judge { Judged, Verdict }
 import ./route { Route }
 import ./score { Score }
 import ./timeline { Voice }
 import ./timing
+import ./verdict { Judged, Verdict, unrecorded }
 
 // `judged` is what its recording gives alone, with a verdict for each row of its range.
 pub data Take { group: Group, judged: Judged }
@@ -78,7 +78,7 @@ pub fn of_player(score: Score, route: Route, voice: Voice, takes: [Take]) -> Jud
   // Nobody is sent to hear other playing than what their tempo came from.
   claim points_to_takes(result, voice.part, takes, false)
 
-  var column = judge.unrecorded(score, route, voice)
+  var column = unrecorded(score, route, voice)
   for each in takes {
     if each.group.part != voice.part { continue }
     column.cost += each.judged.cost

@@ -1,7 +1,7 @@
 // Finds where in a player's recordings some bars can be heard.
-import ./judge { Verdict }
 import ./recording { Stretch }
 import ./route { Range }
+import ./verdict { Verdict }
 
 const micros_per_tenth = 100_000
 

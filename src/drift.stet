@@ -1,6 +1,6 @@
 // Finds where the players would have drifted apart, had they played together at their own tempos.
 import ./gap
-import ./judge { Judged }
+import ./verdict { Judged }
 
 // A passage is at most a phrase long, so that there's something definite to rehearse.
 const max_passage_bars = 8

@@ -1,5 +1,5 @@
-import ./judge { Verdict }
 import ./made_up { timed, with_verdicts }
+import ./verdict { Verdict }
 
 // Each number is a bar's time in tenths of a second, and 0 is a rest.
 fn player(tenths: [Int], frame_time: Int = 25_000) -> Judged {

@@ -1,7 +1,7 @@
 // How far apart two players would get in one bar. Their tempos alone can't say: one whose bar ends
 // in a held or repeated note is timed over fewer of its beats, which may leave out a fermata.
-import ./judge { Judged }
 import ./timing { Timing }
+import ./verdict { Judged }
 
 // Both were heard to change pitch together in this bar, and neither's tempo has been scaled.
 pub spec fn are_together(a: Judged, b: Judged, visit: Int) -> Bool {

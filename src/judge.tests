@@ -1,11 +1,11 @@
 import random
 import /demo/performer { Played, Room }
-import ./recording { Stretch }
+import ./recording { Stretch, Time }
 import ./route { Range }
 import ./score
 import ./silence
 import ./takes
-import ./timing { Change }
+import ./timing { BarTime, Change, Span }
 import ./tunes { Note, Style }
 
 // Eight bars of four quarter notes, each of which differs from the one before. The notes stay
@@ -167,7 +167,7 @@ fn span_of(ticks: Int, micros: Int, frames: Size = 4, silence: Time = 0) -> Span
 // The time of a bar of 240 ticks that matches well, and whose span takes a second, or its verdict.
 fn verdict_on_span(ticks: Int, frames: Size) -> Text {
   heard = HeardBar { tally: listen.Tally {}, span: span_of(ticks, 1_000_000, frames) }
-  found = verdict(one_beat_bars(1)[0], 0, heard, 0)
+  found = verdict_alone(one_beat_bars(1)[0], 0, heard, 0)
   if found is :timed(bar) { "{bar.time}" } else { "{found}" }
 }
 
@@ -187,7 +187,7 @@ fn stops_with_silence(times: [Int], silence_ms: Int) -> List<Int> {
   alone = times.map(ms => {
     if ms == 0 { return Verdict.rest }
     span = span_of(240, ms * 1000, silence: silence_ms * 1000)
-    verdict(one_beat_bars(1)[0], 0, HeardBar { tally: listen.Tally {}, span }, 0)
+    verdict_alone(one_beat_bars(1)[0], 0, HeardBar { tally: listen.Tally {}, span }, 0)
   })
 
   neighbors.find_stops(alone).keys()

@@ -1,7 +1,7 @@
 // Finds the two players who would part the furthest over the whole piece. A difference that's too
 // small for any one passage still adds up.
 import ./gap
-import ./judge { Judged }
+import ./verdict { Judged }
 
 // Anything shorter could be a passage, which has its own rule.
 const min_bars = 9

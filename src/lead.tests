@@ -1,11 +1,12 @@
 import ./made_up { timed, with_verdicts }
 import ./timing { Timing }
+import ./verdict { Verdict }
 
 // Two players each keep to one time, in microseconds, for this many bars. The times are as if
 // --same-pace had scaled them, so they needn't fit in a recording.
 fn gap_between(bar_count: Size, first: Int, second: Int) -> i128? {
   players = [first, second].map(micros => {
-    with_verdicts(List.filled(bar_count, judge.Verdict.timed(Timing { ..timed(1), time: micros })))
+    with_verdicts(List.filled(bar_count, Verdict.timed(Timing { ..timed(1), time: micros })))
   })
 
   widest(players, bar_count)?.gap

@@ -1,7 +1,7 @@
 // Made-up players, for the tests of what comes after their recordings are judged.
-import ./judge { Judged, Verdict }
 import ./recording { Time }
 import ./timing { Change, Span, Timing }
+import ./verdict { Judged, Verdict }
 
 // A bar of four beats that was timed by these changes of pitch.
 pub fn timed_by(changes: [Change], source: Size = 0) -> Timing {

@@ -11,7 +11,7 @@ import system
 import ./column { Take }
 import ./grid
 import ./groups { Group }
-import ./judge { Judged }
+import ./judge
 import ./lines { Mistake }
 import ./pace
 import ./reader
@@ -20,6 +20,7 @@ import ./report { Findings }
 import ./route { Route }
 import ./score { Score, part_count }
 import ./timeline { Voice }
+import ./verdict { Judged }
 
 // Aligns four separately recorded string parts with their score, and shows the bars where the
 // players would have drifted apart.

@@ -1,8 +1,8 @@
 // Finds the bars whose tempo is shown to be false by those around them.
 import sorted
-import ./judge { Verdict }
 import ./listen { HeardBar }
 import ./timing { Timing }
+import ./verdict { Verdict }
 
 // Microseconds. A pause is at least this long, and adds at least as much to its bar.
 const min_pause = 1_000_000

@@ -1,9 +1,9 @@
 // Takes out the differences in the players' basic tempos, which one word at a rehearsal would
 // settle. What's left is how each of them shapes the piece.
 import sorted
-import ./judge { Judged, Verdict }
 import ./recording { Time }
 import ./timing { BarTime, Timing }
+import ./verdict { Judged, Verdict }
 
 // What's added to the scatter of two players' ratios, since a bar or two can agree by chance.
 const min_scatter = 0.05

@@ -1,6 +1,6 @@
 // Decides what a player's bars show about a repeat: that they took it, skipped it, or neither.
-import ./judge { Verdict }
 import ./route { Detour }
+import ./verdict { Verdict }
 
 // A slip can spoil a bar and both its neighbors. With more poor bars in a row, the player is lost.
 const lost_bars = 4

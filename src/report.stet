@@ -6,11 +6,11 @@ import ./column { Take }
 import ./cues
 import ./drift { Passage }
 import ./gap
-import ./judge { Judged, Verdict }
 import ./lead
 import ./repeats
 import ./route { Detour, Range, Route }
 import ./score { Bar, Score, tempo }
+import ./verdict { Judged, Verdict }
 
 pub data Findings {
   score: Score,

@@ -1,5 +1,6 @@
 import random
 import /demo/performer { Played, Room }
+import ./judge
 import ./made_up { timed, verdicts_of, with_verdicts }
 import ./recording
 import ./timeline { Voice }

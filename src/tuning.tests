@@ -1,7 +1,7 @@
+import ./chroma
 import ./route
 import ./timeline { Voice }
 import ./tunes
-import ./chroma
 
 // How many beats of what's played are tuning, at 120.
 fn beats_of_tuning(written: Str, played: Str) -> Int { beats_in(written, tunes.played(played)) }
