@@ -252,6 +252,7 @@ Only tested:
 - Outside the alignment, no input causes a panic.
 
 The claims to read are on `judge.judge`, `shorten.align_grid`, `align.align`, `align.cheapest`,
-`Route.within`, `column.of_player`, `gap.gain`, `drift.passages`, `lead.widest`, `cues.of_rows` and
+`Route.within`, `column.of_player`, `bar_drift.gain`, `passage_drift.passages`,
+`piece_drift.widest`, `cues.of_rows` and
 main's `judge_take` and `run`.
 src/optimum.stet defines the cheapest alignment, and src/matching.stet a poor match.

@@ -5,7 +5,7 @@ part proofs/jumps
 
 import ./chroma
 import ./grid { Cell, Grid, Sounds }
-import ./listen { HeardBar }
+import ./hearing { HeardBar }
 import ./matching { Aligned }
 import ./neighbors
 import ./optimum
@@ -36,7 +36,7 @@ pub fn judge(
   claim if succeeds { result.keeps_rests(score, route, voice.part) }
 
   // What's heard is this recording, with silence in place of its tuning.
-  claim before listen.listen(heard, _, _, _, _) {
+  claim before hearing.hear_bars(heard, _, _, _, _) {
     heard.times == recording.times and any tuning.frame_count(_, _, _, _) returned count {
       every i, frame in heard.frames {
         frame == if i < count { chroma.silence } else { recording.frames[i] }
@@ -45,9 +45,9 @@ pub fn judge(
   }
 
   // A bar gets no tempo if that matches it poorly, and no other bar is called `poor`.
-  claim listen.listen.calls.size <= 1
+  claim hearing.hear_bars.calls.size <= 1
   claim if succeeds {
-    any listen.listen(heard, _, moments, path, _) returned _ {
+    any hearing.hear_bars(heard, _, moments, path, _) returned _ {
       every i, verdict in result.verdicts {
         is_good = Aligned { frames: heard.frames, moments, path }.matches_well(i)
         if is_good { verdict is not :poor } else { verdict is not :timed(_) }
@@ -57,7 +57,7 @@ pub fn judge(
 
   // Each tempo comes from the changes of pitch that were heard in its bar, in this recording.
   claim if succeeds {
-    result.is_from(source) and any listen.listen(_, bars, _, _, _) returned heard {
+    result.is_from(source) and any hearing.hear_bars(_, bars, _, _, _) returned heard {
       every i, verdict in result.verdicts {
         if verdict is :timed(own) {
           heard[i]?.span == own.span and is_timed_by_span(own, bars[i])
@@ -86,20 +86,20 @@ pub fn judge(
 
   // Along the path that the tempos are read from, time never runs backward, and the score jumps
   // only at a marked repeat, over exactly that repeat.
-  claim before listen.listen(_, _, moments, path, _) {
+  claim before hearing.hear_bars(_, _, moments, path, _) {
     timeline.follow(route, moments)
       and every i in 1..path.size { is_as_marked(score, route, moments, path[i - 1], path[i]) }
   }
 
   // Its moments have the pitch classes that are written in this player's part.
-  claim before listen.listen(_, _, moments, _, _) {
+  claim before hearing.hear_bars(_, _, moments, _, _) {
     every moment in moments { timeline.is_as_written(score, route, voice.part, moment) }
   }
 
   // That path is the one that `align_grid` proves cheapest between what's heard and those moments,
   // and the cost is its own.
   claim if succeeds {
-    any listen.listen(heard, _, moments, path, _) returned _ {
+    any hearing.hear_bars(heard, _, moments, path, _) returned _ {
       any shorten.align_grid(grid) returned found {
         grid.frames == heard.frames
           and grid.moments == moments.map(moment => chroma.accepted(moment.pitches))
@@ -133,7 +133,7 @@ pub fn judge(
 
   proof only_detours_are_missed(score, route, written, alignment.path, alignment.path.size - 1)
   rest_ticks = route.visits.map(visit => voice.rest_ticks[visit.bar])
-  heard = listen.listen(
+  heard = hearing.hear_bars(
     Recording { times, frames: take grid.frames },
     bars,
     line.moments,

@@ -166,7 +166,7 @@ fn span_of(ticks: Int, micros: Int, frames: Size = 4, silence: Time = 0) -> Span
 
 // The time of a bar of 240 ticks that matches well, and whose span takes a second, or its verdict.
 fn verdict_on_span(ticks: Int, frames: Size) -> Text {
-  heard = HeardBar { tally: listen.Tally {}, span: span_of(ticks, 1_000_000, frames) }
+  heard = HeardBar { tally: hearing.Tally {}, span: span_of(ticks, 1_000_000, frames) }
   found = verdict_alone(one_beat_bars(1)[0], 0, heard, 0)
   if found is :timed(bar) { "{bar.time}" } else { "{found}" }
 }
@@ -187,7 +187,7 @@ fn stops_with_silence(times: [Int], silence_ms: Int) -> List<Int> {
   alone = times.map(ms => {
     if ms == 0 { return Verdict.rest }
     span = span_of(240, ms * 1000, silence: silence_ms * 1000)
-    verdict_alone(one_beat_bars(1)[0], 0, HeardBar { tally: listen.Tally {}, span }, 0)
+    verdict_alone(one_beat_bars(1)[0], 0, HeardBar { tally: hearing.Tally {}, span }, 0)
   })
 
   neighbors.find_stops(alone).keys()
@@ -866,7 +866,7 @@ fn held_among(words: Str) -> List<Int> {
   heard: List<HeardBar?> = words.words().map(word => {
     if word == "skipped" { return none }
     span = span_of(240, 1000 * (word.to_int() else 1))
-    some(HeardBar { tally: listen.Tally { missed_notes: Int(word == "poor") }, span })
+    some(HeardBar { tally: hearing.Tally { missed_notes: Int(word == "poor") }, span })
   })
 
   rest_ticks = words.words().map(word => if word == "rest" { 240 } else { 0 })

@@ -1,6 +1,6 @@
 // Finds the bars whose tempo is shown to be false by those around them.
 import sorted
-import ./listen { HeardBar }
+import ./hearing { HeardBar }
 import ./timing { Timing }
 import ./verdict { Verdict }
 

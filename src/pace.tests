@@ -1,5 +1,5 @@
-import ./drift
 import ./made_up { timed, with_verdicts }
+import ./passage_drift
 import ./recording
 
 // Each number is a bar's time in milliseconds, and 0 is a rest.
@@ -91,7 +91,7 @@ test "two players who shape the piece alike don't drift, whatever the others do"
   }
 
   players = equalize(times.map(bars => player_of(bars)))
-  expect drift.passages([players[1], players[3]], 24).is_empty()
+  expect passage_drift.passages([players[1], players[3]], 24).is_empty()
 }
 
 test "where a bar is in its recording isn't scaled" {

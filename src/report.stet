@@ -2,11 +2,11 @@
 import printf
 import sorted
 import unicode { Align }
+import ./bar_drift
 import ./column { Take }
 import ./cues
-import ./drift { Passage }
-import ./gap
-import ./lead
+import ./passage_drift { Passage }
+import ./piece_drift
 import ./repeats
 import ./route { Detour, Range, Route }
 import ./score { Bar, Score, tempo }
@@ -22,7 +22,7 @@ pub data Findings {
 }
 
 pub fn Findings.report(self, max_passages: Size, with_cues: Bool = false) -> Text {
-  passages = drift.passages(@players, @route.visits.size)
+  passages = passage_drift.passages(@players, @route.visits.size)
   shown = @shown_visits()
   var sections: List<Text> = [@bar_table(shown, passages) + @legend(shown), @player_table()]
   if not @takes.is_empty() { sections.push(@take_table()) }
@@ -59,7 +59,7 @@ fn Findings.bar_table(self, shown: [Size], passages: [Passage]) -> Text {
       row.push(if verdict is :timed(bar) { bar.tempo().to_fixed(0) } else { "{verdict}" })
     }
 
-    if gap.widest(@players, visit) is some(apart) { row.push(seconds(apart)) }
+    if bar_drift.widest(@players, visit) is some(apart) { row.push(seconds(apart)) }
     if ranks[visit] is some(rank) { row.push("< {rank}") }
     rows.push(row)
   }
@@ -165,7 +165,7 @@ fn Findings.agenda(self, passages: [Passage], max_passages: Size, with_cues: Boo
   }
 
   if not text.is_empty() { return "Worth discussing\n{text}" }
-  can_compare = any visit in 0..@route.visits.size { gap.widest(@players, visit) is not none }
+  can_compare = any visit in 0..@route.visits.size { bar_drift.widest(@players, visit) is not none }
   has_two_tempos = any visit in 0..@route.visits.size {
     @players.count(player => player.time(visit) is not none) >= 2
   }
@@ -196,7 +196,7 @@ fn Findings.repeat_dispute(self, detour: Detour) -> Text? {
 }
 
 fn Findings.long_drift(self) -> Text? {
-  found = try lead.widest(@players, @route.visits.size)
+  found = try piece_drift.widest(@players, @route.visits.size)
   (ahead, behind, apart) = (@name(found.ahead), @name(found.behind), seconds(found.gap))
   "*  Over the {found.bars} bars that could be compared, {ahead} would get {apart} ahead of {behind}.\n"
 }

@@ -1,5 +1,5 @@
 // What's said of each of a player's bars, and what one bar shows by itself.
-import ./listen { HeardBar }
+import ./hearing { HeardBar }
 import ./recording { Time }
 import ./route { Route }
 import ./score { Bar, Score, rest_between }

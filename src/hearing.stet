@@ -66,7 +66,7 @@ data Run { start: ScoreMoment, first_frame: Size, tally: Tally, onset: Size? }
 
 // `bars` has the bar for each visit of the route. Returns what was heard at each, or none if the
 // path skips it.
-pub fn listen(
+pub fn hear_bars(
   recording: Recording,
   bars: [Bar],
   moments: [ScoreMoment],

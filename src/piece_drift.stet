@@ -1,6 +1,6 @@
 // Finds the two players who would part the furthest over the whole piece. A difference that's too
 // small for any one passage still adds up.
-import ./gap
+import ./bar_drift
 import ./verdict { Judged }
 
 // Anything shorter could be a passage, which has its own rule.
@@ -25,7 +25,7 @@ spec fn sums(ahead: Judged, behind: Judged, end: Int) -> Sums {
   if end <= 0 { return Sums {} }
   so_far = sums(ahead, behind, end - 1)
   (some(gained), some(:timed(slower))) =
-    (gap.gain(ahead, behind, end - 1), behind.verdicts.get(end - 1)) else return so_far
+    (bar_drift.gain(ahead, behind, end - 1), behind.verdicts.get(end - 1)) else return so_far
   Sums {
     bars: so_far.bars + 1,
     gap: so_far.gap + gained,
@@ -43,7 +43,7 @@ spec fn is_ever_faster(ahead: Judged, behind: Judged) -> Bool {
     ahead.verdicts[visit] is :timed(quicker)
       and behind.verdicts.get(visit) is some(:timed(slower))
       and quicker.time < slower.time
-      and not gap.are_together(ahead, behind, visit)
+      and not bar_drift.are_together(ahead, behind, visit)
   }
 }
 
@@ -122,7 +122,7 @@ fn lead_of(players: [Judged], ahead: Size, behind: Size, visit_count: Size) -> L
   for visit in 0..visit_count {
     invariant sums(players[ahead], players[behind], visit) == Sums { bars, gap: total, time_behind }
 
-    gained = gap.gain(players[ahead], players[behind], visit) else continue
+    gained = bar_drift.gain(players[ahead], players[behind], visit) else continue
     slower = players[behind].time(visit) else continue
     bars += 1
     total += gained

@@ -7,7 +7,7 @@ import ./score
 import ./timeline
 
 // `written` has a letter or a dot for each beat. There are ten frames a second.
-fn listen_to(written: Str, frames: [Chroma], meter: Int = 4) -> List<HeardBar> {
+fn hear(written: Str, frames: [Chroma], meter: Int = 4) -> List<HeardBar> {
   var text = "parts a b c d\nbars 1-{written.size / meter} {meter}\n"
   for beat, letter in written.char_list() {
     if letter != '.' {
@@ -19,13 +19,13 @@ fn listen_to(written: Str, frames: [Chroma], meter: Int = 4) -> List<HeardBar> {
   line = timeline.Voice(parsed, 0).along(parsed, route.unfold(parsed))
   grid = Grid { frames, moments: line.sounds(), skips: [] }
   recording = Recording { times: List.filled_by(frames.size, i => i * 100_000), frames }
-  listen(recording, parsed.bars, line.moments, align.align(grid).path, 100_000)
+  hear_bars(recording, parsed.bars, line.moments, align.align(grid).path, 100_000)
     .filter_map(bar => bar)
 }
 
 // The beats and the frames in each bar's span. `played` has a letter or a dot for each frame.
 fn spans(written: Str, played: Str, meter: Int = 4) -> Text {
-  listen_to(written, tune(played.replace(" ", "")), meter)
+  hear(written, tune(played.replace(" ", "")), meter)
     .map(bar => {
       if bar.tally.is_poor() { return "poor" }
       span = bar.span else return "none"
@@ -103,7 +103,7 @@ test "time runs forward in every span, however muddy the sound" (seed: Int) {
     frames.push(chroma.of_strengths(strengths))
   }
 
-  expect listen_to(written, frames).all(bar => (bar.span?.stretch().length() else 1) > 0)
+  expect hear(written, frames).all(bar => (bar.span?.stretch().length() else 1) > 0)
 }
 
 test "a note that fits from the frame in which the one before began has no onset" {

@@ -40,8 +40,8 @@ test "what coarse frames could explain isn't drift" {
 
 test "a bar's gap is between its fastest and slowest players" {
   players = [player([20, 0]), player([0, 0]), player([23, 20]), player([19, 0])]
-  expect gap.widest(players, 0) == 400_000
-  expect gap.widest(players, 1) is none
+  expect bar_drift.widest(players, 0) == 400_000
+  expect bar_drift.widest(players, 1) is none
 }
 
 type Tenths = Int where 0 <= it <= 12
@@ -53,6 +53,6 @@ test "passages don't overlap, and no bar with a wide gap is left out" (bars: Lis
   for visit in 0..bars.size {
     count = found.count(passage => passage.start <= visit < passage.end)
     expect count <= 1
-    if (gap.widest(players, visit) else 0) >= 200_000 { expect count == 1 }
+    if (bar_drift.widest(players, visit) else 0) >= 200_000 { expect count == 1 }
   }
 }

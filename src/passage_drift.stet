@@ -1,5 +1,5 @@
 // Finds where the players would have drifted apart, had they played together at their own tempos.
-import ./gap
+import ./bar_drift
 import ./verdict { Judged }
 
 // A passage is at most a phrase long, so that there's something definite to rehearse.
@@ -22,7 +22,7 @@ spec fn is_real(players: [Judged], passage: Passage) -> Bool {
     and passage.start < passage.end
     and passage.gap > 0
     and (every visit in passage.start..passage.end {
-      gap.gain(players[passage.ahead], players[passage.behind], visit) is some(gained)
+      bar_drift.gain(players[passage.ahead], players[passage.behind], visit) is some(gained)
         and gained > 0
     })
     and passage.gap
@@ -31,7 +31,7 @@ spec fn is_real(players: [Judged], passage: Passage) -> Bool {
 
 spec fn gain_over(ahead: Judged, behind: Judged, start: Int, end: Int) -> Int {
   if end <= start or end <= 0 { return 0 }
-  gain_over(ahead, behind, start, end - 1) + (gap.gain(ahead, behind, end - 1) else 0)
+  gain_over(ahead, behind, start, end - 1) + (bar_drift.gain(ahead, behind, end - 1) else 0)
 }
 
 spec fn time_over(player: Judged, start: Int, end: Int) -> Int {
@@ -56,7 +56,7 @@ spec fn is_worth_discussing(players: [Judged], passage: Passage) -> Bool {
 
 spec fn is_faster(ahead: Judged, behind: Judged, start: Int, end: Int) -> Bool {
   every visit in start..end {
-    gap.gain(ahead, behind, visit) is some(gained)
+    bar_drift.gain(ahead, behind, visit) is some(gained)
       and behind.verdicts.get(visit) is some(:timed(slower))
       and 100 * gained > 2 * slower.time
   }
@@ -90,7 +90,7 @@ pub fn passages(players: [Judged], visit_count: Size) -> List<Passage> {
       players[passage.ahead].verdicts.get(visit) is some(:timed(quicker))
         and players[passage.behind].verdicts.get(visit) is some(:timed(slower))
         and quicker.time < slower.time
-        and not gap.are_together(players[passage.ahead], players[passage.behind], visit)
+        and not bar_drift.are_together(players[passage.ahead], players[passage.behind], visit)
     }
   }
 
@@ -202,7 +202,7 @@ fn passages_from(players: [Judged], ahead: Size, behind: Size, start: Size) -> L
       }
     }
 
-    gained = gap.gain(players[ahead], players[behind], visit) else break
+    gained = bar_drift.gain(players[ahead], players[behind], visit) else break
     slower = players[behind].time(visit) else break
 
     // A bar in which the two are well within the tolerance separates one disagreement from the
