@@ -10,7 +10,7 @@ import ./diagonals { Band, Column, Front, Scope, Tile, blank_tile }
 import ./grid { Alignment, Cell, Grid }
 import ./optimum { best, is_next, is_trail, is_whole_trail, previous, source, unreachable }
 import ./plain
-import ./rows { PackedRow, Row }
+import ./rows { PackedRow, GridRow }
 import ./strips { Strips, ends_of, in_order, jumps_are_sources, lanes, margin, strip_at }
 
 // How many steps of a sweep are kept for tracing back, at 4 KB each. A path that goes further in
@@ -51,7 +51,7 @@ fn cheapest(grid: Grid, kept: KeptSteps) -> Alignment {
   // It's the first band that may be short, so that the last one ends with the last frame.
   band_count = grid.frames.size.ceil_div(band_height)
   first_top = grid.frames.size - band_count * band_height
-  var row = Row.unreachable(strips), rows = List<PackedRow>()
+  var row = GridRow.unreachable(strips), rows = List<PackedRow>()
   proof above_the_table(strips, row, first_top - 1)
   for index in 0..band_count {
     invariant band.is_for(strips) and rows.size == index and are_kept(strips, rows, first_top)
@@ -86,7 +86,7 @@ fn cheapest(grid: Grid, kept: KeptSteps) -> Alignment {
     end = strips.of_column(cell.moment) + 1
     packed = rows.remove(rows.size - 1)
     top = first_top + rows.size * band_height
-    spec whole = Row { firsts: packed.firsts, rises: packed.rises }
+    spec whole = GridRow { firsts: packed.firsts, rises: packed.rises }
     row = packed.unpack(end)
     proof part_of_row(strips, whole, row, top - 1)
     first = row.firsts.find_where(each => each <= total) else 0
@@ -117,14 +117,14 @@ type History {
 }
 
 // Gets ready for the steps before `end`.
-fn History.restart(edit self, strips: Strips, edit band: Band, above: Row, end: Size) {
+fn History.restart(edit self, strips: Strips, edit band: Band, above: GridRow, end: Size) {
   proved require band.is_open(strips) and band.scope.is_under(strips, above)
   proved require end == band.scope.end + margin and band.has_crossed(strips, band.first_strip)
   claim band.extends(old band, strips) and @is_of(strips, band)
 
   (@end, @piece) = (end, none)
   @fronts.clear()
-  var front = band.start(strips, above), unused = Row.empty()
+  var front = band.start(strips, above), unused = GridRow.empty()
   while front.step + @kept + 1 < end {
     invariant is_front(strips, band, front, band.first_strip + @fronts.size * @kept)
     decreases end - front.step
@@ -137,7 +137,7 @@ fn History.restart(edit self, strips: Strips, edit band: Band, above: Row, end: 
 }
 
 // Makes sure that `steps` has this step and the one before, and returns this one's position.
-fn History.seek(edit self, strips: Strips, edit band: Band, above: Row, step: Size) -> Size {
+fn History.seek(edit self, strips: Strips, edit band: Band, above: GridRow, step: Size) -> Size {
   proved require band.is_open(strips)
     and band.scope.is_under(strips, above)
     and @is_of(strips, band)
@@ -161,7 +161,7 @@ fn History.seek(edit self, strips: Strips, edit band: Band, above: Row, step: Si
 fn replay(
   strips: Strips,
   edit band: Band,
-  above: Row,
+  above: GridRow,
   start: Front,
   end: Size,
   edit steps: List<Front>,
@@ -171,7 +171,7 @@ fn replay(
     and start.step <= end <= band.scope.end + margin
   claim band.extends(old band, strips) and are_steps(strips, band, steps, start.step, end)
 
-  var front = copy start, unused = Row.empty()
+  var front = copy start, unused = GridRow.empty()
   steps.clear()
   while front.step < end {
     decreases end - front.step
@@ -193,7 +193,7 @@ data Source { strip: Int, totals: Column }
 fn trace_back(
   strips: Strips,
   edit band: Band,
-  above: Row,
+  above: GridRow,
   edit history: History,
   last: Cell,
   edit path: List<Cell>,

@@ -13,7 +13,7 @@ import masks
 import ./chroma { Chroma }
 import ./costs { Costs, Vector, band_height, tile_height }
 import ./optimum { best, unreachable }
-import ./rows { Row }
+import ./rows { GridRow }
 import ./strips {
   Strips, ends_of, in_order, jump_is_skip, junctions_in_order, lanes, margin, max_width,
   skip_is_jump, strip_at, thin_width,
@@ -31,7 +31,7 @@ const falling_depth = max_top - 4000
 
 type Totals = [u32; lanes]
 
-// The bit of a `Row` that's above or below each lane's tile.
+// The bit of a `GridRow` that's above or below each lane's tile.
 type Edge { firsts: Totals, rises: [Vector; max_width - 1] }
 
 // Given what's below a step's tiles, returns what's above the next step's. Each lane's goes to the
@@ -42,8 +42,8 @@ inline fn Edge.pass_on<widest>(
   scope: ProofOnly<Scope>,
   strips: Strips,
   step: Size,
-  above: Row,
-  edit below: Row,
+  above: GridRow,
+  edit below: GridRow,
 ) -> Edge {
   proved require widest == strips.widest
     and scope.is_sound(strips)
@@ -65,7 +65,7 @@ inline fn Edge.pass_on<widest>(
   tops
 }
 
-inline fn Edge.shifted(self, widest: Int, above: Row, strip: Size) -> Edge {
+inline fn Edge.shifted(self, widest: Int, above: GridRow, strip: Size) -> Edge {
   proved require 1 <= widest <= max_width
   claim result.follows(self, widest, above, strip)
 
@@ -165,7 +165,7 @@ pub fn Band.open(
 
 // Where a sweep starts. It leaves out the strips before the band's first, and any path through
 // them.
-pub fn Band.start(self, strips: Strips, above: Row) -> Front {
+pub fn Band.start(self, strips: Strips, above: GridRow) -> Front {
   proved require @is_open(strips) and @scope.is_under(strips, above)
   claim result.step == @first_strip and @scope.has_front(strips, result)
 
@@ -182,13 +182,13 @@ pub fn Band.start(self, strips: Strips, above: Row) -> Front {
 }
 
 // Sweeps the whole band.
-pub fn Band.last_row(edit self, strips: Strips, above: Row) -> Row {
+pub fn Band.last_row(edit self, strips: Strips, above: GridRow) -> GridRow {
   proved require @is_open(strips) and @scope.is_under(strips, above) and @has_crossed(strips, 0)
   proved require @scope == Scope { top: @top, first: 0, end: strips.count(), cap: unreachable }
   claim @is_for(strips) and result.firsts.size == strips.count()
   claim result.is_at(strips, old @top + band_height - 1)
 
-  var front = @start(strips, above), below = Row.unreachable(strips)
+  var front = @start(strips, above), below = GridRow.unreachable(strips)
   front.sweep(strips, edit self, above, strips.count() + margin, edit below)
   below
 }
@@ -198,9 +198,9 @@ pub fn Front.sweep(
   edit self,
   strips: Strips,
   edit band: Band,
-  above: Row,
+  above: GridRow,
   end: Size,
-  edit below: Row,
+  edit below: GridRow,
 ) {
   proved require band.is_open(strips) and band.scope.is_under(strips, above)
   proved require @step <= end <= band.scope.end + margin
@@ -238,9 +238,9 @@ pub fn Front.advance(
   edit self,
   strips: Strips,
   band: Band,
-  above: Row,
+  above: GridRow,
   stop: Size,
-  edit below: Row,
+  edit below: GridRow,
 ) {
   proved require band.is_open(strips) and band.scope.is_under(strips, above)
   proved require band.scope.may_run(strips, self, stop, below)
@@ -259,9 +259,9 @@ fn Front.fill<widest>(
   scope: ProofOnly<Scope>,
   strips: Strips,
   costs: Costs,
-  above: Row,
+  above: GridRow,
   stop: Size,
-  edit below: Row,
+  edit below: GridRow,
 ) {
   proved require widest == strips.widest
     and scope.suits(strips, costs)
@@ -305,12 +305,12 @@ simd fn run_narrow<widest>(
   scope: ProofOnly<Scope>,
   strips: Strips,
   costs: Costs,
-  above: Row,
+  above: GridRow,
   start: Size,
   stop: Size,
   edit edge: Edge,
   edit narrow: Narrow,
-  edit below: Row,
+  edit below: GridRow,
 ) -> Size {
   require costs.sound_count() == strips.palette.size
   proved require widest == strips.widest

@@ -5,8 +5,8 @@ import ./plain
 // Sweeps a grid of one band, with a pause before the step `pause`, and returns its cost.
 fn cost_with_pause(grid: Grid, pause: Size) -> Int {
   strips = Strips.new(grid)
-  (above, end) = (Row.unreachable(strips), strips.count() + margin)
-  var band = Band.new(strips, grid.frames.size), below = Row.unreachable(strips)
+  (above, end) = (GridRow.unreachable(strips), strips.count() + margin)
+  var band = Band.new(strips, grid.frames.size), below = GridRow.unreachable(strips)
   band.open(grid.frames, grid.frames.size - band_height, strips, 0, strips.count())
   var front = band.start(strips, above)
   for stop in [min(pause, end), end] {
@@ -51,7 +51,7 @@ fn plain_row(grid: Grid, top: [Int]) -> List<Int> {
   above
 }
 
-fn totals_of(row: Row, strips: Strips) -> List<Int> {
+fn totals_of(row: GridRow, strips: Strips) -> List<Int> {
   frame: ProofOnly<Int> = proof_only(0)
   List.filled_by(strips.starts[strips.count()], column => Int(row.total(strips, frame, column)))
 }
@@ -60,7 +60,7 @@ fn totals_of(row: Row, strips: Strips) -> List<Int> {
 // last row with the plain rule's. Returns how many steps were wide.
 fn wide_steps_below(grid: Grid, tops: [Int]) -> Int {
   strips = Strips.new(grid)
-  var above = Row.unreachable(strips), below = Row.unreachable(strips), wide_steps = 0
+  var above = GridRow.unreachable(strips), below = GridRow.unreachable(strips), wide_steps = 0
   for strip, edit first in above.firsts { first = u32(tops[strip]) }
 
   var band = Band.new(strips, band_height)

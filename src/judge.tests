@@ -6,7 +6,7 @@ import ./score
 import ./silence
 import ./takes
 import ./timing { BarTime, Change, Span }
-import ./tunes { Note, Style }
+import ./tunes { Tone, Style }
 
 // Eight bars of four quarter notes, each of which differs from the one before. The notes stay
 // within C to F, so that a tritone away is always wrong.
@@ -588,26 +588,26 @@ fn open_strings(edit rng: random.Rng) -> List<Text> {
 }
 
 // At 120, each is held for two seconds or more, and a second or more of silence comes last.
-fn drawn_tuning(edit rng: random.Rng) -> List<Note> {
-  var tuning = List<Note>()
+fn drawn_tuning(edit rng: random.Rng) -> List<Tone> {
+  var tuning = List<Tone>()
   for _ in 0..=rng.below(4) {
     if rng.chance(0.6) {
-      tuning.push(Note { pitches: [], beats: F64(1 + rng.below(3)) })
+      tuning.push(Tone { pitches: [], beats: F64(1 + rng.below(3)) })
     }
 
-    tuning.push(Note { pitches: open_strings(edit rng), beats: F64(4 + rng.below(4)) })
+    tuning.push(Tone { pitches: open_strings(edit rng), beats: F64(4 + rng.below(4)) })
   }
 
-  tuning + [Note { pitches: [], beats: F64(2 + rng.below(3)) }]
+  tuning + [Tone { pitches: [], beats: F64(2 + rng.below(3)) }]
 }
 
 // Six bars that begin on any note. Up to two more come first, which sound just like tuning.
 fn drawn_piece(edit rng: random.Rng) -> Text {
   var bars = tunes.drawn(edit rng, 6, Style { repeats: 0.1 })
   if rng.chance(0.5) { return tunes.joined(bars) }
-  bars.insert(0, [Note { pitches: [], beats: 4.0 }])
+  bars.insert(0, [Tone { pitches: [], beats: 4.0 }])
   for _ in 0..=rng.below(2) {
-    bars.insert(0, [Note { pitches: open_strings(edit rng), beats: 4.0 }])
+    bars.insert(0, [Tone { pitches: open_strings(edit rng), beats: 4.0 }])
   }
 
   tunes.joined(bars)
@@ -735,7 +735,7 @@ fn note_count(tune: Str) -> Size { tunes.notes(tune).count(note => not note.pitc
 
 // Whether the end of the tuning, with one string for each pair, turns what's played into a longer
 // way through the part. That can't be told from a player who takes a repeat and pauses in it.
-fn passes_for_repeat(tuning: [Note], played: Text, ways: [Text]) -> Bool {
+fn passes_for_repeat(tuning: [Tone], played: Text, ways: [Text]) -> Bool {
   longer = ways.filter(way => note_count(way) > note_count(played)).map(way => pitches_in(way))
   var heard: List<Text> = [played]
   for held in reverse tuning.filter(note => not note.pitches.is_empty()) {

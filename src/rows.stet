@@ -5,9 +5,9 @@ import ./strips { Strips, ends_of, in_order }
 // Within a strip, totals never fall, and rise by at most one
 // cost. So `firsts` has each strip's first total, and `rises` what each further column adds, for as
 // many columns as the widest strip has.
-pub data Row { firsts: List<u32>, rises: List<u8> }
+pub data GridRow { firsts: List<u32>, rises: List<u8> }
 
-pub spec fn Row.has_strip(self, strips: Strips, frame: Int, strip: Int) -> Bool {
+pub spec fn GridRow.has_strip(self, strips: Strips, frame: Int, strip: Int) -> Bool {
   require 0 <= strip < strips.count()
 
   start = strips.starts[strip]
@@ -22,43 +22,43 @@ pub spec fn Row.has_strip(self, strips: Strips, frame: Int, strip: Int) -> Bool 
 }
 
 // The strips before `end` have the cheapest paths' totals in this frame.
-pub spec fn Row.is_right(self, strips: Strips, frame: Int, end: Int) -> Bool {
+pub spec fn GridRow.is_right(self, strips: Strips, frame: Int, end: Int) -> Bool {
   opaque
   end <= @firsts.size <= strips.count()
     and @rises.size == strips.count() * (strips.widest - 1)
     and every strip in 0..end { @has_strip(strips, frame, strip) }
 }
 
-pub spec fn Row.is_at(self, strips: Strips, frame: Int) -> Bool {
+pub spec fn GridRow.is_at(self, strips: Strips, frame: Int) -> Bool {
   @firsts.size <= strips.count() and @is_right(strips, frame, @firsts.size)
 }
 
-pub proof fn strip_of_row(row: Row, strips: Strips, frame: Int, end: Int, strip: Int) {
+pub proof fn strip_of_row(row: GridRow, strips: Strips, frame: Int, end: Int, strip: Int) {
   require row.is_right(strips, frame, end), 0 <= strip < min(end, strips.count())
   claim row.has_strip(strips, frame, strip)
   claim row.rises.size == strips.count() * (strips.widest - 1)
 }
 
 // One that has no room for any totals.
-pub fn Row.empty() -> Row { Row { firsts: [], rises: [] } }
+pub fn GridRow.empty() -> GridRow { GridRow { firsts: [], rises: [] } }
 
 // A row above the table.
-pub fn Row.unreachable(strips: Strips) -> Row {
+pub fn GridRow.unreachable(strips: Strips) -> GridRow {
   claim result.firsts.size == strips.count()
     and result.rises.size == strips.count() * (strips.widest - 1)
   claim (every first in result.firsts { first == unreachable })
     and every rise in result.rises { rise == 0 }
 
   rises = List.filled(strips.count() * (strips.widest - 1), u8(0))
-  Row { firsts: List.filled(strips.count(), unreachable), rises }
+  GridRow { firsts: List.filled(strips.count(), unreachable), rises }
 }
 
 // Whether this is the row of some frame, as far as this column.
-pub spec fn Row.reaches(self, strips: Strips, frame: Int, column: Int) -> Bool {
+pub spec fn GridRow.reaches(self, strips: Strips, frame: Int, column: Int) -> Bool {
   @is_at(strips, frame) and column < strips.starts[@firsts.size]
 }
 
-pub fn Row.total(self, strips: Strips, frame: ProofOnly<Int>, column: Size) -> u32 {
+pub fn GridRow.total(self, strips: Strips, frame: ProofOnly<Int>, column: Size) -> u32 {
   proved require @reaches(strips, frame, column) and 0 <= frame < strips.grid.frames.size
   claim result == best(strips.grid, frame, column)
 
@@ -73,7 +73,7 @@ pub fn Row.total(self, strips: Strips, frame: ProofOnly<Int>, column: Size) -> u
 }
 
 // Sets one strip's totals. Given those before it, the row is then right as far as the next.
-pub inline fn Row.set(edit self, widest: Int, strip: Size, first: u32, rises: [u16; 3]) {
+pub inline fn GridRow.set(edit self, widest: Int, strip: Size, first: u32, rises: [u16; 3]) {
   proved require widest == 2 or widest == 4
   claim @firsts == (old @firsts).with_item_at(strip, first) and @rises.size == old @rises.size
   claim every at in 0..strip * (widest - 1) { @rises.get(at) == (old @rises).get(at) }
@@ -114,7 +114,7 @@ spec fn far_count(changes: [u16], end: Int) -> Int {
 const no_change = 32_767
 const far = 65_535
 
-pub simd fn PackedRow.of(take row: Row) -> PackedRow {
+pub simd fn PackedRow.of(take row: GridRow) -> PackedRow {
   claim result.firsts == row.firsts and result.rises == row.rises
 
   var changes = List.filled(row.firsts.size, u16(far)), far_totals = List<u32>()
@@ -138,7 +138,7 @@ pub simd fn PackedRow.of(take row: Row) -> PackedRow {
 }
 
 // Returns the row of the first `count` strips.
-pub fn PackedRow.unpack(take self, count: Size) -> Row {
+pub fn PackedRow.unpack(take self, count: Size) -> GridRow {
   require count <= @changes.size
   claim result.firsts == @firsts[..count] and result.rises == @rises
 
@@ -155,5 +155,5 @@ pub fn PackedRow.unpack(take self, count: Size) -> Row {
     firsts[strip] = total
   }
 
-  Row { firsts, rises: @rises }
+  GridRow { firsts, rises: @rises }
 }

@@ -1,5 +1,5 @@
 // One player's part along the route, cut into the moments that a recording is compared with.
-part proofs/changes
+part proofs/edges
 
 import ./chroma { Chroma, PitchSet, has_class }
 import ./grid { Skip }
@@ -15,30 +15,30 @@ pub data ScoreMoment { visit: Size?, tick: Ticks, pitches: PitchSet }
 pub data Timeline { moments: List<ScoreMoment>, skips: List<Skip> }
 
 // A time within one bar during which the same pitch classes sound.
-data Stretch { start: Ticks, ticks: Ticks, pitches: PitchSet } where ticks > 0
+data Segment { start: Ticks, ticks: Ticks, pitches: PitchSet } where ticks > 0
 
 // A part's notes, cut at the bar lines. That takes a pass over the whole score, so all of a
 // player's takes share one. `rest_ticks` says how long they rest in each of the score's bars.
 pub type Voice {
   pub readonly part: Size,
   pub readonly rest_ticks: List<Int>,
-  stretches: List<List<Stretch>>,
+  segments: List<List<Segment>>,
 }
 
 pub fn Voice.new(score: Score, part: Size) -> Voice {
   claim result.part == part and result.is_of(score)
 
-  stretches = stretches_by_bar(score.bars, score.parts[part].notes)
-  Voice { part, rest_ticks: stretches.map(bar => rest_in(bar)), stretches }
+  segments = segments_by_bar(score.bars, score.parts[part].notes)
+  Voice { part, rest_ticks: segments.map(bar => rest_in(bar)), segments }
 }
 
 // It has the part's notes, and a bar's rest is the ticks in which none of them sounds.
 pub spec fn Voice.is_of(self, score: Score) -> Bool {
   player = score.parts.get(@part) else return false
-  @stretches.size == score.bars.size
+  @segments.size == score.bars.size
     and @rest_ticks.size == score.bars.size
     and every i, bar in score.bars {
-      are_stretches(@stretches[i], player.notes, bar, bar.end)
+      are_segments(@segments[i], player.notes, bar, bar.end)
         and @rest_ticks[i] == rest_between(player.notes, bar.start, bar.end)
     }
 }
@@ -104,7 +104,7 @@ pub fn Voice.along(self, score: Score, route: Route) -> Timeline {
     }
 
     visit_starts.push(moments.size)
-    add_moments(edit moments, index, @stretches[visit.bar])
+    add_moments(edit moments, index, @segments[visit.bar])
   }
 
   visit_starts.push(moments.size)
@@ -127,16 +127,16 @@ pub spec fn is_as_written(score: Score, route: Route, part: Size, moment: ScoreM
     and is_written(player.notes, bar.start + moment.tick, moment.pitches)
 }
 
-fn add_moments(edit moments: List<ScoreMoment>, visit: Size, stretches: [Stretch]) {
-  proved require stretches.size > 0
-  claim moments.size > old moments.size and extend(moments, old moments, visit, stretches)
+fn add_moments(edit moments: List<ScoreMoment>, visit: Size, segments: [Segment]) {
+  proved require segments.size > 0
+  claim moments.size > old moments.size and extend(moments, old moments, visit, segments)
 
-  for stretch in stretches {
+  for segment in segments {
     // Someone who practices alone may not count out a rest, so it's cheap to pass over.
-    step = if stretch.pitches == 0 { stretch.ticks } else { max_moment_ticks }
-    var tick: Int = stretch.start
-    while tick < stretch.start + stretch.ticks {
-      moments.push(ScoreMoment { visit, tick, pitches: stretch.pitches })
+    step = if segment.pitches == 0 { segment.ticks } else { max_moment_ticks }
+    var tick: Int = segment.start
+    while tick < segment.start + segment.ticks {
+      moments.push(ScoreMoment { visit, tick, pitches: segment.pitches })
       tick += step
     }
   }
@@ -147,32 +147,32 @@ pub fn Timeline.sounds(self) -> List<Chroma> {
 }
 
 // A note starts, with a `count` of 1, or ends, with -1.
-data Change { tick: Ticks, pitches: PitchSet, count: Int } where -1 <= count <= 1
+data Edge { tick: Ticks, pitches: PitchSet, count: Int } where -1 <= count <= 1
 
-fn changes_of(notes: [Note]) -> List<Change> {
-  claim are_changes(result, notes) and result.sorted((a, b) => a.tick < b.tick)
+fn edges_of(notes: [Note]) -> List<Edge> {
+  claim are_edges(result, notes) and result.sorted((a, b) => a.tick < b.tick)
 
-  var changes = List<Change>()
+  var edges = List<Edge>()
   for at, note in notes {
     invariant every class in 0..12 {
       every tick: Ticks {
-        level(changes, class, tick) == notes_with(notes[..at], class, tick)
+        level(edges, class, tick) == notes_with(notes[..at], class, tick)
       }
     }
 
-    changes.push(Change { tick: note.start, pitches: note.pitches, count: 1 })
-    changes.push(Change { tick: note.end, pitches: note.pitches, count: -1 })
+    edges.push(Edge { tick: note.start, pitches: note.pitches, count: 1 })
+    edges.push(Edge { tick: note.end, pitches: note.pitches, count: -1 })
   }
 
-  changes.sort_by_int(change => change.tick)
-  changes
+  edges.sort_by_int(edge => edge.tick)
+  edges
 }
 
-// The pitch classes that sound, as the score's time moves on. `next` is the first change that's
+// The pitch classes that sound, as the score's time moves on. `next` is the first edge that's
 // not in `counts` yet.
-type Sounding { changes: List<Change>, counts: [Int; 12] = [0; 12], next: Size = 0 }
-  claim @changes.sorted((a, b) => a.tick < b.tick) and @next <= @changes.size
-  claim every class in 0..12 { @counts[class] == net(@changes[..@next], class) }
+type Sounding { edges: List<Edge>, counts: [Int; 12] = [0; 12], next: Size = 0 }
+  claim @edges.sorted((a, b) => a.tick < b.tick) and @next <= @edges.size
+  claim every class in 0..12 { @counts[class] == net(@edges[..@next], class) }
 
 // Moves on to `now`. Returns what sounds then, and for how long, up to `end`.
 fn Sounding.move_to(
@@ -181,16 +181,16 @@ fn Sounding.move_to(
   now: Ticks,
   end: Ticks,
 ) -> (PitchSet, Ticks) {
-  proved require are_changes(@changes, notes) and @is_before(now) and now < end
-  claim @changes == old @changes and @is_before(now) and now < result.1 <= end
+  proved require are_edges(@edges, notes) and @is_before(now) and now < end
+  claim @edges == old @edges and @is_before(now) and now < result.1 <= end
   claim every tick in now..result.1 { is_written(notes, tick, result.0) }
 
-  while @changes.get(@next) is some(change) and change.tick <= now {
-    add_change(edit @counts, change)
+  while @edges.get(@next) is some(edge) and edge.tick <= now {
+    add_edge(edit @counts, edge)
     @next += 1
   }
 
-  until = min(@changes.get(@next)?.tick else end, end)
+  until = min(@edges.get(@next)?.tick else end, end)
   pitches = pitches_of(@counts)
   prove every tick in now..until { is_written(notes, tick, pitches) } by {
     counts_are_notes(self, notes, tick, pitches)
@@ -199,14 +199,14 @@ fn Sounding.move_to(
   (pitches, until)
 }
 
-inline fn add_change(edit counts: [Int; 12], change: Change) {
+inline fn add_edge(edit counts: [Int; 12], edge: Edge) {
   claim every class in 0..12 {
     counts[class]
-      == (old counts)[class] + if has_class(change.pitches, class) { change.count } else { 0 }
+      == (old counts)[class] + if has_class(edge.pitches, class) { edge.count } else { 0 }
   }
 
   for class in 0..12 {
-    if (change.pitches >> class) & 1 == 1 { counts[class] += change.count }
+    if (edge.pitches >> class) & 1 == 1 { counts[class] += edge.count }
   }
 }
 
@@ -228,33 +228,33 @@ pub spec fn is_written(notes: [Note], tick: Int, pitches: PitchSet) -> Bool {
   }
 }
 
-fn rest_in(stretches: [Stretch]) -> Int {
-  stretches.sum(each => if each.pitches == 0 { each.ticks } else { 0 })
+fn rest_in(segments: [Segment]) -> Int {
+  segments.sum(each => if each.pitches == 0 { each.ticks } else { 0 })
 }
 
 // The notes may overlap, and be in any order.
-fn stretches_by_bar(bars: [Bar], notes: [Note]) -> List<List<Stretch>> {
+fn segments_by_bar(bars: [Bar], notes: [Note]) -> List<List<Segment>> {
   proved require score.have_no_gaps(bars)
   claim result.size == bars.size
-    and every i, bar in bars { are_stretches(result[i], notes, bar, bar.end) }
+    and every i, bar in bars { are_segments(result[i], notes, bar, bar.end) }
 
-  var by_bar = List<List<Stretch>>(), sounding = Sounding { changes: changes_of(notes) }
+  var by_bar = List<List<Segment>>(), sounding = Sounding { edges: edges_of(notes) }
   for at, bar in bars {
     // What sounds hasn't moved past this bar's start.
-    invariant are_changes(sounding.changes, notes)
+    invariant are_edges(sounding.edges, notes)
       and sounding.is_before(if at == 0 { 0 } else { bars[at - 1].end })
 
-    var stretches = List<Stretch>(), now = bar.start
+    var segments = List<Segment>(), now = bar.start
     while now < bar.end {
-      invariant bar.start <= now <= bar.end and are_stretches(stretches, notes, bar, now)
+      invariant bar.start <= now <= bar.end and are_segments(segments, notes, bar, now)
 
       (pitches, until) = sounding.move_to(proof_only(notes), now, bar.end)
       proof rest_grows(notes, bar.start, now, until, pitches)
-      stretches.push(Stretch { start: now - bar.start, ticks: until - now, pitches })
+      segments.push(Segment { start: now - bar.start, ticks: until - now, pitches })
       now = until
     }
 
-    by_bar.push(stretches)
+    by_bar.push(segments)
   }
 
   by_bar

@@ -6,9 +6,9 @@ import /demo/performer { Played, Room }
 import ./chroma
 import ./score
 
-pub data Note { pitches: List<Text>, beats: F64 }
+pub data Tone { pitches: List<Text>, beats: F64 }
 
-pub fn notes(tune: Str) -> List<Note> {
+pub fn notes(tune: Str) -> List<Tone> {
   tune.words().filter(word => word != "|").map(word => {
     (chord, length) = word.cut(':')
     var pitches = List<Text>()
@@ -16,15 +16,15 @@ pub fn notes(tune: Str) -> List<Note> {
       for name in chord.split('+') { pitches.push(name) }
     }
 
-    Note { pitches, beats: (length else "1").to_float() else panic("a length is a number") }
+    Tone { pitches, beats: (length else "1").to_float() else panic("a length is a number") }
   })
 }
 
-fn Note.text(self) -> Text {
+fn Tone.text(self) -> Text {
   "{if @pitches.is_empty() { "r" } else { @pitches.join("+") }}:{@beats}"
 }
 
-pub fn text_of(tune: [Note]) -> Text { tune.map(note => note.text()).join(" ") }
+pub fn text_of(tune: [Tone]) -> Text { tune.map(note => note.text()).join(" ") }
 
 // How a tune is drawn. Each note may be a rest, or have the pitch before it, by these chances.
 pub data Style { lengths: List<F64> = [0.5, 1.0, 1.0, 2.0], rests: F64 = 0.0, repeats: F64 = 0.0 }
@@ -32,18 +32,18 @@ pub data Style { lengths: List<F64> = [0.5, 1.0, 1.0, 2.0], rests: F64 = 0.0, re
 pub const scale: List<Text> = ["C", "D", "E", "F", "G", "A", "B"]
 
 // Returns each bar's notes.
-pub fn drawn(edit rng: random.Rng, bar_count: Size, style: Style = Style {}) -> List<List<Note>> {
-  var bars = List.filled(bar_count, List<Note>()), degree = 0
+pub fn drawn(edit rng: random.Rng, bar_count: Size, style: Style = Style {}) -> List<List<Tone>> {
+  var bars = List.filled(bar_count, List<Tone>()), degree = 0
   for edit bar in bars {
     var left = 4.0
     while left > 0.0 {
       beats = min(style.lengths[rng.below(style.lengths.size)], left)
       left -= beats
       if rng.chance(style.rests) {
-        bar.push(Note { pitches: [], beats })
+        bar.push(Tone { pitches: [], beats })
       } else {
         if not rng.chance(style.repeats) { degree = (degree + 1 + rng.below(6)) % 7 }
-        bar.push(Note { pitches: [scale[degree]], beats })
+        bar.push(Tone { pitches: [scale[degree]], beats })
       }
     }
   }
@@ -51,7 +51,7 @@ pub fn drawn(edit rng: random.Rng, bar_count: Size, style: Style = Style {}) -> 
   bars
 }
 
-pub fn joined(bars: [List<Note>]) -> Text { bars.map(bar => text_of(bar)).join(" | ") }
+pub fn joined(bars: [List<Tone>]) -> Text { bars.map(bar => text_of(bar)).join(" | ") }
 
 fn beats_in(tune: Str) -> F64 { notes(tune).sum(note => note.beats) }
 

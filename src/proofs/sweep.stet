@@ -75,7 +75,7 @@ spec fn Scope.suits(self, strips: Strips, costs: Costs) -> Bool {
   @is_sound(strips) and costs.sound_count() == strips.palette.size and @has_costs(strips, costs)
 }
 
-pub spec fn Scope.is_under(self, strips: Strips, above: Row) -> Bool {
+pub spec fn Scope.is_under(self, strips: Strips, above: GridRow) -> Bool {
   above.is_at(strips, @top - 1) and @end <= above.firsts.size
 }
 
@@ -122,7 +122,7 @@ pub spec fn Scope.is_ready(self, strips: Strips, front: Front) -> Bool {
 }
 
 // As much of the band's last row as this step has reached is in `below`, unless that has no room.
-pub spec fn Scope.has_below(self, strips: Strips, step: Int, below: Row) -> Bool {
+pub spec fn Scope.has_below(self, strips: Strips, step: Int, below: GridRow) -> Bool {
   below.firsts.size == 0
     or (@first == 0
       and @end == strips.count()
@@ -435,7 +435,7 @@ proof fn quiet_is_ready(scope: Scope, strips: Strips, front: Front) {
 }
 
 // The lanes have moved down by one, and the last has this strip of the row.
-spec fn Edge.follows(self, before: Edge, widest: Int, above: Row, strip: Int) -> Bool {
+spec fn Edge.follows(self, before: Edge, widest: Int, above: GridRow, strip: Int) -> Bool {
   above.firsts.get(strip) == @firsts[margin]
     and (every lane in 0..margin { @firsts[lane] == before.firsts[lane + 1] })
     and every column in 0..max_width - 1 { @rises_follow(before, widest, above, strip, column) }
@@ -445,7 +445,7 @@ spec fn Edge.rises_follow(
   self,
   before: Edge,
   widest: Int,
-  above: Row,
+  above: GridRow,
   strip: Int,
   column: Int,
 ) -> Bool {
@@ -462,7 +462,7 @@ proof fn shift_is_right(
   strips: Strips,
   step: Int,
   bottoms: Edge,
-  above: Row,
+  above: GridRow,
   tops: Edge,
 ) {
   require scope.is_sound(strips),
@@ -532,7 +532,7 @@ spec fn Narrow.front(self, step: Size, tops: Edge) -> Front {
 }
 
 // The front's step is prepared, and the others before `stop` needn't be.
-pub spec fn Scope.may_run(self, strips: Strips, front: Front, stop: Int, below: Row) -> Bool {
+pub spec fn Scope.may_run(self, strips: Strips, front: Front, stop: Int, below: GridRow) -> Bool {
   @is_ready(strips, front)
     and front.can_advance()
     and front.step < stop <= @end + margin

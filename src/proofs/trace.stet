@@ -5,14 +5,14 @@ part of align
 spec fn are_kept(strips: Strips, rows: [PackedRow], first_top: Int) -> Bool {
   every index, packed in rows {
     packed.firsts.size == strips.count()
-      and Row { firsts: packed.firsts, rises: packed.rises }.is_at(
+      and GridRow { firsts: packed.firsts, rises: packed.rises }.is_at(
         strips,
         first_top + index * band_height - 1,
       )
   }
 }
 
-proof fn above_the_table(strips: Strips, row: Row, frame: Int) {
+proof fn above_the_table(strips: Strips, row: GridRow, frame: Int) {
   require frame < 0,
     row.firsts.size == strips.count(),
     row.rises.size == strips.count() * (strips.widest - 1)
@@ -25,7 +25,7 @@ proof fn whole_band(strips: Strips, top: Int) {
   claim Scope { top, first: 0, end: strips.count(), cap: unreachable }.is_sound(strips)
 }
 
-proof fn part_of_row(strips: Strips, whole: Row, row: Row, frame: Int) {
+proof fn part_of_row(strips: Strips, whole: GridRow, row: GridRow, frame: Int) {
   require whole.is_at(strips, frame),
     row.firsts.is_prefix_of(whole.firsts),
     row.rises == whole.rises
@@ -33,7 +33,7 @@ proof fn part_of_row(strips: Strips, whole: Row, row: Row, frame: Int) {
 }
 
 // Strips whose first totals in the row above are too high can be left out.
-proof fn strips_in_reach(strips: Strips, above: Row, scope: Scope) {
+proof fn strips_in_reach(strips: Strips, above: GridRow, scope: Scope) {
   require above.is_at(strips, scope.top - 1),
     0 <= scope.first < scope.end,
     scope.end == above.firsts.size
@@ -46,7 +46,7 @@ proof fn strips_in_reach(strips: Strips, above: Row, scope: Scope) {
   strips_are_dear(strips, above, scope.top - 1, scope.first, scope.cap)
 }
 
-proof fn strips_are_dear(strips: Strips, row: Row, frame: Int, end: Int, cap: Int) {
+proof fn strips_are_dear(strips: Strips, row: GridRow, frame: Int, end: Int, cap: Int) {
   require row.is_at(strips, frame),
     0 <= end <= row.firsts.size,
     every strip in 0..end { row.firsts[strip] >= cap }

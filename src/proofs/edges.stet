@@ -13,13 +13,13 @@ spec fn extend(
   moments: [ScoreMoment],
   before: [ScoreMoment],
   visit: Size,
-  stretches: [Stretch],
+  segments: [Segment],
 ) -> Bool {
   every i, moment in moments {
     if i < before.size {
       moment == before[i]
     } else {
-      moment.visit == visit and any each in stretches {
+      moment.visit == visit and any each in segments {
         each.start <= moment.tick < each.start + each.ticks and moment.pitches == each.pitches
       }
     }
@@ -31,43 +31,40 @@ spec fn notes_with(notes: [Note], class: Int, tick: Int) -> Int {
   notes.count(note => note.start <= tick < note.end and has_class(note.pitches, class))
 }
 
-// The same, from the changes up to this tick.
-spec fn level(changes: [Change], class: Int, tick: Int) -> Int {
-  changes.sum(change => if change.tick <= tick and has_class(change.pitches, class) {
-    change.count
+// The same, from the edges up to this tick.
+spec fn level(edges: [Edge], class: Int, tick: Int) -> Int {
+  edges.sum(edge => if edge.tick <= tick and has_class(edge.pitches, class) {
+    edge.count
   } else {
     0
   })
 }
 
-spec fn are_changes(changes: [Change], notes: [Note]) -> Bool {
+spec fn are_edges(edges: [Edge], notes: [Note]) -> Bool {
   opaque
   every class in 0..12 {
-    every tick: Ticks {
-      level(changes, class, tick) == notes_with(notes, class, tick)
-    }
+    every tick: Ticks { level(edges, class, tick) == notes_with(notes, class, tick) }
   }
 }
 
-spec fn net(changes: [Change], class: Int) -> Int {
-  changes.sum(change => if has_class(change.pitches, class) { change.count } else { 0 })
+spec fn net(edges: [Edge], class: Int) -> Int {
+  edges.sum(edge => if has_class(edge.pitches, class) { edge.count } else { 0 })
 }
 
 spec fn Sounding.is_before(self, tick: Int) -> Bool {
-  every i in 0..@next { @changes[i].tick <= tick }
+  every i in 0..@next { @edges[i].tick <= tick }
 }
 
 proof fn counts_are_notes(sounding: Sounding, notes: [Note], tick: Ticks, pitches: PitchSet) {
-  spec (changes, next) = (sounding.changes, sounding.next)
+  spec (edges, next) = (sounding.edges, sounding.next)
 
-  require are_changes(changes, notes),
-    every i, change in changes { (change.tick <= tick) == (i < next) }
+  require are_edges(edges, notes), every i, edge in edges { (edge.tick <= tick) == (i < next) }
   require every class in 0..12 { has_class(pitches, class) == (sounding.counts[class] > 0) }
 
   claim is_written(notes, tick, pitches)
 
   prove every class in 0..12 { sounding.counts[class] == notes_with(notes, class, tick) } by {
-    prove level(changes[..next], class, tick) == net(changes[..next], class)
+    prove level(edges[..next], class, tick) == net(edges[..next], class)
   }
 }
 
@@ -88,11 +85,11 @@ proof fn rest_grows(notes: [Note], start: Int, now: Int, until: Int, pitches: Pi
   }
 }
 
-spec fn are_stretches(stretches: [Stretch], notes: [Note], bar: Bar, end: Int) -> Bool {
-  stretches.sum(each => if each.pitches == 0 { Int(each.ticks) } else { 0 })
+spec fn are_segments(segments: [Segment], notes: [Note], bar: Bar, end: Int) -> Bool {
+  segments.sum(each => if each.pitches == 0 { Int(each.ticks) } else { 0 })
       == rest_between(notes, bar.start, end)
-    and (stretches.size > 0 or end == bar.start)
-    and every each in stretches {
+    and (segments.size > 0 or end == bar.start)
+    and every each in segments {
       bar.start + each.start + each.ticks <= end
         and every tick in each.start..each.start + each.ticks {
           is_written(notes, bar.start + tick, each.pitches)
