@@ -253,6 +253,6 @@ Only tested:
 
 The claims to read are on `judge.judge`, `shorten.align_grid`, `align.align`, `align.cheapest`,
 `Route.within`, `column.of_player`, `bar_drift.gain`, `passage_drift.passages`,
-`piece_drift.widest`, `cues.of_rows` and
+`piece_drift.widest`, `cues.of_visits` and
 main's `judge_take` and `run`.
 src/optimum.stet defines the cheapest alignment, and src/matching.stet a poor match.

@@ -6,7 +6,7 @@ import ./timeline { Voice }
 import ./timing
 import ./verdict { Judged, Verdict, unrecorded }
 
-// `judged` is what its recording gives alone, with a verdict for each row of its range.
+// `judged` is what its recording gives alone, with a verdict for each visit of its range.
 pub data Take { group: Group, judged: Judged }
   where judged.verdicts.size == group.range.end - group.range.start
 
@@ -15,32 +15,32 @@ pub spec fn are_numbered(takes: [Take]) -> Bool {
   every position, each in takes { each.judged.is_from(position) }
 }
 
-// What it says of this player in this row.
-spec fn Take.at(self, part: Int, row: Int) -> Verdict {
+// What it says of this player in this visit.
+spec fn Take.at(self, part: Int, visit: Int) -> Verdict {
   if @group.part != part { return :absent }
-  @judged.verdicts.get(row - @group.range.start) else :absent
+  @judged.verdicts.get(visit - @group.range.start) else :absent
 }
 
-// What these takes make of a row in which the player doesn't rest.
-spec fn outcome(takes: [Take], count: Int, part: Int, row: Int) -> Verdict {
+// What these takes make of a visit in which the player doesn't rest.
+spec fn outcome(takes: [Take], count: Int, part: Int, visit: Int) -> Verdict {
   claim result is not :rest
-  claim result is :absent or any each in takes { each.at(part, row) == result }
+  claim result is :absent or any each in takes { each.at(part, visit) == result }
 
   if count <= 0 or count > takes.size { return :absent }
-  (earlier, latest) = (outcome(takes, count - 1, part, row), takes[count - 1].at(part, row))
+  (earlier, latest) = (outcome(takes, count - 1, part, visit), takes[count - 1].at(part, visit))
   if latest is :absent | :rest { return earlier }
   if earlier is :timed(_) and latest is :held | :poor | :stop | :unclear { earlier } else { latest }
 }
 
-// Wherever the player has a tempo, one of their takes has that row in its range, and a tempo there.
-// It's the same one, unless it has been scaled.
+// Wherever the player has a tempo, one of their takes has that visit in its range, and a tempo
+// there. It's the same one, unless it has been scaled.
 pub spec fn has_own_tempos(player: Judged, part: Int, takes: [Take], is_scaled: Bool) -> Bool {
-  every row, verdict in player.verdicts {
+  every visit, verdict in player.verdicts {
     if verdict is :timed(bar) {
       any each in takes {
         each.group.part == part
-          and each.group.range.start <= row < each.group.range.end
-          and each.judged.verdicts.get(row - each.group.range.start) is some(:timed(own))
+          and each.group.range.start <= visit < each.group.range.end
+          and each.judged.verdicts.get(visit - each.group.range.start) is some(:timed(own))
           and (is_scaled or own.time == bar.time)
       }
     }
@@ -50,13 +50,13 @@ pub spec fn has_own_tempos(player: Judged, part: Int, takes: [Take], is_scaled: 
 // Wherever the player has a tempo, its source is a take of theirs that has just that timing, but
 // for any scaling. No later take has replaced it.
 pub spec fn points_to_takes(player: Judged, part: Int, takes: [Take], is_scaled: Bool) -> Bool {
-  every row, verdict in player.verdicts {
+  every visit, verdict in player.verdicts {
     if verdict is :timed(bar) {
       takes.get(bar.source) is some(source)
-        and source.at(part, row) is :timed(own)
+        and source.at(part, visit) is :timed(own)
         and (if is_scaled { timing.are_same_playing(own, bar) } else { own == bar })
         and every later in bar.source + 1..takes.size {
-          takes[later].at(part, row) is not :timed(_) | :skipped
+          takes[later].at(part, visit) is not :timed(_) | :skipped
         }
     }
   }
@@ -67,12 +67,12 @@ pub fn of_player(score: Score, route: Route, voice: Voice, takes: [Take]) -> Jud
   proved require voice.is_of(score) and are_numbered(takes)
   claim result.keeps_rests(score, route, voice.part)
 
-  // The latest take that has the row counts, but only `skipped` or a tempo replaces a tempo.
-  claim every row, verdict in result.verdicts {
-    verdict is :rest or verdict == outcome(takes, takes.size, voice.part, row)
+  // The latest take that has the visit counts, but only `skipped` or a tempo replaces a tempo.
+  claim every visit, verdict in result.verdicts {
+    verdict is :rest or verdict == outcome(takes, takes.size, voice.part, visit)
   }
 
-  // No tempo is made up, or moved from another row or another player.
+  // No tempo is made up, or moved from another visit or another player.
   claim has_own_tempos(result, voice.part, takes, false)
 
   // Nobody is sent to hear other playing than what their tempo came from.
@@ -84,8 +84,8 @@ pub fn of_player(score: Score, route: Route, voice: Voice, takes: [Take]) -> Jud
     column.cost += each.judged.cost
     column.frame_time = max(column.frame_time, each.judged.frame_time)
     for at, verdict in each.judged.verdicts {
-      row = each.group.range.start + at
-      if replaces(verdict, column.verdicts[row]) { column.verdicts[row] = verdict }
+      visit = each.group.range.start + at
+      if replaces(verdict, column.verdicts[visit]) { column.verdicts[visit] = verdict }
     }
   }
 

@@ -16,8 +16,10 @@ fn take_of(part: Size, start: Size, verdicts: [Verdict], cost: Int = 0, frame: u
   }
 }
 
-// A tempo from the take at this position. Its time shows that take, and its start shows its row.
-fn tempo_of(position: Size, row: Size = 0) -> Verdict { :timed(timed(position + 1, row, position)) }
+// A tempo from the take at this position. Its time shows that take, and its start shows its visit.
+fn tempo_of(position: Size, visit: Size = 0) -> Verdict {
+  :timed(timed(position + 1, visit, position))
+}
 
 // What the first bar says, after takes that say these of it.
 fn after(verdicts: [Verdict]) -> Verdict {
@@ -46,29 +48,29 @@ test "a player's cost is the sum of their own takes', and their frame is the lon
   expect judged.verdicts == [tempo_of(2), :absent, :absent, :absent, :rest, :absent]
 }
 
-type Row = Int where 0 <= it < 6
+type VisitPosition = Int where 0 <= it < 6
 type Word = Int where 0 <= it < 8
-data Drawn { is_own: Bool, ends: [Row; 2], words: [Word; 6] }
+data Drawn { is_own: Bool, ends: [VisitPosition; 2], words: [Word; 6] }
 
-test "a row has the last tempo since it was skipped, or else the last word" (drawn: List<Drawn>) {
+test "a visit has the last tempo since it was skipped, or else the last word" (drawn: List<Drawn>) {
   words = [Verdict.skipped, :unclear, :poor, :held, :stop, :absent]
   takes = List.filled_by(drawn.size, position => {
     Drawn { is_own, ends, words: chosen } = drawn[position]
     (start, end) = (min(ends[0], ends[1]), max(ends[0], ends[1]) + 1)
-    verdicts = List.filled_by(6, row => words.get(chosen[row]) else tempo_of(position, row))
+    verdicts = List.filled_by(6, visit => words.get(chosen[visit]) else tempo_of(position, visit))
     take_of(Int(not is_own), start, verdicts[start..end])
   })
 
   found = first_column(takes)
   var counts = List.filled(takes.size, 0)
-  for row in [0, 1, 2, 3, 5] {
+  for visit in [0, 1, 2, 3, 5] {
     said = takes
       .filter(each => each.group.part == 0)
-      .filter_map(each => each.judged.verdicts.get(row - each.group.range.start))
+      .filter_map(each => each.judged.verdicts.get(visit - each.group.range.start))
       .filter(verdict => verdict != :absent)
     since_skip = said[(said.find_last_where(verdict => verdict == :skipped) else 0)..]
     expected = since_skip.last_where(verdict => verdict is :timed(_)) else said.last() else :absent
-    expect found.verdicts[row] == expected
+    expect found.verdicts[visit] == expected
     if expected is :timed(bar) { counts[bar.source] += 1 }
   }
 

@@ -5,47 +5,50 @@ import ./verdict { Verdict }
 
 const micros_per_tenth = 100_000
 
-// The tempos of `rows` are all from the recording `source`, and were timed over this stretch of it.
-pub data Cue { rows: Range, source: Size, stretch: Stretch }
+// The tempos of `visits` are all from the recording `source`, and were timed over this stretch of
+// it.
+pub data Cue { visits: Range, source: Size, stretch: Stretch }
 
-// They have each row of `start..end` once, in order, and only part where the recording changes.
+// They have each visit of `start..end` once, in order, and only part where the recording changes.
 spec fn cover(cues: [Cue], start: Int, end: Int) -> Bool {
   if cues.size == 0 { return start == end }
-  cues[0].rows.start == start and cues[cues.size - 1].rows.end == end and every i in 1..cues.size {
-    cues[i - 1].rows.end == cues[i].rows.start and cues[i - 1].source != cues[i].source
-  }
+  cues[0].visits.start == start
+    and cues[cues.size - 1].visits.end == end
+    and every i in 1..cues.size {
+      cues[i - 1].visits.end == cues[i].visits.start and cues[i - 1].source != cues[i].source
+    }
 }
 
-// It has no row whose tempo is from another recording, and runs from where its first row's stretch
-// begins to where its last row's ends.
+// It has no visit whose tempo is from another recording, and runs from where its first visit's
+// stretch begins to where its last visit's ends.
 spec fn is_own_playing(cue: Cue, verdicts: [Verdict]) -> Bool {
-  (every row in cue.rows.start..cue.rows.end {
-    verdicts.get(row) is some(:timed(bar)) and bar.source == cue.source
+  (every visit in cue.visits.start..cue.visits.end {
+    verdicts.get(visit) is some(:timed(bar)) and bar.source == cue.source
   })
-    and verdicts.get(cue.rows.start) is some(:timed(first))
-    and verdicts.get(cue.rows.end - 1) is some(:timed(last))
+    and verdicts.get(cue.visits.start) is some(:timed(first))
+    and verdicts.get(cue.visits.end - 1) is some(:timed(last))
     and cue.stretch.start == first.span.changes.first()?.time
     and cue.stretch.end == last.span.changes.last()?.time
 }
 
-// One cue for all of a take's rows would run through any that a later take replaced, so each run
+// One cue for all of a take's visits would run through any that a later take replaced, so each run
 // has its own.
-pub fn of_rows(rows: Range, verdicts: [Verdict]) -> List<Cue> {
-  claim cover(result, rows.start, rows.end)
+pub fn of_visits(visits: Range, verdicts: [Verdict]) -> List<Cue> {
+  claim cover(result, visits.start, visits.end)
   claim every cue in result { is_own_playing(cue, verdicts) }
 
   var cues = List<Cue>()
-  for row in rows.start..rows.end {
-    invariant cover(cues, rows.start, row)
+  for visit in visits.start..visits.end {
+    invariant cover(cues, visits.start, visit)
     invariant every cue in cues { is_own_playing(cue, verdicts) }
 
-    :timed(bar) = verdicts[row] else panic("every row of a passage has a tempo")
+    :timed(bar) = verdicts[visit] else panic("every visit of a passage has a tempo")
     stretch = bar.span.stretch()
     if edit cues.last() is some(cue) and cue.source == bar.source {
-      cue.rows.end = row + 1
+      cue.visits.end = visit + 1
       cue.stretch.end = stretch.end
     } else {
-      cues.push(Cue { rows: Range { start: row, end: row + 1 }, source: bar.source, stretch })
+      cues.push(Cue { visits: Range { start: visit, end: visit + 1 }, source: bar.source, stretch })
     }
   }
 

@@ -12,15 +12,15 @@ test times_of {
   0, 10_000_000_000_000_000    => "from 0:00.0 to 166666666:40.0"
 }
 
-// Each digit is a row's recording. Row n is timed from 10 n to 10 n + 9, after 100 times that
+// Each digit is a visit's recording. Visit n is timed from 10 n to 10 n + 9, after 100 times that
 // digit.
 fn cues_of(digits: Str, start: Size, end: Size) -> Text {
-  verdicts = List.filled_by(digits.size, row => {
-    source = digits[row].to_digit(10) else return Verdict.rest
-    Verdict.timed(timed(9, 100 * source + 10 * row, source))
+  verdicts = List.filled_by(digits.size, visit => {
+    source = digits[visit].to_digit(10) else return Verdict.rest
+    Verdict.timed(timed(9, 100 * source + 10 * visit, source))
   })
 
-  of_rows(Range { start, end }, verdicts)
+  of_visits(Range { start, end }, verdicts)
     .map(cue => "{cue.source}: {cue.stretch.start}-{cue.stretch.end}")
     .join(", ")
 }

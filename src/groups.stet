@@ -19,28 +19,28 @@ pub fn check_complete(words: [Str]) {
 pub fn parse(score: Score, route: Route, words: [Str]) -> List<Group> {
   require words.size % words_per_group == 0
 
-  var rows = Map<Text, Size>()
-  for row, visit in route.visits { rows[visit.label(score)] = row }
+  var visits = Map<Text, Size>()
+  for at, visit in route.visits { visits[visit.label(score)] = at }
 
   words.chunks(words_per_group).map(group => {
     part = score.parts.find_where(each => each.name == group[0])
       else fail WrongGroup { message: "the score has no part {group[0]}" }
 
-    range = if group[1] == "all" { route.whole() } else { parse_range(group[1], rows) }
+    range = if group[1] == "all" { route.whole() } else { parse_range(group[1], visits) }
     Group { part, range, file_name: group[2] }
   })
 }
 
-// `rows` has the row of each label. No label has a dash.
-fn parse_range(bars: Str, rows: Map<Text, Size>) -> Range {
+// `visits` has the position of each label's visit. No label has a dash.
+fn parse_range(bars: Str, visits: Map<Text, Size>) -> Range {
   (first, rest) = bars.cut('-')
   last = rest else ""
   if first.is_empty() or last.is_empty() {
     fail WrongGroup { message: "expected `all` or FIRST-LAST in place of `{bars}`" }
   }
 
-  start = rows.get(first) else fail no_bar(first, bars)
-  end = (rows.get(last) else fail no_bar(last, bars)) + 1
+  start = visits.get(first) else fail no_bar(first, bars)
+  end = (visits.get(last) else fail no_bar(last, bars)) + 1
   if end <= start {
     fail WrongGroup { message: "the bars `{bars}` run backward" }
   }

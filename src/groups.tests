@@ -1,4 +1,4 @@
-// The rows are 1, 2, 3a, 1 again, 2 again, 3b and all.
+// The visits are 1, 2, 3a, 1 again, 2 again, 3b and all.
 const written = "parts a b c d\nbars 1-2 4\nbars 3a 4\nbars 3b 4\nbars all 4\nrepeat 1 3a ending 3a"
 
 // The groups that these words make, or what's wrong with them. Commas separate the words.

@@ -487,13 +487,13 @@ test "a page turn is a stop if it's noisy, or if the recorder was paused for it"
   expect outline_of(each(noisy, paused)) == "120 120 120 stop 120 120 120 120"
 }
 
-// The outline of a take of the rows `start..end`.
+// The outline of a take of the visits `start..end`.
 fn outline_of_take(written: Score, start: Size, end: Size, text: Str) -> Text {
   own = route.unfold(written).within(Range { start, end })
   outline(judge(written, own, Voice(written, 0), recording.parse(text), 0).verdicts)
 }
 
-// The rows are the bars 1, 2, 3, 4, 2 again, 3 again, 5, 6, 7 and 8.
+// The visits are the bars 1, 2, 3, 4, 2 again, 3 again, 5, 6, 7 and 8.
 fn take_in_repeat(start: Size, end: Size, bars: [Int]) -> Text {
   written = tune_score(1, "repeat 2 4 ending 4")
   outline_of_take(written, start, end, performer.record(written, 0, steady(bars), Room {}))
@@ -513,7 +513,7 @@ test take_in_repeat {
   2, 7, [2, 4]                => "120 absent absent absent 120"
   2, 6, [2]                   => "120 absent absent absent"
 
-  // These lack the row before those that are left out, or the last of them.
+  // These lack the visit before those that are left out, or the last of them.
   3, 8, [4, 5]                => "poor poor poor 120 120"
   0, 5, [0, 1, 2]             => "120 120 120 poor poor"
 }
@@ -810,9 +810,9 @@ fn expect_repeat_as_played(way: Repeated, rate: FrameRate, is_noisy: Bool) {
   heard = recording.parse(text)
   verdicts = judge_whole(written, heard).verdicts
   shows_skip = verdicts[1..ending].any(verdict => verdict is :timed(_))
-  for row, verdict in verdicts {
+  for visit, verdict in verdicts {
     if verdict == :rest { continue }
-    if not way.is_taken and ending <= row < end + ending - 1 {
+    if not way.is_taken and ending <= visit < end + ending - 1 {
       expect verdict == if shows_skip { Verdict.skipped } else { Verdict.unclear }
     } else if verdict == :poor {
       // Single frames of noise can count as wrong notes. Nothing else may have made it poor.
@@ -820,8 +820,9 @@ fn expect_repeat_as_played(way: Repeated, rate: FrameRate, is_noisy: Bool) {
         if silence.has_note(heard.frames, at) { heard.frames[at] } else { chroma.silence }
       })
 
-      expect is_noisy and judge_whole(written, Recording { ..heard, frames }).verdicts[row] != :poor
-    } else if way.pause > 0 and row == opening.size - 1 {
+      expect is_noisy
+        and judge_whole(written, Recording { ..heard, frames }).verdicts[visit] != :poor
+    } else if way.pause > 0 and visit == opening.size - 1 {
       expect verdict is :timed(_) | :held | :stop
     } else {
       expect verdict == :held

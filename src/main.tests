@@ -558,7 +558,7 @@ fn run_on(written: Str, recordings: [(Str, Text)], arguments: Str) -> CommandRes
   outcome
 }
 
-test "rows outside every take are left out, and so are their words" with scenarios {
+test "bars outside every take are left out, and so are their words" with scenarios {
   // The others only rest in bar 1.
   var written = "parts v1 v2 va vc\nbars 1-6 4\n{takes.part_lines("v1", 1, 6, 4)}"
   for part in ["v2", "va", "vc"] { written.add(takes.part_lines(part, 2, 6, 4)) }
@@ -946,7 +946,7 @@ test "a first ending has no second time to name" with scenarios {
 }
 
 test "each take's cost is the plain version's over its range" with scenarios {
-  // The rows are the bars 1, 2, 3, 4, 2 again, 3 again, 5 and 6.
+  // The visits are the bars 1, 2, 3, 4, 2 again, 3 again, 5 and 6.
   text = unison(6, 4, "repeat 2 4 ending 4")
   (written, played) = (score.parse(text), recorded(bars(2, 3) + bars(5, 5, "xxx#")))
   unfolded = route.unfold(written)
@@ -1000,8 +1000,8 @@ test "a take is named from the bar that has its upbeat, without `again`" with sc
     ("v1 all whole v1 '2 again-4' upbeat", "120 120 skipped poor 150 150"),
   )
   output = run_takes(unison(4, 4, "repeat 1 2"), recordings, arguments).stdout
-  rows = output.replace(" again", "").lines().filter(line => line.ends_with("absent"))
-  expect rows.map(row => row.words().list()[1]).join(" ") == column
+  lines = output.replace(" again", "").lines().filter(line => line.ends_with("absent"))
+  expect lines.map(line => line.words().list()[1]).join(" ") == column
 }
 
 const four_files = "v1.csv v2.csv va.csv vc.csv"

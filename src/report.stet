@@ -51,22 +51,22 @@ fn Findings.bar_table(self, shown: [Size], passages: [Passage]) -> Text {
   var ranks: List<Int?> = List.filled(@route.visits.size, none)
   for rank, passage in passages { ranks[passage.start..passage.end].fill(rank + 1) }
 
-  var rows: List<List<Text>> = [["bar"] + @score.parts.map(part => part.name) + ["apart"]]
+  var lines: List<List<Text>> = [["bar"] + @score.parts.map(part => part.name) + ["apart"]]
   for visit in shown {
-    var row: List<Text> = [@label(visit)]
+    var cells: List<Text> = [@label(visit)]
     for player in @players {
       verdict = player.verdicts[visit]
-      row.push(if verdict is :timed(bar) { bar.tempo().to_fixed(0) } else { "{verdict}" })
+      cells.push(if verdict is :timed(bar) { bar.tempo().to_fixed(0) } else { "{verdict}" })
     }
 
-    if bar_drift.widest(@players, visit) is some(apart) { row.push(seconds(apart)) }
-    if ranks[visit] is some(rank) { row.push("< {rank}") }
-    rows.push(row)
+    if bar_drift.widest(@players, visit) is some(apart) { cells.push(seconds(apart)) }
+    if ranks[visit] is some(rank) { cells.push("< {rank}") }
+    lines.push(cells)
   }
 
   scaling = if @is_same_pace { ", after bringing everyone to one basic tempo" } else { "" }
   "Tempo in beats a minute{scaling}\n"
-    + unicode.format_table(rows, [:left, :right, :right, :right, :right, :right])
+    + unicode.format_table(lines, [:left, :right, :right, :right, :right, :right])
     + "  apart: the time from the first player to finish the bar to the last\n"
     + if passages.is_empty() {
       ""
@@ -101,7 +101,7 @@ fn Findings.legend(self, shown: [Size]) -> Text {
 }
 
 fn Findings.player_table(self) -> Text {
-  var rows: List<List<Text>> = [
+  var lines: List<List<Text>> = [
     ["player", "median tempo", "timed bars", "poor bars", "alignment cost"],
   ]
   var warnings = ""
@@ -113,7 +113,7 @@ fn Findings.player_table(self) -> Text {
 
     median = sorted.quantiles(tempos, [0.5]).map(found => found[0].to_fixed(0)) else "none"
     poor_count = player.verdicts.count(verdict => verdict is :poor)
-    rows.push([@name(index), median, "{tempos.size}", "{poor_count}", "{player.cost}"])
+    lines.push([@name(index), median, "{tempos.size}", "{poor_count}", "{player.cost}"])
     if @takes.is_empty() and poor_count > tempos.size {
       warnings.add(
         "Little of {@name(index)}'s recording matches. Are the files in the order of the parts?\n"
@@ -121,11 +121,11 @@ fn Findings.player_table(self) -> Text {
     }
   }
 
-  unicode.format_table(rows, [:left, :right, :right, :right, :right]) + warnings
+  unicode.format_table(lines, [:left, :right, :right, :right, :right]) + warnings
 }
 
 fn Findings.take_table(self) -> Text {
-  var rows: List<List<Text>> = [
+  var lines: List<List<Text>> = [
     ["take", "player", "timed bars", "used", "poor bars", "alignment cost"],
   ]
   var warnings = ""
@@ -133,7 +133,7 @@ fn Findings.take_table(self) -> Text {
     (name, player) = (printf.replace_control_chars(each.group.file_name), @name(each.group.part))
     timed_count = each.judged.verdicts.count(verdict => verdict is :timed(_))
     poor_count = each.judged.verdicts.count(verdict => verdict is :poor)
-    rows.push([
+    lines.push([
       name,
       player,
       "{timed_count}",
@@ -146,7 +146,7 @@ fn Findings.take_table(self) -> Text {
     }
   }
 
-  unicode.format_table(rows, [:left, :left, :right, :right, :right, :right]) + warnings
+  unicode.format_table(lines, [:left, :left, :right, :right, :right, :right]) + warnings
 }
 
 fn Findings.agenda(self, passages: [Passage], max_passages: Size, with_cues: Bool) -> Text {
@@ -221,10 +221,10 @@ fn Findings.describe(self, passage: Passage) -> Text {
 }
 
 fn Findings.where_to_hear(self, passage: Passage) -> Text {
-  rows = Range { start: passage.start, end: passage.end }
+  visits = Range { start: passage.start, end: passage.end }
   var text = ""
   for player in [passage.ahead, passage.behind] {
-    for cue in cues.of_rows(rows, @players[player].verdicts) {
+    for cue in cues.of_visits(visits, @players[player].verdicts) {
       file_name = printf.replace_control_chars(@file_names[cue.source])
       text.add("   Hear {@name(player)} in {file_name} {cues.times(cue.stretch)}\n")
     }

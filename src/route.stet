@@ -1,10 +1,11 @@
 // The bars in the order they're played when every repeat is taken.
 import ./score { Bar, Repeat, Score }
 
-// `bar` is a position in the score's bars.
+// One time through a bar. The report's table has a line for each. `bar` is a position in the
+// score's bars.
 pub data Visit { bar: Size, is_second_time: Bool = false }
 
-// What the table calls its row.
+// What the table calls it.
 pub fn Visit.label(self, score: Score) -> Text {
   name = score.bars[@bar].name
   if @is_second_time { "{name} again" } else { name }
@@ -23,7 +24,7 @@ pub fn Detour.second_time(self) -> Size { @start + (@repeat.end - @repeat.ending
 
 pub data Route { visits: List<Visit>, detours: List<Detour> }
 
-// The visits `start..end` of a route, which are rows of the table.
+// The visits `start..end` of a route.
 pub data Range { start: Size, end: Size } where start < end
 
 pub fn Route.whole(self) -> Range { Range { start: 0, end: @visits.size } }
@@ -33,7 +34,7 @@ pub fn Route.within(self, range: Range) -> Route {
   require range.end <= @visits.size
   claim result.visits == @visits[range.start..range.end]
 
-  // A repeat can be skipped just if the range has all that's left out, and the row before.
+  // A repeat can be skipped just if the range has all that's left out, and the visit before.
   claim every own in result.detours {
     any detour in @detours { own.is_moved(detour, range) }
   }
