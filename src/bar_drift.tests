@@ -1,4 +1,4 @@
-import ./made_up { with_verdicts }
+import ./made_up { with_times, with_verdicts }
 import ./timing { Change }
 
 // Each pair is a beat, from 0, and when its pitch changed in tenths of a second.
@@ -39,6 +39,12 @@ test "--same-pace scales the time over the shared beats too" {
   // The slow one is brought to twice its pace, so its shared beats make a bar of 2.2 s.
   (quick, slow) = (bar_of([(0, 0), (2, 10)]), bar_of([(0, 0), (2, 22), (4, 60)]))
   expect gain_in(quick, Timing { ..slow, time: 3_000_000 }) == 200_000
+}
+
+test "a bar's gap is between its fastest and slowest players" {
+  players = [[2000, 0], [0, 0], [2300, 2000], [1900, 0]].map(bars => with_times(bars))
+  expect widest(players, 0) == 400_000
+  expect widest(players, 1) is none
 }
 
 type Tenths = Int where 1 <= it <= 12

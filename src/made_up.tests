@@ -19,6 +19,12 @@ pub fn with_verdicts(verdicts: [Verdict], frame_time: Time = 0) -> Judged {
   Judged { verdicts, cost: 0, frame_time }
 }
 
+// Each number is a bar's time in milliseconds, and 0 is a rest.
+pub fn with_times(bars: [Int], frame_time: Time = 0) -> Judged {
+  verdicts = bars.map(ms => if ms == 0 { Verdict.rest } else { Verdict.timed(timed(ms * 1000)) })
+  with_verdicts(verdicts, frame_time)
+}
+
 // Each bar is t for timed, a dash for skipped, or the first letter of its word.
 pub fn verdicts_of(letters: Str) -> List<Verdict> {
   letters.char_list().map(letter => match letter {

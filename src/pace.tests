@@ -1,15 +1,9 @@
-import ./made_up { timed, with_verdicts }
+import ./made_up { timed, with_times, with_verdicts }
 import ./passage_drift
 import ./recording
 
-// Each number is a bar's time in milliseconds, and 0 is a rest.
-fn player_of(bars: [Int]) -> Judged {
-  verdicts = bars.map(ms => if ms == 0 { Verdict.rest } else { Verdict.timed(timed(ms * 1000)) })
-  with_verdicts(verdicts)
-}
-
 fn equalized(times: [List<Int>]) -> List<List<Int>> {
-  equalize(times.map(bars => player_of(bars))).map(player => {
+  equalize(times.map(bars => with_times(bars))).map(player => {
     List.filled_by(player.verdicts.size, visit => ((player.time(visit) else 0) + 500) / 1000)
   })
 }
@@ -41,7 +35,7 @@ test "times that can't be scaled are refused" {
 }
 
 test "a player's frames are stretched along with their bars" {
-  players = [900_000, 1_100_000].map(micros => with_verdicts([:timed(timed(micros))], micros / 100))
+  players = [900, 1100].map(ms => with_times([ms], frame_time: 10 * ms))
 
   expect equalize(players).all(player => (player.frame_time - 10_000).abs() <= 1)
 }
@@ -90,7 +84,7 @@ test "two players who shape the piece alike don't drift, whatever the others do"
     }
   }
 
-  players = equalize(times.map(bars => player_of(bars)))
+  players = equalize(times.map(bars => with_times(bars)))
   expect passage_drift.passages([players[1], players[3]], 24).is_empty()
 }
 

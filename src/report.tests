@@ -1,7 +1,7 @@
 import random
 import /demo/performer { Played, Room }
 import ./judge
-import ./made_up { timed, verdicts_of, with_verdicts }
+import ./made_up { verdicts_of, with_times, with_verdicts }
 import ./recording
 import ./timeline { Voice }
 
@@ -103,11 +103,7 @@ test dispute {
 // The report on players whose bars take these many milliseconds, where 0 is a rest.
 fn report_on_times(times: [List<Int>], max_passages: Size) -> Text {
   written = score.parse("parts a b c d\nbars 1-{times[0].size} 4")
-  players = times.map(bars => {
-    verdicts = bars.map(ms => if ms == 0 { Verdict.rest } else { Verdict.timed(timed(ms * 1000)) })
-    with_verdicts(verdicts, 25_000)
-  })
-
+  players = times.map(bars => with_times(bars, frame_time: 25_000))
   unfolded = route.unfold(written)
   Findings { score: written, route: unfolded, players, is_same_pace: false }.report(max_passages)
 }
