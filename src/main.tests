@@ -1,6 +1,6 @@
 // These tests run the real main on a simulated machine.
 import random
-import server/scenarios { CommandResult, read_file, run_command, start_command, write_file }
+import server/scenarios { CommandResult, run_command, start_command, write_file }
 import /demo/performer { Played, Room }
 import /demo/quartet
 import ./chroma
@@ -9,6 +9,28 @@ import ./plain
 import ./silence
 import ./takes { bars, notes, pause, recorded, unison, unison_of, without_lines }
 import ./tunes
+
+pub const four_files = "v1.csv v2.csv va.csv vc.csv"
+
+// Gives four recordings those names.
+pub fn in_parts(played: [Text]) -> List<(Str, Text)> {
+  names = four_files.words().list()
+  List.filled_by(4, part => (names[part], played[part]))
+}
+
+// Runs `tempos score ARGUMENTS`, given the score's text, and each other file's name and text.
+pub fn run_tool(written: Str, files: [(Str, Text)], arguments: Str = four_files) -> CommandResult {
+  var outcome = CommandResult {}
+  on_machine(written, files, () => { outcome = run_command("score {arguments}") })
+  outcome
+}
+
+fn on_machine(written: Str, files: [(Str, Text)], scene: fn()) {
+  scenarios.run(main, autostart: false, files: [("score", written.bytes)], () => {
+    for (name, text) in files { write_file(name, text) }
+    scene()
+  })
+}
 
 // Three bars, of which the first is repeated. The cello rests in the second.
 fn short_score() -> Text {
@@ -24,20 +46,15 @@ fn short_score() -> Text {
 }
 
 // Each pair is a bar's position and its tempo.
-fn record(part: Size, bars: [(Int, Int)]) {
+fn record(part: Size, bars: [(Int, Int)]) -> Text {
   played = bars.map(((bar, tempo)) => Played { bar, tempo: F64(tempo) })
   room = Room { frames_per_second: 20.0, held_share: 1.0, echo_seconds: 0.01 }
-  write_file("{part}.csv", performer.record(score.parse(short_score()), part, played, room))
+  performer.record(score.parse(short_score()), part, played, room)
 }
 
-const all_files = "score 0.csv 1.csv 2.csv 3.csv"
-
-// Starts with four recordings in which everyone plays everything at 120.
-fn with_quartet(scene: fn()) {
-  scenarios.run(main, autostart: false, files: [("score", short_score().bytes)], () => {
-    for part in 0..4 { record(part, [(0, 120), (0, 120), (1, 120), (2, 120)]) }
-    scene()
-  })
+// Four recordings in which everyone plays everything at 120.
+fn steady_quartet() -> List<Text> {
+  List.filled_by(4, part => record(part, [(0, 120), (0, 120), (1, 120), (2, 120)]))
 }
 
 // The middle of each silence between two notes becomes one frame.
@@ -56,175 +73,156 @@ fn with_short_silences(frames: [chroma.Chroma]) -> List<chroma.Chroma> {
   short
 }
 
-// The plain version's cost for a player's file, as wide as its column.
-fn plain_cost(part: Size) -> Text {
+// The plain version's cost for a player's recording, as wide as its column.
+fn plain_cost(played: [Text], part: Size) -> Text {
   written = score.parse(short_score())
   line = Voice(written, part).along(written, route.unfold(written))
-  frames = recording.parse(read_file("{part}.csv") else "").frames
+  frames = recording.parse(played[part]).frames
   short = Grid { frames: with_short_silences(frames), moments: line.sounds(), skips: line.skips }
   "{plain.align(short).cost}".pad_start(14)
 }
 
 test "reports each player's tempo by bar, and what to discuss" with scenarios {
-  with_quartet(() => {
-    record(0, [(0, 120), (0, 120), (1, 150), (2, 150)])
-    record(2, [(0, 120), (1, 100), (2, 100)])
-    expected = """
-      Tempo in beats a minute
-      bar       v1   v2       va    vc   apart
-      1        120  120      120   120  0.00 s
-      1 again  120  120  skipped   120  0.00 s
-      2        150  120      100  rest  0.40 s  < 1
-      3        150  120      100   120  0.40 s  < 1
-        apart: the time from the first player to finish the bar to the last
-        <: they would drift apart here, and the worst passage is 1
-        rest: half of the bar or more is rest
-        skipped: the player didn't take the repeat
+  var played = steady_quartet()
+  played[0] = record(0, [(0, 120), (0, 120), (1, 150), (2, 150)])
+  played[2] = record(2, [(0, 120), (1, 100), (2, 100)])
+  expected = """
+    Tempo in beats a minute
+    bar       v1   v2       va    vc   apart
+    1        120  120      120   120  0.00 s
+    1 again  120  120  skipped   120  0.00 s
+    2        150  120      100  rest  0.40 s  < 1
+    3        150  120      100   120  0.40 s  < 1
+      apart: the time from the first player to finish the bar to the last
+      <: they would drift apart here, and the worst passage is 1
+      rest: half of the bar or more is rest
+      skipped: the player didn't take the repeat
 
-      player  median tempo  timed bars  poor bars  alignment cost
-      v1               135           4          0  {plain_cost(0)}
-      v2               120           4          0  {plain_cost(1)}
-      va               100           3          0  {plain_cost(2)}
-      vc               120           3          0  {plain_cost(3)}
+    player  median tempo  timed bars  poor bars  alignment cost
+    v1               135           4          0  {plain_cost(played, 0)}
+    v2               120           4          0  {plain_cost(played, 1)}
+    va               100           3          0  {plain_cost(played, 2)}
+    vc               120           3          0  {plain_cost(played, 3)}
 
-      Worth discussing
-      *  The repeat of bar 1 is taken by v1, v2, vc, and skipped by va.
-      1. In bars 2 to 3, v1 would get 0.80 s ahead of va.
-         Tempos: v1 150, v2 120, va 100
+    Worth discussing
+    *  The repeat of bar 1 is taken by v1, v2, vc, and skipped by va.
+    1. In bars 2 to 3, v1 would get 0.80 s ahead of va.
+       Tempos: v1 150, v2 120, va 100
 
-      """
-    expect run_command(all_files) == CommandResult { stdout: expected }
-  })
+    """
+  expect run_tool(short_score(), in_parts(played)) == CommandResult { stdout: expected }
+}
+
+fn demo_report(arguments: Str) -> Text {
+  files = quartet.recordings() + quartet.later_takes()
+  run_tool(quartet.minuet.utf8_lossy(), files.map(file => (file.0[..], file.1)), arguments).stdout
 }
 
 test "finds the habits of the demo's players" with scenarios {
-  scenarios.run(main, autostart: false, files: [("minuet", quartet.minuet)], () => {
-    for (name, text) in quartet.recordings() { write_file(name, text) }
-    output = run_command("minuet violin1 violin2 viola cello").stdout
-    expect output.contains("\n5            107      107   poor      106  0.03 s\n")
-    expect output.contains("\n9            126      107   rest      106  0.28 s  < 1\n")
-    expect output.contains("1 to 8a is taken by violin1, violin2, viola, and skipped by cello.")
-    expect output.contains("1. In bars 9 to 12, violin1 would get 1.07 s ahead of cello.")
-    expect output.contains("2. In bars 14 to 15, violin1 would get 0.53 s ahead of violin2.")
-    expect not output.contains("\n3. ")
-  })
+  output = demo_report("violin1 violin2 viola cello")
+  expect output.contains("\n5            107      107   poor      106  0.03 s\n")
+  expect output.contains("\n9            126      107   rest      106  0.28 s  < 1\n")
+  expect output.contains("1 to 8a is taken by violin1, violin2, viola, and skipped by cello.")
+  expect output.contains("1. In bars 9 to 12, violin1 would get 1.07 s ahead of cello.")
+  expect output.contains("2. In bars 14 to 15, violin1 would get 0.53 s ahead of violin2.")
+  expect not output.contains("\n3. ")
 }
 
 test "README.md's times to listen at are the demo's" with scenarios {
-  scenarios.run(main, autostart: false, files: [("minuet", quartet.minuet)], () => {
-    for (name, text) in quartet.recordings() { write_file(name, text) }
-    expected = """
-      1. In bars 9 to 12, violin1 would get 1.07 s ahead of cello.
-         Tempos: violin1 126, violin2 108, cello 106
-         Hear violin1 in violin1 from 0:27.6 to 0:33.4
-         Hear cello in cello from 0:14.6 to 0:21.4
-      2. In bars 14 to 15, violin1 would get 0.53 s ahead of violin2.
-         Tempos: violin1 107, violin2 93, viola 107, cello 107
-         Hear violin1 in violin1 from 0:35.0 to 0:38.4
-         Hear violin2 in violin2 from 0:36.0 to 0:39.9
+  expected = """
+    1. In bars 9 to 12, violin1 would get 1.07 s ahead of cello.
+       Tempos: violin1 126, violin2 108, cello 106
+       Hear violin1 in violin1 from 0:27.6 to 0:33.4
+       Hear cello in cello from 0:14.6 to 0:21.4
+    2. In bars 14 to 15, violin1 would get 0.53 s ahead of violin2.
+       Tempos: violin1 107, violin2 93, viola 107, cello 107
+       Hear violin1 in violin1 from 0:35.0 to 0:38.4
+       Hear violin2 in violin2 from 0:36.0 to 0:39.9
 
-      """
-    expect run_command("minuet violin1 violin2 viola cello --listen").stdout.ends_with(expected)
-  })
+    """
+  expect demo_report("violin1 violin2 viola cello --listen").ends_with(expected)
 }
 
 test "players who agree have nothing to discuss, even if they all skip the repeat" with scenarios {
-  with_quartet(() => {
-    together = "\nThe players stay together in the bars that could be compared.\n"
-    expect run_command(all_files).stdout.ends_with(together)
-    for part in 0..4 { record(part, [(0, 120), (1, 100), (2, 100)]) }
-    expect run_command(all_files).stdout.ends_with(together)
-  })
+  var played = steady_quartet()
+  together = "\nThe players stay together in the bars that could be compared.\n"
+  expect run_tool(short_score(), in_parts(played)).stdout.ends_with(together)
+  for part in 0..4 { played[part] = record(part, [(0, 120), (1, 100), (2, 100)]) }
+  expect run_tool(short_score(), in_parts(played)).stdout.ends_with(together)
 }
 
 test "recordings that don't match aren't said to agree, or to skip a repeat" with scenarios {
-  with_quartet(() => {
-    write_file("silent.csv", "0 0 0 0 0 0 0 0 0 0 0 0 0")
-    output = run_command("score 0.csv silent.csv silent.csv silent.csv").stdout
-    expect output.ends_with(
-      "\nNo bar has a tempo from two players, so there's nothing to compare.\n"
-    )
-  })
+  var played = steady_quartet()
+  played[1..].fill("0 0 0 0 0 0 0 0 0 0 0 0 0")
+  output = run_tool(short_score(), in_parts(played)).stdout
+  expect output.ends_with("\nNo bar has a tempo from two players, so there's nothing to compare.\n")
 }
 
 test "a pause in a recording's times doesn't hide a passage" with scenarios {
-  with_quartet(() => {
-    record(0, [(0, 120), (0, 120), (1, 150), (2, 150)])
-    write_file("0.csv", ((read_file("0.csv") else "").bytes) + "600{",0".repeat(12)}\n")
-    expect run_command(all_files).stdout.contains("In bars 2 to 3, v1 would get 0.40 s ahead")
-  })
+  var played = steady_quartet()
+  played[0] = record(0, [(0, 120), (0, 120), (1, 150), (2, 150)])
+  played[0].add("600{",0".repeat(12)}\n")
+  expect run_tool(short_score(), in_parts(played)).stdout
+    .contains("In bars 2 to 3, v1 would get 0.40 s ahead")
 }
 
 test "--passages says how many to describe" with scenarios {
-  with_quartet(() => {
-    record(0, [(0, 75), (0, 120), (1, 120), (2, 200)])
-    record(1, [(0, 75), (0, 120), (1, 120), (2, 120)])
-    expected = """
-      1. In bar 1, va would get 0.60 s ahead of v1.
-         Tempos: v1 75, v2 75, va 120, vc 120
-      The table marks 1 more passage.
+  var played = steady_quartet()
+  played[0] = record(0, [(0, 75), (0, 120), (1, 120), (2, 200)])
+  played[1] = record(1, [(0, 75), (0, 120), (1, 120), (2, 120)])
+  expected = """
+    1. In bar 1, va would get 0.60 s ahead of v1.
+       Tempos: v1 75, v2 75, va 120, vc 120
+    The table marks 1 more passage.
 
-      """
-    expect run_command("--passages 1 {all_files}").stdout.ends_with(expected)
-  })
+    """
+  expect run_tool(short_score(), in_parts(played), "--passages 1 {four_files}").stdout
+    .ends_with(expected)
 }
 
 test "--same-pace forgives a player who is only faster throughout" with scenarios {
-  with_quartet(() => {
-    record(3, [(0, 150), (0, 150), (1, 150), (2, 150)])
-    expect run_command(all_files).stdout.contains("vc would get 0.40 s ahead")
+  var played = steady_quartet()
+  played[3] = record(3, [(0, 150), (0, 150), (1, 150), (2, 150)])
+  expect run_tool(short_score(), in_parts(played)).stdout.contains("vc would get 0.40 s ahead")
 
-    output = run_command("--same-pace {all_files}").stdout
-    expect output.starts_with("Tempo in beats a minute, after bringing everyone to one basic tempo")
-    expect output.contains("\n2        126  126  126  rest  0.00 s\n")
-    expect output.contains("The players stay together")
-  })
+  output = run_tool(short_score(), in_parts(played), "--same-pace {four_files}").stdout
+  expect output.starts_with("Tempo in beats a minute, after bringing everyone to one basic tempo")
+  expect output.contains("\n2        126  126  126  rest  0.00 s\n")
+  expect output.contains("The players stay together")
 }
 
 test "recordings in the wrong order get a warning, and no tempos" with scenarios {
-  with_quartet(() => {
-    output = run_command("score 1.csv 0.csv 2.csv 3.csv").stdout
-    expect output.contains("Little of v1's recording matches.")
-    expect output.contains("Little of v2's recording matches.")
-    expect not output.contains("Little of va's")
-    expect output.count(" none ") == 2
-  })
+  played = steady_quartet()
+  output = run_tool(short_score(), in_parts(played), "v2.csv v1.csv va.csv vc.csv").stdout
+  expect output.contains("Little of v1's recording matches.")
+  expect output.contains("Little of v2's recording matches.")
+  expect not output.contains("Little of va's")
+  expect output.count(" none ") == 2
 }
 
 test "each kind of failure has its message and its exit code" with scenarios {
-  with_quartet(() => {
-    expect run_command("score 0.csv 1.csv 2.csv x")
-      == CommandResult { exit_code: 2, stderr: "tempos: x: no such file or folder\n" }
+  var played = steady_quartet()
+  expect run_tool(short_score(), in_parts(played), "v1.csv v2.csv va.csv x")
+    == CommandResult { exit_code: 2, stderr: "tempos: x: no such file or folder\n" }
 
-    too_few = run_command("score 0.csv")
-    expect too_few.exit_code == 2
-      and too_few.stderr.contains("expected a score and four recordings")
+  too_few = run_tool(short_score(), in_parts(played), "v1.csv")
+  expect too_few.exit_code == 2 and too_few.stderr.contains("expected a score and four recordings")
 
-    write_file("2.csv", "\n0,1\n")
-    expect run_command(all_files) == CommandResult {
-      exit_code: 1,
-      stderr: "tempos: 2.csv:2: expected a time and twelve strengths\n",
-    }
+  played[2] = "\n0,1\n"
+  expect run_tool(short_score(), in_parts(played)) == CommandResult {
+    exit_code: 1,
+    stderr: "tempos: va.csv:2: expected a time and twelve strengths\n",
+  }
 
-    write_file("score", "")
-    expect run_command(all_files)
-      == CommandResult { exit_code: 1, stderr: "tempos: score: there's no `parts` line\n" }
-  })
+  expect run_tool("", in_parts(played))
+    == CommandResult { exit_code: 1, stderr: "tempos: score: there's no `parts` line\n" }
 }
 
 test "a reader that goes away ends the tool with 141" with scenarios {
-  with_quartet(() => {
-    process = start_command(all_files)
+  on_machine(short_score(), in_parts(steady_quartet()), () => {
+    process = start_command("score {four_files}")
     process.close_output()
     expect process.wait_for_exit(1m) == 141
-  })
-}
-
-// Expects this report, given the texts of a score and its four recordings.
-fn expect_report(written: Str, recordings: [Text], expected: Str, options: Str = "") {
-  scenarios.run(main, autostart: false, files: [("score", written.bytes)], () => {
-    for part, text in recordings { write_file("{part}.csv", text) }
-    expect run_command("{all_files} {options}") == CommandResult { stdout: expected }
   })
 }
 
@@ -257,7 +255,7 @@ test "a bar that's mostly wrong chords is poor, and one that's mostly noise isn'
     The players stay together in the bars that could be compared.
 
     """
-  expect_report(unison(8, 4), recordings, expected)
+  expect run_tool(unison(8, 4), in_parts(recordings)) == CommandResult { stdout: expected }
 }
 
 test "a page turn, a note that's tried first and stops in two bars running are stops"
@@ -288,11 +286,10 @@ test "a page turn, a note that's tried first and stops in two bars running are s
     The players stay together in the bars that could be compared.
 
     """
-  expect_report(
+  expect run_tool(
     unison(8, 4),
-    [turn, tried, twice, bars(1, 8)].map(each => recorded(each)),
-    expected,
-  )
+    in_parts([turn, tried, twice, bars(1, 8)].map(each => recorded(each))),
+  ) == CommandResult { stdout: expected }
 }
 
 test "a breath, a broad bar and slow plucked notes keep their tempos" with scenarios {
@@ -324,11 +321,10 @@ test "a breath, a broad bar and slow plucked notes keep their tempos" with scena
        Tempos: v1 114, v2 112, va 120, vc 40
 
     """
-  expect_report(
+  expect run_tool(
     unison(8, 4),
-    [breath, broad, bars(1, 8), plucked].map(each => recorded(each)),
-    expected,
-  )
+    in_parts([breath, broad, bars(1, 8), plucked].map(each => recorded(each))),
+  ) == CommandResult { stdout: expected }
 }
 
 // Plays these ranges of bars at 60, if they have two beats each.
@@ -366,7 +362,8 @@ test "a player who goes back a bar inside a skipped repeat isn't said to take it
     *  The repeat of bars 1 to 4 is taken by v2, vc, and skipped by va.
 
     """
-  expect_report(unison(7, 2, "repeat 1 4"), [retries, repeats, skips, repeats], expected)
+  expect run_tool(unison(7, 2, "repeat 1 4"), in_parts([retries, repeats, skips, repeats]))
+    == CommandResult { stdout: expected }
 }
 
 test "a late start isn't a skipped repeat, and a drone isn't a taken one" with scenarios {
@@ -407,7 +404,7 @@ test "a late start isn't a skipped repeat, and a drone isn't a taken one" with s
     *  The repeat of bars 1 to 4 is taken by v1, and skipped by v2.
 
     """
-  expect_report(written, recordings, expected)
+  expect run_tool(written, in_parts(recordings)) == CommandResult { stdout: expected }
 }
 
 // The second violin is 3% faster than the others for twenty bars.
@@ -449,8 +446,10 @@ test "players who are 3% apart throughout would drift" with scenarios {
     *  Over the 20 bars that could be compared, v2 would get 1.20 s ahead of v1.
 
     """
-  expect_report(unison(20, 4), with_brisk_second(), expected)
-  expect_report(unison(20, 4), with_brisk_second(), expected, "--passages 0")
+  expect run_tool(unison(20, 4), in_parts(with_brisk_second()))
+    == CommandResult { stdout: expected }
+  expect run_tool(unison(20, 4), in_parts(with_brisk_second()), "{four_files} --passages 0")
+    == CommandResult { stdout: expected }
 }
 
 test "players who are 3% apart throughout stay together with --same-pace" with scenarios {
@@ -488,7 +487,8 @@ test "players who are 3% apart throughout stay together with --same-pace" with s
     The players stay together in the bars that could be compared.
 
     """
-  expect_report(unison(20, 4), with_brisk_second(), expected, "--same-pace")
+  expect run_tool(unison(20, 4), in_parts(with_brisk_second()), "{four_files} --same-pace")
+    == CommandResult { stdout: expected }
 }
 
 test "the widest drift is given after the repeats and before the passages" with scenarios {
@@ -536,26 +536,10 @@ test "the widest drift is given after the repeats and before the passages" with 
        Tempos: v1 120, v2 124, va 100, vc 120
 
     """
-  expect_report(
+  expect run_tool(
     unison(20, 4, "repeat 1 2"),
-    [steady, recorded(bars(1, 20), 97), drags, steady],
-    expected,
-  )
-}
-
-// Runs the tool on a score, with each recording written to its name.
-fn run_takes(written: Str, recordings: [(Str, Text)], arguments: Str) -> CommandResult {
-  run_on(written, recordings, "--takes {arguments}")
-}
-
-fn run_on(written: Str, recordings: [(Str, Text)], arguments: Str) -> CommandResult {
-  var outcome = CommandResult {}
-  scenarios.run(main, autostart: false, files: [("score", written.bytes)], () => {
-    for (name, text) in recordings { write_file(name, text) }
-    outcome = run_command("score {arguments}")
-  })
-
-  outcome
+    in_parts([steady, recorded(bars(1, 20), 97), drags, steady]),
+  ) == CommandResult { stdout: expected }
 }
 
 test "bars outside every take are left out, and so are their words" with scenarios {
@@ -578,7 +562,8 @@ test "bars outside every take are left out, and so are their words" with scenari
       absent: none of the player's takes has the bar
 
     """
-  expect run_takes(written, recordings, "v1 5-5 b vc 5-5 c v1 2-3 a").stdout.starts_with(expected)
+  expect run_tool(written, recordings, "--takes v1 5-5 b vc 5-5 c v1 2-3 a").stdout
+    .starts_with(expected)
 }
 
 test "a wrong group is named before any recording is read" with scenarios {
@@ -589,25 +574,29 @@ test "a wrong group is named before any recording is read" with scenarios {
     ("v1 all missing v2 1-9 missing", "in `1-9`, the table has no bar `9`"),
     ("v1 all missing v2 '1 again-2' missing", "the bars `1 again-2` run backward"),
   )
-  expect run_takes(unison(4, 4, "repeat 1 2"), [], arguments)
+  expect run_tool(unison(4, 4, "repeat 1 2"), [], "--takes {arguments}")
     == CommandResult { exit_code: 2, stderr: "tempos: {message}\n" }
 }
 
 test "a mistake in a file is reported for the earliest take that has one" with scenarios {
   good = recorded(bars(1, 4))
   recordings = [("good", good), ("late", recorded(pause(5000)) + "1\n"), ("early", "1\n")]
-  expect run_takes(unison(4, 4), recordings, "v1 all good vc 1-2 late v1 all early v2 all missing")
+  expect run_tool(
+    unison(4, 4),
+    recordings,
+    "--takes v1 all good vc 1-2 late v1 all early v2 all missing",
+  )
     == CommandResult {
       exit_code: 1,
       stderr: "tempos: late:5011: expected a time and twelve strengths\n",
     }
 
-  expect run_takes(unison(4, 4), recordings, "v1 all good vc 1-2 missing v1 all early")
+  expect run_tool(unison(4, 4), recordings, "--takes v1 all good vc 1-2 missing v1 all early")
     == CommandResult { exit_code: 2, stderr: "tempos: missing: no such file or folder\n" }
 }
 
 test "a file's name can't break the table of takes, or its warning" with scenarios {
-  output = run_takes(unison(4, 4), [("a\nb", recorded(""))], "v1 all 'a\nb'").stdout
+  output = run_tool(unison(4, 4), [("a\nb", recorded(""))], "--takes v1 all 'a\nb'").stdout
   expect output.contains("\na\u{fffd}b   v1 ")
     and output.contains("\nLittle of a\u{fffd}b matches.")
 }
@@ -646,7 +635,7 @@ test "takes of the same few bars are compared" with scenarios {
        Tempos: v1 120, v2 150, va 120, vc 120
 
     """
-  expect run_takes(written, recordings, arguments) == CommandResult { stdout: expected }
+  expect run_tool(written, recordings, "--takes {arguments}") == CommandResult { stdout: expected }
 }
 
 test "a later take replaces a tempo, but not with a poor bar" with scenarios {
@@ -692,7 +681,7 @@ test "a later take replaces a tempo, but not with a poor bar" with scenarios {
        Tempos: v1 150, v2 120
 
     """
-  expect run_takes(written, recordings, arguments) == CommandResult { stdout: expected }
+  expect run_tool(written, recordings, "--takes {arguments}") == CommandResult { stdout: expected }
 }
 
 test "a stop and a held bar don't replace a tempo, and a wrong take gets a warning" with scenarios {
@@ -738,7 +727,7 @@ test "a stop and a held bar don't replace a tempo, and a wrong take gets a warni
        Tempos: v1 100, v2 120
 
     """
-  expect run_takes(written, recordings, arguments) == CommandResult { stdout: expected }
+  expect run_tool(written, recordings, "--takes {arguments}") == CommandResult { stdout: expected }
 }
 
 test "a player may have several takes, or none, and rests either way" with scenarios {
@@ -784,7 +773,7 @@ test "a player may have several takes, or none, and rests either way" with scena
        Tempos: v1 50, v2 120
 
     """
-  expect run_takes(written, recordings, arguments) == CommandResult { stdout: expected }
+  expect run_tool(written, recordings, "--takes {arguments}") == CommandResult { stdout: expected }
 }
 
 test "a take that only leads out of a repeat doesn't skip it" with scenarios {
@@ -835,7 +824,7 @@ test "a take that only leads out of a repeat doesn't skip it" with scenarios {
        Tempos: v1 120, v2 120, vc 100
 
     """
-  expect run_takes(written, recordings, arguments) == CommandResult { stdout: expected }
+  expect run_tool(written, recordings, "--takes {arguments}") == CommandResult { stdout: expected }
 }
 
 test "a later take may skip a repeat, or take it" with scenarios {
@@ -885,7 +874,7 @@ test "a later take may skip a repeat, or take it" with scenarios {
     *  The repeat of bars 1 to 5 is taken by v2, and skipped by v1.
 
     """
-  expect run_takes(written, recordings, arguments) == CommandResult { stdout: expected }
+  expect run_tool(written, recordings, "--takes {arguments}") == CommandResult { stdout: expected }
 }
 
 test "--same-pace scales a player's takes together" with scenarios {
@@ -932,14 +921,14 @@ test "--same-pace scales a player's takes together" with scenarios {
        Tempos: v1 96, vc 120
 
     """
-  expect run_takes(written, recordings, arguments) == CommandResult { stdout: expected }
+  expect run_tool(written, recordings, "--takes {arguments}") == CommandResult { stdout: expected }
 }
 
 test "a first ending has no second time to name" with scenarios {
   written = unison_of("2314 0204 0415 2412 5402 4025", "repeat 1 4 ending 4")
   recordings = [("spoiled.csv", "0,1,2\n"), ("b.csv", recorded(notes("2314020404152412", 5)))]
   arguments = "v1 all spoiled.csv v2 '1-4 again' b.csv"
-  expect run_takes(written, recordings, arguments) == CommandResult {
+  expect run_tool(written, recordings, "--takes {arguments}") == CommandResult {
     exit_code: 2,
     stderr: "tempos: in `1-4 again`, the table has no bar `4 again`\n",
   }
@@ -953,7 +942,7 @@ test "each take's cost is the plain version's over its range" with scenarios {
   start = each(0..8)
   last = each(start..8)
   range = "{unfolded.visits[start].label(written)}-{unfolded.visits[last].label(written)}"
-  output = run_takes(text, [("a.csv", played)], "va '{range}' a.csv").stdout
+  output = run_tool(text, [("a.csv", played)], "--takes va '{range}' a.csv").stdout
 
   // A bar has sixteen moments, and there's a silent one at each end.
   var moments: List<chroma.Chroma> = [chroma.accepted(0)]
@@ -974,19 +963,11 @@ test "each take's cost is the plain version's over its range" with scenarios {
 }
 
 test "README.md's takes give what it shows" with scenarios {
-  scenarios.run(main, autostart: false, files: [("minuet", quartet.minuet)], () => {
-    for (name, text) in quartet.recordings() + quartet.later_takes() {
-      write_file("{name}.csv", text)
-    }
-
-    output = run_command(
-      "minuet --takes violin1 all violin1.csv cello 9-16 ending.csv violin1 11-16 calmer.csv"
-    ).stdout
-    expect output.contains("\n8b           109   absent  absent  absent\n")
-    expect output.contains("\n10           126   absent    rest     106  0.28 s  < 1\n")
-    expect output.contains("\n11           107   absent  absent     106  0.03 s\n")
-    expect output.contains("\nviolin1.csv  violin1          23    18          0           29769\n")
-  })
+  output = demo_report("--takes violin1 all violin1 cello 9-16 ending violin1 11-16 calmer")
+  expect output.contains("\n8b           109   absent  absent  absent\n")
+  expect output.contains("\n10           126   absent    rest     106  0.28 s  < 1\n")
+  expect output.contains("\n11           107   absent  absent     106  0.03 s\n")
+  expect output.contains("\nviolin1  violin1          23    18          0           29769\n")
 }
 
 test "a take is named from the bar that has its upbeat, without `again`" with scenarios {
@@ -999,16 +980,9 @@ test "a take is named from the bar that has its upbeat, without `again`" with sc
     ("v1 all whole v1 2-4 upbeat", "120 120 skipped skipped 150 150"),
     ("v1 all whole v1 '2 again-4' upbeat", "120 120 skipped poor 150 150"),
   )
-  output = run_takes(unison(4, 4, "repeat 1 2"), recordings, arguments).stdout
+  output = run_tool(unison(4, 4, "repeat 1 2"), recordings, "--takes {arguments}").stdout
   lines = output.replace(" again", "").lines().filter(line => line.ends_with("absent"))
   expect lines.map(line => line.words().list()[1]).join(" ") == column
-}
-
-const four_files = "v1.csv v2.csv va.csv vc.csv"
-
-fn in_parts(played: [Text]) -> List<(Str, Text)> {
-  names = four_files.words().list()
-  List.filled_by(4, part => (names[part], played[part]))
 }
 
 // `expected` is the report with --listen. Without it, only the lines that begin with Hear go.
@@ -1018,8 +992,8 @@ fn expect_with_and_without_cues(
   arguments: Str,
   expected: Str,
 ) {
-  expect run_on(written, recordings, "{arguments} --listen") == CommandResult { stdout: expected }
-  expect run_on(written, recordings, arguments)
+  expect run_tool(written, recordings, "{arguments} --listen") == CommandResult { stdout: expected }
+  expect run_tool(written, recordings, arguments)
     == CommandResult { stdout: without_lines(expected, ["   Hear "]) }
 }
 
@@ -1056,7 +1030,7 @@ test "--listen says where to hear who's ahead, and then who's behind" with scena
        Hear vc in vc.csv from 0:04.5 to 0:09.3
 
     """
-  expect_with_and_without_cues(written, in_parts(played), "{four_files}", expected)
+  expect_with_and_without_cues(written, in_parts(played), four_files, expected)
 }
 
 test "only a passage that's described gets times, and they allow for a repeat" with scenarios {
@@ -1140,7 +1114,7 @@ test "times are rounded outward, and the last bar's end at its last note" with s
        Hear v2 in v2.csv from 0:06.1 to 0:10.3
 
     """
-  expect_with_and_without_cues(written, in_parts(played), "{four_files}", expected)
+  expect_with_and_without_cues(written, in_parts(played), four_files, expected)
 }
 
 test "times leave out the bar line beside a poor bar" with scenarios {
@@ -1178,7 +1152,7 @@ test "times leave out the bar line beside a poor bar" with scenarios {
        Hear v2 in v2.csv from 0:04.5 to 0:08.7
 
     """
-  expect_with_and_without_cues(written, in_parts(played), "{four_files}", expected)
+  expect_with_and_without_cues(written, in_parts(played), four_files, expected)
 }
 
 test "--same-pace doesn't scale the times to listen at" with scenarios {
@@ -1308,12 +1282,12 @@ test "the lines about repeats and the whole piece get no times" with scenarios {
     *  Over the 14 bars that could be compared, v1 would get 1.12 s ahead of v2.
 
     """
-  expect_with_and_without_cues(written, in_parts(played), "{four_files}", expected)
+  expect_with_and_without_cues(written, in_parts(played), four_files, expected)
 }
 
 // The lines that --listen adds.
 fn cue_lines(written: Str, recordings: [(Str, Text)], arguments: Str) -> List<Text> {
-  output = run_on(written, recordings, "{arguments} --listen").stdout
+  output = run_tool(written, recordings, "{arguments} --listen").stdout
   output.lines().filter_map(line => line.strip_prefix("   Hear ").map(rest => "{rest}"))
 }
 
@@ -1460,7 +1434,8 @@ test "players who share a fermata and a ritardando stay together" with scenarios
     The players stay together in the bars that could be compared.
 
     """
-  expect_report(written, List.filled(3, upper_played) + [cello_played], expected)
+  expect run_tool(written, in_parts(List.filled(3, upper_played) + [cello_played]))
+    == CommandResult { stdout: expected }
 }
 
 test "a bar that isn't compared ends a passage, and isn't counted over the whole piece"
@@ -1535,7 +1510,7 @@ test "players who change pitch together never drift, however they bend the time"
     played.push(tunes.played(tunes.text_of(bent), 10, 50))
   }
 
-  output = run_on(tunes.quartet(parts), in_parts(played), four_files).stdout
+  output = run_tool(tunes.quartet(parts), in_parts(played)).stdout
   expect output.ends_with("\nThe players stay together in the bars that could be compared.\n")
   expect output.count(" s\n") == output.count(" 0.00 s\n")
 }
@@ -1543,7 +1518,8 @@ test "players who change pitch together never drift, however they bend the time"
 test "players whose changes of pitch never meet aren't said to stay together" with scenarios {
   (upper, cello) = ("C:2 D:2 | E:4", "r G:2 A | A:4")
   recordings = [("v1", tunes.played(upper)), ("vc", tunes.played(cello))]
-  output = run_takes(tunes.quartet([upper, upper, upper, cello]), recordings, "v1 all v1 vc all vc")
+  output =
+    run_tool(tunes.quartet([upper, upper, upper, cello]), recordings, "--takes v1 all v1 vc all vc")
   expect output.stdout.contains("\n1     120  absent  absent   120\n")
   expect output.stdout.ends_with(
     "\nNo two players share enough changes of pitch in a bar, so there's nothing to compare.\n"
@@ -1573,7 +1549,10 @@ test "tuning before the piece is taken for silence" with scenarios {
     The players stay together in the bars that could be compared.
 
     """
-  expect_report(tunes.in_unison(tune), tunings.map(each => tunes.played("{each} {tune}")), expected)
+  expect run_tool(
+    tunes.in_unison(tune),
+    in_parts(tunings.map(each => tunes.played("{each} {tune}"))),
+  ) == CommandResult { stdout: expected }
 }
 
 test "a part that's written to begin like tuning keeps its bars" with scenarios {
@@ -1605,7 +1584,10 @@ test "a part that's written to begin like tuning keeps its bars" with scenarios 
        Tempos: v1 120, v2 100, va 100, vc 100
 
     """
-  expect_report(tunes.in_unison(tune), [5, 6, 6, 6].map(each => tunes.played(tune, each)), expected)
+  expect run_tool(
+    tunes.in_unison(tune),
+    in_parts([5, 6, 6, 6].map(each => tunes.played(tune, each))),
+  ) == CommandResult { stdout: expected }
 }
 
 // At 60, the first violin plays `once` and then the ending. The others play `twice` two times
@@ -1648,7 +1630,8 @@ test "in staccato, a repeat may be skipped or taken" with scenarios {
     *  The repeat of bars 1 to 4 is taken by v2, va, vc, and skipped by v1.
 
     """
-  expect_report(written, skipping_and_taking("{opening} D:2", "{opening} D:2", ending), expected)
+  expect run_tool(written, in_parts(skipping_and_taking("{opening} D:2", "{opening} D:2", ending)))
+    == CommandResult { stdout: expected }
 }
 
 test "a repeat is skipped by a player who lets go of its last note early" with scenarios {
@@ -1679,7 +1662,7 @@ test "a repeat is skipped by a player who lets go of its last note early" with s
 
     """
   recordings = skipping_and_taking("{opening} D:0.5 r:1.5", "{opening} D:2", ending)
-  expect_report(written, recordings, expected)
+  expect run_tool(written, in_parts(recordings)) == CommandResult { stdout: expected }
 }
 
 test "a wrong note doesn't give the bar before it a false tempo" with scenarios {
@@ -1708,7 +1691,8 @@ test "a wrong note doesn't give the bar before it a false tempo" with scenarios 
     The players stay together in the bars that could be compared.
 
     """
-  expect_report(tunes.in_unison("{opening} | D:2 A:2 | {ending}"), recordings, expected)
+  expect run_tool(tunes.in_unison("{opening} | D:2 A:2 | {ending}"), in_parts(recordings))
+    == CommandResult { stdout: expected }
 }
 
 test "a double stop after a rest begins where its new note does" with scenarios {
@@ -1735,7 +1719,8 @@ test "a double stop after a rest begins where its new note does" with scenarios 
     The players stay together in the bars that could be compared.
 
     """
-  expect_report(tunes.in_unison("{opening} | D+B {ending}"), recordings, expected)
+  expect run_tool(tunes.in_unison("{opening} | D+B {ending}"), in_parts(recordings))
+    == CommandResult { stdout: expected }
 }
 
 // Two parts in G major. The bass line's first seven bars are all long open strings.
@@ -1781,7 +1766,10 @@ test "a bass line keeps its opening if the repeat is skipped" with scenarios {
     *  The repeat of bars 1 to 4 is taken by v1, v2, va, and skipped by vc.
 
     """
-  expect_report(written, [taken, taken, taken, bass_line].map(each => tunes.played(each)), expected)
+  expect run_tool(
+    written,
+    in_parts([taken, taken, taken, bass_line].map(each => tunes.played(each))),
+  ) == CommandResult { stdout: expected }
 }
 
 test "repeated open strings keep their bars if a first ending is skipped" with scenarios {
@@ -1872,7 +1860,8 @@ test "tuning before a bass line is silence, whether the repeat is taken or skipp
     *  The repeat of bars 1 to 4 is taken by v1, va, and skipped by v2, vc.
 
     """
-  expect_report(written, played.map(each => tunes.played(each)), expected)
+  expect run_tool(written, in_parts(played.map(each => tunes.played(each))))
+    == CommandResult { stdout: expected }
 }
 
 test "a bass line keeps its opening whichever of two repeats are skipped" with scenarios {
@@ -1916,7 +1905,8 @@ test "a bass line keeps its opening whichever of two repeats are skipped" with s
     *  The repeat of bars 4 to 6 is taken by v1, v2, and skipped by va, vc.
 
     """
-  expect_report(written, played.map(each => tunes.played(each)), expected)
+  expect run_tool(written, in_parts(played.map(each => tunes.played(each))))
+    == CommandResult { stdout: expected }
 }
 
 test "a take that only leads out of a repeat keeps its open strings" with scenarios {
@@ -1958,7 +1948,7 @@ test "a take that only leads out of a repeat keeps its open strings" with scenar
     The players stay together in the bars that could be compared.
 
     """
-  expect run_takes(written, recordings, "v1 all v1.csv vc 3-9 vc.csv")
+  expect run_tool(written, recordings, "--takes v1 all v1.csv vc 3-9 vc.csv")
     == CommandResult { stdout: expected }
 }
 
@@ -2010,7 +2000,7 @@ test "a retake from bar 2 keeps its open strings if it skips the repeat" with sc
        Tempos: v1 120, vc 100
 
     """
-  expect run_takes(written, recordings, "v1 all v1.csv vc all mon.csv vc 2-10 tue.csv")
+  expect run_tool(written, recordings, "--takes v1 all v1.csv vc all mon.csv vc 2-10 tue.csv")
     == CommandResult { stdout: expected }
 }
 
@@ -2082,7 +2072,8 @@ test "a score may have an upbeat, endings and a new meter, and a recording a hea
     The table marks 1 more passage.
 
     """
-  expect_report(written, played, expected, "--passages 0")
+  expect run_tool(written, in_parts(played), "{four_files} --passages 0")
+    == CommandResult { stdout: expected }
 }
 
 test "a take whose middle was redone is heard before and after the newer one" with scenarios {
@@ -2149,7 +2140,8 @@ test "two tempos in a bar aren't compared if their changes of pitch never meet" 
     No two players share enough changes of pitch in a bar, so there's nothing to compare.
 
     """
-  expect_report(tunes.quartet(parts), parts.map(part => tunes.played(part)), expected)
+  expect run_tool(tunes.quartet(parts), in_parts(parts.map(part => tunes.played(part))))
+    == CommandResult { stdout: expected }
 }
 
 test "if three recordings are out of order, there's nothing to compare" with scenarios {
@@ -2181,7 +2173,7 @@ test "if three recordings are out of order, there's nothing to compare" with sce
 
     """
   played = in_parts(parts.map(part => tunes.played(part)))
-  expect run_on(tunes.quartet(parts), played, "v1.csv va.csv vc.csv v2.csv")
+  expect run_tool(tunes.quartet(parts), played, "v1.csv va.csv vc.csv v2.csv")
     == CommandResult { stdout: expected }
 }
 
@@ -2213,7 +2205,8 @@ test "tuning that has just a skipped repeat's pitches reads as taking it" with s
 
     """
   written = tunes.quartet([upper, upper, upper, bass], "repeat 1 2")
-  expect_report(written, played.map(each => tunes.played(each)), expected)
+  expect run_tool(written, in_parts(played.map(each => tunes.played(each))))
+    == CommandResult { stdout: expected }
 }
 
 test "an opening with rests keeps its bars after tuning with over 32 silences" with scenarios {
@@ -2240,25 +2233,22 @@ test "an opening with rests keeps its bars after tuning with over 32 silences" w
 
     """
   written = tunes.quartet([upper, upper, upper, bass])
-  expect_report(written, played.map(each => tunes.played(each)), expected)
+  expect run_tool(written, in_parts(played.map(each => tunes.played(each))))
+    == CommandResult { stdout: expected }
 }
 
 test "a time that doesn't rise, or a repeat that overlaps, is named with its line" with scenarios {
   tune = "C D E F | G A B C | D E F G"
   good = tunes.played("C D E F | G A B C | {tune}")
   doubled = (good.lines()[..11] + good.lines()[10..]).join("\n")
-  expect run_on(
-    tunes.in_unison(tune, "repeat 1 2"),
-    in_parts([good, good, doubled, good]),
-    four_files,
-  )
+  expect run_tool(tunes.in_unison(tune, "repeat 1 2"), in_parts([good, good, doubled, good]))
     == CommandResult {
       exit_code: 1,
       stderr: "tempos: va.csv:12: the time 1 isn't after the one before\n",
     }
 
   overlapping = tunes.in_unison(tune, "repeat 1 2\nrepeat 2 3")
-  expect run_on(overlapping, in_parts(List.filled(4, good)), four_files) == CommandResult {
+  expect run_tool(overlapping, in_parts(List.filled(4, good))) == CommandResult {
     exit_code: 1,
     stderr: "tempos: score:4: a repeat has to begin after the end of the one before\n",
   }
