@@ -26,13 +26,16 @@ fn steady(bars: [Int]) -> List<Played> { bars.map(bar => Played { bar, tempo: 12
 
 const all_bars = [0, 1, 2, 3, 4, 5, 6, 7]
 
-fn judge_whole(written: Score, take heard: Recording) -> Judged {
-  judge(written, route.unfold(written), Voice(written, 0), heard, 0)
+// Judges the first part's take of the visits `start..end`, which are the whole piece by default.
+fn judge_take(written: Score, take heard: Recording, start: Size = 0, end: Size? = none) -> Judged {
+  whole = route.unfold(written)
+  own = whole.within(Range { start, end: end else whole.visits.size })
+  judge(written, own, Voice(written, 0), heard, 0)
 }
 
 fn judge_playing(written: Score, bars: [Played], room: Room = Room {}) -> List<Verdict> {
   heard = recording.parse(performer.record(written, 0, bars, room))
-  judge_whole(written, heard).verdicts
+  judge_take(written, heard).verdicts
 }
 
 // A word for each bar, in which a tempo is rounded to the nearest 10.
@@ -137,7 +140,7 @@ test "a page turn is a stop, and a change of tempo isn't" {
 test "a recording of silence, or of one frame, gets no tempo" {
   written = tune_score(1)
   text = each(performer.record(written, 1, steady(all_bars), Room {}), "0 1 0 0 0 0 0 0 0 0 0 0 0")
-  judged = judge_whole(written, recording.parse(text))
+  judged = judge_take(written, recording.parse(text))
   expect judged.verdicts == List.filled(8, Verdict.poor)
 }
 
@@ -281,7 +284,7 @@ test "a player who holds notes through their short rests gets every tempo" {
   room = Room { seed, frames_per_second: each(20.0, 50.0) }
   heard = recording.parse(performer.record(rhythm_score(seed, 0.0, 0.0), 0, steady(all_bars), room))
   written = rhythm_score(seed, 0.0, 0.0, written_share)
-  for verdict in judge_whole(written, heard).verdicts {
+  for verdict in judge_take(written, heard).verdicts {
     expect verdict is :timed(own) and is_120(own.time)
   }
 }
@@ -347,7 +350,7 @@ fn judge_smudged(smudge: Smudge, percent: Int) -> List<Verdict> {
   room = Room { seed: smudge.seed, held_share: 1.0, echo_seconds: 0.01 }
   text = performer.record(tune_score(smudge.seed, played, [smudge.bar]), 0, steady(all_bars), room)
   rewritten = tune_score(smudge.seed, written, [smudge.bar])
-  judge_whole(rewritten, recording.parse(text)).verdicts
+  judge_take(rewritten, recording.parse(text)).verdicts
 }
 
 type Most = Int where 60 <= it <= 85
@@ -387,7 +390,7 @@ test "good playing keeps its tempos in a noisy or an echoing room" {
 // The outline of a clean recording of the first eight bars of the melody in takes.tests.
 fn outline_of(text: Str) -> Text {
   written = score.parse(takes.unison(8, 4))
-  outline(judge_whole(written, recording.parse(text)).verdicts)
+  outline(judge_take(written, recording.parse(text)).verdicts)
 }
 
 // The outline when each of bar 4's notes has this shape, of ten frames.
@@ -424,7 +427,7 @@ fn judge_delayed(
   }
 
   heard = recording.parse(performer.record(score.parse(text), 0, [Played { bar: 0, tempo }], room))
-  judge_whole(written, heard).verdicts
+  judge_take(written, heard).verdicts
 }
 
 type NotePosition = Int where 0 <= it < 31
@@ -487,16 +490,11 @@ test "a page turn is a stop if it's noisy, or if the recorder was paused for it"
   expect outline_of(each(noisy, paused)) == "120 120 120 stop 120 120 120 120"
 }
 
-// The outline of a take of the visits `start..end`.
-fn outline_of_take(written: Score, start: Size, end: Size, text: Str) -> Text {
-  own = route.unfold(written).within(Range { start, end })
-  outline(judge(written, own, Voice(written, 0), recording.parse(text), 0).verdicts)
-}
-
 // The visits are the bars 1, 2, 3, 4, 2 again, 3 again, 5, 6, 7 and 8.
 fn take_in_repeat(start: Size, end: Size, bars: [Int]) -> Text {
   written = tune_score(1, "repeat 2 4 ending 4")
-  outline_of_take(written, start, end, performer.record(written, 0, steady(bars), Room {}))
+  heard = recording.parse(performer.record(written, 0, steady(bars), Room {}))
+  outline(judge_take(written, heard, start, end).verdicts)
 }
 
 test take_in_repeat {
@@ -520,16 +518,18 @@ test take_in_repeat {
 
 test "a rest is still a rest in a repeat that a take only leads out of" {
   written = tune_score(1, "repeat 1 3", rest_bars: [1])
-  text = performer.record(written, 0, steady([2, 3]), Room {})
-  expect outline_of_take(written, 2, 7, text) == "120 absent rest absent 120"
+  heard = recording.parse(performer.record(written, 0, steady([2, 3]), Room {}))
+  expect outline(judge_take(written, heard, 2, 7).verdicts) == "120 absent rest absent 120"
 }
 
 test "a skip is unclear if the take's own bars don't show it" {
   written = score.parse(takes.unison(8, 4, "repeat 1 2"))
   slip = takes.bars(1, 2) + takes.bars(3, 3, "xx999")
-  expect outline_of_take(written, 0, 6, takes.recorded(slip + takes.bars(4, 4)))
-    == "120 120 skipped skipped poor 120"
-  expect outline_of_take(written, 0, 5, takes.recorded(slip)) == "120 120 unclear unclear poor"
+  expect outline(
+    judge_take(written, recording.parse(takes.recorded(slip + takes.bars(4, 4))), end: 6).verdicts
+  ) == "120 120 skipped skipped poor 120"
+  expect outline(judge_take(written, recording.parse(takes.recorded(slip)), end: 5).verdicts)
+    == "120 120 unclear unclear poor"
 }
 
 test "a take is judged just as a piece that had only its bars would be" (
@@ -551,8 +551,7 @@ test "a take is judged just as a piece that had only its bars would be" (
   var bars = List.filled_by(8, bar => Played { bar, tempo: F64(tempos[bar]) })
   bars[bad_bar].manner = :wrong_notes
   heard = recording.parse(performer.record(written, 0, bars[start..end], Room { seed }))
-  own = route.unfold(written).within(Range { start, end })
-  expect judge(written, own, Voice(written, 0), heard, 0) == judge_whole(score.parse(text), heard)
+  expect judge_take(written, heard, start, end) == judge_take(score.parse(text), heard)
 }
 
 fn stretch_of(verdict: Verdict) -> Stretch? {
@@ -561,7 +560,7 @@ fn stretch_of(verdict: Verdict) -> Stretch? {
 
 // The tenths of a second that each of four bars is timed over. The first begins at 0.5 s.
 fn stretches_in(frames: Str) -> Text {
-  judge_whole(score.parse(takes.unison(4, 4)), recording.parse(takes.recorded(frames))).verdicts
+  judge_take(score.parse(takes.unison(4, 4)), recording.parse(takes.recorded(frames))).verdicts
     .map(
       verdict => stretch_of(verdict).map(each => "{each.start / 100_000}-{each.end / 100_000}")
         else "none"
@@ -613,12 +612,8 @@ fn drawn_piece(edit rng: random.Rng) -> Text {
   tunes.joined(bars)
 }
 
-// The take has all but the score's first bar.
-fn judge_take_of(piece: Str, text: Str) -> Judged {
-  written = score.parse(tunes.in_unison("B F B F | {piece}"))
-  own = route.unfold(written).within(Range { start: 1, end: written.bars.size })
-  judge(written, own, Voice(written, 0), recording.parse(text), 0)
-}
+// A score with one more bar before the piece, so that a take of the piece starts at 1.
+fn after_one_bar(piece: Str) -> Score { score.parse(tunes.in_unison("B F B F | {piece}")) }
 
 test "a take is judged just as if its tuning were silence, and keeps all of its own notes" (
   seed: Int,
@@ -626,11 +621,13 @@ test "a take is judged just as if its tuning were silence, and keeps all of its 
   var rng = random.new(seed)
   (tuning, piece) = (drawn_tuning(edit rng), drawn_piece(edit rng))
   silence = "r:{tuning.sum(note => note.beats)}"
-  quiet = judge_take_of(piece, tunes.played("{silence} {piece}", 10, 50))
+  written = after_one_bar(piece)
+  quiet = judge_take(written, recording.parse(tunes.played("{silence} {piece}", 10, 50)), 1)
   expect quiet.verdicts.all(
     verdict => verdict is :timed(Timing { time: 2_000_000, .. }) | :held | :rest
   )
-  expect judge_take_of(piece, tunes.played("{tunes.text_of(tuning)} {piece}", 10, 50)) == quiet
+  tuned = recording.parse(tunes.played("{tunes.text_of(tuning)} {piece}", 10, 50))
+  expect judge_take(written, tuned, 1) == quiet
 }
 
 test "tuning spoils no bar in a noisy or an echoing room" {
@@ -644,8 +641,9 @@ test "tuning spoils no bar in a noisy or an echoing room" {
   silent = (20.0 * tuning.sum(note => note.beats) + 32.0).to_int() else panic("it's finite")
   var quiet = text.lines().map(line => "{line}")
   for edit line in quiet[1..=silent] { line = "{line.cut(',').0}{",0".repeat(12)}" }
-  expect outline(judge_take_of(piece, text).verdicts)
-    == outline(judge_take_of(piece, quiet.join("\n")).verdicts)
+  written = after_one_bar(piece)
+  expect outline(judge_take(written, recording.parse(text), 1).verdicts)
+    == outline(judge_take(written, recording.parse(quiet.join("\n")), 1).verdicts)
 }
 
 // Bars that are played once, or else repeated with any `ending` as their first ending.
@@ -705,13 +703,6 @@ fn sharpened(text: Str) -> Text {
   higher
 }
 
-fn judge_from(first: Size, score_text: Str, take heard: Recording) -> Judged {
-  written = score.parse(score_text)
-  whole = route.unfold(written)
-  own = whole.within(Range { start: first, end: whole.visits.size })
-  judge(written, own, Voice(written, 0), heard, 0)
-}
-
 test "open strings are judged as any other notes, whichever repeats are taken" {
   set_time_limit(120s)
   var rng = random.new(each(0..200))
@@ -721,7 +712,8 @@ test "open strings are judged as any other notes, whichever repeats are taken" {
   for played in ways_through(sections, first) {
     heard = recording.parse(tunes.played(played, pace))
     higher = recording.parse(tunes.played(sharpened(played), pace))
-    expect judge_from(first, written, heard) == judge_from(first, sharpened(written), higher)
+    expect judge_take(score.parse(written), heard, first)
+      == judge_take(score.parse(sharpened(written)), higher, first)
   }
 }
 
@@ -751,7 +743,7 @@ test "tuning before open strings is judged as silence, whichever repeats are tak
   var rng = random.new(each(0..200))
   (sections, tuning) = (drawn_bass_line(edit rng), drawn_tuning(edit rng))
   first = if rng.chance(0.3) { rng.below(sections[0].bars.size) } else { 0 }
-  (written, ways) = (score_of(sections), ways_through(sections, first))
+  (written, ways) = (score.parse(score_of(sections)), ways_through(sections, first))
   for played in ways {
     // These are README.md's limits. With only one pitch, there's no tempo to go by.
     if pitches_in(played).size < 2 or passes_for_repeat(tuning, played, ways) { continue }
@@ -760,7 +752,7 @@ test "tuning before open strings is judged as silence, whichever repeats are tak
     heard = recording.parse(tunes.played("{tunes.text_of(tuning)} {played}"))
     end = (5.0 + 5.0 * tuning.sum(note => note.beats)).to_int() else panic("it's finite")
     quiet = Recording { ..heard, frames: List.filled(end, chroma.silence) + heard.frames[end..] }
-    expect judge_from(first, written, heard) == judge_from(first, written, quiet)
+    expect judge_take(written, heard, first) == judge_take(written, quiet, first)
   }
 }
 
@@ -780,8 +772,9 @@ test "a bass line that skips its repeat keeps its opening in a noisy or an echoi
 
   frames[..frame_count].fill(chroma.silence)
   written = tunes.in_unison(tune, "repeat 1 4")
-  found = outline(judge_from(0, written, heard).verdicts)
-  expect found == outline(judge_from(0, sharpened(written), Recording { ..heard, frames }).verdicts)
+  found = outline(judge_take(score.parse(written), heard).verdicts)
+  expect found
+    == outline(judge_take(score.parse(sharpened(written)), Recording { ..heard, frames }).verdicts)
   expect found.count("skipped") == 4 and not found.contains("poor")
 }
 
@@ -808,7 +801,7 @@ fn expect_repeat_as_played(way: Repeated, rate: FrameRate, is_noisy: Bool) {
 
   text = tunes.performed("{tunes.joined(opening)} {pause} {tunes.joined(bars[end..])}", 60.0, room)
   heard = recording.parse(text)
-  verdicts = judge_whole(written, heard).verdicts
+  verdicts = judge_take(written, heard).verdicts
   shows_skip = verdicts[1..ending].any(verdict => verdict is :timed(_))
   for visit, verdict in verdicts {
     if verdict == :rest { continue }
@@ -821,7 +814,7 @@ fn expect_repeat_as_played(way: Repeated, rate: FrameRate, is_noisy: Bool) {
       })
 
       expect is_noisy
-        and judge_whole(written, Recording { ..heard, frames }).verdicts[visit] != :poor
+        and judge_take(written, Recording { ..heard, frames }).verdicts[visit] != :poor
     } else if way.pause > 0 and visit == opening.size - 1 {
       expect verdict is :timed(_) | :held | :stop
     } else {
@@ -852,8 +845,7 @@ test "wrong notes from the tune's own scale put no bar beside them far from a st
     if rng.chance(0.5) { note.pitches = [tunes.scale[rng.below(7)]] }
   }
 
-  verdicts =
-    judge_whole(written, recording.parse(tunes.played(tunes.joined(bars), 10, 50))).verdicts
+  verdicts = judge_take(written, recording.parse(tunes.played(tunes.joined(bars), 10, 50))).verdicts
   for bar, verdict in verdicts {
     is_beside_poor = verdicts.get(bar - 1) == :poor or verdicts.get(bar + 1) == :poor
     if is_beside_poor and verdict is :timed(own) {
@@ -910,7 +902,7 @@ test "a chord that has the note before it begins with its other notes, whatever 
   late_frames = each(0, 1, 4)
   late = F64(late_frames) / 25.0
   played = "{opening} D r D:{late} {chord}:{1.0 - late} {ending}"
-  judged = judge_whole(written, recording.parse(tunes.played(played, 25, 20, each(false, true))))
+  judged = judge_take(written, recording.parse(tunes.played(played, 25, 20, each(false, true))))
   downbeat = 4_100_000 + 20_000 * late_frames
   expect stretch_of(judged.verdicts[1]) == Stretch { start: 2_100_000, end: downbeat }
   expect stretch_of(judged.verdicts[2]) == Stretch { start: downbeat, end: 6_100_000 }
@@ -919,7 +911,7 @@ test "a chord that has the note before it begins with its other notes, whatever 
 test "a chord isn't timed if only the note from before the rest is played" {
   written = score.parse(tunes.in_unison("C D E F | E F D r | D+B C E G | C D E F"))
   text = tunes.played("C D E F | E F D r | D C E G | C D E F", 25, 20, has_harmonics: true)
-  judged = judge_whole(written, recording.parse(text))
+  judged = judge_take(written, recording.parse(text))
   expect outline(judged.verdicts) == "120 120 120 120"
   expect stretch_of(judged.verdicts[2]) == Stretch { start: 4_600_000, end: 6_100_000 }
 }
