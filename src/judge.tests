@@ -4,9 +4,8 @@ import ./recording { Stretch, Time }
 import ./route { Range }
 import ./score
 import ./silence
-import ./takes
 import ./timing { BarTime, Change, Span }
-import ./tunes { Tone, Style }
+import ./tunes { Style, Tone, at_tempo, in_unison, melody, shaped, wrong_chord }
 
 // Eight bars of four quarter notes, each of which differs from the one before. The notes stay
 // within C to F, so that a tritone away is always wrong.
@@ -387,26 +386,25 @@ test "good playing keeps its tempos in a noisy or an echoing room" {
     .all(verdict => verdict is :timed(_))
 }
 
-// The outline of a clean recording of the first eight bars of the melody in takes.tests.
+// The outline of a clean recording of the melody's first eight bars.
 fn outline_of(text: Str) -> Text {
-  written = score.parse(takes.unison(8, 4))
+  written = score.parse(in_unison(melody(1, 8)))
   outline(judge_take(written, recording.parse(text)).verdicts)
 }
 
-// The outline when each of bar 4's notes has this shape, of ten frames.
+// The outline when each of bar 4's notes has this shape, in which W is a wrong chord.
 fn outline_with_shape(shape: Str) -> Text {
-  whole = "x".repeat(10)
-  frames = takes.bars(1, 3, whole) + takes.bars(4, 4, shape) + takes.bars(5, 8, whole)
-  outline_of(takes.recorded(frames, 50))
+  bar = shaped(melody(4, 4), shape.replace("W", wrong_chord))
+  outline_of(tunes.played(melody(1, 3) + bar + melody(5, 8), 10, 50))
 }
 
 test outline_with_shape {
-  "xx#####xxx" => "120 120 120 120 120 120 120 120"
-  "xxxxx#####" => "120 120 120 120 120 120 120 120"
-  "x~~####~~x" => "120 120 120 120 120 120 120 120"
-  "xxxx######" => "120 120 120 poor 120 120 120 120"
-  "######xxxx" => "120 120 120 poor 120 120 120 120"
-  "x~######~x" => "120 120 120 poor 120 120 120 120"
+  "x:0.2 W:0.5 x:0.3"             => "120 120 120 120 120 120 120 120"
+  "x:0.5 W:0.5"                   => "120 120 120 120 120 120 120 120"
+  "x:0.1 ~:0.2 W:0.4 ~:0.2 x:0.1" => "120 120 120 120 120 120 120 120"
+  "x:0.4 W:0.6"                   => "120 120 120 poor 120 120 120 120"
+  "W:0.6 x:0.4"                   => "120 120 120 poor 120 120 120 120"
+  "x:0.1 ~:0.1 W:0.6 ~:0.1 x:0.1" => "120 120 120 poor 120 120 120 120"
 }
 
 // Judges the tune played at this tempo, with this many beats more after each of the `delayed`
@@ -483,8 +481,8 @@ test "a note that's held on isn't a pause" (
 }
 
 test "a page turn is a stop if it's noisy, or if the recorder was paused for it" {
-  (before, after) = (takes.bars(1, 4), takes.bars(5, 8))
-  noisy = takes.recorded(before + "~".repeat(15) + after)
+  (before, after) = (melody(1, 4), melody(5, 8))
+  noisy = tunes.played(before + "~:3" + after)
   lines = noisy.lines()
   paused = (lines[..85] + lines[100..]).join("\n")
   expect outline_of(each(noisy, paused)) == "120 120 120 stop 120 120 120 120"
@@ -523,12 +521,12 @@ test "a rest is still a rest in a repeat that a take only leads out of" {
 }
 
 test "a skip is unclear if the take's own bars don't show it" {
-  written = score.parse(takes.unison(8, 4, "repeat 1 2"))
-  slip = takes.bars(1, 2) + takes.bars(3, 3, "xx999")
+  written = score.parse(in_unison(melody(1, 8), "repeat 1 2"))
+  slip = melody(1, 2) + shaped(melody(3, 3), "x:0.4 A:0.6")
   expect outline(
-    judge_take(written, recording.parse(takes.recorded(slip + takes.bars(4, 4))), end: 6).verdicts
+    judge_take(written, recording.parse(tunes.played(slip + melody(4, 4))), end: 6).verdicts
   ) == "120 120 skipped skipped poor 120"
-  expect outline(judge_take(written, recording.parse(takes.recorded(slip)), end: 5).verdicts)
+  expect outline(judge_take(written, recording.parse(tunes.played(slip)), end: 5).verdicts)
     == "120 120 unclear unclear poor"
 }
 
@@ -559,8 +557,8 @@ fn stretch_of(verdict: Verdict) -> Stretch? {
 }
 
 // The tenths of a second that each of four bars is timed over. The first begins at 0.5 s.
-fn stretches_in(frames: Str) -> Text {
-  judge_take(score.parse(takes.unison(4, 4)), recording.parse(takes.recorded(frames))).verdicts
+fn stretches_in(played: Str) -> Text {
+  judge_take(score.parse(in_unison(melody(1, 4))), recording.parse(tunes.played(played))).verdicts
     .map(
       verdict => stretch_of(verdict).map(each => "{each.start / 100_000}-{each.end / 100_000}")
         else "none"
@@ -569,15 +567,13 @@ fn stretches_in(frames: Str) -> Text {
 }
 
 test "a bar's stretch runs from downbeat to downbeat, or else to the last note" {
-  played = takes.bars(1, 1) + takes.bars(2, 2, "xxxx") + takes.bars(3, 4)
+  played = melody(1, 1) + at_tempo(150.0, melody(2, 2)) + melody(3, 4)
   expect stretches_in(played) == "5-25 25-41 41-61 61-76"
 }
 
 test "a bar without a tempo has no stretch, and a poor bar's bar lines are in none" {
-  expect stretches_in(takes.bars(1, 1) + takes.notes("8989", 5) + takes.bars(3, 4))
-    == "5-20 none 50-65 65-80"
-  expect stretches_in(takes.bars(1, 2) + takes.pause(40) + takes.bars(3, 4))
-    == "5-25 none 85-105 105-120"
+  expect stretches_in(melody(1, 1) + "Ab A Ab A" + melody(3, 4)) == "5-20 none 50-65 65-80"
+  expect stretches_in(melody(1, 2) + "r:8" + melody(3, 4)) == "5-25 none 85-105 105-120"
 }
 
 // One open string, or two that are side by side.
@@ -613,7 +609,7 @@ fn drawn_piece(edit rng: random.Rng) -> Text {
 }
 
 // A score with one more bar before the piece, so that a take of the piece starts at 1.
-fn after_one_bar(piece: Str) -> Score { score.parse(tunes.in_unison("B F B F | {piece}")) }
+fn after_one_bar(piece: Str) -> Score { score.parse(in_unison("B F B F | {piece}")) }
 
 test "a take is judged just as if its tuning were silence, and keeps all of its own notes" (
   seed: Int,
@@ -681,7 +677,7 @@ fn score_of(sections: [Section]) -> Text {
     if section.is_repeated { repeats.add("repeat {first} {bars.size}{ending}\n") }
   }
 
-  tunes.in_unison(bars.join(" | "), repeats)
+  in_unison(bars.join(" | "), repeats)
 }
 
 // What's played from the bar `first` on, for each choice of repeats to take.
@@ -771,7 +767,7 @@ test "a bass line that skips its repeat keeps its opening in a noisy or an echoi
   })
 
   frames[..frame_count].fill(chroma.silence)
-  written = tunes.in_unison(tune, "repeat 1 4")
+  written = in_unison(tune, "repeat 1 4")
   found = outline(judge_take(score.parse(written), heard).verdicts)
   expect found
     == outline(judge_take(score.parse(sharpened(written)), Recording { ..heard, frames }).verdicts)
@@ -790,7 +786,7 @@ fn expect_repeat_as_played(way: Repeated, rate: FrameRate, is_noisy: Bool) {
   (bars, end) = (tunes.drawn(edit rng, 7, Style { rests: 0.1 }), 3 + rng.below(3))
   ending = end - Int(way.has_ending)
   line = "repeat 2 {end}" + if way.has_ending { " ending {end}" } else { "" }
-  written = score.parse(tunes.in_unison(tunes.joined(bars), line))
+  written = score.parse(in_unison(tunes.joined(bars), line))
   opening = if way.is_taken { bars[..end] + bars[1..ending] } else { copy bars[..ending] }
   pause = if way.pause == 0 { "" } else { "r:{way.pause}" }
   room = Room {
@@ -840,7 +836,7 @@ test "a long noisy pause isn't taken for a repeat, though its bar may be poor" {
 test "wrong notes from the tune's own scale put no bar beside them far from a steady tempo" {
   var rng = random.new(each(0..1500))
   var bars = tunes.drawn(edit rng, 8, Style { repeats: 0.2 })
-  written = score.parse(tunes.in_unison(tunes.joined(bars)))
+  written = score.parse(in_unison(tunes.joined(bars)))
   for edit note in bars[rng.below(8)] {
     if rng.chance(0.5) { note.pitches = [tunes.scale[rng.below(7)]] }
   }
@@ -897,7 +893,7 @@ test "a chord that has the note before it begins with its other notes, whatever 
   others = [first, each(first..6)].map(at => ["C", "E", "F", "G", "A", "B"][at])
   chord = "D+{Set.of(others).keys().join("+")}"
   (opening, ending) = ("C# Eb F# Ab | Bb Eb", "Ab Eb Bb | C# Eb F# Ab")
-  written = score.parse(tunes.in_unison("{opening} {each("D r", "D:2")} | {chord} {ending}"))
+  written = score.parse(in_unison("{opening} {each("D r", "D:2")} | {chord} {ending}"))
 
   late_frames = each(0, 1, 4)
   late = F64(late_frames) / 25.0
@@ -909,7 +905,7 @@ test "a chord that has the note before it begins with its other notes, whatever 
 }
 
 test "a chord isn't timed if only the note from before the rest is played" {
-  written = score.parse(tunes.in_unison("C D E F | E F D r | D+B C E G | C D E F"))
+  written = score.parse(in_unison("C D E F | E F D r | D+B C E G | C D E F"))
   text = tunes.played("C D E F | E F D r | D C E G | C D E F", 25, 20, has_harmonics: true)
   judged = judge_take(written, recording.parse(text))
   expect outline(judged.verdicts) == "120 120 120 120"

@@ -7,8 +7,7 @@ import ./chroma
 import ./grid { Grid }
 import ./plain
 import ./silence
-import ./takes { bars, notes, pause, recorded, unison, unison_of, without_lines }
-import ./tunes
+import ./tunes { at_tempo, bars, in_unison, melody, shaped, wrong_chord }
 
 pub const four_files = "v1.csv v2.csv va.csv vc.csv"
 
@@ -227,9 +226,10 @@ test "a reader that goes away ends the tool with 141" with scenarios {
 }
 
 test "a bar that's mostly wrong chords is poor, and one that's mostly noise isn't" with scenarios {
-  whole = "x".repeat(10)
-  recordings = ["xx######xx", "xx~~~~~~xx", whole, whole].map(shape => {
-    recorded(bars(1, 3, whole) + bars(4, 4, shape) + bars(5, 8, whole), 50)
+  middles = [wrong_chord, "~", "x", "x"]
+  recordings = middles.map(middle => {
+    bar = shaped(melody(4, 4), "x:0.2 {middle}:0.6 x:0.2")
+    tunes.played(melody(1, 3) + bar + melody(5, 8), 10, 50)
   })
 
   expected = """
@@ -255,14 +255,16 @@ test "a bar that's mostly wrong chords is poor, and one that's mostly noise isn'
     The players stay together in the bars that could be compared.
 
     """
-  expect run_tool(unison(8, 4), in_parts(recordings)) == CommandResult { stdout: expected }
+  expect run_tool(in_unison(melody(1, 8)), in_parts(recordings))
+    == CommandResult { stdout: expected }
 }
 
 test "a page turn, a note that's tried first and stops in two bars running are stops"
     with scenarios {
-  turn = bars(1, 4) + pause(15) + bars(5, 8)
-  tried = "22222" + pause(12) + bars(1, 8)
-  twice = bars(1, 4) + "2222200000{pause(30)}33333555554444455555{pause(30)}2222233333" + bars(7, 8)
+  written = in_unison(melody(1, 8))
+  turn = melody(1, 4) + "r:3" + melody(5, 8)
+  tried = "D r:2.4" + melody(1, 8)
+  twice = melody(1, 4) + "D C r:6 Eb F | E F r:6 D Eb" + melody(7, 8)
   expected = """
     Tempo in beats a minute
     bar    v1    v2    va   vc   apart
@@ -287,15 +289,16 @@ test "a page turn, a note that's tried first and stops in two bars running are s
 
     """
   expect run_tool(
-    unison(8, 4),
-    in_parts([turn, tried, twice, bars(1, 8)].map(each => recorded(each))),
+    written,
+    in_parts([turn, tried, twice, melody(1, 8)].map(each => tunes.played(each))),
   ) == CommandResult { stdout: expected }
 }
 
 test "a breath, a broad bar and slow plucked notes keep their tempos" with scenarios {
-  breath = bars(1, 2) + pause(8) + bars(3, 8)
-  broad = bars(1, 5) + bars(6, 6, "xxxxxxxx") + bars(7, 8)
-  plucked = bars(1, 8, "xxx" + pause(12))
+  written = in_unison(melody(1, 8))
+  breath = melody(1, 2) + "r:1.6" + melody(3, 8)
+  broad = melody(1, 5) + at_tempo(75.0, melody(6, 6)) + melody(7, 8)
+  plucked = shaped(melody(1, 8), "x:0.6 r:2.4")
   expected = """
     Tempo in beats a minute
     bar   v1   v2   va  vc   apart
@@ -322,18 +325,20 @@ test "a breath, a broad bar and slow plucked notes keep their tempos" with scena
 
     """
   expect run_tool(
-    unison(8, 4),
-    in_parts([breath, broad, bars(1, 8), plucked].map(each => recorded(each))),
+    written,
+    in_parts([breath, broad, melody(1, 8), plucked].map(each => tunes.played(each))),
   ) == CommandResult { stdout: expected }
 }
 
-// Plays these ranges of bars at 60, if they have two beats each.
-fn slowly(ranges: [(Int, Int)]) -> Text {
-  recorded(ranges.map(((first, last)) => bars(first, last, "x".repeat(10))).join(""), 50)
-}
+// These bars of the melody in eighth notes, so that each has two beats.
+fn in_eighths(first: Size, last: Size) -> Text { shaped(melody(first, last), "x:0.5") }
+
+fn at_60(tune: Str) -> Text { tunes.played(tune, 20, 50) }
 
 test "a player who goes back a bar inside a skipped repeat isn't said to take it" with scenarios {
-  (retries, repeats, skips) = (slowly([(1, 3), (3, 7)]), slowly([(1, 4), (1, 7)]), slowly([(1, 7)]))
+  written = in_unison(in_eighths(1, 7), "repeat 1 4", meter: 2.0)
+  retries = at_60(in_eighths(1, 3) + in_eighths(3, 7))
+  (repeats, skips) = (at_60(in_eighths(1, 4) + in_eighths(1, 7)), at_60(in_eighths(1, 7)))
   expected = """
     Tempo in beats a minute
     bar        v1  v2       va  vc   apart
@@ -362,17 +367,20 @@ test "a player who goes back a bar inside a skipped repeat isn't said to take it
     *  The repeat of bars 1 to 4 is taken by v2, vc, and skipped by va.
 
     """
-  expect run_tool(unison(7, 2, "repeat 1 4"), in_parts([retries, repeats, skips, repeats]))
+  expect run_tool(written, in_parts([retries, repeats, skips, repeats]))
     == CommandResult { stdout: expected }
 }
 
 test "a late start isn't a skipped repeat, and a drone isn't a taken one" with scenarios {
-  var written = "parts v1 v2 va vc\nbars 1-7 2\nrepeat 1 4\n{takes.part_lines("vc", 5, 7, 2)}"
-  for part in ["v1", "v2", "va"] { written.add(takes.part_lines(part, 1, 7, 2)) }
-  for bar in 1..=4 { written.add("vc {bar} 1 2 45\n") }
+  (upper, cello) = (in_eighths(1, 7), "A:2 | ".repeat(4) + in_eighths(5, 7))
+  written = tunes.quartet([upper, upper, upper, cello], "repeat 1 4", meter: 2.0)
+  recordings = [
+    at_60(in_eighths(1, 4) + upper),
+    at_60(upper),
+    at_60(in_eighths(5, 7)),
+    at_60("A:8" + in_eighths(5, 7)),
+  ]
 
-  drone = recorded("9".repeat(160) + bars(5, 7, "x".repeat(10)), 50)
-  recordings = [slowly([(1, 4), (1, 7)]), slowly([(1, 7)]), slowly([(5, 7)]), drone]
   expected = """
     Tempo in beats a minute
     bar      v1       v2       va    vc   apart
@@ -408,9 +416,12 @@ test "a late start isn't a skipped repeat, and a drone isn't a taken one" with s
 }
 
 // The second violin is 3% faster than the others for twenty bars.
-fn with_brisk_second() -> List<Text> { [100, 97, 100, 100].map(ms => recorded(bars(1, 20), ms)) }
+fn with_brisk_second() -> List<Text> {
+  [100, 97, 100, 100].map(ms => tunes.played(melody(1, 20), step_ms: ms))
+}
 
 test "players who are 3% apart throughout would drift" with scenarios {
+  written = in_unison(melody(1, 20))
   expected = """
     Tempo in beats a minute
     bar   v1   v2   va   vc   apart
@@ -446,13 +457,13 @@ test "players who are 3% apart throughout would drift" with scenarios {
     *  Over the 20 bars that could be compared, v2 would get 1.20 s ahead of v1.
 
     """
-  expect run_tool(unison(20, 4), in_parts(with_brisk_second()))
-    == CommandResult { stdout: expected }
-  expect run_tool(unison(20, 4), in_parts(with_brisk_second()), "{four_files} --passages 0")
+  expect run_tool(written, in_parts(with_brisk_second())) == CommandResult { stdout: expected }
+  expect run_tool(written, in_parts(with_brisk_second()), "{four_files} --passages 0")
     == CommandResult { stdout: expected }
 }
 
 test "players who are 3% apart throughout stay together with --same-pace" with scenarios {
+  written = in_unison(melody(1, 20))
   expected = """
     Tempo in beats a minute, after bringing everyone to one basic tempo
     bar   v1   v2   va   vc   apart
@@ -487,13 +498,15 @@ test "players who are 3% apart throughout stay together with --same-pace" with s
     The players stay together in the bars that could be compared.
 
     """
-  expect run_tool(unison(20, 4), in_parts(with_brisk_second()), "{four_files} --same-pace")
+  expect run_tool(written, in_parts(with_brisk_second()), "{four_files} --same-pace")
     == CommandResult { stdout: expected }
 }
 
 test "the widest drift is given after the repeats and before the passages" with scenarios {
-  steady = recorded(bars(1, 2) + bars(1, 20))
-  drags = recorded(bars(1, 2) + bars(1, 9) + bars(10, 10, "xxxxxx") + bars(11, 20))
+  written = in_unison(melody(1, 20), "repeat 1 2")
+  steady = tunes.played(melody(1, 2) + melody(1, 20))
+  drags =
+    tunes.played(melody(1, 2) + melody(1, 9) + at_tempo(100.0, melody(10, 10)) + melody(11, 20))
   expected = """
     Tempo in beats a minute
     bar       v1       v2   va   vc   apart
@@ -536,20 +549,21 @@ test "the widest drift is given after the repeats and before the passages" with 
        Tempos: v1 120, v2 124, va 100, vc 120
 
     """
-  expect run_tool(
-    unison(20, 4, "repeat 1 2"),
-    in_parts([steady, recorded(bars(1, 20), 97), drags, steady]),
-  ) == CommandResult { stdout: expected }
+  expect run_tool(written, in_parts([
+    steady,
+    tunes.played(melody(1, 20), step_ms: 97),
+    drags,
+    steady,
+  ])) == CommandResult { stdout: expected }
 }
 
 test "bars outside every take are left out, and so are their words" with scenarios {
   // The others only rest in bar 1.
-  var written = "parts v1 v2 va vc\nbars 1-6 4\n{takes.part_lines("v1", 1, 6, 4)}"
-  for part in ["v2", "va", "vc"] { written.add(takes.part_lines(part, 2, 6, 4)) }
+  written = tunes.quartet([melody(1, 6)] + List.filled(3, "r:4" + melody(2, 6)))
   recordings = [
-    ("a", recorded(bars(2, 3))),
-    ("b", recorded(bars(5, 5))),
-    ("c", recorded(bars(5, 5, "xxxx"))),
+    ("a", tunes.played(melody(2, 3))),
+    ("b", tunes.played(melody(5, 5))),
+    ("c", tunes.played(at_tempo(150.0, melody(5, 5)))),
   ]
   expected = """
     Tempo in beats a minute
@@ -574,15 +588,16 @@ test "a wrong group is named before any recording is read" with scenarios {
     ("v1 all missing v2 1-9 missing", "in `1-9`, the table has no bar `9`"),
     ("v1 all missing v2 '1 again-2' missing", "the bars `1 again-2` run backward"),
   )
-  expect run_tool(unison(4, 4, "repeat 1 2"), [], "--takes {arguments}")
+  expect run_tool(in_unison(melody(1, 4), "repeat 1 2"), [], "--takes {arguments}")
     == CommandResult { exit_code: 2, stderr: "tempos: {message}\n" }
 }
 
 test "a mistake in a file is reported for the earliest take that has one" with scenarios {
-  good = recorded(bars(1, 4))
-  recordings = [("good", good), ("late", recorded(pause(5000)) + "1\n"), ("early", "1\n")]
+  written = in_unison(melody(1, 4))
+  good = tunes.played(melody(1, 4))
+  recordings = [("good", good), ("late", tunes.played("r:1000") + "1\n"), ("early", "1\n")]
   expect run_tool(
-    unison(4, 4),
+    written,
     recordings,
     "--takes v1 all good vc 1-2 late v1 all early v2 all missing",
   )
@@ -591,23 +606,29 @@ test "a mistake in a file is reported for the earliest take that has one" with s
       stderr: "tempos: late:5011: expected a time and twelve strengths\n",
     }
 
-  expect run_tool(unison(4, 4), recordings, "--takes v1 all good vc 1-2 missing v1 all early")
+  expect run_tool(written, recordings, "--takes v1 all good vc 1-2 missing v1 all early")
     == CommandResult { exit_code: 2, stderr: "tempos: missing: no such file or folder\n" }
 }
 
 test "a file's name can't break the table of takes, or its warning" with scenarios {
-  output = run_tool(unison(4, 4), [("a\nb", recorded(""))], "--takes v1 all 'a\nb'").stdout
+  output =
+    run_tool(in_unison(melody(1, 4)), [("a\nb", tunes.played(""))], "--takes v1 all 'a\nb'").stdout
   expect output.contains("\na\u{fffd}b   v1 ")
     and output.contains("\nLittle of a\u{fffd}b matches.")
 }
 
 test "takes of the same few bars are compared" with scenarios {
-  written = unison_of("4315 4351 0435 0413 4343 1540 5050 1240 5041 5405 1423 4253")
+  tune = "E Eb C# F | E Eb F C# | C E Eb F | C E C# Eb | E Eb E Eb | C# F E C"
+    + " | F C F C | C# D E C | F C E C# | F E C F | C# E D Eb | E D F Eb"
+  written = in_unison(tune)
   recordings = [
-    ("a.csv", recorded(notes("4343154050501240", 5))),
-    ("b.csv", recorded(notes("4343", 5) + notes("15405050", 4) + notes("1240", 5))),
+    ("a.csv", tunes.played(bars(tune, 5, 8))),
+    (
+      "b.csv",
+      tunes.played(bars(tune, 5, 5) + at_tempo(150.0, bars(tune, 6, 7)) + bars(tune, 8, 8)),
+    ),
   ]
-  arguments = "v1 5-8 a.csv v2 5-8 b.csv va 5-8 a.csv vc 5-8 a.csv"
+  arguments = "--takes v1 5-8 a.csv v2 5-8 b.csv va 5-8 a.csv vc 5-8 a.csv"
   expected = """
     Tempo in beats a minute
     bar   v1   v2   va   vc   apart
@@ -635,18 +656,20 @@ test "takes of the same few bars are compared" with scenarios {
        Tempos: v1 120, v2 150, va 120, vc 120
 
     """
-  expect run_tool(written, recordings, "--takes {arguments}") == CommandResult { stdout: expected }
+  expect run_tool(written, recordings, arguments) == CommandResult { stdout: expected }
 }
 
 test "a later take replaces a tempo, but not with a poor bar" with scenarios {
-  written = unison_of("1404 1205 3232 0521 0424 5015 1243 1310 5213")
+  tune = "C# E C E | C# D C F | Eb D Eb D | C F D C# | C E D E | F C C# F"
+    + " | C# D E Eb | C# Eb C# C | F D C# Eb"
+  written = in_unison(tune)
   recordings = [
-    ("mon.csv", recorded(notes("140412059898", 5) + notes("052104245015", 4))),
-    ("v2.csv", recorded(notes("140412053232052104245015124313105213", 5))),
-    ("tue.csv", recorded(notes("32326b87", 5))),
-    ("wed.csv", recorded(notes("50151243", 8) + notes("13105213", 10), 50)),
+    ("mon.csv", tunes.played(bars(tune, 1, 2) + "A Ab A Ab" + at_tempo(150.0, bars(tune, 4, 6)))),
+    ("v2.csv", tunes.played(tune)),
+    ("tue.csv", tunes.played(bars(tune, 3, 3) + "F# B Ab G")),
+    ("wed.csv", tunes.played(at_tempo(150.0, bars(tune, 6, 7)) + bars(tune, 8, 9), 10, 50)),
   ]
-  arguments = "v1 1-6 mon.csv v2 all v2.csv v1 3-4 tue.csv v1 6-9 wed.csv"
+  arguments = "--takes v1 1-6 mon.csv v2 all v2.csv v1 3-4 tue.csv v1 6-9 wed.csv"
   expected = """
     Tempo in beats a minute
     bar   v1   v2      va      vc   apart
@@ -681,18 +704,22 @@ test "a later take replaces a tempo, but not with a poor bar" with scenarios {
        Tempos: v1 150, v2 120
 
     """
-  expect run_tool(written, recordings, "--takes {arguments}") == CommandResult { stdout: expected }
+  expect run_tool(written, recordings, arguments) == CommandResult { stdout: expected }
 }
 
 test "a stop and a held bar don't replace a tempo, and a wrong take gets a warning" with scenarios {
-  written = without_lines(unison_of("3152 0201 5240 1414 0523 5412"), ["v1 4 "]) + "v1 4 1 4 61\n"
+  tune = "Eb C# F D | C D C C# | F D E C | C# E C# E | C F D Eb | F E C# D"
+  first_violin = bars(tune, 1, 3) + "C#:4" + bars(tune, 5, 6)
+  written = tunes.quartet([first_violin, tune, tune, tune])
+  second_take =
+    at_tempo(100.0, "Eb C# F D | C D") + "r:4" + at_tempo(100.0, "C C# | F D E C | C#:4")
   recordings = [
-    ("first.csv", recorded(notes("315202015240", 5) + notes("1", 20) + notes("05235412", 5))),
-    ("second.csv", recorded(notes("315202", 6) + pause(20) + notes("015240", 6) + notes("1", 24))),
-    ("v2.csv", recorded(notes("315202015240141405235412", 5))),
-    ("other.csv", recorded(notes("6867b8a67a7a", 5))),
+    ("first.csv", tunes.played(first_violin)),
+    ("second.csv", tunes.played(second_take)),
+    ("v2.csv", tunes.played(tune)),
+    ("other.csv", tunes.played("F# Ab F# G | B Ab Bb F# | G Bb G Bb")),
   ]
-  arguments = "v1 all first.csv v1 1-4 second.csv v2 all v2.csv va 2-4 other.csv"
+  arguments = "--takes v1 all first.csv v1 1-4 second.csv v2 all v2.csv va 2-4 other.csv"
   expected = """
     Tempo in beats a minute
     bar   v1   v2      va      vc   apart
@@ -727,21 +754,21 @@ test "a stop and a held bar don't replace a tempo, and a wrong take gets a warni
        Tempos: v1 100, v2 120
 
     """
-  expect run_tool(written, recordings, "--takes {arguments}") == CommandResult { stdout: expected }
+  expect run_tool(written, recordings, arguments) == CommandResult { stdout: expected }
 }
 
 test "a player may have several takes, or none, and rests either way" with scenarios {
-  written = without_lines(
-    unison_of("4103 5341 5205 1010 2035 2454 0103 1234 3504 2313 2543 5051"),
-    ["vc 3 ", "vc 7 "],
-  )
+  tune = "E C# C Eb | F Eb E C# | F D C F | C# C C# C | D C Eb F | D E F E"
+    + " | C C# C Eb | C# D Eb E | Eb F C E | D Eb C# Eb | D F E Eb | F C F C#"
+  cello = bars(tune, 1, 2) + "r:4" + bars(tune, 4, 6) + "r:4" + bars(tune, 8, 12)
+  written = tunes.quartet([tune, tune, tune, cello])
   recordings = [
-    ("b.csv", recorded(notes("520510102035", 5))),
-    ("a.csv", recorded(notes("534152051010", 5))),
-    ("c.csv", recorded(notes("23132543", 6))),
-    ("slow.csv", recorded(notes("2035", 12))),
+    ("b.csv", tunes.played(bars(tune, 3, 5))),
+    ("a.csv", tunes.played(bars(tune, 2, 4))),
+    ("c.csv", tunes.played(at_tempo(100.0, bars(tune, 10, 11)))),
+    ("slow.csv", tunes.played(at_tempo(50.0, bars(tune, 5, 5)))),
   ]
-  arguments = "v2 3-5 b.csv v1 2-4 a.csv va 10-11 c.csv v1 5-5 slow.csv"
+  arguments = "--takes v2 3-5 b.csv v1 2-4 a.csv va 10-11 c.csv v1 5-5 slow.csv"
   expected = """
     Tempo in beats a minute
     bar      v1      v2      va      vc   apart
@@ -773,19 +800,20 @@ test "a player may have several takes, or none, and rests either way" with scena
        Tempos: v1 50, v2 120
 
     """
-  expect run_tool(written, recordings, "--takes {arguments}") == CommandResult { stdout: expected }
+  expect run_tool(written, recordings, arguments) == CommandResult { stdout: expected }
 }
 
 test "a take that only leads out of a repeat doesn't skip it" with scenarios {
-  written = unison_of("1051 4145 3042 0140 3030 5132", "repeat 1 4")
+  tune = "C# C F C# | E C# E F | Eb C E D | C C# E C | Eb C Eb C | F C# Eb D"
+  written = in_unison(tune, "repeat 1 4")
   recordings = [
-    ("full.csv", recorded(notes("1051414530420140105141453042014030305132", 5))),
-    ("short.csv", recorded(notes("105141453042014030305132", 5))),
-    ("once.csv", recorded(notes("1051414530420140", 5))),
-    ("twice.csv", recorded(notes("10514145304201401051414530420140", 5))),
-    ("patch.csv", recorded(notes("30420140", 5) + notes("30305132", 6))),
+    ("full.csv", tunes.played(bars(tune, 1, 4) + tune)),
+    ("short.csv", tunes.played(tune)),
+    ("once.csv", tunes.played(bars(tune, 1, 4))),
+    ("twice.csv", tunes.played(bars(tune, 1, 4) + bars(tune, 1, 4))),
+    ("patch.csv", tunes.played(bars(tune, 3, 4) + at_tempo(100.0, bars(tune, 5, 6)))),
   ]
-  arguments = "v1 all full.csv v2 1-6 short.csv"
+  arguments = "--takes v1 all full.csv v2 1-6 short.csv"
     + " va 1-4 once.csv vc '1-4 again' twice.csv vc 3-6 patch.csv"
   expected = """
     Tempo in beats a minute
@@ -824,18 +852,19 @@ test "a take that only leads out of a repeat doesn't skip it" with scenarios {
        Tempos: v1 120, v2 120, vc 100
 
     """
-  expect run_tool(written, recordings, "--takes {arguments}") == CommandResult { stdout: expected }
+  expect run_tool(written, recordings, arguments) == CommandResult { stdout: expected }
 }
 
 test "a later take may skip a repeat, or take it" with scenarios {
-  written = unison_of("2323 5123 5245 2030 4140 2524 1040", "repeat 1 5 ending 5")
+  tune = "D Eb D Eb | F C# D Eb | F D E F | D C Eb C | E C# E C | D F D E | C# C E C"
+  written = in_unison(tune, "repeat 1 5 ending 5")
   recordings = [
-    ("full.csv", recorded(notes("23235123524520304140232351235245203025241040", 5))),
-    ("short.csv", recorded(notes("232351235245203025241040", 5))),
-    ("middle.csv", recorded(notes("51235245", 5))),
-    ("end.csv", recorded(notes("5245203025241040", 5))),
+    ("full.csv", tunes.played(bars(tune, 1, 5) + bars(tune, 1, 4) + bars(tune, 6, 7))),
+    ("short.csv", tunes.played(bars(tune, 1, 4) + bars(tune, 6, 7))),
+    ("middle.csv", tunes.played(bars(tune, 2, 3))),
+    ("end.csv", tunes.played(bars(tune, 3, 4) + bars(tune, 6, 7))),
   ]
-  arguments = "v1 all full.csv v1 all short.csv v2 all short.csv v2 all full.csv"
+  arguments = "--takes v1 all full.csv v1 all short.csv v2 all short.csv v2 all full.csv"
     + " va all short.csv va '2 again-3 again' middle.csv vc '3 again-7' end.csv"
   expected = """
     Tempo in beats a minute
@@ -874,17 +903,19 @@ test "a later take may skip a repeat, or take it" with scenarios {
     *  The repeat of bars 1 to 5 is taken by v2, and skipped by v1.
 
     """
-  expect run_tool(written, recordings, "--takes {arguments}") == CommandResult { stdout: expected }
+  expect run_tool(written, recordings, arguments) == CommandResult { stdout: expected }
 }
 
 test "--same-pace scales a player's takes together" with scenarios {
-  written = unison_of("5303 0214 5020 4103 1323 5132 1305 0142 3205 1541 2032 3015")
+  tune = "F Eb C Eb | C D C# E | F C D C | E C# C Eb | C# Eb D Eb | F C# Eb D"
+    + " | C# Eb C F | C C# E D | Eb D C F | C# F E C# | D C Eb D | Eb C C# F"
+  written = in_unison(tune)
   recordings = [
-    ("a.csv", recorded(notes("5303021450204103132351321305", 4))),
-    ("b.csv", recorded(notes("01423205154120323015", 5))),
-    ("c.csv", recorded(notes("530302145020410313235132130501423205154120323015", 6))),
+    ("a.csv", tunes.played(at_tempo(150.0, bars(tune, 1, 7)))),
+    ("b.csv", tunes.played(bars(tune, 8, 12))),
+    ("c.csv", tunes.played(at_tempo(100.0, tune))),
   ]
-  arguments = "v1 1-7 a.csv v1 8-12 b.csv vc all c.csv --same-pace"
+  arguments = "--takes v1 1-7 a.csv v1 8-12 b.csv vc all c.csv --same-pace"
   expected = """
     Tempo in beats a minute, after bringing everyone to one basic tempo
     bar   v1      v2      va   vc   apart
@@ -921,14 +952,15 @@ test "--same-pace scales a player's takes together" with scenarios {
        Tempos: v1 96, vc 120
 
     """
-  expect run_tool(written, recordings, "--takes {arguments}") == CommandResult { stdout: expected }
+  expect run_tool(written, recordings, arguments) == CommandResult { stdout: expected }
 }
 
 test "a first ending has no second time to name" with scenarios {
-  written = unison_of("2314 0204 0415 2412 5402 4025", "repeat 1 4 ending 4")
-  recordings = [("spoiled.csv", "0,1,2\n"), ("b.csv", recorded(notes("2314020404152412", 5)))]
-  arguments = "v1 all spoiled.csv v2 '1-4 again' b.csv"
-  expect run_tool(written, recordings, "--takes {arguments}") == CommandResult {
+  tune = "D Eb C# E | C D C E | C E C# F | D E C# D | F E C D | E C D F"
+  written = in_unison(tune, "repeat 1 4 ending 4")
+  recordings = [("spoiled.csv", "0,1,2\n"), ("b.csv", tunes.played(bars(tune, 1, 4)))]
+  arguments = "--takes v1 all spoiled.csv v2 '1-4 again' b.csv"
+  expect run_tool(written, recordings, arguments) == CommandResult {
     exit_code: 2,
     stderr: "tempos: in `1-4 again`, the table has no bar `4 again`\n",
   }
@@ -936,8 +968,11 @@ test "a first ending has no second time to name" with scenarios {
 
 test "each take's cost is the plain version's over its range" with scenarios {
   // The visits are the bars 1, 2, 3, 4, 2 again, 3 again, 5 and 6.
-  text = unison(6, 4, "repeat 2 4 ending 4")
-  (written, played) = (score.parse(text), recorded(bars(2, 3) + bars(5, 5, "xxx#")))
+  text = in_unison(melody(1, 6), "repeat 2 4 ending 4")
+  (written, played) = (
+    score.parse(text),
+    tunes.played(melody(2, 3) + shaped(melody(5, 5), "x:0.6 {wrong_chord}:0.2")),
+  )
   unfolded = route.unfold(written)
   start = each(0..8)
   last = each(start..8)
@@ -947,8 +982,9 @@ test "each take's cost is the plain version's over its range" with scenarios {
   // A bar has sixteen moments, and there's a silent one at each end.
   var moments: List<chroma.Chroma> = [chroma.accepted(0)]
   for bar in [1, 2, 3, 4, 2, 3, 5, 6][start..last + 1] {
-    for class in bars(bar, bar, "xxxx").bytes {
-      moments.push(chroma.accepted(u16(1) << (class - '0')))
+    for note in tunes.notes(melody(bar, bar)) {
+      class = chroma.pitch_class(note.pitches[0]) else panic("it's a pitch")
+      moments.grow_by(4, chroma.accepted(u16(1) << class))
     }
   }
 
@@ -972,15 +1008,15 @@ test "README.md's takes give what it shows" with scenarios {
 
 test "a take is named from the bar that has its upbeat, without `again`" with scenarios {
   recordings = [
-    ("whole", recorded(bars(1, 4))),
-    ("upbeat", recorded(notes("0", 5) + bars(3, 4, "xxxx"))),
+    ("whole", tunes.played(melody(1, 4))),
+    ("upbeat", tunes.played("C" + at_tempo(150.0, melody(3, 4)))),
   ]
   (arguments, column) = each(
     ("v1 2-4 upbeat", "poor absent absent 150 150"),
     ("v1 all whole v1 2-4 upbeat", "120 120 skipped skipped 150 150"),
     ("v1 all whole v1 '2 again-4' upbeat", "120 120 skipped poor 150 150"),
   )
-  output = run_tool(unison(4, 4, "repeat 1 2"), recordings, "--takes {arguments}").stdout
+  output = run_tool(in_unison(melody(1, 4), "repeat 1 2"), recordings, "--takes {arguments}").stdout
   lines = output.replace(" again", "").lines().filter(line => line.ends_with("absent"))
   expect lines.map(line => line.words().list()[1]).join(" ") == column
 }
@@ -993,17 +1029,17 @@ fn expect_with_and_without_cues(
   expected: Str,
 ) {
   expect run_tool(written, recordings, "{arguments} --listen") == CommandResult { stdout: expected }
-  expect run_tool(written, recordings, arguments)
-    == CommandResult { stdout: without_lines(expected, ["   Hear "]) }
+  without_cues = expected.lines().filter(line => not line.starts_with("   Hear ")).join("\n") + "\n"
+  expect run_tool(written, recordings, arguments) == CommandResult { stdout: without_cues }
 }
 
 test "--listen says where to hear who's ahead, and then who's behind" with scenarios {
-  written = unison(6, 4)
+  written = in_unison(melody(1, 6))
   played = [
-    recorded(bars(1, 6)),
-    recorded(bars(1, 6)),
-    recorded(bars(1, 2) + bars(3, 4, "xxxx") + bars(5, 6)),
-    recorded(bars(1, 2) + bars(3, 4, "xxxxxx") + bars(5, 6)),
+    tunes.played(melody(1, 6)),
+    tunes.played(melody(1, 6)),
+    tunes.played(melody(1, 2) + at_tempo(150.0, melody(3, 4)) + melody(5, 6)),
+    tunes.played(melody(1, 2) + at_tempo(100.0, melody(3, 4)) + melody(5, 6)),
   ]
   expected = """
     Tempo in beats a minute
@@ -1034,16 +1070,16 @@ test "--listen says where to hear who's ahead, and then who's behind" with scena
 }
 
 test "only a passage that's described gets times, and they allow for a repeat" with scenarios {
-  written = unison_of("1230 2521 3232 4205 2154 2531 0213 5124", "repeat 1 3")
-  (opening, ending) = (notes("123025213232", 5), notes("02135124", 5))
+  tune = "C# D Eb C | D F D C# | Eb D Eb D | E D C F | D C# F E | D F Eb C# | C D C# Eb | F C# D E"
+  written = in_unison(tune, "repeat 1 3")
+  (repeated, ending) = (bars(tune, 1, 3), bars(tune, 7, 8))
   played = [
-    recorded(opening + opening + notes("4205", 5) + notes("21542531", 4) + ending),
-    recorded(
-      notes("1230", 5) + notes("2521", 6) + notes("3232123025213232420521542531", 5) + ending
-    ),
-    recorded(opening + opening + notes("420521542531", 5) + ending),
-    recorded(opening + notes("4205", 5) + notes("21542531", 6) + ending),
-  ]
+    repeated + bars(tune, 1, 4) + at_tempo(150.0, bars(tune, 5, 6)) + ending,
+    bars(tune, 1, 1) + at_tempo(100.0, bars(tune, 2, 2)) + bars(tune, 3, 3) + tune,
+    repeated + tune,
+    bars(tune, 1, 4) + at_tempo(100.0, bars(tune, 5, 6)) + ending,
+  ].map(each => tunes.played(each))
+
   expected = """
     Tempo in beats a minute
     bar       v1   v2   va       vc   apart
@@ -1082,14 +1118,12 @@ test "only a passage that's described gets times, and they allow for a repeat" w
 }
 
 test "times are rounded outward, and the last bar's end at its last note" with scenarios {
-  written = unison_of("2102 5421 2120 3240 4320")
-  opening = notes("210254212120", 10)
-  played = [
-    recorded(opening + notes("32404320", 9), 49),
-    recorded(opening + notes("32404320", 12), 49),
-    recorded(opening + notes("32404320", 10), 50),
-    recorded(opening + notes("32404320", 10), 49),
-  ]
+  tune = "D C# C D | F E D C# | D C# D C | Eb D E C | E Eb D C"
+  written = in_unison(tune)
+  played = [(0.9, 49), (1.2, 49), (1.0, 50), (1.0, 49)].map(((length, step_ms)) => {
+    tunes.played(bars(tune, 1, 3) + shaped(bars(tune, 4, 5), "x:{length}"), 10, step_ms)
+  })
+
   expected = """
     Tempo in beats a minute
     bar   v1   v2   va   vc   apart
@@ -1118,11 +1152,16 @@ test "times are rounded outward, and the last bar's end at its last note" with s
 }
 
 test "times leave out the bar line beside a poor bar" with scenarios {
-  written = unison_of("5303 0214 5020 4103 1323 5132")
-  steady = recorded(notes("530302145020410313235132", 5))
+  tune = "F Eb C Eb | C D C# E | F C D C | E C# C Eb | C# Eb D Eb | F C# Eb D"
+  written = in_unison(tune)
+  steady = tunes.played(tune)
   played = [
-    recorded(notes("5303687a", 5) + notes("50204103", 4) + notes("13235132", 5)),
-    recorded(notes("53030214", 5) + notes("50204103", 6) + notes("79895132", 5)),
+    tunes.played(
+      bars(tune, 1, 1) + "F# Ab G Bb" + at_tempo(150.0, bars(tune, 3, 4)) + bars(tune, 5, 6)
+    ),
+    tunes.played(
+      bars(tune, 1, 2) + at_tempo(100.0, bars(tune, 3, 4)) + "G A Ab A" + bars(tune, 6, 6)
+    ),
     steady,
     steady,
   ]
@@ -1156,13 +1195,13 @@ test "times leave out the bar line beside a poor bar" with scenarios {
 }
 
 test "--same-pace doesn't scale the times to listen at" with scenarios {
-  written = unison_of("5254 5350 2304 0434 3502 0353 5021")
-  tune = "5254535023040434350203535021"
+  tune = "F D F E | F Eb F C | D Eb C E | C E Eb E | Eb F C D | C Eb F Eb | F C D C#"
+  written = in_unison(tune)
   played = [
-    recorded(notes(tune, 4)),
-    recorded(notes(tune, 5)),
-    recorded(notes("525453502304", 5) + notes("04343502", 7) + notes("03535021", 5)),
-    recorded(notes(tune, 5)),
+    tunes.played(at_tempo(150.0, tune)),
+    tunes.played(tune),
+    tunes.played(bars(tune, 1, 3) + shaped(bars(tune, 4, 5), "x:1.4") + bars(tune, 6, 7)),
+    tunes.played(tune),
   ]
   expected = """
     Tempo in beats a minute, after bringing everyone to one basic tempo
@@ -1194,18 +1233,22 @@ test "--same-pace doesn't scale the times to listen at" with scenarios {
 }
 
 test "times are from the take that counts, by its own first column" with scenarios {
-  written = unison_of("5041 2354 2523 0404 3235 4305 0412 5304")
+  tune = "F C E C# | D Eb F E | D F D Eb | C E C E | Eb D Eb F | E Eb C F | C E C# D | F Eb C E"
+  written = in_unison(tune)
   recordings = [
     (
       "mon.csv",
-      recorded(notes("5041235425230404", 5) + notes("32354305", 6) + notes("04125304", 5)),
+      tunes.played(bars(tune, 1, 4) + at_tempo(100.0, bars(tune, 5, 6)) + bars(tune, 7, 8)),
     ),
-    ("cello.csv", recorded(notes("252304043235430504125304", 5), start_ms: 3_592_000)),
+    ("cello.csv", tunes.played(bars(tune, 3, 8), start_ms: 3_592_000)),
     (
       "tue.csv",
-      recorded(notes("0404", 5) + notes("32354305", 4) + notes("0412", 5), start_ms: 57_000),
+      tunes.played(
+        bars(tune, 4, 4) + at_tempo(150.0, bars(tune, 5, 6)) + bars(tune, 7, 7),
+        start_ms: 57_000,
+      ),
     ),
-    ("wed.csv", recorded(notes("989ba96b", 5))),
+    ("wed.csv", tunes.played("A Ab A B | Bb A F# B")),
   ]
   arguments = "--takes v1 all mon.csv vc 3-8 cello.csv v1 4-7 tue.csv v1 5-6 wed.csv"
   expected = """
@@ -1247,10 +1290,17 @@ test "times are from the take that counts, by its own first column" with scenari
 }
 
 test "the lines about repeats and the whole piece get no times" with scenarios {
-  written = unison_of("3534 5452 1213 4531 2454 2323 5454 3124 5403 1323 2540 1051", "repeat 1 2")
-  once = notes("353454521213453124542323545431245403132325401051", 10)
-  twice = notes("35345452", 10) + once
-  played = [recorded(twice, 50), recorded(twice, 52), recorded(twice, 51), recorded(once, 51)]
+  tune = "Eb F Eb E | F E F D | C# D C# Eb | E F Eb C# | D E F E | D Eb D Eb"
+    + " | F E F E | Eb C# D E | F E C Eb | C# Eb D Eb | D F E C | C# C F C#"
+  written = in_unison(tune, "repeat 1 2")
+  twice = bars(tune, 1, 2) + tune
+  played = [
+    tunes.played(twice, 10, 50),
+    tunes.played(twice, 10, 52),
+    tunes.played(twice, 10, 51),
+    tunes.played(tune, 10, 51),
+  ]
+
   expected = """
     Tempo in beats a minute
     bar       v1   v2   va       vc   apart
@@ -1292,12 +1342,13 @@ fn cue_lines(written: Str, recordings: [(Str, Text)], arguments: Str) -> List<Te
 }
 
 test "a passage from several takes has a line for each run of bars from one" with scenarios {
+  written = in_unison(melody(1, 6))
   recordings = [
-    ("mon", recorded(bars(1, 6, "xxxx"))),
-    ("tue", recorded(bars(3, 4, "xxx"))),
-    ("cello", recorded(bars(1, 6, "xxxxxx"))),
+    ("mon", tunes.played(at_tempo(150.0, melody(1, 6)))),
+    ("tue", tunes.played(at_tempo(200.0, melody(3, 4)))),
+    ("cello", tunes.played(at_tempo(100.0, melody(1, 6)))),
   ]
-  expect cue_lines(unison(6, 4), recordings, "--takes v1 all mon vc all cello v1 3-4 tue") == [
+  expect cue_lines(written, recordings, "--takes v1 all mon vc all cello v1 3-4 tue") == [
     "v1 in mon from 0:00.5 to 0:03.7",
     "v1 in tue from 0:00.5 to 0:02.6",
     "v1 in mon from 0:06.9 to 0:09.7",
@@ -1306,12 +1357,13 @@ test "a passage from several takes has a line for each run of bars from one" wit
 }
 
 test "an earlier take is heard just where a later one has no tempo" with scenarios {
+  written = in_unison(melody(1, 4))
   recordings = [
-    ("mon", recorded(bars(1, 4, "xxxx"))),
-    ("tue", recorded(bars(1, 1, "xxx") + notes("8989", 3) + bars(3, 4, "xxx"))),
-    ("cello", recorded(bars(1, 4, "xxxxxx"))),
+    ("mon", tunes.played(at_tempo(150.0, melody(1, 4)))),
+    ("tue", tunes.played(at_tempo(200.0, melody(1, 1) + "Ab A Ab A" + melody(3, 4)))),
+    ("cello", tunes.played(at_tempo(100.0, melody(1, 4)))),
   ]
-  expect cue_lines(unison(4, 4), recordings, "--takes v1 all mon v1 all tue vc all cello") == [
+  expect cue_lines(written, recordings, "--takes v1 all mon v1 all tue vc all cello") == [
     "v1 in tue from 0:00.5 to 0:01.4",
     "v1 in mon from 0:02.1 to 0:03.7",
     "v1 in tue from 0:03.2 to 0:05.0",
@@ -1321,12 +1373,12 @@ test "an earlier take is heard just where a later one has no tempo" with scenari
 
 test "the second time through is heard in the take that has it" with scenarios {
   recordings = [
-    ("twice", recorded(bars(1, 2, "xxxx") + bars(1, 3, "xxxx"))),
-    ("lead-in", recorded(bars(2, 3, "xxx"))),
-    ("cello", recorded(bars(1, 2, "xxxxxx") + bars(1, 3, "xxxxxx"))),
+    ("twice", tunes.played(at_tempo(150.0, melody(1, 2) + melody(1, 3)))),
+    ("lead-in", tunes.played(at_tempo(200.0, melody(2, 3)))),
+    ("cello", tunes.played(at_tempo(100.0, melody(1, 2) + melody(1, 3)))),
   ]
   arguments = "--takes v1 all twice v1 2-3 lead-in vc all cello"
-  expect cue_lines(unison(3, 4, "repeat 1 2"), recordings, arguments) == [
+  expect cue_lines(in_unison(melody(1, 3), "repeat 1 2"), recordings, arguments) == [
     "v1 in twice from 0:00.5 to 0:02.1",
     "v1 in lead-in from 0:00.5 to 0:01.7",
     "v1 in twice from 0:03.7 to 0:06.9",
@@ -1336,8 +1388,12 @@ test "the second time through is heard in the take that has it" with scenarios {
 }
 
 test "one file that's given as two takes is heard twice" with scenarios {
-  recordings = [("a", recorded(notes("2125", 4))), ("b", recorded(notes("21252125", 6)))]
-  expect cue_lines(unison_of("2125 2125"), recordings, "--takes v1 1-1 a v1 2-2 a vc all b") == [
+  bar = "D C# D F | "
+  recordings = [
+    ("a", tunes.played(at_tempo(150.0, bar))),
+    ("b", tunes.played(at_tempo(100.0, bar.repeat(2)))),
+  ]
+  expect cue_lines(in_unison(bar.repeat(2)), recordings, "--takes v1 1-1 a v1 2-2 a vc all b") == [
     "v1 in a from 0:00.5 to 0:01.7",
     "v1 in a from 0:00.5 to 0:01.7",
     "vc in b from 0:00.5 to 0:04.7",
@@ -1346,19 +1402,22 @@ test "one file that's given as two takes is heard twice" with scenarios {
 
 test "--same-pace doesn't scale a take's times either" with scenarios {
   recordings = [
-    ("mon", recorded(bars(1, 6, "xxxx"))),
-    ("tue", recorded(bars(5, 6, "xxx"), start_ms: 10_000)),
-    ("cello", recorded(bars(1, 6, "xxxxxx"))),
+    ("mon", tunes.played(at_tempo(150.0, melody(1, 6)))),
+    ("tue", tunes.played(at_tempo(200.0, melody(5, 6)), start_ms: 10_000)),
+    ("cello", tunes.played(at_tempo(100.0, melody(1, 6)))),
   ]
   arguments = "--same-pace --takes v1 all mon v1 5-6 tue vc all cello"
-  expect cue_lines(unison(6, 4), recordings, arguments)
+  expect cue_lines(in_unison(melody(1, 6)), recordings, arguments)
     == ["v1 in tue from 0:10.5 to 0:12.6", "vc in cello from 0:10.1 to 0:14.3"]
 }
 
 test "a file to listen to is named as it was given, but can't add a line" with scenarios {
-  recordings = [("my take", recorded(bars(1, 1, "xxxx"))), ("a\nb", recorded(bars(1, 1)))]
+  recordings = [
+    ("my take", tunes.played(at_tempo(150.0, melody(1, 1)))),
+    ("a\nb", tunes.played(melody(1, 1))),
+  ]
   arguments = each("'./my take' 'a\nb' 'a\nb' 'a\nb'", "--takes v1 all './my take' v2 all 'a\nb'")
-  expect cue_lines(unison(1, 4), recordings, arguments)
+  expect cue_lines(in_unison(melody(1, 1)), recordings, arguments)
     == ["v1 in ./my take from 0:00.5 to 0:01.7", "v2 in a\u{fffd}b from 0:00.5 to 0:02.0"]
 }
 
@@ -1379,13 +1438,13 @@ test "each bar is heard in its latest take, and in no other" (drawn: [DrawnTake;
     if at == 0 { (1, 6) } else { (min(ends[0], ends[1]), max(ends[0], ends[1])) }
   })
 
-  var recordings: List<(Str, Text)> = [("cello", recorded(bars(1, 6, "xxxxxx")))]
+  var recordings: List<(Str, Text)> = [("cello", tunes.played(at_tempo(100.0, melody(1, 6))))]
   var arguments = "--takes vc all cello"
   for at, (first, last) in ranges {
     name = "abcd"[at..at + 1]
-    recordings.push(
-      (name, recorded(bars(first, last, "xxxx"), drawn[at].step_ms, drawn[at].start_ms))
-    )
+    DrawnTake { step_ms, start_ms, .. } = drawn[at]
+    tune = at_tempo(150.0, melody(first, last))
+    recordings.push((name, tunes.played(tune, step_ms: step_ms, start_ms: start_ms)))
     arguments.add(" v1 {first}-{last} {name}")
   }
 
@@ -1405,7 +1464,7 @@ test "each bar is heard in its latest take, and in no other" (drawn: [DrawnTake;
     "v1 in {"abcd"[at..at + 1]} from {from} to {to}"
   })
 
-  expect cue_lines(unison(6, 4), recordings, arguments)
+  expect cue_lines(in_unison(melody(1, 6)), recordings, arguments)
     == expected + ["vc in cello from 0:00.5 to 0:14.3"]
 }
 
@@ -1549,10 +1608,8 @@ test "tuning before the piece is taken for silence" with scenarios {
     The players stay together in the bars that could be compared.
 
     """
-  expect run_tool(
-    tunes.in_unison(tune),
-    in_parts(tunings.map(each => tunes.played("{each} {tune}"))),
-  ) == CommandResult { stdout: expected }
+  expect run_tool(in_unison(tune), in_parts(tunings.map(each => tunes.played("{each} {tune}"))))
+    == CommandResult { stdout: expected }
 }
 
 test "a part that's written to begin like tuning keeps its bars" with scenarios {
@@ -1584,10 +1641,8 @@ test "a part that's written to begin like tuning keeps its bars" with scenarios 
        Tempos: v1 120, v2 100, va 100, vc 100
 
     """
-  expect run_tool(
-    tunes.in_unison(tune),
-    in_parts([5, 6, 6, 6].map(each => tunes.played(tune, each))),
-  ) == CommandResult { stdout: expected }
+  expect run_tool(in_unison(tune), in_parts([5, 6, 6, 6].map(each => tunes.played(tune, each))))
+    == CommandResult { stdout: expected }
 }
 
 // At 60, the first violin plays `once` and then the ending. The others play `twice` two times
@@ -1598,8 +1653,7 @@ fn skipping_and_taking(once: Str, twice: Str, ending: Str) -> List<Text> {
 }
 
 test "in staccato, a repeat may be skipped or taken" with scenarios {
-  written =
-    tunes.in_unison("C D E F | G E A B | D E F G | B C D:2 | E F G A | B A G F", "repeat 1 4")
+  written = in_unison("C D E F | G E A B | D E F G | B C D:2 | E F G A | B A G F", "repeat 1 4")
   [opening, ending] = ["CDEFGEABDEFGBC", "EFGABAGF"].map(letters => {
     letters.char_list().map(letter => "{letter}:0.5 r:0.5").join(" ")
   }) else panic("there are two")
@@ -1636,7 +1690,7 @@ test "in staccato, a repeat may be skipped or taken" with scenarios {
 
 test "a repeat is skipped by a player who lets go of its last note early" with scenarios {
   (opening, ending) = ("C D E F | G E A r | B C", "E F G A | B A G F")
-  written = tunes.in_unison("{opening} D:2 | {ending}", "repeat 1 3")
+  written = in_unison("{opening} D:2 | {ending}", "repeat 1 3")
   expected = """
     Tempo in beats a minute
     bar           v1  v2  va  vc   apart
@@ -1691,7 +1745,7 @@ test "a wrong note doesn't give the bar before it a false tempo" with scenarios 
     The players stay together in the bars that could be compared.
 
     """
-  expect run_tool(tunes.in_unison("{opening} | D:2 A:2 | {ending}"), in_parts(recordings))
+  expect run_tool(in_unison("{opening} | D:2 A:2 | {ending}"), in_parts(recordings))
     == CommandResult { stdout: expected }
 }
 
@@ -1719,24 +1773,19 @@ test "a double stop after a rest begins where its new note does" with scenarios 
     The players stay together in the bars that could be compared.
 
     """
-  expect run_tool(tunes.in_unison("{opening} | D+B {ending}"), in_parts(recordings))
+  expect run_tool(in_unison("{opening} | D+B {ending}"), in_parts(recordings))
     == CommandResult { stdout: expected }
 }
 
 // Two parts in G major. The bass line's first seven bars are all long open strings.
-const melody =
+const treble_line =
   "G A B G | C E D C | B A F# A | G B D B | E G B G | A C E C | D F# A F#" + " | G B A F# | G A B G"
 
 const bass_line = "G:4 | C:4 | D:4 | G:3 r | E:4 | A:4 | D:3 r | G B A F# | G A B G"
 
-// Each pair is the first and the last of a run of the tune's bars, counting from 1.
-fn in_order(tune: Str, runs: [(Int, Int)]) -> Text {
-  runs.map(((first, last)) => tune.split('|').list()[first - 1..last].join("|")).join(" | ")
-}
-
 test "a bass line keeps its opening if the repeat is skipped" with scenarios {
-  written = tunes.quartet([melody, melody, melody, bass_line], "repeat 1 4")
-  taken = in_order(melody, [(1, 4), (1, 9)])
+  written = tunes.quartet([treble_line, treble_line, treble_line, bass_line], "repeat 1 4")
+  taken = bars(treble_line, 1, 4) + bars(treble_line, 1, 9)
   expected = """
     Tempo in beats a minute
     bar       v1   v2   va       vc   apart
@@ -1774,10 +1823,10 @@ test "a bass line keeps its opening if the repeat is skipped" with scenarios {
 
 test "repeated open strings keep their bars if a first ending is skipped" with scenarios {
   bass = "G G G G | E E E E | C C C C | D D D r | G G G G | A A A A | D D D r | G B A F# | G A B G"
-  written = tunes.quartet([melody, melody, bass, bass], "repeat 1 4 ending 4")
-  played = List.filled(2, tunes.played(in_order(melody, [(1, 3), (5, 9)]))) + [
-    tunes.played(in_order(bass, [(1, 4), (1, 3), (5, 9)])),
-    tunes.played(in_order(bass, [(1, 3), (5, 9)]), 6),
+  written = tunes.quartet([treble_line, treble_line, bass, bass], "repeat 1 4 ending 4")
+  played = List.filled(2, tunes.played(bars(treble_line, 1, 3) + bars(treble_line, 5, 9))) + [
+    tunes.played(bars(bass, 1, 4) + bars(bass, 1, 3) + bars(bass, 5, 9)),
+    tunes.played(bars(bass, 1, 3) + bars(bass, 5, 9), 6),
   ]
 
   expected = """
@@ -1821,12 +1870,12 @@ test "repeated open strings keep their bars if a first ending is skipped" with s
 }
 
 test "tuning before a bass line is silence, whether the repeat is taken or skipped" with scenarios {
-  written = tunes.quartet([melody, melody, bass_line, bass_line], "repeat 1 4")
+  written = tunes.quartet([treble_line, treble_line, bass_line, bass_line], "repeat 1 4")
   tuning = "A:5 r D:5 G:5 r:3"
   played = [
-    in_order(melody, [(1, 4), (1, 9)]),
-    "{tuning} {melody}",
-    "{tuning} {in_order(bass_line, [(1, 4), (1, 9)])}",
+    bars(treble_line, 1, 4) + bars(treble_line, 1, 9),
+    "{tuning} {treble_line}",
+    "{tuning} {bars(bass_line, 1, 4)} {bass_line}",
     "{tuning} {bass_line}",
   ]
 
@@ -1865,11 +1914,11 @@ test "tuning before a bass line is silence, whether the repeat is taken or skipp
 }
 
 test "a bass line keeps its opening whichever of two repeats are skipped" with scenarios {
-  written = tunes.quartet([melody, bass_line, bass_line, bass_line], "repeat 1 3\nrepeat 4 6")
+  written = tunes.quartet([treble_line, bass_line, bass_line, bass_line], "repeat 1 3\nrepeat 4 6")
   played = [
-    in_order(melody, [(1, 3), (1, 6), (4, 9)]),
-    in_order(bass_line, [(1, 6), (4, 9)]),
-    in_order(bass_line, [(1, 3), (1, 9)]),
+    bars(treble_line, 1, 3) + bars(treble_line, 1, 6) + bars(treble_line, 4, 9),
+    bars(bass_line, 1, 6) + bars(bass_line, 4, 9),
+    bars(bass_line, 1, 3) + bars(bass_line, 1, 9),
     bass_line,
   ]
 
@@ -1910,10 +1959,10 @@ test "a bass line keeps its opening whichever of two repeats are skipped" with s
 }
 
 test "a take that only leads out of a repeat keeps its open strings" with scenarios {
-  written = tunes.quartet([melody, melody, melody, bass_line], "repeat 1 4")
+  written = tunes.quartet([treble_line, treble_line, treble_line, bass_line], "repeat 1 4")
   recordings = [
-    ("v1.csv", tunes.played(in_order(melody, [(1, 4), (1, 9)]))),
-    ("vc.csv", tunes.played(in_order(bass_line, [(3, 9)]))),
+    ("v1.csv", tunes.played(bars(treble_line, 1, 4) + bars(treble_line, 1, 9))),
+    ("vc.csv", tunes.played(bars(bass_line, 3, 9))),
   ]
 
   expected = """
@@ -1953,11 +2002,11 @@ test "a take that only leads out of a repeat keeps its open strings" with scenar
 }
 
 test "a retake from bar 2 keeps its open strings if it skips the repeat" with scenarios {
-  (upper, bass) = ("B A G F# | {melody}", "B F# B F# | {bass_line}")
+  (upper, bass) = ("B A G F# | {treble_line}", "B F# B F# | {bass_line}")
   written = tunes.quartet([upper, upper, upper, bass], "repeat 2 5")
   recordings = [
-    ("v1.csv", tunes.played(in_order(upper, [(1, 5), (2, 10)]))),
-    ("mon.csv", tunes.played(in_order(bass, [(1, 5), (2, 10)]), 6)),
+    ("v1.csv", tunes.played(bars(upper, 1, 5) + bars(upper, 2, 10))),
+    ("mon.csv", tunes.played(bars(bass, 1, 5) + bars(bass, 2, 10), 6)),
     ("tue.csv", tunes.played(bass_line)),
   ]
 
@@ -2077,11 +2126,15 @@ test "a score may have an upbeat, endings and a new meter, and a recording a hea
 }
 
 test "a take whose middle was redone is heard before and after the newer one" with scenarios {
-  written = unison_of("4315 4351 0435 0413 4343 1540")
+  tune = "E Eb C# F | E Eb F C# | C E Eb F | C E C# Eb | E Eb E Eb | C# F E C"
+  written = in_unison(tune)
   recordings = [
-    ("mon.csv", recorded(notes("4315", 5) + notes("4351043504134343", 4) + notes("1540", 5))),
-    ("cello.csv", recorded(notes("431543510435041343431540", 5))),
-    ("tue.csv", recorded(notes("04350413", 3))),
+    (
+      "mon.csv",
+      tunes.played(bars(tune, 1, 1) + at_tempo(150.0, bars(tune, 2, 5)) + bars(tune, 6, 6)),
+    ),
+    ("cello.csv", tunes.played(tune)),
+    ("tue.csv", tunes.played(at_tempo(200.0, bars(tune, 3, 4)))),
   ]
   arguments = "--takes v1 all mon.csv vc all cello.csv v1 3-4 tue.csv"
   expected = """
@@ -2241,13 +2294,13 @@ test "a time that doesn't rise, or a repeat that overlaps, is named with its lin
   tune = "C D E F | G A B C | D E F G"
   good = tunes.played("C D E F | G A B C | {tune}")
   doubled = (good.lines()[..11] + good.lines()[10..]).join("\n")
-  expect run_tool(tunes.in_unison(tune, "repeat 1 2"), in_parts([good, good, doubled, good]))
+  expect run_tool(in_unison(tune, "repeat 1 2"), in_parts([good, good, doubled, good]))
     == CommandResult {
       exit_code: 1,
       stderr: "tempos: va.csv:12: the time 1 isn't after the one before\n",
     }
 
-  overlapping = tunes.in_unison(tune, "repeat 1 2\nrepeat 2 3")
+  overlapping = in_unison(tune, "repeat 1 2\nrepeat 2 3")
   expect run_tool(overlapping, in_parts(List.filled(4, good))) == CommandResult {
     exit_code: 1,
     stderr: "tempos: score:4: a repeat has to begin after the end of the one before\n",

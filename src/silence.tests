@@ -1,11 +1,12 @@
 import random
-import ./takes
+import ./tunes { wrong_chord }
 
-// In tenths of a second. There's a frame every tenth, apart from those that are marked with a _.
+// In tenths of a second. Each word is a frame of a tenth, in which W is a chord, and _ is missing.
 fn longest_in(frames: Str) -> Int {
+  lines = tunes.played(frames.replace("W", wrong_chord).replace("_", "r"), 1).lines()
   var text = ""
-  for at, line in takes.recorded(frames).lines()[5..5 + frames.size] {
-    if frames[at] != '_' { text.add("{line}\n") }
+  for at, word in frames.words().list() {
+    if word != "_" { text.add("{lines[5 + at]}\n") }
   }
 
   heard = recording.parse(text)
@@ -13,16 +14,16 @@ fn longest_in(frames: Str) -> Int {
 }
 
 test longest_in {
-  "0123"       => 0
-  "0...1"      => 3
-  "...01"      => 3
-  "0.~~.1"     => 4
-  "0..0....1"  => 4
-  "0....7..1"  => 4
-  "0..##..1"   => 2
-  "0..#..1"    => 5
-  "0____1"     => 4
-  "0.___.1..2" => 5
+  "C C# D Eb"            => 0
+  "C r r r C#"           => 3
+  "r r r C C#"           => 3
+  "C r ~ ~ r C#"         => 4
+  "C r r C r r r r C#"   => 4
+  "C r r r r G r r C#"   => 4
+  "C r r W W r r C#"     => 2
+  "C r r W r r C#"       => 5
+  "C _ _ _ _ C#"         => 4
+  "C r _ _ _ r C# r r D" => 5
 }
 
 test "a soft note is heard if it lasts for two frames" {

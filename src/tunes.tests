@@ -1,10 +1,15 @@
-// Scores and recordings from a short notation, for tests in which the rhythm matters. In
-// "C D:0.5 r:0.5 D+B:2 | E:4", a note has one beat unless it says otherwise, r is a rest, and D+B
-// is a double stop. A score's bars have four beats, and the bar lines are only there to be read.
+// Scores and recordings from a short notation. In "C D:0.5 r:0.5 D+B:2 | ~:4", a note has one beat
+// unless it says otherwise, r is a rest, D+B is a double stop, and ~ is plain noise. A score's bar
+// lines come from its meter, so those that are written here only matter to `bars`.
 import random
 import /demo/performer { Played, Room }
 import ./chroma
 import ./score
+
+const every_pitch = "C+C#+D+Eb+E+F+F#+G+Ab+A+Bb+B"
+
+// It has none of the pitches of `melody`.
+pub const wrong_chord = "F#+Ab+A+Bb+B"
 
 pub data Tone { pitches: List<Text>, beats: F64 }
 
@@ -13,7 +18,7 @@ pub fn notes(tune: Str) -> List<Tone> {
     (chord, length) = word.cut(':')
     var pitches = List<Text>()
     if chord != "r" {
-      for name in chord.split('+') { pitches.push(name) }
+      for name in (if chord == "~" { every_pitch } else { chord }).split('+') { pitches.push(name) }
     }
 
     Tone { pitches, beats: (length else "1").to_float() else panic("a length is a number") }
@@ -25,6 +30,35 @@ fn Tone.text(self) -> Text {
 }
 
 pub fn text_of(tune: [Tone]) -> Text { tune.map(note => note.text()).join(" ") }
+
+// These bars of a tune, counting from 1. It has a space at each end, as have the tunes that the
+// next three functions return, so + can join them to any other.
+pub fn bars(tune: Str, first: Size, last: Size) -> Text {
+  " {tune.split('|').list()[first - 1..last].join("|")} "
+}
+
+// These bars of twenty that are all quarter notes from C to F. Each differs from the one before.
+pub fn melody(first: Size, last: Size) -> Text {
+  tune = "D C# D F | C E D C | E C C# F | C E D C# | D C Eb F | E F D Eb"
+    + " | E F E F | Eb F Eb E | Eb F Eb C# | C D F C# | Eb C# E F | Eb D Eb F | D Eb C F"
+    + " | Eb D E C# | E Eb C# C | E Eb E D | E D C D | F E C# D | C F C D | C# F D C"
+  bars(tune, first, last)
+}
+
+// Plays each note as this short tune, in which x is its pitch and a beat is its length.
+pub fn shaped(tune: Str, shape: Str) -> Text {
+  pieces = notes(tune).flat_map(note => {
+    notes(shape).map(piece => {
+      pitches = if piece.pitches == ["x"] { note.pitches } else { piece.pitches }
+      Tone { pitches, beats: piece.beats * note.beats }
+    })
+  })
+
+  " {text_of(pieces)} "
+}
+
+// For a recording in which a beat is otherwise half a second.
+pub fn at_tempo(tempo: F64, tune: Str) -> Text { shaped(tune, "x:{120.0 / tempo}") }
 
 // How a tune is drawn. Each note may be a rest, or have the pitch before it, by these chances.
 pub data Style { lengths: List<F64> = [0.5, 1.0, 1.0, 2.0], rests: F64 = 0.0, repeats: F64 = 0.0 }
@@ -72,23 +106,24 @@ fn part_lines(part: Str, tune: Str, bar_beats: F64) -> Text {
   text
 }
 
-// `more_lines` come after the bars.
-pub fn quartet(parts: [Text], more_lines: Str = "") -> Text {
-  var text = "parts v1 v2 va vc\nbars 1-{beats_in(parts[0]) / 4.0} 4\n{more_lines}\n"
-  for at, name in ["v1", "v2", "va", "vc"] { text.add(part_lines(name, parts[at], 4.0)) }
+// `more_lines` come after the bars, which have `meter` beats each.
+pub fn quartet(parts: [Text], more_lines: Str = "", meter: F64 = 4.0) -> Text {
+  var text = "parts v1 v2 va vc\nbars 1-{beats_in(parts[0]) / meter} {meter}\n{more_lines}\n"
+  for at, name in ["v1", "v2", "va", "vc"] { text.add(part_lines(name, parts[at], meter)) }
   text
 }
 
-pub fn in_unison(tune: Text, more_lines: Str = "") -> Text {
-  quartet(List.filled(4, tune), more_lines)
+pub fn in_unison(tune: Text, more_lines: Str = "", meter: F64 = 4.0) -> Text {
+  quartet(List.filled(4, tune), more_lines, meter)
 }
 
-// A perfectly clean recording, with five frames of silence at each end.
+// A perfectly clean recording, with five frames of silence at each end. By default it's at 120.
 pub fn played(
   tune: Str,
   frames_per_beat: Int = 5,
   step_ms: Int = 100,
   has_harmonics: Bool = false,
+  start_ms: Int = 0,
 ) -> Text {
   var frames = List.filled(5, [0; 12]), beat = 0.0
   for note in notes(tune) {
@@ -107,7 +142,8 @@ pub fn played(
   frames.grow_by(5, [0; 12])
   var text = ""
   for at, strengths in frames {
-    text.add("{F64(at * step_ms) / 1000.0},{strengths.map(each => "{each}").join(",")}\n")
+    seconds = F64(start_ms + at * step_ms) / 1000.0
+    text.add("{seconds},{strengths.map(each => "{each}").join(",")}\n")
   }
 
   text
