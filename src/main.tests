@@ -6,7 +6,7 @@ import ./chroma
 import ./grid { Grid }
 import ./plain
 import ./silence
-import ./tunes { at_tempo, bars, in_unison, melody, shaped, wrong_chord }
+import ./tunes { in_unison }
 
 pub const four_files = "v1.csv v2.csv va.csv vc.csv"
 

@@ -1,15 +1,7 @@
 // What the command prints for the demo's players.
-import random
-import server/scenarios { CommandResult }
+import server/scenarios
 import /demo/quartet
-import /src/chroma
-import /src/grid { Grid }
-import /src/main { expect_with_and_without_cues, four_files, in_parts, run_tool }
-import /src/plain
-import /src/recording
-import /src/route
-import /src/score
-import /src/tunes { at_tempo, bars, in_unison, melody, shaped, wrong_chord }
+import /src/main { run_tool }
 
 fn demo_report(arguments: Str) -> Text {
   files = quartet.recordings() + quartet.later_takes()

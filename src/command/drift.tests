@@ -1,15 +1,8 @@
 // Which players the command says would drift apart, and which it can't compare.
 import random
 import server/scenarios { CommandResult }
-import /demo/quartet
-import /src/chroma
-import /src/grid { Grid }
 import /src/main { expect_with_and_without_cues, four_files, in_parts, run_tool }
-import /src/plain
-import /src/recording
-import /src/route
-import /src/score
-import /src/tunes { at_tempo, bars, in_unison, melody, shaped, wrong_chord }
+import /src/tunes { at_tempo, in_unison, melody }
 
 // The second violin is 3% faster than the others for twenty bars.
 fn with_brisk_second() -> List<Text> {

@@ -1,15 +1,7 @@
 // The lines that --listen adds to the report.
-import random
-import server/scenarios { CommandResult }
-import /demo/quartet
-import /src/chroma
-import /src/grid { Grid }
+import server/scenarios
 import /src/main { expect_with_and_without_cues, four_files, in_parts, run_tool }
-import /src/plain
-import /src/recording
-import /src/route
-import /src/score
-import /src/tunes { at_tempo, bars, in_unison, melody, shaped, wrong_chord }
+import /src/tunes { at_tempo, bars, in_unison, melody, shaped }
 
 test "--listen says where to hear who's ahead, and then who's behind" with scenarios {
   written = in_unison(melody(1, 6))

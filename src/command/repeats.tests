@@ -1,15 +1,7 @@
 // Who the command says takes a repeat, and who skips it.
-import random
 import server/scenarios { CommandResult }
-import /demo/quartet
-import /src/chroma
-import /src/grid { Grid }
-import /src/main { expect_with_and_without_cues, four_files, in_parts, run_tool }
-import /src/plain
-import /src/recording
-import /src/route
-import /src/score
-import /src/tunes { at_tempo, bars, in_unison, melody, shaped, wrong_chord }
+import /src/main { in_parts, run_tool }
+import /src/tunes { in_unison, melody, shaped }
 
 // These bars of the melody in eighth notes, so that each has two beats.
 fn in_eighths(first: Size, last: Size) -> Text { shaped(melody(first, last), "x:0.5") }

@@ -1,10 +1,8 @@
 // What the command prints with --takes.
-import random
 import server/scenarios { CommandResult }
-import /demo/quartet
 import /src/chroma
 import /src/grid { Grid }
-import /src/main { expect_with_and_without_cues, four_files, in_parts, run_tool }
+import /src/main { run_tool }
 import /src/plain
 import /src/recording
 import /src/route

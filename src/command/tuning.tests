@@ -1,15 +1,7 @@
 // What the command prints if a player tunes first, or a part begins like tuning.
-import random
 import server/scenarios { CommandResult }
-import /demo/quartet
-import /src/chroma
-import /src/grid { Grid }
 import /src/main { expect_with_and_without_cues, four_files, in_parts, run_tool }
-import /src/plain
-import /src/recording
-import /src/route
-import /src/score
-import /src/tunes { at_tempo, bars, in_unison, melody, shaped, wrong_chord }
+import /src/tunes { bars, in_unison }
 
 test "tuning before the piece is taken for silence" with scenarios {
   tune = "E:2 G E | B:2 C:2 | A D G E | G G F:2 | D E F G | A G F E"

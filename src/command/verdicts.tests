@@ -1,15 +1,7 @@
 // Which bars the command gives a tempo, and what it says of the others.
-import random
 import server/scenarios { CommandResult }
-import /demo/quartet
-import /src/chroma
-import /src/grid { Grid }
-import /src/main { expect_with_and_without_cues, four_files, in_parts, run_tool }
-import /src/plain
-import /src/recording
-import /src/route
-import /src/score
-import /src/tunes { at_tempo, bars, in_unison, melody, shaped, wrong_chord }
+import /src/main { in_parts, run_tool }
+import /src/tunes { at_tempo, in_unison, melody, shaped, wrong_chord }
 
 test "a bar that's mostly wrong chords is poor, and one that's mostly noise isn't" with scenarios {
   middles = [wrong_chord, "~", "x", "x"]
