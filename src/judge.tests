@@ -1,51 +1,13 @@
 import random
 import /demo/performer { Played, Room }
+import ./judging {
+  BarPosition, FrameRate, NoisePercent, all_bars, is_120, judge_playing, judge_take, outline,
+  outline_of, room_of, steady, tune_score,
+}
 import ./recording { Stretch, Time }
-import ./route { Range }
-import ./score
 import ./silence
-import ./timing { BarTime, Change, Span }
+import ./timing { Change, Span }
 import ./tunes { Style, Tone, at_tempo, in_unison, melody, shaped, wrong_chord }
-
-// Eight bars of four quarter notes, each of which differs from the one before. The notes stay
-// within C to F, so that a tritone away is always wrong.
-fn tune_score(seed: Int, more_lines: Str = "", rest_bars: [Int] = []) -> Score {
-  var rng = random.new(seed), text = "parts a b c d\nbars 1-8 4\n{more_lines}\n", class = 0
-  for bar in 0..8 {
-    for beat in 1..=4 {
-      class = (class + 1 + rng.below(5)) % 6
-      if not rest_bars.has(bar) { text.add("a {bar + 1} {beat} 1 {class}\n") }
-    }
-  }
-
-  score.parse(text)
-}
-
-fn steady(bars: [Int]) -> List<Played> { bars.map(bar => Played { bar, tempo: 120.0 }) }
-
-const all_bars = [0, 1, 2, 3, 4, 5, 6, 7]
-
-// Judges the first part's take of the visits `start..end`, which are the whole piece by default.
-fn judge_take(written: Score, take heard: Recording, start: Size = 0, end: Size? = none) -> Judged {
-  whole = route.unfold(written)
-  own = whole.within(Range { start, end: end else whole.visits.size })
-  judge(written, own, Voice(written, 0), heard, 0)
-}
-
-fn judge_playing(written: Score, bars: [Played], room: Room = Room {}) -> List<Verdict> {
-  heard = recording.parse(performer.record(written, 0, bars, room))
-  judge_take(written, heard).verdicts
-}
-
-// A word for each bar, in which a tempo is rounded to the nearest 10.
-fn outline(verdicts: [Verdict]) -> Text {
-  verdicts
-    .map(verdict => match verdict {
-      :timed(bar) => "{(24_000_000 + bar.time / 2) / bar.time * 10}"
-      else => "{verdict}"
-    })
-    .join(" ")
-}
 
 type Tempo = Int where 80 <= it <= 150
 
@@ -109,8 +71,6 @@ test "a bar that's half rest gets no tempo, and one with less rest does" {
   expect outline(judge_playing(tune_score(1, notes, [3, 4]), steady(all_bars)))
     == "120 120 120 rest 120 120 120 120"
 }
-
-type BarPosition = Int where 0 <= it < 8
 
 test "a bar of wrong notes or of silence gets no tempo, and no other bar gets a wrong one" (
   seed: Int,
@@ -253,9 +213,6 @@ fn rhythm_score(seed: Int, rests: F64, repeats: F64, written_share: F64 = 1.0) -
   score.parse(text)
 }
 
-// Two frames over half of a bar make four over the whole.
-fn is_120(micros: BarTime) -> Bool { (micros - 2_000_000).abs() <= 100_000 }
-
 test "whatever the rhythm, a steady player gets no tempo but their own" {
   seed = each(0..60)
   written = rhythm_score(seed, rests: 0.25, repeats: 0.5)
@@ -386,12 +343,6 @@ test "good playing keeps its tempos in a noisy or an echoing room" {
     .all(verdict => verdict is :timed(_))
 }
 
-// The outline of a clean recording of the melody's first eight bars.
-fn outline_of(text: Str) -> Text {
-  written = score.parse(in_unison(melody(1, 8)))
-  outline(judge_take(written, recording.parse(text)).verdicts)
-}
-
 // The outline when each of bar 4's notes has this shape, in which W is a wrong chord.
 fn outline_with_shape(shape: Str) -> Text {
   bar = shaped(melody(4, 4), shape.replace("W", wrong_chord))
@@ -430,12 +381,6 @@ fn judge_delayed(
 
 type NotePosition = Int where 0 <= it < 31
 type PauseTenths = Int where 14 <= it <= 40  // The echo fills up to 0.35 s of it.
-type FrameRate = Int where 20 <= it <= 100
-type NoisePercent = Int where 0 <= it <= 10
-
-fn room_of(seed: Int, rate: FrameRate, noise: NoisePercent) -> Room {
-  Room { seed, frames_per_second: F64(rate), noise: F64(noise) / 100.0 }
-}
 
 test "wherever a steady player pauses, that bar is a stop and the others have their tempo" (
   seed: Int,
