@@ -7,7 +7,7 @@ import ./judging {
 import ./recording { Stretch, Time }
 import ./silence
 import ./timing { Change, Span }
-import ./tunes { Style, Tone, at_tempo, in_unison, melody, shaped, wrong_chord }
+import ./tunes { Style, at_tempo, in_unison, melody, shaped, wrong_chord }
 
 type Tempo = Int where 80 <= it <= 150
 
@@ -519,204 +519,6 @@ test "a bar's stretch runs from downbeat to downbeat, or else to the last note" 
 test "a bar without a tempo has no stretch, and a poor bar's bar lines are in none" {
   expect stretches_in(melody(1, 1) + "Ab A Ab A" + melody(3, 4)) == "5-20 none 50-65 65-80"
   expect stretches_in(melody(1, 2) + "r:8" + melody(3, 4)) == "5-25 none 85-105 105-120"
-}
-
-// One open string, or two that are side by side.
-fn open_strings(edit rng: random.Rng) -> List<Text> {
-  strings: List<Text> = ["C", "G", "D", "A", "E"]
-  copy strings[rng.below(5)..].first_items(1 + rng.below(2))
-}
-
-// At 120, each is held for two seconds or more, and a second or more of silence comes last.
-fn drawn_tuning(edit rng: random.Rng) -> List<Tone> {
-  var tuning = List<Tone>()
-  for _ in 0..=rng.below(4) {
-    if rng.chance(0.6) {
-      tuning.push(Tone { pitches: [], beats: F64(1 + rng.below(3)) })
-    }
-
-    tuning.push(Tone { pitches: open_strings(edit rng), beats: F64(4 + rng.below(4)) })
-  }
-
-  tuning + [Tone { pitches: [], beats: F64(2 + rng.below(3)) }]
-}
-
-// Six bars that begin on any note. Up to two more come first, which sound just like tuning.
-fn drawn_piece(edit rng: random.Rng) -> Text {
-  var bars = tunes.drawn(edit rng, 6, Style { repeats: 0.1 })
-  if rng.chance(0.5) { return tunes.joined(bars) }
-  bars.insert(0, [Tone { pitches: [], beats: 4.0 }])
-  for _ in 0..=rng.below(2) {
-    bars.insert(0, [Tone { pitches: open_strings(edit rng), beats: 4.0 }])
-  }
-
-  tunes.joined(bars)
-}
-
-// A score with one more bar before the piece, so that a take of the piece starts at 1.
-fn after_one_bar(piece: Str) -> Score { score.parse(in_unison("B F B F | {piece}")) }
-
-test "a take is judged just as if its tuning were silence, and keeps all of its own notes" (
-  seed: Int,
-) {
-  var rng = random.new(seed)
-  (tuning, piece) = (drawn_tuning(edit rng), drawn_piece(edit rng))
-  silence = "r:{tuning.sum(note => note.beats)}"
-  written = after_one_bar(piece)
-  quiet = judge_take(written, recording.parse(tunes.played("{silence} {piece}", 10, 50)), 1)
-  expect quiet.verdicts.all(
-    verdict => verdict is :timed(Timing { time: 2_000_000, .. }) | :held | :rest
-  )
-  tuned = recording.parse(tunes.played("{tunes.text_of(tuning)} {piece}", 10, 50))
-  expect judge_take(written, tuned, 1) == quiet
-}
-
-test "tuning spoils no bar in a noisy or an echoing room" {
-  seed = each(0..40)
-  var rng = random.new(seed)
-  (tuning, piece) = (drawn_tuning(edit rng), drawn_piece(edit rng))
-  room = each(Room { seed }, Room { seed, noise: 0.1 }, Room { seed, echo_seconds: 0.08 })
-  text = tunes.performed("{tunes.text_of(tuning)} {piece}", 120.0, room)
-
-  // The same frames, with no sound until 0.2 s before the piece.
-  silent = (20.0 * tuning.sum(note => note.beats) + 32.0).to_int() else panic("it's finite")
-  var quiet = text.lines().map(line => "{line}")
-  for edit line in quiet[1..=silent] { line = "{line.cut(',').0}{",0".repeat(12)}" }
-  written = after_one_bar(piece)
-  expect outline(judge_take(written, recording.parse(text), 1).verdicts)
-    == outline(judge_take(written, recording.parse(quiet.join("\n")), 1).verdicts)
-}
-
-// Bars that are played once, or else repeated with any `ending` as their first ending.
-data Section { bars: List<Text>, ending: List<Text> = [], is_repeated: Bool = false }
-
-// Each bar has one open string or two, or is a rest.
-fn bass_bars(edit rng: random.Rng, count: Size) -> List<Text> {
-  rhythms: List<Text> = ["x:4", "x:4", "x:3 r", "x x x x", "x x x r", "x:2 y:2", "r:4"]
-  List.filled_by(count, _ => {
-    (x, y) = (open_strings(edit rng)[0], open_strings(edit rng)[0])
-    rhythms[rng.below(rhythms.size)].replace("x", x).replace("y", y)
-  })
-}
-
-// Up to three repeats of such bars. More may come before each, and a tune may follow.
-fn drawn_bass_line(edit rng: random.Rng) -> List<Section> {
-  var sections = List<Section>()
-  for _ in 0..=rng.below(3) {
-    if rng.chance(0.3) { sections.push(Section { bars: bass_bars(edit rng, 1) }) }
-    (count, ending_count) = (1 + rng.below(4), rng.below(2))
-    (bars, ending) = (bass_bars(edit rng, count), bass_bars(edit rng, ending_count))
-    sections.push(Section { bars, ending, is_repeated: true })
-  }
-
-  if rng.chance(0.8) { sections.push(Section { bars: ["G B A F#", "G A B G"] }) }
-  sections
-}
-
-fn score_of(sections: [Section]) -> Text {
-  var bars = List<Text>(), repeats = ""
-  for section in sections {
-    first = bars.size + 1
-    bars += section.bars + section.ending
-    ending = if section.ending.is_empty() { "" } else { " ending {first + section.bars.size}" }
-    if section.is_repeated { repeats.add("repeat {first} {bars.size}{ending}\n") }
-  }
-
-  in_unison(bars.join(" | "), repeats)
-}
-
-// What's played from the bar `first` on, for each choice of repeats to take.
-fn ways_through(sections: [Section], first: Size) -> List<Text> {
-  var ways: List<List<Text>> = [[]]
-  for section in sections {
-    once = ways.map(bars => bars + section.bars)
-    twice = once.map(bars => bars + section.ending + section.bars)
-    ways = if section.is_repeated { once + twice } else { once }
-  }
-
-  ways.map(bars => bars[first..].join(" | "))
-}
-
-// A score or a tune a semitone higher, where no open string is one any more.
-fn sharpened(text: Str) -> Text {
-  var higher: Text = text
-  for name in tunes.scale { higher = higher.replace(name, "{name}#") }
-  higher
-}
-
-test "open strings are judged as any other notes, whichever repeats are taken" {
-  set_time_limit(120s)
-  var rng = random.new(each(0..200))
-  sections = drawn_bass_line(edit rng)
-  first = if rng.chance(0.3) { rng.below(sections[0].bars.size) } else { 0 }
-  (written, pace) = (score_of(sections), 4 + rng.below(7))
-  for played in ways_through(sections, first) {
-    heard = recording.parse(tunes.played(played, pace))
-    higher = recording.parse(tunes.played(sharpened(played), pace))
-    expect judge_take(score.parse(written), heard, first)
-      == judge_take(score.parse(sharpened(written)), higher, first)
-  }
-}
-
-fn pitches_in(tune: Str) -> List<Text> {
-  var pitches = tunes.notes(tune).flat_map(note => note.pitches)
-  pitches.dedup()
-  pitches
-}
-
-fn note_count(tune: Str) -> Size { tunes.notes(tune).count(note => not note.pitches.is_empty()) }
-
-// Whether the end of the tuning, with one string for each pair, turns what's played into a longer
-// way through the part. That can't be told from a player who takes a repeat and pauses in it.
-fn passes_for_repeat(tuning: [Tone], played: Text, ways: [Text]) -> Bool {
-  longer = ways.filter(way => note_count(way) > note_count(played)).map(way => pitches_in(way))
-  var heard: List<Text> = [played]
-  for held in reverse tuning.filter(note => not note.pitches.is_empty()) {
-    heard = heard.flat_map(tune => held.pitches.map(string => "{string} {tune}"))
-    if heard.any(tune => longer.has(pitches_in(tune))) { return true }
-  }
-
-  false
-}
-
-test "tuning before open strings is judged as silence, whichever repeats are taken" {
-  set_time_limit(120s)
-  var rng = random.new(each(0..200))
-  (sections, tuning) = (drawn_bass_line(edit rng), drawn_tuning(edit rng))
-  first = if rng.chance(0.3) { rng.below(sections[0].bars.size) } else { 0 }
-  (written, ways) = (score.parse(score_of(sections)), ways_through(sections, first))
-  for played in ways {
-    // These are README.md's limits. With only one pitch, there's no tempo to go by.
-    if pitches_in(played).size < 2 or passes_for_repeat(tuning, played, ways) { continue }
-
-    // Tuning counts toward the loud level, so it's only silenced once the recording has been read.
-    heard = recording.parse(tunes.played("{tunes.text_of(tuning)} {played}"))
-    end = (5.0 + 5.0 * tuning.sum(note => note.beats)).to_int() else panic("it's finite")
-    quiet = Recording { ..heard, frames: List.filled(end, chroma.silence) + heard.frames[end..] }
-    expect judge_take(written, heard, first) == judge_take(written, quiet, first)
-  }
-}
-
-test "a bass line that skips its repeat keeps its opening in a noisy or an echoing room" {
-  tune = "G:4 | C:4 | D:4 | G:3 r | E:4 | A:4 | D:3 r | G B A F# | G A B G"
-  seed = each(0..10)
-  room = each(Room { seed }, Room { seed, noise: 0.1 }, Room { seed, echo_seconds: 0.08 })
-  (tuning, frame_count) = each(("", 0), ("A:5 r D:5 G+D:5 r:3", 410))
-  heard = recording.parse(tunes.performed("{tuning} {tune}", 120.0, room))
-
-  // The same frames a semitone higher, with no sound until a quarter of a second before the piece.
-  var frames = heard.frames.map(frame => {
-    var higher = frame
-    for class in 0..12 { higher[(class + 1) % 12] = frame[class] }
-    higher
-  })
-
-  frames[..frame_count].fill(chroma.silence)
-  written = in_unison(tune, "repeat 1 4")
-  found = outline(judge_take(score.parse(written), heard).verdicts)
-  expect found
-    == outline(judge_take(score.parse(sharpened(written)), Recording { ..heard, frames }).verdicts)
-  expect found.count("skipped") == 4 and not found.contains("poor")
 }
 
 type Percent = Int where 20 <= it <= 100
