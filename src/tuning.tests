@@ -6,8 +6,8 @@ import ./recording
 import ./route
 import ./score { Score }
 import ./timeline { Voice }
-import ./tunes { Style, Tone, in_unison }
 import ./timing
+import ./tunes { Style, Tone, in_unison }
 
 // How many beats of what's played are tuning, at 120.
 fn beats_of_tuning(written: Str, played: Str) -> Int { beats_in(written, tunes.played(played)) }
