@@ -1,10 +1,14 @@
 import random
+import /demo/performer { Played, Room }
 import ./align
 import ./grid { Grid }
 import ./grids { tune }
+import ./judging { all_bars, judge_playing, judge_take, outline, steady, tune_score }
+import ./recording { Stretch }
 import ./route
 import ./score
-import ./timeline
+import ./tunes { at_tempo, in_unison, melody }
+import ./verdict { Verdict }
 
 // `written` has a letter or a dot for each beat. There are ten frames a second.
 fn hear(written: Str, frames: [Chroma], meter: Int = 4) -> List<HeardBar> {
@@ -125,4 +129,75 @@ test "a chord's faint new note isn't traced back through the silence before it" 
   start = ScoreMoment { visit: 0, tick: 0, pitches: 1 << 2 }
   before = Run { start, first_frame: 0, tally: Tally {}, onset: none }
   expect find_onset(tune("DDDDD...") + [chord], 8, before, 1 << 2 | 1 << 11) == 8
+}
+
+test "a soft note is timed from its start, under the echo of a loud one" {
+  bars = all_bars.map(bar => Played { bar, tempo: 100.0 })
+  room = Room { seed: each(0..4), held_share: 1.0, echo_seconds: 0.12 }
+  for verdict in judge_playing(tune_score(9), bars, room) {
+    expect verdict is :timed(own) and (own.time - 2_400_000).abs() <= 50_000
+  }
+}
+
+test "a note that comes again after a short rest isn't timed from another gap" {
+  // The rest in bar 4 is shorter than the silence after the half note in bar 5.
+  notes = "a 4 1 2 G\na 4 3 1 B\na 4 4 1/2 A\na 4 4.75 1/4 A\na 5 1 2 A\na 5 3 1 A\na 5 4 1 G"
+  verdicts = judge_playing(tune_score(1, notes, [3, 4]), steady(all_bars), Room { held_share: 0.5 })
+  expect outline(verdicts[..4]) == "120 120 120 120"
+}
+
+test "a short note that's repeated over a bar line isn't taken for a missed one" {
+  notes = "a 4 1 1 G\na 4 2 1 B\na 4 3 1 G\na 4 4 1 A\na 5 1 2 A\na 5 3 1 G\na 5 4 1 B"
+  room = Room { held_share: 0.5 }
+  expect outline(judge_playing(tune_score(1, notes, [3, 4]), steady(all_bars), room))
+    == "120 120 120 120 120 120 120 120"
+}
+
+test "a chord that has the note before it begins with its other notes, whatever the silence" {
+  // Bar 2 ends in a D and a beat of silence, and bar 3 begins with the D and one or two more.
+  first = each(0..6)
+  others = [first, each(first..6)].map(at => ["C", "E", "F", "G", "A", "B"][at])
+  chord = "D+{Set.of(others).keys().join("+")}"
+  (opening, ending) = ("C# Eb F# Ab | Bb Eb", "Ab Eb Bb | C# Eb F# Ab")
+  written = score.parse(in_unison("{opening} {each("D r", "D:2")} | {chord} {ending}"))
+
+  late_frames = each(0, 1, 4)
+  late = F64(late_frames) / 25.0
+  played = "{opening} D r D:{late} {chord}:{1.0 - late} {ending}"
+  judged = judge_take(written, recording.parse(tunes.played(played, 25, 20, each(false, true))))
+  downbeat = 4_100_000 + 20_000 * late_frames
+  expect stretch_of(judged.verdicts[1]) == Stretch { start: 2_100_000, end: downbeat }
+  expect stretch_of(judged.verdicts[2]) == Stretch { start: downbeat, end: 6_100_000 }
+}
+
+test "a chord isn't timed if only the note from before the rest is played" {
+  written = score.parse(in_unison("C D E F | E F D r | D+B C E G | C D E F"))
+  text = tunes.played("C D E F | E F D r | D C E G | C D E F", 25, 20, has_harmonics: true)
+  judged = judge_take(written, recording.parse(text))
+  expect outline(judged.verdicts) == "120 120 120 120"
+  expect stretch_of(judged.verdicts[2]) == Stretch { start: 4_600_000, end: 6_100_000 }
+}
+
+fn stretch_of(verdict: Verdict) -> Stretch? {
+  if verdict is :timed(bar) { bar.span.stretch() } else { none }
+}
+
+// The tenths of a second that each of four bars is timed over. The first begins at 0.5 s.
+fn stretches_in(played: Str) -> Text {
+  judge_take(score.parse(in_unison(melody(1, 4))), recording.parse(tunes.played(played))).verdicts
+    .map(
+      verdict => stretch_of(verdict).map(each => "{each.start / 100_000}-{each.end / 100_000}")
+        else "none"
+    )
+    .join(" ")
+}
+
+test "a bar's stretch runs from downbeat to downbeat, or else to the last note" {
+  played = melody(1, 1) + at_tempo(150.0, melody(2, 2)) + melody(3, 4)
+  expect stretches_in(played) == "5-25 25-41 41-61 61-76"
+}
+
+test "a bar without a tempo has no stretch, and a poor bar's bar lines are in none" {
+  expect stretches_in(melody(1, 1) + "Ab A Ab A" + melody(3, 4)) == "5-20 none 50-65 65-80"
+  expect stretches_in(melody(1, 2) + "r:8" + melody(3, 4)) == "5-25 none 85-105 105-120"
 }

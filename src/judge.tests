@@ -4,9 +4,9 @@ import ./judging {
   BarPosition, FrameRate, NoisePercent, all_bars, is_120, judge_playing, judge_take, outline,
   outline_of, room_of, steady, tune_score,
 }
-import ./recording { Stretch, Time }
+import ./recording { Time }
 import ./timing { Change, Span }
-import ./tunes { Style, at_tempo, in_unison, melody, shaped, wrong_chord }
+import ./tunes { Style, in_unison, melody, shaped, wrong_chord }
 
 type Tempo = Int where 80 <= it <= 150
 
@@ -35,14 +35,6 @@ test "slow staccato in a noisy room isn't taken for one long rest, nor the noise
   seed = each(0, 8)
   room = Room { seed, held_share: each(0.4, 0.2), noise: 0.06 }
   expect outline(judge_playing(tune_score(seed), bars, room)) == "80 80 80 80 80 80 80 80"
-}
-
-test "a soft note is timed from its start, under the echo of a loud one" {
-  bars = all_bars.map(bar => Played { bar, tempo: 100.0 })
-  room = Room { seed: each(0..4), held_share: 1.0, echo_seconds: 0.12 }
-  for verdict in judge_playing(tune_score(9), bars, room) {
-    expect verdict is :timed(own) and (own.time - 2_400_000).abs() <= 50_000
-  }
 }
 
 test "bars that are left out where no repeat is marked are poor, and never skipped" {
@@ -176,13 +168,6 @@ test stops_among {
   []                     => []
 }
 
-test "a note that comes again after a short rest isn't timed from another gap" {
-  // The rest in bar 4 is shorter than the silence after the half note in bar 5.
-  notes = "a 4 1 2 G\na 4 3 1 B\na 4 4 1/2 A\na 4 4.75 1/4 A\na 5 1 2 A\na 5 3 1 A\na 5 4 1 G"
-  verdicts = judge_playing(tune_score(1, notes, [3, 4]), steady(all_bars), Room { held_share: 0.5 })
-  expect outline(verdicts[..4]) == "120 120 120 120"
-}
-
 // Eight bars of notes of mixed lengths. Each may be a rest, or repeat the pitch before, by these
 // chances. A note is written with `written_share` of its length, and the remainder is rest.
 fn rhythm_score(seed: Int, rests: F64, repeats: F64, written_share: F64 = 1.0) -> Score {
@@ -233,13 +218,6 @@ test "a player who holds notes through their short rests gets every tempo" {
   for verdict in judge_take(written, heard).verdicts {
     expect verdict is :timed(own) and is_120(own.time)
   }
-}
-
-test "a short note that's repeated over a bar line isn't taken for a missed one" {
-  notes = "a 4 1 1 G\na 4 2 1 B\na 4 3 1 G\na 4 4 1 A\na 5 1 2 A\na 5 3 1 G\na 5 4 1 B"
-  room = Room { held_share: 0.5 }
-  expect outline(judge_playing(tune_score(1, notes, [3, 4]), steady(all_bars), room))
-    == "120 120 120 120 120 120 120 120"
 }
 
 test "repeated notes that are played as written are never poor, however short" {
@@ -432,30 +410,6 @@ test "a take is judged just as a piece that had only its bars would be" (
   expect judge_take(written, heard, start, end) == judge_take(score.parse(text), heard)
 }
 
-fn stretch_of(verdict: Verdict) -> Stretch? {
-  if verdict is :timed(bar) { bar.span.stretch() } else { none }
-}
-
-// The tenths of a second that each of four bars is timed over. The first begins at 0.5 s.
-fn stretches_in(played: Str) -> Text {
-  judge_take(score.parse(in_unison(melody(1, 4))), recording.parse(tunes.played(played))).verdicts
-    .map(
-      verdict => stretch_of(verdict).map(each => "{each.start / 100_000}-{each.end / 100_000}")
-        else "none"
-    )
-    .join(" ")
-}
-
-test "a bar's stretch runs from downbeat to downbeat, or else to the last note" {
-  played = melody(1, 1) + at_tempo(150.0, melody(2, 2)) + melody(3, 4)
-  expect stretches_in(played) == "5-25 25-41 41-61 61-76"
-}
-
-test "a bar without a tempo has no stretch, and a poor bar's bar lines are in none" {
-  expect stretches_in(melody(1, 1) + "Ab A Ab A" + melody(3, 4)) == "5-20 none 50-65 65-80"
-  expect stretches_in(melody(1, 2) + "r:8" + melody(3, 4)) == "5-25 none 85-105 105-120"
-}
-
 test "wrong notes from the tune's own scale put no bar beside them far from a steady tempo" {
   var rng = random.new(each(0..1500))
   var bars = tunes.drawn(edit rng, 8, Style { repeats: 0.2 })
@@ -508,29 +462,4 @@ test held_among {
   "poor 1500 1500 1500 1000 1000 1000"  => []
   "poor 1000 9000 1000 1000"            => []
   "1000 poor 9000 1000 1000"            => []
-}
-
-test "a chord that has the note before it begins with its other notes, whatever the silence" {
-  // Bar 2 ends in a D and a beat of silence, and bar 3 begins with the D and one or two more.
-  first = each(0..6)
-  others = [first, each(first..6)].map(at => ["C", "E", "F", "G", "A", "B"][at])
-  chord = "D+{Set.of(others).keys().join("+")}"
-  (opening, ending) = ("C# Eb F# Ab | Bb Eb", "Ab Eb Bb | C# Eb F# Ab")
-  written = score.parse(in_unison("{opening} {each("D r", "D:2")} | {chord} {ending}"))
-
-  late_frames = each(0, 1, 4)
-  late = F64(late_frames) / 25.0
-  played = "{opening} D r D:{late} {chord}:{1.0 - late} {ending}"
-  judged = judge_take(written, recording.parse(tunes.played(played, 25, 20, each(false, true))))
-  downbeat = 4_100_000 + 20_000 * late_frames
-  expect stretch_of(judged.verdicts[1]) == Stretch { start: 2_100_000, end: downbeat }
-  expect stretch_of(judged.verdicts[2]) == Stretch { start: downbeat, end: 6_100_000 }
-}
-
-test "a chord isn't timed if only the note from before the rest is played" {
-  written = score.parse(in_unison("C D E F | E F D r | D+B C E G | C D E F"))
-  text = tunes.played("C D E F | E F D r | D C E G | C D E F", 25, 20, has_harmonics: true)
-  judged = judge_take(written, recording.parse(text))
-  expect outline(judged.verdicts) == "120 120 120 120"
-  expect stretch_of(judged.verdicts[2]) == Stretch { start: 4_600_000, end: 6_100_000 }
 }
