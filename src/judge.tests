@@ -1,12 +1,11 @@
 import random
 import /demo/performer { Played, Room }
 import ./judging {
-  BarPosition, FrameRate, NoisePercent, all_bars, is_120, judge_playing, judge_take, outline,
-  outline_of, room_of, steady, tune_score,
+  BarPosition, all_bars, is_120, judge_playing, judge_take, outline, outline_of, steady, tune_score,
 }
-import ./recording { Time }
-import ./timing { Change, Span }
-import ./tunes { Style, in_unison, melody, shaped, wrong_chord }
+import ./made_up { span_of }
+import ./recording
+import ./tunes { melody, shaped, wrong_chord }
 
 type Tempo = Int where 80 <= it <= 150
 
@@ -69,15 +68,6 @@ test "a bar of wrong notes or of silence gets no tempo, and no other bar gets a 
   }
 }
 
-test "a page turn is a stop, and a change of tempo isn't" {
-  var bars = steady(all_bars)
-  bars.insert(3, Played { bar: 0, tempo: 60.0, manner: :silent })
-  expect outline(judge_playing(tune_score(1), bars)) == "120 120 stop 120 120 120 120 120"
-
-  bars = all_bars.map(bar => Played { bar, tempo: if bar is 3 | 4 { 40.0 } else { 120.0 } })
-  expect outline(judge_playing(tune_score(1), bars)) == "120 120 120 40 40 120 120 120"
-}
-
 test "a recording of silence, or of one frame, gets no tempo" {
   written = tune_score(1)
   text = each(performer.record(written, 1, steady(all_bars), Room {}), "0 1 0 0 0 0 0 0 0 0 0 0 0")
@@ -99,19 +89,10 @@ test "a player who breaks off, goes back or leaves bars out gets no wrong tempo"
   }
 }
 
-fn one_beat_bars(count: Size) -> List<Bar> {
-  List.filled_by(count, i => Bar { name: "{i}", start: 240 * i, end: 240 * (i + 1) })
-}
-
-fn span_of(ticks: Int, micros: Int, frames: Size = 4, silence: Time = 0) -> Span {
-  changes = [Change { tick: 0, time: 5_000_000 }, Change { tick: ticks, time: 5_000_000 + micros }]
-  Span { changes, frames, silence }
-}
-
 // The time of a bar of 240 ticks that matches well, and whose span takes a second, or its verdict.
 fn verdict_on_span(ticks: Int, frames: Size) -> Text {
   heard = HeardBar { tally: hearing.Tally {}, span: span_of(ticks, 1_000_000, frames) }
-  found = verdict_alone(one_beat_bars(1)[0], 0, heard, 0)
+  found = verdict_alone(Bar { name: "1", start: 0, end: 240 }, 0, heard, 0)
   if found is :timed(bar) { "{bar.time}" } else { "{found}" }
 }
 
@@ -121,51 +102,6 @@ test verdict_on_span {
   120, 4 => "2000000"
   119, 4 => "held"
   0, 4   => "held"
-}
-
-// Each number is a bar's time in milliseconds, and 0 is a rest.
-fn stops_among(times: [Int]) -> List<Int> { stops_with_silence(times, 0) }
-
-// The same, if each bar has this many milliseconds of silence.
-fn stops_with_silence(times: [Int], silence_ms: Int) -> List<Int> {
-  alone = times.map(ms => {
-    if ms == 0 { return Verdict.rest }
-    span = span_of(240, ms * 1000, silence: silence_ms * 1000)
-    verdict_alone(one_beat_bars(1)[0], 0, HeardBar { tally: hearing.Tally {}, span }, 0)
-  })
-
-  neighbors.find_stops(alone).keys()
-}
-
-test stops_with_silence {
-  [2000, 3000, 2000], 1000                         => [1]
-  [2000, 3000, 2000], 999                          => []
-  [2000, 2999, 2000], 1000                         => []
-  [1300, 2300, 1300], 1000                         => [1]
-  [6000, 7501, 6000], 1000                         => [1]
-  [6000, 7500, 6000], 1000                         => []
-  [2000, 0, 0, 3000], 1000                         => [3]
-  [0, 9000, 0], 5000                               => []
-  [2000, 2000, 3500, 3500, 2000, 2000], 1500       => [2, 3]
-
-  // The median of 30 and 20 beats a minute is 25, at which a bar takes 2.4 s.
-  [2000, 3400, 3000], 1000                         => [1]
-  [2000, 3399, 3000], 1000                         => []
-
-  // Only two bars on each side count, and they count even if they're stops.
-  [2000, 2000, 3000, 3000, 3000, 2000, 2000], 1000 => []
-  [2000, 2000, 4000, 3000, 4000, 2000, 2000], 1000 => [2, 4]
-}
-
-test stops_among {
-  [500, 1001, 500]       => [1]
-  [500, 1000, 500]       => []
-  [500, 1001, 501]       => []
-  [501, 1001, 500]       => []
-  [500, 0, 1001, 0, 500] => [2]
-  [1001, 500, 1001]      => [0, 2]
-  [0, 9000, 0]           => []
-  []                     => []
 }
 
 // Eight bars of notes of mixed lengths. Each may be a rest, or repeat the pitch before, by these
@@ -313,81 +249,6 @@ test outline_with_shape {
   "x:0.1 ~:0.1 W:0.6 ~:0.1 x:0.1" => "120 120 120 poor 120 120 120 120"
 }
 
-// Judges the tune played at this tempo, with this many beats more after each of the `delayed`
-// notes. The player either holds the note on, or is silent.
-fn judge_delayed(
-  delayed: [Int],
-  beats: F64,
-  tempo: F64,
-  is_held: Bool,
-  room: Room,
-) -> List<Verdict> {
-  written = tune_score(room.seed)
-  var text = "parts a b c d\nbars 1 {32.0 + beats * F64(delayed.size)}\n", beat = 1.0
-  for at, note in written.parts[0].notes {
-    length = if delayed.has(at) { 1.0 + beats } else { 1.0 }
-    text.add("a 1 {beat} {if is_held { length } else { 1.0 }} {note.pitches.trailing_zeros()}\n")
-    beat += length
-  }
-
-  heard = recording.parse(performer.record(score.parse(text), 0, [Played { bar: 0, tempo }], room))
-  judge_take(written, heard).verdicts
-}
-
-type NotePosition = Int where 0 <= it < 31
-type PauseTenths = Int where 14 <= it <= 40  // The echo fills up to 0.35 s of it.
-
-test "wherever a steady player pauses, that bar is a stop and the others have their tempo" (
-  seed: Int,
-  note: NotePosition,
-  tenths: PauseTenths,
-  is_twice: Bool,
-  rate: FrameRate,
-  noise: NoisePercent,
-) {
-  // A stop in the first or the last bar has only two neighbors, so one that also stops can hide it.
-  var delayed: List<Int> = [note]
-  if is_twice and 4 <= note < 24 { delayed.push(note + 4) }
-
-  for bar, verdict in judge_delayed(
-    delayed,
-    F64(tenths) / 5.0,
-    120.0,
-    false,
-    room_of(seed, rate, noise),
-  ) {
-    if not delayed.any(each => each / 4 == bar) {
-      // The last bar has no downbeat after it, so two unclear starts can leave too little to time.
-      expect (verdict is :timed(own) and is_120(own.time)) or (verdict == :held and bar == 7)
-    } else if verdict is :timed(own) {
-      // If a downbeat's start is unclear, its bar is timed from the next note, after the pause.
-      expect note % 4 == 0 and is_120(own.time)
-    } else {
-      // A long pause near an end may be aligned with the silence there, which leaves notes missed.
-      expect verdict == :stop or (verdict == :poor and bar is 0 | 7)
-    }
-  }
-}
-
-test "a note that's held on isn't a pause" (
-  seed: Int,
-  note: NotePosition,
-  rate: FrameRate,
-  noise: NoisePercent,
-) {
-  // The bar takes 4.25 s in place of 3, unless the note is beside a bar line that can't be timed.
-  verdicts = judge_delayed([note], 5.0 / 3.0, 80.0, true, room_of(seed, rate, noise))
-  expect verdicts[note / 4] is :timed(own) and (own.time > 4_000_000 or note % 4 is 0 | 3)
-}
-
-test "a page turn is a stop if it's noisy, or if the recorder was paused for it" {
-  (before, after) = (melody(1, 4), melody(5, 8))
-  noisy = tunes.played(before + "~:3" + after)
-  lines = noisy.lines()
-  paused = (lines[..85] + lines[100..]).join("\n")
-  expect outline_of(each(noisy, paused)) == "120 120 120 stop 120 120 120 120"
-}
-
 test "a take is judged just as a piece that had only its bars would be" (
   seed: Int,
   ends: [BarPosition; 2],
@@ -410,56 +271,15 @@ test "a take is judged just as a piece that had only its bars would be" (
   expect judge_take(written, heard, start, end) == judge_take(score.parse(text), heard)
 }
 
-test "wrong notes from the tune's own scale put no bar beside them far from a steady tempo" {
-  var rng = random.new(each(0..1500))
-  var bars = tunes.drawn(edit rng, 8, Style { repeats: 0.2 })
-  written = score.parse(in_unison(tunes.joined(bars)))
-  for edit note in bars[rng.below(8)] {
-    if rng.chance(0.5) { note.pitches = [tunes.scale[rng.below(7)]] }
-  }
-
-  verdicts = judge_take(written, recording.parse(tunes.played(tunes.joined(bars), 10, 50))).verdicts
-  for bar, verdict in verdicts {
-    is_beside_poor = verdicts.get(bar - 1) == :poor or verdicts.get(bar + 1) == :poor
-    if is_beside_poor and verdict is :timed(own) {
-      expect 10 * max(own.time, 2_000_000) <= 13 * min(own.time, 2_000_000)
-    }
-  }
-}
-
-// Each word is a bar's time in milliseconds, or its verdict. Returns those that become `held`.
-fn held_among(words: Str) -> List<Int> {
+// Judges bars of one beat. Each word is a bar's time in milliseconds, or else is poor, rest or
+// skipped. Each bar has this many milliseconds of silence.
+pub fn judge_bars(words: Str, silence_ms: Int = 0) -> List<Verdict> {
   heard: List<HeardBar?> = words.words().map(word => {
     if word == "skipped" { return none }
-    span = span_of(240, 1000 * (word.to_int() else 1))
+    span = span_of(240, 1000 * (word.to_int() else 1), silence: 1000 * silence_ms)
     some(HeardBar { tally: hearing.Tally { missed_notes: Int(word == "poor") }, span })
   })
 
-  rest_ticks = words.words().map(word => if word == "rest" { 240 } else { 0 })
-  found = verdicts(one_beat_bars(heard.size), rest_ticks, heard, 0)
-  List.filled_by(found.size, bar => bar).filter(bar => found[bar] == :held)
-}
-
-test held_among {
-  "1301 poor 1000 1000 1000"            => [0]
-  "1300 poor 1000 1000 1000"            => []
-  "1300 1300 1300 poor 999"             => [4]
-  "1300 1300 1300 poor 1000"            => []
-  "poor 500"                            => []
-  "1000 poor 500"                       => [0, 2]
-
-  // It has to be played next to the poor bar.
-  "poor 1000 1500 1000 1000"            => []
-  "poor rest 1500 1000 1000"            => []
-  "poor skipped skipped 1500 1000 1000" => [3]
-  "1000 1000 1500 skipped poor"         => [2]
-
-  // The median of 60 and 30 beats a minute is 45, at which a bar takes 1.333 s.
-  "poor 1734 1000 2000"                 => [1]
-  "poor 1732 1000 2000"                 => []
-
-  // Only two bars on each side count. A stop isn't one of them, and stays a stop.
-  "poor 1500 1500 1500 1000 1000 1000"  => []
-  "poor 1000 9000 1000 1000"            => []
-  "1000 poor 9000 1000 1000"            => []
+  bars = List.filled_by(heard.size, i => Bar { name: "{i}", start: 240 * i, end: 240 * (i + 1) })
+  verdicts(bars, words.words().map(word => if word == "rest" { 240 } else { 0 }), heard, 0)
 }

@@ -3,6 +3,12 @@ import ./recording { Time }
 import ./timing { Change, Span, Timing }
 import ./verdict { Judged, Verdict }
 
+// A span over this many ticks, from a downbeat five seconds into its recording.
+pub fn span_of(ticks: Int, micros: Int, frames: Size = 4, silence: Time = 0) -> Span {
+  changes = [Change { tick: 0, time: 5_000_000 }, Change { tick: ticks, time: 5_000_000 + micros }]
+  Span { changes, frames, silence }
+}
+
 // A bar of four beats that was timed by these changes of pitch.
 pub fn timed_by(changes: [Change], source: Size = 0) -> Timing {
   span = Span { changes, frames: 4, silence: 0 }
