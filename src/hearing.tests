@@ -3,7 +3,7 @@ import /demo/performer { Played, Room }
 import ./align
 import ./grid { Grid }
 import ./grids { tune }
-import ./judging { all_bars, judge_playing, judge_take, outline, steady, tune_score }
+import ./judging { all_bars, judge_playing, judge_recording, outline, steady, tune_score }
 import ./recording { Stretch }
 import ./route
 import ./score
@@ -164,7 +164,8 @@ test "a chord that has the note before it begins with its other notes, whatever 
   late_frames = each(0, 1, 4)
   late = F64(late_frames) / 25.0
   played = "{opening} D r D:{late} {chord}:{1.0 - late} {ending}"
-  judged = judge_take(written, recording.parse(tunes.played(played, 25, 20, each(false, true))))
+  judged =
+    judge_recording(written, recording.parse(tunes.played(played, 25, 20, each(false, true))))
   downbeat = 4_100_000 + 20_000 * late_frames
   expect stretch_of(judged.verdicts[1]) == Stretch { start: 2_100_000, end: downbeat }
   expect stretch_of(judged.verdicts[2]) == Stretch { start: downbeat, end: 6_100_000 }
@@ -173,7 +174,7 @@ test "a chord that has the note before it begins with its other notes, whatever 
 test "a chord isn't timed if only the note from before the rest is played" {
   written = score.parse(in_unison("C D E F | E F D r | D+B C E G | C D E F"))
   text = tunes.played("C D E F | E F D r | D C E G | C D E F", 25, 20, has_harmonics: true)
-  judged = judge_take(written, recording.parse(text))
+  judged = judge_recording(written, recording.parse(text))
   expect outline(judged.verdicts) == "120 120 120 120"
   expect stretch_of(judged.verdicts[2]) == Stretch { start: 4_600_000, end: 6_100_000 }
 }
@@ -184,7 +185,10 @@ fn stretch_of(verdict: Verdict) -> Stretch? {
 
 // The tenths of a second that each of four bars is timed over. The first begins at 0.5 s.
 fn stretches_in(played: Str) -> Text {
-  judge_take(score.parse(in_unison(melody(1, 4))), recording.parse(tunes.played(played))).verdicts
+  judge_recording(
+    score.parse(in_unison(melody(1, 4))),
+    recording.parse(tunes.played(played)),
+  ).verdicts
     .map(
       verdict => stretch_of(verdict).map(each => "{each.start / 100_000}-{each.end / 100_000}")
         else "none"

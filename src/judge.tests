@@ -1,7 +1,7 @@
 import random
 import /demo/performer { Played, Room }
 import ./judging {
-  BarPosition, all_bars, is_120, judge_playing, judge_take, outline, steady, tune_score,
+  BarPosition, all_bars, is_120, judge_playing, judge_recording, outline, steady, tune_score,
 }
 import ./made_up { span_of }
 
@@ -95,7 +95,7 @@ test "a player who holds notes through their short rests gets every tempo" {
   room = Room { seed, frames_per_second: each(20.0, 50.0) }
   heard = recording.parse(performer.record(rhythm_score(seed, 0.0, 0.0), 0, steady(all_bars), room))
   written = rhythm_score(seed, 0.0, 0.0, written_share)
-  for verdict in judge_take(written, heard).verdicts {
+  for verdict in judge_recording(written, heard).verdicts {
     expect verdict is :timed(own) and is_120(own.time)
   }
 }
@@ -137,7 +137,7 @@ test "a take is judged just as a piece that had only its bars would be" (
   var bars = List.filled_by(8, bar => Played { bar, tempo: F64(tempos[bar]) })
   bars[bad_bar].manner = :wrong_notes
   heard = recording.parse(performer.record(written, 0, bars[start..end], Room { seed }))
-  expect judge_take(written, heard, start, end) == judge_take(score.parse(text), heard)
+  expect judge_recording(written, heard, start, end) == judge_recording(score.parse(text), heard)
 }
 
 // Judges bars of one beat. Each word is a bar's time in milliseconds, or else is poor, rest or

@@ -37,7 +37,7 @@ pub fn room_of(seed: Int, rate: FrameRate, noise: NoisePercent) -> Room {
 }
 
 // Judges the first part's take of the visits `start..end`, which are the whole piece by default.
-pub fn judge_take(
+pub fn judge_recording(
   written: Score,
   take heard: Recording,
   start: Size = 0,
@@ -50,7 +50,7 @@ pub fn judge_take(
 
 pub fn judge_playing(written: Score, bars: [Played], room: Room = Room {}) -> List<Verdict> {
   heard = recording.parse(performer.record(written, 0, bars, room))
-  judge_take(written, heard).verdicts
+  judge_recording(written, heard).verdicts
 }
 
 // A word for each bar, in which a tempo is rounded to the nearest 10.
@@ -66,7 +66,7 @@ pub fn outline(verdicts: [Verdict]) -> Text {
 // The outline of a clean recording of the melody's first eight bars.
 pub fn outline_of(text: Str) -> Text {
   written = score.parse(in_unison(melody(1, 8)))
-  outline(judge_take(written, recording.parse(text)).verdicts)
+  outline(judge_recording(written, recording.parse(text)).verdicts)
 }
 
 // Two frames over half of a bar make four over the whole.

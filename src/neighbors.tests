@@ -2,7 +2,7 @@ import random
 import /demo/performer { Played, Room }
 import ./judge { judge_bars }
 import ./judging {
-  FrameRate, NoisePercent, all_bars, is_120, judge_playing, judge_take, outline, outline_of,
+  FrameRate, NoisePercent, all_bars, is_120, judge_playing, judge_recording, outline, outline_of,
   room_of, steady, tune_score,
 }
 import ./made_up { timed }
@@ -86,7 +86,7 @@ fn judge_delayed(
   }
 
   heard = recording.parse(performer.record(score.parse(text), 0, [Played { bar: 0, tempo }], room))
-  judge_take(written, heard).verdicts
+  judge_recording(written, heard).verdicts
 }
 
 type NotePosition = Int where 0 <= it < 31
@@ -177,7 +177,8 @@ test "wrong notes from the tune's own scale put no bar beside them far from a st
     if rng.chance(0.5) { note.pitches = [tunes.scale[rng.below(7)]] }
   }
 
-  verdicts = judge_take(written, recording.parse(tunes.played(tunes.joined(bars), 10, 50))).verdicts
+  verdicts =
+    judge_recording(written, recording.parse(tunes.played(tunes.joined(bars), 10, 50))).verdicts
   for bar, verdict in verdicts {
     is_beside_poor = verdicts.get(bar - 1) == :poor or verdicts.get(bar + 1) == :poor
     if is_beside_poor and verdict is :timed(own) {

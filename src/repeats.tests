@@ -2,7 +2,7 @@ import random
 import /demo/performer { Room }
 import ./chroma
 import ./judging {
-  FrameRate, all_bars, judge_playing, judge_take, outline, room_of, steady, tune_score,
+  FrameRate, all_bars, judge_playing, judge_recording, outline, room_of, steady, tune_score,
 }
 import ./made_up { verdicts_of }
 import ./recording { Recording }
@@ -61,7 +61,7 @@ test "a slip just after a skipped repeat leaves it skipped" {
 fn take_in_repeat(start: Size, end: Size, bars: [Int]) -> Text {
   written = tune_score(1, "repeat 2 4 ending 4")
   heard = recording.parse(performer.record(written, 0, steady(bars), Room {}))
-  outline(judge_take(written, heard, start, end).verdicts)
+  outline(judge_recording(written, heard, start, end).verdicts)
 }
 
 test take_in_repeat {
@@ -86,16 +86,16 @@ test take_in_repeat {
 test "a rest is still a rest in a repeat that a take only leads out of" {
   written = tune_score(1, "repeat 1 3", rest_bars: [1])
   heard = recording.parse(performer.record(written, 0, steady([2, 3]), Room {}))
-  expect outline(judge_take(written, heard, 2, 7).verdicts) == "120 absent rest absent 120"
+  expect outline(judge_recording(written, heard, 2, 7).verdicts) == "120 absent rest absent 120"
 }
 
 test "a skip is unclear if the take's own bars don't show it" {
   written = score.parse(in_unison(melody(1, 8), "repeat 1 2"))
   slip = melody(1, 2) + shaped(melody(3, 3), "x:0.4 A:0.6")
   expect outline(
-    judge_take(written, recording.parse(tunes.played(slip + melody(4, 4))), end: 6).verdicts
+    judge_recording(written, recording.parse(tunes.played(slip + melody(4, 4))), end: 6).verdicts
   ) == "120 120 skipped skipped poor 120"
-  expect outline(judge_take(written, recording.parse(tunes.played(slip)), end: 5).verdicts)
+  expect outline(judge_recording(written, recording.parse(tunes.played(slip)), end: 5).verdicts)
     == "120 120 unclear unclear poor"
 }
 
@@ -122,7 +122,7 @@ fn expect_repeat_as_played(way: Repeated, rate: FrameRate, is_noisy: Bool) {
 
   text = tunes.performed("{tunes.joined(opening)} {pause} {tunes.joined(bars[end..])}", 60.0, room)
   heard = recording.parse(text)
-  verdicts = judge_take(written, heard).verdicts
+  verdicts = judge_recording(written, heard).verdicts
   shows_skip = verdicts[1..ending].any(verdict => verdict is :timed(_))
   for visit, verdict in verdicts {
     if verdict == :rest { continue }
@@ -135,7 +135,7 @@ fn expect_repeat_as_played(way: Repeated, rate: FrameRate, is_noisy: Bool) {
       })
 
       expect is_noisy
-        and judge_take(written, Recording { ..heard, frames }).verdicts[visit] != :poor
+        and judge_recording(written, Recording { ..heard, frames }).verdicts[visit] != :poor
     } else if way.pause > 0 and visit == opening.size - 1 {
       expect verdict is :timed(_) | :held | :stop
     } else {

@@ -1,12 +1,12 @@
 import random
 import /demo/performer { Room }
 import ./chroma
-import ./judging { judge_take, outline }
+import ./judging { judge_recording, outline }
 import ./recording
 import ./route
 import ./score { Score }
 import ./timeline { Voice }
-import ./timing
+import ./timing { Timing }
 import ./tunes { Style, Tone, in_unison }
 
 // How many beats of what's played are tuning, at 120.
@@ -180,12 +180,12 @@ test "a take is judged just as if its tuning were silence, and keeps all of its 
   (tuning, piece) = (drawn_tuning(edit rng), drawn_piece(edit rng))
   silence = "r:{tuning.sum(note => note.beats)}"
   written = after_one_bar(piece)
-  quiet = judge_take(written, recording.parse(tunes.played("{silence} {piece}", 10, 50)), 1)
+  quiet = judge_recording(written, recording.parse(tunes.played("{silence} {piece}", 10, 50)), 1)
   expect quiet.verdicts.all(
-    verdict => verdict is :timed(timing.Timing { time: 2_000_000, .. }) | :held | :rest
+    verdict => verdict is :timed(Timing { time: 2_000_000, .. }) | :held | :rest
   )
   tuned = recording.parse(tunes.played("{tunes.text_of(tuning)} {piece}", 10, 50))
-  expect judge_take(written, tuned, 1) == quiet
+  expect judge_recording(written, tuned, 1) == quiet
 }
 
 test "tuning spoils no bar in a noisy or an echoing room" {
@@ -200,8 +200,8 @@ test "tuning spoils no bar in a noisy or an echoing room" {
   var quiet = text.lines().map(line => "{line}")
   for edit line in quiet[1..=silent] { line = "{line.cut(',').0}{",0".repeat(12)}" }
   written = after_one_bar(piece)
-  expect outline(judge_take(written, recording.parse(text), 1).verdicts)
-    == outline(judge_take(written, recording.parse(quiet.join("\n")), 1).verdicts)
+  expect outline(judge_recording(written, recording.parse(text), 1).verdicts)
+    == outline(judge_recording(written, recording.parse(quiet.join("\n")), 1).verdicts)
 }
 
 // Bars that are played once, or else repeated with any `ending` as their first ending.
@@ -270,8 +270,8 @@ test "open strings are judged as any other notes, whichever repeats are taken" {
   for played in ways_through(sections, first) {
     heard = recording.parse(tunes.played(played, pace))
     higher = recording.parse(tunes.played(sharpened(played), pace))
-    expect judge_take(score.parse(written), heard, first)
-      == judge_take(score.parse(sharpened(written)), higher, first)
+    expect judge_recording(score.parse(written), heard, first)
+      == judge_recording(score.parse(sharpened(written)), higher, first)
   }
 }
 
@@ -310,7 +310,7 @@ test "tuning before open strings is judged as silence, whichever repeats are tak
     heard = recording.parse(tunes.played("{tunes.text_of(tuning)} {played}"))
     end = (5.0 + 5.0 * tuning.sum(note => note.beats)).to_int() else panic("it's finite")
     quiet = Recording { ..heard, frames: List.filled(end, chroma.silence) + heard.frames[end..] }
-    expect judge_take(written, heard, first) == judge_take(written, quiet, first)
+    expect judge_recording(written, heard, first) == judge_recording(written, quiet, first)
   }
 }
 
@@ -330,8 +330,9 @@ test "a bass line that skips its repeat keeps its opening in a noisy or an echoi
 
   frames[..frame_count].fill(chroma.silence)
   written = in_unison(tune, "repeat 1 4")
-  found = outline(judge_take(score.parse(written), heard).verdicts)
-  expect found
-    == outline(judge_take(score.parse(sharpened(written)), Recording { ..heard, frames }).verdicts)
+  found = outline(judge_recording(score.parse(written), heard).verdicts)
+  expect found == outline(
+    judge_recording(score.parse(sharpened(written)), Recording { ..heard, frames }).verdicts
+  )
   expect found.count("skipped") == 4 and not found.contains("poor")
 }

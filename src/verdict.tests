@@ -1,7 +1,7 @@
 import random
 import /demo/performer { Room }
 import ./judging {
-  BarPosition, all_bars, judge_playing, judge_take, outline, outline_of, steady, tune_score,
+  BarPosition, all_bars, judge_playing, judge_recording, outline, outline_of, steady, tune_score,
 }
 import ./made_up { span_of }
 import ./recording
@@ -57,7 +57,7 @@ test "a bar of wrong notes or of silence gets no tempo, and no other bar gets a 
 test "a recording of silence, or of one frame, gets no tempo" {
   written = tune_score(1)
   text = each(performer.record(written, 1, steady(all_bars), Room {}), "0 1 0 0 0 0 0 0 0 0 0 0 0")
-  judged = judge_take(written, recording.parse(text))
+  judged = judge_recording(written, recording.parse(text))
   expect judged.verdicts == List.filled(8, Verdict.poor)
 }
 
@@ -111,7 +111,7 @@ fn judge_smudged(smudge: Smudge, percent: Int) -> List<Verdict> {
   room = Room { seed: smudge.seed, held_share: 1.0, echo_seconds: 0.01 }
   text = performer.record(tune_score(smudge.seed, played, [smudge.bar]), 0, steady(all_bars), room)
   rewritten = tune_score(smudge.seed, written, [smudge.bar])
-  judge_take(rewritten, recording.parse(text)).verdicts
+  judge_recording(rewritten, recording.parse(text)).verdicts
 }
 
 type Most = Int where 60 <= it <= 85
