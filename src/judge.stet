@@ -178,8 +178,9 @@ spec fn is_as_marked(
 spec fn is_timed_by_span(own: Timing, bar: Bar) -> Bool {
   [first, .., last] = own.span.changes else return false
   (ticks, time) = (last.tick - first.tick, last.time - first.time)
-  own.time == own.unscaled_time
-    and 2 * (own.time * ticks - time * (bar.end - bar.start)).abs() <= ticks
+  own.ticks == bar.end - bar.start
+    and own.time == own.unscaled_time
+    and 2 * (own.time * ticks - time * own.ticks).abs() <= ticks
 }
 
 // Each list has an item for each visit of the route.
