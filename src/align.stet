@@ -183,7 +183,7 @@ fn replay(
 }
 
 // A cell of a strip. One in column -1 is in whichever strip the path came from.
-data Place { frame: Int, strip: Size, column: Int }
+data GridPlace { frame: Int, strip: Size, column: Int }
 
 // A strip with a step into another, and the last column of its tile. Strip -1 is outside the table.
 data Source { strip: Int, totals: Column }
@@ -216,7 +216,7 @@ fn trace_back(
   }
 
   last_strip = strips.of_column(last.moment)
-  var place = Place {
+  var place = GridPlace {
     frame: last.frame,
     strip: last_strip,
     column: last.moment - strips.starts[last_strip],
@@ -274,7 +274,7 @@ fn trace_back(
       from = sources[first].strip
       is_known = from == strip - 1 and row > 0
       swap(edit own, edit neighbor)
-      place = Place { frame: place.frame, strip: from, column: strips.width(from) - 1 }
+      place = GridPlace { frame: place.frame, strip: from, column: strips.width(from) - 1 }
     }
   }
 
@@ -349,7 +349,7 @@ inline fn cross_tile(
   top: Int,
   tile: Tile,
   outside: Column,
-  edit place: Place,
+  edit place: GridPlace,
   edit path: List<Cell>,
 ) -> Bool {
   spec height = old place.frame - top + 1

@@ -147,12 +147,12 @@ pub fn Timeline.sounds(self) -> List<Chroma> {
 }
 
 // A note starts, with a `count` of 1, or ends, with -1.
-data Edge { tick: Ticks, pitches: PitchSet, count: Int } where -1 <= count <= 1
+data NoteEdge { tick: Ticks, pitches: PitchSet, count: Int } where -1 <= count <= 1
 
-fn edges_of(notes: [Note]) -> List<Edge> {
+fn edges_of(notes: [Note]) -> List<NoteEdge> {
   claim are_edges(result, notes) and result.sorted((a, b) => a.tick < b.tick)
 
-  var edges = List<Edge>()
+  var edges = List<NoteEdge>()
   for at, note in notes {
     invariant every class in 0..12 {
       every tick: Ticks {
@@ -160,8 +160,8 @@ fn edges_of(notes: [Note]) -> List<Edge> {
       }
     }
 
-    edges.push(Edge { tick: note.start, pitches: note.pitches, count: 1 })
-    edges.push(Edge { tick: note.end, pitches: note.pitches, count: -1 })
+    edges.push(NoteEdge { tick: note.start, pitches: note.pitches, count: 1 })
+    edges.push(NoteEdge { tick: note.end, pitches: note.pitches, count: -1 })
   }
 
   edges.sort_by_int(edge => edge.tick)
@@ -170,7 +170,7 @@ fn edges_of(notes: [Note]) -> List<Edge> {
 
 // The pitch classes that sound, as the score's time moves on. `next` is the first edge that's
 // not in `counts` yet.
-type Sounding { edges: List<Edge>, counts: [Int; 12] = [0; 12], next: Size = 0 }
+type Sounding { edges: List<NoteEdge>, counts: [Int; 12] = [0; 12], next: Size = 0 }
   claim @edges.sorted((a, b) => a.tick < b.tick) and @next <= @edges.size
   claim every class in 0..12 { @counts[class] == net(@edges[..@next], class) }
 
@@ -199,7 +199,7 @@ fn Sounding.move_to(
   (pitches, until)
 }
 
-inline fn add_edge(edit counts: [Int; 12], edge: Edge) {
+inline fn add_edge(edit counts: [Int; 12], edge: NoteEdge) {
   claim every class in 0..12 {
     counts[class]
       == (old counts)[class] + if has_class(edge.pitches, class) { edge.count } else { 0 }

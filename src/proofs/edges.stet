@@ -32,7 +32,7 @@ spec fn notes_with(notes: [Note], class: Int, tick: Int) -> Int {
 }
 
 // The same, from the edges up to this tick.
-spec fn level(edges: [Edge], class: Int, tick: Int) -> Int {
+spec fn level(edges: [NoteEdge], class: Int, tick: Int) -> Int {
   edges.sum(edge => if edge.tick <= tick and has_class(edge.pitches, class) {
     edge.count
   } else {
@@ -40,14 +40,14 @@ spec fn level(edges: [Edge], class: Int, tick: Int) -> Int {
   })
 }
 
-spec fn are_edges(edges: [Edge], notes: [Note]) -> Bool {
+spec fn are_edges(edges: [NoteEdge], notes: [Note]) -> Bool {
   opaque
   every class in 0..12 {
     every tick: Ticks { level(edges, class, tick) == notes_with(notes, class, tick) }
   }
 }
 
-spec fn net(edges: [Edge], class: Int) -> Int {
+spec fn net(edges: [NoteEdge], class: Int) -> Int {
   edges.sum(edge => if has_class(edge.pitches, class) { edge.count } else { 0 })
 }
 

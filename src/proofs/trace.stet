@@ -97,25 +97,25 @@ spec fn is_on_trail(grid: Grid, scope: Scope, path: [Cell], frame: Int, moment: 
     and best(grid, frame, moment) < scope.cap
 }
 
-spec fn Place.moment(self, strips: Strips) -> Int {
+spec fn GridPlace.moment(self, strips: Strips) -> Int {
   require @strip < strips.count()
 
   start = strips.starts[@strip]
   if @column < 0 { source(strips.grid, @frame, start) } else { start + @column }
 }
 
-spec fn Place.is_on_trail(self, strips: Strips, scope: Scope, path: [Cell]) -> Bool {
+spec fn GridPlace.is_on_trail(self, strips: Strips, scope: Scope, path: [Cell]) -> Bool {
   @strip < min(scope.end, strips.count())
     and -1 <= @column < strips.width(@strip)
     and is_on_trail(strips.grid, scope, path, @frame, @moment(strips))
 }
 
-spec fn Place.is_in(self, strips: Strips, scope: Scope, tile: Tile) -> Bool {
+spec fn GridPlace.is_in(self, strips: Strips, scope: Scope, tile: Tile) -> Bool {
   lane = margin - (@frame - scope.top) / tile_height
   scope.has_tile(strips, @strip, lane, tile, @frame - scope.frame(lane) + 1)
 }
 
-proof fn in_scope(strips: Strips, scope: Scope, path: [Cell], place: Place) {
+proof fn in_scope(strips: Strips, scope: Scope, path: [Cell], place: GridPlace) {
   require scope.is_sound(strips), place.is_on_trail(strips, scope, path)
   require place.column >= 0, place.frame >= scope.top - 1
   claim optimum.is_inside(strips.grid, place.frame, place.moment(strips))
@@ -281,7 +281,7 @@ proof fn first_is_source(
 }
 
 // Below the cap, these are the totals of the three cells with a step to this place.
-spec fn Place.has_neighbors(
+spec fn GridPlace.has_neighbors(
   self,
   strips: Strips,
   scope: Scope,
@@ -304,7 +304,7 @@ proof fn neighbors_are_best(
   height: Int,
   tile: Tile,
   outside: Column,
-  place: Place,
+  place: GridPlace,
 ) {
   spec (row, column) = (place.frame - scope.frame(lane), place.column)
 
@@ -335,11 +335,11 @@ proof fn source_is_neighbor(strips: Strips, frame: Int, strip: Int, column: Int)
 proof fn step_is_previous(
   strips: Strips,
   scope: Scope,
-  from: Place,
+  from: GridPlace,
   corner: Int,
   left: Int,
   up: Int,
-  to: Place,
+  to: GridPlace,
 ) {
   require from.strip < strips.count(),
     0 <= from.column < strips.width(from.strip),
