@@ -1,88 +1,78 @@
 # Where Our Tempos Differ
 
-`tempos` aligns four separately recorded string parts with their score. It prints each player's
-tempo by bar, the passages in which they would have drifted apart, and the two who would part the
-furthest over the whole piece.
+`tempos` is for a string quartet whose members practice apart and swap recordings. It lines up each
+recording with the score, prints everyone's tempo in each bar, and lists the passages in which they
+would have drifted apart, so that they know what to talk about before they meet.
+
+It doesn't read audio. You give it the score as a list of notes, and each recording as a table of how
+strong the twelve pitch classes are over time, which audio tools call a chromagram.
+
+The alignment is proved to be the cheapest, and a bar that's a written rest or a poor match is proved
+to get no tempo. That the tempos are right is only tested, and only on simulated players. "What's
+proved, and what isn't" has the details.
 
 ## Try it
-The demo makes up four players' recordings of a minuet.
+These commands build the tool, make up four players' recordings of a minuet, and compare them. The
+score comes first, and then the recordings, in the order of the score's parts.
 
     stet build -o tmp/tempos
     stet build demo/record.stet -o tmp/record
     tmp/record tmp/demo
     tmp/tempos demo/minuet.score tmp/demo/violin1.csv tmp/demo/violin2.csv tmp/demo/viola.csv tmp/demo/cello.csv --listen
 
-Part of what it prints:
+It prints this, where `...` stands for lines that are left out here:
 
+    Tempo in beats a minute
     bar      violin1  violin2  viola    cello   apart
+    ...
     5            107      107   poor      106  0.03 s
+    ...
     1 again      107      107    107  skipped  0.01 s
+    ...
     9            126      107   rest      106  0.28 s  < 1
+    ...
 
     Worth discussing
     *  The repeat of bars 1 to 8a is taken by violin1, violin2, viola, and skipped by cello.
+    *  Over the 23 bars that could be compared, violin1 would get 1.50 s ahead of violin2.
     1. In bars 9 to 12, violin1 would get 1.07 s ahead of cello.
        Tempos: violin1 126, violin2 108, cello 106
        Hear violin1 in tmp/demo/violin1.csv from 0:27.6 to 0:33.4
        Hear cello in tmp/demo/cello.csv from 0:14.6 to 0:21.4
+    2. In bars 14 to 15, violin1 would get 0.53 s ahead of violin2.
+       Tempos: violin1 107, violin2 93, viola 107, cello 107
+       Hear violin1 in tmp/demo/violin1.csv from 0:35.0 to 0:38.4
+       Hear violin2 in tmp/demo/violin2.csv from 0:36.0 to 0:39.9
 
-Give the recordings in the order of the score's parts. `--passages N` describes N passages, in place
-of five. `--same-pace` first brings everyone to one basic tempo, so that someone who's just faster
-throughout doesn't hide the other differences. The exit code is 1 for a mistake in a file, 2 for a
-wrong option or a file that can't be read, and 3 if output was lost.
+The table has a line for each time through a bar, so `1 again` is bar 1 in the repeat. `apart` says how
+far that bar alone would part the players, and `< 1` marks the bars of the worst passage. A bar that
+gets no tempo has a word that says why:
 
-A bar's tempo is timed between the player's own changes of pitch, so two who share a fermata can have
-different tempos. Two players are therefore also timed between the first and last change of pitch that
-they share in the bar, counting the next downbeat. That's scaled to the whole bar, and by any
-`--same-pace`. What one *gains* on the other is the smaller of the two differences, or zero if those
-disagree on who's ahead. If what they share spans less than half of the bar, they aren't compared
-there. `apart` is the largest gain, or is blank if no two are compared.
+| Word | What it means |
+|-|-|
+| `rest` | Half of the bar or more is rest in this part. |
+| `poor` | The recording doesn't match the score here. |
+| `held` | Too few changes of pitch were heard to time the bar. |
+| `stop` | The player seems to have stopped, as for a page turn. |
+| `skipped` | The player didn't take the repeat, and so left out its first ending too. |
+| `unclear` | The recording doesn't show whether the player took the repeat. |
+| `absent` | None of the player's takes has the bar. |
 
-`--listen` adds the lines that say where to hear each passage that's described, first for the player
-who's ahead and then for the one who's behind. They give the stretch that the bars were timed over,
-which usually runs from the first downbeat to the one after the last bar. The times are those of the
-recording's first column, even with `--same-pace`, and are rounded outward to a tenth of a second.
+"Worth discussing" gives the repeats that the players disagree on, then the two who would part the
+furthest over the whole piece, and then the passages, worst first.
 
-## Takes of parts of the piece
-With `--takes`, recordings come in groups of part, bars and file, oldest first. A part may have any
-number of takes, or none. Here the cello has sent only the second half, and the first violin has
-redone its end:
+There are four options:
+- `--listen` says where in the recordings to hear each passage.
+- `--passages N` describes N passages, in place of five.
+- `--same-pace` first brings everyone to one basic tempo, so that someone who's just faster throughout
+  doesn't hide the other differences.
+- `--takes` accepts recordings that have only some of the bars. It has its own section below.
 
-    tmp/tempos demo/minuet.score --takes violin1 all tmp/demo/violin1.csv cello 9-16 tmp/demo/ending.csv violin1 11-16 tmp/demo/calmer.csv
-
-Part of what it prints:
-
-    bar      violin1  violin2   viola   cello   apart
-    8b           109   absent  absent  absent
-    10           126   absent    rest     106  0.28 s  < 1
-    11           107   absent  absent     106  0.03 s
-
-    take                  player   timed bars  used  poor bars  alignment cost
-    tmp/demo/violin1.csv  violin1          23    18          0           29769
-    tmp/demo/ending.csv   cello             7     7          0           13844
-    tmp/demo/calmer.csv   violin1           5     5          0           12568
-
-The bars are `all` or FIRST-LAST, each as the table labels it. So `"5-7 again"` runs from the first
-time through into the second, and one bar is `5-5`. An incomplete group, an unknown part or label, or
-bars that run backward exit with 2.
-
-Each take is judged alone. In each row a player's latest take counts, except that `held`, `poor`,
-`stop` and `unclear` don't replace a tempo. A row that none of their takes has says `absent`, unless
-they rest in it, and one that's outside everyone's takes is left out. `used` is how many of a take's
-tempos are in the column. A take with more poor bars than timed ones gets a warning.
-
-`--listen` points to the takes that the table's tempos came from. If a player's tempos in a passage
-are from several, each run of bars from one take gets a line, in the order of the bars. So a take
-whose middle was redone is named twice, before and after the newer one.
-
-**If a take begins with an upbeat,** name it from the bar that the upbeat is in: `12-16` for one that
-leads into bar 13. That bar will usually say `poor` or `rest`, and an earlier take's tempo there
-stays. Named `13-16`, the upbeat could make bar 13 look slow, or `poor`. If the upbeat is in the last
-bar of a repeat, leave out `again`. The take then only leads out of the repeat, and says nothing
-about its second time through.
+The exit code is 1 for a mistake in a file, 2 for a wrong option or a file that can't be read, and 3 if
+output was lost.
 
 ## The files
-In both kinds, a line that begins with # is a comment.
+The score and the recordings are text files, in which a line that begins with # is a comment.
 
 **The score** names its parts and bars before the lines that use them. Tempos count its beats.
 
@@ -105,6 +95,60 @@ another order, after the time. Twenty frames a second or more is best.
 
     time,C,C#,D,Eb,E,F,F#,G,Ab,A,Bb,B
     0.025,0.02,0.01,0.3,0,0.01,0,0.02,0.9,0.01,0,0.01,0.08
+
+## Takes of parts of the piece
+With `--takes`, recordings come in groups of part, bars and file, oldest first. A part may have any
+number of takes, or none. Here the cello has sent only the second half, and the first violin has
+redone its end:
+
+    tmp/tempos demo/minuet.score --takes violin1 all tmp/demo/violin1.csv cello 9-16 tmp/demo/ending.csv violin1 11-16 tmp/demo/calmer.csv
+
+These are some of the lines that it prints:
+
+    bar      violin1  violin2   viola   cello   apart
+    8b           109   absent  absent  absent
+    10           126   absent    rest     106  0.28 s  < 1
+    11           107   absent  absent     106  0.03 s
+
+    take                  player   timed bars  used  poor bars  alignment cost
+    tmp/demo/violin1.csv  violin1          23    18          0           29769
+    tmp/demo/ending.csv   cello             7     7          0           13844
+    tmp/demo/calmer.csv   violin1           5     5          0           12568
+
+The bars are `all` or FIRST-LAST, each as the table labels it. So `"5-7 again"` runs from the first
+time through into the second, and one bar is `5-5`. An incomplete group, an unknown part or label, or
+bars that run backward exit with 2.
+
+Each take is judged alone, as if the piece had only its bars. In each line of the table a player's
+latest take counts, except that `held`, `poor`, `stop` and `unclear` don't replace a tempo. A bar that
+none of their takes has says `absent`, unless they rest in it, and one that's outside everyone's takes
+is left out. `used` is how many of a take's tempos are in the column. A take with more poor bars than
+timed ones gets a warning.
+
+`--listen` points to the takes that the table's tempos came from. If a player's tempos in a passage
+are from several, each run of bars from one take gets a line, in the order of the bars. So a take
+whose middle was redone is named twice, before and after the newer one.
+
+**If a take begins with an upbeat,** name it from the bar that the upbeat is in: `12-16` for one that
+leads into bar 13. That bar will usually say `poor` or `rest`, and an earlier take's tempo there
+stays. Named `13-16`, the upbeat could make bar 13 look slow, or `poor`. If the upbeat is in the last
+bar of a repeat, leave out `again`. The take then only leads out of the repeat, and says nothing
+about its second time through.
+
+## How players are compared
+A bar's tempo is timed between the player's own changes of pitch, so two who share a fermata can have
+different tempos. Two players are therefore also timed between the first and last change of pitch that
+they share in the bar, counting the next downbeat. That's scaled to the whole bar, and by any
+`--same-pace`. What one *gains* on the other is the smaller of the two differences, or zero if those
+disagree on who's ahead. If what they share spans less than half of the bar, they aren't compared
+there. `apart` is the largest gain, or is blank if no two are compared.
+
+For each passage, `--listen` names the player who's ahead and then the one who's behind. It gives the
+stretch that their bars were timed over, which usually runs from the first downbeat to the one after
+the last bar. The times are those of the recording's first column, even with `--same-pace`, and are
+rounded outward to a tenth of a second.
+
+NOTES.md has the exact rules for timing a bar, and for stops, repeats and passages.
 
 ## Limits
 - **Tuning.** At the start of any recording, open strings (C, G, D, A, E) count as silence if each is
@@ -176,7 +220,7 @@ for tuning, and stop before anything is put into words.
 really a count-in, a silence or the bar beside it. The rules below take a bar's frames, and its tempo, as
 they were found. REVIEWS.md has cases in which a well-played bar is `poor` or gets a false tempo.
 
-Proved:
+These are proved for every input:
 - **The cost is exact.** The vector code always returns the same integer cost, and the same
   alignment, as the plain version in src/plain.stet. Neither can panic or run forever, though a large
   input may use up the memory.
@@ -189,7 +233,7 @@ Proved:
   accepted if its times rise.
 - **The score jumps only at marked repeats.** A jump leaves out just a repeat's first ending and its
   second time through, and only those bars can say `skipped`. A take may jump just if its range has
-  those rows, and the one before. That a player who did skip is shown as skipping is only tested.
+  those bars, and the one before. That a player who did skip is shown as skipping is only tested.
 - **A rest gets no tempo.** A bar says `rest` exactly if the player's written notes leave half of it
   or more empty, with or without `--same-pace`.
 - **A poor match gets no tempo,** and only a poor match is called `poor`. A bar matches poorly if over
@@ -213,7 +257,7 @@ Proved:
   its count of bars cover just the bars in which they're compared. Two whose times are the same in
   all of those, after any scaling by `--same-pace`, are never that pair.
 - **A tempo comes from the player's own takes.** Before any scaling, it's just what one of their takes
-  gives for that row, when judged alone against its own part and range. Which take counts in a row is
+  gives for that bar, when judged alone against its own part and range. Which take counts in a bar is
   exactly as "Takes of parts of the piece" says.
 - **`--listen` points to what the tempos came from.** Each tempo is worked out from one stretch of a
   recording. With `--takes`, that stretch and its file are those of the take that counts.
@@ -222,31 +266,33 @@ Proved:
   adds less than a tenth of a second at each end. That a stretch has the first column's times, at the
   right changes of pitch, is only tested.
 
-Checked on every run:
+This is checked on every run:
 - The stretch that a bar is timed over doesn't end before it begins, and nor does one that `--listen`
   gives.
 
-Only tested:
+These are only tested:
 - The quick reader of strengths gives the same times and sounds as the plain one in
   src/recording.stet, whatever pieces the file comes in. The tests call the loop that main does.
   Finding the digits and the point in a field's word is proved, but splitting lines into fields,
   rounding and loudness aren't.
-- Reading the score, the plain reader's strengths, and the sound that's expected of each pitch.
-- That every written note gets its moments. It's proved that each moment has the pitch classes that
-  are written there.
+- The score is read correctly, and so are the plain reader's strengths. Each pitch is expected to have
+  the right sound.
+- Every written note gets its moments. It's proved that each moment has the pitch classes that are
+  written there.
 - A bar that's played well, and has enough changes of pitch, gets a tempo that's right to about two
   frames a bar. The tests use simulated players. It hasn't been tried on a real quartet's recordings.
   With a long echo, or notes barely above the noise, a few bars in a thousand were 10% out or more.
   Where repeated notes and rests mix, up to three good bars in a hundred were called `poor`.
-- Which frames are tuning, and so that an opening keeps its bars, whichever repeats are skipped.
-- Which bars are `held`, `unclear` or a `stop`, where no note is heard, and who is said to take or
-  skip a repeat.
-- How `--same-pace` scales the tempos.
-- Reading a take's part and bars, which mistake is reported, and which rows are shown.
-- That a take which only leads out of a repeat leaves its rows `absent`.
-- A take's `used`, and a player's cost and frame when they have several takes.
-- Which passages and players `--listen` gives lines to, how it writes times and names, which file it
-  names without `--takes`, and that it changes nothing else in the report.
+- The right frames are taken for tuning, so an opening keeps its bars, whichever repeats are skipped.
+- Silences are found, the right bars are called `held`, `unclear` or a `stop`, and the right players
+  are said to take or skip a repeat.
+- `--same-pace` scales the tempos as NOTES.md says.
+- A take's part and bars are read correctly, the right mistake is reported, and the table shows the
+  right bars.
+- A take that only leads out of a repeat leaves the second time through `absent`.
+- A take's `used` is right, and so are a player's cost and frame when they have several takes.
+- `--listen` gives lines to the right passages and players, writes times and names correctly, names the
+  right file without `--takes`, and changes nothing else in the report.
 - Each file goes to its own part or take, the takes stay in order, and the report prints the costs,
   verdicts and drifts it's given.
 - Outside the alignment, no input causes a panic.

@@ -18,8 +18,11 @@ test "finds the habits of the demo's players" with scenarios {
   expect not output.contains("\n3. ")
 }
 
-test "README.md's times to listen at are the demo's" with scenarios {
+test "README.md shows all that the demo's players have to discuss" with scenarios {
   expected = """
+    Worth discussing
+    *  The repeat of bars 1 to 8a is taken by violin1, violin2, viola, and skipped by cello.
+    *  Over the 23 bars that could be compared, violin1 would get 1.50 s ahead of violin2.
     1. In bars 9 to 12, violin1 would get 1.07 s ahead of cello.
        Tempos: violin1 126, violin2 108, cello 106
        Hear violin1 in violin1 from 0:27.6 to 0:33.4
