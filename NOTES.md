@@ -39,6 +39,9 @@ SPEC.md and README.md give the rest.
   wrong one, if it's heard in two frames running or one pitch class has a third of the sound. In a take
   that can skip a repeat, a silence of over three frames between two notes is aligned, and costed, as
   three: its first, one of plain silence, and its last. Bars are still judged on all of the frames.
+- **Tuning** still counts toward the recording's loud level, so it can slightly change what's too faint
+  to hear, and the cost. Where lengths have to tell it from playing, and the take has only one pitch,
+  they're measured against 60 beats a minute.
 - **Rests** needn't be counted out. One may be too short to hear, so no note is wrong in its last frame.
 - **Repeated notes** count as one. If they go on over a bar line, it's enough to hear them before it.
 - **A chord** is heard if up to five pitch classes have over half of a frame's sound, and each is over

@@ -151,22 +151,33 @@ rounded outward to a tenth of a second.
 NOTES.md has the exact rules for timing a bar, and for stops, repeats and passages.
 
 ## Limits
-- **Tuning.** At the start of any recording, open strings (C, G, D, A, E) count as silence if each is
-  held for 1.5 s or more, alone or in a pair, and a quarter of a second of silence follows once the
-  echo has died away. They're kept if the part begins with them, going by the notes that follow, then
-  by its rests, and then by their length. Each repeat is tried both as taken and as skipped. Shorter
-  strokes, other pitches, over a quarter of a second of other sound before or among them, or a very
-  noisy room hide the tuning, and it's then judged as playing. So is tuning later on, and a last
-  string that the part begins by playing twice, if the rest between isn't heard. An opening of long
-  open strings can pass for tuning if it has a wrong note, or is very noisy, or has over eight
-  silences after real tuning with over 32. Tuning still counts toward the recording's loud level, so
-  it can slightly change what's too faint to hear, and the cost.
-- **Tuning that sounds like a repeat.** If its last strings are just the pitches that a skipped repeat
-  would have added, the player reads as taking that repeat, with a pause. One string of a pair is
-  enough. Where the part begins on the last string, and a repeat near its start has only one pitch or
-  only rests, the rests and lengths have to decide. Tuning may then pass for playing, and a first note
-  with a long unwritten pause after it for tuning. A take that has only one pitch has no tempo to go
-  by, so it's measured against 60 beats a minute.
+### Tuning before you play
+You can leave your tuning at the start of any recording, and it counts as silence. Hold each open string
+(C, G, D, A or E) for 1.5 s or more, alone or in a pair. Then let the echo die away, and wait at least a
+quarter of a second before you begin. If your part itself begins with long open strings, those are
+kept, whichever repeats you take. The tool tells them from tuning by the notes that follow, then by the
+rests, and then by their length. There are two limits.
+
+**Tuning and playing can be mistaken for each other.** Your tuning is judged as playing if:
+- you use shorter strokes or other pitches, or the room is very noisy;
+- there's over a quarter of a second of other sound before or among the strings;
+- you tune again after you've begun; or
+- your part begins with two notes on the string that you tuned last, and the rest between them can't
+  be heard.
+
+An opening of long open strings can be lost as tuning if it has a wrong note, or is very noisy. So can
+one with over eight silences, if you paused over 32 times while you tuned.
+
+**Tuning can sound like a repeat.** Say that your part begins with G and D, repeated. If you tune G and
+D last, and then skip the repeat, you sound just like someone who took it with a pause, and the report
+says that you took it. That happens whenever your last strings are just the pitches that the skipped
+repeat would have added, even if one of them was tuned in a pair.
+
+If your part begins on the string that you tuned last, and a repeat near its start has only one pitch
+or only rests, the rests and the lengths of the notes have to decide. Your tuning may then pass for
+playing, or a first note with a long unwritten pause after it may pass for tuning.
+
+### Timing a bar
 - **Pauses.** One that's under a second once the echo has died away, or that adds no more than a
   quarter to a long bar, still reads as a slower tempo. So can stops in three bars running, or in the
   first or last two, since each is measured against the others. A silence that's meant, as after a
@@ -176,12 +187,6 @@ NOTES.md has the exact rules for timing a bar, and for stops, repeats and passag
   over 1.3. Its neighbors are the take's nearest two bars on each side that would otherwise have a
   tempo, and with none it keeps its own. A false tempo within that factor still shows, and a real
   change of tempo beyond it is lost in that bar.
-- **Slips inside a skipped repeat.** The alignment may then take the repeat, so the table can show
-  `poor` bars, and tempos under `again`, in place of `skipped`. Such a player isn't named on either
-  side. But one who goes back over more than half of the repeat, such as its only bar, is said to take
-  it, and one who takes it with half of its bars poor isn't.
-- **Very short notes in a repeat.** If most of its notes sound for only a frame or so for each beat
-  that's written, a repeat that was taken can read as skipped. More frames a second put that right.
 - **Noise.** It's neither right nor wrong, so a bar that's mostly noise gets a tempo if its notes are
   heard. Six pitch classes or more count as noise, and so may a chord that's barely above it. A hum
   on one pitch isn't plain noise: it counts as a note, and can hide a pause or make a bar `poor`.
@@ -193,6 +198,14 @@ NOTES.md has the exact rules for timing a bar, and for stops, repeats and passag
   hides a downbeat, one bar looks slow, or is a `stop`, and the next looks fast.
 - **The ends of a take.** Its last bar has no downbeat after it, so it's timed up to its last note, or
   is `held`. A pause in a take of one bar has no neighbors to show it up, and reads as a slower tempo.
+
+### Repeats
+- **Slips inside a skipped repeat.** The alignment may then take the repeat, so the table can show
+  `poor` bars, and tempos under `again`, in place of `skipped`. Such a player isn't named on either
+  side. But one who goes back over more than half of the repeat, such as its only bar, is said to take
+  it, and one who takes it with half of its bars poor isn't.
+- **Very short notes in a repeat.** If most of its notes sound for only a frame or so for each beat
+  that's written, a repeat that was taken can read as skipped. More frames a second put that right.
 
 ## Speed
 Vector code compares every frame with every moment of the score, and computes every cell of that
