@@ -198,6 +198,11 @@ playing, or a first note with a long unwritten pause after it may pass for tunin
   hides a downbeat, one bar looks slow, or is a `stop`, and the next looks fast.
 - **The ends of a take.** Its last bar has no downbeat after it, so it's timed up to its last note, or
   is `held`. A pause in a take of one bar has no neighbors to show it up, and reads as a slower tempo.
+- **Other false tempos.** One can come from a drone that's played without its tune, a rest that isn't
+  counted out, a count-in on the first note's pitch, a grace note on a downbeat that the score leaves
+  out, or a hum. Rarely, a bar that a player leaves silent gets a tempo.
+- **A note list that isn't quantized.** If its notes are slightly off their beats, as when they were
+  played in on a keyboard, well-played bars can be lost as `held` or `poor`.
 
 ### Repeats
 - **Slips inside a skipped repeat.** The alignment may then take the repeat, so the table can show
@@ -206,6 +211,18 @@ playing, or a first note with a long unwritten pause after it may pass for tunin
   it, and one who takes it with half of its bars poor isn't.
 - **Very short notes in a repeat.** If most of its notes sound for only a frame or so for each beat
   that's written, a repeat that was taken can read as skipped. More frames a second put that right.
+- **Hundreds of identical repeats.** If they're on open strings and come after tuning, the tool is
+  slow. A piece with 600 of them took 12 s.
+
+### Drift
+- **Playing that's as steady as a metronome.** At 20 frames a second, every bar can be out in the same
+  direction, so two recordings of the same playing can be said to drift apart.
+- **Drift that isn't reported.** A holdup on a pitch that's repeated over a bar line is missed. So is a
+  lead that builds too slowly to make a passage, and is later made up.
+- **A take with coarse frames.** A passage has to stand out from the longest frames among a player's
+  takes. So such a take can hide passages, even if none of its tempos are used.
+- **"The players stay together"** is only about the bars that could be compared. It can follow a
+  recording that matches nowhere, if two others agree, so look for a warning above it.
 
 ## Speed
 Vector code compares every frame with every moment of the score, and computes every cell of that
@@ -231,7 +248,7 @@ for tuning, and stop before anything is put into words.
 
 **That a tempo is right isn't proved.** Even the cheapest alignment can give a bar frames that were
 really a count-in, a silence or the bar beside it. The rules below take a bar's frames, and its tempo, as
-they were found. REVIEWS.md has cases in which a well-played bar is `poor` or gets a false tempo.
+they were found. "Limits" says when a well-played bar can be `poor` or get a false tempo.
 
 These are proved for every input:
 - **The cost is exact.** The vector code always returns the same integer cost, and the same
