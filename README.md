@@ -327,8 +327,33 @@ These are only tested:
   verdicts and drifts it's given.
 - Outside the alignment, no input causes a panic.
 
+## Finding your way in the code
+src/main.stet is the command. It takes the files through these modules of src/, in this order. In the
+code, a line of the report's table is a *visit*, which is one time through a bar.
+
+| Job | Modules |
+|-|-|
+| Read the files and the arguments of `--takes` | `score`, `recording` (plain), `reader` (quick), `groups` |
+| Write out the repeats, and cut a part into moments | `route`, `timeline` |
+| Take one recording through the next four jobs | `judge` |
+| Find where the tuning ends | `tuning`, `open_strings`, `ways` |
+| Align the frames with the moments | `shorten`, `align`, `diagonals` |
+| Hear how each bar was played | `hearing`, `timing` |
+| Judge each bar, alone and then among the others | `verdict`, `neighbors`, `repeats` |
+| Lay takes over each other, and apply `--same-pace` | `column`, `pace` |
+| Compare the players | `bar_drift`, `passage_drift`, `piece_drift` |
+| Put it into words, with `--listen`'s times | `report`, `cues` |
+
 The claims to read are on `judge.judge`, `shorten.align_grid`, `align.align`, `align.cheapest`,
-`Route.within`, `column.of_player`, `bar_drift.gain`, `passage_drift.passages`,
-`piece_drift.widest`, `cues.of_visits` and
-main's `judge_take` and `run`.
-src/optimum.stet defines the cheapest alignment, and src/matching.stet a poor match.
+`Route.within`, `column.of_player`, `bar_drift.gain`, `passage_drift.passages`, `piece_drift.widest`,
+`cues.of_visits`, and main's `judge_take` and `run`. src/optimum.stet defines the cheapest alignment,
+and src/matching.stet defines a poor match.
+
+A module's tests are beside it. Those that run the whole command are in src/main.tests and, by subject,
+in src/command/. They share these helpers:
+- `run_tool`, in main.tests, runs the command on a simulated machine.
+- tunes.tests writes scores and clean recordings from a short notation.
+- judging.tests judges one recording.
+- made_up.tests makes players from bar times, and grids.tests makes grids to align.
+
+To check a change, run `stet prove --thorough` and then `stet test --thorough --scripts`.
