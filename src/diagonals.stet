@@ -370,6 +370,7 @@ fn Band.cross(edit self, strips: Strips, edit front: Front) {
   spec var done = 0
   passed = strips.junctions.partition_point(strip => strip + margin < step)
   for at in passed..strips.junctions.size {
+    // The front stays at this step, and can still advance.
     invariant @keeps_crossings(old self, strips)
       and front.step == step
       and front.tops == old front.tops

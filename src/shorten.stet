@@ -121,6 +121,8 @@ fn restore(
     // The cells so far are a path across the whole grid, as far as the short one's previous cell.
     invariant cells.size > 0 and cells[0] == path[0] and follows(cells, path, kept)
     invariant cells[cells.size - 1] == Cell { ..path[i - 1], frame: kept[path[i - 1].frame] }
+
+    // The whole grid allows each of its steps.
     invariant every j in 1..cells.size { optimum.is_step(whole, cells[j - 1], cells[j]) }
 
     (from, to) = (path[i - 1], path[i])

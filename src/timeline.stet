@@ -97,6 +97,8 @@ pub fn Voice.along(self, score: Score, route: Route) -> Timeline {
     invariant moments.size > 0
       and moments[0].visit is none
       and position(route, moments, moments.size - 1) == index - 1
+
+    // The moments so far go through the visits in order, and leave none out.
     invariant every i in 1..moments.size {
       moments[i].visit is some(own)
         and own < index
